@@ -1,0 +1,29 @@
+# Notes
+
+## Open questions
+- **What if a lot is already late,** as when a run overruns? The brief says that every lot in that run and later ones must still meet its date, and that's taken at its word. So a late lot closes its run and the queued runs before it, even to a lot that would delay nobody. They open again once the late lot gets a later date, moves or leaves.
+- **May the kiln master make a lot late?** The brief only limits joining. Wood and kilns don't keep promises, so they may, after a warning that names the lots.
+- **May the kiln master remove a buyer's lot?** They may take one out of a queued run, with a reason that the buyer sees. Otherwise boards that never arrive would hold their place for good.
+- **Who may be a buyer?** Anyone who confirms an email address. To make it by invitation only, change share/joining.stet.
+
+## Rules that always hold
+1. No run holds more bundles than it has room for.
+2. A lot joins a run only if it, every other lot in that run, and every lot in a later run will be ready by its date. Moving to another run counts as joining it.
+3. Once a run has started, no lot joins it, leaves it or changes, even from an old screen.
+4. A buyer adds, changes and withdraws only their own lots.
+5. Only the kiln master sets drying days, and queues, starts and finishes runs.
+6. Only one run is in the kiln at a time.
+7. A run goes from queued to drying to finished, and never back.
+
+### Who sees and does what
+| Who | Sees | Does |
+|-|-|-|
+| A visitor | The sign-in form | Creates an account |
+| A buyer | The kinds of board, every run, and each lot's kind, bundles and date. They never see whose another lot is, or what job it's for | Adds, changes, moves and withdraws their own lots |
+| The kiln master | All that, with each lot's buyer and job | What a buyer does. Sets drying days, plans runs, records starts and finishes, takes lots out, and invites and disables buyers |
+| An admin | The same | What the kiln master does, and gives out roles |
+
+## Other rules
+- A run lasts as long as its slowest lot needs, and all its lots are ready together. An empty run takes no days.
+- Runs go in the queue's order. Each starts on the latest of today, its own earliest start, and the day that the run before it is ready. There's no gap for loading or cooling, so count those in the drying days.
+- A lot that's ready on the day that it's needed is on time.
