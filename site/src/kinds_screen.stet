@@ -1,0 +1,80 @@
+// How long each kind of board takes to dry. Everyone can read it, and the kiln master keeps it.
+import icons { Icon }
+import extra/data_table
+import ../../src/account
+import ../../src/kinds { ListedKind }
+import ./forms { Field, FormButtons, FormDialog }
+import ./layout { Shell }
+
+view KindsScreen() at "/kinds" in Shell {
+  live listed = await Server.kinds.list()
+  live is_master = await Server.account.is_master()
+  var is_adding = false
+
+  <title>"Drying days"</title>
+  <header>
+    <hgroup>
+      <h1>"Drying days"</h1>
+      <p>"A run stays shut for as long as its slowest kind of board needs."</p>
+    </hgroup>
+    if @is_master {
+      <button class="primary" on.click={@is_adding = true}>
+        <Icon name={icons.plus}/>"Add a kind"
+      </button>
+    }
+  </header>
+  <KindTable listed={@listed}/>
+  if @is_adding { <NewKindDialog on.close={@is_adding = false}/> }
+}
+
+view KindTable(listed: List<ListedKind>) {
+  live longest = listed.map(it => it.kind.days).max() else 1
+  live columns = [
+    data_table.column("kind.name", "Kind of board"),
+    data_table.column("kind.days", "Drying days"),
+    data_table.column("bar", "Against the slowest", cell_class: "wide-only", has_data: false),
+  ]
+  live table = data_table.table(listed, it => "{it.id}", @columns, is_paged: false)
+
+  <data_table.Table
+    table={@table}
+    label="Kinds of board"
+    empty="The kiln master hasn't added any kinds yet."
+  >
+    view cell(it, field) {
+      match field {
+        "kind.name" => <span class="kind wood-{it.id % 8}">{it.kind.name}</span>
+        "bar" => <div class="days-bar wood-{it.id % 8}">
+          <div style.width="{100 * it.kind.days / @longest}%"></div>
+        </div>
+        else => "{@table.cell_text(it, field)}"
+      }
+    }
+  </data_table.Table>
+}
+
+view NewKindDialog(on.close) {
+  <FormDialog title="New kind of board" on.close={on.close()}>
+    <form
+      on.submit={
+        await Server.kinds.add(form)
+        on.close()
+      }
+    >
+      <Field
+        label="Name"
+        name="name"
+        hint="The wood and its thickness, such as Oak 27 mm."
+        required
+      />
+      <Field
+        label="Days in the kiln"
+        name="days"
+        hint="Include loading and cooling."
+        type="number"
+        required
+      />
+      <FormButtons accept="Save" on.cancel={on.close()}/>
+    </form>
+  </FormDialog>
+}
