@@ -3,4 +3,4 @@
 import server/backend { User }
 import ./roles { Role }
 
-pub fn is_master(user: User) -> Bool { user.role >= Role.staff.rank() }
+pub fn is_master(user: User) -> Bool { user.role >= Role.master.rank() }

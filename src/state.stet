@@ -30,7 +30,7 @@ pub const store_options: saved_state.Options = saved_state.Options {
 pub State is saved_state.Stored {
   keeps_members = true
   keeps_jobs = true
-  staff_role = Role.staff.rank()  // The lowest rank for an export that takes `Staff`.
+  staff_role = Role.master.rank()  // The lowest rank for an export that takes `Staff`.
 
   // This runs after every change, whichever mutation, job or sign-up made it. If a rule is broken,
   // nothing is saved. `stet prove` also shows that no mutation breaks one that has a
@@ -39,7 +39,7 @@ pub State is saved_state.Stored {
     // A new table won't compile until it's listed here. Give it a rule, or write `name: _`.
     State { names, kinds } = after
 
-    is_master = tx.role >= Role.staff.rank()
+    is_master = tx.role >= Role.master.rank()
 
     only_own_name = names.all_changes(before.names, (member_id, _, _) => member_id == tx.user_id)
     tx.guard_rule("only the kiln master can set someone else's name", only_own_name or is_master)

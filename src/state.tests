@@ -11,15 +11,15 @@ fn is_allowed(user_id: Str, role: Int = 0, make_edit: fn(edit State)) -> Bool {
   tx.broken_rule is none  // It's an Error, whose text() is the rule's message, or else its name.
 }
 
-test "only staff can set someone else's name" {
+test "only the kiln master can set someone else's name" {
   expect is_allowed("ann", current => current.names.put("ann", "Ann"))
   expect not is_allowed("bo", current => current.names.put("ann", "Ann"))
-  expect is_allowed("bo", Role.staff.rank(), current => current.names.put("ann", "Ann"))
+  expect is_allowed("bo", Role.master.rank(), current => current.names.put("ann", "Ann"))
 }
 
 test "only the kiln master sets drying days" {
   quick_oak = Kind { name: "Oak", days: 1 }
   id = each(1, 9)
-  expect is_allowed("max", Role.staff.rank(), current => current.kinds.put(id, quick_oak))
+  expect is_allowed("max", Role.master.rank(), current => current.kinds.put(id, quick_oak))
   expect not is_allowed("ann", current => current.kinds.put(id, quick_oak))
 }
