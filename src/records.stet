@@ -12,3 +12,7 @@ pub type DryingDays = Int where 1 <= it <= 365, "Enter from 1 to 365 days."
 
 // A kind is never deleted, since old lots name it. The kiln master stops offering it instead.
 pub data Kind { name: KindName, days: DryingDays, is_offered: Bool = true }
+
+// ## Runs
+
+pub type Bundles = Int where 1 <= it <= 500, "Enter from 1 to 500 bundles."
