@@ -54,3 +54,76 @@ pub fn Queue.slots(self) -> List<Slot> {
 
   slots
 }
+
+// ## Lateness
+
+pub data LateLot { lot: Lot, run: Int, ready: Int }
+
+spec fn Queue.is_on_time(self, place: Int) -> Bool {
+  if place < 0 or place >= @runs.size { return true }
+  every lot in @runs[place].lots { @done_on(place + 1) <= lot.needed_by }
+}
+
+// The lots that will miss their dates, in the run at this place in the queue and in those after it.
+pub fn Queue.late_lots(self, first_place: Size = 0) -> List<LateLot> {
+  claim result.is_empty() == every place in first_place..@runs.size { @is_on_time(place) }
+
+  slots = @slots()
+  var late = List<LateLot>()
+  for place in first_place..@runs.size {
+    ready = slots[place].ready
+    for lot in @runs[place].lots {
+      if ready > lot.needed_by { late.push(LateLot { lot, run: @runs[place].number, ready }) }
+    }
+  }
+
+  late
+}
+
+// ## Joining
+
+pub type Verdict = fits | no_room | too_late(List<LateLot>)
+
+pub fn Queue.with_lot(self, place: Size, lot: Lot) -> Queue {
+  require place < @runs.size
+  claim result.free_on == @free_on and result.runs.size == @runs.size
+  claim result.runs[place].lots == @runs[place].lots + [lot]
+  claim result.runs[place].not_before == @runs[place].not_before
+  claim every i in 0..@runs.size { i == place or identical(result.runs[i], @runs[i]) }
+
+  var joined = copy self
+  joined.runs[place].lots.push(lot)
+  joined
+}
+
+// Says whether a lot may join the run at this place in the queue.
+pub fn Queue.verdict(self, place: Size, lot: Lot) -> Verdict {
+  require place < @runs.size
+  spec has_room = @runs[place].lots.sum(it => it.bundles) + lot.bundles <= @runs[place].capacity
+  spec keeps_dates = every i in place..@runs.size { @with_lot(place, lot).is_on_time(i) }
+  claim (result is :fits) == (has_room and keeps_dates)
+
+  if lot.bundles > @runs[place].room() { return :no_room }
+  late = @with_lot(place, lot).late_lots(place)
+  if late.is_empty() { :fits } else { :too_late(late) }
+}
+
+// A buyer whose lot is on time, anywhere in the queue, is never made late by someone else's lot.
+pub proof fn joining_makes_nobody_late(queue: Queue, place: Size, lot: Lot, other_place: Size) {
+  require place < queue.runs.size and other_place < queue.runs.size
+  require queue.verdict(place, lot) is :fits
+  claim every other in queue.runs[other_place].lots {
+    if queue.done_on(other_place + 1) <= other.needed_by {
+      queue.with_lot(place, lot).done_on(other_place + 1) <= other.needed_by
+    }
+  }
+
+  if other_place < place { earlier_runs_stay(queue, place, lot, other_place + 1) }
+}
+
+proof fn earlier_runs_stay(queue: Queue, place: Size, lot: Lot, count: Size) {
+  require count <= place < queue.runs.size
+  claim queue.with_lot(place, lot).done_on(count) == queue.done_on(count)
+
+  if count > 0 { earlier_runs_stay(queue, place, lot, count - 1) }
+}
