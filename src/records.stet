@@ -1,4 +1,6 @@
 // The rows that the server saves. A form shows the message that follows each `where`.
+import time { Date }
+import server/store
 
 pub type UserName = Text
   where not it.is_blank() and it.char_count() <= 100, "Enter a name of up to 100 characters."
@@ -16,3 +18,41 @@ pub data Kind { name: KindName, days: DryingDays, is_offered: Bool = true }
 // ## Runs
 
 pub type Bundles = Int where 1 <= it <= 500, "Enter from 1 to 500 bundles."
+
+// `due_on` is fixed when a run starts, so a later change to a kind's days doesn't move it.
+pub type Stage =
+  | queued
+  | drying(started_on: Date, due_on: Date)
+  | finished(started_on: Date, finished_on: Date)
+
+// Queued runs go in the order of their `turn`. `load` is how many bundles the run's lots have.
+pub data Run {
+  turn: Int,
+  not_before: Date?,
+  capacity: Bundles,
+  load: Size = 0,
+  stage: Stage = :queued,
+} where load <= capacity
+
+pub fn Run.is_planned_like(self, other: Run) -> Bool {
+  Run { ..self, load: 0 } == Run { ..other, load: 0 }
+}
+
+pub data RunIndexes {
+  queued: store.Index<Int>,
+  drying: store.Index<Int>,
+  finished: store.Index<(Date, Date)>,
+}
+
+// Every drying run has this key in its index, and the store lets only one run have it.
+pub const the_kiln = 0
+
+pub RunIndexes is store.Indexes<Int, Run> {
+  fn add_keys(edit self, _number: Int, run: Run) {
+    match run.stage {
+      :queued => @queued.add(run.turn)
+      :drying(_, _) => @drying.add_unique(the_kiln)
+      :finished(started_on, finished_on) => @finished.add((finished_on, started_on))
+    }
+  }
+}

@@ -1,18 +1,23 @@
 // What the server saves, and the rules that it follows. Rows are held in memory, and each change is
 // synced to a log on disk before the reply is sent.
+import time { Date }
 import server/members
 import server/saved_state
 import server/store
-import ./records { Kind, UserName }
+import ./records { Kind, Run, RunIndexes, Stage, UserName }
 import ./roles { Role }
 
 pub type State {
   // By user id. Show these to others, and not email addresses.
   pub names: store.Table<Text, UserName> = store.Table(),
-  pub kinds: store.Table<Int, Kind> = store.Table(),  // by id
+  pub kinds: store.Table<Int, Kind> = store.Table(),                            // by id
+  pub runs: store.Table<Int, Run, store.InMemory, RunIndexes> = store.Table(),  // by number
+  pub last_run: Int = 0,
 }
 
 pub State is store.Tables
+
+pub fn State.today(self, now: Moment) -> Date { time.date(now) }
 
 pub const database = saved_state.Database<State>.new()
 
@@ -37,7 +42,7 @@ pub State is saved_state.Stored {
   // `proved require`.
   fn rules(before: State, after: State, edit tx: saved_state.Tx) {
     // A new table won't compile until it's listed here. Give it a rule, or write `name: _`.
-    State { names, kinds } = after
+    State { names, kinds, runs, last_run: _ } = after
 
     is_master = tx.role >= Role.master.rank()
 
@@ -47,5 +52,14 @@ pub State is saved_state.Stored {
     same_kinds = kinds.all_changes(before.kinds, (_, _, _) => false)
     kept_kinds = tx.keeps_rule("only the kiln master sets drying days", same_kinds or is_master)
     proved require kept_kinds
+
+    // Buyers change a run's load by adding lots, and nothing else about it.
+    only_loads_change = runs.all_changes(before.runs, (_, old_run, new_run) => {
+      old_run is some(was) and new_run is some(run) and run.is_planned_like(was)
+    })
+
+    kept_runs =
+      tx.keeps_rule("only the kiln master plans and records runs", only_loads_change or is_master)
+    proved require kept_runs
   }
 }

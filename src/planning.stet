@@ -1,0 +1,62 @@
+// The kiln master queues runs, and changes them until they start.
+import calls { Edit }
+import time { Date }
+import server/backend { Now, Staff }
+import ./access
+import ./records { Bundles, Run }
+import ./state { State }
+
+// A run with no `not_before` starts as soon as the kiln is free.
+pub data RunPlan { capacity: Bundles, not_before: Date? = none }
+
+pub fn RunPlan.new(run: Run) -> RunPlan {
+  RunPlan { capacity: run.capacity, not_before: run.not_before }
+}
+
+// Puts a run at the end of the queue, and returns its number.
+export mutation add_run(_: Staff, edit db: State, now: Now, plan: RunPlan) -> Int {
+  check_earliest_start(plan.not_before, db.today(now))
+  db.last_run += 1
+  number = db.last_run
+  db.runs.insert(number, Run { turn: number, not_before: plan.not_before, capacity: plan.capacity })
+  number
+}
+
+export mutation change_run(
+  _: Staff,
+  edit db: State,
+  now: Now,
+  number: Int,
+  change: Edit<RunPlan>,
+) -> RunPlan {
+  run = access.queued_run(db, number)
+  plan = change.over(RunPlan(run))
+  today = db.today(now)
+  if plan.not_before != run.not_before { check_earliest_start(plan.not_before, today) }
+  if plan.capacity < run.load {
+    fail calls.invalid("Run {number} already holds {run.load} bundles.", field: "capacity")
+  }
+
+  db.runs.put(number, Run { ..run, not_before: plan.not_before, capacity: plan.capacity })
+  plan
+}
+
+export mutation remove_run(_: Staff, edit db: State, number: Int) {
+  if access.queued_run(db, number).load > 0 {
+    fail calls.invalid("Run {number} has lots in it. Take them out before you remove it.")
+  }
+
+  db.runs.remove(number)
+}
+
+// A mistyped year would push back every later run, or even off the end of the calendar.
+fn check_earliest_start(not_before: Date?, today: Date) {
+  day = not_before else return
+  if day < today {
+    fail calls.invalid("That day has already passed.", field: "not_before")
+  }
+
+  if today.months_until(day) >= 60 {
+    fail calls.invalid("Choose a day in the next five years.", field: "not_before")
+  }
+}

@@ -1,0 +1,48 @@
+import server/scenarios
+import ./account { joined, signed_in }
+import ./helpers { on, runs_seen_by }
+import ./main { play }
+
+with scenarios
+
+test "the kiln master queues, changes and removes runs, and no number is used twice" {
+  play(() => {
+    (master, plan) = (signed_in("admin"), RunPlan { capacity: 10 })
+    for _ in 0..3 { _ = master.send(Server.planning.add_run(plan)) }
+    later = RunPlan { capacity: 8, not_before: on("03-10") }
+    _ = master.send(Server.planning.change_run(2, Edit.of(plan, later)))
+    master.send(Server.planning.remove_run(3))
+    expect master.send(Server.planning.add_run(plan)) == 4
+    expect runs_seen_by(master)
+      == ["1: 0/10 03-01 03-01", "2: 0/8 03-10 03-10", "4: 0/10 03-10 03-10"]
+
+    from_old_screen = Server.planning.change_run(2, Edit.of(plan, RunPlan { capacity: 9 }))
+    expect master.send(from_old_screen) fails e and e.code == "changed_elsewhere"
+  })
+}
+
+test "a run can't be planned for the past, or for a mistyped year" {
+  play(() => {
+    master = signed_in("admin")
+    expect master.send(Server.planning.add_run(RunPlan {
+      capacity: 1,
+      not_before: on("02-28"),
+    })) fails e and e.message == "That day has already passed."
+
+    expect master.send(Server.planning.add_run(RunPlan {
+      capacity: 1,
+      not_before: Date.of(9999, 12, 31),
+    })) fails e and e.message == "Choose a day in the next five years."
+  })
+}
+
+test "a buyer can't plan runs" {
+  play(() => {
+    (ann, plan) = (joined("ann"), RunPlan { capacity: 10 })
+    _ = signed_in("admin").send(Server.planning.add_run(plan))
+    expect ann.send(Server.planning.add_run(plan)) fails e and e.kind is :forbidden
+    expect ann.send(Server.planning.change_run(1, Edit.of(plan, plan))) fails e
+      and e.kind is :forbidden
+    expect ann.send(Server.planning.remove_run(1)) fails e and e.kind is :forbidden
+  })
+}

@@ -1,0 +1,49 @@
+// Turns the saved runs into the queue that schedule.stet works on, and its answers into dates. No
+// ready date is saved, so none can be out of step with the lots or with today's date.
+import time { Date }
+import ./records { the_kiln }
+import ./schedule { Queue }
+import ./state { State }
+
+pub data Span { start: Date, ready: Date }
+
+// The queued runs' numbers, in the order that they'll go into the kiln.
+pub fn queued_runs(db: State) -> List<Int> { db.runs.all_by(it => it.queued).keys() }
+
+// The run that's in the kiln. One that's overdue can't come out before today.
+pub fn drying_run(db: State, today: Date) -> (Int, Span)? {
+  (number, run) = try db.runs.find(it => it.drying, the_kiln)
+  :drying(started_on, due_on) = run.stage else return none
+  (number, Span { start: started_on, ready: max(due_on, today) })
+}
+
+pub fn queue(db: State, today: Date) -> Queue {
+  free_on = if drying_run(db, today) is some((_, span)) { span.ready } else { today }
+  Queue {
+    free_on: free_on.day_number(),
+    runs: queued_runs(db).map(number => queued_run(db, number, today)),
+  }
+}
+
+fn queued_run(db: State, number: Int, today: Date) -> schedule.Run {
+  run = db.runs.get(number) else panic("its number came from the index")
+  schedule.Run {
+    number,
+    not_before: (run.not_before else today).day_number(),
+    capacity: run.capacity,
+    lots: [],
+  }
+}
+
+pub fn Span.of(slot: schedule.Slot) -> Span {
+  Span { start: Date.from_day_number(slot.start), ready: Date.from_day_number(slot.ready) }
+}
+
+// When each unfinished run is in the kiln, by its number, from the first to the last.
+pub fn spans(db: State, today: Date) -> Map<Int, Span> {
+  var found = Map<Int, Span>()
+  if drying_run(db, today) is some((number, span)) { found[number] = span }
+  waiting = queue(db, today)
+  for place, slot in waiting.slots() { found[waiting.runs[place].number] = Span.of(slot) }
+  found
+}
