@@ -2,7 +2,7 @@
 // get their rows from these functions, and don't test the user themselves.
 import calls
 import server/backend { User }
-import ./records { Run }
+import ./records { Lot, Run }
 import ./roles { Role }
 import ./state { State }
 
@@ -18,4 +18,17 @@ pub fn queued_run(db: State, number: Int) -> Run {
   }
 
   run
+}
+
+fn saved_lot(db: State, number: Int) -> Lot {
+  db.lots.get(number)
+    else fail calls.not_found("There's no lot {number}. It may have been withdrawn.")
+}
+
+// Returns a lot that's this buyer's, and hasn't gone into the kiln.
+pub fn own_waiting_lot(db: State, buyer_id: Str, number: Int) -> Lot {
+  lot = saved_lot(db, number)
+  if lot.buyer_id != buyer_id { fail calls.forbidden("Lot {number} isn't yours.") }
+  if lot.run is some(run) { _ = queued_run(db, run) }
+  lot
 }

@@ -19,7 +19,7 @@ export query current(_: User, db: State, now: Now) -> Board {
 }
 
 fn shown_run(db: State, number: Int, span: Span) -> ShownRun {
-  run = db.runs.get(number) else panic("a run that has a span is saved")
+  run = db.run(number)
   status: RunStatus = match run.stage {
     :queued => :queued
     :drying(_, _) => :drying

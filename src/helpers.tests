@@ -1,7 +1,36 @@
 // What the scenes share. Each scene starts on Monday, March 1, 2027.
+import calls { ExportCall }
 import time { Date }
 import server/scenarios { TestClient }
+import ./account { signed_in }
 import ./board
+import ./kinds
+import ./lots
+import ./offers { Boards }
+import ./planning { RunPlan }
+
+// These kinds take 7, 14 and 28 days.
+pub const pine = 1
+pub const ash = 2
+pub const oak = 3
+
+// Adds the kinds and queues runs of ten bundles. Returns the admin, who acts as kiln master.
+pub fn set_up_kiln(runs: Int) -> TestClient {
+  master = signed_in("admin")
+  for (name, days) in [("Pine", 7), ("Ash", 14), ("Oak", 28)] {
+    master.send(Server.kinds.add(name, days))
+  }
+
+  for _ in 0..runs {
+    _ = master.send(Server.planning.add_run(RunPlan { capacity: 10 }))
+  }
+
+  master
+}
+
+pub fn adding(run: Int, kind: Int, bundles: Int, needed_by: Str, job: Str = "") -> ExportCall<Int> {
+  Server.lots.add(run, Boards { kind, bundles, needed_by: on(needed_by) }, job)
+}
 
 // Takes a month and a day of 2027, as in "03-15".
 pub fn on(month_and_day: Str) -> Date {

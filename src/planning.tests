@@ -1,6 +1,6 @@
 import server/scenarios
 import ./account { joined, signed_in }
-import ./helpers { on, runs_seen_by }
+import ./helpers { adding, on, pine, runs_seen_by, set_up_kiln }
 import ./main { play }
 
 with scenarios
@@ -44,5 +44,17 @@ test "a buyer can't plan runs" {
     expect ann.send(Server.planning.change_run(1, Edit.of(plan, plan))) fails e
       and e.kind is :forbidden
     expect ann.send(Server.planning.remove_run(1)) fails e and e.kind is :forbidden
+  })
+}
+
+test "a run can't shrink below its load, or be removed with lots in it" {
+  play(() => {
+    master = set_up_kiln(runs: 1)
+    _ = joined("ann").send(adding(1, pine, 6, "12-01"))
+    shrinking = Edit.of(RunPlan { capacity: 10 }, RunPlan { capacity: 5 })
+    expect master.send(Server.planning.change_run(1, shrinking)) fails e
+      and e.message == "Run 1 already holds 6 bundles."
+    expect master.send(Server.planning.remove_run(1)) fails e
+      and e.message.starts_with("Run 1 has lots in it.")
   })
 }

@@ -56,3 +56,31 @@ pub RunIndexes is store.Indexes<Int, Run> {
     }
   }
 }
+
+// ## Lots
+
+// `run` is none once the kiln master has taken the lot out, until its buyer picks another.
+// `first_ready_on` is when it was expected as it joined, so that its buyer can see how far it's
+// moved.
+pub data Lot {
+  buyer_id: Text,
+  run: Int?,
+  kind: Int,
+  bundles: Bundles,
+  needed_by: Date,
+  first_ready_on: Date,
+}
+
+pub data LotIndexes { run: store.Index<Int>, buyer: store.Index<Text> }
+
+pub LotIndexes is store.Indexes<Int, Lot> {
+  fn add_keys(edit self, _number: Int, lot: Lot) {
+    if lot.run is some(number) { @run.add(number) }
+    @buyer.add(lot.buyer_id)
+  }
+}
+
+pub type JobName = Text where it.char_count() <= 80, "Keep this to 80 characters."
+
+// What only a lot's buyer and the kiln master may read.
+pub data LotNotes { job: JobName }

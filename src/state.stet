@@ -2,22 +2,36 @@
 // synced to a log on disk before the reply is sent.
 import time { Date }
 import server/members
+import server/private_rows { Private }
 import server/saved_state
 import server/store
-import ./records { Kind, Run, RunIndexes, Stage, UserName }
+import ./records { Kind, Lot, LotIndexes, LotNotes, Run, RunIndexes, Stage, UserName }
 import ./roles { Role }
+import ./rules
 
 pub type State {
   // By user id. Show these to others, and not email addresses.
   pub names: store.Table<Text, UserName> = store.Table(),
-  pub kinds: store.Table<Int, Kind> = store.Table(),                            // by id
+  pub kinds: store.Table<Int, Kind> = store.Table(),  // by id
   pub runs: store.Table<Int, Run, store.InMemory, RunIndexes> = store.Table(),  // by number
+  pub lots: store.Table<Int, Lot, store.InMemory, LotIndexes> = store.Table(),  // by number
+  pub notes: store.Table<Int, Private<LotNotes>> = store.Table(),  // by the lot's number
+
+  // People chalk these numbers on bundles, so none is ever used again.
   pub last_run: Int = 0,
+  pub last_lot: Int = 0,
 }
 
 pub State is store.Tables
 
 pub fn State.today(self, now: Moment) -> Date { time.date(now) }
+
+// These are for a number that came from another saved row.
+pub fn State.run(self, number: Int) -> Run {
+  @runs.get(number) else panic("a run that's in use is never removed")
+}
+
+pub fn State.kind(self, id: Int) -> Kind { @kinds.get(id) else panic("a kind is never removed") }
 
 pub const database = saved_state.Database<State>.new()
 
@@ -42,7 +56,7 @@ pub State is saved_state.Stored {
   // `proved require`.
   fn rules(before: State, after: State, edit tx: saved_state.Tx) {
     // A new table won't compile until it's listed here. Give it a rule, or write `name: _`.
-    State { names, kinds, runs, last_run: _ } = after
+    State { names, kinds, runs, lots: _, notes, last_run: _, last_lot: _ } = after
 
     is_master = tx.role >= Role.master.rank()
 
@@ -61,5 +75,36 @@ pub State is saved_state.Stored {
     kept_runs =
       tx.keeps_rule("only the kiln master plans and records runs", only_loads_change or is_master)
     proved require kept_runs
+
+    kept_shut =
+      tx.keeps_rule("a started run's lots never change", rules.started_runs_are_shut(before, after))
+    proved require kept_shut
+
+    only_own_lots = rules.only_own_lots_change(before, after, tx.user_id)
+    kept_own_lots =
+      tx.keeps_rule("buyers add, change and withdraw only their own lots", only_own_lots)
+    proved require kept_own_lots
+
+    only_own_notes = notes.all_old_rows(before.notes, row => row.owner == tx.user_id)
+    tx.guard_rule("a buyer can't change another's notes", only_own_notes or is_master)
+
+    tx.guard_rule(
+      "a lot joins a run only if every lot in that run and later ones meets its date",
+      rules.joins_keep_dates(before, after, tx.now),
+    )
+  }
+
+  // A Run's `where` keeps its load within its capacity, and this keeps that load true.
+  fn invariants(before: State, after: State, edit checks: saved_state.Checks) {
+    loads_add_up = after.lots.totals_match(
+      before.lots,
+      key: lot => lot.run else 0,
+      amount: lot => if lot.run is none { 0 } else { lot.bundles },
+      totals: after.runs,
+      totals_before: before.runs,
+      total: run => run.load,
+    )
+    kept_loads = checks.keeps_rule("a run's load is the sum of its lots' bundles", loads_add_up)
+    proved require kept_loads
   }
 }

@@ -1,7 +1,7 @@
 // Turns the saved runs into the queue that schedule.stet works on, and its answers into dates. No
 // ready date is saved, so none can be out of step with the lots or with today's date.
 import time { Date }
-import ./records { the_kiln }
+import ./records { Lot, the_kiln }
 import ./schedule { Queue }
 import ./state { State }
 
@@ -26,12 +26,23 @@ pub fn queue(db: State, today: Date) -> Queue {
 }
 
 fn queued_run(db: State, number: Int, today: Date) -> schedule.Run {
-  run = db.runs.get(number) else panic("its number came from the index")
+  run = db.run(number)
   schedule.Run {
     number,
     not_before: (run.not_before else today).day_number(),
     capacity: run.capacity,
-    lots: [],
+    lots: db.lots
+      .all_with_key(it => it.run, number)
+      .map(row => queued_lot(db, row.key(), row.value())),
+  }
+}
+
+fn queued_lot(db: State, number: Int, lot: Lot) -> schedule.Lot {
+  schedule.Lot {
+    number,
+    days: db.kind(lot.kind).days,
+    bundles: lot.bundles,
+    needed_by: lot.needed_by.day_number(),
   }
 }
 

@@ -1,0 +1,91 @@
+import tasks
+import server/scenarios { anonymous, kill, start, wait }
+import ./account { joined }
+import ./helpers { adding, oak, pine, runs_seen_by, set_up_kiln }
+import ./main { play }
+
+with scenarios
+
+test "a slower lot lengthens its run and pushes back the next, until it's withdrawn" {
+  play(() => {
+    (master, ann, bo) = (set_up_kiln(runs: 2), joined("ann"), joined("bo"))
+    for run in [1, 2] { _ = ann.send(adding(run, pine, 2, "12-01")) }
+    expect runs_seen_by(ann) == ["1: 2/10 03-01 03-08", "2: 2/10 03-08 03-15"]
+    slow = bo.send(adding(1, oak, 3, "12-01"))
+    expect runs_seen_by(ann) == ["1: 5/10 03-01 03-29", "2: 2/10 03-29 04-05"]
+
+    expect ann.send(Server.lots.withdraw(slow)) fails e and e.message == "Lot 3 isn't yours."
+    expect master.send(Server.lots.withdraw(slow)) fails e and e.kind is :forbidden
+    expect anonymous().send(Server.lots.withdraw(slow)) fails e and e.kind is :signed_out
+    bo.send(Server.lots.withdraw(slow))
+    expect runs_seen_by(ann) == ["1: 2/10 03-01 03-08", "2: 2/10 03-08 03-15"]
+  })
+}
+
+test "a lot that can't join is told why" {
+  play(() => {
+    (_, ann) = (set_up_kiln(runs: 2), joined("ann"))
+    _ = ann.send(adding(2, pine, 9, "04-04"))
+    for (call, reason) in [
+      (adding(2, pine, 2, "12-01"), "It only has room for 1 bundle."),
+      (adding(2, oak, 1, "03-28"), "Your lot wouldn't be ready until Mar 29, 2027."),
+      (
+        adding(1, oak, 1, "12-01"),
+        "Lot 1 in run 2 is needed by Apr 4, 2027, and wouldn't be ready until Apr 5, 2027.",
+      ),
+      (adding(1, pine, 1, "02-28"), "The day that it's needed by has already passed."),
+      (adding(1, 99, 1, "12-01"), "Choose a kind of board."),
+      (adding(3, pine, 1, "12-01"), "Run 3 isn't in the queue any more."),
+    ] {
+      expect ann.send(call) fails e and e.message.ends_with(reason)
+    }
+
+    expect runs_seen_by(ann) == ["1: 0/10 03-01 03-01", "2: 9/10 03-01 03-08"]
+  })
+}
+
+test "a run that nobody has started slips with each day that passes" {
+  play(() => {
+    (_, ann) = (set_up_kiln(runs: 1), joined("ann"))
+    wait(24h)
+    expect ann.send(adding(1, pine, 1, "03-08")) fails e
+      and e.message.ends_with("until Mar 9, 2027.")
+  })
+}
+
+test "five buyers race for room that holds three of them" {
+  play(() => {
+    simulate(only: [], () => {
+      master = set_up_kiln(runs: 1)
+      buyers = ["ann", "bo", "cy", "di", "ed"].map(name => joined(name))
+      replies = tasks.map_index(buyers.size, i => buyers[i].post_call(adding(1, pine, 3, "12-01")))
+      expect replies.count(reply => reply.status() == 200) == 3
+      expect runs_seen_by(master) == ["1: 9/10 03-01 03-08"]
+    })
+  })
+}
+
+test "two slow lots race for different runs, and a later lot can only wait for one" {
+  play(() => {
+    simulate(only: [], () => {
+      master = set_up_kiln(runs: 3)
+      _ = master.send(adding(3, pine, 1, "04-05"))
+      buyers = ["ann", "bo"].map(name => joined(name))
+      replies = tasks.map_index(2, i => buyers[i].post_call(adding(i + 1, oak, 1, "12-01")))
+      expect replies.count(reply => reply.status() == 200) == 1
+      expect runs_seen_by(master)[2] == "3: 1/10 03-29 04-05"
+    })
+  })
+}
+
+test "a lot is saved once, even if the server crashes or its disk fails" {
+  play(() => {
+    (_, ann) = (set_up_kiln(runs: 1), joined("ann"))
+    same_call = ann.with_header("idempotency-key", "first-lot")
+    _ = simulate(() => same_call.post_call(adding(1, oak, 4, "12-01")))
+    expect same_call.send(adding(1, oak, 4, "12-01")) == 1
+    kill()
+    start([])
+    expect runs_seen_by(ann) == ["1: 4/10 03-01 03-29"]
+  })
+}

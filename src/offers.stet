@@ -1,0 +1,65 @@
+// Which runs a lot can join, and why it can't join the others.
+import calls
+import time { Date }
+import ./records { Bundles }
+import ./schedule { Queue }
+import ./state { State }
+import ./timetable { Span }
+import ./wording
+
+pub data Boards { kind: Int, bundles: Bundles, needed_by: Date }
+
+fn as_lot(db: State, number: Int, boards: Boards, today: Date) -> schedule.Lot {
+  kind = db.kinds.get(boards.kind) else fail calls.invalid("Choose a kind of board.")
+  if not kind.is_offered {
+    fail calls.invalid("The kiln master no longer takes {kind.name}.")
+  }
+
+  if boards.needed_by < today {
+    fail calls.invalid("The day that it's needed by has already passed.")
+  }
+
+  schedule.Lot {
+    number,
+    days: kind.days,
+    bundles: boards.bundles,
+    needed_by: boards.needed_by.day_number(),
+  }
+}
+
+// Says why the lot can't join the run at this place in the queue, or gives none if it can.
+fn refusal(queue: Queue, place: Size, lot: schedule.Lot) -> Text? {
+  require place < queue.runs.size
+  claim (result is none) == (queue.verdict(place, lot) is :fits)
+
+  room = queue.runs[place].room()
+  match queue.verdict(place, lot) {
+    :fits => none
+    :no_room if room == 0 => "It's full."
+    :no_room => "It only has room for {wording.bundles(room)}."
+    :too_late(late) => why_too_late(late, lot.number)
+  }
+}
+
+// The buyer's own date comes first, since it's the one that they can do something about.
+fn why_too_late(late: [schedule.LateLot], own_number: Int) -> Text {
+  if late.first_where(it => it.lot.number == own_number) is some(own) {
+    return "Your lot wouldn't be ready until {wording.day_number(own.ready)}."
+  }
+
+  first = late[0]
+  "Lot {first.lot.number} in run {first.run} is needed by {wording.day_number(first.lot.needed_by)}, "
+    + "and wouldn't be ready until {wording.day_number(first.ready)}."
+}
+
+// Returns when the lot would be ready in this queued run, and refuses if it can't join.
+pub fn check_join(db: State, today: Date, run: Int, lot_number: Int, boards: Boards) -> Date {
+  lot = as_lot(db, lot_number, boards, today)
+  queue = timetable.queue(db, today)
+  place = queue.runs.find_where(it => it.number == run) else panic("a queued run is in the queue")
+  if refusal(queue, place, lot) is some(reason) {
+    fail calls.invalid("Your lot can't join run {run}. {reason}")
+  }
+
+  Span.of(queue.with_lot(place, lot).slots()[place]).ready
+}
