@@ -2,7 +2,8 @@
 // get their rows from these functions, and don't test the user themselves.
 import calls
 import server/backend { User }
-import ./records { Lot, Run }
+import server/private_rows
+import ./records { Lot, LotNotes, Run }
 import ./roles { Role }
 import ./state { State }
 
@@ -31,4 +32,23 @@ pub fn own_waiting_lot(db: State, buyer_id: Str, number: Int) -> Lot {
   if lot.buyer_id != buyer_id { fail calls.forbidden("Lot {number} isn't yours.") }
   if lot.run is some(run) { _ = queued_run(db, run) }
   lot
+}
+
+pub fn listed_lots(db: State, user: User) -> List<(Int, Lot)> {
+  if is_master(user) { return db.lots.all().to_list() }
+  db.lots.all_with_key(it => it.buyer, user.id).to_list()
+}
+
+pub data OwnerDetails { name: Text, notes: LotNotes }
+
+// Says whose a lot is and what it's for, or gives none to another buyer.
+pub fn owner_details(db: State, user: User, lot_number: Int) -> OwnerDetails? {
+  claim if result is not none {
+    user.role >= Role.master.rank() or db.notes.row(lot_number)?.owner == user.id
+  }
+
+  stored = try db.notes.get(lot_number)
+  if stored.owner != user.id and not is_master(user) { return none }
+  notes = try stored.read(private_rows.read_as(stored.owner))
+  OwnerDetails { name: db.names.get(stored.owner) else "", notes }
 }

@@ -2,12 +2,15 @@ import server/access_test { Customer }
 import server/scenarios { anonymous }
 import server/two_worlds
 import ./account { joined, signed_in }
+import ./helpers { adding, oak, pine, set_up_kiln }
 import ./main { play }
 import ./people { invited }
+import ./planning { RunPlan }
+import ./kinds
+import ./lots
 
 // This fails if a user can see or change what's another's, or use what's only for staff. It finds
-// each export by itself, so keep it when you replace the example. If the app is meant to share
-// something, list that here.
+// each export by itself. The list has what everyone is meant to share.
 test "each route keeps users apart" with scenarios {
   set_time_limit(5m)
   access_test.run(play, set_up_users, [
@@ -20,8 +23,7 @@ test "each route keeps users apart" with scenarios {
 }
 
 // The test above lets a `:shared` route send anything. This one plays a scene twice, changing only
-// a secret, and fails if any route then sends an outsider something different. Copy it for each
-// thing that your app hides, such as a private title or a bid.
+// a secret, and fails if any route then sends an outsider something different.
 test "only staff can tell what a member's email address is" with scenarios {
   set_time_limit(5m)
   two_worlds.run(play, worlds => {
@@ -32,6 +34,21 @@ test "only staff can tell what a member's email address is" with scenarios {
       () => admin.post_call(Server.people.invite("Ann", "ann@example.com", :buyer)),
       () => admin.post_call(Server.people.invite("Ann", "amy@example.com", :buyer)),
     )
+  })
+}
+
+test "a buyer can't tell whose another lot is, or what it's for" with scenarios {
+  set_time_limit(5m)
+  two_worlds.run(play, worlds => {
+    (master, ann, amy, bo) = (set_up_kiln(runs: 2), joined("ann"), joined("amy"), joined("bo"))
+    _ = worlds.secretly_either(
+      owner: master,
+      outsiders: [copy bo, anonymous()],
+      () => ann.post_call(adding(1, pine, 2, "03-10", job: "Shelves")),
+      () => amy.post_call(adding(1, pine, 2, "03-10", job: "Wardrobe")),
+    )
+    expect bo.send(adding(1, oak, 1, "12-01")) fails e and e.message.contains("Lot 1 in run 1")
+    _ = bo.send(adding(1, pine, 1, "12-01"))
   })
 }
 
@@ -48,6 +65,10 @@ fn set_up_users(name: Str) -> Customer {
   expect signed_out.post("/_calls/sign_out", "").status() == 204
   ((clerk, _), (leaver, leaver_id)) =
     (invited("clerk-{name}", :master), invited("left-{name}", :master))
+  admin.send(Server.kinds.add("Kind {admin.send(Server.kinds.list()).size}", 7))
+  run = admin.send(Server.planning.add_run(RunPlan { capacity: 500 }))
+  user.send(Server.lots.withdraw(user.send(adding(run, pine, 1, "12-01"))))
+  _ = user.send(adding(run, pine, 1, "12-01", job: "Chairs for {name}"))
   Customer {
     people: [user],
     staff: [copy admin, copy clerk],  // They may see every user's data.

@@ -1,30 +1,110 @@
-// What the screens show of the runs.
+// What the screens show of the runs and their lots.
+import fields
 import time { Date }
 import server/backend { Now, User }
+import ./access
 import ./planning { RunPlan }
+import ./records { Lot }
 import ./state { State }
 import ./timetable { Span }
 
-pub type RunStatus = queued | drying | finished
+pub type Status = without_run | queued | drying | finished
 
-pub data ShownRun { key number: Int, status: RunStatus, plan: RunPlan, load: Int, span: Span }
+// `buyer` and `job` are blank unless the user may see them.
+pub data ShownLot {
+  key number: Int,
+  run: Int?,
+  status: Status,
+  kind: Int,
+  kind_name: Text,
+  days: Int,
+  bundles: Int,
+  needed_by: Date,
+  ready_on: Date?,
+  days_late: Int,
+  days_pushed_back: Int,
+  buyer: Text,
+  job: Text,
+  is_mine: Bool,
+}
+
+pub ShownLot is fields.Fields
+
+// Only a run that's drying has a `due_on`. Its span ends today if that day has passed.
+pub data ShownRun {
+  key number: Int,
+  status: Status,
+  plan: RunPlan,
+  load: Int,
+  span: Span,
+  days: Int,
+  due_on: Date?,
+  lots: List<ShownLot>,
+}
+
+pub ShownRun is fields.Fields
 
 // `runs` has the one that's drying, if any, and then the queue.
 pub data Board { today: Date, runs: List<ShownRun> }
 
-export query current(_: User, db: State, now: Now) -> Board {
+export query current(user: User, db: State, now: Now) -> Board {
   today = db.today(now)
-  runs = timetable.spans(db, today).map((number, span) => shown_run(db, number, span))
-  Board { today, runs }
+  spans = timetable.spans(db, today)
+  Board { today, runs: spans.keys().map(number => shown_run(db, user, spans, number)) }
 }
 
-fn shown_run(db: State, number: Int, span: Span) -> ShownRun {
-  run = db.run(number)
-  status: RunStatus = match run.stage {
-    :queued => :queued
-    :drying(_, _) => :drying
-    :finished(_, _) => :finished
-  }
+// A buyer gets their own lots, and the kiln master gets everyone's.
+export query lots(user: User, db: State, now: Now) -> List<ShownLot> {
+  spans = timetable.spans(db, db.today(now))
+  access.listed_lots(db, user).map(((number, lot)) => shown_lot(db, user, spans, number, lot))
+}
 
-  ShownRun { number, status, plan: RunPlan(run), load: run.load, span }
+fn progress(db: State, spans: Map<Int, Span>, number: Int) -> (Status, Span) {
+  stage = db.run(number).stage
+  if stage is :finished(start, ready) { return (:finished, Span { start, ready }) }
+  span = spans.get(number) else panic("every unfinished run has a span")
+  (if stage is :queued { :queued } else { :drying }, span)
+}
+
+fn shown_run(db: State, user: User, spans: Map<Int, Span>, number: Int) -> ShownRun {
+  run = db.run(number)
+  (status, span) = progress(db, spans, number)
+  rows = db.lots.all_with_key(it => it.run, number)
+  ShownRun {
+    number,
+    status,
+    plan: RunPlan(run),
+    load: run.load,
+    span,
+    days: time.days_between(span.start, span.ready),
+    due_on: if run.stage is :drying(_, due_on) { due_on } else { none },
+    lots: rows.map(row => shown_lot(db, user, spans, row.key(), row.value())),
+  }
+}
+
+fn shown_lot(db: State, user: User, spans: Map<Int, Span>, number: Int, lot: Lot) -> ShownLot {
+  in_run = lot.run.map(run => progress(db, spans, run))
+  ready_on = in_run.map(((_, span)) => span.ready)
+  owner = access.owner_details(db, user, number)
+  kind = db.kind(lot.kind)
+  ShownLot {
+    number,
+    run: lot.run,
+    status: in_run.map(((status, _)) => status) else :without_run,
+    kind: lot.kind,
+    kind_name: kind.name,
+    days: kind.days,
+    bundles: lot.bundles,
+    needed_by: lot.needed_by,
+    ready_on,
+    days_late: days_past(lot.needed_by, ready_on),
+    days_pushed_back: days_past(lot.first_ready_on, ready_on),
+    buyer: owner?.name else "",
+    job: owner?.notes.job else "",
+    is_mine: lot.buyer_id == user.id,
+  }
+}
+
+fn days_past(day: Date, ready_on: Date?) -> Int {
+  max(0, time.days_between(day, ready_on else day))
 }
