@@ -27,3 +27,7 @@
 - A run lasts as long as its slowest lot needs, and all its lots are ready together. An empty run takes no days.
 - Runs go in the queue's order. Each starts on the latest of today, its own earliest start, and the day that the run before it is ready. There's no gap for loading or cooling, so count those in the drying days.
 - A lot that's ready on the day that it's needed is on time.
+- A run that's still in the kiln after its due date counts as ready today, so the queue slips a day each day. So does a queue that nobody starts.
+- Only the first run in the queue can start, and only if it has a lot. If its lots have changed since the kiln master looked, they're asked to look again.
+- The kiln master may start a run before its earliest start, or finish it before it's due. Either can be recorded afterward, but not ahead, and not so that two runs overlap. A drying run's dates can be revised, and a finished run's can't.
+- Each run has its own capacity, of 1 to 500 bundles, and its earliest start is within five years. Only an empty, queued run can be removed.

@@ -75,6 +75,7 @@ fn set_up_users(name: Str) -> Customer {
     staff_only: [
       "/_calls/people/*",
       "/_calls/planning/*",
+      "/_calls/recording/*",
       "/_calls/kinds/* except /_calls/kinds/list",
     ],
     refused: [(signed_out, "/_calls/account/my_name"), (clerk, only_for_admins)],

@@ -53,6 +53,12 @@ export query current(user: User, db: State, now: Now) -> Board {
   Board { today, runs: spans.keys().map(number => shown_run(db, user, spans, number)) }
 }
 
+// The finished runs, latest first.
+export query history(user: User, db: State) -> List<ShownRun> {
+  numbers = db.runs.all_by(it => it.finished).reversed().keys()
+  numbers.map(number => shown_run(db, user, Map(), number))
+}
+
 // A buyer gets their own lots, and the kiln master gets everyone's.
 export query lots(user: User, db: State, now: Now) -> List<ShownLot> {
   spans = timetable.spans(db, db.today(now))

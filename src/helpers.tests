@@ -1,5 +1,5 @@
 // What the scenes share. Each scene starts on Monday, March 1, 2027.
-import calls { ExportCall }
+import calls { ExportCall, Seen }
 import time { Date }
 import server/scenarios { TestClient }
 import ./account { signed_in }
@@ -8,6 +8,7 @@ import ./kinds
 import ./lots
 import ./offers { Boards }
 import ./planning { RunPlan }
+import ./recording { LoadingList }
 
 // These kinds take 7, 14 and 28 days.
 pub const pine = 1
@@ -30,6 +31,14 @@ pub fn set_up_kiln(runs: Int) -> TestClient {
 
 pub fn adding(run: Int, kind: Int, bundles: Int, needed_by: Str, job: Str = "") -> ExportCall<Int> {
   Server.lots.add(run, Boards { kind, bundles, needed_by: on(needed_by) }, job)
+}
+
+// The call that starts a run with the lots that this person sees in it now.
+pub fn starting(person: TestClient, number: Int, day: Str = "03-01") -> ExportCall<()> {
+  runs = person.send(Server.board.current()).runs
+  run = runs.first_where(it => it.number == number) else panic("no such run")
+  loading = LoadingList { run: number, lots: run.lots.map(lot => lot.number), days: run.days }
+  Server.recording.start(Seen.of(loading), on(day))
 }
 
 // Takes a month and a day of 2027, as in "03-15".

@@ -8,6 +8,7 @@ import ./kinds
 import ./lots
 import ./people
 import ./planning
+import ./recording
 import ./reset
 import ./state { database }
 
@@ -26,6 +27,7 @@ pub fn add(edit router: backend.Router) {
   lots.add_routes(edit router)
   people.add_routes(edit router)
   planning.add_routes(edit router)
+  recording.add_routes(edit router)
   reset.add_routes(edit router)
   backend.add_sign_out(edit router, database)
   router.background(() => account_mail.send_codes(database))

@@ -3,6 +3,18 @@ import time { Date }
 import ./records { the_kiln }
 import ./state { State }
 
+pub fn runs_only_go_forward(before: State, after: State) -> Bool {
+  after.runs.all_changes(
+    before.runs,
+    (_, old_run, new_run) => match (old_run?.stage, new_run?.stage) {
+      (none, some(:queued)) | (some(:queued), none | some(:queued)) => true
+      (some(:queued | :drying(_, _)), some(:drying(_, _))) => true
+      (some(:drying(_, _)), some(:finished(_, _))) => true
+      (old_stage, new_stage) => old_stage == new_stage
+    },
+  )
+}
+
 fn is_queued(db: State, number: Int?) -> Bool {
   db.runs.get(number else return true) is some(run) and run.stage is :queued
 }

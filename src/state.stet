@@ -76,6 +76,12 @@ pub State is saved_state.Stored {
       tx.keeps_rule("only the kiln master plans and records runs", only_loads_change or is_master)
     proved require kept_runs
 
+    kept_order = tx.keeps_rule(
+      "a run goes from queued to drying to finished, and never back",
+      rules.runs_only_go_forward(before, after),
+    )
+    proved require kept_order
+
     kept_shut =
       tx.keeps_rule("a started run's lots never change", rules.started_runs_are_shut(before, after))
     proved require kept_shut

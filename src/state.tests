@@ -91,3 +91,16 @@ test "a run's load is the sum of its lots' bundles" {
   expect not is_allowed("bo", current => current.lots.insert(9, oak_lot("bo", 2)))
   expect not is_allowed("max", Role.master.rank(), current => current.runs.remove(2))
 }
+
+fn may_set_stage(number: Int, stage: Stage) -> Bool {
+  is_allowed("max", Role.master.rank(), current => current.runs.put(number, Run {
+    ..current.run(number),
+    stage,
+  }))
+}
+
+test "a run goes from queued to drying to finished, and never back" {
+  expect may_set_stage(3, :finished(day(-18), day(0)))
+  expect not may_set_stage(3, :queued)
+  expect not may_set_stage(2, :finished(day(0), day(0)))
+}

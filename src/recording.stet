@@ -1,0 +1,119 @@
+// The kiln master records when runs start and finish. They may do that days afterward, so each
+// mutation takes the date.
+import calls { Edit, Seen }
+import time { Date }
+import server/backend { Now, Staff }
+import ./access
+import ./records { Run, the_kiln }
+import ./state { State }
+import ./timetable
+import ./wording
+
+// What the kiln master saw as they shut the doors.
+pub data LoadingList { run: Int, lots: List<Int>, days: Int }
+
+pub data DryingDates { started_on: Date, due_on: Date }
+
+export mutation start(
+  _: Staff,
+  edit db: State,
+  now: Now,
+  seen: Seen<LoadingList>,
+  started_on: Date,
+) {
+  number = seen.value.run
+  run = access.queued_run(db, number)
+  today = db.today(now)
+  loading = next_loading_list(db, today, number)
+  seen.check_unchanged(
+    loading,
+    message: "This run's lots have changed since you looked. Check what's in the kiln, and try again.",
+  )
+  check_start_date(db, started_on, today)
+  due_on = started_on.plus_days(loading.days) else panic("that's within a year of today")
+  db.runs.put(number, Run { ..run, stage: :drying(started_on, due_on) })
+}
+
+// Refuses unless this is the run that can go into the kiln now.
+fn next_loading_list(db: State, today: Date, number: Int) -> LoadingList {
+  if db.runs.find(it => it.drying, the_kiln) is some((drying, _)) {
+    fail calls.invalid("Run {drying} is still in the kiln. Record that it has finished first.")
+  }
+
+  queue = timetable.queue(db, today)
+  next = queue.runs[0]
+  if next.number != number {
+    fail calls.invalid("Run {next.number} is ahead of run {number} in the queue.")
+  }
+
+  if next.lots.is_empty() { fail calls.invalid("Run {number} has no lots to dry.") }
+  LoadingList { run: number, lots: next.lots.map(lot => lot.number), days: next.days() }
+}
+
+fn check_start_date(db: State, day: Date, today: Date) {
+  if day > today {
+    fail calls.invalid("That day hasn't come yet.", field: "started_on")
+  }
+
+  if time.days_between(day, today) > 365 {
+    fail calls.invalid("That's over a year ago.", field: "started_on")
+  }
+
+  for last in db.runs.all_by(it => it.finished).reversed().limit(1) {
+    if last.value().stage is :finished(_, finished_on) and day < finished_on {
+      fail calls.invalid(
+        "Run {last.key()} was in the kiln until {wording.date(finished_on)}.",
+        field: "started_on",
+      )
+    }
+  }
+}
+
+// For boards that need longer than planned, or a start that was recorded on the wrong day.
+export mutation revise(
+  _: Staff,
+  edit db: State,
+  now: Now,
+  number: Int,
+  change: Edit<DryingDates>,
+) -> DryingDates {
+  saved = drying_dates(db, number)
+  dates = change.over(saved)
+  today = db.today(now)
+  if dates.started_on != saved.started_on { check_start_date(db, dates.started_on, today) }
+  if dates.due_on <= dates.started_on {
+    fail calls.invalid("Choose a day after it started.", field: "due_on")
+  }
+
+  if time.days_between(today, dates.due_on) > 365 {
+    fail calls.invalid("That's over a year from now.", field: "due_on")
+  }
+
+  db.runs.put(number, Run { ..db.run(number), stage: :drying(dates.started_on, dates.due_on) })
+  dates
+}
+
+export mutation finish(_: Staff, edit db: State, now: Now, number: Int, finished_on: Date) {
+  started_on = drying_dates(db, number).started_on
+  if finished_on > db.today(now) {
+    fail calls.invalid("That day hasn't come yet.", field: "finished_on")
+  }
+
+  if finished_on < started_on {
+    fail calls.invalid(
+      "Run {number} only started on {wording.date(started_on)}.",
+      field: "finished_on",
+    )
+  }
+
+  db.runs.put(number, Run { ..db.run(number), stage: :finished(started_on, finished_on) })
+}
+
+fn drying_dates(db: State, number: Int) -> DryingDates {
+  run = db.runs.get(number) else fail calls.not_found("There's no run {number}.")
+  match run.stage {
+    :queued => fail calls.invalid("Run {number} hasn't started.")
+    :drying(started_on, due_on) => DryingDates { started_on, due_on }
+    :finished(_, _) => fail calls.invalid("Run {number} has already finished.")
+  }
+}

@@ -1,0 +1,137 @@
+import tasks
+import server/scenarios { wait }
+import ./account { joined }
+import ./board
+import ./helpers { adding, oak, on, pine, runs_seen_by, set_up_kiln, starting }
+import ./lots
+import ./main { play }
+
+with scenarios
+
+test "a started run takes nothing more, and gives nothing back" {
+  play(() => {
+    (master, ann) = (set_up_kiln(runs: 1), joined("ann"))
+    lot = ann.send(adding(1, pine, 2, "12-01"))
+    master.send(starting(master, 1))
+    if each(false, true) { master.send(Server.recording.finish(1, on("03-01"))) }
+    expect ann.send(adding(1, pine, 1, "12-01")) fails e
+      and e.message.starts_with("Run 1 has already started")
+    expect ann.send(Server.lots.withdraw(lot)) fails e
+      and e.message.starts_with("Run 1 has already started")
+  })
+}
+
+test "a lot that races the start is either refused, or makes the kiln master look again" {
+  play(() => {
+    simulate(only: [], () => {
+      (master, ann) = (set_up_kiln(runs: 1), joined("ann"))
+      _ = ann.send(adding(1, pine, 2, "12-01"))
+      shutting = starting(master, 1)
+      replies = tasks.map_index(2, i => {
+        if i == 0 { master.post_call(shutting) } else { ann.post_call(adding(1, oak, 1, "12-01")) }
+      })
+
+      expect replies.count(reply => reply.status() == 200) == 1
+    })
+  })
+}
+
+test "runs start in order, one at a time, and never empty" {
+  play(() => {
+    master = set_up_kiln(runs: 2)
+    _ = master.send(adding(2, pine, 1, "12-01"))
+    expect master.send(starting(master, 1)) fails e and e.message == "Run 1 has no lots to dry."
+    expect master.send(starting(master, 2)) fails e and e.message.starts_with("Run 1 is ahead")
+    _ = master.send(adding(1, pine, 1, "12-01"))
+    master.send(starting(master, 1))
+    expect master.send(starting(master, 1)) fails e
+      and e.message.starts_with("Run 1 has already started")
+    expect master.send(starting(master, 2)) fails e
+      and e.message.starts_with("Run 1 is still in the kiln")
+    expect master.send(Server.recording.finish(2, on("03-01"))) fails e
+      and e.message == "Run 2 hasn't started."
+  })
+}
+
+test "an overdue run pushes the queue back each day, and a late lot closes its run" {
+  play(() => {
+    master = set_up_kiln(runs: 3)
+    for run in [1, 2] { _ = master.send(adding(run, pine, 1, "03-15")) }
+    master.send(starting(master, 1, "02-20"))
+    expect runs_seen_by(master)[..2] == ["1: 1/10 02-20 03-01", "2: 1/10 03-01 03-08"]
+    wait(24h)
+    expect runs_seen_by(master)[..2] == ["1: 1/10 02-20 03-02", "2: 1/10 03-02 03-09"]
+
+    dates = DryingDates { started_on: on("02-20"), due_on: on("02-27") }
+    _ = master.send(Server.recording.revise(1, Edit.of(dates, DryingDates {
+      ..dates,
+      due_on: on("03-08"),
+    })))
+
+    expect runs_seen_by(master)[1] == "2: 1/10 03-08 03-15"
+    wait(168h)
+    expect master.send(Server.board.lots()).map(lot => lot.days_late) == [0, 1]
+    expect master.send(adding(2, pine, 1, "12-01")) fails e and e.message.contains("Lot 2 in run 2")
+    _ = master.send(adding(3, pine, 1, "12-01"))
+  })
+}
+
+test "a run that finishes early brings the queue forward, and goes into the history" {
+  play(() => {
+    master = set_up_kiln(runs: 2)
+    for run in [1, 2] { _ = master.send(adding(run, oak, 1, "12-01")) }
+    master.send(starting(master, 1, "02-10"))
+    master.send(Server.recording.finish(1, on("02-28")))
+    expect runs_seen_by(master) == ["2: 1/10 03-01 03-29"]
+    expect master.send(Server.board.history()).map(run => (run.number, run.days)) == [(1, 18)]
+    expect master.send(Server.board.lots())[0].ready_on == on("02-28")
+    expect master.send(Server.recording.finish(1, on("03-01"))) fails e
+      and e.message == "Run 1 has already finished."
+    expect master.send(starting(master, 2, "02-27")) fails e
+      and e.message == "Run 1 was in the kiln until Feb 28, 2027."
+    master.send(starting(master, 2, "02-28"))
+  })
+}
+
+test "impossible dates are refused" {
+  play(() => {
+    master = set_up_kiln(runs: 1)
+    _ = master.send(adding(1, pine, 1, "12-01"))
+    expect master.send(starting(master, 1, "03-02")) fails e
+      and e.message == "That day hasn't come yet."
+    master.send(starting(master, 1))
+    expect master.send(Server.recording.finish(1, on("03-02"))) fails e
+      and e.message == "That day hasn't come yet."
+    expect master.send(Server.recording.finish(1, on("02-28"))) fails e
+      and e.message.starts_with("Run 1 only started")
+
+    dates = DryingDates { started_on: on("03-01"), due_on: on("03-08") }
+    for (wrong, reason) in [
+      (DryingDates { ..dates, due_on: on("03-01") }, "Choose a day after it started."),
+      (
+        DryingDates { ..dates, due_on: Date { year: 9999, month: 12, day: 31 } },
+        "That's over a year from now.",
+      ),
+      (
+        DryingDates { ..dates, started_on: Date { year: 27, month: 3, day: 1 } },
+        "That's over a year ago.",
+      ),
+    ] {
+      expect master.send(Server.recording.revise(1, Edit.of(dates, wrong))) fails e
+        and e.message == reason
+    }
+  })
+}
+
+test "a buyer can't record anything" {
+  play(() => {
+    (master, ann) = (set_up_kiln(runs: 1), joined("ann"))
+    _ = ann.send(adding(1, pine, 1, "12-01"))
+    expect ann.send(starting(ann, 1)) fails e and e.kind is :forbidden
+    master.send(starting(master, 1))
+    dates = DryingDates { started_on: on("03-01"), due_on: on("03-08") }
+    expect ann.send(Server.recording.revise(1, Edit.of(dates, dates))) fails e
+      and e.kind is :forbidden
+    expect ann.send(Server.recording.finish(1, on("03-01"))) fails e and e.kind is :forbidden
+  })
+}
