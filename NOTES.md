@@ -31,3 +31,5 @@
 - Only the first run in the queue can start, and only if it has a lot. If its lots have changed since the kiln master looked, they're asked to look again.
 - The kiln master may start a run before its earliest start, or finish it before it's due. Either can be recorded afterward, but not ahead, and not so that two runs overlap. A drying run's dates can be revised, and a finished run's can't.
 - Each run has its own capacity, of 1 to 500 bundles, and its earliest start is within five years. Only an empty, queued run can be removed.
+- Until its run starts, a buyer may change a lot's job and date, though never to a sooner date that its run would miss. To change its kind or bundles, they withdraw it and add another.
+- A lot that the kiln master takes out stays in its buyer's list until they pick another run or withdraw it.

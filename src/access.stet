@@ -21,17 +21,18 @@ pub fn queued_run(db: State, number: Int) -> Run {
   run
 }
 
-fn saved_lot(db: State, number: Int) -> Lot {
+// Everyone may see a lot's boards and its date, which explain the schedule.
+pub fn lot(db: State, number: Int) -> Lot {
   db.lots.get(number)
     else fail calls.not_found("There's no lot {number}. It may have been withdrawn.")
 }
 
 // Returns a lot that's this buyer's, and hasn't gone into the kiln.
 pub fn own_waiting_lot(db: State, buyer_id: Str, number: Int) -> Lot {
-  lot = saved_lot(db, number)
-  if lot.buyer_id != buyer_id { fail calls.forbidden("Lot {number} isn't yours.") }
-  if lot.run is some(run) { _ = queued_run(db, run) }
-  lot
+  saved = lot(db, number)
+  if saved.buyer_id != buyer_id { fail calls.forbidden("Lot {number} isn't yours.") }
+  if saved.run is some(run) { _ = queued_run(db, run) }
+  saved
 }
 
 pub fn listed_lots(db: State, user: User) -> List<(Int, Lot)> {

@@ -19,6 +19,7 @@ test "each route keeps users apart" with scenarios {
     :shared("/_calls/kinds/list"),
     :shared("/_calls/board/*"),
     :shared("/_calls/lots/add"),
+    :shared_input("/_calls/lots/move_to", "run"),
   ])
 }
 

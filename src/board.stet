@@ -1,4 +1,5 @@
 // What the screens show of the runs and their lots.
+import calls
 import fields
 import time { Date }
 import server/backend { Now, User }
@@ -10,7 +11,7 @@ import ./timetable { Span }
 
 pub type Status = without_run | queued | drying | finished
 
-// `buyer` and `job` are blank unless the user may see them.
+// `buyer`, `job` and `why_taken_out` are blank unless the user may see them.
 pub data ShownLot {
   key number: Int,
   run: Int?,
@@ -25,6 +26,7 @@ pub data ShownLot {
   days_pushed_back: Int,
   buyer: Text,
   job: Text,
+  why_taken_out: Text,
   is_mine: Bool,
 }
 
@@ -63,6 +65,18 @@ export query history(user: User, db: State) -> List<ShownRun> {
 export query lots(user: User, db: State, now: Now) -> List<ShownLot> {
   spans = timetable.spans(db, db.today(now))
   access.listed_lots(db, user).map(((number, lot)) => shown_lot(db, user, spans, number, lot))
+}
+
+export query one_lot(user: User, db: State, now: Now, number: Int) -> ShownLot {
+  shown_lot(db, user, timetable.spans(db, db.today(now)), number, access.lot(db, number))
+}
+
+export query one_run(user: User, db: State, now: Now, number: Int) -> ShownRun {
+  if not db.runs.has(number) {
+    fail calls.not_found("There's no run {number}. It may have been removed.")
+  }
+
+  shown_run(db, user, timetable.spans(db, db.today(now)), number)
 }
 
 fn progress(db: State, spans: Map<Int, Span>, number: Int) -> (Status, Span) {
@@ -107,6 +121,7 @@ fn shown_lot(db: State, user: User, spans: Map<Int, Span>, number: Int, lot: Lot
     days_pushed_back: days_past(lot.first_ready_on, ready_on),
     buyer: owner?.name else "",
     job: owner?.notes.job else "",
+    why_taken_out: owner?.notes.why_taken_out else "",
     is_mine: lot.buyer_id == user.id,
   }
 }

@@ -1,10 +1,16 @@
-// Buyers put their lots into runs, and withdraw them.
-import server/backend { Tx }
+// Buyers add, change, move and withdraw their lots, and the kiln master takes them out of runs.
+import calls { Edit }
+import time { Date }
+import server/backend { Staff, Tx, User }
 import server/private_rows { Private }
 import ./access
 import ./offers { Boards }
-import ./records { JobName, Lot, LotNotes, Run }
+import ./records { JobName, Lot, LotNotes, Reason, Run }
 import ./state { State }
+import ./timetable
+import ./wording
+
+pub data LotDetails { needed_by: Date, job: JobName }
 
 // Returns the new lot's number.
 export mutation add(
@@ -15,6 +21,7 @@ export mutation add(
   job: JobName = "",
 ) -> Int {
   _ = access.queued_run(db, run)
+  check_new_boards(db, boards, db.today(tx.now))
   number = db.last_lot + 1
   first_ready_on = offers.check_join(db, db.today(tx.now), run, number, boards)
   Boards { kind, bundles, needed_by } = boards
@@ -33,6 +40,75 @@ export mutation add(
   number
 }
 
+fn check_new_boards(db: State, boards: Boards, today: Date) {
+  if db.kinds.get(boards.kind) is some(kind) and not kind.is_offered {
+    fail calls.invalid("The kiln master no longer takes {kind.name}.")
+  }
+
+  if boards.needed_by < today {
+    fail calls.invalid("The day that it's needed by has already passed.")
+  }
+}
+
+export mutation change(
+  user: User,
+  edit db: State,
+  edit tx: Tx,
+  number: Int,
+  details: Edit<LotDetails>,
+) -> LotDetails {
+  lot = access.own_waiting_lot(db, tx.user_id, number)
+  notes = notes_of(db, user, number)
+  edited = details.over(LotDetails { needed_by: lot.needed_by, job: notes.job })
+  if edited.needed_by < lot.needed_by {
+    check_sooner_date(db, lot, edited.needed_by, db.today(tx.now))
+  }
+
+  db.lots.put(number, Lot { ..lot, needed_by: edited.needed_by })
+  db.notes.put(number, Private(lot.buyer_id, LotNotes { ..notes, job: edited.job }))
+  edited
+}
+
+// A late lot closes runs to everyone, so a buyer mustn't make their own lot late.
+fn check_sooner_date(db: State, lot: Lot, needed_by: Date, today: Date) {
+  if needed_by < today {
+    fail calls.invalid("That day has already passed.", field: "needed_by")
+  }
+
+  run = lot.run else return
+  if timetable.spans(db, today).get(run) is some(span) and needed_by < span.ready {
+    fail calls.invalid(
+      "Run {run} won't be ready until {wording.date(span.ready)}.",
+      field: "needed_by",
+    )
+  }
+}
+
+// This is one change, so a lot that's refused keeps the place that it had.
+export mutation move_to(edit db: State, edit tx: Tx, number: Int, run: Int) {
+  lot = access.own_waiting_lot(db, tx.user_id, number)
+  if lot.run == run { return }
+  _ = access.queued_run(db, run)
+  first_ready_on = offers.check_join(db, db.today(tx.now), run, number, Boards(lot))
+  db.lots.put(number, Lot { ..lot, run, first_ready_on })
+  if lot.run is some(left) { add_to_load(edit db, left, -lot.bundles) }
+  add_to_load(edit db, run, lot.bundles)
+}
+
+// The lot stays its buyer's, and they can pick another run for it.
+export mutation take_out(staff: Staff, edit db: State, number: Int, run: Int, reason: Reason) {
+  _ = access.queued_run(db, run)
+  lot = access.lot(db, number)
+  if lot.run != run {
+    fail calls.invalid("Lot {number} has already left run {run}.")
+  }
+
+  notes = LotNotes { ..notes_of(db, User.of_staff(staff), number), why_taken_out: reason }
+  db.lots.put(number, Lot { ..lot, run: none })
+  db.notes.put(number, Private(lot.buyer_id, notes))
+  add_to_load(edit db, run, -lot.bundles)
+}
+
 export mutation withdraw(edit db: State, edit tx: Tx, number: Int) {
   lot = access.own_waiting_lot(db, tx.user_id, number)
   db.lots.remove(number)
@@ -43,4 +119,8 @@ export mutation withdraw(edit db: State, edit tx: Tx, number: Int) {
 fn add_to_load(edit db: State, number: Int, bundles: Int) {
   run = db.run(number)
   db.runs.put(number, Run { ..run, load: run.load + bundles })
+}
+
+fn notes_of(db: State, user: User, number: Int) -> LotNotes {
+  access.owner_details(db, user, number)?.notes else panic("the caller has checked who is asking")
 }

@@ -1,7 +1,8 @@
 import tasks
 import server/scenarios { anonymous, kill, start, wait }
 import ./account { joined }
-import ./helpers { adding, oak, pine, runs_seen_by, set_up_kiln }
+import ./board
+import ./helpers { adding, oak, on, pine, runs_seen_by, set_up_kiln, starting }
 import ./main { play }
 
 with scenarios
@@ -87,5 +88,73 @@ test "a lot is saved once, even if the server crashes or its disk fails" {
     kill()
     start([])
     expect runs_seen_by(ann) == ["1: 4/10 03-01 03-29"]
+  })
+}
+
+// ## Changing and moving
+
+fn redating(number: Int, was: Str, now: Str) -> calls.ExportCall<LotDetails> {
+  details = LotDetails { needed_by: on(was), job: "" }
+  Server.lots.change(number, Edit.of(details, LotDetails { ..details, needed_by: on(now) }))
+}
+
+test "a later date lets a slow lot in, and then can't be brought back" {
+  play(() => {
+    (_, ann, bo) = (set_up_kiln(runs: 1), joined("ann"), joined("bo"))
+    lot = ann.send(adding(1, pine, 1, "03-10"))
+    expect bo.send(adding(1, oak, 1, "12-01")) fails e and e.message.contains("Lot 1 in run 1")
+    _ = ann.send(redating(lot, "03-10", "04-01"))
+    _ = bo.send(adding(1, oak, 1, "12-01"))
+    expect ann.send(redating(lot, "04-01", "03-28")) fails e
+      and e.message == "Run 1 won't be ready until Mar 29, 2027."
+    _ = ann.send(redating(lot, "04-01", "03-29"))
+  })
+}
+
+test "a lot that moves is counted once, and keeps its place if it's refused" {
+  play(() => {
+    (_, ann) = (set_up_kiln(runs: 3), joined("ann"))
+    slow = ann.send(adding(1, oak, 6, "04-05"))
+    quick = ann.send(adding(2, pine, 5, "12-01"))
+    expect ann.send(Server.lots.move_to(slow, 2)) fails e
+      and e.message.ends_with("room for 5 bundles.")
+    ann.send(Server.lots.move_to(slow, 3))
+    _ = ann.send(redating(quick, "12-01", "03-08"))
+    expect ann.send(Server.lots.move_to(slow, 1)) fails e and e.message.contains("Lot 2 in run 2")
+    expect runs_seen_by(ann)
+      == ["1: 0/10 03-01 03-01", "2: 5/10 03-01 03-08", "3: 6/10 03-08 04-05"]
+  })
+}
+
+test "a lot that's taken out tells its buyer why, and can join another run" {
+  play(() => {
+    (master, ann) = (set_up_kiln(runs: 2), joined("ann"))
+    lot = ann.send(adding(1, oak, 4, "12-01"))
+    taking_out = Server.lots.take_out(lot, 1, "It never arrived.")
+    master.send(taking_out)
+    shown = ann.send(Server.board.one_lot(lot))
+    expect shown.status is :without_run and shown.why_taken_out == "It never arrived."
+    expect joined("bo").send(Server.board.one_lot(lot)).why_taken_out == ""
+
+    ann.send(Server.lots.move_to(lot, 2))
+    expect master.send(taking_out) fails e and e.message == "Lot 1 has already left run 1."
+    expect runs_seen_by(ann) == ["1: 0/10 03-01 03-01", "2: 4/10 03-01 03-29"]
+  })
+}
+
+test "a lot can't be touched by another buyer, or by anyone once its run has started" {
+  play(() => {
+    (master, ann, bo) = (set_up_kiln(runs: 2), joined("ann"), joined("bo"))
+    for run in [1, 2] { _ = ann.send(adding(run, pine, 1, "12-01")) }
+    expect bo.send(redating(1, "12-01", "12-02")) fails e and e.kind is :forbidden
+    expect bo.send(Server.lots.move_to(1, 2)) fails e and e.kind is :forbidden
+    expect bo.send(Server.lots.take_out(1, 1, "Mine")) fails e and e.kind is :forbidden
+
+    master.send(starting(master, 1))
+    shut = "Run 1 has already started"
+    expect ann.send(redating(1, "12-01", "12-02")) fails e and e.message.starts_with(shut)
+    expect ann.send(Server.lots.move_to(1, 2)) fails e and e.message.starts_with(shut)
+    expect ann.send(Server.lots.move_to(2, 1)) fails e and e.message.starts_with(shut)
+    expect master.send(Server.lots.take_out(1, 1, "Oops")) fails e and e.message.starts_with(shut)
   })
 }

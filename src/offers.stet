@@ -1,7 +1,7 @@
 // Which runs a lot can join, and why it can't join the others.
 import calls
 import time { Date }
-import ./records { Bundles }
+import ./records { Bundles, Lot }
 import ./schedule { Queue }
 import ./state { State }
 import ./timetable { Span }
@@ -9,22 +9,26 @@ import ./wording
 
 pub data Boards { kind: Int, bundles: Bundles, needed_by: Date }
 
-fn as_lot(db: State, number: Int, boards: Boards, today: Date) -> schedule.Lot {
+pub fn Boards.new(lot: Lot) -> Boards {
+  Boards { kind: lot.kind, bundles: lot.bundles, needed_by: lot.needed_by }
+}
+
+fn as_lot(db: State, number: Int, boards: Boards) -> schedule.Lot {
   kind = db.kinds.get(boards.kind) else fail calls.invalid("Choose a kind of board.")
-  if not kind.is_offered {
-    fail calls.invalid("The kiln master no longer takes {kind.name}.")
-  }
-
-  if boards.needed_by < today {
-    fail calls.invalid("The day that it's needed by has already passed.")
-  }
-
   schedule.Lot {
     number,
     days: kind.days,
     bundles: boards.bundles,
     needed_by: boards.needed_by.day_number(),
   }
+}
+
+// A lot that moves no longer slows the run that it leaves, which may be what lets it fit in
+// another.
+fn queue_without(db: State, today: Date, lot_number: Int) -> Queue {
+  var queue = timetable.queue(db, today)
+  for edit run in queue.runs { run.lots.retain(lot => lot.number != lot_number) }
+  queue
 }
 
 // Says why the lot can't join the run at this place in the queue, or gives none if it can.
@@ -54,8 +58,8 @@ fn why_too_late(late: [schedule.LateLot], own_number: Int) -> Text {
 
 // Returns when the lot would be ready in this queued run, and refuses if it can't join.
 pub fn check_join(db: State, today: Date, run: Int, lot_number: Int, boards: Boards) -> Date {
-  lot = as_lot(db, lot_number, boards, today)
-  queue = timetable.queue(db, today)
+  lot = as_lot(db, lot_number, boards)
+  queue = queue_without(db, today, lot_number)
   place = queue.runs.find_where(it => it.number == run) else panic("a queued run is in the queue")
   if refusal(queue, place, lot) is some(reason) {
     fail calls.invalid("Your lot can't join run {run}. {reason}")

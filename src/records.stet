@@ -82,5 +82,8 @@ pub LotIndexes is store.Indexes<Int, Lot> {
 
 pub type JobName = Text where it.char_count() <= 80, "Keep this to 80 characters."
 
+pub type Reason = Text
+  where not it.is_blank() and it.char_count() <= 200, "Give a reason of up to 200 characters."
+
 // What only a lot's buyer and the kiln master may read.
-pub data LotNotes { job: JobName }
+pub data LotNotes { job: JobName, why_taken_out: Text = "" }

@@ -1,6 +1,6 @@
 // The tests behind `State.rules`. Each compares the State before a change with the State after it.
 import time { Date }
-import ./records { the_kiln }
+import ./records { Lot, the_kiln }
 import ./state { State }
 
 pub fn runs_only_go_forward(before: State, after: State) -> Bool {
@@ -26,8 +26,10 @@ pub fn started_runs_are_shut(before: State, after: State) -> Bool {
   })
 }
 
-pub fn only_own_lots_change(before: State, after: State, user_id: Str) -> Bool {
+// All that the kiln master can do to someone else's lot is take it out of its run.
+pub fn only_own_lots_change(before: State, after: State, user_id: Str, is_master: Bool) -> Bool {
   after.lots.all_changes(before.lots, (_, old_lot, new_lot) => {
+    if is_master and old_lot is some(lot) and new_lot == (Lot { ..lot, run: none }) { return true }
     (old_lot is none or old_lot?.buyer_id == user_id)
       and (new_lot is none or new_lot?.buyer_id == user_id)
   })

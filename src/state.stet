@@ -86,7 +86,7 @@ pub State is saved_state.Stored {
       tx.keeps_rule("a started run's lots never change", rules.started_runs_are_shut(before, after))
     proved require kept_shut
 
-    only_own_lots = rules.only_own_lots_change(before, after, tx.user_id)
+    only_own_lots = rules.only_own_lots_change(before, after, tx.user_id, is_master)
     kept_own_lots =
       tx.keeps_rule("buyers add, change and withdraw only their own lots", only_own_lots)
     proved require kept_own_lots

@@ -104,3 +104,11 @@ test "a run goes from queued to drying to finished, and never back" {
   expect not may_set_stage(3, :queued)
   expect not may_set_stage(2, :finished(day(0), day(0)))
 }
+
+test "the kiln master can take a lot out of a queued run, and do nothing else to it" {
+  (master, taken_out) = (Role.master.rank(), Lot { ..oak_lot("ann", 2, needed_by: 65), run: none })
+  expect is_allowed("max", master, current => force_lot(edit current, 2, taken_out))
+  expect not is_allowed("bo", current => force_lot(edit current, 2, taken_out))
+  expect not is_allowed("max", master, current => force_lot(edit current, 2, none))
+  expect not is_allowed("max", master, current => force_lot(edit current, 2, oak_lot("ann", 2)))
+}
