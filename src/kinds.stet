@@ -1,8 +1,9 @@
 // The kinds of board, and how long each takes to dry.
-import calls
+import calls { Edit }
 import fields
 import unicode
-import server/backend { Staff, User }
+import server/backend { Now, Staff, User }
+import ./delays
 import ./records { DryingDays, Kind, KindName }
 import ./state { State }
 
@@ -24,6 +25,24 @@ export mutation add(_: Staff, edit db: State, name: KindName, days: DryingDays) 
   id = db.kinds.size() + 1
   check_name_is_free(db, id, name)
   db.kinds.insert(id, Kind { name, days })
+}
+
+export mutation change(
+  _: Staff,
+  edit db: State,
+  now: Now,
+  id: Int,
+  accepted_warning: Text,
+  details: Edit<KindDetails>,
+) -> KindDetails {
+  saved = db.kinds.get(id) else fail calls.not_found("There's no such kind of board.")
+  edited = details.over(KindDetails(saved))
+  check_name_is_free(db, id, edited.name)
+  today = db.today(now)
+  late_before = delays.lateness(db, today)
+  db.kinds.put(id, Kind { name: edited.name, days: edited.days, is_offered: edited.is_offered })
+  delays.check_accepted(db, today, late_before, accepted_warning)
+  edited
 }
 
 fn check_name_is_free(db: State, id: Int, name: Str) {

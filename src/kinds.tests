@@ -1,6 +1,8 @@
 import test_tabs { css }
 import server/scenarios
 import ./account { joined, signed_in }
+import ./helpers { adding, pine, set_up_kiln }
+import ./lots
 import ./main { play }
 
 test "the kiln master adds kinds, which a buyer sees by name" with scenarios, test_tabs {
@@ -27,5 +29,21 @@ test "a buyer can't add a kind, and nobody can add the same one twice" with scen
     master.send(adding)
     expect master.send(Server.kinds.add(" épicéa", 8)) fails e
       and e.message == "There's already a kind of board with that name."
+  })
+}
+
+test "a kind that's no longer offered takes no new lots, but an old one can move" with scenarios {
+  play(() => {
+    (master, ann) = (set_up_kiln(runs: 2), joined("ann"))
+    lot = ann.send(adding(1, pine, 1, "12-01"))
+    offered = KindDetails { name: "Pine", days: 7 }
+    _ = master.send(Server.kinds.change(pine, "", Edit.of(offered, KindDetails {
+      ..offered,
+      is_offered: false,
+    })))
+
+    expect ann.send(adding(1, pine, 1, "12-01")) fails e
+      and e.message == "The kiln master no longer takes Pine."
+    ann.send(Server.lots.move_to(lot, 2))
   })
 }

@@ -3,8 +3,10 @@ import calls { Edit }
 import time { Date }
 import server/backend { Now, Staff }
 import ./access
+import ./delays
 import ./records { Bundles, Run }
 import ./state { State }
+import ./timetable
 
 // A run with no `not_before` starts as soon as the kiln is free.
 pub data RunPlan { capacity: Bundles, not_before: Date? = none }
@@ -27,6 +29,7 @@ export mutation change_run(
   edit db: State,
   now: Now,
   number: Int,
+  accepted_warning: Text,
   change: Edit<RunPlan>,
 ) -> RunPlan {
   run = access.queued_run(db, number)
@@ -37,8 +40,31 @@ export mutation change_run(
     fail calls.invalid("Run {number} already holds {run.load} bundles.", field: "capacity")
   }
 
+  late_before = delays.lateness(db, today)
   db.runs.put(number, Run { ..run, not_before: plan.not_before, capacity: plan.capacity })
+  delays.check_accepted(db, today, late_before, accepted_warning)
   plan
+}
+
+export mutation reorder(
+  _: Staff,
+  edit db: State,
+  now: Now,
+  old_order: List<Int>,
+  new_order: List<Int>,
+  accepted_warning: Text,
+) {
+  if old_order != timetable.queued_runs(db) {
+    fail calls.invalid("The queue has changed since you looked. Close this, and start again.")
+  }
+
+  if new_order.sorted() != old_order.sorted() { fail calls.invalid("List each queued run once.") }
+  today = db.today(now)
+  late_before = delays.lateness(db, today)
+
+  // These turns are all lower than the next run's number, so that run will still go last.
+  for turn, number in new_order { db.runs.put(number, Run { ..db.run(number), turn }) }
+  delays.check_accepted(db, today, late_before, accepted_warning)
 }
 
 export mutation remove_run(_: Staff, edit db: State, number: Int) {

@@ -10,13 +10,13 @@ test "the kiln master queues, changes and removes runs, and no number is used tw
     (master, plan) = (signed_in("admin"), RunPlan { capacity: 10 })
     for _ in 0..3 { _ = master.send(Server.planning.add_run(plan)) }
     later = RunPlan { capacity: 8, not_before: on("03-10") }
-    _ = master.send(Server.planning.change_run(2, Edit.of(plan, later)))
+    _ = master.send(Server.planning.change_run(2, "", Edit.of(plan, later)))
     master.send(Server.planning.remove_run(3))
     expect master.send(Server.planning.add_run(plan)) == 4
     expect runs_seen_by(master)
       == ["1: 0/10 03-01 03-01", "2: 0/8 03-10 03-10", "4: 0/10 03-10 03-10"]
 
-    from_old_screen = Server.planning.change_run(2, Edit.of(plan, RunPlan { capacity: 9 }))
+    from_old_screen = Server.planning.change_run(2, "", Edit.of(plan, RunPlan { capacity: 9 }))
     expect master.send(from_old_screen) fails e and e.code == "changed_elsewhere"
   })
 }
@@ -41,7 +41,7 @@ test "a buyer can't plan runs" {
     (ann, plan) = (joined("ann"), RunPlan { capacity: 10 })
     _ = signed_in("admin").send(Server.planning.add_run(plan))
     expect ann.send(Server.planning.add_run(plan)) fails e and e.kind is :forbidden
-    expect ann.send(Server.planning.change_run(1, Edit.of(plan, plan))) fails e
+    expect ann.send(Server.planning.change_run(1, "", Edit.of(plan, plan))) fails e
       and e.kind is :forbidden
     expect ann.send(Server.planning.remove_run(1)) fails e and e.kind is :forbidden
   })
@@ -52,7 +52,7 @@ test "a run can't shrink below its load, or be removed with lots in it" {
     master = set_up_kiln(runs: 1)
     _ = joined("ann").send(adding(1, pine, 6, "12-01"))
     shrinking = Edit.of(RunPlan { capacity: 10 }, RunPlan { capacity: 5 })
-    expect master.send(Server.planning.change_run(1, shrinking)) fails e
+    expect master.send(Server.planning.change_run(1, "", shrinking)) fails e
       and e.message == "Run 1 already holds 6 bundles."
     expect master.send(Server.planning.remove_run(1)) fails e
       and e.message.starts_with("Run 1 has lots in it.")

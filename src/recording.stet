@@ -4,6 +4,7 @@ import calls { Edit, Seen }
 import time { Date }
 import server/backend { Now, Staff }
 import ./access
+import ./delays
 import ./records { Run, the_kiln }
 import ./state { State }
 import ./timetable
@@ -75,6 +76,7 @@ export mutation revise(
   edit db: State,
   now: Now,
   number: Int,
+  accepted_warning: Text,
   change: Edit<DryingDates>,
 ) -> DryingDates {
   saved = drying_dates(db, number)
@@ -89,7 +91,9 @@ export mutation revise(
     fail calls.invalid("That's over a year from now.", field: "due_on")
   }
 
+  late_before = delays.lateness(db, today)
   db.runs.put(number, Run { ..db.run(number), stage: :drying(dates.started_on, dates.due_on) })
+  delays.check_accepted(db, today, late_before, accepted_warning)
   dates
 }
 

@@ -63,7 +63,7 @@ test "an overdue run pushes the queue back each day, and a late lot closes its r
     expect runs_seen_by(master)[..2] == ["1: 1/10 02-20 03-02", "2: 1/10 03-02 03-09"]
 
     dates = DryingDates { started_on: on("02-20"), due_on: on("02-27") }
-    _ = master.send(Server.recording.revise(1, Edit.of(dates, DryingDates {
+    _ = master.send(Server.recording.revise(1, "", Edit.of(dates, DryingDates {
       ..dates,
       due_on: on("03-08"),
     })))
@@ -117,7 +117,7 @@ test "impossible dates are refused" {
         "That's over a year ago.",
       ),
     ] {
-      expect master.send(Server.recording.revise(1, Edit.of(dates, wrong))) fails e
+      expect master.send(Server.recording.revise(1, "", Edit.of(dates, wrong))) fails e
         and e.message == reason
     }
   })
@@ -130,7 +130,7 @@ test "a buyer can't record anything" {
     expect ann.send(starting(ann, 1)) fails e and e.kind is :forbidden
     master.send(starting(master, 1))
     dates = DryingDates { started_on: on("03-01"), due_on: on("03-08") }
-    expect ann.send(Server.recording.revise(1, Edit.of(dates, dates))) fails e
+    expect ann.send(Server.recording.revise(1, "", Edit.of(dates, dates))) fails e
       and e.kind is :forbidden
     expect ann.send(Server.recording.finish(1, on("03-01"))) fails e and e.kind is :forbidden
   })
