@@ -1,14 +1,14 @@
 // What the scenes share. Each scene starts on Monday, March 1, 2027.
-import calls { ExportCall, Seen }
+import calls { Edit, ExportCall, Seen }
 import time { Date }
 import server/scenarios { TestClient }
-import ./account { signed_in }
+import ./account { joined, signed_in }
 import ./board
 import ./kinds
 import ./lots
 import ./offers { Boards }
 import ./planning { RunPlan }
-import ./recording { LoadingList }
+import ./recording { DryingDates, LoadingList }
 
 // These kinds take 7, 14 and 28 days.
 pub const pine = 1
@@ -27,6 +27,28 @@ pub fn set_up_kiln(runs: Int) -> TestClient {
   }
 
   master
+}
+
+pub data People { master: TestClient, ann: TestClient, bo: TestClient }
+
+// Run 1 is drying until March 10. Run 2 has room for 4 and is ready on March 24, and run 3 is full
+// and is ready on March 31. Run 4 is empty, and can't start before April 5.
+pub fn busy_kiln() -> People {
+  (master, ann, bo) = (set_up_kiln(runs: 3), joined("ann"), joined("bo"))
+  _ = master.send(Server.planning.add_run(RunPlan { capacity: 10, not_before: on("04-05") }))
+  _ = ann.send(adding(1, pine, 5, "03-12", job: "Table"))
+  _ = bo.send(adding(1, pine, 3, "03-13", job: "Stools"))
+  master.send(starting(master, 1, "02-10"))
+  planned = DryingDates { started_on: on("02-10"), due_on: on("02-17") }
+  _ = master.send(Server.recording.revise(1, "", Edit.of(planned, DryingDates {
+    ..planned,
+    due_on: on("03-10"),
+  })))
+
+  _ = ann.send(adding(2, pine, 4, "04-10", job: "Shelves"))
+  _ = bo.send(adding(2, ash, 2, "05-01", job: "Chairs"))
+  _ = bo.send(adding(3, pine, 10, "04-14", job: "Beds"))
+  People { master, ann, bo }
 }
 
 pub fn adding(run: Int, kind: Int, bundles: Int, needed_by: Str, job: Str = "") -> ExportCall<Int> {

@@ -4,6 +4,7 @@ import extra/data_table
 import ../../src/account
 import ../../src/kinds { ListedKind }
 import ./forms { Field, FormButtons, FormDialog }
+import ./labels { KindLabel }
 import ./layout { Shell }
 
 view KindsScreen() at "/kinds" in Shell {
@@ -43,7 +44,7 @@ view KindTable(listed: List<ListedKind>) {
   >
     view cell(it, field) {
       match field {
-        "kind.name" => <span class="kind wood-{it.id % 8}">{it.kind.name}</span>
+        "kind.name" => <KindLabel id={it.id} name={it.kind.name}/>
         "bar" => <div class="days-bar wood-{it.id % 8}">
           <div style.width="{100 * it.kind.days / @longest}%"></div>
         </div>

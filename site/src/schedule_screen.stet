@@ -1,8 +1,69 @@
 // The first screen, which says when each run will be ready.
+import locale
+import time
+import ../../src/board { Board }
+import ./labels
 import ./layout { Shell }
+import ./run_card { RunCard }
 
 view ScheduleScreen() at "/" in Shell {
+  live kiln = await Server.board.current()
+
   <title>"Kiln schedule"</title>
-  <h1>"Kiln schedule"</h1>
-  <p class="empty">"No runs are queued yet."</p>
+  <header>
+    <hgroup><h1>"Kiln schedule"</h1><p>{locale.date(@kiln.today, :full)}</p></hgroup>
+  </header>
+  if @kiln.runs.is_empty() {
+    <p class="empty">"No runs are queued yet."</p>
+    return
+  }
+
+  <Figures kiln={@kiln}/>
+  <div class="stack">
+    for run in @kiln.runs { <RunCard run={run} today={@kiln.today}></RunCard> }
+  </div>
+}
+
+view Figures(kiln: Board) {
+  live open_runs = kiln.runs.filter(run => run.status is :queued and run.load < run.plan.capacity)
+  live lots = kiln.runs.flat_map(run => run.lots)
+  live late_count = @lots.count(lot => lot.days_late > 0)
+
+  <dl class="stats">
+    <div>
+      <dt>"In the kiln"</dt>
+      if kiln.runs.first_where(run => run.status is :drying) is some(drying) {
+        days_left = time.days_between(kiln.today, drying.due_on else kiln.today)
+        <dd>"Run {drying.number}"</dd>
+        <dd class.danger={days_left < 0}>{describe_wait(days_left)}</dd>
+      } else {
+        <dd>"Nothing"</dd>
+        <dd>"The doors are open"</dd>
+      }
+    </div>
+    <div>
+      <dt>"Room left"</dt>
+      <dd>{labels.bundles(@open_runs.sum(run => run.plan.capacity - run.load))}</dd>
+      <dd>"In {@open_runs.size.with_noun("queued run", "queued runs")}"</dd>
+    </div>
+    <div>
+      <dt>"Lots to dry"</dt>
+      <dd>{@lots.size}</dd>
+      <dd class.danger={@late_count > 0}>
+        if @late_count == 0 { "None late" } else { "{@late_count} late" }
+      </dd>
+    </div>
+    if @lots.filter_map(lot => lot.ready_on).max() is some(last_day) {
+      <div>
+        <dt>"Everything ready by"</dt>
+        <dd>{labels.day(last_day, kiln.today)}</dd>
+        <dd>{describe_wait(time.days_between(kiln.today, last_day))}</dd>
+      </div>
+    }
+  </dl>
+}
+
+fn describe_wait(days: Int) -> Text {
+  if days == 0 { return "Due today" }
+  "{labels.days(days.abs())} {if days > 0 { "to go" } else { "overdue" }}"
 }

@@ -1,0 +1,26 @@
+// A drawing of the kiln, with a run's bundles stacked in it from the floor up.
+import ../../src/board { ShownRun }
+import ./labels
+
+pub view Chamber(run: ShownRun) {
+  live capacity = run.plan.capacity
+  live columns = F64(@capacity).sqrt().ceil().to_int_clamped(1, 500)
+  live width = 100.0 / F64(@columns)
+
+  <figure class.hot={run.status is :drying} class.crowded={@capacity > 64}>
+    <div class="roof"></div>
+    <div class="walls">
+      for lot in run.lots {
+        for i in 0..lot.bundles key i {
+          <div
+            class="bundle wood-{lot.kind % 8}"
+            style.width="{@width}%"
+            data-tip="Lot {lot.number}: {lot.kind_name}"
+          ></div>
+        }
+      }
+      for i in run.load..@capacity key i { <div class="space" style.width="{@width}%"></div> }
+    </div>
+    <figcaption>"{run.load} of {labels.bundles(@capacity)}"</figcaption>
+  </figure>
+}

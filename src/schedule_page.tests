@@ -1,0 +1,62 @@
+// What the schedule screen shows. The answers are worked out by hand from `busy_kiln`.
+import test_tabs { css }
+import server/scenarios { becomes_true, wait }
+import ./helpers { adding, busy_kiln, oak, set_up_kiln }
+import ./main { play }
+
+with scenarios
+
+test "a buyer sees each run's dates, load and lots" with test_tabs {
+  play(() => {
+    tab = busy_kiln().ann.open_tab("/")
+    expect tab.texts(css(".stats dd")) == [
+      "Run 1", "9 days to go", "14 bundles", "In 2 queued runs", "5", "None late", "Mar 31",
+      "30 days to go",
+    ]
+    expect tab.texts(css(".when")) == [
+      "Started Feb 10, ready Mar 10 · 28 days",
+      "Starts Mar 10, ready Mar 24 · 14 days",
+      "Starts Mar 24, ready Mar 31 · 7 days",
+      "Can start Apr 5",
+    ]
+    expect tab.texts(css("#run-2 .what > *"))
+      == ["4 × Pine", "Yours", "Lot 3 · Shelves", "2 × Ash", "Slowest", "Lot 4"]
+    expect tab.texts(css("#run-2 .needed > *"))
+      == ["Needed Apr 10", "17 days to spare", "Needed May 1", "38 days to spare"]
+    expect tab.texts(css("#run-2 figcaption")) == ["6 of 10 bundles"]
+    expect tab.count(css("#run-2 .bundle.wood-1")) == 4
+      and tab.count(css("#run-2 .bundle.wood-2")) == 2
+    expect tab.count(css("#run-2 .space")) == 4
+  })
+}
+
+test "an open screen follows another buyer's slower lot" with test_tabs {
+  play(() => {
+    people = busy_kiln()
+    tab = people.master.open_tab("/")
+    _ = people.bo.send(adding(2, oak, 1, "12-01", job: "Bench"))
+    expect becomes_true(5s, () => tab.is_visible("Lot 6 · Bench · bo"))
+    expect tab.texts(css(".when"))[1..] == [
+      "Starts Mar 10, ready Apr 7 · 28 days",
+      "Starts Apr 7, ready Apr 14 · 7 days",
+      "Can start Apr 14",
+    ]
+  })
+}
+
+test "an overdue run and its late lot stand out" with test_tabs {
+  play(() => {
+    ann = busy_kiln().ann
+    wait(24h * 12)
+    tab = ann.open_tab("/")
+    expect tab.texts(css(".stats .danger")) == ["3 days overdue", "1 late"]
+    expect tab.texts(css("#run-1 .when")) == ["Started Feb 10, was due out Mar 10"]
+    expect tab.texts(css("#run-1 .margin")) == ["1 day late", "Just in time"]
+  })
+}
+
+test "an empty queue says so" with test_tabs {
+  play(() => {
+    expect set_up_kiln(runs: 0).open_tab("/").is_visible("No runs are queued yet.")
+  })
+}
