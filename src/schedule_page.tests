@@ -1,5 +1,5 @@
 // What the schedule screen shows. The answers are worked out by hand from `busy_kiln`.
-import test_tabs { css }
+import test_tabs { BrowserTab, css }
 import server/scenarios { becomes_true, wait }
 import ./helpers { adding, busy_kiln, oak, set_up_kiln }
 import ./main { play }
@@ -52,11 +52,33 @@ test "an overdue run and its late lot stand out" with test_tabs {
     expect tab.texts(css(".stats .danger")) == ["3 days overdue", "1 late"]
     expect tab.texts(css("#run-1 .when")) == ["Started Feb 10, was due out Mar 10"]
     expect tab.texts(css("#run-1 .margin")) == ["1 day late", "Just in time"]
+    expect tab.count(css(".missed")) == 1
   })
 }
 
 test "an empty queue says so" with test_tabs {
   play(() => {
     expect set_up_kiln(runs: 0).open_tab("/").is_visible("No runs are queued yet.")
+  })
+}
+
+// The calendar is the chart's first child, so the first run's line is its second.
+pub fn drawn(tab: BrowserTab, line: Int, part: Str) -> Text {
+  style = tab.attribute(css(".line:nth-child({line + 1}) .{part}"), "style") else ""
+  style.replace(" ", "").replace(";", " ").trim()
+}
+
+// The timeline covers the 68 days from February 10 to April 19.
+test "the timeline puts each run and deadline at its date" with test_tabs {
+  play(() => {
+    tab = busy_kiln().ann.open_tab("/")
+    expect tab.texts(css(".line small"))
+      == ["Ready Mar 10", "Ready Mar 24", "Ready Mar 31", "Empty"]
+    expect tab.texts(css(".month")) == ["Mar", "Apr"]
+    expect drawn(tab, 1, "bar") == "left:0% width:41.18%"
+    expect drawn(tab, 2, "bar") == "left:41.18% width:20.59%"
+    expect drawn(tab, 2, "deadline") == "left:86.76%"
+    expect drawn(tab, 4, "bar") == "left:79.41% width:0%"
+    expect tab.count(css(".missed")) == 0
   })
 }

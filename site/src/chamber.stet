@@ -4,8 +4,7 @@ import ./labels
 
 pub view Chamber(run: ShownRun) {
   live capacity = run.plan.capacity
-  live columns = F64(@capacity).sqrt().ceil().to_int_clamped(1, 500)
-  live width = 100.0 / F64(@columns)
+  live width = 100.0 / F64(columns_for(@capacity))
 
   <figure class.hot={run.status is :drying} class.crowded={@capacity > 64}>
     <div class="roof"></div>
@@ -23,4 +22,10 @@ pub view Chamber(run: ShownRun) {
     </div>
     <figcaption>"{run.load} of {labels.bundles(@capacity)}"</figcaption>
   </figure>
+}
+
+// Picks a squarish grid with the fewest cells left over, so that a full run looks full.
+fn columns_for(capacity: Int) -> Int {
+  side = F64(capacity).sqrt().ceil().to_int_clamped(1, 500)
+  [side, side + 1, side + 2].min_by(columns => (-capacity).floor_mod(columns)) else side
 }

@@ -7,8 +7,17 @@
 
 .drawing { grid-area: drawing }
 
-header { grid-area: header; display: flex; flex-wrap: wrap; align-items: start; justify-content: space-between; gap: 0.5rem }
-h2 { display: inline; margin-inline-end: 0.6rem; font-size: 1.3rem; vertical-align: middle }
+header {
+  grid-area: header;
+  display: flex;
+  flex-wrap: wrap;
+  align-items: start;
+  justify-content: space-between;
+  gap: 0.5rem;
+  margin: 0;
+}
+
+h2 { display: inline; margin-inline-end: 0.6rem; font: 700 1.4rem var(--font-heading); vertical-align: middle }
 .when { margin: 0.2rem 0 0; color: var(--muted-foreground) }
 
 ul { grid-area: lots; margin: 0; padding: 0; list-style: none }

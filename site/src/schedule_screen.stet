@@ -5,6 +5,7 @@ import ../../src/board { Board }
 import ./labels
 import ./layout { Shell }
 import ./run_card { RunCard }
+import ./timeline { Bar, Timeline }
 
 view ScheduleScreen() at "/" in Shell {
   live kiln = await Server.board.current()
@@ -19,6 +20,7 @@ view ScheduleScreen() at "/" in Shell {
   }
 
   <Figures kiln={@kiln}/>
+  <Timeline bars={@kiln.runs.map(run => Bar.of(run))} today={@kiln.today}/>
   <div class="stack">
     for run in @kiln.runs { <RunCard run={run} today={@kiln.today}></RunCard> }
   </div>

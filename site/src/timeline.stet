@@ -1,0 +1,118 @@
+// The runs along a calendar, so that it's plain how each one waits for the last.
+import locale
+import time { Date }
+import ../../src/board { ShownRun }
+import ../../src/timetable { Span }
+import ./labels
+
+// `deadline` is the soonest day that one of the run's lots is needed. If `span` is only proposed,
+// `was` is where the run is now.
+pub data Bar { key run: Int, span: Span, was: Span, deadline: Date?, is_drying: Bool }
+
+pub fn Bar.of(run: ShownRun) -> Bar {
+  deadline = run.lots.map(lot => lot.needed_by).min()
+  Bar { run: run.number, span: run.span, was: run.span, deadline, is_drying: run.status is :drying }
+}
+
+// The days that the drawing covers.
+data Scale { first: Date, days: Int }
+
+// This leaves room for a deadline that comes soon after the last run.
+const days_after_last_run = 14
+
+fn Scale.around(bars: [Bar], today: Date) -> Scale {
+  first = min(today, bars.map(bar => bar.span.start).min() else today)
+  last = bars.map(bar => max(bar.span.ready, bar.was.ready)).max() else today
+  Scale { first, days: time.days_between(first, last) + days_after_last_run }
+}
+
+// These two are percentages of the drawing's width.
+fn Scale.at(self, day: Date) -> F64 { @between(@first, day) }
+
+fn Scale.between(self, start: Date, end: Date) -> F64 {
+  (10_000.0 * F64(time.days_between(start, end)) / F64(@days)).round() / 100.0
+}
+
+// The first days of the months to label, of which a phone has room for about six.
+fn Scale.months(self) -> List<Date> {
+  step = @days / 180 + 1
+  var months = List<Date>()
+  for count in 1..=7 {
+    month = @first.with_day(1).plus_months(count * step) else break
+    if @at(month) < 94.0 { months.push(month) }
+  }
+
+  months
+}
+
+pub view Timeline(bars: List<Bar>, today: Date) {
+  live scale = Scale.around(bars, today)
+
+  <figure class="timeline" aria-label="Timeline of the runs">
+    <div class="chart">
+      <div class="calendar" aria-hidden="true">
+        for month in @scale.months() key month {
+          <span class="month" style.left="{@scale.at(month)}%">
+            {locale.month_name(month.month, short: true)}
+            if month.year != today.year { " {month.year}" }
+          </span>
+        }
+        <span class="today" style.left="{@scale.at(today)}%">"Today"</span>
+      </div>
+      for bar in bars { <Track bar={bar} scale={@scale} today={today}/> }
+    </div>
+    <figcaption>
+      <span><i class="deadline"></i>"The first day that one of a run's lots is needed"</span>
+      if bars.any(bar => bar.span != bar.was) {
+        <span><i class="was"></i>"Where a run is now"</span>
+      }
+    </figcaption>
+  </figure>
+}
+
+view Track(bar: Bar, scale: Scale, today: Date) {
+  live span = bar.span
+  live days = time.days_between(@span.start, @span.ready)
+
+  <div class="line">
+    <div class="name">
+      "Run {bar.run}"
+      <small>
+        if @days == 0 { "Empty" } else { "Ready {labels.day(@span.ready, today)}" }
+      </small>
+    </div>
+    <div class="track">
+      if bar.was != @span {
+        <div
+          class="was"
+          style.left="{scale.at(bar.was.start)}%"
+          style.width="{scale.between(bar.was.start, bar.was.ready)}%"
+        ></div>
+      }
+      <div
+        class="bar"
+        class.drying={bar.is_drying}
+        class.moved={bar.was != @span}
+        style.left="{scale.at(@span.start)}%"
+        style.width="{scale.between(@span.start, @span.ready)}%"
+      >
+        <span>{labels.days(@days)}</span>
+      </div>
+      if bar.deadline is some(deadline) and scale.at(deadline) <= 100.0 {
+        if deadline > @span.ready {
+          <div
+            class="slack"
+            style.left="{scale.at(@span.ready)}%"
+            style.width="{scale.between(@span.ready, deadline)}%"
+          ></div>
+        }
+        <i
+          class="deadline"
+          class.missed={deadline < @span.ready}
+          style.left="{scale.at(deadline)}%"
+          data-tip="A lot is needed by {labels.day(deadline, today)}"
+        ></i>
+      }
+    </div>
+  </div>
+}
