@@ -18,6 +18,7 @@ test "each route keeps users apart" with scenarios {
     :shared("/_calls/reset/*"),
     :shared("/_calls/kinds/list"),
     :shared("/_calls/board/*"),
+    :shared("/_calls/offers/for_new_lot"),
     :shared("/_calls/lots/add"),
     :shared_input("/_calls/lots/move_to", "run"),
   ])

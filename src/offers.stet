@@ -1,6 +1,7 @@
 // Which runs a lot can join, and why it can't join the others.
 import calls
 import time { Date }
+import server/backend { Now, User }
 import ./records { Bundles, Lot }
 import ./schedule { Queue }
 import ./state { State }
@@ -66,4 +67,52 @@ pub fn check_join(db: State, today: Date, run: Int, lot_number: Int, boards: Boa
   }
 
   Span.of(queue.with_lot(place, lot).slots()[place]).ready
+}
+
+// ## What the page shows
+
+// A queued run as it would be with the lot in the queue. `deadline` is its lots' soonest date.
+pub data Outlook { run: Int, span: Span, deadline: Date? }
+
+// What would happen if the lot joined this run, whether or not it may.
+pub data Offer {
+  key run: Int,
+  refusal: Text?,
+  ready_on: Date,
+  added_days: Int,
+  delayed_lots: Int,
+  queue: List<Outlook>,
+}
+
+export query for_new_lot(_: User, db: State, now: Now, boards: Boards) -> List<Offer> {
+  offers(db, db.today(now), as_lot(db, db.last_lot + 1, boards))
+}
+
+fn offers(db: State, today: Date, lot: schedule.Lot) -> List<Offer> {
+  current_slots = timetable.queue(db, today).slots()
+  queue = queue_without(db, today, lot.number)
+  List.filled_by(queue.runs.size, place => offer(queue, current_slots, place, lot))
+}
+
+fn offer(queue: Queue, current_slots: [schedule.Slot], place: Size, lot: schedule.Lot) -> Offer {
+  joined = queue.with_lot(place, lot)
+  slots = joined.slots()
+  var delayed_lots = 0
+  for i, run in queue.runs {
+    if slots[i].ready > current_slots[i].ready { delayed_lots += run.lots.size }
+  }
+
+  Offer {
+    run: queue.runs[place].number,
+    refusal: refusal(queue, place, lot),
+    ready_on: Span.of(slots[place]).ready,
+    added_days: joined.runs[place].days() - queue.runs[place].days(),
+    delayed_lots,
+    queue: List.filled_by(slots.size, i => outlook(joined.runs[i], slots[i])),
+  }
+}
+
+fn outlook(run: schedule.Run, slot: schedule.Slot) -> Outlook {
+  deadline = run.lots.map(lot => Date.from_day_number(lot.needed_by)).min()
+  Outlook { run: run.number, span: Span.of(slot), deadline }
 }

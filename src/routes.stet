@@ -6,6 +6,7 @@ import ./account_mail
 import ./board
 import ./kinds
 import ./lots
+import ./offers
 import ./people
 import ./planning
 import ./recording
@@ -25,6 +26,7 @@ pub fn add(edit router: backend.Router) {
   board.add_routes(edit router)
   kinds.add_routes(edit router)
   lots.add_routes(edit router)
+  offers.add_routes(edit router)
   people.add_routes(edit router)
   planning.add_routes(edit router)
   recording.add_routes(edit router)

@@ -5,6 +5,7 @@ import site
 import ./layout { Layout }
 import ./account_screen
 import ./kinds_screen
+import ./new_lot_screen
 import ./people_screen
 import ./reset_screens
 import ./schedule_screen

@@ -38,6 +38,9 @@ pub view Shell(children: view()) in Layout {
     <header>
       <a class="brand" href="/"><Icon name={icons.flame}/>"Kiln Loads"</a>
       <nav>
+        <a href="/" aria-current={if is_in("") { "page" }}>
+          <Icon name={icons.calendar_range}/>"Schedule"
+        </a>
         <a href="/kinds" aria-current={if is_in("kinds") { "page" }}>
           <Icon name={icons.trees}/>"Drying days"
         </a>

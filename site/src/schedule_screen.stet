@@ -1,4 +1,5 @@
 // The first screen, which says when each run will be ready.
+import icons { Icon }
 import locale
 import time
 import ../../src/board { Board }
@@ -13,6 +14,7 @@ view ScheduleScreen() at "/" in Shell {
   <title>"Kiln schedule"</title>
   <header>
     <hgroup><h1>"Kiln schedule"</h1><p>{locale.date(@kiln.today, :full)}</p></hgroup>
+    <a class="button primary" href="/new-lot"><Icon name={icons.plus}/>"Add a lot"</a>
   </header>
   if @kiln.runs.is_empty() {
     <p class="empty">"No runs are queued yet."</p>

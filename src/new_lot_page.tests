@@ -1,0 +1,92 @@
+// Adding a lot through the page. The answers are worked out by hand from `busy_kiln`.
+import test_tabs { BrowserTab, css }
+import server/scenarios { TestClient, becomes_true, wait }
+import ./board
+import ./helpers { busy_kiln, oak, on, pine, starting }
+import ./main { play }
+import ./recording
+import ./schedule_page { drawn }
+
+with scenarios, test_tabs
+
+fn describe_lot(buyer: TestClient, kind: Int, bundles: Int, needed_by: Str) -> BrowserTab {
+  tab = buyer.open_tab("/")
+  tab.click("Add a lot")
+  tab.type("Kind of board", "{kind}")
+  tab.type("Bundles", "{bundles}")
+  tab.type("Needed by", "2027-{needed_by}")
+  tab
+}
+
+test "a buyer sees what their lot would do to each run, and adds it" {
+  play(() => {
+    ann = busy_kiln().ann
+    tab = describe_lot(ann, oak, 4, "06-01")
+    expect tab.texts(css(".offer div > *")) == [
+      "Run 2, ready Apr 7",
+      "It adds 14 days to the run and pushes back 3 other lots. Every date is still met.",
+      "Run 3 can't take it",
+      "It's full.",
+      "Run 4, ready May 3",
+      "It adds 28 days to the run, and holds nobody up.",
+    ]
+
+    // The preview covers the 77 days from February 10 to April 28.
+    expect tab.texts(css(".line small")) == ["Ready Mar 10", "Ready Apr 7", "Ready Apr 14", "Empty"]
+    expect drawn(tab, 3, "was") == "left:54.55% width:9.09%"
+    expect drawn(tab, 3, "bar") == "left:72.73% width:9.09%"
+    tab.hover("Add to run 4")
+    expect tab.texts(css(".line small"))
+      == ["Ready Mar 10", "Ready Mar 24", "Ready Mar 31", "Ready May 3"]
+
+    tab.type("Job (optional)", "Dresser")
+    tab.click("Add to run 4")
+    expect tab.is_visible("Lot 6 is in run 4.")
+    saved = ann.send(Server.board.one_lot(6))
+    expect (saved.kind_name, saved.bundles, saved.job) == ("Oak", 4, "Dresser")
+    expect saved.needed_by == on("06-01") and saved.ready_on == on("05-03")
+  })
+}
+
+test "the choices follow what's typed" {
+  play(() => {
+    tab = describe_lot(busy_kiln().ann, pine, 1, "03-23")
+    expect tab.has_text(css(".alert"), "No run can take this lot.")
+      and tab.count(css(".offer button")) == 0
+    expect tab.texts(css(".offer p"))[0] == "Your lot wouldn't be ready until Mar 24, 2027."
+    tab.type("Needed by", "2027-03-24")
+    expect tab.texts(css(".offer p"))[0] == "It fits without making the run any longer."
+    tab.type("Bundles", "5")
+    expect tab.texts(css(".offer p"))[0] == "It only has room for 4 bundles."
+    tab.type("Bundles", "0")
+    expect tab.count(css(".offer")) == 0
+  })
+}
+
+test "a buyer whose screen is from before the run started is told so" {
+  play(() => {
+    people = busy_kiln()
+    people.master.send(Server.recording.finish(1, on("03-01")))
+    tab = describe_lot(people.ann, pine, 1, "06-01")
+
+    // The page would drop run 2 as it started. So Ann clicks first, on a slow connection.
+    tab.set_network(:late_request(2s))
+    tab.click("Add to run 2")
+    people.master.send(starting(people.master, 2))
+    expect becomes_true(10s, () => tab.has_text(css("body"), "Run 2 has already started"))
+    expect people.ann.send(Server.board.lots()).size == 2
+    expect tab.value("Bundles") == "1" and not tab.is_visible("Add to run 2")
+  })
+}
+
+test "a lot is added once, whatever the network does, and whatever is pressed meanwhile" {
+  play(() => {
+    ann = busy_kiln().ann
+    tab = describe_lot(ann, pine, 1, "06-01")
+    tab.set_network(each(:lost_request(1), :lost_reply(1), :late_request(5s)))
+    tab.click("Add to run 2")
+    if tab.is_visible("Add to run 4") { tab.click("Add to run 4") }
+    wait(45s)
+    expect ann.send(Server.board.lots()).size == 3
+  })
+}
