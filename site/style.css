@@ -30,6 +30,8 @@
 .account > span:last-child { max-width: 10rem; overflow: hidden; text-overflow: ellipsis }
 .hint { display: block; margin-top: 0.3rem; color: var(--muted-foreground) }
 .short-form { max-width: 28rem }
+.with-aside { display: grid; gap: 2rem; align-items: start }
+@media (min-width: 56rem) { .with-aside { grid-template-columns: 20rem minmax(0, 1fr) } }
 .form-dialog { width: 30rem }
 
 .sign-in { width: 100%; max-width: 24rem; margin-inline: auto }

@@ -5,7 +5,7 @@ import time { Date }
 import server/backend { Now, User }
 import ./access
 import ./planning { RunPlan }
-import ./records { Lot }
+import ./records { JobName, Lot }
 import ./state { State }
 import ./timetable { Span }
 
@@ -25,7 +25,7 @@ pub data ShownLot {
   days_late: Int,
   days_pushed_back: Int,
   buyer: Text,
-  job: Text,
+  job: JobName,
   why_taken_out: Text,
   is_mine: Bool,
 }

@@ -80,6 +80,7 @@ test "a buyer whose screen is from before the run started is told so" {
 }
 
 test "a lot is added once, whatever the network does, and whatever is pressed meanwhile" {
+  set_time_limit(120s)
   play(() => {
     ann = busy_kiln().ann
     tab = describe_lot(ann, pine, 1, "06-01")

@@ -2,6 +2,7 @@
 import calls
 import time { Date }
 import server/backend { Now, User }
+import ./access
 import ./records { Bundles, Lot }
 import ./schedule { Queue }
 import ./state { State }
@@ -86,6 +87,12 @@ pub data Offer {
 
 export query for_new_lot(_: User, db: State, now: Now, boards: Boards) -> List<Offer> {
   offers(db, db.today(now), as_lot(db, db.last_lot + 1, boards))
+}
+
+// Gives none if the user can't move this lot.
+export query for_moving(user: User, db: State, now: Now, number: Int) -> List<Offer>? {
+  lot = access.own_waiting_lot(db, user.id, number) catch _ { return none }
+  offers(db, db.today(now), as_lot(db, number, Boards(lot))).filter(it => it.run != lot.run)
 }
 
 fn offers(db: State, today: Date, lot: schedule.Lot) -> List<Offer> {

@@ -5,6 +5,8 @@ import site
 import ./layout { Layout }
 import ./account_screen
 import ./kinds_screen
+import ./lot_screen
+import ./lots_screen
 import ./new_lot_screen
 import ./people_screen
 import ./reset_screens

@@ -41,6 +41,9 @@ pub view Shell(children: view()) in Layout {
         <a href="/" aria-current={if is_in("") { "page" }}>
           <Icon name={icons.calendar_range}/>"Schedule"
         </a>
+        <a href="/lots" aria-current={if is_in("lots") or is_in("new-lot") { "page" }}>
+          <Icon name={icons.layers}/>"Lots"
+        </a>
         <a href="/kinds" aria-current={if is_in("kinds") { "page" }}>
           <Icon name={icons.trees}/>"Drying days"
         </a>
