@@ -2,18 +2,23 @@
 import icons { Icon }
 import locale
 import time
+import ../../src/account
 import ../../src/board { Board }
 import ./labels
 import ./layout { Shell }
+import ./planning_dialogs { NewRunDialog }
+import ./run_buttons { RunButtons }
 import ./run_card { RunCard }
 import ./timeline { Bar, Timeline }
 
 view ScheduleScreen() at "/" in Shell {
   live kiln = await Server.board.current()
+  live is_master = await Server.account.is_master()
 
   <title>"Kiln schedule"</title>
   <header>
     <hgroup><h1>"Kiln schedule"</h1><p>{locale.date(@kiln.today, :full)}</p></hgroup>
+    if @is_master { <QueueButtons kiln={@kiln}/> }
     <a class="button primary" href="/new-lot"><Icon name={icons.plus}/>"Add a lot"</a>
   </header>
   if @kiln.runs.is_empty() {
@@ -24,8 +29,23 @@ view ScheduleScreen() at "/" in Shell {
   <Figures kiln={@kiln}/>
   <Timeline bars={@kiln.runs.map(run => Bar.of(run))} today={@kiln.today}/>
   <div class="stack">
-    for run in @kiln.runs { <RunCard run={run} today={@kiln.today}></RunCard> }
+    for i, run in @kiln.runs {
+      <RunCard run={run} today={@kiln.today}>
+        if @is_master {
+          <RunButtons run={run} today={@kiln.today} is_first={i == 0}/>
+        }
+      </RunCard>
+    }
   </div>
+}
+
+view QueueButtons(kiln: Board) {
+  var is_adding = false
+
+  <button on.click={@is_adding = true}><Icon name={icons.calendar_plus}/>"Queue a run"</button>
+  if @is_adding {
+    <NewRunDialog usual_capacity={kiln.runs.last()?.plan.capacity} on.close={@is_adding = false}/>
+  }
 }
 
 view Figures(kiln: Board) {

@@ -1,0 +1,19 @@
+// The server answers with a warning if the kiln master's change would make a lot late. The form
+// shows it, and sends it back with the next press to say that it has been read.
+import calls { CallError }
+import ../../share/codes
+import ./forms { FormButtons }
+
+// Returns the warning, or fails again with an error that isn't one.
+pub fn warning_in(error: CallError) -> Text {
+  if error.code != codes.makes_lots_late { fail error }
+  error.message
+}
+
+pub view SaveButtons(warning: Str, on.cancel) {
+  if not warning.is_empty() { <p class="alert warning" role="alert">{warning}</p> }
+  <FormButtons
+    accept={if warning.is_empty() { "Save" } else { "Save anyway" }}
+    on.cancel={on.cancel()}
+  />
+}

@@ -1,0 +1,54 @@
+// The kiln master's forms for runs that haven't started.
+import editing { Draft }
+import ../../src/board { ShownRun }
+import ../../src/planning { RunPlan }
+import ./forms { Field, FormButtons, FormDialog }
+import ./late_warning { SaveButtons, warning_in }
+
+const start_hint = "Leave it blank to start as soon as the kiln is free."
+
+pub view NewRunDialog(usual_capacity: Int?, on.close) {
+  <FormDialog title="New run" on.close={on.close()}>
+    <form
+      on.submit={
+        _ = await Server.planning.add_run(form)
+        on.close()
+      }
+    >
+      <Field
+        label="Room for (bundles)"
+        name="capacity"
+        type="number"
+        value={usual_capacity.map(it => "{it}") else ""}
+        required
+      />
+      <Field label="Earliest start" hint={start_hint} name="not_before" type="date"/>
+      <FormButtons accept="Add to the queue" on.cancel={on.close()}/>
+    </form>
+  </FormDialog>
+}
+
+pub view EditRunDialog(run: ShownRun, on.close) {
+  var draft = Draft.of(run.plan)
+  var warning = ""
+
+  <FormDialog title="Change run {run.number}" on.close={on.close()}>
+    <form
+      edits={edit @draft}
+      key={run.number}
+      on.input={@warning = ""}
+      on.submit={
+        await Server.planning.change_run(run.number, @warning, form) catch error {
+          @warning = warning_in(error)
+          return
+        }
+
+        on.close()
+      }
+    >
+      <Field label="Room for (bundles)" type="number" value={edit @draft.capacity} required/>
+      <Field label="Earliest start" hint={start_hint} type="date" value={edit @draft.not_before}/>
+      <SaveButtons warning={@warning} on.cancel={on.close()}/>
+    </form>
+  </FormDialog>
+}

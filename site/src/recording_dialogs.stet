@@ -1,0 +1,94 @@
+// The kiln master's forms for the run that goes into the kiln.
+import calls
+import editing { Draft }
+import time { Date }
+import ../../src/board { ShownRun }
+import ../../src/recording { DryingDates, LoadingList }
+import ./forms { Field, FormButtons, FormDialog }
+import ./labels { KindLabel }
+import ./late_warning { SaveButtons, warning_in }
+
+pub view StartDialog(run: ShownRun, today: Date, on.close) {
+  live loading = LoadingList {
+    run: run.number,
+    lots: run.lots.map(lot => lot.number),
+    days: run.days,
+  }
+
+  live decision = calls.deciding_on(@loading)
+
+  <FormDialog title="Shut the doors on run {run.number}" on.close={on.close()}>
+    <form
+      on.submit={
+        await Server.recording.start(@decision.seen, form)
+        on.close()
+      }
+    >
+      <ul class="list">
+        for lot in run.lots {
+          <li>
+            <div><KindLabel id={lot.kind} name="{lot.bundles} × {lot.kind_name}"/></div>
+            <span class="muted">"Lot {lot.number} · {lot.buyer}"</span>
+          </li>
+        }
+      </ul>
+      <p>
+        "It will take {labels.days(run.days)}. No lot can join or leave afterward, and this can't be undone."
+      </p>
+      <Field label="Started on" name="started_on" type="date" value="{today}" required/>
+      <FormButtons accept="Record the start" on.cancel={on.close()}/>
+    </form>
+  </FormDialog>
+}
+
+pub view FinishDialog(run: ShownRun, today: Date, on.close) {
+  <FormDialog title="Open the doors on run {run.number}" on.close={on.close()}>
+    <form
+      on.submit={
+        await Server.recording.finish(run.number, form)
+        on.close()
+      }
+    >
+      if run.due_on is some(due_on) and due_on > today {
+        <p class="alert warning">
+          "It isn't due until {labels.day(due_on, today)}. Are the boards dry?"
+        </p>
+      }
+      <p>"Its lots will be marked as dried, and this can't be undone."</p>
+      <Field label="Finished on" name="finished_on" type="date" value="{today}" required/>
+      <FormButtons accept="Record the finish" on.cancel={on.close()}/>
+    </form>
+  </FormDialog>
+}
+
+pub view ReviseDialog(run: ShownRun, on.close) {
+  var draft =
+    Draft.of(DryingDates { started_on: run.span.start, due_on: run.due_on else run.span.ready })
+  var warning = ""
+
+  <FormDialog title="Revise run {run.number}" on.close={on.close()}>
+    <form
+      edits={edit @draft}
+      key={run.number}
+      on.input={@warning = ""}
+      on.submit={
+        await Server.recording.revise(run.number, @warning, form) catch error {
+          @warning = warning_in(error)
+          return
+        }
+
+        on.close()
+      }
+    >
+      <Field
+        label="Due out on"
+        hint="The queued runs move with this."
+        type="date"
+        value={edit @draft.due_on}
+        required
+      />
+      <Field label="Started on" type="date" value={edit @draft.started_on} required/>
+      <SaveButtons warning={@warning} on.cancel={on.close()}/>
+    </form>
+  </FormDialog>
+}

@@ -1,0 +1,93 @@
+// The kiln master's work, through the page.
+import test_tabs { css }
+import server/scenarios { wait }
+import ./board
+import ./helpers { adding, busy_kiln, on, pine, runs_seen_by, set_up_kiln }
+import ./main { play }
+import ./recording
+
+with scenarios, test_tabs
+
+test "the kiln master queues two runs, and removes the first" {
+  play(() => {
+    master = set_up_kiln(runs: 0)
+    tab = master.open_tab("/")
+    tab.click("Queue a run")
+    tab.type("Room for (bundles)", "12")
+    tab.click("Add to the queue")
+    tab.click("Queue a run")
+    tab.type("Earliest start", "2027-03-20")
+    tab.click("Add to the queue")
+    expect runs_seen_by(master) == ["1: 0/12 03-01 03-01", "2: 0/12 03-20 03-20"]
+    expect not tab.is_visible("Start run 1")
+
+    tab.click("More for run 1")
+    tab.click("Remove it")
+    tab.click("Remove")
+    expect tab.texts(css(".run h2")) == ["Run 2"]
+  })
+}
+
+test "the kiln master finishes one run and starts the next" {
+  play(() => {
+    tab = busy_kiln().master.open_tab("/")
+    expect not tab.is_visible("Start run 2")
+    tab.click("Finish run 1")
+    expect tab.is_visible("It isn't due until Mar 10. Are the boards dry?")
+    tab.type("Finished on", "2027-02-27")
+    tab.click("Record the finish")
+    tab.click("Start run 2")
+    expect tab.texts(css("dialog li > *")) == ["4 × Pine", "Lot 3 · ann", "2 × Ash", "Lot 4 · bo"]
+    tab.type("Started on", "2027-02-26")
+    tab.click("Record the start")
+    expect tab.is_visible("Run 1 was in the kiln until Feb 27, 2027.")
+    tab.type("Started on", "2027-02-28")
+    tab.click("Record the start")
+    expect tab.texts(css(".when"))[..2]
+      == ["Started Feb 28, ready Mar 14 · 14 days", "Starts Mar 14, ready Mar 21 · 7 days"]
+  })
+}
+
+test "a lot that joins while the kiln master is checking the load makes them look again" {
+  play(() => {
+    people = busy_kiln()
+    people.master.send(Server.recording.finish(1, on("03-01")))
+    tab = people.master.open_tab("/")
+    tab.click("Start run 2")
+    _ = people.ann.send(adding(2, pine, 1, "12-01"))
+    wait(3s)
+    tab.click("Record the start")
+    expect tab.has_text(css("dialog"), "changed") and tab.is_visible("Lot 6 · ann")
+    expect people.ann.send(Server.board.one_run(2)).status is :queued
+    tab.click("Record the start")
+    expect tab.is_visible("Finish run 2")
+  })
+}
+
+test "the kiln master is warned before making a lot late, and can go ahead" {
+  play(() => {
+    tab = busy_kiln().master.open_tab("/")
+    tab.click("More for run 1")
+    tab.click("Revise its dates")
+    tab.type("Due out on", "2027-03-13")
+    tab.click("Save")
+    expect tab.is_visible("Lot 1 would be 1 day late.")
+    tab.click("Save anyway")
+    expect tab.texts(css(".stats .danger")) == ["1 late"]
+
+    tab.click("More for run 3")
+    tab.click("Change its room or start")
+    tab.type("Earliest start", "2027-04-10")
+    tab.click("Save")
+    expect tab.is_visible("Lot 5 would be 3 days late.")
+    tab.type("Earliest start", "2027-04-07")
+    tab.click("Save")
+    expect tab.texts(css("#run-3 .when")) == ["Starts Apr 7, ready Apr 14 · 7 days"]
+  })
+}
+
+test "a buyer's schedule has none of those buttons" {
+  play(() => {
+    expect busy_kiln().ann.open_tab("/").count(css("main button")) == 0
+  })
+}
