@@ -86,6 +86,32 @@ test "the kiln master is warned before making a lot late, and can go ahead" {
   })
 }
 
+test "the kiln master moves a run down the queue" {
+  play(() => {
+    tab = busy_kiln().master.open_tab("/")
+    tab.click("Reorder")
+    tab.press_in(css("dialog li:first-child button"), "enter")
+    for key in ["down", "down", "enter"] { tab.press(key) }
+    tab.click("Save")
+    expect tab.is_visible("Lot 3 would be 9 days late.")
+    tab.click("Save anyway")
+    expect tab.texts(css(".run h2")) == ["Run 1", "Run 3", "Run 4", "Run 2"]
+  })
+}
+
+test "the kiln master gives a kind more days" {
+  play(() => {
+    tab = busy_kiln().master.open_tab("/kinds")
+    tab.click("Edit Ash")
+    tab.type("Days in the kiln", "30")
+    tab.click("Save")
+    expect tab.is_visible("Lot 5 would be 2 days late.")
+    tab.click("Save anyway")
+    tab.click("Schedule")
+    expect tab.texts(css("#run-2 .when")) == ["Starts Mar 10, ready Apr 9 · 30 days"]
+  })
+}
+
 test "a buyer's schedule has none of those buttons" {
   play(() => {
     expect busy_kiln().ann.open_tab("/").count(css("main button")) == 0

@@ -3,7 +3,7 @@ import icons { Icon }
 import extra/data_table
 import ../../src/account
 import ../../src/kinds { ListedKind }
-import ./forms { Field, FormButtons, FormDialog }
+import ./kind_dialogs { EditKindDialog, NewKindDialog }
 import ./labels { KindLabel }
 import ./layout { Shell }
 
@@ -11,6 +11,7 @@ view KindsScreen() at "/kinds" in Shell {
   live listed = await Server.kinds.list()
   live is_master = await Server.account.is_master()
   var is_adding = false
+  var edited_id: Int? = none
 
   <title>"Drying days"</title>
   <header>
@@ -24,16 +25,20 @@ view KindsScreen() at "/kinds" in Shell {
       </button>
     }
   </header>
-  <KindTable listed={@listed}/>
+  <KindTable listed={@listed} may_edit={@is_master} on.choose={@edited_id = value}/>
+  if @listed.first_where(it => it.id == @edited_id) is some(edited) {
+    <EditKindDialog listed={edited} on.close={@edited_id = none}/>
+  }
   if @is_adding { <NewKindDialog on.close={@is_adding = false}/> }
 }
 
-view KindTable(listed: List<ListedKind>) {
+view KindTable(listed: List<ListedKind>, may_edit: Bool, on.choose: Int) {
   live longest = listed.map(it => it.kind.days).max() else 1
   live columns = [
     data_table.column("kind.name", "Kind of board"),
     data_table.column("kind.days", "Drying days"),
     data_table.column("bar", "Against the slowest", cell_class: "wide-only", has_data: false),
+    data_table.actions_column("Actions"),
   ]
   live table = data_table.table(listed, it => "{it.id}", @columns, is_paged: false)
 
@@ -44,7 +49,19 @@ view KindTable(listed: List<ListedKind>) {
   >
     view cell(it, field) {
       match field {
-        "kind.name" => <KindLabel id={it.id} name={it.kind.name}/>
+        "kind.name" => {
+          <KindLabel id={it.id} name={it.kind.name}/>
+          if not it.kind.is_offered { <span class="muted">" · no longer taken"</span> }
+        }
+        "actions" => if may_edit {
+          <button
+            class="ghost icon small"
+            aria-label="Edit {it.kind.name}"
+            on.click={on.choose(it.id)}
+          >
+            <Icon name={icons.pencil}/>
+          </button>
+        }
         "bar" => <div class="days-bar wood-{it.id % 8}">
           <div style.width="{100 * it.kind.days / @longest}%"></div>
         </div>
@@ -52,30 +69,4 @@ view KindTable(listed: List<ListedKind>) {
       }
     }
   </data_table.Table>
-}
-
-view NewKindDialog(on.close) {
-  <FormDialog title="New kind of board" on.close={on.close()}>
-    <form
-      on.submit={
-        await Server.kinds.add(form)
-        on.close()
-      }
-    >
-      <Field
-        label="Name"
-        name="name"
-        hint="The wood and its thickness, such as Oak 27 mm."
-        required
-      />
-      <Field
-        label="Days in the kiln"
-        name="days"
-        hint="Include loading and cooling."
-        type="number"
-        required
-      />
-      <FormButtons accept="Save" on.cancel={on.close()}/>
-    </form>
-  </FormDialog>
 }

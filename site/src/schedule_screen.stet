@@ -7,6 +7,7 @@ import ../../src/board { Board }
 import ./labels
 import ./layout { Shell }
 import ./planning_dialogs { NewRunDialog }
+import ./reorder_dialog { ReorderDialog }
 import ./run_buttons { RunButtons }
 import ./run_card { RunCard }
 import ./timeline { Bar, Timeline }
@@ -40,8 +41,18 @@ view ScheduleScreen() at "/" in Shell {
 }
 
 view QueueButtons(kiln: Board) {
+  live queued = kiln.runs.filter(run => run.status is :queued)
   var is_adding = false
+  var is_reordering = false
 
+  if @queued.size > 1 {
+    <button class="ghost" on.click={@is_reordering = true}>
+      <Icon name={icons.arrow_up_down}/>"Reorder"
+    </button>
+  }
+  if @is_reordering {
+    <ReorderDialog queued={@queued} on.close={@is_reordering = false}/>
+  }
   <button on.click={@is_adding = true}><Icon name={icons.calendar_plus}/>"Queue a run"</button>
   if @is_adding {
     <NewRunDialog usual_capacity={kiln.runs.last()?.plan.capacity} on.close={@is_adding = false}/>
