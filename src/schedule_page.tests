@@ -1,8 +1,9 @@
 // What the schedule screen shows. The answers are worked out by hand from `busy_kiln`.
 import test_tabs { BrowserTab, css }
 import server/scenarios { becomes_true, wait }
-import ./helpers { adding, busy_kiln, oak, set_up_kiln }
+import ./helpers { People, adding, busy_kiln, oak, on, set_up_kiln, starting }
 import ./main { play }
+import ./recording
 
 with scenarios
 
@@ -80,5 +81,24 @@ test "the timeline puts each run and deadline at its date" with test_tabs {
     expect drawn(tab, 2, "deadline") == "left:86.76%"
     expect drawn(tab, 4, "bar") == "left:79.41% width:0%"
     expect tab.count(css(".missed")) == 0
+  })
+}
+
+test "the history has each finished run's real dates, latest first" with test_tabs {
+  play(() => {
+    People { master, ann, .. } = busy_kiln()
+    wait(24h * 25)
+    master.send(Server.recording.finish(1, on("03-13")))
+    master.send(starting(master, 2, "03-14"))
+    master.send(Server.recording.finish(2, on("03-25")))
+
+    tab = ann.open_tab("/")
+    tab.click("History")
+    expect tab.texts(css(".row-link")) == ["Run 2", "Run 1"]
+    expect tab.texts(css(".kind")) == ["Pine", "Ash", "Pine"]
+    expect tab.texts(css("tbody td"))[7..]
+      == ["Run 1", "Feb 10, 2027", "Mar 13, 2027", "31", "8 of 10", "Pine", "1 of 2"]
+    tab.click("Run 2")
+    expect tab.texts(css(".when")) == ["Started Mar 14, finished Mar 25 · 11 days"]
   })
 }

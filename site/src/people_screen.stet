@@ -48,7 +48,7 @@ view PeopleScreen() at "/people" in Shell {
       }
     }
   </data_table.Table>
-  if @table.page_count > 1 { <data_table.Footer table={@table}/> }
+  if @everyone.size > 10 { <data_table.Footer table={@table}/> }
   if @is_inviting {
     <InviteDialog is_admin={@is_admin} on.close={@is_inviting = false}/>
   }

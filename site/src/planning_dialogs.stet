@@ -9,6 +9,7 @@ const start_hint = "Leave it blank to start as soon as the kiln is free."
 
 pub view NewRunDialog(usual_capacity: Int?, on.close) {
   <FormDialog title="New run" on.close={on.close()}>
+    // allow(unchecked-edit): The last run's capacity is only a suggestion for the new one.
     <form
       on.submit={
         _ = await Server.planning.add_run(form)

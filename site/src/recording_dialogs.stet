@@ -43,6 +43,7 @@ pub view StartDialog(run: ShownRun, today: Date, on.close) {
 
 pub view FinishDialog(run: ShownRun, today: Date, on.close) {
   <FormDialog title="Open the doors on run {run.number}" on.close={on.close()}>
+    // allow(unchecked-edit): It only suggests today's date.
     <form
       on.submit={
         await Server.recording.finish(run.number, form)

@@ -28,6 +28,7 @@ pub view RunButtons(run: ShownRun, today: Date, is_first: Bool) {
     } else {
       <menus.MenuItem on.click={@open = :changing}>"Change its room or start"</menus.MenuItem>
     }
+    <menus.MenuLink href="/runs/{run.number}">"Open its loading list"</menus.MenuLink>
     if run.lots.is_empty() {
       <menus.MenuItem on.click={await remove(run.number)}>"Remove it"</menus.MenuItem>
     }
