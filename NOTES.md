@@ -34,3 +34,4 @@
 - Until its run starts, a buyer may change a lot's job and date, though never to a sooner date that its run would miss. To change its kind or bundles, they withdraw it and add another.
 - A lot that the kiln master takes out stays in its buyer's list until they pick another run or withdraw it.
 - New drying days for a kind apply at once to its queued lots, but not to the run that's in the kiln. A kind can't be deleted, only closed to new lots, and no two have the same name.
+- "Today" is in the kiln's time zone, which is UTC until the kiln master sets it.

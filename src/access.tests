@@ -78,6 +78,7 @@ fn set_up_users(name: Str) -> Customer {
       "/_calls/people/*",
       "/_calls/planning/*",
       "/_calls/recording/*",
+      "/_calls/time_zone/*",
       "/_calls/kinds/* except /_calls/kinds/list",
     ],
     refused: [(signed_out, "/_calls/account/my_name"), (clerk, only_for_admins)],

@@ -12,6 +12,7 @@ import ./planning
 import ./recording
 import ./reset
 import ./state { database }
+import ./time_zone
 
 // To keep one user from filling the server, add `calls_per_tenant` (`stet doc OVERLOAD`).
 pub fn config() -> http.Config {
@@ -31,6 +32,7 @@ pub fn add(edit router: backend.Router) {
   planning.add_routes(edit router)
   recording.add_routes(edit router)
   reset.add_routes(edit router)
+  time_zone.add_routes(edit router)
   backend.add_sign_out(edit router, database)
   router.background(() => account_mail.send_codes(database))
   router.background(() => account_mail.send_links(database))

@@ -1,6 +1,7 @@
 // What the server saves, and the rules that it follows. Rows are held in memory, and each change is
 // synced to a log on disk before the reply is sent.
 import time { Date }
+import tzdata
 import server/members
 import server/private_rows { Private }
 import server/saved_state
@@ -16,6 +17,7 @@ pub type State {
   pub runs: store.Table<Int, Run, store.InMemory, RunIndexes> = store.Table(),  // by number
   pub lots: store.Table<Int, Lot, store.InMemory, LotIndexes> = store.Table(),  // by number
   pub notes: store.Table<Int, Private<LotNotes>> = store.Table(),  // by the lot's number
+  pub time_zone: Text = "UTC",
 
   // People chalk these numbers on bundles, so none is ever used again.
   pub last_run: Int = 0,
@@ -24,7 +26,9 @@ pub type State {
 
 pub State is store.Tables
 
-pub fn State.today(self, now: Moment) -> Date { time.date(now) }
+pub fn State.today(self, now: Moment) -> Date {
+  tzdata.load(@time_zone)?.to_local(now).date else panic("only a known zone is saved")
+}
 
 // These are for a number that came from another saved row.
 pub fn State.run(self, number: Int) -> Run {
@@ -56,12 +60,17 @@ pub State is saved_state.Stored {
   // `proved require`.
   fn rules(before: State, after: State, edit tx: saved_state.Tx) {
     // A new table won't compile until it's listed here. Give it a rule, or write `name: _`.
-    State { names, kinds, runs, lots: _, notes, last_run: _, last_lot: _ } = after
+    State { names, kinds, runs, lots: _, notes, time_zone, last_run: _, last_lot: _ } = after
 
     is_master = tx.role >= Role.master.rank()
 
     only_own_name = names.all_changes(before.names, (member_id, _, _) => member_id == tx.user_id)
     tx.guard_rule("only the kiln master can set someone else's name", only_own_name or is_master)
+
+    tx.guard_rule(
+      "only the kiln master sets the time zone",
+      time_zone == before.time_zone or is_master,
+    )
 
     same_kinds = kinds.all_changes(before.kinds, (_, _, _) => false)
     kept_kinds = tx.keeps_rule("only the kiln master sets drying days", same_kinds or is_master)

@@ -112,3 +112,8 @@ test "the kiln master can take a lot out of a queued run, and do nothing else to
   expect not is_allowed("max", master, current => force_lot(edit current, 2, none))
   expect not is_allowed("max", master, current => force_lot(edit current, 2, oak_lot("ann", 2)))
 }
+
+test "only the kiln master sets the time zone" {
+  expect is_allowed("max", Role.master.rank(), current => { current.time_zone = "Europe/Oslo" })
+  expect not is_allowed("ann", current => { current.time_zone = "Europe/Oslo" })
+}

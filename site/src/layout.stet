@@ -67,6 +67,7 @@ view AccountMenu(name: Str, is_master: Bool) {
     }
     if is_master {
       <menus.MenuLink href="/people">"People"</menus.MenuLink>
+      <menus.MenuLink href="/time-zone">"Time zone"</menus.MenuLink>
     }
     <menus.MenuLink href="/account">"Your account"</menus.MenuLink>
     <menus.MenuItem on.click={Server.sign_out("/")}>"Sign out"</menus.MenuItem>

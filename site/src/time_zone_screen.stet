@@ -1,0 +1,42 @@
+// The kiln master says where the kiln is.
+import text_search
+import widgets/combobox { Option, SearchableSelect }
+import ../../src/time_zone
+import ./layout { Shell }
+
+fn option_for(zone: Str) -> Option { Option { value: zone, label: zone.replace("_", " ") } }
+
+view TimeZoneScreen() at "/time-zone" in Shell {
+  live zones = await Server.time_zone.choices()
+  var search = ""
+  live matches =
+    @zones.all.map(zone => option_for(zone)).filter(it => text_search.contains(it.label, @search))
+
+  <title>"Time zone"</title>
+  <header>
+    <hgroup>
+      <h1>"Time zone"</h1>
+      <p role="status">
+        "The kiln's day begins at midnight in {option_for(@zones.current).label}."
+      </p>
+    </hgroup>
+  </header>
+  <form
+    class="card short-form"
+    on.submit={
+      await Server.time_zone.set(form)
+      form.reset()
+    }
+  >
+    <label for="zone">"New time zone"</label>
+    <SearchableSelect
+      id="zone"
+      name="zone"
+      options={@matches}
+      on.search={@search = value}
+      placeholder="Type a large city nearby"
+      required
+    />
+    <button class="primary">"Save"</button>
+  </form>
+}
