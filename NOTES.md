@@ -35,3 +35,4 @@
 - A lot that the kiln master takes out stays in its buyer's list until they pick another run or withdraw it.
 - New drying days for a kind apply at once to its queued lots, but not to the run that's in the kiln. A kind can't be deleted, only closed to new lots, and no two have the same name.
 - "Today" is in the kiln's time zone, which is UTC until the kiln master sets it.
+- A buyer is mailed when their lot is dried, is taken out, or is made late by a change of the kiln master's. A lot that turns late just by days passing is marked on the screens, but no mail is sent.

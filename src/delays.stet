@@ -2,7 +2,9 @@
 // unawares.
 import calls
 import time { Date }
+import server/backend { Tx }
 import ../share/codes
+import ./lot_mail
 import ./state { State }
 import ./timetable
 
@@ -19,18 +21,22 @@ pub fn lateness(db: State, today: Date) -> Map<Int, Int> {
   late
 }
 
-// Call this after an edit. If that has made a lot late, or later, this refuses it with a warning,
-// unless that very warning has been accepted. So a lot that joined meanwhile gets a new one.
-pub fn check_accepted(db: State, today: Date, late_before: Map<Int, Int>, accepted_warning: Str) {
-  var harms = List<Text>()
-  for lot, days in lateness(db, today) {
-    if days > (late_before.get(lot) else 0) {
-      harms.push("Lot {lot} would be {days.with_noun("day", "days")} late.")
-    }
-  }
+// Call this after an edit. If that has made lots late, or later, this refuses it with a warning.
+// Once that very warning has been accepted, it tells their buyers instead. So a lot that joined
+// meanwhile gets a new warning.
+pub fn settle(
+  db: State,
+  edit tx: Tx,
+  today: Date,
+  late_before: Map<Int, Int>,
+  accepted_warning: Str,
+) {
+  var harmed = lateness(db, today)
+  harmed.retain((lot, days) => days > (late_before.get(lot) else 0))
+  if harmed.is_empty() { return }
 
-  warning = harms.join(" ")
-  if not harms.is_empty() and warning != accepted_warning {
-    fail calls.invalid(warning).with_code(codes.makes_lots_late)
-  }
+  warning =
+    harmed.map((lot, days) => "Lot {lot} would be {days.with_noun("day", "days")} late.").join(" ")
+  if warning != accepted_warning { fail calls.invalid(warning).with_code(codes.makes_lots_late) }
+  for lot, _ in harmed { lot_mail.tell_buyer(edit tx, lot, :made_late) }
 }

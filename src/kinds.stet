@@ -2,7 +2,7 @@
 import calls { Edit }
 import fields
 import unicode
-import server/backend { Now, Staff, User }
+import server/backend { Staff, Tx, User }
 import ./delays
 import ./records { DryingDays, Kind, KindName }
 import ./state { State }
@@ -30,7 +30,7 @@ export mutation add(_: Staff, edit db: State, name: KindName, days: DryingDays) 
 export mutation change(
   _: Staff,
   edit db: State,
-  now: Now,
+  edit tx: Tx,
   id: Int,
   accepted_warning: Text,
   details: Edit<KindDetails>,
@@ -38,10 +38,10 @@ export mutation change(
   saved = db.kinds.get(id) else fail calls.not_found("There's no such kind of board.")
   edited = details.over(KindDetails(saved))
   check_name_is_free(db, id, edited.name)
-  today = db.today(now)
+  today = db.today(tx.now)
   late_before = delays.lateness(db, today)
   db.kinds.put(id, Kind { name: edited.name, days: edited.days, is_offered: edited.is_offered })
-  delays.check_accepted(db, today, late_before, accepted_warning)
+  delays.settle(db, edit tx, today, late_before, accepted_warning)
   edited
 }
 

@@ -4,6 +4,7 @@ import time { Date }
 import server/backend { Staff, Tx, User }
 import server/private_rows { Private }
 import ./access
+import ./lot_mail
 import ./offers { Boards }
 import ./records { JobName, Lot, LotNotes, Reason, Run }
 import ./state { State }
@@ -96,7 +97,14 @@ export mutation move_to(edit db: State, edit tx: Tx, number: Int, run: Int) {
 }
 
 // The lot stays its buyer's, and they can pick another run for it.
-export mutation take_out(staff: Staff, edit db: State, number: Int, run: Int, reason: Reason) {
+export mutation take_out(
+  staff: Staff,
+  edit db: State,
+  edit tx: Tx,
+  number: Int,
+  run: Int,
+  reason: Reason,
+) {
   _ = access.queued_run(db, run)
   lot = access.lot(db, number)
   if lot.run != run {
@@ -107,6 +115,7 @@ export mutation take_out(staff: Staff, edit db: State, number: Int, run: Int, re
   db.lots.put(number, Lot { ..lot, run: none })
   db.notes.put(number, Private(lot.buyer_id, notes))
   add_to_load(edit db, run, -lot.bundles)
+  lot_mail.tell_buyer(edit tx, number, :taken_out)
 }
 
 export mutation withdraw(edit db: State, edit tx: Tx, number: Int) {

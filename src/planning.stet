@@ -1,7 +1,7 @@
 // The kiln master queues runs, and changes them until they start.
 import calls { Edit }
 import time { Date }
-import server/backend { Now, Staff }
+import server/backend { Now, Staff, Tx }
 import ./access
 import ./delays
 import ./records { Bundles, Run }
@@ -27,14 +27,14 @@ export mutation add_run(_: Staff, edit db: State, now: Now, plan: RunPlan) -> In
 export mutation change_run(
   _: Staff,
   edit db: State,
-  now: Now,
+  edit tx: Tx,
   number: Int,
   accepted_warning: Text,
   change: Edit<RunPlan>,
 ) -> RunPlan {
   run = access.queued_run(db, number)
   plan = change.over(RunPlan(run))
-  today = db.today(now)
+  today = db.today(tx.now)
   if plan.not_before != run.not_before { check_earliest_start(plan.not_before, today) }
   if plan.capacity < run.load {
     fail calls.invalid("Run {number} already holds {run.load} bundles.", field: "capacity")
@@ -42,14 +42,14 @@ export mutation change_run(
 
   late_before = delays.lateness(db, today)
   db.runs.put(number, Run { ..run, not_before: plan.not_before, capacity: plan.capacity })
-  delays.check_accepted(db, today, late_before, accepted_warning)
+  delays.settle(db, edit tx, today, late_before, accepted_warning)
   plan
 }
 
 export mutation reorder(
   _: Staff,
   edit db: State,
-  now: Now,
+  edit tx: Tx,
   old_order: List<Int>,
   new_order: List<Int>,
   accepted_warning: Text,
@@ -59,12 +59,12 @@ export mutation reorder(
   }
 
   if new_order.sorted() != old_order.sorted() { fail calls.invalid("List each queued run once.") }
-  today = db.today(now)
+  today = db.today(tx.now)
   late_before = delays.lateness(db, today)
 
   // These turns are all lower than the next run's number, so that run will still go last.
   for turn, number in new_order { db.runs.put(number, Run { ..db.run(number), turn }) }
-  delays.check_accepted(db, today, late_before, accepted_warning)
+  delays.settle(db, edit tx, today, late_before, accepted_warning)
 }
 
 export mutation remove_run(_: Staff, edit db: State, number: Int) {

@@ -2,9 +2,10 @@
 // mutation takes the date.
 import calls { Edit, Seen }
 import time { Date }
-import server/backend { Now, Staff }
+import server/backend { Now, Staff, Tx }
 import ./access
 import ./delays
+import ./lot_mail
 import ./records { Run, the_kiln }
 import ./state { State }
 import ./timetable
@@ -74,14 +75,14 @@ fn check_start_date(db: State, day: Date, today: Date) {
 export mutation revise(
   _: Staff,
   edit db: State,
-  now: Now,
+  edit tx: Tx,
   number: Int,
   accepted_warning: Text,
   change: Edit<DryingDates>,
 ) -> DryingDates {
   saved = drying_dates(db, number)
   dates = change.over(saved)
-  today = db.today(now)
+  today = db.today(tx.now)
   if dates.started_on != saved.started_on { check_start_date(db, dates.started_on, today) }
   if dates.due_on <= dates.started_on {
     fail calls.invalid("Choose a day after it started.", field: "due_on")
@@ -93,13 +94,13 @@ export mutation revise(
 
   late_before = delays.lateness(db, today)
   db.runs.put(number, Run { ..db.run(number), stage: :drying(dates.started_on, dates.due_on) })
-  delays.check_accepted(db, today, late_before, accepted_warning)
+  delays.settle(db, edit tx, today, late_before, accepted_warning)
   dates
 }
 
-export mutation finish(_: Staff, edit db: State, now: Now, number: Int, finished_on: Date) {
+export mutation finish(_: Staff, edit db: State, edit tx: Tx, number: Int, finished_on: Date) {
   started_on = drying_dates(db, number).started_on
-  if finished_on > db.today(now) {
+  if finished_on > db.today(tx.now) {
     fail calls.invalid("That day hasn't come yet.", field: "finished_on")
   }
 
@@ -111,6 +112,9 @@ export mutation finish(_: Staff, edit db: State, now: Now, number: Int, finished
   }
 
   db.runs.put(number, Run { ..db.run(number), stage: :finished(started_on, finished_on) })
+  for lot in db.lots.all_with_key(it => it.run, number).keys() {
+    lot_mail.tell_buyer(edit tx, lot, :dried)
+  }
 }
 
 fn drying_dates(db: State, number: Int) -> DryingDates {

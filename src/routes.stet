@@ -5,6 +5,7 @@ import ./account
 import ./account_mail
 import ./board
 import ./kinds
+import ./lot_mail
 import ./lots
 import ./offers
 import ./people
@@ -36,6 +37,7 @@ pub fn add(edit router: backend.Router) {
   backend.add_sign_out(edit router, database)
   router.background(() => account_mail.send_codes(database))
   router.background(() => account_mail.send_links(database))
+  router.background(() => lot_mail.send_letters())
 }
 
 // Says who sent each request.

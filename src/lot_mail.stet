@@ -1,0 +1,59 @@
+// A run takes weeks, so a buyer may not look at the schedule for that long. They get a mail when
+// there's something for them to do.
+import error
+import json { Json }
+import smtp
+import server/jobs
+import server/mail
+import server/saved_state { Tx }
+import ./mail_settings
+import ./state { database }
+
+pub type News = dried | taken_out | made_late
+
+table News.headline(self) -> Str {
+  :dried     => "is dry"
+  :taken_out => "was taken out of its run"
+  :made_late => "will miss its date"
+}
+
+data Letter { lot: Int, news: News }
+
+Letter is Json { is_saved = true }
+
+data Letters {}
+
+Letters is jobs.Queue {
+  name = "letters"
+  Value = Letter
+}
+
+// The mail is saved with the change, so it's only sent if that goes through.
+pub inline fn tell_buyer(edit tx: Tx, lot: Int, news: News) {
+  Letters {}.add(edit tx, "buyers", Letter { lot, news })
+}
+
+// Sends the mail until the server stops.
+pub fn send_letters() {
+  Letters {}.run_calls(database, :one_peer, job => send(job.value, job.idempotency_key))
+}
+
+fn send(letter: Letter, key: Str) {
+  buyer_id = database.state().lots.get(letter.lot)?.buyer_id else return
+  buyer = database.members().get(buyer_id) else return
+  if buyer.disabled { return }
+  address =
+    smtp.Address.parse_international(buyer.name) else fail jobs.give_up(error.other("bad address"))
+
+  mailer = mail_settings.mailer()
+  subject: Text = "Lot {letter.lot} {letter.news.headline()}"
+  link: Href = "{mail_settings.site_url()}/lots/{letter.lot}"
+  message = smtp.Mail {
+    sender: smtp.Mailbox { name: "Kiln Loads", address: mailer.sender },
+    to: [smtp.Mailbox { name: "", address }],
+    subject,
+    text: "{subject}. See where it stands now:\n\n{link}\n",
+  }
+
+  with mail.Transport = mailer.relay { jobs.require_sent(mail.try_send(key, message)) }
+}
