@@ -62,9 +62,11 @@ export query history(user: User, db: State) -> List<ShownRun> {
 }
 
 // A buyer gets their own lots, and the kiln master gets everyone's.
-export query lots(user: User, db: State, now: Now) -> List<ShownLot> {
+export query lots(user: User, db: State, now: Now, finished: Bool) -> List<ShownLot> {
   spans = timetable.spans(db, db.today(now))
-  access.listed_lots(db, user).map(((number, lot)) => shown_lot(db, user, spans, number, lot))
+  shown =
+    access.listed_lots(db, user).map(((number, lot)) => shown_lot(db, user, spans, number, lot))
+  shown.filter(lot => (lot.status is :finished) == finished)
 }
 
 export query one_lot(user: User, db: State, now: Now, number: Int) -> ShownLot {

@@ -15,10 +15,10 @@ test "only a lot's buyer and the kiln master see whose it is, and what it's for"
     })
 
     expect owners == ["ann/Shelves /", "ann/Shelves bo/Table"]
-    expect bo.send(Server.board.lots()).map(lot => lot.number) == [2]
-    expect master.send(Server.board.lots()).map(lot => lot.number) == [1, 2]
+    expect bo.send(Server.board.lots(false)).map(lot => lot.number) == [2]
+    expect master.send(Server.board.lots(false)).map(lot => lot.number) == [1, 2]
 
-    shelves = copy ann.send(Server.board.lots())[0]
+    shelves = copy ann.send(Server.board.lots(false))[0]
     expect shelves.ready_on == on("03-29")
       and shelves.days_pushed_back == 21
       and shelves.days_late == 0

@@ -2,6 +2,8 @@
 import test_tabs { BrowserTab, css }
 import server/scenarios { becomes_true, wait }
 import ./helpers { People, adding, busy_kiln, oak, on, set_up_kiln, starting }
+import ./lots
+import ./planning
 import ./main { play }
 import ./recording
 
@@ -100,5 +102,17 @@ test "the history has each finished run's real dates, latest first" with test_ta
       == ["Run 1", "Feb 10, 2027", "Mar 13, 2027", "31", "8 of 10", "Pine", "1 of 2"]
     tab.click("Run 2")
     expect tab.texts(css(".when")) == ["Started Mar 14, finished Mar 25 · 11 days"]
+  })
+}
+
+test "a buyer is pointed to their lots that are late or have no run" with test_tabs {
+  play(() => {
+    People { master, ann, bo } = busy_kiln()
+    master.send(Server.planning.reorder([2, 3, 4], [3, 4, 2], "Lot 3 would be 9 days late."))
+    master.send(Server.lots.take_out(5, 3, "It never arrived."))
+    expect ann.open_tab("/").texts(css(".alert"))
+      == ["Lot 3 will be 9 days late, so nothing can join its run or an earlier one."]
+    expect bo.open_tab("/").texts(css(".alert"))
+      == ["Your lot 5 was taken out of its run. Choose another"]
   })
 }

@@ -9,7 +9,7 @@ import ./labels { KindLabel, Margin, StatusBadge }
 import ./layout { Shell }
 
 view LotsScreen(edit finished: Bool = false) at "/lots" in Shell {
-  live lots = await Server.board.lots()
+  live lots = await Server.board.lots(@finished)
   live is_master = await Server.account.is_master()
   live title = if @is_master { "All lots" } else { "Your lots" }
 
@@ -32,7 +32,7 @@ view LotsScreen(edit finished: Bool = false) at "/lots" in Shell {
   <tabs.Panel id="lots">
     <LotTable
       key={@finished}
-      lots={@lots.filter(lot => (lot.status is :finished) == @finished)}
+      lots={@lots}
       order={if @finished { "-ready_on" } else { "needed_by" }}
       shows_buyers={@is_master}
     />

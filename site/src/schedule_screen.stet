@@ -7,6 +7,7 @@ import ../../src/board { Board }
 import ./labels
 import ./layout { Shell }
 import ./planning_dialogs { NewRunDialog }
+import ./prompts { EmptyQueue, LotPrompts }
 import ./reorder_dialog { ReorderDialog }
 import ./run_buttons { RunButtons }
 import ./run_card { RunCard }
@@ -14,6 +15,7 @@ import ./timeline { Bar, Timeline }
 
 view ScheduleScreen() at "/" in Shell {
   live kiln = await Server.board.current()
+  live listed_lots = await Server.board.lots(false)
   live is_master = await Server.account.is_master()
 
   <title>"Kiln schedule"</title>
@@ -22,8 +24,9 @@ view ScheduleScreen() at "/" in Shell {
     if @is_master { <QueueButtons kiln={@kiln}/> }
     <a class="button primary" href="/new-lot"><Icon name={icons.plus}/>"Add a lot"</a>
   </header>
+  <LotPrompts lots={@listed_lots}/>
   if @kiln.runs.is_empty() {
-    <p class="empty">"No runs are queued yet."</p>
+    <EmptyQueue is_master={@is_master}/>
     return
   }
 

@@ -1,5 +1,6 @@
 // Signing in and joining. Either one loads the page afresh, at the same address.
 import calls
+import icons { Icon }
 import ../../share/joining { anyone_may_join }
 import ../../src/account
 import ../../src/records { UserName }
@@ -9,7 +10,10 @@ pub view SignInForm() {
   var is_joining = false
 
   <div class="card stack sign-in">
-    <h1>"Welcome"</h1>
+    <hgroup>
+      <h1><Icon name={icons.flame} class="primary"/>" Kiln Loads"</h1>
+      <p>"Book your boards into the kiln, and see when they'll be dry."</p>
+    </hgroup>
     if @is_joining {
       <JoinForm/>
     } else {
