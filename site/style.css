@@ -28,6 +28,8 @@
 .days-bar > div { height: 0.6rem; border-radius: 2px; background: var(--wood) }
 
 .account > span:last-child { max-width: 10rem; overflow: hidden; text-overflow: ellipsis }
+.alert { max-width: none }
+.in-run { margin-inline-end: 0.75rem }
 .hint { display: block; margin-top: 0.3rem; color: var(--muted-foreground) }
 .short-form { max-width: 28rem }
 .with-aside { display: grid; gap: 2rem; align-items: start }

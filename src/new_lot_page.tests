@@ -51,7 +51,7 @@ test "a buyer sees what their lot would do to each run, and adds it" {
 test "the choices follow what's typed" {
   play(() => {
     tab = describe_lot(busy_kiln().ann, pine, 1, "03-23")
-    expect tab.has_text(css(".alert"), "No run can take this lot.")
+    expect tab.has_text(css("main"), "None of these runs can take it.")
       and tab.count(css(".offer button")) == 0
     expect tab.texts(css(".offer p"))[0] == "Your lot wouldn't be ready until Mar 24, 2027."
     tab.type("Needed by", "2027-03-24")

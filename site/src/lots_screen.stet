@@ -61,7 +61,7 @@ view LotTable(lots: List<ShownLot>, order: Str, shows_buyers: Bool) {
         }
         "kind_name" => <KindLabel id={lot.kind} name={lot.kind_name}/>
         "status" => {
-          if lot.run is some(run) { "Run {run} " }
+          if lot.run is some(run) { <span class="in-run">"Run {run} "</span> }
           <StatusBadge status={lot.status}/>
         }
         "ready_on" => if lot.ready_on is some(day) { {locale.date(day)} }

@@ -39,7 +39,7 @@ pub view ReorderDialog(queued: List<ShownRun>, on.close) {
       >
         view row(run) {
           <strong>"Run {run.number}"</strong>
-          <span class="muted">" {labels.bundles(run.load)}, {labels.days(run.days)}"</span>
+          <span class="muted">" · {labels.bundles(run.load)}, {labels.days(run.days)}"</span>
         }
       </Sortable>
       <SaveButtons warning={@warning} on.cancel={on.close()}/>

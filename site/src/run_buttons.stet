@@ -20,6 +20,8 @@ pub view RunButtons(run: ShownRun, today: Date, is_first: Bool) {
     </button>
   } else if is_first and not run.lots.is_empty() {
     <button on.click={@open = :starting}><Icon name={icons.flame}/>"Start run {run.number}"</button>
+  } else if is_first {
+    <small class="muted">"No run can start until this one is filled, moved or removed."</small>
   }
   <menus.Menu class="ghost icon" aria-label="More for run {run.number}">
     view label() { <Icon name={icons.ellipsis}/> }

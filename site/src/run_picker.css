@@ -1,5 +1,5 @@
 ul { display: grid; gap: 0.5rem; margin: 0; padding: 0; list-style: none }
-h3 { margin-top: 1rem }
+h3 { margin-block: 1rem -1.5rem }
 
 .offer {
   display: flex;

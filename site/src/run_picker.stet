@@ -14,11 +14,9 @@ pub view RunPicker(offers: List<Offer>, kiln: Board, verb: Str, on.pick: Int) {
 
   <div class="stack">
     if offers.is_empty() {
-      <p class="alert">"There's no run to choose. Ask the kiln master to queue one."</p>
+      <p class="muted">"There's no run to choose until the kiln master queues one."</p>
     } else if @soonest is none {
-      <p class="alert warning">
-        "No run can take this lot. A later date, fewer bundles or a new run may help."
-      </p>
+      <p class="muted">"None of these runs can take it. A later date or a new run may help."</p>
     }
     <ul>
       for offer in offers {

@@ -1,4 +1,4 @@
-.timeline { --names: 6.5rem; margin-inline: 0; print-color-adjust: exact }
+.timeline { --names: 6.5rem; margin: 1.75rem 0; print-color-adjust: exact }
 .chart { position: relative; padding: 1.5rem 0.5rem 1.4rem 0 }
 
 .calendar { position: absolute; inset: 0 0.5rem 0 var(--names); color: var(--muted-foreground); font-size: 0.8em }
