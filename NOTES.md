@@ -32,7 +32,7 @@
 - The kiln master may start a run before its earliest start, or finish it before it's due. Either can be recorded afterward, but not ahead, and not so that two runs overlap. A drying run's dates can be revised, and a finished run's can't.
 - Each run has its own capacity, of 1 to 500 bundles, and its earliest start is within five years. Only an empty, queued run can be removed.
 - Until its run starts, a buyer may change a lot's job and date, though never to a sooner date that its run would miss. To change its kind or bundles, they withdraw it and add another.
-- A lot that the kiln master takes out stays in its buyer's list until they pick another run or withdraw it.
+- A lot that the kiln master takes out stays in its buyer's list until they pick another run or withdraw it. It leaves the kiln master's list once its date has passed.
 - New drying days for a kind apply at once to its queued lots, but not to the run that's in the kiln. A kind can't be deleted, only closed to new lots, and no two have the same name.
 - "Today" is in the kiln's time zone, which is UTC until the kiln master sets it.
 - A buyer is mailed when their lot is dried, is taken out, or is made late by a change of the kiln master's. A lot that turns late just by days passing is marked on the screens, but no mail is sent.

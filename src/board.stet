@@ -61,12 +61,16 @@ export query history(user: User, db: State) -> List<ShownRun> {
   numbers.map(number => shown_run(db, user, Map(), number))
 }
 
-// A buyer gets their own lots, and the kiln master gets everyone's.
-export query lots(user: User, db: State, now: Now, finished: Bool) -> List<ShownLot> {
-  spans = timetable.spans(db, db.today(now))
-  shown =
+// A buyer gets their own lots. The kiln master gets everyone's, apart from those that were taken
+// out and then left past their date, which only their buyers can clear away.
+export query lot_list(user: User, db: State, now: Now, finished: Bool) -> List<ShownLot> {
+  today = db.today(now)
+  spans = timetable.spans(db, today)
+  var shown =
     access.listed_lots(db, user).map(((number, lot)) => shown_lot(db, user, spans, number, lot))
-  shown.filter(lot => (lot.status is :finished) == finished)
+  shown.retain(lot => (lot.status is :finished) == finished)
+  shown.retain(lot => lot.is_mine or lot.run is not none or lot.needed_by >= today)
+  shown
 }
 
 export query one_lot(user: User, db: State, now: Now, number: Int) -> ShownLot {

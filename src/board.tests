@@ -1,6 +1,7 @@
-import server/scenarios
+import server/scenarios { wait }
 import ./account { joined }
 import ./helpers { adding, oak, on, pine, set_up_kiln }
+import ./lots
 import ./main { play }
 
 with scenarios
@@ -15,12 +16,26 @@ test "only a lot's buyer and the kiln master see whose it is, and what it's for"
     })
 
     expect owners == ["ann/Shelves /", "ann/Shelves bo/Table"]
-    expect bo.send(Server.board.lots(false)).map(lot => lot.number) == [2]
-    expect master.send(Server.board.lots(false)).map(lot => lot.number) == [1, 2]
+    expect bo.send(Server.board.lot_list(false)).map(lot => lot.number) == [2]
+    expect master.send(Server.board.lot_list(false)).map(lot => lot.number) == [1, 2]
 
-    shelves = copy ann.send(Server.board.lots(false))[0]
+    shelves = copy ann.send(Server.board.lot_list(false))[0]
     expect shelves.ready_on == on("03-29")
       and shelves.days_pushed_back == 21
       and shelves.days_late == 0
+  })
+}
+
+test "a lot that's left without a run past its date drops off the kiln master's list" {
+  play(() => {
+    (master, ann) = (set_up_kiln(runs: 1), joined("ann"))
+    lot = ann.send(adding(1, pine, 2, "03-08"))
+    master.send(Server.lots.take_out(lot, 1, "It never arrived."))
+    wait(24h * 7)
+    expect master.send(Server.board.lot_list(false)).size == 1
+    wait(24h)
+    expect master.send(Server.board.lot_list(false)).is_empty()
+    expect ann.send(Server.board.lot_list(false)).size == 1
+    ann.send(Server.lots.withdraw(lot))
   })
 }

@@ -74,7 +74,7 @@ test "a buyer whose screen is from before the run started is told so" {
     tab.click("Add to run 2")
     people.master.send(starting(people.master, 2))
     expect becomes_true(10s, () => tab.has_text(css("body"), "Run 2 has already started"))
-    expect people.ann.send(Server.board.lots(false)).map(lot => lot.number) == [3]
+    expect people.ann.send(Server.board.lot_list(false)).map(lot => lot.number) == [3]
     expect tab.value("Bundles") == "1" and not tab.is_visible("Add to run 2")
   })
 }
@@ -88,6 +88,6 @@ test "a lot is added once, whatever the network does, and whatever is pressed me
     tab.click("Add to run 2")
     if tab.is_visible("Add to run 4") { tab.click("Add to run 4") }
     wait(45s)
-    expect ann.send(Server.board.lots(false)).size == 3
+    expect ann.send(Server.board.lot_list(false)).size == 3
   })
 }

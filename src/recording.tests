@@ -70,7 +70,7 @@ test "an overdue run pushes the queue back each day, and a late lot closes its r
 
     expect runs_seen_by(master)[1] == "2: 1/10 03-08 03-15"
     wait(168h)
-    expect master.send(Server.board.lots(false)).map(lot => lot.days_late) == [0, 1]
+    expect master.send(Server.board.lot_list(false)).map(lot => lot.days_late) == [0, 1]
     expect master.send(adding(2, pine, 1, "12-01")) fails e and e.message.contains("Lot 2 in run 2")
     _ = master.send(adding(3, pine, 1, "12-01"))
   })
@@ -84,7 +84,7 @@ test "a run that finishes early brings the queue forward, and goes into the hist
     master.send(Server.recording.finish(1, on("02-28")))
     expect runs_seen_by(master) == ["2: 1/10 03-01 03-29"]
     expect master.send(Server.board.history()).map(run => (run.number, run.days)) == [(1, 18)]
-    expect master.send(Server.board.lots(true))[0].ready_on == on("02-28")
+    expect master.send(Server.board.lot_list(true))[0].ready_on == on("02-28")
     expect master.send(Server.recording.finish(1, on("03-01"))) fails e
       and e.message == "Run 1 has already finished."
     expect master.send(starting(master, 2, "02-27")) fails e

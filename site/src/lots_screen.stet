@@ -9,7 +9,7 @@ import ./labels { KindLabel, Margin, StatusBadge }
 import ./layout { Shell }
 
 view LotsScreen(edit finished: Bool = false) at "/lots" in Shell {
-  live lots = await Server.board.lots(@finished)
+  live lots = await Server.board.lot_list(@finished)
   live is_master = await Server.account.is_master()
   live title = if @is_master { "All lots" } else { "Your lots" }
 

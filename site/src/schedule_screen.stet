@@ -15,7 +15,7 @@ import ./timeline { Bar, Timeline }
 
 view ScheduleScreen() at "/" in Shell {
   live kiln = await Server.board.current()
-  live listed_lots = await Server.board.lots(false)
+  live listed_lots = await Server.board.lot_list(false)
   live is_master = await Server.account.is_master()
 
   <title>"Kiln schedule"</title>
