@@ -1,13 +1,14 @@
+import calls { Edit }
 import server/access_test { Customer }
-import server/scenarios { anonymous }
+import server/scenarios { TestClient, anonymous }
 import server/two_worlds
 import ./account { joined, signed_in }
-import ./helpers { adding, oak, pine, set_up_kiln }
+import ./helpers { adding, oak, on, pine, set_up_kiln }
 import ./main { play }
 import ./people { invited }
 import ./planning { RunPlan }
 import ./kinds
-import ./lots
+import ./lots { LotDetails }
 
 // This fails if a user can see or change what's another's, or use what's only for staff. It finds
 // each export by itself. The list has what everyone is meant to share.
@@ -67,10 +68,7 @@ fn set_up_users(name: Str) -> Customer {
   expect signed_out.post("/_calls/sign_out", "").status() == 204
   ((clerk, _), (leaver, leaver_id)) =
     (invited("clerk-{name}", :master), invited("left-{name}", :master))
-  admin.send(Server.kinds.add("Kind {admin.send(Server.kinds.list()).size}", 7))
-  run = admin.send(Server.planning.add_run(RunPlan { capacity: 500 }))
-  user.send(Server.lots.withdraw(user.send(adding(run, pine, 1, "12-01"))))
-  _ = user.send(adding(run, pine, 1, "12-01", job: "Chairs for {name}"))
+  use_the_kiln(admin, user, name)
   Customer {
     people: [user],
     staff: [copy admin, copy clerk],  // They may see every user's data.
@@ -78,10 +76,24 @@ fn set_up_users(name: Str) -> Customer {
       "/_calls/people/*",
       "/_calls/planning/*",
       "/_calls/recording/*",
+      "/_calls/lots/take_out",
       "/_calls/time_zone/*",
       "/_calls/kinds/* except /_calls/kinds/list",
     ],
     refused: [(signed_out, "/_calls/account/my_name"), (clerk, only_for_admins)],
     leavers: [(leaver, admin.new_call(Server.people.set_disabled(leaver_id, true)))],
   }
+}
+
+// Does everything that can be done to a lot, and leaves one of this buyer's in a queued run.
+fn use_the_kiln(master: TestClient, buyer: TestClient, name: Str) {
+  master.send(Server.kinds.add("Kind {master.send(Server.kinds.list()).size}", 7))
+  run = master.send(Server.planning.add_run(RunPlan { capacity: 500 }))
+
+  details = LotDetails { needed_by: on("12-01"), job: "Chairs for {name}" }
+  lot = buyer.send(adding(run, pine, 1, "12-01", job: details.job))
+  _ = buyer.send(Server.lots.change(lot, Edit.of(details, details)))
+  master.send(Server.lots.take_out(lot, run, "No boards from {name}"))
+  buyer.send(Server.lots.move_to(lot, run))
+  buyer.send(Server.lots.withdraw(buyer.send(adding(run, pine, 1, "12-01"))))
 }
