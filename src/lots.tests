@@ -111,6 +111,16 @@ test "a later date lets a slow lot in, and then can't be brought back" {
   })
 }
 
+test "a late lot can be given a later date, even one that it will still miss" {
+  play(() => {
+    (_, ann) = (set_up_kiln(runs: 1), joined("ann"))
+    lot = ann.send(adding(1, pine, 1, "03-08"))
+    wait(72h)
+    _ = ann.send(redating(lot, "03-08", "03-09"))
+    expect ann.send(Server.board.one_lot(lot)).days_late == 2
+  })
+}
+
 test "a lot that moves is counted once, and keeps its place if it's refused" {
   play(() => {
     (_, ann) = (set_up_kiln(runs: 3), joined("ann"))
@@ -119,6 +129,7 @@ test "a lot that moves is counted once, and keeps its place if it's refused" {
     expect ann.send(Server.lots.move_to(slow, 2)) fails e
       and e.message.ends_with("room for 5 bundles.")
     ann.send(Server.lots.move_to(slow, 3))
+    expect ann.send(Server.board.one_lot(slow)).days_pushed_back == 0
     _ = ann.send(redating(quick, "12-01", "03-08"))
     expect ann.send(Server.lots.move_to(slow, 1)) fails e and e.message.contains("Lot 2 in run 2")
     expect runs_seen_by(ann)

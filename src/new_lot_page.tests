@@ -35,6 +35,7 @@ test "a buyer sees what their lot would do to each run, and adds it" {
     expect tab.texts(css(".line small")) == ["Ready Mar 10", "Ready Apr 7", "Ready Apr 14", "Empty"]
     expect drawn(tab, 3, "was") == "left:54.55% width:9.09%"
     expect drawn(tab, 3, "bar") == "left:72.73% width:9.09%"
+    expect drawn(tab, 2, "deadline") == "left:76.62%"
     tab.hover("Add to run 4")
     expect tab.texts(css(".line small"))
       == ["Ready Mar 10", "Ready Mar 24", "Ready Mar 31", "Ready May 3"]
@@ -45,6 +46,8 @@ test "a buyer sees what their lot would do to each run, and adds it" {
     saved = ann.send(Server.board.one_lot(6))
     expect (saved.kind_name, saved.bundles, saved.job) == ("Oak", 4, "Dresser")
     expect saved.needed_by == on("06-01") and saved.ready_on == on("05-03")
+    tab.click("Add a lot")
+    expect tab.value("Bundles") == "" and tab.value("Job (optional)") == ""
   })
 }
 

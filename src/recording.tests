@@ -93,6 +93,20 @@ test "a run that finishes early brings the queue forward, and goes into the hist
   })
 }
 
+test "a start can't overlap the latest of several finished runs" {
+  play(() => {
+    master = set_up_kiln(runs: 3)
+    for run in 1..=3 { _ = master.send(adding(run, pine, 1, "12-01")) }
+    for (run, started_on, finished_on) in [(1, "02-01", "02-08"), (2, "02-10", "02-17")] {
+      master.send(starting(master, run, started_on))
+      master.send(Server.recording.finish(run, on(finished_on)))
+    }
+
+    expect master.send(starting(master, 3, "02-16")) fails e
+      and e.message == "Run 2 was in the kiln until Feb 17, 2027."
+  })
+}
+
 test "impossible dates are refused" {
   play(() => {
     master = set_up_kiln(runs: 1)
