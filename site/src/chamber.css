@@ -19,7 +19,9 @@ figure.hot { --wall: var(--primary) }
   print-color-adjust: exact;
 }
 
-.hot .walls { background: linear-gradient(var(--muted), color-mix(in srgb, #f80 22%, var(--muted))) }
+.hot .walls {
+  background: linear-gradient(var(--muted), color-mix(in srgb, #f80 22%, var(--muted)));
+}
 
 .bundle, .space { display: grid; padding: 2px }
 .crowded .bundle, .crowded .space { padding: 0.5px }
@@ -28,7 +30,13 @@ figure.hot { --wall: var(--primary) }
 
 /* The stripes are the boards, and the sticks that let air between them. */
 .bundle::before {
-  background: repeating-linear-gradient(var(--wood) 0 4px, color-mix(in srgb, var(--wood) 65%, black) 4px 5px);
+  --shadow: color-mix(in srgb, var(--wood) 65%, black);
+  background: repeating-linear-gradient(var(--wood) 0 4px, var(--shadow) 4px 5px);
 }
 
-figcaption { margin-top: 0.4rem; color: var(--muted-foreground); font-size: 0.85em; text-align: center }
+figcaption {
+  margin-top: 0.4rem;
+  color: var(--muted-foreground);
+  font-size: 0.85em;
+  text-align: center;
+}

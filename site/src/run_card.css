@@ -17,14 +17,28 @@ header {
   margin: 0;
 }
 
-h2 { display: inline; margin-inline-end: 0.6rem; font: 700 1.4rem var(--font-heading); vertical-align: middle }
+h2 {
+  display: inline;
+  margin-inline-end: 0.6rem;
+  font: 700 1.4rem var(--font-heading);
+  vertical-align: middle;
+}
+
 .when { margin: 0.2rem 0 0; color: var(--muted-foreground) }
 
 ul { grid-area: lots; margin: 0; padding: 0; list-style: none }
 li { border-top: 1px solid var(--border) }
 li.muted { padding-top: 0.75rem }
 
-li > a { display: flex; justify-content: space-between; gap: 1rem; padding: 0.5rem 0.25rem; color: inherit; text-decoration: none }
+li > a {
+  display: flex;
+  justify-content: space-between;
+  gap: 1rem;
+  padding: 0.5rem 0.25rem;
+  color: inherit;
+  text-decoration: none;
+}
+
 li > a:hover { background: var(--muted) }
 li small { display: block; color: var(--muted-foreground) }
 

@@ -1,12 +1,33 @@
 .timeline { --names: 6.5rem; margin: 1.75rem 0; print-color-adjust: exact }
 .chart { position: relative; padding: 1.5rem 0.5rem 1.4rem 0 }
 
-.calendar { position: absolute; inset: 0 0.5rem 0 var(--names); color: var(--muted-foreground); font-size: 0.8em }
+.calendar {
+  position: absolute;
+  inset: 0 0.5rem 0 var(--names);
+  color: var(--muted-foreground);
+  font-size: 0.8em;
+}
+
 .month, .today { position: absolute; padding-left: 0.35rem; white-space: nowrap }
 .month { top: 0; bottom: 1.4rem; border-left: 1px solid var(--border) }
-.today { top: 1.3rem; bottom: 0; display: flex; align-items: end; border-left: 2px solid var(--primary-text); color: var(--primary-text); font-weight: 600 }
 
-.line { display: grid; grid-template-columns: var(--names) minmax(0, 1fr); align-items: center; border-top: 1px solid var(--border) }
+.today {
+  top: 1.3rem;
+  bottom: 0;
+  display: flex;
+  align-items: end;
+  border-left: 2px solid var(--primary-text);
+  color: var(--primary-text);
+  font-weight: 600;
+}
+
+.line {
+  display: grid;
+  grid-template-columns: var(--names) minmax(0, 1fr);
+  align-items: center;
+  border-top: 1px solid var(--border);
+}
+
 .name { font-weight: 550; line-height: 1.25 }
 .name small { display: block; color: var(--muted-foreground); font-weight: 400 }
 .track { position: relative; height: 2.9rem }
@@ -35,10 +56,25 @@
 .track > .was { top: 88% }
 .slack { border-top: 2px dotted var(--input) }
 
-.deadline { width: 9px; height: 9px; rotate: 45deg; background: var(--foreground); outline: 2px solid var(--background) }
+.deadline {
+  width: 9px;
+  height: 9px;
+  rotate: 45deg;
+  background: var(--foreground);
+  outline: 2px solid var(--background);
+}
+
 .deadline.missed { background: var(--destructive) }
 .track > .deadline { translate: -50% -50% }
 
-figcaption { display: flex; flex-wrap: wrap; justify-content: end; gap: 0 1.25rem; color: var(--muted-foreground); font-size: 0.8em }
+figcaption {
+  display: flex;
+  flex-wrap: wrap;
+  justify-content: end;
+  gap: 0 1.25rem;
+  color: var(--muted-foreground);
+  font-size: 0.8em;
+}
+
 figcaption i { display: inline-block; margin-right: 0.5rem }
 figcaption .was { width: 1.25rem; vertical-align: middle }
