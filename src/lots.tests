@@ -56,9 +56,9 @@ test "a run that nobody has started slips with each day that passes" {
 
 test "five buyers race for room that holds three of them" {
   play(() => {
+    master = set_up_kiln(runs: 1)
+    buyers = ["ann", "bo", "cy", "di", "ed"].map(name => joined(name))
     simulate(only: [], () => {
-      master = set_up_kiln(runs: 1)
-      buyers = ["ann", "bo", "cy", "di", "ed"].map(name => joined(name))
       replies = tasks.map_index(buyers.size, i => buyers[i].post_call(adding(1, pine, 3, "12-01")))
       expect replies.count(reply => reply.status() == 200) == 3
       expect runs_seen_by(master) == ["1: 9/10 03-01 03-08"]
@@ -68,10 +68,10 @@ test "five buyers race for room that holds three of them" {
 
 test "two slow lots race for different runs, and a later lot can only wait for one" {
   play(() => {
+    master = set_up_kiln(runs: 3)
+    _ = master.send(adding(3, pine, 1, "04-05"))
+    buyers = ["ann", "bo"].map(name => joined(name))
     simulate(only: [], () => {
-      master = set_up_kiln(runs: 3)
-      _ = master.send(adding(3, pine, 1, "04-05"))
-      buyers = ["ann", "bo"].map(name => joined(name))
       replies = tasks.map_index(2, i => buyers[i].post_call(adding(i + 1, oak, 1, "12-01")))
       expect replies.count(reply => reply.status() == 200) == 1
       expect runs_seen_by(master)[2] == "3: 1/10 03-29 04-05"

@@ -23,10 +23,10 @@ test "a started run takes nothing more, and gives nothing back" {
 
 test "a lot that races the start is either refused, or makes the kiln master look again" {
   play(() => {
+    (master, ann) = (set_up_kiln(runs: 1), joined("ann"))
+    _ = ann.send(adding(1, pine, 2, "12-01"))
+    shutting = starting(master, 1)
     simulate(only: [], () => {
-      (master, ann) = (set_up_kiln(runs: 1), joined("ann"))
-      _ = ann.send(adding(1, pine, 2, "12-01"))
-      shutting = starting(master, 1)
       replies = tasks.map_index(2, i => {
         if i == 0 { master.post_call(shutting) } else { ann.post_call(adding(1, oak, 1, "12-01")) }
       })

@@ -21,6 +21,7 @@ view TimeZoneScreen() at "/time-zone" in Shell {
       </p>
     </hgroup>
   </header>
+
   // allow(unchecked-edit): The field starts blank, so it never sends an old zone back.
   <form
     class="card short-form"
