@@ -15,6 +15,14 @@ pub fn runs_only_go_forward(before: State, after: State) -> Bool {
   )
 }
 
+pub fn runs_dry_alone(before: State, after: State) -> Bool {
+  after.runs.all_new_values(
+    before.runs,
+    run => run.stage is :drying(_, _),
+    is_drying => not is_drying or after.runs.count_by(it => it.drying, the_kiln) <= 1,
+  )
+}
+
 fn is_queued(db: State, number: Int?) -> Bool {
   db.runs.get(number else return true) is some(run) and run.stage is :queued
 }

@@ -109,8 +109,9 @@ pub State is saved_state.Stored {
     )
   }
 
-  // A Run's `where` keeps its load within its capacity, and this keeps that load true.
+  // These are true of all the rows. A new release tests them as it starts, too.
   fn invariants(before: State, after: State, edit checks: saved_state.Checks) {
+    // A Run's `where` keeps its load within its capacity, and this keeps that load true.
     loads_add_up = after.lots.totals_match(
       before.lots,
       key: lot => lot.run else 0,
@@ -121,5 +122,11 @@ pub State is saved_state.Stored {
     )
     kept_loads = checks.keeps_rule("a run's load is the sum of its lots' bundles", loads_add_up)
     proved require kept_loads
+
+    kept_one_drying = checks.keeps_rule(
+      "only one run is in the kiln at a time",
+      rules.runs_dry_alone(before, after),
+    )
+    proved require kept_one_drying
   }
 }

@@ -1,119 +1,195 @@
-// These tests break each rule in `State.rules` on purpose. The mutations never do, so nothing else
-// would notice if a rule were weakened or removed.
+// These tests break each rule in `State.rules` and `State.invariants` on purpose. The mutations
+// never do, so nothing else would notice if a rule were weakened or removed. Each test names the
+// rule that it expects, so that another can't stand in for it.
+import sim
+import tasks
+
+data Person { id: Text, role: Role = :buyer }
+
+const ann = Person { id: "ann" }
+const bo = Person { id: "bo" }
+const master = Person { id: "max", role: :master }
 
 fn empty_run(turn: Int = 1) -> Run { Run { turn, not_before: none, capacity: 10 } }
 
 // Today is day 0.
 fn day(number: Int) -> Date { Date.from_day_number(number) }
 
-fn oak_lot(buyer_id: Str, run: Int, needed_by: Int = 999) -> Lot {
-  Lot { buyer_id, run, kind: 1, bundles: 1, needed_by: day(needed_by), first_ready_on: day(0) }
+fn oak_lot(buyer: Person, run: Int?, needed_by: Int = 999) -> Lot {
+  Lot {
+    buyer_id: buyer.id,
+    run,
+    kind: 1,
+    bundles: 1,
+    needed_by: day(needed_by),
+    first_ready_on: day(0),
+  }
 }
 
 // Saves or removes a lot, with none of the mutations' checks, and keeps the runs' loads right.
-fn force_lot(edit current: State, number: Int, lot: Lot?) {
-  if current.lots.get(number)?.run is some(left) {
-    _ = current.runs.update(left, run => { run.load -= 1 })
+fn force_lot(edit db: State, number: Int, lot: Lot?) {
+  if db.lots.get(number) is some(was) and was.run is some(left) {
+    _ = db.runs.update(left, run => { run.load -= was.bundles })
   }
 
-  current.lots.remove(number)
-  if lot is some(saved) { current.lots.insert(number, saved) }
-  if lot?.run is some(entered) {
-    _ = current.runs.update(entered, run => { run.load += 1 })
+  db.lots.remove(number)
+  saved = lot else return
+  db.lots.insert(number, saved)
+  if saved.run is some(entered) {
+    _ = db.runs.update(entered, run => { run.load += saved.bundles })
   }
+}
+
+fn force_stage(edit db: State, number: Int, stage: Stage) {
+  db.runs.put(number, Run { ..db.run(number), stage })
 }
 
 // Run 3 is drying until day 10, with Ann's lot 1. Then come run 1, which is empty, and run 2, with
 // her lot 2. That will be ready on day 38, and is needed by day 65.
 fn sample_state() -> State {
-  var sample = State {}
-  sample.kinds.insert(1, Kind { name: "Oak", days: 28 })
-  for number in [1, 2] { sample.runs.insert(number, empty_run(number)) }
-  sample.runs.insert(3, Run { ..empty_run(), stage: :drying(day(-18), day(10)) })
-  force_lot(edit sample, 1, oak_lot("ann", 3))
-  force_lot(edit sample, 2, oak_lot("ann", 2, needed_by: 65))
-  sample
+  var db = State {}
+  db.kinds.insert(1, Kind { name: "Oak", days: 28 })
+  for number in [1, 2] { db.runs.insert(number, empty_run(number)) }
+  db.runs.insert(3, Run { ..empty_run(), stage: :drying(day(-18), day(10)) })
+  force_lot(edit db, 1, oak_lot(ann, 3))
+  force_lot(edit db, 2, oak_lot(ann, 2, needed_by: 65))
+  db
 }
 
-fn is_allowed(user_id: Str, role: Int = 0, make_edit: fn(edit State)) -> Bool {
-  before = sample_state()
-  var after = copy before, tx = saved_state.fake_tx(user_id, Moment.epoch(), role)
+// Gives the name of the rule that this edit breaks, or none if it would be saved.
+fn broken_by(person: Person, make_edit: fn(edit State), before: State = sample_state()) -> Text? {
+  var after = copy before, tx = saved_state.fake_tx(person.id, Moment.epoch(), person.role.rank())
   make_edit(edit after)
   saved_state.run_rules(before, after, edit tx)
-  tx.broken_rule is none
+  tx.broken_rule.map(rule => Text(rule.text()))
 }
+
+fn broken_by_lot(person: Person, number: Int, lot: Lot?, before: State = sample_state()) -> Text? {
+  broken_by(person, db => force_lot(edit db, number, lot), before)
+}
+
+// ## The kiln master's work
 
 test "only the kiln master can set someone else's name" {
-  expect is_allowed("ann", current => current.names.put("ann", "Ann"))
-  expect not is_allowed("bo", current => current.names.put("ann", "Ann"))
-  expect is_allowed("bo", Role.master.rank(), current => current.names.put("ann", "Ann"))
-}
-
-test "only the kiln master sets drying days" {
-  quick_oak = Kind { name: "Oak", days: 1 }
-  id = each(1, 9)
-  expect is_allowed("max", Role.master.rank(), current => current.kinds.put(id, quick_oak))
-  expect not is_allowed("ann", current => current.kinds.put(id, quick_oak))
-}
-
-test "only the kiln master plans and records runs" {
-  (number, larger) = (each(1, 9), Run { ..empty_run(), capacity: 20 })
-  expect is_allowed("max", Role.master.rank(), current => current.runs.put(number, larger))
-  expect not is_allowed("ann", current => current.runs.put(number, larger))
-  expect not is_allowed("ann", current => current.runs.remove(1))
-}
-
-test "a started run's lots never change, even for the kiln master" {
-  role = each(0, Role.master.rank())
-  expect not is_allowed("ann", role, current => force_lot(edit current, 9, oak_lot("ann", 3)))
-  expect not is_allowed("ann", role, current => force_lot(edit current, 2, oak_lot("ann", 3)))
-  expect not is_allowed("ann", role, current => force_lot(edit current, 1, oak_lot("ann", 2)))
-  expect not is_allowed("ann", role, current => force_lot(edit current, 1, none))
-}
-
-test "buyers add, change and withdraw only their own lots" {
-  expect is_allowed("ann", current => force_lot(edit current, 2, none))
-  expect not is_allowed("bo", current => force_lot(edit current, 2, none))
-  expect not is_allowed("bo", current => force_lot(edit current, 2, oak_lot("bo", 2)))
-  expect not is_allowed("bo", current => force_lot(edit current, 9, oak_lot("ann", 2)))
-}
-
-test "a lot joins a run only if every lot in that run and later ones meets its date" {
-  expect is_allowed("bo", current => force_lot(edit current, 9, oak_lot("bo", 2, needed_by: 38)))
-  expect not is_allowed(
-    "bo",
-    current => force_lot(edit current, 9, oak_lot("bo", 2, needed_by: 37)),
-  )
-  expect not is_allowed("bo", current => force_lot(edit current, 9, oak_lot("bo", 1)))
-}
-
-test "a run's load is the sum of its lots' bundles" {
-  expect not is_allowed("bo", current => current.lots.insert(9, oak_lot("bo", 2)))
-  expect not is_allowed("max", Role.master.rank(), current => current.runs.remove(2))
-}
-
-fn may_set_stage(number: Int, stage: Stage) -> Bool {
-  is_allowed("max", Role.master.rank(), current => current.runs.put(number, Run {
-    ..current.run(number),
-    stage,
-  }))
-}
-
-test "a run goes from queued to drying to finished, and never back" {
-  expect may_set_stage(3, :finished(day(-18), day(0)))
-  expect not may_set_stage(3, :queued)
-  expect not may_set_stage(2, :finished(day(0), day(0)))
-}
-
-test "the kiln master can take a lot out of a queued run, and do nothing else to it" {
-  (master, taken_out) = (Role.master.rank(), Lot { ..oak_lot("ann", 2, needed_by: 65), run: none })
-  expect is_allowed("max", master, current => force_lot(edit current, 2, taken_out))
-  expect not is_allowed("bo", current => force_lot(edit current, 2, taken_out))
-  expect not is_allowed("max", master, current => force_lot(edit current, 2, none))
-  expect not is_allowed("max", master, current => force_lot(edit current, 2, oak_lot("ann", 2)))
+  expect broken_by(each(ann, master), db => db.names.put("ann", "Ann")) is none
+  expect broken_by(bo, db => db.names.put("ann", "Ann"))
+    == "only the kiln master can set someone else's name"
 }
 
 test "only the kiln master sets the time zone" {
-  expect is_allowed("max", Role.master.rank(), current => { current.time_zone = "Europe/Oslo" })
-  expect not is_allowed("ann", current => { current.time_zone = "Europe/Oslo" })
+  expect broken_by(master, db => { db.time_zone = "Europe/Oslo" }) is none
+  expect broken_by(ann, db => { db.time_zone = "Europe/Oslo" })
+    == "only the kiln master sets the time zone"
+}
+
+test "only the kiln master sets drying days" {
+  (id, quick_oak) = (each(1, 2), Kind { name: "Oak", days: 1 })
+  expect broken_by(master, db => db.kinds.put(id, quick_oak)) is none
+  expect broken_by(ann, db => db.kinds.put(id, quick_oak))
+    == "only the kiln master sets drying days"
+}
+
+test "only the kiln master plans and records runs" {
+  rule = "only the kiln master plans and records runs"
+  (number, larger) = (each(1, 9), Run { ..empty_run(), capacity: 20 })
+  expect broken_by(master, db => db.runs.put(number, larger)) is none
+  expect broken_by(ann, db => db.runs.put(number, larger)) == rule
+  expect broken_by(ann, db => db.runs.remove(1)) == rule
+  expect broken_by(ann, db => force_stage(edit db, 3, finished_today)) == rule
+}
+
+const started_today = Stage.drying(day(0), day(28))
+const finished_today = Stage.finished(day(-18), day(0))
+
+// The sample, once run 3 has finished.
+fn idle_kiln() -> State {
+  var db = sample_state()
+  force_stage(edit db, 3, finished_today)
+  db
+}
+
+test "a run goes from queued to drying to finished, and never back" {
+  rule = "a run goes from queued to drying to finished, and never back"
+  expect broken_by(master, db => force_stage(edit db, 3, finished_today)) is none
+  expect broken_by(master, db => force_stage(edit db, 3, :queued)) == rule
+  expect broken_by(master, db => force_stage(edit db, 2, finished_today)) == rule
+
+  stage = each(Stage.queued, started_today, :finished(day(-18), day(-1)))
+  expect broken_by(master, db => force_stage(edit db, 3, stage), idle_kiln()) == rule
+  expect broken_by(master, db => db.runs.remove(3), idle_kiln()) == rule
+}
+
+test "only one run is in the kiln at a time" {
+  expect broken_by(master, db => force_stage(edit db, 2, started_today), idle_kiln()) is none
+  expect broken_by(master, db => force_stage(edit db, 2, started_today))
+    == "only one run is in the kiln at a time"
+}
+
+// ## Lots
+
+test "a started run's lots never change, even for the kiln master" {
+  rule = "a started run's lots never change"
+  person = each(ann, Person { ..ann, role: :master })
+  before = if each(false, true) { idle_kiln() } else { sample_state() }
+  expect broken_by_lot(person, 9, oak_lot(ann, 3), before) == rule
+  expect broken_by_lot(person, 2, oak_lot(ann, 3), before) == rule
+  expect broken_by_lot(person, 1, oak_lot(ann, 2), before) == rule
+  expect broken_by_lot(person, 1, oak_lot(ann, none), before) == rule
+  expect broken_by_lot(person, 1, oak_lot(ann, 3, needed_by: 1000), before) == rule
+  expect broken_by_lot(person, 1, none, before) == rule
+}
+
+const only_own_lots = "buyers add, change and withdraw only their own lots"
+
+test "buyers add, change and withdraw only their own lots" {
+  expect broken_by_lot(ann, 2, none) is none
+  expect broken_by_lot(bo, 2, none) == only_own_lots
+  expect broken_by_lot(bo, 2, oak_lot(bo, 2)) == only_own_lots
+  expect broken_by_lot(ann, 2, oak_lot(bo, 2)) == only_own_lots
+  expect broken_by_lot(bo, 9, oak_lot(ann, 2)) == only_own_lots
+}
+
+test "the kiln master can take a lot out of a queued run, and do nothing else to it" {
+  taken_out = oak_lot(ann, none, needed_by: 65)
+  expect broken_by_lot(master, 2, taken_out) is none
+  expect broken_by_lot(bo, 2, taken_out) == only_own_lots
+  expect broken_by_lot(master, 2, none) == only_own_lots
+  expect broken_by_lot(master, 2, oak_lot(ann, 2)) == only_own_lots
+  expect broken_by_lot(master, 2, oak_lot(ann, 1, needed_by: 65)) == only_own_lots
+}
+
+const true_loads = "a run's load is the sum of its lots' bundles"
+
+test "a run's load is the sum of its lots' bundles" {
+  expect broken_by(bo, db => db.lots.insert(9, oak_lot(bo, 2))) == true_loads
+  expect broken_by(master, db => db.runs.remove(2)) == true_loads
+}
+
+test "a run can be filled, but not overfilled, whether or not its load admits it" {
+  (filling, overfilling) =
+    (Lot { ..oak_lot(bo, 2), bundles: 9 }, Lot { ..oak_lot(bo, 2), bundles: 10 })
+  expect broken_by_lot(bo, 9, filling) is none
+  expect broken_by(bo, db => {
+    force_lot(edit db, 9, filling)
+    db.lots.put(9, overfilling)
+  }) == true_loads
+
+  // The `where` on Run panics, which ends a request before anything is saved.
+  sim.allow_panics(1)
+  expect tasks.isolated(() => broken_by_lot(bo, 9, overfilling)) fails stop
+    and stop.reason is :panic
+}
+
+// ## Dates
+
+test "a lot joins a run only if every lot in that run and later ones meets its date" {
+  rule = "a lot joins a run only if every lot in that run and later ones meets its date"
+  expect broken_by_lot(bo, 9, oak_lot(bo, 2, needed_by: 38)) is none
+  expect broken_by_lot(bo, 9, oak_lot(bo, 2, needed_by: 37)) == rule
+  expect broken_by_lot(bo, 9, oak_lot(bo, 1)) == rule
+
+  // Moving counts as joining, from another run or from none.
+  var before = sample_state()
+  force_lot(edit before, 9, oak_lot(bo, each(some(2), none)))
+  expect broken_by_lot(bo, 9, oak_lot(bo, 1), before) == rule
 }
