@@ -48,6 +48,10 @@ pub fn owner_details(db: State, user: User, lot_number: Int) -> OwnerDetails? {
     user.role >= Role.master.rank() or db.notes.row(lot_number)?.owner == user.id
   }
 
+  claim if db.buyers_own_notes() and db.lots.row(lot_number) is some(saved) {
+    (result is not none) == (user.role >= Role.master.rank() or saved.buyer_id == user.id)
+  }
+
   stored = try db.notes.get(lot_number)
   if stored.owner != user.id and not is_master(user) { return none }
   notes = try stored.read(private_rows.read_as(stored.owner))

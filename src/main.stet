@@ -17,8 +17,8 @@ import ./people
 import ./routes
 import ./state { database }
 
-// No other code can look inside a lot's notes.
-claim never uses private_rows.read_as except [access.owner_details]
+// No other code can look inside a lot's notes. The rules only ask whether a job has changed.
+claim never uses private_rows.read_as except [access.owner_details, state.State.rules]
 
 fn main() {
   system.private_file_modes()  // so that this machine's other users can't read what it saves

@@ -1,6 +1,7 @@
 // The tests behind `State.rules`. Each compares the State before a change with the State after it.
 import time { Date }
-import ./records { Lot, the_kiln }
+import server/private_rows { Private }
+import ./records { Lot, LotNotes, the_kiln }
 import ./state { State }
 
 pub fn runs_only_go_forward(before: State, after: State) -> Bool {
@@ -40,6 +41,38 @@ pub fn only_own_lots_change(before: State, after: State, user_id: Str, is_master
     if is_master and old_lot is some(lot) and new_lot == (Lot { ..lot, run: none }) { return true }
     (old_lot is none or old_lot?.buyer_id == user_id)
       and (new_lot is none or new_lot?.buyer_id == user_id)
+  })
+}
+
+pub fn started_runs_keep_notes(before: State, after: State) -> Bool {
+  after.notes.all_changes(before.notes, (number, _, _) => is_queued(before, before.lots.get(number)?.run))
+}
+
+// The kiln master can say why someone else's lot was taken out, but can't touch its job.
+pub fn only_own_notes_change(before: State, after: State, user_id: Str, is_master: Bool) -> Bool {
+  after.notes.all_changes(before.notes, (_, old_notes, new_notes) => {
+    if is_master and old_notes is some(was) and new_notes is some(notes) and is_same_job(was, notes) {
+      return true
+    }
+
+    (old_notes is none or old_notes?.owner == user_id)
+      and (new_notes is none or new_notes?.owner == user_id)
+  })
+}
+
+fn is_same_job(was: Private<LotNotes>, notes: Private<LotNotes>) -> Bool {
+  reader = private_rows.read_as(was.owner)
+  was.read(reader)?.job == notes.read(reader)?.job
+}
+
+pub fn notes_follow_lots(before: State, after: State) -> Bool {
+  spec is_one_change = after.lots.has_same_origin(before.lots) and after.notes.has_same_origin(before.notes)
+  claim if result and is_one_change and before.buyers_own_notes() { after.buyers_own_notes() }
+
+  after.lots.all_changes(before.lots, (number, _, lot) => {
+    after.notes.get(number)?.owner == lot?.buyer_id
+  }) and after.notes.all_changes(before.notes, (number, _, notes) => {
+    notes?.owner == after.lots.get(number)?.buyer_id
   })
 }
 

@@ -37,6 +37,13 @@ pub fn State.run(self, number: Int) -> Run {
 
 pub fn State.kind(self, id: Int) -> Kind { @kinds.get(id) else panic("a kind is never removed") }
 
+// Each lot has notes, which are its buyer's, and there are no other notes.
+pub spec fn State.buyers_own_notes(self) -> Bool {
+  every number: Int { @notes.row(number)?.owner == @lots.row(number)?.buyer_id }
+}
+
+pub proof fn buyers_own_notes_at_first() { claim State {}.buyers_own_notes() }
+
 pub const database = saved_state.Database<State>.new()
 
 // Users sign in with an email address that they've shown is theirs. Their session is in a cookie.
@@ -60,7 +67,7 @@ pub State is saved_state.Stored {
   // `proved require`.
   fn rules(before: State, after: State, edit tx: saved_state.Tx) {
     // A new table won't compile until it's listed here. Give it a rule, or write `name: _`.
-    State { names, kinds, runs, lots: _, notes, time_zone, last_run: _, last_lot: _ } = after
+    State { names, kinds, runs, lots: _, notes: _, time_zone, last_run: _, last_lot: _ } = after
 
     is_master = tx.role >= Role.master.rank()
 
@@ -100,8 +107,17 @@ pub State is saved_state.Stored {
       tx.keeps_rule("buyers add, change and withdraw only their own lots", only_own_lots)
     proved require kept_own_lots
 
-    only_own_notes = notes.all_old_rows(before.notes, row => row.owner == tx.user_id)
-    tx.guard_rule("a buyer can't change another's notes", only_own_notes or is_master)
+    kept_shut_notes = tx.keeps_rule(
+      "a started run's notes never change",
+      rules.started_runs_keep_notes(before, after),
+    )
+    proved require kept_shut_notes
+
+    only_own_notes = rules.only_own_notes_change(before, after, tx.user_id, is_master)
+    tx.guard_rule("buyers change only their own notes", only_own_notes)
+    if not tx.skips_proof {
+      proved require if before.buyers_own_notes() { only_own_notes }
+    }
 
     tx.guard_rule(
       "a lot joins a run only if every lot in that run and later ones meets its date",
@@ -128,5 +144,10 @@ pub State is saved_state.Stored {
       rules.runs_dry_alone(before, after),
     )
     proved require kept_one_drying
+
+    checks.guard_rule("a lot's notes are its buyer's", rules.notes_follow_lots(before, after))
+    proved require if before.buyers_own_notes() and checks.have_passed() {
+      after.buyers_own_notes()
+    }
   }
 }

@@ -3,6 +3,7 @@
 // rule that it expects, so that another can't stand in for it.
 import sim
 import tasks
+import ./records { JobName }
 
 data Person { id: Text, role: Role = :buyer }
 
@@ -26,15 +27,21 @@ fn oak_lot(buyer: Person, run: Int?, needed_by: Int = 999) -> Lot {
   }
 }
 
-// Saves or removes a lot, with none of the mutations' checks, and keeps the runs' loads right.
+fn notes_by(owner: Person, job: JobName = "Table", why_taken_out: Str = "") -> Private<LotNotes> {
+  Private(owner.id, LotNotes { job, why_taken_out })
+}
+
+// Saves or removes a lot, with none of the mutations' checks. Its notes and the loads follow it.
 fn force_lot(edit db: State, number: Int, lot: Lot?) {
   if db.lots.get(number) is some(was) and was.run is some(left) {
     _ = db.runs.update(left, run => { run.load -= was.bundles })
   }
 
   db.lots.remove(number)
+  db.notes.remove(number)
   saved = lot else return
   db.lots.insert(number, saved)
+  db.notes.insert(number, notes_by(Person { id: saved.buyer_id }))
   if saved.run is some(entered) {
     _ = db.runs.update(entered, run => { run.load += saved.bundles })
   }
@@ -178,6 +185,46 @@ test "a run can be filled, but not overfilled, whether or not its load admits it
   sim.allow_panics(1)
   expect tasks.isolated(() => broken_by_lot(bo, 9, overfilling)) fails stop
     and stop.reason is :panic
+}
+
+// ## Notes
+
+const only_own_notes = "buyers change only their own notes"
+
+test "buyers change only their own notes" {
+  expect broken_by(ann, db => db.notes.put(2, notes_by(ann, "Chairs"))) is none
+  expect broken_by(bo, db => db.notes.put(2, notes_by(ann, "Chairs"))) == only_own_notes
+  expect broken_by(bo, db => db.notes.put(2, notes_by(ann, why_taken_out: "Wet"))) == only_own_notes
+  expect broken_by(each(ann, bo), db => db.notes.put(2, notes_by(bo))) == only_own_notes
+  expect broken_by(bo, db => db.notes.put(9, notes_by(ann))) == only_own_notes
+  expect broken_by(bo, db => db.notes.remove(2)) == only_own_notes
+}
+
+test "the kiln master can give a reason in a buyer's notes, and do nothing else to them" {
+  expect broken_by(master, db => db.notes.put(2, notes_by(ann, why_taken_out: "Wet"))) is none
+  expect broken_by(master, db => db.notes.put(2, notes_by(ann, "Chairs"))) == only_own_notes
+  expect broken_by(master, db => db.notes.put(2, notes_by(master))) == only_own_notes
+  expect broken_by(master, db => db.notes.remove(2)) == only_own_notes
+}
+
+test "a started run's notes never change" {
+  rule = "a started run's notes never change"
+  before = if each(false, true) { idle_kiln() } else { sample_state() }
+  expect broken_by(ann, db => db.notes.put(1, notes_by(ann, "Chairs")), before) == rule
+  expect broken_by(master, db => db.notes.put(1, notes_by(ann, why_taken_out: "Wet")), before)
+    == rule
+}
+
+test "a lot's notes are its buyer's" {
+  rule = "a lot's notes are its buyer's"
+  expect broken_by(ann, db => db.notes.remove(2)) == rule
+  expect broken_by(ann, db => db.notes.insert(9, notes_by(ann))) == rule
+  expect broken_by(ann, db => db.lots.insert(9, oak_lot(ann, none))) == rule
+
+  // Notes that were left behind would let Bo read about Ann's lot.
+  var before = sample_state()
+  before.notes.insert(9, notes_by(bo))
+  expect broken_by(ann, db => db.lots.insert(9, oak_lot(ann, none)), before) == rule
 }
 
 // ## Dates
