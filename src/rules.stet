@@ -1,5 +1,4 @@
 // The tests behind `State.rules`. Each compares the State before a change with the State after it.
-import time { Date }
 import server/private_rows { Private }
 import ./records { Lot, LotNotes, the_kiln }
 import ./state { State }
@@ -74,35 +73,4 @@ pub fn notes_follow_lots(before: State, after: State) -> Bool {
   }) and after.notes.all_changes(before.notes, (number, _, notes) => {
     notes?.owner == after.lots.get(number)?.buyer_id
   })
-}
-
-pub fn joins_keep_dates(before: State, after: State, now: Moment) -> Bool {
-  after.lots.all_new_values(
-    before.lots,
-    lot => (lot.run, lot.kind, lot.bundles),
-    ((run, _, _)) => {
-      meets_dates_from(after, run else return true, after.today(now))
-    },
-  )
-}
-
-// This works the dates out from the saved rows, without timetable.stet or schedule.stet, so that
-// one mistake can't both let a lot in and pass this rule.
-fn meets_dates_from(db: State, joined_run: Int, today: Date) -> Bool {
-  var day: Int = today.day_number()
-  if db.runs.find(it => it.drying, the_kiln) is some((_, drying))
-      and drying.stage is :drying(_, due_on) {
-    day = max(day, due_on.day_number())
-  }
-
-  var is_affected = false
-  for row in db.runs.all_by(it => it.queued) {
-    lots = db.lots.all_with_key(it => it.run, row.key()).values()
-    if row.value().not_before is some(earliest) { day = max(day, earliest.day_number()) }
-    day += lots.map(lot => db.kind(lot.kind).days).max() else 0
-    if row.key() == joined_run { is_affected = true }
-    if is_affected and lots.any(lot => lot.needed_by.day_number() < day) { return false }
-  }
-
-  true
 }

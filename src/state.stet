@@ -6,6 +6,7 @@ import server/members
 import server/private_rows { Private }
 import server/saved_state
 import server/store
+import ./date_rules
 import ./records { Kind, Lot, LotIndexes, LotNotes, Run, RunIndexes, Stage, UserName }
 import ./roles { Role }
 import ./rules
@@ -121,7 +122,12 @@ pub State is saved_state.Stored {
 
     tx.guard_rule(
       "a lot joins a run only if every lot in that run and later ones meets its date",
-      rules.joins_keep_dates(before, after, tx.now),
+      date_rules.joins_keep_dates(before, after, tx.now),
+    )
+
+    tx.guard_rule(
+      "a lot is never given a sooner date that its run would miss",
+      date_rules.sooner_dates_are_met(before, after, tx.now),
     )
   }
 

@@ -240,3 +240,15 @@ test "a lot joins a run only if every lot in that run and later ones meets its d
   force_lot(edit before, 9, oak_lot(bo, each(some(2), none)))
   expect broken_by_lot(bo, 9, oak_lot(bo, 1), before) == rule
 }
+
+test "a lot is never given a sooner date that its run would miss" {
+  rule = "a lot is never given a sooner date that its run would miss"
+  expect broken_by_lot(ann, 2, oak_lot(ann, 2, needed_by: 38)) is none
+  expect broken_by_lot(ann, 2, oak_lot(ann, 2, needed_by: 37)) == rule
+
+  // The kiln master has put run 2 off until day 50, so lot 2 is late already.
+  var before = sample_state()
+  before.runs.put(2, Run { ..before.run(2), not_before: day(50) })
+  expect broken_by_lot(ann, 2, oak_lot(ann, 2, needed_by: 66), before) is none
+  expect broken_by_lot(ann, 2, oak_lot(ann, 2, needed_by: 64), before) == rule
+}
