@@ -2,7 +2,8 @@
 // rows, without timetable.stet or schedule.stet, so that one mistake can't both let a lot in and
 // pass a rule.
 import time { Date }
-import ./records { Lot, the_kiln }
+import ./forecast
+import ./records { Lot, the_kiln, the_queue }
 import ./state { State }
 
 pub fn joins_keep_dates(before: State, after: State, now: Moment) -> Bool {
@@ -25,37 +26,91 @@ pub fn sooner_dates_are_met(before: State, after: State, now: Moment) -> Bool {
 }
 
 fn meets_dates_from(db: State, run: Int, today: Date) -> Bool {
-  order = db.runs.all_by(it => it.queued).keys()
-  ready = ready_days(db, order, today)
+  claim result == forecast.keeps_dates_from(db, today, run)
+
+  order = queue_order(db)
+  ready = ready_days(db, today)
   first_place = order.find(run) else return true
   for place in first_place..order.size {
-    if lots_in(db, order[place]).any(lot => lot.needed_by.day_number() < ready[place]) { return false }
+    if is_any_needed_before(db, order[place], ready[place]) { return false }
   }
 
   true
 }
 
 fn is_ready_by(db: State, run: Int, day: Date, today: Date) -> Bool {
-  order = db.runs.all_by(it => it.queued).keys()
-  place = order.find(run) else return true
-  ready_days(db, order, today)[place] <= day.day_number()
+  claim result
+    == if forecast.order(db).find(run) is some(at) {
+      forecast.done_on(db, today, at + 1) <= day.day_number()
+    } else {
+      true
+    }
+
+  place = queue_order(db).find(run) else return true
+  ready_days(db, today)[place] <= day.day_number()
 }
 
-fn ready_days(db: State, order: [Int], today: Date) -> List<Int> {
-  var day: Int = today.day_number()
-  if db.runs.find(it => it.drying, the_kiln) is some((_, drying))
-      and drying.stage is :drying(_, due_on) {
-    day = max(day, due_on.day_number())
-  }
+fn queue_order(db: State) -> List<Int> {
+  claim identical(result, forecast.order(db))
 
+  order = db.runs
+    .all_with_key(it => it.queued, the_queue)
+    .keys()
+    .sorted_by(run => (db.run(run).turn, run))
+  proof forecast.there_is_one_order(db, order)
+  order
+}
+
+fn ready_days(db: State, today: Date) -> List<Int> {
+  claim result.size == forecast.order(db).size
+  claim every place in 0..result.size { result[place] == forecast.done_on(db, today, place + 1) }
+
+  var day = free_on(db, today)
   var ready = List<Int>()
-  for run in order {
+  for done, run in queue_order(db) {
+    invariant ready.size == done and day == forecast.done_on(db, today, done)
+    invariant every place in 0..done { ready[place] == forecast.done_on(db, today, place + 1) }
+
     if db.run(run).not_before is some(earliest) { day = max(day, earliest.day_number()) }
-    day += lots_in(db, run).map(lot => db.kind(lot.kind).days).max() else 0
+    day += slowest_days(db, run)
     ready.push(day)
   }
 
   ready
 }
 
-fn lots_in(db: State, run: Int) -> List<Lot> { db.lots.all_with_key(it => it.run, run).values() }
+fn free_on(db: State, today: Date) -> Int {
+  claim result == forecast.free_on(db, today)
+
+  if db.runs.find(it => it.drying, the_kiln) is some((_, drying))
+      and drying.stage is :drying(_, due_on) {
+    return max(today.day_number(), due_on.day_number())
+  }
+
+  today.day_number()
+}
+
+fn slowest_days(db: State, run: Int) -> Int {
+  claim result == forecast.run_days(db, run)
+
+  lots_in(db, run).map(((_, lot)) => db.kind(lot.kind).days).max() else 0
+}
+
+fn is_any_needed_before(db: State, run: Int, day: Int) -> Bool {
+  claim result == any number: Int {
+    db.lots.row(number) is some(lot) and lot.run == run and lot.needed_by.day_number() < day
+  }
+
+  lots_in(db, run).any(((_, lot)) => lot.needed_by.day_number() < day)
+}
+
+fn lots_in(db: State, run: Int) -> List<(Int, Lot)> {
+  claim every (number, lot) in result { db.lots.row(number) == lot and lot.run == run }
+  claim every number: Int {
+    if db.lots.row(number)?.run == run {
+      any row in result { row.0 == number }
+    }
+  }
+
+  db.lots.all_with_key(it => it.run, run).to_list()
+}

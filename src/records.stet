@@ -44,13 +44,17 @@ pub data RunIndexes {
   finished: store.Index<(Date, Date)>,
 }
 
+// Every queued run has this key in its index. It isn't their turn, since a proof doesn't know how
+// an index orders rows that tie.
+pub const the_queue = 0
+
 // Every drying run has this key in its index, and the store lets only one run have it.
 pub const the_kiln = 0
 
 pub RunIndexes is store.Indexes<Int, Run> {
   fn add_keys(edit self, _number: Int, run: Run) {
     match run.stage {
-      :queued => @queued.add(run.turn)
+      :queued => @queued.add(the_queue)
       :drying(_, _) => @drying.add_unique(the_kiln)
       :finished(started_on, finished_on) => @finished.add((finished_on, started_on))
     }

@@ -44,13 +44,19 @@ pub fn only_own_lots_change(before: State, after: State, user_id: Str, is_master
 }
 
 pub fn started_runs_keep_notes(before: State, after: State) -> Bool {
-  after.notes.all_changes(before.notes, (number, _, _) => is_queued(before, before.lots.get(number)?.run))
+  after.notes.all_changes(
+    before.notes,
+    (number, _, _) => is_queued(before, before.lots.get(number)?.run),
+  )
 }
 
 // The kiln master can say why someone else's lot was taken out, but can't touch its job.
 pub fn only_own_notes_change(before: State, after: State, user_id: Str, is_master: Bool) -> Bool {
   after.notes.all_changes(before.notes, (_, old_notes, new_notes) => {
-    if is_master and old_notes is some(was) and new_notes is some(notes) and is_same_job(was, notes) {
+    if is_master
+        and old_notes is some(was)
+        and new_notes is some(notes)
+        and is_same_job(was, notes) {
       return true
     }
 
@@ -65,12 +71,14 @@ fn is_same_job(was: Private<LotNotes>, notes: Private<LotNotes>) -> Bool {
 }
 
 pub fn notes_follow_lots(before: State, after: State) -> Bool {
-  spec is_one_change = after.lots.has_same_origin(before.lots) and after.notes.has_same_origin(before.notes)
+  spec is_one_change =
+    after.lots.has_same_origin(before.lots) and after.notes.has_same_origin(before.notes)
   claim if result and is_one_change and before.buyers_own_notes() { after.buyers_own_notes() }
 
   after.lots.all_changes(before.lots, (number, _, lot) => {
     after.notes.get(number)?.owner == lot?.buyer_id
-  }) and after.notes.all_changes(before.notes, (number, _, notes) => {
-    notes?.owner == after.lots.get(number)?.buyer_id
   })
+    and after.notes.all_changes(before.notes, (number, _, notes) => {
+      notes?.owner == after.lots.get(number)?.buyer_id
+    })
 }

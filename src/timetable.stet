@@ -1,14 +1,17 @@
 // Turns the saved runs into the queue that schedule.stet works on, and its answers into dates. No
 // ready date is saved, so none can be out of step with the lots or with today's date.
 import time { Date }
-import ./records { Lot, the_kiln }
+import ./records { Lot, the_kiln, the_queue }
 import ./schedule { Queue }
 import ./state { State }
 
 pub data Span { start: Date, ready: Date }
 
 // The queued runs' numbers, in the order that they'll go into the kiln.
-pub fn queued_runs(db: State) -> List<Int> { db.runs.all_by(it => it.queued).keys() }
+pub fn queued_runs(db: State) -> List<Int> {
+  queued = db.runs.all_with_key(it => it.queued, the_queue).to_list()
+  queued.sorted_by(((number, run)) => (run.turn, number)).map(((number, _)) => number)
+}
 
 // The run that's in the kiln. One that's overdue can't come out before today.
 pub fn drying_run(db: State, today: Date) -> (Int, Span)? {

@@ -1,0 +1,131 @@
+// What the saved rows say about when each queued run will be ready, as NOTES.md words it. This is
+// only for claims, and never runs. Days are counted as in schedule.stet.
+import time { Date }
+import ./state { State }
+
+// ## The queue's order
+
+pub spec fn is_queued(db: State, run: Int) -> Bool {
+  db.runs.row(run) is some(saved) and saved.stage is :queued
+}
+
+pub spec fn turn(db: State, run: Int) -> Int { db.runs.row(run)?.turn else 0 }
+
+pub spec fn goes_before(db: State, run: Int, other: Int) -> Bool {
+  turn(db, run) < turn(db, other) or (turn(db, run) == turn(db, other) and run < other)
+}
+
+pub spec fn is_queue_order(db: State, runs: [Int]) -> Bool {
+  (every run in runs { is_queued(db, run) })
+    and (every run: Int {
+      if is_queued(db, run) { runs.has(run) }
+    })
+    and every j in 0..runs.size {
+      every i in 0..j { goes_before(db, runs[i], runs[j]) }
+    }
+}
+
+// The queued runs' numbers, from the first to go into the kiln to the last.
+pub spec fn order(db: State) -> List<Int> {
+  opaque
+
+  claim is_queue_order(db, result)
+
+  lined_up(db, db.runs.entries().map(entry => entry.0).filter(run => is_queued(db, run)))
+}
+
+spec fn lined_up(db: State, runs: [Int]) -> List<Int> {
+  claim every run in result { runs.has(run) }
+  claim every run in runs { result.has(run) }
+  claim every j in 0..result.size {
+    every i in 0..j { goes_before(db, result[i], result[j]) }
+  }
+
+  last = runs.last() else return []
+  others = lined_up(db, runs[..runs.size - 1])
+  others.filter(run => goes_before(db, run, last))
+    + [last]
+    + others.filter(run => goes_before(db, last, run))
+}
+
+pub proof fn there_is_one_order(db: State, runs: [Int]) {
+  require is_queue_order(db, runs)
+  claim identical(runs, order(db))
+
+  same_members_sorted(runs, order(db), (run, other) => goes_before(db, run, other))
+}
+
+// ## Dates
+
+spec fn largest(numbers: [Int], at_least: Int) -> Int {
+  claim result >= at_least and every number in numbers { number <= result }
+  claim result == at_least or numbers.has(result)
+
+  last = numbers.last() else return at_least
+  max(largest(numbers[..numbers.size - 1], at_least), last)
+}
+
+pub spec fn drying_days(db: State, kind: Int) -> Int { db.kinds.row(kind)?.days else 0 }
+
+// A run lasts as long as its slowest lot needs, and an empty run takes no days.
+pub spec fn run_days(db: State, run: Int) -> Int {
+  opaque
+
+  claim result >= 0
+  claim every number: Int {
+    if db.lots.row(number) is some(lot) and lot.run == run { drying_days(db, lot.kind) <= result }
+  }
+
+  claim result == 0 or any number: Int {
+    db.lots.row(number) is some(lot) and lot.run == run and drying_days(db, lot.kind) == result
+  }
+
+  largest(
+    db.lots.entries().map(((_, lot)) => if lot.run == run { drying_days(db, lot.kind) } else { 0 }),
+    0,
+  )
+}
+
+pub spec fn comes_out_on(db: State, today: Date, run: Int) -> Int {
+  some(:drying(_, due_on)) = db.runs.row(run)?.stage else return today.day_number()
+  max(today.day_number(), due_on.day_number())
+}
+
+// The kiln is free today, unless the run that's in it is due later.
+pub spec fn free_on(db: State, today: Date) -> Int {
+  opaque
+
+  claim result >= today.day_number()
+  claim every run: Int { comes_out_on(db, today, run) <= result }
+  claim result == today.day_number() or any run: Int { comes_out_on(db, today, run) == result }
+
+  largest(db.runs.entries().map(entry => comes_out_on(db, today, entry.0)), today.day_number())
+}
+
+pub spec fn earliest_start(db: State, today: Date, run: Int) -> Int {
+  (db.runs.row(run)?.not_before else today).day_number()
+}
+
+// The day on which the first `count` queued runs are done.
+pub spec fn done_on(db: State, today: Date, count: Int) -> Int {
+  claim result >= today.day_number()
+
+  if count <= 0 or count > order(db).size { return free_on(db, today) }
+  run = order(db)[count - 1]
+  max(done_on(db, today, count - 1), earliest_start(db, today, run)) + run_days(db, run)
+}
+
+// Whether every lot in the run at this place in the queue will be ready by its date.
+pub spec fn is_on_time(db: State, today: Date, place: Int) -> Bool {
+  every number: Int {
+    if db.lots.row(number) is some(lot) and order(db).get(place) is some(run) and lot.run == run {
+      done_on(db, today, place + 1) <= lot.needed_by.day_number()
+    }
+  }
+}
+
+// Whether every lot in this run and in later ones will be ready by its date.
+pub spec fn keeps_dates_from(db: State, today: Date, run: Int) -> Bool {
+  first_place = order(db).find(run) else return true
+  every place in first_place..order(db).size { is_on_time(db, today, place) }
+}
