@@ -27,7 +27,7 @@ pub fn Run.days(self) -> Int {
 pub fn Run.room(self) -> Int { @capacity - @lots.sum(lot => lot.bundles) }
 
 // The day on which the first `count` runs are done. The claims use this, and the code doesn't.
-spec fn Queue.done_on(self, count: Int) -> Int {
+pub spec fn Queue.done_on(self, count: Int) -> Int {
   if count <= 0 or count > @runs.size { return @free_on }
   max(@done_on(count - 1), @runs[count - 1].not_before) + @runs[count - 1].days()
 }
@@ -59,7 +59,7 @@ pub fn Queue.slots(self) -> List<Slot> {
 
 pub data LateLot { lot: Lot, run: Int, ready: Int }
 
-spec fn Queue.is_on_time(self, place: Int) -> Bool {
+pub spec fn Queue.is_on_time(self, place: Int) -> Bool {
   if place < 0 or place >= @runs.size { return true }
   every lot in @runs[place].lots { @done_on(place + 1) <= lot.needed_by }
 }

@@ -1,6 +1,8 @@
 // Turns the saved runs into the queue that schedule.stet works on, and its answers into dates. No
 // ready date is saved, so none can be out of step with the lots or with today's date.
 import time { Date }
+import ./forecast
+import ./mirror { mirrors }
 import ./records { Lot, the_kiln, the_queue }
 import ./schedule { Queue }
 import ./state { State }
@@ -9,8 +11,12 @@ pub data Span { start: Date, ready: Date }
 
 // The queued runs' numbers, in the order that they'll go into the kiln.
 pub fn queued_runs(db: State) -> List<Int> {
-  queued = db.runs.all_with_key(it => it.queued, the_queue).to_list()
-  queued.sorted_by(((number, run)) => (run.turn, number)).map(((number, _)) => number)
+  claim identical(result, forecast.order(db))
+
+  queued = db.runs.all_with_key(it => it.queued, the_queue).keys()
+  order = queued.sorted_by(number => (db.run(number).turn, number))
+  proof forecast.there_is_one_order(db, order)
+  order
 }
 
 // The run that's in the kiln. One that's overdue can't come out before today.
@@ -21,6 +27,8 @@ pub fn drying_run(db: State, today: Date) -> (Int, Span)? {
 }
 
 pub fn queue(db: State, today: Date) -> Queue {
+  claim mirrors(result, db, today)
+
   free_on = if drying_run(db, today) is some((_, span)) { span.ready } else { today }
   Queue {
     free_on: free_on.day_number(),
@@ -29,6 +37,10 @@ pub fn queue(db: State, today: Date) -> Queue {
 }
 
 fn queued_run(db: State, number: Int, today: Date) -> schedule.Run {
+  claim result.number == number and result.capacity == db.runs.row(number)?.capacity
+  claim result.not_before == forecast.earliest_start(db, today, number)
+  claim mirror.has_saved_lots(db, result)
+
   run = db.run(number)
   schedule.Run {
     number,
@@ -36,7 +48,8 @@ fn queued_run(db: State, number: Int, today: Date) -> schedule.Run {
     capacity: run.capacity,
     lots: db.lots
       .all_with_key(it => it.run, number)
-      .map(row => queued_lot(db, row.key(), row.value())),
+      .to_list()
+      .map(((lot_number, lot)) => queued_lot(db, lot_number, lot)),
   }
 }
 
@@ -55,9 +68,25 @@ pub fn Span.of(slot: schedule.Slot) -> Span {
 
 // When each unfinished run is in the kiln, by its number, from the first to the last.
 pub fn spans(db: State, today: Date) -> Map<Int, Span> {
+  spec order = forecast.order(db)
+  claim every place in 0..order.size {
+    result.get(order[place]) is some(span)
+      and span.ready.day_number() == forecast.done_on(db, today, place + 1)
+  }
+
   var found = Map<Int, Span>()
   if drying_run(db, today) is some((number, span)) { found[number] = span }
   waiting = queue(db, today)
-  for place, slot in waiting.slots() { found[waiting.runs[place].number] = Span.of(slot) }
+  for place, slot in waiting.slots() {
+    invariant every done in 0..place {
+      found.get(order[done]) is some(span)
+        and span.ready.day_number() == forecast.done_on(db, today, done + 1)
+    }
+
+    proof mirror.dates_agree(waiting, db, today, place + 1)
+    proof time.date_round_trip_from_day(slot.ready)
+    found[waiting.runs[place].number] = Span.of(slot)
+  }
+
   found
 }
