@@ -3,6 +3,8 @@ import calls
 import time { Date }
 import server/backend { Now, User }
 import ./access
+import ./forecast
+import ./joining
 import ./records { Bundles, Lot }
 import ./schedule { Queue }
 import ./state { State }
@@ -28,6 +30,8 @@ fn as_lot(db: State, number: Int, boards: Boards) -> schedule.Lot {
 // A lot that moves no longer slows the run that it leaves, which may be what lets it fit in
 // another.
 fn queue_without(db: State, today: Date, lot_number: Int) -> Queue {
+  claim joining.mirrors_all_but(result, db, today, lot_number)
+
   var queue = timetable.queue(db, today)
   for edit run in queue.runs { run.lots.retain(lot => lot.number != lot_number) }
   queue
@@ -60,14 +64,30 @@ fn why_too_late(late: [schedule.LateLot], own_number: Int) -> Text {
 
 // Returns when the lot would be ready in this queued run, and refuses if it can't join.
 pub fn check_join(db: State, today: Date, run: Int, lot_number: Int, boards: Boards) -> Date {
+  claim every after: State {
+    if succeeds and joining.has_joined(db, after, run, lot_number, boards) {
+      forecast.keeps_dates_from(after, today, run)
+    }
+  }
+
   lot = as_lot(db, lot_number, boards)
   queue = queue_without(db, today, lot_number)
   place = queue.runs.find_where(it => it.number == run) else panic("a queued run is in the queue")
+  joined = queue.with_lot(place, lot)
+  prove every after: State {
+    if joining.has_joined(db, after, run, lot_number, boards) {
+      forecast.keeps_dates_from(after, today, run)
+        == every later in place..joined.runs.size { joined.is_on_time(later) }
+    }
+  } by {
+    joining.trial_comes_true(queue, place, lot, joined, db, after, today)
+  }
+
   if refusal(queue, place, lot) is some(reason) {
     fail calls.invalid("Your lot can't join run {run}. {reason}")
   }
 
-  Span.of(queue.with_lot(place, lot).slots()[place]).ready
+  Span.of(joined.slots()[place]).ready
 }
 
 // ## What the page shows

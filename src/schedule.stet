@@ -88,6 +88,7 @@ pub fn Queue.with_lot(self, place: Size, lot: Lot) -> Queue {
   require place < @runs.size
   claim result.free_on == @free_on and result.runs.size == @runs.size
   claim result.runs[place].lots == @runs[place].lots + [lot]
+  claim result.runs[place].number == @runs[place].number
   claim result.runs[place].not_before == @runs[place].not_before
   claim every i in 0..@runs.size { i == place or identical(result.runs[i], @runs[i]) }
 

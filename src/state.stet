@@ -120,10 +120,11 @@ pub State is saved_state.Stored {
       proved require if before.buyers_own_notes() { only_own_notes }
     }
 
-    tx.guard_rule(
+    kept_dates = tx.keeps_rule(
       "a lot joins a run only if every lot in that run and later ones meets its date",
       date_rules.joins_keep_dates(before, after, tx.now),
     )
+    proved require kept_dates
 
     tx.guard_rule(
       "a lot is never given a sooner date that its run would miss",

@@ -1,0 +1,102 @@
+// What it means for a lot to have joined a run, and the proof that the queue that was tried
+// beforehand matches the rows that are then saved. None of this runs.
+import time { Date }
+import ./forecast
+import ./mirror { mirrors }
+import ./offers { Boards }
+import ./schedule { Queue }
+import ./state { State }
+
+// Whether these have the same drying days, and the same runs apart from their loads.
+pub spec fn has_same_plans(before: State, after: State) -> Bool {
+  (every kind: Int { after.kinds.row(kind)?.days == before.kinds.row(kind)?.days })
+    and every run: Int {
+      after.runs.row(run)?.turn == before.runs.row(run)?.turn
+        and after.runs.row(run)?.stage == before.runs.row(run)?.stage
+        and after.runs.row(run)?.not_before == before.runs.row(run)?.not_before
+    }
+}
+
+// Whether `after` has this lot in this run, and is otherwise like `before`.
+pub spec fn has_joined(before: State, after: State, run: Int, number: Int, boards: Boards) -> Bool {
+  has_same_plans(before, after)
+    and (every other: Int {
+      other == number or identical(after.lots.row(other), before.lots.row(other))
+    })
+    and after.lots.row(number) is some(lot)
+    and lot.run == run
+    and lot.kind == boards.kind
+    and lot.bundles == boards.bundles
+    and lot.needed_by == boards.needed_by
+}
+
+pub proof fn same_plans_keep_the_order(before: State, after: State, today: Date) {
+  require has_same_plans(before, after)
+  claim identical(forecast.order(after), forecast.order(before))
+  claim forecast.free_on(after, today) == forecast.free_on(before, today)
+
+  prove every run: Int {
+    forecast.is_queued(after, run) == forecast.is_queued(before, run)
+  }
+
+  prove every run: Int { forecast.turn(after, run) == forecast.turn(before, run) }
+  prove every run: Int {
+    forecast.comes_out_on(after, today, run) == forecast.comes_out_on(before, today, run)
+  }
+
+  forecast.there_is_one_order(after, forecast.order(before))
+}
+
+pub spec fn has_saved_lots_but(db: State, run: schedule.Run, left_out: Int) -> Bool {
+  (every lot in run.lots {
+    lot.number != left_out and mirror.is_saved_in(db, run.number, lot)
+  })
+    and every number: Int {
+      if number != left_out and db.lots.row(number)?.run == run.number {
+        any lot in run.lots { lot.number == number }
+      }
+    }
+}
+
+pub spec fn mirrors_all_but(queue: Queue, db: State, today: Date, left_out: Int) -> Bool {
+  queue.free_on == forecast.free_on(db, today)
+    and queue.runs.size == forecast.order(db).size
+    and every place in 0..queue.runs.size {
+      queue.runs[place].number == forecast.order(db)[place]
+        and queue.runs[place].not_before
+          == forecast.earliest_start(db, today, queue.runs[place].number)
+        and has_saved_lots_but(db, queue.runs[place], left_out)
+    }
+}
+
+pub proof fn trial_comes_true(
+  queue: Queue,
+  place: Size,
+  lot: schedule.Lot,
+  joined: Queue,
+  before: State,
+  after: State,
+  today: Date,
+) {
+  require mirrors_all_but(queue, before, today, lot.number) and place < queue.runs.size
+  require identical(joined, queue.with_lot(place, lot))
+  require has_same_plans(before, after)
+  require every other: Int {
+    other == lot.number or identical(after.lots.row(other), before.lots.row(other))
+  }
+
+  require mirror.is_saved_in(after, queue.runs[place].number, lot)
+  claim forecast.keeps_dates_from(after, today, queue.runs[place].number)
+    == every later in place..queue.runs.size { joined.is_on_time(later) }
+
+  same_plans_keep_the_order(before, after, today)
+  prove every i in 0..queue.runs.size { mirror.has_saved_lots(after, joined.runs[i]) }
+  prove mirrors(joined, after, today)
+  prove every i in 0..queue.runs.size {
+    joined.is_on_time(i) == forecast.is_on_time(after, today, i)
+  } by {
+    mirror.lateness_agrees(joined, after, today, i)
+  }
+
+  prove forecast.order(after).find(queue.runs[place].number) == place
+}
