@@ -39,12 +39,7 @@ fn meets_dates_from(db: State, run: Int, today: Date) -> Bool {
 }
 
 fn is_ready_by(db: State, run: Int, day: Date, today: Date) -> Bool {
-  claim result
-    == if forecast.order(db).find(run) is some(at) {
-      forecast.done_on(db, today, at + 1) <= day.day_number()
-    } else {
-      true
-    }
+  claim result == forecast.is_ready_by(db, today, run, day)
 
   place = queue_order(db).find(run) else return true
   ready_days(db, today)[place] <= day.day_number()

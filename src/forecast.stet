@@ -129,3 +129,8 @@ pub spec fn keeps_dates_from(db: State, today: Date, run: Int) -> Bool {
   first_place = order(db).find(run) else return true
   every place in first_place..order(db).size { is_on_time(db, today, place) }
 }
+
+pub spec fn is_ready_by(db: State, today: Date, run: Int, day: Date) -> Bool {
+  place = order(db).find(run) else return true
+  done_on(db, today, place + 1) <= day.day_number()
+}

@@ -4,6 +4,8 @@ import time { Date }
 import server/backend { Staff, Tx, User }
 import server/private_rows { Private }
 import ./access
+import ./forecast
+import ./joining
 import ./lot_mail
 import ./offers { Boards }
 import ./records { JobName, Lot, LotNotes, Reason, Run }
@@ -61,17 +63,21 @@ export mutation change(
   lot = access.own_waiting_lot(db, tx.user_id, number)
   notes = notes_of(db, user, number)
   edited = details.over(LotDetails { needed_by: lot.needed_by, job: notes.job })
-  if edited.needed_by < lot.needed_by {
-    check_sooner_date(db, lot, edited.needed_by, db.today(tx.now))
-  }
+  today = db.today(tx.now)
+  if edited.needed_by < lot.needed_by { check_sooner_date(db, lot, edited.needed_by, today) }
 
   db.lots.put(number, Lot { ..lot, needed_by: edited.needed_by })
   db.notes.put(number, Private(lot.buyer_id, LotNotes { ..notes, job: edited.job }))
+  proof joining.redating_moves_no_run(old db, db, today)
   edited
 }
 
 // A late lot closes runs to everyone, so a buyer mustn't make their own lot late.
 fn check_sooner_date(db: State, lot: Lot, needed_by: Date, today: Date) {
+  claim if succeeds and lot.run is some(number) {
+    forecast.is_ready_by(db, today, number, needed_by)
+  }
+
   if needed_by < today {
     fail calls.invalid("That day has already passed.", field: "needed_by")
   }

@@ -126,10 +126,11 @@ pub State is saved_state.Stored {
     )
     proved require kept_dates
 
-    tx.guard_rule(
+    kept_sooner_dates = tx.keeps_rule(
       "a lot is never given a sooner date that its run would miss",
       date_rules.sooner_dates_are_met(before, after, tx.now),
     )
+    proved require kept_sooner_dates
   }
 
   // These are true of all the rows. A new release tests them as it starts, too.
