@@ -1,6 +1,7 @@
 // What the saved rows say about when each queued run will be ready, as NOTES.md words it. This is
 // only for claims, and never runs. Days are counted as in schedule.stet.
 import time { Date }
+import ./records { Lot }
 import ./state { State }
 
 // ## The queue's order
@@ -53,6 +54,16 @@ pub proof fn there_is_one_order(db: State, runs: [Int]) {
   claim identical(runs, order(db))
 
   same_members_sorted(runs, order(db), (run, other) => goes_before(db, run, other))
+}
+
+// ## Room
+
+pub spec fn lots_in(db: State, run: Int) -> List<(Int, Lot)> {
+  db.lots.entries().filter(entry => entry.1.run == run)
+}
+
+pub spec fn room(db: State, run: Int) -> Int {
+  (db.runs.row(run)?.capacity else 0) - lots_in(db, run).sum(entry => entry.1.bundles)
 }
 
 // ## Dates

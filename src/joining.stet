@@ -30,6 +30,16 @@ pub spec fn has_joined(before: State, after: State, run: Int, number: Int, board
     and lot.needed_by == boards.needed_by
 }
 
+// The brief's rule: there's room, and every lot in that run and later ones still meets its date.
+pub spec fn may_join(db: State, today: Date, run: Int, number: Int, boards: Boards) -> Bool {
+  forecast.is_queued(db, run)
+    and db.kinds.row(boards.kind) is not none
+    and boards.bundles <= forecast.room(db, run)
+    and any after: State {
+      has_joined(db, after, run, number, boards) and forecast.keeps_dates_from(after, today, run)
+    }
+}
+
 pub proof fn same_plans_keep_the_order(before: State, after: State, today: Date) {
   require has_same_plans(before, after)
   claim identical(forecast.order(after), forecast.order(before))

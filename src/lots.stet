@@ -23,6 +23,17 @@ export mutation add(
   boards: Boards,
   job: JobName = "",
 ) -> Int {
+  spec before = old db
+  spec today = before.today((old tx).now)
+  claim if before.last_lot.checked_add(1) is some(next) and before.lots.row(next) is none {
+    succeeds
+      == (before.kinds.row(boards.kind)?.is_offered == true
+        and boards.needed_by >= today
+        and joining.may_join(before, today, run, next, boards))
+  }
+
+  claim if succeeds { joining.has_joined(before, db, run, result, boards) }
+
   _ = access.queued_run(db, run)
   check_new_boards(db, boards, db.today(tx.now))
   number = db.last_lot + 1
@@ -93,6 +104,14 @@ fn check_sooner_date(db: State, lot: Lot, needed_by: Date, today: Date) {
 
 // This is one change, so a lot that's refused keeps the place that it had.
 export mutation move_to(edit db: State, edit tx: Tx, number: Int, run: Int) {
+  spec before = old db
+  claim if before.lots.row(number) is some(was) and was.buyer_id == tx.user_id and was.run != run {
+    is_waiting = if was.run is some(left) { forecast.is_queued(before, left) } else { true }
+    succeeds
+        == (is_waiting and joining.may_join(before, before.today(tx.now), run, number, Boards(was)))
+      and (fails or joining.has_joined(before, db, run, number, Boards(was)))
+  }
+
   lot = access.own_waiting_lot(db, tx.user_id, number)
   if lot.run == run { return }
   _ = access.queued_run(db, run)

@@ -31,6 +31,10 @@ fn as_lot(db: State, number: Int, boards: Boards) -> schedule.Lot {
 // another.
 fn queue_without(db: State, today: Date, lot_number: Int) -> Queue {
   claim joining.mirrors_all_but(result, db, today, lot_number)
+  claim every run in result.runs {
+    db.lots.row(lot_number)?.run == run.number
+      or run.capacity - run.lots.sum(lot => lot.bundles) == forecast.room(db, run.number)
+  }
 
   var queue = timetable.queue(db, today)
   for edit run in queue.runs { run.lots.retain(lot => lot.number != lot_number) }
@@ -64,6 +68,10 @@ fn why_too_late(late: [schedule.LateLot], own_number: Int) -> Text {
 
 // Returns when the lot would be ready in this queued run, and refuses if it can't join.
 pub fn check_join(db: State, today: Date, run: Int, lot_number: Int, boards: Boards) -> Date {
+  spec is_newcomer = db.lots.row(lot_number)?.run != run
+  claim if is_newcomer and joining.may_join(db, today, run, lot_number, boards) { succeeds }
+  claim if is_newcomer and succeeds { boards.bundles <= forecast.room(db, run) }
+  claim if succeeds { db.kinds.row(boards.kind) is not none }
   claim every after: State {
     if succeeds and joining.has_joined(db, after, run, lot_number, boards) {
       forecast.keeps_dates_from(after, today, run)

@@ -28,6 +28,9 @@ pub fn drying_run(db: State, today: Date) -> (Int, Span)? {
 
 pub fn queue(db: State, today: Date) -> Queue {
   claim mirrors(result, db, today)
+  claim every run in result.runs {
+    run.capacity - run.lots.sum(lot => lot.bundles) == forecast.room(db, run.number)
+  }
 
   free_on = if drying_run(db, today) is some((_, span)) { span.ready } else { today }
   Queue {
@@ -37,7 +40,8 @@ pub fn queue(db: State, today: Date) -> Queue {
 }
 
 fn queued_run(db: State, number: Int, today: Date) -> schedule.Run {
-  claim result.number == number and result.capacity == db.runs.row(number)?.capacity
+  claim result.number == number
+  claim result.capacity - result.lots.sum(lot => lot.bundles) == forecast.room(db, number)
   claim result.not_before == forecast.earliest_start(db, today, number)
   claim mirror.has_saved_lots(db, result)
 
@@ -46,11 +50,16 @@ fn queued_run(db: State, number: Int, today: Date) -> schedule.Run {
     number,
     not_before: (run.not_before else today).day_number(),
     capacity: run.capacity,
-    lots: db.lots
-      .all_with_key(it => it.run, number)
-      .to_list()
-      .map(((lot_number, lot)) => queued_lot(db, lot_number, lot)),
+    lots: lots_in(db, number).map(((lot_number, lot)) => queued_lot(db, lot_number, lot)),
   }
+}
+
+fn lots_in(db: State, run: Int) -> List<(Int, Lot)> {
+  claim identical(result, forecast.lots_in(db, run))
+
+  lots = db.lots.all_with_key(it => it.run, run).to_list()
+  proof same_members_sorted(lots, forecast.lots_in(db, run), (lot, other) => lot.0 < other.0)
+  lots
 }
 
 fn queued_lot(db: State, number: Int, lot: Lot) -> schedule.Lot {
