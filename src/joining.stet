@@ -111,6 +111,58 @@ pub proof fn trial_comes_true(
   prove forecast.order(after).find(queue.runs[place].number) == place
 }
 
+// Nobody whose lot is on time, anywhere in the queue, is made late by a lot that's added or moved.
+pub proof fn joining_harms_nobody(
+  before: State,
+  after: State,
+  today: Date,
+  run: Int,
+  number: Int,
+  boards: Boards,
+  other: Int,
+  place: Size,
+) {
+  require forecast.is_queued(before, run) and has_joined(before, after, run, number, boards)
+  require forecast.keeps_dates_from(after, today, run)
+  require other != number and place < forecast.order(before).size
+  claim if before.lots.row(other) is some(lot) and lot.run == forecast.order(before)[place] {
+    if forecast.done_on(before, today, place + 1) <= lot.needed_by.day_number() {
+      forecast.done_on(after, today, place + 1) <= lot.needed_by.day_number()
+    }
+  }
+
+  same_plans_keep_the_order(before, after, today)
+  if forecast.order(before).find(run) is some(joined_place) {
+    if place < joined_place {
+      earlier_runs_are_no_later(before, after, today, run, number, boards, place + 1)
+    } else {
+      prove forecast.is_on_time(after, today, place)
+    }
+  }
+}
+
+proof fn earlier_runs_are_no_later(
+  before: State,
+  after: State,
+  today: Date,
+  run: Int,
+  number: Int,
+  boards: Boards,
+  count: Int,
+) {
+  require has_joined(before, after, run, number, boards)
+  require 0 <= count <= forecast.order(before).size
+    and every place in 0..count { forecast.order(before)[place] != run }
+  claim forecast.done_on(after, today, count) <= forecast.done_on(before, today, count)
+
+  same_plans_keep_the_order(before, after, today)
+  if count > 0 {
+    earlier_runs_are_no_later(before, after, today, run, number, boards, count - 1)
+    last = forecast.order(before)[count - 1]
+    prove forecast.run_days(after, last) <= forecast.run_days(before, last)
+  }
+}
+
 pub spec fn has_same_boards(before: State, after: State) -> Bool {
   every number: Int {
     after.lots.row(number)?.run == before.lots.row(number)?.run
