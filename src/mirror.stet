@@ -33,7 +33,7 @@ pub spec fn mirrors(queue: Queue, db: State, today: Date) -> Bool {
     }
 }
 
-proof fn lengths_agree(db: State, run: schedule.Run) {
+pub proof fn lengths_agree(db: State, run: schedule.Run) {
   require has_saved_lots(db, run)
   claim run.days() == forecast.run_days(db, run.number)
 }

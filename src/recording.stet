@@ -5,7 +5,9 @@ import time { Date }
 import server/backend { Now, Staff, Tx }
 import ./access
 import ./delays
+import ./forecast
 import ./lot_mail
+import ./mirror
 import ./records { Run, the_kiln }
 import ./state { State }
 import ./timetable
@@ -23,6 +25,16 @@ export mutation start(
   seen: Seen<LoadingList>,
   started_on: Date,
 ) {
+  // No run jumps the queue or goes in empty, and none is due before its slowest lot is dry.
+  spec days = forecast.run_days(old db, seen.value.run)
+  claim if succeeds {
+    forecast.order(old db).first() == seen.value.run
+      and days > 0
+      and db.runs.row(seen.value.run)?.stage is some(:drying(shut_on, opens_on))
+      and shut_on == started_on
+      and opens_on.day_number() == started_on.day_number() + days
+  }
+
   number = seen.value.run
   run = access.queued_run(db, number)
   today = db.today(now)
@@ -33,11 +45,18 @@ export mutation start(
   )
   check_start_date(db, started_on, today)
   due_on = started_on.plus_days(loading.days) else panic("that's within a year of today")
+  proof time.date_round_trip_from_day(started_on.day_number() + loading.days)
   db.runs.put(number, Run { ..run, stage: :drying(started_on, due_on) })
 }
 
 // Refuses unless this is the run that can go into the kiln now.
 fn next_loading_list(db: State, today: Date, number: Int) -> LoadingList {
+  claim if succeeds {
+    forecast.order(db).first() == number
+      and result.days == forecast.run_days(db, number)
+      and result.days > 0
+  }
+
   if db.runs.find(it => it.drying, the_kiln) is some((drying, _)) {
     fail calls.invalid("Run {drying} is still in the kiln. Record that it has finished first.")
   }
@@ -49,6 +68,7 @@ fn next_loading_list(db: State, today: Date, number: Int) -> LoadingList {
   }
 
   if next.lots.is_empty() { fail calls.invalid("Run {number} has no lots to dry.") }
+  proof mirror.lengths_agree(db, next)
   LoadingList { run: number, lots: next.lots.map(lot => lot.number), days: next.days() }
 }
 
