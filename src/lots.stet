@@ -23,16 +23,10 @@ export mutation add(
   boards: Boards,
   job: JobName = "",
 ) -> Int {
-  spec before = old db
-  spec today = before.today((old tx).now)
-  claim if before.last_lot.checked_add(1) is some(next) and before.lots.row(next) is none {
-    succeeds
-      == (before.kinds.row(boards.kind)?.is_offered == true
-        and boards.needed_by >= today
-        and joining.may_join(before, today, run, next, boards))
+  claim if succeeds { joining.has_joined(old db, db, run, result, boards) }
+  claim if (old db).last_lot.checked_add(1) is some(next) and (old db).lots.row(next) is none {
+    succeeds == may_add(old db, (old db).today(tx.now), run, next, boards)
   }
-
-  claim if succeeds { joining.has_joined(before, db, run, result, boards) }
 
   _ = access.queued_run(db, run)
   check_new_boards(db, boards, db.today(tx.now))
@@ -52,6 +46,12 @@ export mutation add(
   db.notes.insert(number, Private(tx.user_id, LotNotes { job }))
   add_to_load(edit db, run, bundles)
   number
+}
+
+spec fn may_add(db: State, today: Date, run: Int, number: Int, boards: Boards) -> Bool {
+  db.kinds.row(boards.kind)?.is_offered == true
+    and boards.needed_by >= today
+    and joining.may_join(db, today, run, number, boards)
 }
 
 fn check_new_boards(db: State, boards: Boards, today: Date) {
@@ -104,12 +104,12 @@ fn check_sooner_date(db: State, lot: Lot, needed_by: Date, today: Date) {
 
 // This is one change, so a lot that's refused keeps the place that it had.
 export mutation move_to(edit db: State, edit tx: Tx, number: Int, run: Int) {
-  spec before = old db
-  claim if before.lots.row(number) is some(was) and was.buyer_id == tx.user_id and was.run != run {
-    is_waiting = if was.run is some(left) { forecast.is_queued(before, left) } else { true }
-    succeeds
-        == (is_waiting and joining.may_join(before, before.today(tx.now), run, number, Boards(was)))
-      and (fails or joining.has_joined(before, db, run, number, Boards(was)))
+  claim if succeeds and (old db).lots.row(number) is some(was) {
+    joining.has_joined(old db, db, run, number, Boards(was))
+  }
+
+  claim if (old db).lots.row(number)?.run != run {
+    succeeds == may_move(old db, (old db).today(tx.now), tx.user_id, run, number)
   }
 
   lot = access.own_waiting_lot(db, tx.user_id, number)
@@ -119,6 +119,11 @@ export mutation move_to(edit db: State, edit tx: Tx, number: Int, run: Int) {
   db.lots.put(number, Lot { ..lot, run, first_ready_on })
   if lot.run is some(left) { add_to_load(edit db, left, -lot.bundles) }
   add_to_load(edit db, run, lot.bundles)
+}
+
+spec fn may_move(db: State, today: Date, user_id: Str, run: Int, number: Int) -> Bool {
+  lot = db.lots.row(number) else return false
+  is_own_and_waiting(db, user_id, number) and joining.may_join(db, today, run, number, Boards(lot))
 }
 
 // The lot stays its buyer's, and they can pick another run for it.
@@ -144,10 +149,20 @@ export mutation take_out(
 }
 
 export mutation withdraw(edit db: State, edit tx: Tx, number: Int) {
+  claim succeeds == is_own_and_waiting(old db, tx.user_id, number)
+  claim if succeeds {
+    db.lots.row(number) is none and db.lots.differs_only_at((old db).lots, number)
+  }
+
   lot = access.own_waiting_lot(db, tx.user_id, number)
   db.lots.remove(number)
   db.notes.remove(number)
   if lot.run is some(run) { add_to_load(edit db, run, -lot.bundles) }
+}
+
+spec fn is_own_and_waiting(db: State, user_id: Str, number: Int) -> Bool {
+  lot = db.lots.row(number) else return false
+  lot.buyer_id == user_id and if lot.run is some(run) { forecast.is_queued(db, run) } else { true }
 }
 
 fn add_to_load(edit db: State, number: Int, bundles: Int) {

@@ -84,6 +84,11 @@ pub State is saved_state.Stored {
     kept_kinds = tx.keeps_rule("only the kiln master sets drying days", same_kinds or is_master)
     proved require kept_kinds
 
+    // Every screen that shows a lot looks up its kind.
+    kinds_stay = kinds.all_changes(before.kinds, (_, _, new_kind) => new_kind is not none)
+    kept_every_kind = tx.keeps_rule("a kind is never deleted", kinds_stay)
+    proved require kept_every_kind
+
     // Buyers change a run's load by adding lots, and nothing else about it.
     only_loads_change = runs.all_changes(before.runs, (_, old_run, new_run) => {
       old_run is some(was) and new_run is some(run) and run.is_planned_like(was)

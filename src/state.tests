@@ -96,6 +96,10 @@ test "only the kiln master sets drying days" {
     == "only the kiln master sets drying days"
 }
 
+test "a kind is never deleted" {
+  expect broken_by(master, db => db.kinds.remove(1)) == "a kind is never deleted"
+}
+
 test "only the kiln master plans and records runs" {
   rule = "only the kiln master plans and records runs"
   (number, larger) = (each(1, 9), Run { ..empty_run(), capacity: 20 })
