@@ -1,4 +1,6 @@
 // What the screens show of the runs and their lots.
+part privacy
+
 import calls
 import fields
 import time { Date }
@@ -66,8 +68,7 @@ export query history(user: User, db: State) -> List<ShownRun> {
 export query lot_list(user: User, db: State, now: Now, finished: Bool) -> List<ShownLot> {
   today = db.today(now)
   spans = timetable.spans(db, today)
-  var shown =
-    access.listed_lots(db, user).map(((number, lot)) => shown_lot(db, user, spans, number, lot))
+  var shown = shown_lots(db, user, spans, access.listed_lots(db, user))
   shown.retain(lot => (lot.status is :finished) == finished)
   shown.retain(lot => lot.is_mine or lot.run is not none or lot.needed_by >= today)
   shown
@@ -95,7 +96,7 @@ fn progress(db: State, spans: Map<Int, Span>, number: Int) -> (Status, Span) {
 fn shown_run(db: State, user: User, spans: Map<Int, Span>, number: Int) -> ShownRun {
   run = db.run(number)
   (status, span) = progress(db, spans, number)
-  rows = db.lots.all_with_key(it => it.run, number)
+  rows = db.lots.all_with_key(it => it.run, number).to_list()
   ShownRun {
     number,
     status,
@@ -104,8 +105,18 @@ fn shown_run(db: State, user: User, spans: Map<Int, Span>, number: Int) -> Shown
     span,
     days: time.days_between(span.start, span.ready),
     due_on: if run.stage is :drying(_, due_on) { due_on } else { none },
-    lots: rows.map(row => shown_lot(db, user, spans, row.key(), row.value())),
+    lots: shown_lots(db, user, spans, rows),
   }
+}
+
+fn shown_lots(db: State, user: User, spans: Map<Int, Span>, rows: [(Int, Lot)]) -> List<ShownLot> {
+  claim result.size == rows.size
+  claim every i in 0..rows.size {
+    shown_lot(db, user, spans, rows[i].0, rows[i].1) returns _
+      and identical(result[i], shown_lot(db, user, spans, rows[i].0, rows[i].1))
+  }
+
+  rows.map(((number, lot)) => shown_lot(db, user, spans, number, lot))
 }
 
 fn shown_lot(db: State, user: User, spans: Map<Int, Span>, number: Int, lot: Lot) -> ShownLot {
