@@ -1,94 +1,316 @@
-// Plays a random season at the kiln against the real server. After each step it looks for harm in
-// what the screens would show, without knowing how the server works anything out.
+// Plays random seasons against the real server, with two buyers and a kiln master who has lots too.
+// The server has to accept, refuse, warn and mail just as plain_kiln.tests would. After each step,
+// this also looks for harm in what the screens would show, without asking that model.
 import calls { Edit }
 import random
 import time { Date }
-import server/scenarios { TestClient, wait }
-import ./account { joined }
+import server/scenarios { Reply, TestClient, checkpoint, wait }
+import ./account { joined, signed_in }
 import ./board { Board, ShownLot }
-import ./helpers { set_up_kiln, starting }
+import ./helpers { on, set_up_kiln, starting }
+import ./kinds { KindDetails }
 import ./lots { LotDetails }
 import ./main { play }
 import ./offers { Boards }
+import ./plain_kiln { Drying, Kiln, Lot, Run, days_after }
 import ./planning { RunPlan }
-import ./recording
+import ./recording { DryingDates }
 
-test "nothing that a buyer does overfills a run or makes a lot late" (seed: u8) with scenarios {
+with scenarios
+
+table Step       | weight: Int | is_by_buyer: Bool {
+  add            | 8           | true
+  move           | 4           | true
+  redate         | 3           | true
+  withdraw       | 1           | true
+  take_out       | 1           | false
+  reorder        | 1           | false
+  replan         | 2           | false
+  set_days       | 1           | false
+  revise         | 1           | false
+  remove_run     | 1           | false
+  work_the_doors | 3           | false
+  pass_days      | 2           | false
+}
+
+test "a season goes as the plain model says, and no buyer overfills a run or makes a lot late" (
+  seed: u8,
+) {
+  set_time_limit(10m)
+  play(() => { _ = play_season(seed, steps: 60) })
+}
+
+// Without this, the seasons could pass while hardly anything happened in them.
+test "a long season has every kind of step, both accepted and refused" {
   set_time_limit(10m)
   play(() => {
-    (master, buyer) = (set_up_kiln(runs: 3), joined("ann"))
-    var dice = random.new(u64(seed))
-    for _ in 0..40 {
-      rolls = List.filled_by(4, _ => dice.below(1000))
-      before = master.send(Server.board.current())
-      step = dice.below(10)
-      match step {
-        0..=3 => try_adding(buyer, before, rolls)
-        4..=6 => try_changing(buyer, before, rolls)
-        7 => wait(24h * (rolls[0] % 3 + 1))
-        else => work_the_doors(master, before)
-      }
-
-      after = master.send(Server.board.current())
-      check_is_possible(after)
-      if step <= 6 { check_is_harmless(before, after) }
+    outcomes = play_season(1, steps: 300)
+    for step in Step.all {
+      expect outcomes.has((step, true))
+      expect outcomes.has((step, false)) or step is :pass_days
     }
   })
 }
 
+const names: List<Text> = ["Admin", "ann", "bo"]
+
+type Season {
+  people: List<TestClient>,  // in the order of `names`
+  dice: random.Rng,
+  kiln: Kiln,
+  step: Step = :add,
+  outcomes: Set<(Step, Bool)> = Set(),  // each step, and whether it was accepted
+  mail: List<(Text, Text)> = [],        // who should have been told what
+}
+
+fn play_season(seed: u8, steps: Int) -> Set<(Step, Bool)> {
+  var season = Season {
+    people: [set_up_kiln(runs: 3), joined("ann"), joined("bo")],
+    dice: random.new(u64(seed)),
+    kiln: Kiln { today: on("03-01"), queue: [1, 2, 3].map(number => Run { number }) },
+  }
+
+  since = checkpoint()
+  var before = season.master().send(Server.board.current())
+  for _ in 0..steps {
+    season.take_a_step()
+    after = season.master().send(Server.board.current())
+    check_is_possible(after)
+    if season.step.is_by_buyer { check_is_harmless(before, after) }
+    season.check_what_someone_sees()
+    before = after
+  }
+
+  wait(10s)
+  for name in names {
+    sent = since.outgoing_calls("MAIL {name.lower_ascii()}@example.com")
+    expect sent.map(call => Text(call.body.cut('.').0)).sorted()
+      == season.mail.filter(it => it.0 == name).map(it => it.1).sorted()
+  }
+
+  season.outcomes
+}
+
+fn Season.take_a_step(edit self) {
+  @step = @one_of(Step.all.flat_map(step => List.filled(step.weight, step)))
+  if @kiln.lots.is_empty() { @step = :add }
+  match @step {
+    :add => @add()
+    :move => @move()
+    :redate => @redate()
+    :withdraw => @withdraw()
+    :take_out => @take_out()
+    :reorder => @reorder()
+    :replan => @replan()
+    :set_days => @set_days()
+    :revise => @revise()
+    :remove_run => @remove_run()
+    :work_the_doors => @work_the_doors()
+    :pass_days => @pass_days()
+  }
+}
+
+// ## What buyers do
+
 // The server does just what it offered to.
-fn try_adding(buyer: TestClient, kiln: Board, rolls: [Int]) {
-  boards = Boards {
-    kind: rolls[0] % 3 + 1,
-    bundles: rolls[1] % 5 + 1,
-    needed_by: in_days(kiln, rolls[2]),
-  }
+fn Season.add(edit self) {
+  (buyer, job) = (@one_of(names), @some_job())
+  (kind, bundles, needed_by) = (@dice.below(3) + 1, @dice.below(5) + 1, @some_day(90))
+  (client, boards) = (@client(buyer), Boards { kind, bundles, needed_by })
+  offer = @one_of(client.send(Server.offers.for_new_lot(boards)))
+  lot = Lot { buyer, run: offer.run, kind, bundles, needed_by, job }
+  is_allowed = @with_lot(0, lot).is_sound_from(offer.run)
+  expect (offer.refusal is none) == is_allowed
+  @outcomes.add((@step, is_allowed))
 
-  choices = buyer.send(Server.offers.for_new_lot(boards))
-  offer = choices[rolls[3] % choices.size]
-  call = Server.lots.add(offer.run, boards)
+  call = Server.lots.add(offer.run, boards, job)
   if offer.refusal is some(reason) {
-    expect buyer.send(call) fails e and e.message.ends_with(reason)
+    expect client.send(call) fails e and e.message.ends_with(reason)
   } else {
-    expect buyer.send(Server.board.one_lot(buyer.send(call))).ready_on == offer.ready_on
+    number = client.send(call)
+    expect client.send(Server.board.one_lot(number)).ready_on == offer.ready_on
+    @kiln.lots[number] = lot
   }
 }
 
-fn try_changing(buyer: TestClient, kiln: Board, rolls: [Int]) {
-  booked = lots_in(kiln)
-  if booked.is_empty() { return }
-  lot = booked[rolls[0] % booked.size]
-  details = LotDetails { needed_by: lot.needed_by, job: "" }
-  redated = LotDetails { ..details, needed_by: in_days(kiln, rolls[2]) }
-  reply = match rolls[1] % 4 {
-    0 => buyer.post_call(Server.lots.withdraw(lot.number))
-    1 => buyer.post_call(Server.lots.change(lot.number, Edit.of(details, redated)))
-    else =>
-      buyer.post_call(Server.lots.move_to(lot.number, kiln.runs[rolls[3] % kiln.runs.size].number))
-  }
-
-  // A 500 would mean that only `State.rules` had stopped it, and the buyer wasn't told why.
-  expect reply.status() < 500
+fn Season.move(edit self) {
+  (caller, number, lot) = @some_lot()
+  run = @one_of(@kiln.ready_dates().keys())
+  tried = @with_lot(number, Lot { ..lot, run })
+  is_allowed = @kiln.may_change(caller, number) and (lot.run == run or tried.is_sound_from(run))
+  @settle(@client(caller).post_call(Server.lots.move_to(number, run)), is_allowed, tried)
 }
 
-fn work_the_doors(master: TestClient, kiln: Board) {
-  first = kiln.runs[0]
-  if first.status is :drying {
-    master.send(Server.recording.finish(first.number, kiln.today))
-    _ = master.send(Server.planning.add_run(RunPlan {
-      capacity: 10,
-      not_before: in_days(kiln, 30),
-    }))
-  } else if not first.lots.is_empty() {
-    master.send(starting(master, first.number, "{kiln.today}".replace("2027-", "")))
+fn Season.redate(edit self) {
+  (caller, number, lot) = @some_lot()
+  (needed_by, job) = (@some_day(90), @some_job())
+  tried = @with_lot(number, Lot { ..lot, needed_by, job })
+  is_fair = needed_by >= lot.needed_by or tried.days_late(number) == 0
+  change =
+    Edit.of(LotDetails { needed_by: lot.needed_by, job: lot.job }, LotDetails { needed_by, job })
+  reply = @client(caller).post_call(Server.lots.change(number, change))
+  @settle(reply, @kiln.may_change(caller, number) and is_fair, tried)
+}
+
+fn Season.withdraw(edit self) {
+  (caller, number, _) = @some_lot()
+  var tried = copy @kiln
+  _ = tried.lots.swap_remove(number)
+  reply = @client(caller).post_call(Server.lots.withdraw(number))
+  @settle(reply, @kiln.may_change(caller, number), tried)
+}
+
+// ## What the kiln master does
+
+fn Season.take_out(edit self) {
+  (_, number, lot) = @some_lot()
+  run = lot.run else @kiln.queue[0].number
+  is_allowed = lot.run == run and @kiln.place(run) is not none
+  reply = @master().post_call(Server.lots.take_out(number, run, "It never arrived."))
+  @settle(reply, is_allowed, @with_lot(number, Lot { ..lot, run: none }))
+  if is_allowed { @expect_mail(number, "was taken out of its run") }
+}
+
+fn Season.reorder(edit self) {
+  var tried = copy @kiln
+  @dice.shuffle(edit tried.queue)
+  (was, order) = (@kiln.queue.map(run => run.number), tried.queue.map(run => run.number))
+  @settle_with_warning(tried, warning => Server.planning.reorder(was, order, warning))
+}
+
+fn Season.replan(edit self) {
+  place = @dice.below(@kiln.queue.size)
+  Run { number, capacity, not_before } = @kiln.queue[place]
+  plan = RunPlan { capacity: @dice.below(10) + 3, not_before: @some_day(40) }
+  change = Edit.of(RunPlan { capacity, not_before }, plan)
+  var tried = copy @kiln
+  tried.queue[place] = Run { number, capacity: plan.capacity, not_before: plan.not_before }
+  if plan.capacity < @kiln.load(number) {
+    @settle(@master().post_call(Server.planning.change_run(number, "", change)), false, tried)
+  } else {
+    @settle_with_warning(tried, warning => Server.planning.change_run(number, warning, change))
+  }
+}
+
+fn Season.set_days(edit self) {
+  listed = @one_of(@master().send(Server.kinds.list()))
+  days = @dice.below(35) + 1
+  change = Edit.of(listed.kind, KindDetails { ..listed.kind, days })
+  var tried = copy @kiln
+  tried.kind_days[listed.id - 1] = days
+  @settle_with_warning(tried, warning => Server.kinds.change(listed.id, warning, change))
+}
+
+fn Season.revise(edit self) {
+  Drying { number, started_on, due_on } = @kiln.drying else return
+  dates = DryingDates { started_on, due_on: days_after(started_on, @dice.below(50) + 1) }
+  change = Edit.of(DryingDates { started_on, due_on }, dates)
+  tried = Kiln { ..@kiln, drying: Drying { number, started_on, due_on: dates.due_on } }
+  @settle_with_warning(tried, warning => Server.recording.revise(number, warning, change))
+}
+
+fn Season.remove_run(edit self) {
+  number = @one_of(@kiln.ready_dates().keys())
+  tried = Kiln { ..@kiln, queue: @kiln.queue.filter(run => run.number != number) }
+  is_allowed = @kiln.load(number) == 0
+  @settle(@master().post_call(Server.planning.remove_run(number)), is_allowed, tried)
+  if is_allowed { @queue_a_run() }
+}
+
+fn Season.work_the_doors(edit self) {
+  today = @kiln.today
+  if @kiln.drying?.number is some(number) {
+    reply = @master().post_call(Server.recording.finish(number, today))
+    @settle(reply, true, Kiln { ..@kiln, drying: none })
+    for lot in @kiln.lots_in(number) { @expect_mail(lot, "is dry") }
+    return
+  }
+
+  number = @kiln.queue[0].number
+  drying = Drying { number, started_on: today, due_on: days_after(today, @kiln.days(number)) }
+  is_allowed = @kiln.load(number) > 0
+  reply = @master().post_call(starting(@master(), number, "{today}".replace("2027-", "")))
+  @settle(reply, is_allowed, Kiln { ..@kiln, drying, queue: @kiln.queue[1..] })
+  if is_allowed { @queue_a_run() }
+}
+
+fn Season.queue_a_run(edit self) {
+  not_before = @some_day(30)
+  number = @master().send(Server.planning.add_run(RunPlan { capacity: 10, not_before }))
+  @kiln.queue.push(Run { number, not_before })
+}
+
+fn Season.pass_days(edit self) {
+  days = @dice.below(3) + 1
+  wait(24h * days)
+  @people = names.map(name => signed_in(name.lower_ascii()))  // A session only lasts 30 days.
+  @kiln.today = days_after(@kiln.today, days)
+  @outcomes.add((@step, true))
+}
+
+// ## Checks
+
+// A 500 would mean that only `State.rules` had stopped the call, and nobody was told why.
+fn Season.settle(edit self, reply: Reply, is_allowed: Bool, tried: Kiln) {
+  expect if is_allowed { reply.status() == 200 } else { 400 <= reply.status() < 500 }
+  if is_allowed { @kiln = tried }
+  @outcomes.add((@step, is_allowed))
+}
+
+// The kiln master is warned of just the lots that would be harmed, and sometimes thinks again.
+fn Season.settle_with_warning<T: Owned>(
+  edit self,
+  tried: Kiln,
+  call: fn(Text) -> calls.ExportCall<T>,
+) {
+  harmed = tried.harmed_since(@kiln)
+  warning = harmed
+    .map(lot => "Lot {lot} would be {tried.days_late(lot).with_noun("day", "days")} late.")
+    .join(" ")
+  if not harmed.is_empty() {
+    refusal = @master().post_call(call(""))
+    @settle(refusal, false, tried)
+    expect refusal.contains("\"{warning}\"")
+    if @dice.below(2) == 0 { return }
+  }
+
+  @settle(@master().post_call(call(warning)), true, tried)
+  for lot in harmed { @expect_mail(lot, "will miss its date") }
+}
+
+fn Season.expect_mail(edit self, lot: Int, news: Str) {
+  @mail.push((@kiln.lot(lot).buyer, "Lot {lot} {news}"))
+}
+
+fn Season.check_what_someone_sees(edit self) {
+  viewer = @one_of(names)
+  seen = @client(viewer).send(Server.board.current())
+  expect seen.runs.map(run => (run.number, run.span.ready))
+    == @kiln.ready_dates().map((run, ready) => (run, ready))
+  for run in seen.runs {
+    expect run.lots.map(lot => lot.number) == @kiln.lots_in(run.number)
+  }
+
+  for shown in lots_in(seen) {
+    lot = @kiln.lot(shown.number)
+    expect (shown.kind, shown.bundles, shown.needed_by) == (lot.kind, lot.bundles, lot.needed_by)
+    expect shown.days_late == @kiln.days_late(shown.number)
+    expect shown.is_mine == (viewer == lot.buyer)
+    may_know = viewer == lot.buyer or viewer == "Admin"
+    expect "{shown.buyer}/{shown.job}" == if may_know { "{lot.buyer}/{lot.job}" } else { "/" }
   }
 }
 
 fn check_is_possible(kiln: Board) {
   for i, run in kiln.runs {
     expect run.lots.sum(lot => lot.bundles) == run.load <= run.plan.capacity
-    expect run.lots.all(lot => lot.days <= run.days) and run.span.ready >= kiln.today
-    if i > 0 { expect run.span.start >= kiln.runs[i - 1].span.ready }
+    expect run.span.ready >= kiln.today
+    if i > 0 {
+      expect run.status is :queued and run.span.start >= kiln.runs[i - 1].span.ready
+    }
+
+    // Once a run is drying, the kiln master may revise its date, and new drying days don't apply.
+    if run.status is :queued { expect run.lots.all(lot => lot.days <= run.days) }
   }
 }
 
@@ -99,4 +321,29 @@ fn check_is_harmless(before: Board, after: Board) {
 }
 
 fn lots_in(kiln: Board) -> List<ShownLot> { kiln.runs.flat_map(run => run.lots) }
-fn in_days(kiln: Board, roll: Int) -> Date { kiln.today.plus_days(roll % 90) else never }
+
+// ## People and dice
+
+fn Season.client(self, name: Str) -> TestClient {
+  @people[names.find_where(it => it == name) else panic("a stranger")]
+}
+
+fn Season.master(self) -> TestClient { @client("Admin") }
+
+fn Season.with_lot(self, number: Int, lot: Lot) -> Kiln {
+  var tried = copy @kiln
+  tried.lots[number] = lot
+  tried
+}
+
+fn Season.one_of<T: Copy>(edit self, choices: [T]) -> T { choices[@dice.below(choices.size)] }
+fn Season.some_day(edit self, within: Int) -> Date { days_after(@kiln.today, @dice.below(within)) }
+fn Season.some_job(edit self) -> Text { "Job {@dice.below(1000)}" }
+
+// Gives someone who tries to change a recent lot, who is usually its buyer, and that lot.
+fn Season.some_lot(edit self) -> (Text, Int, Lot) {
+  numbers = @kiln.lots.keys().sorted()
+  number = @one_of(numbers[max(0, numbers.size - 8)..])
+  lot = @kiln.lot(number)
+  (if @dice.below(4) == 0 { @one_of(names) } else { lot.buyer }, number, lot)
+}

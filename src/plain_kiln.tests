@@ -1,0 +1,69 @@
+// A plain model of the kiln, written from NOTES.md alone. season.tests compares the server with it,
+// so it mustn't use any of the server's code.
+import time { Date }
+
+pub data Lot { buyer: Text, run: Int?, kind: Int, bundles: Int, needed_by: Date, job: Text }
+pub data Run { number: Int, capacity: Int = 10, not_before: Date? = none }
+pub data Drying { number: Int, started_on: Date, due_on: Date }
+
+pub data Kiln {
+  today: Date,
+  kind_days: List<Int> = [7, 14, 28],  // from kind 1
+  drying: Drying? = none,
+  queue: List<Run>,
+  lots: Map<Int, Lot> = Map(),  // by number
+}
+
+pub fn days_after(day: Date, days: Int) -> Date { day.plus_days(days) else panic("not a date") }
+
+pub fn Kiln.lots_in(self, run: Int) -> List<Int> {
+  @lots.keys().filter(number => @lot(number).run == run).sorted()
+}
+
+pub fn Kiln.lot(self, number: Int) -> Lot { @lots.get(number) else panic("no such lot") }
+pub fn Kiln.load(self, run: Int) -> Int { @lots_in(run).sum(number => @lot(number).bundles) }
+pub fn Kiln.place(self, run: Int) -> Int? { @queue.find_where(it => it.number == run) }
+
+pub fn Kiln.days(self, run: Int) -> Int {
+  @lots_in(run).map(number => @kind_days[@lot(number).kind - 1]).max() else 0
+}
+
+// When each unfinished run comes out, from the first to the last.
+pub fn Kiln.ready_dates(self) -> Map<Int, Date> {
+  var ready = Map<Int, Date>(), day = @today
+  if @drying is some(drying) {
+    day = max(day, drying.due_on)
+    ready[drying.number] = day
+  }
+
+  for run in @queue {
+    day = days_after(max(day, run.not_before else day), @days(run.number))
+    ready[run.number] = day
+  }
+
+  ready
+}
+
+pub fn Kiln.days_late(self, number: Int) -> Int {
+  lot = @lot(number)
+  ready = @ready_dates().get(lot.run else return 0) else return 0
+  max(0, time.days_between(lot.needed_by, ready))
+}
+
+// Whether this run is queued, has room for its lots, and has no late lot in it or after it.
+pub fn Kiln.is_sound_from(self, run: Int) -> Bool {
+  place = @place(run) else return false
+  @load(run) <= @queue[place].capacity
+    and @queue[place..].all(later => @lots_in(later.number).all(lot => @days_late(lot) == 0))
+}
+
+pub fn Kiln.may_change(self, buyer: Str, number: Int) -> Bool {
+  lot = @lot(number)
+  lot.buyer == buyer and if lot.run is some(run) { @place(run) is not none } else { true }
+}
+
+// The lots that are later than they were, past their dates, in the order that they come out.
+pub fn Kiln.harmed_since(self, before: Kiln) -> List<Int> {
+  booked = @ready_dates().keys().flat_map(run => @lots_in(run))
+  booked.filter(lot => @days_late(lot) > before.days_late(lot))
+}
