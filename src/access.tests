@@ -1,14 +1,17 @@
-import calls { Edit }
+import calls { Edit, Seen }
 import server/access_test { Customer }
-import server/scenarios { TestClient, anonymous }
+import server/scenarios { Reply, TestClient, anonymous, checkpoint }
 import server/two_worlds
-import ./account { joined, signed_in }
-import ./helpers { adding, oak, on, pine, set_up_kiln }
+import ./account { joined, mailed_code, signed_in }
+import ./helpers { adding, oak, on, pine, set_up_kiln, starting }
 import ./main { play }
 import ./people { invited }
 import ./planning { RunPlan }
 import ./kinds
 import ./lots { LotDetails }
+import ./offers { Boards }
+import ./recording { DryingDates, LoadingList }
+import ./reset
 
 // This fails if a user can see or change what's another's, or use what's only for staff. It finds
 // each export by itself. The list has what everyone is meant to share.
@@ -30,13 +33,14 @@ test "each route keeps users apart" with scenarios {
 test "only staff can tell what a member's email address is" with scenarios {
   set_time_limit(5m)
   two_worlds.run(play, worlds => {
-    (admin, (bo, _)) = (signed_in("admin"), invited("bo"))
+    (admin, (bo, _)) = (set_up_kiln(runs: 2), invited("bo"))
     _ = worlds.secretly_either(
       owner: admin,
-      outsiders: [bo, anonymous()],
+      outsiders: [copy bo, anonymous()],
       () => admin.post_call(Server.people.invite("Ann", "ann@example.com", :buyer)),
       () => admin.post_call(Server.people.invite("Ann", "amy@example.com", :buyer)),
     )
+    pry(bo)
   })
 }
 
@@ -52,7 +56,59 @@ test "a buyer can't tell whose another lot is, or what it's for" with scenarios 
     )
     expect bo.send(adding(1, oak, 1, "12-01")) fails e and e.message.contains("Lot 1 in run 1")
     _ = bo.send(adding(1, pine, 1, "12-01"))
+    pry(bo)
   })
+}
+
+test "nor can they once it's drying, dried or taken out, or tell why it was taken out"
+    with scenarios {
+  set_time_limit(5m)
+  two_worlds.run(play, worlds => {
+    (master, ann, amy, bo) = (set_up_kiln(runs: 3), joined("ann"), joined("amy"), joined("bo"))
+    _ = worlds.secretly_either(
+      owner: master,
+      outsiders: [copy bo, anonymous()],
+      () => fill_the_kiln(master, ann, job: "Shelves", reason: "Too wet"),
+      () => fill_the_kiln(master, amy, job: "Wardrobe", reason: "Not paid for"),
+    )
+    _ = bo.send(adding(3, pine, 1, "12-01"))
+    pry(bo)
+  })
+}
+
+// Leaves lot 1 dried, lot 2 drying, and lot 3 taken out.
+fn fill_the_kiln(master: TestClient, buyer: TestClient, job: Str, reason: Str) -> Reply {
+  for run in 1..=3 {
+    _ = buyer.send(adding(run, pine, 2, if run == 1 { "03-10" } else { "12-01" }, job))
+  }
+
+  master.send(starting(master, 1))
+  master.send(Server.recording.finish(1, on("03-01")))
+  master.send(starting(master, 2))
+  master.post_call(Server.lots.take_out(3, 3, reason))
+}
+
+// Has Bo and a visitor make the calls whose arguments `two_worlds` can't make up. They aim at lot 1
+// and run 1, and guess one world's secret where a call lets them.
+fn pry(bo: TestClient) {
+  boards = Boards { kind: oak, bundles: 1, needed_by: on("12-01") }
+  guess = LotDetails { needed_by: on("03-10"), job: "Shelves" }
+  loading = Seen.of(LoadingList { run: 1, lots: [1, 2], days: 7 })
+  dates = DryingDates { started_on: on("03-01"), due_on: on("03-08") }
+  for outsider in [copy bo, anonymous()] {
+    _ = outsider.post_call(Server.offers.for_new_lot(boards))
+    _ = outsider.post_call(Server.lots.add(1, boards, guess.job))
+    _ = outsider.post_call(Server.lots.change(1, Edit.of(guess, guess)))
+    _ = outsider.post_call(Server.planning.reorder([1, 2], [2, 1], ""))
+    _ = outsider.post_call(Server.recording.start(loading, on("03-01")))
+    _ = outsider.post_call(Server.recording.revise(2, "", Edit.of(dates, dates)))
+
+    // A reset signs its member out, so each outsider resets a second account.
+    second_account: Text = "other-{outsider.name}"
+    (_, since) = (joined(second_account), checkpoint())
+    outsider.send(Server.reset.send_link("{second_account}@example.com"))
+    outsider.send(Server.reset.set_password(mailed_code(second_account, since), "another-password"))
+  }
 }
 
 // List what a lower role may use after `except`, so that a route that's added later is refused too.
