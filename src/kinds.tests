@@ -32,6 +32,14 @@ test "a buyer can't add a kind, and nobody can add the same one twice" with scen
   })
 }
 
+test "a kind can't be given another's name" with scenarios {
+  play(() => {
+    renaming = Edit.of(KindDetails { name: "Pine", days: 7 }, KindDetails { name: "oak", days: 7 })
+    expect set_up_kiln(runs: 0).send(Server.kinds.change(pine, "", renaming)) fails e
+      and e.message == "There's already a kind of board with that name."
+  })
+}
+
 test "a kind that's no longer offered takes no new lots, but an old one can move" with scenarios {
   play(() => {
     (master, ann) = (set_up_kiln(runs: 2), joined("ann"))

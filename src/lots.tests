@@ -121,6 +121,17 @@ test "a late lot can be given a later date, even one that it will still miss" {
   })
 }
 
+test "a lot without a run can be needed today, but not yesterday" {
+  play(() => {
+    (master, ann) = (set_up_kiln(runs: 1), joined("ann"))
+    lot = ann.send(adding(1, pine, 1, "03-08"))
+    master.send(Server.lots.take_out(lot, 1, "It never arrived."))
+    expect ann.send(redating(lot, "03-08", "02-28")) fails e
+      and e.message == "That day has already passed."
+    _ = ann.send(redating(lot, "03-08", "03-01"))
+  })
+}
+
 test "a lot that moves is counted once, and keeps its place if it's refused" {
   play(() => {
     (_, ann) = (set_up_kiln(runs: 3), joined("ann"))

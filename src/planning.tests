@@ -36,6 +36,19 @@ test "a run can't be planned for the past, or for a mistyped year" {
   })
 }
 
+test "a run keeps an earliest start that has passed, but can't be given one" {
+  play(() => {
+    (master, plan) = (signed_in("admin"), RunPlan { capacity: 10, not_before: on("03-01") })
+    run = master.send(Server.planning.add_run(plan))
+    scenarios.wait(48h)
+    backdating = Edit.of(plan, RunPlan { ..plan, not_before: on("03-02") })
+    expect master.send(Server.planning.change_run(run, "", backdating)) fails e
+      and e.message == "That day has already passed."
+    enlarging = Edit.of(plan, RunPlan { ..plan, capacity: 12 })
+    expect master.send(Server.planning.change_run(run, "", enlarging)).capacity == 12
+  })
+}
+
 test "a buyer can't plan runs" {
   play(() => {
     (ann, plan) = (joined("ann"), RunPlan { capacity: 10 })
