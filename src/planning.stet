@@ -63,7 +63,12 @@ export mutation reorder(
   late_before = delays.lateness(db, today)
 
   // These turns are all lower than the next run's number, so that run will still go last.
-  for turn, number in new_order { db.runs.put(number, Run { ..db.run(number), turn }) }
+  for turn, number in new_order {
+    invariant every run: Int { db.runs.row(run)?.stage == (old db).runs.row(run)?.stage }
+
+    db.runs.put(number, Run { ..db.run(number), turn })
+  }
+
   delays.settle(db, edit tx, today, late_before, accepted_warning)
 }
 
