@@ -1,6 +1,6 @@
 // The tests behind the rules about dates in `State.rules`. They work the dates out from the saved
 // rows, without timetable.stet or schedule.stet, so that one mistake can't both let a lot in and
-// pass a rule.
+// pass a rule. Their claims say what each rule means, in the words of forecast.stet.
 import time { Date }
 import ./forecast
 import ./records { Lot, the_kiln, the_queue }

@@ -35,6 +35,7 @@ pub spec fn order(db: State) -> List<Int> {
   lined_up(db, db.runs.entries().map(entry => entry.0).filter(run => is_queued(db, run)))
 }
 
+// A proof can't call std's sorts on a list of any size.
 spec fn lined_up(db: State, runs: [Int]) -> List<Int> {
   claim every run in result { runs.has(run) }
   claim every run in runs { result.has(run) }
@@ -97,6 +98,7 @@ pub spec fn run_days(db: State, run: Int) -> Int {
   )
 }
 
+// For a run that isn't in the kiln, this is today.
 pub spec fn comes_out_on(db: State, today: Date, run: Int) -> Int {
   some(:drying(_, due_on)) = db.runs.row(run)?.stage else return today.day_number()
   max(today.day_number(), due_on.day_number())

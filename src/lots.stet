@@ -5,7 +5,7 @@ import server/backend { Staff, Tx, User }
 import server/private_rows { Private }
 import ./access
 import ./forecast
-import ./joining
+import ./lot_edits
 import ./lot_mail
 import ./offers { Boards }
 import ./records { JobName, Lot, LotNotes, Reason, Run }
@@ -23,7 +23,7 @@ export mutation add(
   boards: Boards,
   job: JobName = "",
 ) -> Int {
-  claim if succeeds { joining.has_joined(old db, db, run, result, boards) }
+  claim if succeeds { lot_edits.has_joined(old db, db, run, result, boards) }
   claim if (old db).last_lot.checked_add(1) is some(next) and (old db).lots.row(next) is none {
     succeeds == may_add(old db, (old db).today(tx.now), run, next, boards)
   }
@@ -51,7 +51,7 @@ export mutation add(
 spec fn may_add(db: State, today: Date, run: Int, number: Int, boards: Boards) -> Bool {
   db.kinds.row(boards.kind)?.is_offered == true
     and boards.needed_by >= today
-    and joining.may_join(db, today, run, number, boards)
+    and lot_edits.may_join(db, today, run, number, boards)
 }
 
 fn check_new_boards(db: State, boards: Boards, today: Date) {
@@ -79,7 +79,7 @@ export mutation change(
 
   db.lots.put(number, Lot { ..lot, needed_by: edited.needed_by })
   db.notes.put(number, Private(lot.buyer_id, LotNotes { ..notes, job: edited.job }))
-  proof joining.redating_moves_no_run(old db, db, today)
+  proof lot_edits.redating_moves_no_run(old db, db, today)
   edited
 }
 
@@ -105,7 +105,7 @@ fn check_sooner_date(db: State, lot: Lot, needed_by: Date, today: Date) {
 // This is one change, so a lot that's refused keeps the place that it had.
 export mutation move_to(edit db: State, edit tx: Tx, number: Int, run: Int) {
   claim if succeeds and (old db).lots.row(number) is some(was) {
-    joining.has_joined(old db, db, run, number, Boards(was))
+    lot_edits.has_joined(old db, db, run, number, Boards(was))
   }
 
   claim if (old db).lots.row(number)?.run != run {
@@ -123,7 +123,8 @@ export mutation move_to(edit db: State, edit tx: Tx, number: Int, run: Int) {
 
 spec fn may_move(db: State, today: Date, user_id: Str, run: Int, number: Int) -> Bool {
   lot = db.lots.row(number) else return false
-  is_own_and_waiting(db, user_id, number) and joining.may_join(db, today, run, number, Boards(lot))
+  is_own_and_waiting(db, user_id, number)
+    and lot_edits.may_join(db, today, run, number, Boards(lot))
 }
 
 // The lot stays its buyer's, and they can pick another run for it.

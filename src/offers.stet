@@ -4,7 +4,7 @@ import time { Date }
 import server/backend { Now, User }
 import ./access
 import ./forecast
-import ./joining
+import ./lot_edits
 import ./records { Bundles, Lot }
 import ./schedule { Queue }
 import ./state { State }
@@ -30,7 +30,7 @@ fn as_lot(db: State, number: Int, boards: Boards) -> schedule.Lot {
 // A lot that moves no longer slows the run that it leaves, which may be what lets it fit in
 // another.
 fn queue_without(db: State, today: Date, lot_number: Int) -> Queue {
-  claim joining.mirrors_all_but(result, db, today, lot_number)
+  claim lot_edits.mirrors_all_but(result, db, today, lot_number)
   claim every run in result.runs {
     db.lots.row(lot_number)?.run == run.number
       or run.capacity - run.lots.sum(lot => lot.bundles) == forecast.room(db, run.number)
@@ -69,11 +69,11 @@ fn why_too_late(late: [schedule.LateLot], own_number: Int) -> Text {
 // Returns when the lot would be ready in this queued run, and refuses if it can't join.
 pub fn check_join(db: State, today: Date, run: Int, lot_number: Int, boards: Boards) -> Date {
   spec is_newcomer = db.lots.row(lot_number)?.run != run
-  claim if is_newcomer and joining.may_join(db, today, run, lot_number, boards) { succeeds }
+  claim if is_newcomer and lot_edits.may_join(db, today, run, lot_number, boards) { succeeds }
   claim if is_newcomer and succeeds { boards.bundles <= forecast.room(db, run) }
   claim if succeeds { db.kinds.row(boards.kind) is not none }
   claim every after: State {
-    if succeeds and joining.has_joined(db, after, run, lot_number, boards) {
+    if succeeds and lot_edits.has_joined(db, after, run, lot_number, boards) {
       forecast.keeps_dates_from(after, today, run)
     }
   }
@@ -83,12 +83,12 @@ pub fn check_join(db: State, today: Date, run: Int, lot_number: Int, boards: Boa
   place = queue.runs.find_where(it => it.number == run) else panic("a queued run is in the queue")
   joined = queue.with_lot(place, lot)
   prove every after: State {
-    if joining.has_joined(db, after, run, lot_number, boards) {
+    if lot_edits.has_joined(db, after, run, lot_number, boards) {
       forecast.keeps_dates_from(after, today, run)
         == every later in place..joined.runs.size { joined.is_on_time(later) }
     }
   } by {
-    joining.trial_comes_true(queue, place, lot, joined, db, after, today)
+    lot_edits.trial_comes_true(queue, place, lot, joined, db, after, today)
   }
 
   if refusal(queue, place, lot) is some(reason) {

@@ -1,5 +1,5 @@
-// What it means for a lot to have joined a run, and the proof that the queue that was tried
-// beforehand matches the rows that are then saved. None of this runs.
+// A mutation checks a lot against the queue first, and saves it afterward. These proofs carry what
+// it checked over to the rows that it saves. None of this runs.
 import time { Date }
 import ./forecast
 import ./mirror { mirrors }
@@ -16,6 +16,25 @@ pub spec fn has_same_plans(before: State, after: State) -> Bool {
         and after.runs.row(run)?.not_before == before.runs.row(run)?.not_before
     }
 }
+
+pub proof fn same_plans_keep_the_order(before: State, after: State, today: Date) {
+  require has_same_plans(before, after)
+  claim identical(forecast.order(after), forecast.order(before))
+  claim forecast.free_on(after, today) == forecast.free_on(before, today)
+
+  prove every run: Int {
+    forecast.is_queued(after, run) == forecast.is_queued(before, run)
+  }
+
+  prove every run: Int { forecast.turn(after, run) == forecast.turn(before, run) }
+  prove every run: Int {
+    forecast.comes_out_on(after, today, run) == forecast.comes_out_on(before, today, run)
+  }
+
+  forecast.there_is_one_order(after, forecast.order(before))
+}
+
+// ## Joining
 
 // Whether `after` has this lot in this run, and is otherwise like `before`.
 pub spec fn has_joined(before: State, after: State, run: Int, number: Int, boards: Boards) -> Bool {
@@ -40,23 +59,6 @@ pub spec fn may_join(db: State, today: Date, run: Int, number: Int, boards: Boar
     }
 }
 
-pub proof fn same_plans_keep_the_order(before: State, after: State, today: Date) {
-  require has_same_plans(before, after)
-  claim identical(forecast.order(after), forecast.order(before))
-  claim forecast.free_on(after, today) == forecast.free_on(before, today)
-
-  prove every run: Int {
-    forecast.is_queued(after, run) == forecast.is_queued(before, run)
-  }
-
-  prove every run: Int { forecast.turn(after, run) == forecast.turn(before, run) }
-  prove every run: Int {
-    forecast.comes_out_on(after, today, run) == forecast.comes_out_on(before, today, run)
-  }
-
-  forecast.there_is_one_order(after, forecast.order(before))
-}
-
 pub spec fn has_saved_lots_but(db: State, run: schedule.Run, left_out: Int) -> Bool {
   (every lot in run.lots {
     lot.number != left_out and mirror.is_saved_in(db, run.number, lot)
@@ -68,6 +70,7 @@ pub spec fn has_saved_lots_but(db: State, run: schedule.Run, left_out: Int) -> B
     }
 }
 
+// Like `mirrors`, for a queue that leaves out the lot that's looking for a run.
 pub spec fn mirrors_all_but(queue: Queue, db: State, today: Date, left_out: Int) -> Bool {
   queue.free_on == forecast.free_on(db, today)
     and queue.runs.size == forecast.order(db).size
@@ -79,6 +82,7 @@ pub spec fn mirrors_all_but(queue: Queue, db: State, today: Date, left_out: Int)
     }
 }
 
+// The rows keep their dates just when the queue did, with the lot tried in it.
 pub proof fn trial_comes_true(
   queue: Queue,
   place: Size,
@@ -162,6 +166,8 @@ proof fn earlier_runs_are_no_later(
     prove forecast.run_days(after, last) <= forecast.run_days(before, last)
   }
 }
+
+// ## Changing a date
 
 pub spec fn has_same_boards(before: State, after: State) -> Bool {
   every number: Int {
