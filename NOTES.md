@@ -14,6 +14,8 @@
 5. Only the kiln master sets drying days, and queues, starts and finishes runs.
 6. Only one run is in the kiln at a time.
 7. A run goes from queued to drying to finished, and never back.
+8. A lot is never given a sooner date that its run would miss.
+9. A lot's job, and why it was taken out, are only for its buyer and the kiln master to read. Only its buyer changes the job.
 
 ### Who sees and does what
 | Who | Sees | Does |
@@ -31,8 +33,8 @@
 - Only the first run in the queue can start, and only if it has a lot. If its lots have changed since the kiln master looked, they're asked to look again.
 - The kiln master may start a run before its earliest start, or finish it before it's due. Either can be recorded afterward, but not ahead, and not so that two runs overlap. A drying run's dates can be revised, and a finished run's can't.
 - Each run has its own capacity, of 1 to 500 bundles, and its earliest start is within five years. Only an empty, queued run can be removed.
-- Until its run starts, a buyer may change a lot's job and date, though never to a sooner date that its run would miss. To change its kind or bundles, they withdraw it and add another.
+- Until its run starts, a buyer may change a lot's job and date, though never to a sooner date that has passed. To change its kind or bundles, they withdraw it and add another.
 - A lot that the kiln master takes out stays in its buyer's list until they pick another run or withdraw it. It leaves the kiln master's list once its date has passed.
 - New drying days for a kind apply at once to its queued lots, but not to the run that's in the kiln. A kind can't be deleted, only closed to new lots, and no two have the same name.
-- "Today" is in the kiln's time zone, which is UTC until the kiln master sets it.
+- "Today" is in the kiln's time zone, which is UTC until the kiln master sets it. If a new zone moves today forward, that counts as a day passing, so there's no warning or mail.
 - A buyer is mailed when their lot is dried, is taken out, or is made late by a change of the kiln master's. A lot that turns late just by days passing is marked on the screens, but no mail is sent.

@@ -9,31 +9,42 @@ Open http://127.0.0.1:8081 and sign in with those. Set the time zone, add some k
 To check a change, run `stet prove --thorough` and `stet test --thorough --scripts`. The tests need Node 22.15 or later, and Chromium.
 
 ## What's proved, and what's tested
-**Proved for every mutation** (src/state.stet), and checked again on every change:
-- A run's load is the sum of its lots' bundles. That the load fits the run is checked whenever one is saved.
-- No lot joins or leaves a started run, and none in it changes its kind, bundles or date.
-- Buyers add, move, redate and withdraw only their own lots. The kiln master can take someone else's out of a queued run, but can't move or delete it, or change its boards or date.
-- Only a kiln master or an admin changes drying days, or plans and records runs.
-- A run never goes back from drying to queued, or from finished to drying.
+**Proved for every mutation,** including any that's added later, and checked again on every change (src/state.stet):
+- A lot joins a run, or moves to one, only if every lot in that run and later ones will meet its date.
+- A lot is never given a sooner date that its run would miss.
+- A run's load is the sum of its lots' bundles.
+- No lot joins or leaves a started run, and nothing in one of its lots changes, not even the job.
+- Buyers add, change, move and withdraw only their own lots. The kiln master can take someone else's out of a queued run and give a reason, but can't move or delete it, or change its boards, date or job.
+- Each lot has notes, which hold its job and that reason, and their owner is the lot's buyer.
+- Only a kiln master or an admin changes drying days, or plans and records runs. No kind is deleted.
+- Only one run is drying at a time, and a run never goes back from drying to queued, or from finished to drying.
 
-**Proved of the scheduling** (src/schedule.stet), for any queue that it's given:
-- A run is as long as its slowest lot. No two queued runs overlap, and none starts before its earliest day or before the kiln is free.
-- A lot is said to fit exactly when there's room, and it and every lot in that run and later ones would meet their dates.
-- A lot that fits never makes a queued lot late that was on time.
+**Proved of today's calls:**
+- A new lot is accepted exactly when its kind is offered, its date hasn't passed, its run is queued and has room, and the dates above are kept. It's saved with the kind, bundles and date that were asked for, and no other lot changes (src/lots.stet).
+- A lot can be withdrawn exactly when it's the caller's and in no started run. It moves exactly when that's so, and the other run is queued, has room and keeps the dates.
+- A lot that's added or moved never makes another queued lot late that was on time (src/lot_edits.stet).
+- The queue is built from just the saved runs and lots, in the right order, and gives each queued run the right ready date (src/timetable.stet). No two queued runs overlap, and none starts before its earliest day or before the kiln is free (src/schedule.stet).
+- Only the first queued run starts, never empty, and it's due when its slowest lot is dry (src/recording.stet).
+- Only one function gives out a lot's notes, and it gives them to just its buyer, kiln masters and admins (src/access.stet). For anyone else, no query about runs, lots or offers replies or refuses differently because of what's in them (src/privacy.stet).
 
-Building that queue from the saved rows, and acting on the answer, are only tested. So the rule about dates is also **checked on every change**, by separate code in src/rules.stet. That only one run is drying, and that no buyer renames another's job, are checked on every change too.
+**Where the proofs stop:**
+- src/forecast.stet defines the order, the room and the dates from the saved rows. The proofs take it as right, so read it against NOTES.md. They also take `State.today` as right.
+- They rely on Stet's store, and on its word for who is calling. They don't cover a call that panics, which gets a 500 and saves nothing.
+- They're about this build's changes. Rows that another build saved are only checked at a start, for their loads, their notes' owners, and one run drying.
 
-A lot's job can only be read through one function, which is proved to give it to nobody but the job's recorded owner, a kiln master or an admin. That no other reply gives away a lot's buyer or job is tested.
+**Checked on every change, but not proved for every mutation:** that a run's load fits its capacity, and that only a kiln master or an admin sets the time zone or someone else's name.
 
-**Only tested:** the screens and their figures, the kiln master's warnings, the order and dates of starts and finishes, time zones, mail and accounts. The tests include old screens, races, lost replies, crashes, and random seasons at the kiln.
+**Only tested:** that no reply gives away whose a lot is, and that no mutation's reply gives away its notes; the screens, their figures and the runs that they offer; that the other valid changes are accepted; the kiln master's warnings; which days may be recorded for starts and finishes; time zones, mail and accounts. The tests break each rule on purpose, and include old screens, races, lost replies and crashes. They also play random seasons, with several buyers and a kiln master, against a plain model.
 
 ## Where things are
 | | |
 |-|-|
 | src/schedule.stet | The heart of it: run lengths, dates, and whether a lot fits |
-| src/records.stet, state.stet, rules.stet, access.stet | What's saved, how it may change, and who may see it |
+| src/timetable.stet | Builds its queue from the saved rows |
+| src/records.stet, state.stet, rules.stet, date_rules.stet, access.stet | What's saved, how it may change, and who may see it |
 | src/kinds.stet, planning.stet, recording.stet, lots.stet | What people do |
 | src/board.stet, offers.stet | What the screens read |
+| src/forecast.stet, mirror.stet, lot_edits.stet, privacy.stet | Definitions and proofs, which never run |
 | site/src/ | The page, which starts in app.stet |
 
 The page uses Stet's look, data tables, sortable list, dialogs, menus, tabs, toasts, tooltips and combobox. Two parts were left where they might have fitted. A run's card lists its few lots as links, since a data table's header and sorting on every card would crowd it. The kind of board is a plain select and not a combobox, since a workshop has few kinds. The timeline and the kiln are drawn by hand, as there's no part for charts.
