@@ -137,6 +137,23 @@ test "impossible dates are refused" {
   })
 }
 
+test "correcting a start doesn't leave the run due before its slowest lot is dry" {
+  play(() => {
+    master = set_up_kiln(runs: 1)
+    for kind in [pine, oak] { _ = master.send(adding(1, kind, 1, "12-01")) }
+    master.send(starting(master, 1, "02-10"))
+    dates = DryingDates { started_on: on("02-10"), due_on: on("03-10") }
+    corrected = DryingDates { ..dates, started_on: on("03-01") }
+    expect master.send(Server.recording.revise(1, "", Edit.of(dates, corrected))) fails e
+      and e.message == "Run 1 needs 28 days, so it can't be due before Mar 29, 2027."
+      and e.field == "due_on"
+
+    put_off = DryingDates { ..corrected, due_on: on("03-29") }
+    _ = master.send(Server.recording.revise(1, "", Edit.of(dates, put_off)))
+    expect runs_seen_by(master) == ["1: 2/10 03-01 03-29"]
+  })
+}
+
 test "a buyer can't record anything" {
   play(() => {
     (master, ann) = (set_up_kiln(runs: 1), joined("ann"))
