@@ -3,7 +3,7 @@
 // pass a rule. Their claims say what each rule means, in the words of forecast.stet.
 import time { Date }
 import ./forecast
-import ./records { Lot, the_kiln, the_queue }
+import ./records { Lot, Run, the_kiln, the_queue }
 import ./state { State }
 
 pub fn joins_keep_dates(before: State, after: State, now: Moment) -> Bool {
@@ -23,6 +23,19 @@ pub fn sooner_dates_are_met(before: State, after: State, now: Moment) -> Bool {
     run = lot.run else return true
     lot.needed_by >= was.needed_by or is_ready_by(after, run, lot.needed_by, after.today(now))
   })
+}
+
+// New drying days don't apply to the run that's in the kiln, so that may stay as short as it is.
+pub fn runs_are_long_enough(before: State, after: State) -> Bool {
+  after.runs.all_changes(before.runs, (number, old_run, new_run) => {
+    days = planned_days(new_run) else return true
+    days >= slowest_days(after, number) or (planned_days(old_run) is some(was) and days >= was)
+  })
+}
+
+fn planned_days(run: Run?) -> Int? {
+  some(:drying(started_on, due_on)) = run?.stage else return none
+  due_on.day_number() - started_on.day_number()
 }
 
 fn meets_dates_from(db: State, run: Int, today: Date) -> Bool {

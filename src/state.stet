@@ -136,6 +136,12 @@ pub State is saved_state.Stored {
       date_rules.sooner_dates_are_met(before, after, tx.now),
     )
     proved require kept_sooner_dates
+
+    kept_lengths = tx.keeps_rule(
+      "a run is never started or cut shorter than its slowest lot needs",
+      date_rules.runs_are_long_enough(before, after),
+    )
+    proved require kept_lengths
   }
 
   // These are true of all the rows. A new release tests them as it starts, too.

@@ -256,3 +256,22 @@ test "a lot is never given a sooner date that its run would miss" {
   expect broken_by_lot(ann, 2, oak_lot(ann, 2, needed_by: 66), before) is none
   expect broken_by_lot(ann, 2, oak_lot(ann, 2, needed_by: 64), before) == rule
 }
+
+test "a run is never started or cut shorter than its slowest lot needs" {
+  rule = "a run is never started or cut shorter than its slowest lot needs"
+  expect broken_by(master, db => force_stage(edit db, 2, :drying(day(0), day(27))), idle_kiln())
+    == rule
+
+  // Run 3 has 28 days, and keeps them even if oak has since been given more.
+  var before = sample_state()
+  before.kinds.put(1, Kind { name: "Oak", days: each(28, 35) })
+  expect broken_by(master, db => force_stage(edit db, 3, :drying(day(-17), day(11))), before)
+    is none
+  shorter = each(Stage.drying(day(-17), day(10)), :drying(day(-18), day(9)))
+  expect broken_by(master, db => force_stage(edit db, 3, shorter), before) == rule
+
+  // The kiln master can take back days that they added.
+  force_stage(edit before, 3, :drying(day(-18), day(30)))
+  expect broken_by(master, db => force_stage(edit db, 3, :drying(day(-18), day(17))), before)
+    is none
+}
