@@ -4,6 +4,7 @@
 - **What if a lot is already late,** as when a run overruns? The brief says that every lot in that run and later ones must still meet its date, and that's taken at its word. So a late lot closes its run and the queued runs before it, even to a lot that would delay nobody. They open again once the late lot gets a later date, moves or leaves.
 - **May the kiln master make a lot late?** The brief only limits joining. Wood and kilns don't keep promises, so they may, after a warning that names the lots.
 - **May the kiln master remove a buyer's lot?** They may take one out of a queued run, with a reason that the buyer sees. Otherwise boards that never arrive would hold their place for good.
+- **May a drying run be planned shorter than its slowest lot needs?** The brief says that the slowest lot sets a run's length, so it may not. Boards that dry sooner are recorded as an early finish. The alternative is to allow it after a warning.
 - **Who may be a buyer?** Anyone who confirms an email address. To make it by invitation only, change share/joining.stet.
 
 ## Rules that always hold
@@ -16,6 +17,7 @@
 7. A run goes from queued to drying to finished, and never back.
 8. A lot is never given a sooner date that its run would miss.
 9. A lot's job, and why it was taken out, are only for its buyer and the kiln master to read. Only its buyer changes the job.
+10. A run is never started with fewer days than its slowest lot needs, or cut to fewer.
 
 ### Who sees and does what
 | Who | Sees | Does |

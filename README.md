@@ -12,6 +12,7 @@ To check a change, run `stet prove --thorough` and `stet test --thorough --scrip
 **Proved for every mutation,** including any that's added later, and checked again on every change (src/state.stet):
 - A lot joins a run, or moves to one, only if every lot in that run and later ones will meet its date.
 - A lot is never given a sooner date that its run would miss.
+- A run is never started with fewer days than its slowest lot needs, or cut to fewer. The kiln master can still record that it finished early.
 - A run's load is the sum of its lots' bundles.
 - No lot joins or leaves a started run, and nothing in one of its lots changes, not even the job.
 - Buyers add, change, move and withdraw only their own lots. The kiln master can take someone else's out of a queued run and give a reason, but can't move or delete it, or change its boards, date or job.

@@ -18,6 +18,8 @@ pub data LoadingList { run: Int, lots: List<Int>, days: Int }
 
 pub data DryingDates { started_on: Date, due_on: Date }
 
+fn DryingDates.days(self) -> Int { time.days_between(@started_on, @due_on) }
+
 export mutation start(
   _: Staff,
   edit db: State,
@@ -110,6 +112,16 @@ export mutation revise(
 
   if time.days_between(today, dates.due_on) > 365 {
     fail calls.invalid("That's over a year from now.", field: "due_on")
+  }
+
+  // Its kinds may have been given more days since it started, and those don't apply to it.
+  least_days = min(timetable.run_days(db, number, today), saved.days())
+  if dates.days() < least_days {
+    earliest = wording.day_number(dates.started_on.day_number() + least_days)
+    fail calls.invalid(
+      "Run {number} needs {least_days} days, so it can't be due before {earliest}.",
+      field: "due_on",
+    )
   }
 
   late_before = delays.lateness(db, today)

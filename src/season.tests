@@ -203,10 +203,15 @@ fn Season.set_days(edit self) {
 
 fn Season.revise(edit self) {
   Drying { number, started_on, due_on } = @kiln.drying else return
-  dates = DryingDates { started_on, due_on: days_after(started_on, @dice.below(50) + 1) }
+  days = @dice.below(50) + 1
+  dates = DryingDates { started_on, due_on: days_after(started_on, days) }
   change = Edit.of(DryingDates { started_on, due_on }, dates)
   tried = Kiln { ..@kiln, drying: Drying { number, started_on, due_on: dates.due_on } }
-  @settle_with_warning(tried, warning => Server.recording.revise(number, warning, change))
+  if dates.due_on < due_on and days < @kiln.days(number) {
+    @settle(@master().post_call(Server.recording.revise(number, "", change)), false, tried)
+  } else {
+    @settle_with_warning(tried, warning => Server.recording.revise(number, warning, change))
+  }
 }
 
 fn Season.remove_run(edit self) {
