@@ -1,6 +1,8 @@
 import test_tabs
-import server/scenarios
+import server/scenarios { wait }
 import ./account { joined, signed_in }
+import ./helpers { adding, on, pine, set_up_kiln, starting }
+import ./recording
 import ./main { play }
 
 test "today is the kiln's own, in the zone that the kiln master sets" with scenarios, test_tabs {
@@ -16,5 +18,25 @@ test "today is the kiln's own, in the zone that the kiln master sets" with scena
     tab.click("Save")
     tab.click("Schedule")
     expect tab.is_visible("Sunday, February 28, 2027")
+  })
+}
+
+test "a new zone can't put today before a start or a finish that's recorded" with scenarios {
+  play(() => {
+    master = set_up_kiln(runs: 2)
+    _ = master.send(adding(1, pine, 1, "12-01"))
+    has_finished = each(false, true)
+    master.send(starting(master, 1, if has_finished { "02-22" } else { "03-01" }))
+    if has_finished { master.send(Server.recording.finish(1, on("03-01"))) }
+
+    to_hawaii = Server.time_zone.set("Pacific/Honolulu")
+    expect master.send(to_hawaii) fails e
+      and e.message
+        == "It's only Feb 28, 2027 there, and run 1 has been recorded on a later day. Try again tomorrow."
+    expect master.send(adding(2, pine, 1, "03-07")) fails _
+
+    // It's now March 1 in Hawaii too.
+    wait(1h)
+    master.send(to_hawaii)
   })
 }
