@@ -33,6 +33,22 @@ pub fn runs_are_long_enough(before: State, after: State) -> Bool {
   })
 }
 
+// The dates take the kiln to be free today unless a run is drying, which rests on this. A new time
+// zone moves today for every run.
+pub fn nothing_is_recorded_ahead(before: State, after: State, now: Moment) -> Bool {
+  if after.time_zone != before.time_zone {
+    return after.runs.all().values().all(run => has_come(after, run.stage.recorded_on(), now))
+  }
+
+  after.runs.all_new_values(
+    before.runs,
+    run => run.stage.recorded_on(),
+    day => has_come(after, day, now),
+  )
+}
+
+fn has_come(db: State, day: Date?, now: Moment) -> Bool { (day else return true) <= db.today(now) }
+
 fn planned_days(run: Run?) -> Int? {
   some(:drying(started_on, due_on)) = run?.stage else return none
   due_on.day_number() - started_on.day_number()

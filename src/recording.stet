@@ -2,7 +2,7 @@
 // mutation takes the date.
 import calls { Edit, Seen }
 import time { Date }
-import server/backend { Now, Staff, Tx }
+import server/backend { Staff, Tx }
 import ./access
 import ./delays
 import ./forecast
@@ -23,7 +23,7 @@ fn DryingDates.days(self) -> Int { time.days_between(@started_on, @due_on) }
 export mutation start(
   _: Staff,
   edit db: State,
-  now: Now,
+  edit tx: Tx,
   seen: Seen<LoadingList>,
   started_on: Date,
 ) {
@@ -39,7 +39,7 @@ export mutation start(
 
   number = seen.value.run
   run = access.queued_run(db, number)
-  today = db.today(now)
+  today = db.today(tx.now)
   loading = next_loading_list(db, today, number)
   seen.check_unchanged(
     loading,

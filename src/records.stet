@@ -25,6 +25,15 @@ pub type Stage =
   | drying(started_on: Date, due_on: Date)
   | finished(started_on: Date, finished_on: Date)
 
+// The last day on which the kiln master said that its doors were shut or opened.
+pub fn Stage.recorded_on(self) -> Date? {
+  match self {
+    :queued => none
+    :drying(started_on, _) => started_on
+    :finished(_, finished_on) => finished_on
+  }
+}
+
 // Queued runs go in the order of their `turn`. `load` is how many bundles the run's lots have.
 pub data Run {
   turn: Int,

@@ -142,6 +142,12 @@ pub State is saved_state.Stored {
       date_rules.runs_are_long_enough(before, after),
     )
     proved require kept_lengths
+
+    kept_in_the_past = tx.keeps_rule(
+      "no run's start or finish is after today",
+      date_rules.nothing_is_recorded_ahead(before, after, tx.now),
+    )
+    proved require kept_in_the_past
   }
 
   // These are true of all the rows. A new release tests them as it starts, too.

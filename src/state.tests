@@ -275,3 +275,15 @@ test "a run is never started or cut shorter than its slowest lot needs" {
   expect broken_by(master, db => force_stage(edit db, 3, :drying(day(-18), day(17))), before)
     is none
 }
+
+test "no run's start or finish is after today" {
+  rule = "no run's start or finish is after today"
+  ahead = each(Stage.drying(day(1), day(29)), :finished(day(-18), day(1)))
+  expect broken_by(master, db => force_stage(edit db, 3, ahead)) == rule
+
+  // It's still day -1 in Hawaii.
+  expect broken_by(master, db => { db.time_zone = "Pacific/Honolulu" }) is none
+  var before = sample_state()
+  force_stage(edit before, 3, each(started_today, finished_today))
+  expect broken_by(master, db => { db.time_zone = "Pacific/Honolulu" }, before) == rule
+}
