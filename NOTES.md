@@ -18,6 +18,7 @@
 8. A lot is never given a sooner date that its run would miss.
 9. A lot's job, and why it was taken out, are only for its buyer and the kiln master to read. Only its buyer changes the job.
 10. A run is never started with fewer days than its slowest lot needs, or cut to fewer.
+11. No run's recorded start or finish is after today, even when the time zone changes.
 
 ### Who sees and does what
 | Who | Sees | Does |

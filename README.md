@@ -13,6 +13,7 @@ To check a change, run `stet prove --thorough` and `stet test --thorough --scrip
 - A lot joins a run, or moves to one, only if every lot in that run and later ones will meet its date.
 - A lot is never given a sooner date that its run would miss.
 - A run is never started with fewer days than its slowest lot needs, or cut to fewer. The kiln master can still record that it finished early.
+- No change records a start or a finish after today, or moves to a time zone where that day hasn't come.
 - A run's load is the sum of its lots' bundles.
 - No lot joins or leaves a started run, and nothing in one of its lots changes, not even the job.
 - Buyers add, change, move and withdraw only their own lots. The kiln master can take someone else's out of a queued run and give a reason, but can't move or delete it, or change its boards, date or job.
@@ -35,7 +36,7 @@ To check a change, run `stet prove --thorough` and `stet test --thorough --scrip
 
 **Checked on every change, but not proved for every mutation:** that a run's load fits its capacity, and that only a kiln master or an admin sets the time zone or someone else's name.
 
-**Only tested:** that no reply gives away whose a lot is, and that no mutation's reply gives away its notes; the screens, their figures and the runs that they offer; that the other valid changes are accepted; the kiln master's warnings; which days may be recorded for starts and finishes; time zones, mail and accounts. The tests break each rule on purpose, and include old screens, races, lost replies and crashes. They also play random seasons, with several buyers and a kiln master, against a plain model.
+**Only tested:** that no reply gives away whose a lot is, and that no mutation's reply gives away its notes; the screens, their figures and the runs that they offer; that the other valid changes are accepted; the kiln master's warnings; that recorded runs don't overlap; time zones, mail and accounts. The tests break each rule on purpose, and include old screens, races, lost replies and crashes. They also play random seasons, with several buyers and a kiln master, against a plain model.
 
 ## Where things are
 | | |

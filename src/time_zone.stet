@@ -1,8 +1,10 @@
 // The kiln's time zone, which decides when a new day begins for everyone.
 import calls
+import time { Date }
 import tzdata
-import server/backend { Staff }
+import server/backend { Staff, Tx }
 import ./state { State }
+import ./wording
 
 pub data ZoneChoices { current: Text, all: List<Text> }
 
@@ -10,10 +12,27 @@ export query choices(_: Staff, db: State) -> ZoneChoices {
   ZoneChoices { current: db.time_zone, all: tzdata.names() }
 }
 
-export mutation set(_: Staff, edit db: State, zone: Text) {
+export mutation set(_: Staff, edit db: State, edit tx: Tx, zone: Text) {
   if tzdata.load(zone) is none {
     fail calls.invalid("Choose one of the listed time zones.", field: "zone")
   }
 
   db.time_zone = zone
+  check_nothing_is_after(db, db.today(tx.now))
+}
+
+// Otherwise the next run would be planned for a day on which the last was still in the kiln.
+fn check_nothing_is_after(db: State, today: Date) {
+  claim if succeeds {
+    every (_, run) in db.runs.entries() { (run.stage.recorded_on() else today) <= today }
+  }
+
+  for (number, run) in db.runs.all().to_list() {
+    if run.stage.recorded_on() is some(day) and day > today {
+      fail calls.invalid(
+        "It's only {wording.date(today)} there, and run {number} has been recorded on a later day. Try again tomorrow.",
+        field: "zone",
+      )
+    }
+  }
 }
