@@ -5,7 +5,7 @@ import ./main { play }
 import ./planning
 import ./recording
 
-fn mail_to(name: Str, since: Checkpoint) -> List<Text> {
+pub fn mail_to(name: Str, since: Checkpoint) -> List<Text> {
   wait(10s)
   since.outgoing_calls("MAIL {name}@example.com").map(call => Text(call.body.cut('.').0)).sorted()
 }

@@ -1,9 +1,11 @@
 import test_tabs
-import server/scenarios { wait }
+import server/scenarios { checkpoint, wait }
 import ./account { joined, signed_in }
+import ./board
 import ./helpers { adding, on, pine, set_up_kiln, starting }
-import ./recording
+import ./lot_mail { mail_to }
 import ./main { play }
+import ./recording
 
 test "today is the kiln's own, in the zone that the kiln master sets" with scenarios, test_tabs {
   play(() => {
@@ -38,5 +40,27 @@ test "a new zone can't put today before a start or a finish that's recorded" wit
     // It's now March 1 in Hawaii too.
     wait(1h)
     master.send(to_hawaii)
+  })
+}
+
+test "a new zone that makes a lot late needs a warning first, and its buyer is told"
+    with scenarios, test_tabs {
+  play(() => {
+    (master, ann) = (set_up_kiln(runs: 1), joined("ann"))
+
+    // It's 22:00 on March 1 in UTC, which is already March 2 in Tokyo.
+    wait(13h)
+    lot = ann.send(adding(1, pine, 1, "03-08"))
+    (tab, since) = (master.open_tab("/time-zone"), checkpoint())
+    tab.type("New time zone", "tokyo")
+    tab.click("Asia/Tokyo")
+    tab.click("Save")
+    expect ann.send(Server.board.one_lot(lot)).days_late == 0
+    expect tab.is_visible("Lot 1 would be 1 day late.")
+
+    tab.click("Save anyway")
+    expect ann.send(Server.board.one_lot(lot)).days_late == 1
+    expect mail_to("ann", since) == ["Lot 1 will miss its date"]
+    expect tab.is_visible("Save") and not tab.is_visible("Lot 1 would be 1 day late.")
   })
 }
