@@ -8,6 +8,8 @@ pub data Drying { number: Int, started_on: Date, due_on: Date }
 
 pub data Kiln {
   today: Date,
+  zone: Text = "UTC",
+  last_recorded_on: Date? = none,  // the latest start or finish
   kind_days: List<Int> = [7, 14, 28],  // from kind 1
   drying: Drying? = none,
   queue: List<Run>,

@@ -15,6 +15,7 @@ import ./offers { Boards }
 import ./plain_kiln { Drying, Kiln, Lot, Run, days_after }
 import ./planning { RunPlan }
 import ./recording { DryingDates }
+import ./time_zone
 
 with scenarios
 
@@ -27,8 +28,9 @@ table Step       | weight: Int | is_by_buyer: Bool {
   reorder        | 1           | false
   replan         | 2           | false
   set_days       | 1           | false
-  revise         | 1           | false
+  revise         | 2           | false
   remove_run     | 1           | false
+  set_zone       | 2           | false
   work_the_doors | 3           | false
   pass_days      | 2           | false
 }
@@ -44,11 +46,11 @@ test "a season goes as the plain model says, and no buyer overfills a run or mak
 test "a long season has every kind of step, both accepted and refused" {
   set_time_limit(10m)
   play(() => {
-    outcomes = play_season(1, steps: 300)
-    for step in Step.all {
-      expect outcomes.has((step, true))
-      expect outcomes.has((step, false)) or step is :pass_days
-    }
+    season = play_season(7, steps: 300)
+    expect Step.all.filter(step => season.outcomes.has((step, true))) == Step.all
+    expect Step.all.filter(step => not season.outcomes.has((step, false))) == [:pass_days]
+    expect Step.all.filter(step => season.warned_steps.has(step))
+      == [:reorder, :replan, :set_days, :revise, :set_zone]
   })
 }
 
@@ -59,11 +61,13 @@ type Season {
   dice: random.Rng,
   kiln: Kiln,
   step: Step = :add,
+  warning: Text = "",                   // what the kiln master accepted in this step
   outcomes: Set<(Step, Bool)> = Set(),  // each step, and whether it was accepted
-  mail: List<(Text, Text)> = [],        // who should have been told what
+  warned_steps: Set<Step> = Set(),
+  mail: List<(Text, Text)> = [],  // who should have been told what
 }
 
-fn play_season(seed: u8, steps: Int) -> Set<(Step, Bool)> {
+fn play_season(seed: u8, steps: Int) -> Season {
   var season = Season {
     people: [set_up_kiln(runs: 3), joined("ann"), joined("bo")],
     dice: random.new(u64(seed)),
@@ -76,7 +80,11 @@ fn play_season(seed: u8, steps: Int) -> Set<(Step, Bool)> {
     season.take_a_step()
     after = season.master().send(Server.board.current())
     check_is_possible(after)
-    if season.step.is_by_buyer { check_is_harmless(before, after) }
+    if season.step.is_by_buyer and before.runs[0].status is :drying {
+      expect after.runs[0] == before.runs[0]
+    }
+
+    if season.step is not :pass_days { check_no_surprises(before, after, season.warning) }
     season.check_what_someone_sees()
     before = after
   }
@@ -88,12 +96,13 @@ fn play_season(seed: u8, steps: Int) -> Set<(Step, Bool)> {
       == season.mail.filter(it => it.0 == name).map(it => it.1).sorted()
   }
 
-  season.outcomes
+  season
 }
 
 fn Season.take_a_step(edit self) {
   @step = @one_of(Step.all.flat_map(step => List.filled(step.weight, step)))
   if @kiln.lots.is_empty() { @step = :add }
+  @warning = ""
   match @step {
     :add => @add()
     :move => @move()
@@ -105,6 +114,7 @@ fn Season.take_a_step(edit self) {
     :set_days => @set_days()
     :revise => @revise()
     :remove_run => @remove_run()
+    :set_zone => @set_zone()
     :work_the_doors => @work_the_doors()
     :pass_days => @pass_days()
   }
@@ -115,10 +125,21 @@ fn Season.take_a_step(edit self) {
 // The server does just what it offered to.
 fn Season.add(edit self) {
   (buyer, job) = (@one_of(names), @some_job())
-  (kind, bundles, needed_by) = (@dice.below(3) + 1, @dice.below(5) + 1, @some_day(90))
-  (client, boards) = (@client(buyer), Boards { kind, bundles, needed_by })
-  offer = @one_of(client.send(Server.offers.for_new_lot(boards)))
-  lot = Lot { buyer, run: offer.run, kind, bundles, needed_by, job }
+  (kind, bundles, place) = (@dice.below(3) + 1, @dice.below(5) + 1, @dice.below(@kiln.queue.size))
+  undated = Lot {
+    buyer,
+    run: @kiln.queue[place].number,
+    kind,
+    bundles,
+    needed_by: @kiln.today,
+    job,
+  }
+
+  lot = Lot { ..undated, needed_by: @some_date_for(0, undated) }
+  (client, boards) = (@client(buyer), Boards { kind, bundles, needed_by: lot.needed_by })
+  offers = client.send(Server.offers.for_new_lot(boards))
+  expect offers.map(it => it.run) == @kiln.queue.map(run => run.number)
+  offer = offers[place]
   is_allowed = @with_lot(0, lot).is_sound_from(offer.run)
   expect (offer.refusal is none) == is_allowed
   @outcomes.add((@step, is_allowed))
@@ -143,7 +164,7 @@ fn Season.move(edit self) {
 
 fn Season.redate(edit self) {
   (caller, number, lot) = @some_lot()
-  (needed_by, job) = (@some_day(90), @some_job())
+  (needed_by, job) = (@some_date_for(number, lot), @some_job())
   tried = @with_lot(number, Lot { ..lot, needed_by, job })
   is_fair = needed_by >= lot.needed_by or tried.days_late(number) == 0
   change =
@@ -222,11 +243,22 @@ fn Season.remove_run(edit self) {
   if is_allowed { @queue_a_run() }
 }
 
+// A season's steps are just after 09:00 in UTC, when it's still the day before in Hawaii.
+fn Season.set_zone(edit self) {
+  (zone, days) = if @kiln.zone == "UTC" { ("Pacific/Honolulu", -1) } else { ("UTC", 1) }
+  tried = Kiln { ..@kiln, zone, today: days_after(@kiln.today, days) }
+  if @kiln.last_recorded_on is some(day) and day > tried.today {
+    @settle(@master().post_call(Server.time_zone.set(zone)), false, tried)
+  } else {
+    @settle_with_warning(tried, _ => Server.time_zone.set(zone))
+  }
+}
+
 fn Season.work_the_doors(edit self) {
   today = @kiln.today
   if @kiln.drying?.number is some(number) {
     reply = @master().post_call(Server.recording.finish(number, today))
-    @settle(reply, true, Kiln { ..@kiln, drying: none })
+    @settle(reply, true, Kiln { ..@kiln, drying: none, last_recorded_on: today })
     for lot in @kiln.lots_in(number) { @expect_mail(lot, "is dry") }
     return
   }
@@ -235,12 +267,13 @@ fn Season.work_the_doors(edit self) {
   drying = Drying { number, started_on: today, due_on: days_after(today, @kiln.days(number)) }
   is_allowed = @kiln.load(number) > 0
   reply = @master().post_call(starting(@master(), number, "{today}".replace("2027-", "")))
-  @settle(reply, is_allowed, Kiln { ..@kiln, drying, queue: @kiln.queue[1..] })
+  tried = Kiln { ..@kiln, drying, queue: @kiln.queue[1..], last_recorded_on: today }
+  @settle(reply, is_allowed, tried)
   if is_allowed { @queue_a_run() }
 }
 
 fn Season.queue_a_run(edit self) {
-  not_before = @some_day(30)
+  not_before = @one_of([none, some(@some_day(30))])
   number = @master().send(Server.planning.add_run(RunPlan { capacity: 10, not_before }))
   @kiln.queue.push(Run { number, not_before })
 }
@@ -275,11 +308,13 @@ fn Season.settle_with_warning<T: Owned>(
   if not harmed.is_empty() {
     refusal = @master().post_call(call(""))
     @settle(refusal, false, tried)
+    @warned_steps.add(@step)
     expect refusal.contains("\"{warning}\"")
     if @dice.below(2) == 0 { return }
   }
 
   @settle(@master().post_call(call(warning)), true, tried)
+  @warning = warning
   for lot in harmed { @expect_mail(lot, "will miss its date") }
 }
 
@@ -319,10 +354,13 @@ fn check_is_possible(kiln: Board) {
   }
 }
 
-fn check_is_harmless(before: Board, after: Board) {
-  if before.runs[0].status is :drying { expect after.runs[0] == before.runs[0] }
+// Whoever acts, a lot only gets later past its date if the kiln master was warned of that.
+fn check_no_surprises(before: Board, after: Board, warning: Str) {
   was_late = Map.of(lots_in(before), lot => (lot.number, lot.days_late))
-  for lot in lots_in(after) { expect lot.days_late <= (was_late.get(lot.number) else 0) }
+  for lot in lots_in(after) {
+    expect lot.days_late <= (was_late.get(lot.number) else 0)
+      or warning.contains("Lot {lot.number} would be {lot.days_late} day")
+  }
 }
 
 fn lots_in(kiln: Board) -> List<ShownLot> { kiln.runs.flat_map(run => run.lots) }
@@ -344,6 +382,15 @@ fn Season.with_lot(self, number: Int, lot: Lot) -> Kiln {
 fn Season.one_of<T: Copy>(edit self, choices: [T]) -> T { choices[@dice.below(choices.size)] }
 fn Season.some_day(edit self, within: Int) -> Date { days_after(@kiln.today, @dice.below(within)) }
 fn Season.some_job(edit self) -> Text { "Job {@dice.below(1000)}" }
+
+// This often leaves the lot no days to spare, so that the smallest delay makes it late.
+fn Season.some_date_for(edit self, number: Int, lot: Lot) -> Date {
+  if lot.run is some(run) and @dice.below(3) == 0 {
+    return @with_lot(number, lot).ready_dates().get(run) else @kiln.today
+  }
+
+  @some_day(90)
+}
 
 // Gives someone who tries to change a recent lot, who is usually its buyer, and that lot.
 fn Season.some_lot(edit self) -> (Text, Int, Lot) {
