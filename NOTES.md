@@ -39,5 +39,5 @@
 - Until its run starts, a buyer may change a lot's job and date, though never to a sooner date that has passed. To change its kind or bundles, they withdraw it and add another.
 - A lot that the kiln master takes out stays in its buyer's list until they pick another run or withdraw it. It leaves the kiln master's list once its date has passed.
 - New drying days for a kind apply at once to its queued lots, but not to the run that's in the kiln. A kind can't be deleted, only closed to new lots, and no two have the same name.
-- "Today" is in the kiln's time zone, which is UTC until the kiln master sets it. If a new zone moves today forward, that counts as a day passing, so there's no warning or mail.
+- "Today" is in the kiln's time zone, which is UTC until the kiln master sets it. A new zone that makes a lot late needs a warning first, like the kiln master's other changes.
 - A buyer is mailed when their lot is dried, is taken out, or is made late by a change of the kiln master's. A lot that turns late just by days passing is marked on the screens, but no mail is sent.

@@ -248,9 +248,9 @@ fn Season.set_zone(edit self) {
   (zone, days) = if @kiln.zone == "UTC" { ("Pacific/Honolulu", -1) } else { ("UTC", 1) }
   tried = Kiln { ..@kiln, zone, today: days_after(@kiln.today, days) }
   if @kiln.last_recorded_on is some(day) and day > tried.today {
-    @settle(@master().post_call(Server.time_zone.set(zone)), false, tried)
+    @settle(@master().post_call(Server.time_zone.set("", zone)), false, tried)
   } else {
-    @settle_with_warning(tried, _ => Server.time_zone.set(zone))
+    @settle_with_warning(tried, warning => Server.time_zone.set(warning, zone))
   }
 }
 

@@ -3,6 +3,7 @@ import calls
 import time { Date }
 import tzdata
 import server/backend { Staff, Tx }
+import ./delays
 import ./state { State }
 import ./wording
 
@@ -12,13 +13,16 @@ export query choices(_: Staff, db: State) -> ZoneChoices {
   ZoneChoices { current: db.time_zone, all: tzdata.names() }
 }
 
-export mutation set(_: Staff, edit db: State, edit tx: Tx, zone: Text) {
+export mutation set(_: Staff, edit db: State, edit tx: Tx, accepted_warning: Text, zone: Text) {
   if tzdata.load(zone) is none {
     fail calls.invalid("Choose one of the listed time zones.", field: "zone")
   }
 
+  late_before = delays.lateness(db, db.today(tx.now))
   db.time_zone = zone
-  check_nothing_is_after(db, db.today(tx.now))
+  today = db.today(tx.now)
+  check_nothing_is_after(db, today)
+  delays.settle(db, edit tx, today, late_before, accepted_warning)
 }
 
 // Otherwise the next run would be planned for a day on which the last was still in the kiln.

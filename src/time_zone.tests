@@ -10,8 +10,9 @@ import ./recording
 test "today is the kiln's own, in the zone that the kiln master sets" with scenarios, test_tabs {
   play(() => {
     master = signed_in("admin")
-    expect joined("ann").send(Server.time_zone.set("Europe/Oslo")) fails e and e.kind is :forbidden
-    expect master.send(Server.time_zone.set("Narnia")) fails e and e.field == "zone"
+    expect joined("ann").send(Server.time_zone.set("", "Europe/Oslo")) fails e
+      and e.kind is :forbidden
+    expect master.send(Server.time_zone.set("", "Narnia")) fails e and e.field == "zone"
 
     // It's 09:00 on Monday in UTC, which is 23:00 on Sunday in Hawaii.
     tab = master.open_tab("/time-zone")
@@ -31,7 +32,7 @@ test "a new zone can't put today before a start or a finish that's recorded" wit
     master.send(starting(master, 1, if has_finished { "02-22" } else { "03-01" }))
     if has_finished { master.send(Server.recording.finish(1, on("03-01"))) }
 
-    to_hawaii = Server.time_zone.set("Pacific/Honolulu")
+    to_hawaii = Server.time_zone.set("", "Pacific/Honolulu")
     expect master.send(to_hawaii) fails e
       and e.message
         == "It's only Feb 28, 2027 there, and run 1 has been recorded on a later day. Try again tomorrow."

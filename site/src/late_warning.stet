@@ -10,10 +10,15 @@ pub fn warning_in(error: CallError) -> Text {
   error.message
 }
 
-pub view SaveButtons(warning: Str, on.cancel) {
+pub view LateWarning(warning: Str) {
   if not warning.is_empty() { <p class="alert warning" role="alert">{warning}</p> }
-  <FormButtons
-    accept={if warning.is_empty() { "Save" } else { "Save anyway" }}
-    on.cancel={on.cancel()}
-  />
+}
+
+pub fn save_label(warning: Str) -> Text {
+  if warning.is_empty() { "Save" } else { "Save anyway" }
+}
+
+pub view SaveButtons(warning: Str, on.cancel) {
+  <LateWarning warning={warning}/>
+  <FormButtons accept={save_label(warning)} on.cancel={on.cancel()}/>
 }

@@ -2,6 +2,7 @@
 import text_search
 import widgets/combobox { Option, SearchableSelect }
 import ../../src/time_zone
+import ./late_warning { LateWarning, save_label, warning_in }
 import ./layout { Shell }
 
 fn option_for(zone: Str) -> Option { Option { value: zone, label: zone.replace("_", " ") } }
@@ -9,6 +10,7 @@ fn option_for(zone: Str) -> Option { Option { value: zone, label: zone.replace("
 view TimeZoneScreen() at "/time-zone" in Shell {
   live zones = await Server.time_zone.choices()
   var search = ""
+  var warning = ""
   live matches =
     @zones.all.map(zone => option_for(zone)).filter(it => text_search.contains(it.label, @search))
 
@@ -25,8 +27,14 @@ view TimeZoneScreen() at "/time-zone" in Shell {
   // allow(unchecked-edit): The field starts blank, so it never sends an old zone back.
   <form
     class="card short-form"
+    on.input={@warning = ""}
     on.submit={
-      await Server.time_zone.set(form)
+      await Server.time_zone.set(@warning, form) catch error {
+        @warning = warning_in(error)
+        return
+      }
+
+      @warning = ""
       form.reset()
     }
   >
@@ -39,6 +47,7 @@ view TimeZoneScreen() at "/time-zone" in Shell {
       placeholder="Type a large city nearby"
       required
     />
-    <button class="primary">"Save"</button>
+    <LateWarning warning={@warning}/>
+    <button class="primary">{save_label(@warning)}</button>
   </form>
 }
