@@ -1,8 +1,10 @@
 // Adding a lot through the page. The answers are worked out by hand from `busy_kiln`.
+import calls { Edit }
 import test_tabs { BrowserTab, css }
 import server/scenarios { TestClient, becomes_true, wait }
 import ./board
 import ./helpers { busy_kiln, oak, on, pine, starting }
+import ./kinds { KindDetails }
 import ./main { play }
 import ./recording
 import ./schedule_page { drawn }
@@ -63,6 +65,20 @@ test "the choices follow what's typed" {
     expect tab.texts(css(".offer p"))[0] == "It only has room for 4 bundles."
     tab.type("Bundles", "0")
     expect tab.count(css(".offer")) == 0
+  })
+}
+
+test "a buyer isn't offered a run for a kind that the kiln master has just closed" {
+  play(() => {
+    people = busy_kiln()
+    tab = describe_lot(people.ann, pine, 1, "06-01")
+    offered = KindDetails { name: "Pine", days: 7 }
+    closing = Edit.of(offered, KindDetails { ..offered, is_offered: false })
+    _ = people.master.send(Server.kinds.change(pine, "", closing))
+    wait(3s)
+    expect tab.count(css(".offer button")) == 0
+    expect tab.texts(css(".offer p"))[0] == "The kiln master no longer takes Pine."
+    expect tab.value("Kind of board") == "{pine}"
   })
 }
 
