@@ -9,8 +9,9 @@ pub data Drying { number: Int, started_on: Date, due_on: Date }
 pub data Kiln {
   today: Date,
   zone: Text = "UTC",
-  last_recorded_on: Date? = none,  // the latest start or finish
+  last_recorded_on: Date? = none,      // the latest start or finish
   kind_days: List<Int> = [7, 14, 28],  // from kind 1
+  is_offered: List<Bool> = [true, true, true],
   drying: Drying? = none,
   queue: List<Run>,
   lots: Map<Int, Lot> = Map(),  // by number

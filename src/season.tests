@@ -42,11 +42,12 @@ test "a season goes as the plain model says, and no buyer overfills a run or mak
   play(() => { _ = play_season(seed, steps: 60) })
 }
 
-// Without this, the seasons could pass while hardly anything happened in them.
+// Without this, the seasons could pass while hardly anything happened in them. About one
+// seed in ten reaches all of this, so a change to what's drawn may need another.
 test "a long season has every kind of step, both accepted and refused" {
   set_time_limit(10m)
   play(() => {
-    season = play_season(7, steps: 300)
+    season = play_season(13, steps: 300)
     expect Step.all.filter(step => season.outcomes.has((step, true))) == Step.all
     expect Step.all.filter(step => not season.outcomes.has((step, false))) == [:pass_days]
     expect Step.all.filter(step => season.warned_steps.has(step))
@@ -135,12 +136,18 @@ fn Season.add(edit self) {
     job,
   }
 
-  lot = Lot { ..undated, needed_by: @some_date_for(0, undated) }
-  (client, boards) = (@client(buyer), Boards { kind, bundles, needed_by: lot.needed_by })
+  needed_by = if @dice.below(20) == 0 {
+    days_after(@kiln.today, -1)
+  } else {
+    @some_date_for(0, undated)
+  }
+
+  lot = Lot { ..undated, needed_by }
+  (client, boards) = (@client(buyer), Boards { kind, bundles, needed_by })
   offers = client.send(Server.offers.for_new_lot(boards))
   expect offers.map(it => it.run) == @kiln.queue.map(run => run.number)
   offer = offers[place]
-  is_allowed = @with_lot(0, lot).is_sound_from(offer.run)
+  is_allowed = @kiln.is_offered[kind - 1] and @with_lot(0, lot).is_sound_from(offer.run)
   expect (offer.refusal is none) == is_allowed
   @outcomes.add((@step, is_allowed))
 
@@ -215,9 +222,10 @@ fn Season.replan(edit self) {
 
 fn Season.set_days(edit self) {
   listed = @one_of(@master().send(Server.kinds.list()))
-  days = @dice.below(35) + 1
-  change = Edit.of(listed.kind, KindDetails { ..listed.kind, days })
+  (days, is_offered) = (@dice.below(35) + 1, not listed.kind.is_offered or @dice.below(3) > 0)
+  change = Edit.of(listed.kind, KindDetails { ..listed.kind, days, is_offered })
   var tried = copy @kiln
+  tried.is_offered[listed.id - 1] = is_offered
   tried.kind_days[listed.id - 1] = days
   @settle_with_warning(tried, warning => Server.kinds.change(listed.id, warning, change))
 }
