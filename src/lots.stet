@@ -29,7 +29,10 @@ export mutation add(
   }
 
   _ = access.queued_run(db, run)
-  check_new_boards(db, boards, db.today(tx.now))
+  if offers.why_no_run_takes(db, boards, db.today(tx.now)) is some(reason) {
+    fail calls.invalid(reason)
+  }
+
   number = db.last_lot + 1
   first_ready_on = offers.check_join(db, db.today(tx.now), run, number, boards)
   Boards { kind, bundles, needed_by } = boards
@@ -52,16 +55,6 @@ spec fn may_add(db: State, today: Date, run: Int, number: Int, boards: Boards) -
   db.kinds.row(boards.kind)?.is_offered == true
     and boards.needed_by >= today
     and lot_edits.may_join(db, today, run, number, boards)
-}
-
-fn check_new_boards(db: State, boards: Boards, today: Date) {
-  if db.kinds.get(boards.kind) is some(kind) and not kind.is_offered {
-    fail calls.invalid("The kiln master no longer takes {kind.name}.")
-  }
-
-  if boards.needed_by < today {
-    fail calls.invalid("The day that it's needed by has already passed.")
-  }
 }
 
 export mutation change(

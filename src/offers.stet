@@ -27,6 +27,16 @@ fn as_lot(db: State, number: Int, boards: Boards) -> schedule.Lot {
   }
 }
 
+// This is only for a new lot. One that's already saved may move even if its kind has been closed.
+pub fn why_no_run_takes(db: State, boards: Boards, today: Date) -> Text? {
+  if db.kinds.get(boards.kind) is some(kind) and not kind.is_offered {
+    return "The kiln master no longer takes {kind.name}."
+  }
+
+  if boards.needed_by < today { return "The day that it's needed by has already passed." }
+  none
+}
+
 // A lot that moves no longer slows the run that it leaves, which may be what lets it fit in
 // another.
 fn queue_without(db: State, today: Date, lot_number: Int) -> Queue {
@@ -114,7 +124,10 @@ pub data Offer {
 }
 
 export query for_new_lot(_: User, db: State, now: Now, boards: Boards) -> List<Offer> {
-  offers(db, db.today(now), as_lot(db, db.last_lot + 1, boards))
+  today = db.today(now)
+  found = offers(db, today, as_lot(db, db.last_lot + 1, boards))
+  reason = why_no_run_takes(db, boards, today) else return found
+  found.map(it => Offer { ..it, refusal: reason })
 }
 
 // Gives none if the user can't move this lot.
