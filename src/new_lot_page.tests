@@ -68,6 +68,16 @@ test "the choices follow what's typed" {
   })
 }
 
+test "a buyer who changes from pine to oak isn't shown pine's dates while oak's are on their way" {
+  play(() => {
+    tab = describe_lot(busy_kiln().ann, pine, 1, "06-01")
+    tab.set_network(:late_reply(1500ms), only: "/_calls/")
+    tab.type("Kind of board", "{oak}")
+    expect not tab.is_visible("Run 2, ready Mar 24") and not tab.is_visible("Add to run 2")
+    expect becomes_true(5s, () => tab.is_visible("Run 2, ready Apr 7"))
+  })
+}
+
 test "a buyer isn't offered a run for a kind that the kiln master has just closed" {
   play(() => {
     people = busy_kiln()
