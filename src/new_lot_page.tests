@@ -78,6 +78,30 @@ test "a buyer who changes from pine to oak isn't shown pine's dates while oak's 
   })
 }
 
+test "whatever is changed, and whatever the network does, the choices are for what's typed now" {
+  set_time_limit(120s)
+  play(() => {
+    ann = busy_kiln().ann
+    (field, typed) = each(("Kind of board", "{oak}"), ("Bundles", "5"), ("Needed by", "2027-03-23"))
+    (tab, well_connected) =
+      (describe_lot(ann, pine, 1, "06-01"), describe_lot(ann, pine, 1, "06-01"))
+    well_connected.type(field, typed)
+    choices = css(".offer, .line")
+    right = well_connected.texts(choices)
+    expect right != tab.texts(choices)
+
+    tab.set_network(each(:late_request(1500ms), :lost_reply(1), :offline), only: "/_calls/")
+    tab.type(field, typed)
+    for _ in 0..5 {
+      expect tab.count(choices) == 0 or tab.texts(choices) == right
+      wait(1s)
+    }
+
+    tab.set_network(:ok)
+    expect becomes_true(30s, () => tab.texts(choices) == right)
+  })
+}
+
 test "a buyer isn't offered a run for a kind that the kiln master has just closed" {
   play(() => {
     people = busy_kiln()
