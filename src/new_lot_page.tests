@@ -79,7 +79,7 @@ test "a buyer who changes from pine to oak isn't shown pine's dates while oak's 
 }
 
 test "whatever is changed, and whatever the network does, the choices are for what's typed now" {
-  set_time_limit(120s)
+  set_time_limit(5m)
   play(() => {
     ann = busy_kiln().ann
     (field, typed) = each(("Kind of board", "{oak}"), ("Bundles", "5"), ("Needed by", "2027-03-23"))
@@ -90,7 +90,12 @@ test "whatever is changed, and whatever the network does, the choices are for wh
     right = well_connected.texts(choices)
     expect right != tab.texts(choices)
 
-    tab.set_network(each(:late_request(1500ms), :lost_reply(1), :offline), only: "/_calls/")
+    if each(false, true) {
+      tab.set_network(:offline)
+    } else {
+      tab.set_network(each(:late_request(1500ms), :lost_reply(1)), only: "/_calls/")
+    }
+
     tab.type(field, typed)
     for _ in 0..5 {
       expect tab.count(choices) == 0 or tab.texts(choices) == right

@@ -1,5 +1,4 @@
 // A buyer describes their boards, sees which runs they can join, and picks one.
-import calls
 import router
 import time { Date }
 import widgets/toasts
@@ -75,8 +74,8 @@ fn complete_boards(kind: Int?, bundles: Bundles?, needed_by: Date?) -> Boards? {
 }
 
 view Choices(boards: Boards, job: JobName, kiln: board.Board) {
-  live latest = Server.offers.for_new_lot(boards)
-  live found = calls.keep_previous(@latest)
+  // The last result isn't kept while the next comes, since its buttons would add different boards.
+  live choices = Server.offers.for_new_lot(boards)
 
   // Each run has a button, and on a slow connection a press on another mustn't add a second lot.
   action add(run: Int) {
@@ -87,7 +86,9 @@ view Choices(boards: Boards, job: JobName, kiln: board.Board) {
     router.push("/")
   }
 
-  if @found.value is some(choices) {
+  if @choices is some(choices) {
     <RunPicker offers={choices} kiln={kiln} verb="Add" on.pick={add(value)}/>
+  } else {
+    <p class="empty">"Checking the runs…"</p>
   }
 }
