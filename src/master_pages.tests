@@ -28,12 +28,14 @@ test "the kiln master queues two runs, and removes the first" {
   })
 }
 
+const early_finish = "It isn't due until Mar 10. Are the boards dry?"
+
 test "the kiln master finishes one run and starts the next" {
   play(() => {
     tab = busy_kiln().master.open_tab("/")
     expect not tab.is_visible("Start run 2")
     tab.click("Finish run 1")
-    expect tab.is_visible("It isn't due until Mar 10. Are the boards dry?")
+    expect tab.is_visible(early_finish)
     tab.type("Finished on", "2027-02-27")
     tab.click("Record the finish")
     tab.click("Start run 2")
@@ -45,6 +47,17 @@ test "the kiln master finishes one run and starts the next" {
     tab.click("Record the start")
     expect tab.texts(css(".when"))[..2]
       == ["Started Feb 28, ready Mar 14 · 14 days", "Starts Mar 14, ready Mar 21 · 7 days"]
+  })
+}
+
+test "an early finish is questioned even if it's recorded after the run was due" {
+  play(() => {
+    master = busy_kiln().master
+    wait(24h * 10)
+    tab = master.open_tab("/")
+    tab.click("Finish run 1")
+    tab.type("Finished on", "2027-02-11")
+    expect tab.is_visible(early_finish)
   })
 }
 
