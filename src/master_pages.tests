@@ -61,6 +61,21 @@ test "an early finish is questioned even if it's recorded after the run was due"
   })
 }
 
+test "a finish is questioned just when the day in its form is before the due date" {
+  set_time_limit(120s)
+  play(() => {
+    master = busy_kiln().master
+    wait(24h * each(8, 9, 10))
+    tab = master.open_tab("/")
+    tab.click("Finish run 1")
+    expect tab.is_visible(early_finish) == (tab.value("Finished on") < "2027-03-10")
+    for day in ["2027-03-09", "2027-03-10", "2027-02-10", "2027-03-11"] {
+      tab.type("Finished on", day)
+      expect tab.is_visible(early_finish) == (day < "2027-03-10")
+    }
+  })
+}
+
 test "a lot that joins while the kiln master is checking the load makes them look again" {
   play(() => {
     people = busy_kiln()
