@@ -42,6 +42,8 @@ pub view StartDialog(run: ShownRun, today: Date, on.close) {
 }
 
 pub view FinishDialog(run: ShownRun, today: Date, on.close) {
+  var typed_day: Date? = none
+
   <FormDialog title="Open the doors on run {run.number}" on.close={on.close()}>
     // allow(unchecked-edit): It only suggests today's date.
     <form
@@ -50,13 +52,13 @@ pub view FinishDialog(run: ShownRun, today: Date, on.close) {
         on.close()
       }
     >
-      if run.due_on is some(due_on) and due_on > today {
+      if run.due_on is some(due_on) and due_on > (@typed_day else today) {
         <p class="alert warning">
           "It isn't due until {labels.day(due_on, today)}. Are the boards dry?"
         </p>
       }
       <p>"Its lots will be marked as dried, and this can't be undone."</p>
-      <Field label="Finished on" name="finished_on" type="date" value="{today}" required/>
+      <Field label="Finished on" name="finished_on" type="date" value="{today}" on.input={@typed_day = Date.parse(value)} required/>
       <FormButtons accept="Record the finish" on.cancel={on.close()}/>
     </form>
   </FormDialog>
