@@ -53,6 +53,14 @@ test "a buyer sees what their lot would do to each run, and adds it" {
   })
 }
 
+test "the keyboard can preview a run that refuses the lot" {
+  play(() => {
+    tab = describe_lot(busy_kiln().ann, oak, 4, "06-01")
+    tab.press_in("Add to run 2", "tab")
+    expect tab.texts(css("h3")) == ["If it joined run 3"]
+  })
+}
+
 test "the choices follow what's typed" {
   play(() => {
     tab = describe_lot(busy_kiln().ann, pine, 1, "03-23")
