@@ -61,6 +61,31 @@ test "the keyboard can preview a run that refuses the lot" {
   })
 }
 
+test "the keyboard reaches every preview that the pointer does, for a new lot or one that moves" {
+  set_time_limit(120s)
+  play(() => {
+    ann = busy_kiln().ann
+    tab = match each("some fit", "none fits", "moving") {
+      "some fit" => describe_lot(ann, oak, 4, "06-01")
+      "none fits" => describe_lot(ann, oak, 4, "03-02")
+      else => ann.open_tab("/lots/3")
+    }
+
+    var by_keyboard = Set<Text>(), by_pointer = Set<Text>()
+    for _ in 0..20 {
+      tab.press("tab")
+      for heading in tab.texts(css("h3")) { by_keyboard.add(heading) }
+    }
+
+    for row in 1..=tab.count(css(".offer")) {
+      tab.hover(css(".offer:nth-child({row})"))
+      by_pointer.add(tab.texts(css("h3"))[0])
+    }
+
+    expect by_pointer.size >= 2 and by_keyboard == by_pointer
+  })
+}
+
 test "the choices follow what's typed" {
   play(() => {
     tab = describe_lot(busy_kiln().ann, pine, 1, "03-23")
