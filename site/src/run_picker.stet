@@ -46,7 +46,10 @@ fn proposed_bar(run: ShownRun, offer: Offer) -> Bar {
 }
 
 view OfferRow(offer: Offer, today: Date, children: view(), ...li) {
-  <li class="offer" class.refused={offer.refusal is not none} ...>
+  live is_refused = offer.refusal is not none
+
+  // A run that refuses has no button, so its row takes the focus, which previews it.
+  <li class="offer" class.refused={@is_refused} tabindex={if @is_refused { 0 }} ...>
     if offer.refusal is some(reason) {
       <Icon name={icons.ban}/>
       <div><strong>"Run {offer.run} can't take it"</strong><p>{reason}</p></div>
