@@ -150,6 +150,14 @@ test "a started run's lots never change, even for the kiln master" {
   expect broken_by_lot(person, 1, none, before) == rule
 }
 
+// The rule about dates only looks at queued runs, so this would get a late lot past it.
+test "a lot can't join a run in the change that starts it" {
+  expect broken_by(master, db => {
+    force_lot(edit db, 9, oak_lot(master, 2, needed_by: 1))
+    force_stage(edit db, 2, started_today)
+  }, idle_kiln()) == "a started run's lots never change"
+}
+
 const only_own_lots = "buyers add, change and withdraw only their own lots"
 
 test "buyers add, change and withdraw only their own lots" {
