@@ -30,7 +30,7 @@ pub fn Stage.recorded_on(self) -> Date? {
   match self {
     :queued => none
     :drying(started_on, _) => started_on
-    :finished(_, finished_on) => finished_on
+    :finished(started_on, finished_on) => max(started_on, finished_on)
   }
 }
 

@@ -30,7 +30,9 @@ fn is_queued(db: State, number: Int?) -> Bool {
 // A lot that's added, changed or removed is in no started run, either before or afterward.
 pub fn started_runs_are_shut(before: State, after: State) -> Bool {
   after.lots.all_changes(before.lots, (_, old_lot, new_lot) => {
-    is_queued(before, old_lot?.run) and is_queued(before, new_lot?.run) and is_queued(after, new_lot?.run)
+    is_queued(before, old_lot?.run)
+      and is_queued(before, new_lot?.run)
+      and is_queued(after, new_lot?.run)
   })
 }
 

@@ -15,13 +15,13 @@ view NewLotScreen() at "/new-lot" in Shell {
   live kiln = await Server.board.current()
   live listed = await Server.kinds.list()
   var kind: Int? = none
-
-  // A kind that's closed after it was chosen stays in the list, and the runs say why they refuse it.
-  live offered = @listed.filter(it => it.kind.is_offered or it.id == @kind)
   var bundles: Bundles? = none
   var needed_by: Date? = none
   var job: JobName = ""
   live boards = complete_boards(@kind, @bundles, @needed_by)
+
+  // A kind that's closed once it's chosen stays in the list, and the runs say why they refuse it.
+  live offered = @listed.filter(it => it.kind.is_offered or it.id == @kind)
 
   <title>"Add a lot"</title>
   <header>

@@ -58,7 +58,14 @@ pub view FinishDialog(run: ShownRun, today: Date, on.close) {
         </p>
       }
       <p>"Its lots will be marked as dried, and this can't be undone."</p>
-      <Field label="Finished on" name="finished_on" type="date" value="{today}" on.input={@typed_day = Date.parse(value)} required/>
+      <Field
+        label="Finished on"
+        name="finished_on"
+        type="date"
+        value="{today}"
+        on.input={@typed_day = Date.parse(value)}
+        required
+      />
       <FormButtons accept="Record the finish" on.cancel={on.close()}/>
     </form>
   </FormDialog>
