@@ -5,7 +5,8 @@
 - **May the kiln master make a lot late?** The brief only limits joining. Wood and kilns don't keep promises, so they may, after a warning that names the lots.
 - **May the kiln master remove a buyer's lot?** They may take one out of a queued run, with a reason that the buyer sees. Otherwise boards that never arrive would hold their place for good.
 - **May a drying run be planned shorter than its slowest lot needs?** The brief says that the slowest lot sets a run's length, so it may not. Boards that dry sooner are recorded as an early finish. The alternative is to allow it after a warning.
-- **Who may be a buyer?** Anyone who confirms an email address. To make it by invitation only, change share/joining.stet.
+- **Who may be a buyer, and how much may one book?** Anyone who confirms an email address, with no limit. So a stranger can fill every run, or close them all with one bundle in the last run that has no days to spare and then turns late. The kiln master can disable them, but has to take their lots out one by one. Decide this before it goes online. To make it by invitation only, change share/joining.stet.
+- **What about a lot that's added after the doors were shut, but before the start is recorded?** The app doesn't know when a lot joined, so it counts as in the kiln, sets the run's length and is later called dry. The kiln master sees it in the loading list, and has to take it out first. The alternative is to refuse a start that's dated before one of its lots joined, which would also stop anyone from entering a run afterward.
 
 ## Rules that always hold
 1. No run holds more bundles than it has room for.
@@ -34,7 +35,7 @@
 - A lot that's ready on the day that it's needed is on time.
 - A run that's still in the kiln after its due date counts as ready today, so the queue slips a day each day. So does a queue that nobody starts.
 - Only the first run in the queue can start, and only if it has a lot. If its lots have changed since the kiln master looked, they're asked to look again.
-- The kiln master may start a run before its earliest start, or finish it before it's due. Either can be recorded afterward, but not ahead, and not so that two runs overlap. A drying run's dates can be revised, and a finished run's can't.
+- The kiln master may start a run before its earliest start, or finish it before it's due. Either can be recorded afterward, but not ahead, and not so that two runs overlap. They're asked whether the boards are dry if the finish is before the due date. A drying run's dates can be revised, and a finished run's can't.
 - Each run has its own capacity, of 1 to 500 bundles, and its earliest start is within five years. Only an empty, queued run can be removed.
 - Until its run starts, a buyer may change a lot's job and date, though never to a sooner date that has passed. To change its kind or bundles, they withdraw it and add another.
 - A lot that the kiln master takes out stays in its buyer's list until they pick another run or withdraw it. It leaves the kiln master's list once its date has passed.

@@ -30,13 +30,14 @@ To check a change, run `stet prove --thorough` and `stet test --thorough --scrip
 - Only one function gives out a lot's notes, and it gives them to just its buyer, kiln masters and admins (src/access.stet). For anyone else, no query about runs, lots or offers replies or refuses differently because of what's in them (src/privacy.stet).
 
 **Where the proofs stop:**
-- src/forecast.stet defines the order, the room and the dates from the saved rows. The proofs take it as right, so read it against NOTES.md. They also take `State.today` as right.
+- src/forecast.stet defines the order, the room and the dates from the saved rows. The proofs take it as right, so read it against NOTES.md. They also take `State.today`, the roles' ranks and `Stage.recorded_on` as right.
+- They take it that the server's clock never goes back a day.
 - They rely on Stet's store, and on its word for who is calling. They don't cover a call that panics, which gets a 500 and saves nothing.
 - They're about this build's changes. Rows that another build saved are only checked at a start, for their loads, their notes' owners, and one run drying.
 
 **Checked on every change, but not proved for every mutation:** that a run's load fits its capacity, and that only a kiln master or an admin sets the time zone or someone else's name.
 
-**Only tested:** that no reply gives away whose a lot is, and that no mutation's reply gives away its notes; the screens, their figures and the runs that they offer; that the other valid changes are accepted; the kiln master's warnings; that recorded runs don't overlap; time zones, mail and accounts. The tests break each rule on purpose, and include old screens, races, lost replies and crashes. They also play random seasons, with several buyers and a kiln master, against a plain model.
+**Only tested:** that no reply gives away whose a lot is, and that no mutation's reply gives away its notes; the screens, their figures and the runs that they offer; that the other valid changes are accepted; the kiln master's warnings; that recorded runs don't overlap, and the other limits on their days; time zones, mail and accounts. The tests break each rule on purpose, and include old screens, races, lost replies and crashes. They also play random seasons, with several buyers and a kiln master, against a plain model.
 
 ## Where things are
 | | |
