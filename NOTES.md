@@ -20,6 +20,7 @@
 9. A lot's job, and why it was taken out, are only for its buyer and the kiln master to read. Only its buyer changes the job.
 10. A run is never started with fewer days than its slowest lot needs, or cut to fewer.
 11. No run's recorded start or finish is after today, even when the time zone changes.
+12. A lot keeps the day on which it joined its run, by the kiln's "today" at that time. Moving counts as joining, and changing its job or date doesn't.
 
 ### Who sees and does what
 | Who | Sees | Does |
@@ -34,6 +35,7 @@
 - Runs go in the queue's order. Each starts on the latest of today, its own earliest start, and the day that the run before it is ready. There's no gap for loading or cooling, so count those in the drying days.
 - A lot that's ready on the day that it's needed is on time.
 - A run that's still in the kiln after its due date counts as ready today, so the queue slips a day each day. So does a queue that nobody starts.
+- The loading list shows everyone the day on which each lot joined. A lot that joined before those days were kept shows none, until it moves.
 - Only the first run in the queue can start, and only if it has a lot. If its lots have changed since the kiln master looked, they're asked to look again.
 - The kiln master may start a run before its earliest start, or finish it before it's due. Either can be recorded afterward, but not ahead, and not so that two runs overlap. They're asked whether the boards are dry if the finish is before the due date. A drying run's dates can be revised, and a finished run's can't.
 - Each run has its own capacity, of 1 to 500 bundles, and its earliest start is within five years. Only an empty, queued run can be removed.

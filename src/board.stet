@@ -23,6 +23,7 @@ pub data ShownLot {
   days: Int,
   bundles: Int,
   needed_by: Date,
+  joined_on: Date?,
   ready_on: Date?,
   days_late: Int,
   days_pushed_back: Int,
@@ -133,6 +134,7 @@ fn shown_lot(db: State, user: User, spans: Map<Int, Span>, number: Int, lot: Lot
     days: kind.days,
     bundles: lot.bundles,
     needed_by: lot.needed_by,
+    joined_on: lot.joined_on,
     ready_on,
     days_late: days_past(lot.needed_by, ready_on),
     days_pushed_back: days_past(lot.first_ready_on, ready_on),

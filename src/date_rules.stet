@@ -25,6 +25,15 @@ pub fn sooner_dates_are_met(before: State, after: State, now: Moment) -> Bool {
   })
 }
 
+// Moving counts as joining, and nothing else changes a lot's day.
+pub fn joins_are_dated(before: State, after: State, now: Moment) -> Bool {
+  after.lots.all_changes(before.lots, (_, old_lot, new_lot) => {
+    lot = new_lot else return true
+    is_joining = lot.run is not none and lot.run != old_lot?.run
+    if is_joining { lot.joined_on == after.today(now) } else { lot.joined_on == old_lot?.joined_on }
+  })
+}
+
 // New drying days don't apply to the run that's in the kiln, so that may stay as short as it is.
 pub fn runs_are_long_enough(before: State, after: State) -> Bool {
   after.runs.all_changes(before.runs, (number, old_run, new_run) => {

@@ -29,12 +29,13 @@ export mutation add(
   }
 
   _ = access.queued_run(db, run)
-  if offers.why_no_run_takes(db, boards, db.today(tx.now)) is some(reason) {
+  today = db.today(tx.now)
+  if offers.why_no_run_takes(db, boards, today) is some(reason) {
     fail calls.invalid(reason)
   }
 
   number = db.last_lot + 1
-  first_ready_on = offers.check_join(db, db.today(tx.now), run, number, boards)
+  first_ready_on = offers.check_join(db, today, run, number, boards)
   Boards { kind, bundles, needed_by } = boards
   db.last_lot = number
   db.lots.insert(number, Lot {
@@ -44,6 +45,7 @@ export mutation add(
     bundles,
     needed_by,
     first_ready_on,
+    joined_on: today,
   })
 
   db.notes.insert(number, Private(tx.user_id, LotNotes { job }))
@@ -108,8 +110,9 @@ export mutation move_to(edit db: State, edit tx: Tx, number: Int, run: Int) {
   lot = access.own_waiting_lot(db, tx.user_id, number)
   if lot.run == run { return }
   _ = access.queued_run(db, run)
-  first_ready_on = offers.check_join(db, db.today(tx.now), run, number, Boards(lot))
-  db.lots.put(number, Lot { ..lot, run, first_ready_on })
+  today = db.today(tx.now)
+  first_ready_on = offers.check_join(db, today, run, number, Boards(lot))
+  db.lots.put(number, Lot { ..lot, run, first_ready_on, joined_on: today })
   if lot.run is some(left) { add_to_load(edit db, left, -lot.bundles) }
   add_to_load(edit db, run, lot.bundles)
 }

@@ -39,7 +39,8 @@ test "the kiln master finishes one run and starts the next" {
     tab.type("Finished on", "2027-02-27")
     tab.click("Record the finish")
     tab.click("Start run 2")
-    expect tab.texts(css("dialog li > *")) == ["4 × Pine", "Lot 3 · ann", "2 × Ash", "Lot 4 · bo"]
+    expect tab.texts(css("dialog li > *"))
+      == ["4 × Pine Joined Mar 1", "Lot 3 · ann", "2 × Ash Joined Mar 1", "Lot 4 · bo"]
     tab.type("Started on", "2027-02-26")
     tab.click("Record the start")
     expect tab.is_visible("Run 1 was in the kiln until Feb 27, 2027.")

@@ -74,7 +74,7 @@ pub RunIndexes is store.Indexes<Int, Run> {
 
 // `run` is none once the kiln master has taken the lot out, until its buyer picks another.
 // `first_ready_on` is when it was expected as it joined, so that its buyer can see how far it's
-// moved.
+// moved. `joined_on` is when it last joined a run, or none if that was before such days were kept.
 pub data Lot {
   buyer_id: Text,
   run: Int?,
@@ -82,6 +82,7 @@ pub data Lot {
   bundles: Bundles,
   needed_by: Date,
   first_ready_on: Date,
+  joined_on: Date? = none,
 }
 
 pub data LotIndexes { run: store.Index<Int>, buyer: store.Index<Text> }

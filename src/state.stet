@@ -148,6 +148,12 @@ pub State is saved_state.Stored {
       date_rules.nothing_is_recorded_ahead(before, after, tx.now),
     )
     proved require kept_in_the_past
+
+    kept_joining_days = tx.keeps_rule(
+      "a lot keeps the day on which it joined its run",
+      date_rules.joins_are_dated(before, after, tx.now),
+    )
+    proved require kept_joining_days
   }
 
   // These are true of all the rows. A new release tests them as it starts, too.

@@ -31,20 +31,31 @@ fn notes_by(owner: Person, job: JobName = "Table", why_taken_out: Str = "") -> P
   Private(owner.id, LotNotes { job, why_taken_out })
 }
 
-// Saves or removes a lot, with none of the mutations' checks. Its notes and the loads follow it.
+// Saves or removes a lot, with none of the mutations' checks. Its notes, its day of joining and the
+// loads follow it.
 fn force_lot(edit db: State, number: Int, lot: Lot?) {
-  if db.lots.get(number) is some(was) and was.run is some(left) {
+  old_lot = db.lots.get(number)
+  if old_lot is some(was) and was.run is some(left) {
     _ = db.runs.update(left, run => { run.load -= was.bundles })
   }
 
   db.lots.remove(number)
   db.notes.remove(number)
   saved = lot else return
-  db.lots.insert(number, saved)
+  is_joining = saved.run is not none and saved.run != old_lot?.run
+  db.lots.insert(number, Lot {
+    ..saved,
+    joined_on: if is_joining { day(0) } else { old_lot?.joined_on },
+  })
+
   db.notes.insert(number, notes_by(Person { id: saved.buyer_id }))
   if saved.run is some(entered) {
     _ = db.runs.update(entered, run => { run.load += saved.bundles })
   }
+}
+
+fn force_joining_day(edit db: State, number: Int, joined_on: Date?) {
+  _ = db.lots.update(number, lot => { lot.joined_on = joined_on })
 }
 
 fn force_stage(edit db: State, number: Int, stage: Stage) {
@@ -52,7 +63,7 @@ fn force_stage(edit db: State, number: Int, stage: Stage) {
 }
 
 // Run 3 is drying until day 10, with Ann's lot 1. Then come run 1, which is empty, and run 2, with
-// her lot 2. That will be ready on day 38, and is needed by day 65.
+// her lot 2. That will be ready on day 38, and is needed by day 65. Both joined on day -20.
 fn sample_state() -> State {
   var db = State {}
   db.kinds.insert(1, Kind { name: "Oak", days: 28 })
@@ -60,6 +71,7 @@ fn sample_state() -> State {
   db.runs.insert(3, Run { ..empty_run(), stage: :drying(day(-18), day(10)) })
   force_lot(edit db, 1, oak_lot(ann, 3))
   force_lot(edit db, 2, oak_lot(ann, 2, needed_by: 65))
+  for number in [1, 2] { force_joining_day(edit db, number, day(-20)) }
   db
 }
 
@@ -180,7 +192,8 @@ test "the kiln master can take a lot out of a queued run, and do nothing else to
 const true_loads = "a run's load is the sum of its lots' bundles"
 
 test "a run's load is the sum of its lots' bundles" {
-  expect broken_by(bo, db => db.lots.insert(9, oak_lot(bo, 2))) == true_loads
+  expect broken_by(bo, db => db.lots.insert(9, Lot { ..oak_lot(bo, 2), joined_on: day(0) }))
+    == true_loads
   expect broken_by(master, db => db.runs.remove(2)) == true_loads
 }
 
@@ -190,7 +203,7 @@ test "a run can be filled, but not overfilled, whether or not its load admits it
   expect broken_by_lot(bo, 9, filling) is none
   expect broken_by(bo, db => {
     force_lot(edit db, 9, filling)
-    db.lots.put(9, overfilling)
+    db.lots.put(9, Lot { ..overfilling, joined_on: day(0) })
   }) == true_loads
 
   // The `where` on Run panics, which ends a request before anything is saved.
@@ -294,4 +307,21 @@ test "no run's start or finish is after today" {
   var before = sample_state()
   force_stage(edit before, 3, each(started_today, finished_today))
   expect broken_by(master, db => { db.time_zone = "Pacific/Honolulu" }, before) == rule
+}
+
+test "a lot keeps the day on which it joined its run" {
+  rule = "a lot keeps the day on which it joined its run"
+  wrong_day = each(none, some(day(-1)), some(day(1)))
+  expect broken_by(ann, db => force_joining_day(edit db, 2, wrong_day)) == rule
+  expect broken_by(ann, db => force_joining_day(edit db, 2, day(0))) == rule
+
+  // Lot 9 is new, and lot 2 moves.
+  (number, lot) = each((9, oak_lot(ann, 2)), (2, oak_lot(ann, 1)))
+  expect broken_by_lot(ann, number, lot) is none
+  for joined_on in [wrong_day, some(day(-20))] {
+    expect broken_by(ann, db => {
+      force_lot(edit db, number, lot)
+      force_joining_day(edit db, number, joined_on)
+    }) == rule
+  }
 }

@@ -11,6 +11,13 @@ pub fn day(date: Date, today: Date) -> Text {
   locale.date(date, if date.year == today.year { :month_and_day } else { :medium })
 }
 
+// For a loading list. It shows nothing if the day isn't known.
+pub view JoinedDay(lot: ShownLot, today: Date) {
+  if lot.joined_on is some(joined_on) {
+    <small class="joined">"Joined {day(joined_on, today)}"</small>
+  }
+}
+
 pub view KindLabel(id: Int, name: Str) { <span class="kind wood-{id % 8}">{name}</span> }
 
 pub view StatusBadge(status: Status) {

@@ -5,7 +5,7 @@ import time { Date }
 import ../../src/board { ShownRun }
 import ../../src/recording { DryingDates, LoadingList }
 import ./forms { Field, FormButtons, FormDialog }
-import ./labels { KindLabel }
+import ./labels { JoinedDay, KindLabel }
 import ./late_warning { SaveButtons, warning_in }
 
 pub view StartDialog(run: ShownRun, today: Date, on.close) {
@@ -27,7 +27,10 @@ pub view StartDialog(run: ShownRun, today: Date, on.close) {
       <ul class="list">
         for lot in run.lots {
           <li>
-            <div><KindLabel id={lot.kind} name="{lot.bundles} × {lot.kind_name}"/></div>
+            <div>
+              <KindLabel id={lot.kind} name="{lot.bundles} × {lot.kind_name}"/>
+              <JoinedDay lot={lot} today={today}/>
+            </div>
             <span class="muted">"Lot {lot.number} · {lot.buyer}"</span>
           </li>
         }

@@ -2,10 +2,10 @@
 import time { Date }
 import ../../src/board { ShownLot, ShownRun }
 import ./chamber { Chamber }
-import ./labels { KindLabel, Margin, StatusBadge }
+import ./labels { JoinedDay, KindLabel, Margin, StatusBadge }
 
 // The children are the buttons for whoever is looking.
-pub view RunCard(run: ShownRun, today: Date, children: view()) {
+pub view RunCard(run: ShownRun, today: Date, is_loading_list: Bool = false, children: view()) {
   <article class="card run" id="run-{run.number}">
     <header>
       <div>
@@ -18,7 +18,7 @@ pub view RunCard(run: ShownRun, today: Date, children: view()) {
     <div class="drawing"><Chamber run={run}/></div>
     <ul>
       for lot in run.lots {
-        <LotRow lot={lot} today={today} is_slowest={sets_length(run, lot)}/>
+        <LotRow lot={lot} today={today} is_slowest={sets_length(run, lot)} shows_joining={is_loading_list}/>
       }
       if run.lots.is_empty() {
         <li class="muted">"No lots yet. The first one to join sets this run's length."</li>
@@ -46,7 +46,7 @@ fn sets_length(run: ShownRun, lot: ShownLot) -> Bool {
   run.status is :queued and lot.days == run.days and run.lots.any(other => other.days < lot.days)
 }
 
-view LotRow(lot: ShownLot, today: Date, is_slowest: Bool) {
+view LotRow(lot: ShownLot, today: Date, is_slowest: Bool, shows_joining: Bool) {
   live about = ["Lot {lot.number}", lot.job, if lot.is_mine { "" } else { lot.buyer }]
 
   <li>
@@ -58,6 +58,7 @@ view LotRow(lot: ShownLot, today: Date, is_slowest: Bool) {
           <span class="badge" data-tip="It sets the run's length.">"Slowest"</span>
         }
         <small>{@about.filter(it => not it.is_blank()).join(" · ")}</small>
+        if shows_joining { <JoinedDay lot={lot} today={today}/> }
       </div>
       <div class="needed">
         <span>"Needed {labels.day(lot.needed_by, today)}"</span>
