@@ -34,6 +34,17 @@ pub fn joins_are_dated(before: State, after: State, now: Moment) -> Bool {
   })
 }
 
+// No hour is recorded, so a lot that joined on the start date may have missed the doors too.
+pub fn late_joiners_are_confirmed(before: State, after: State) -> Bool {
+  after.runs.all_changes(before.runs, (number, old_run, new_run) => {
+    (some(:queued), some(run)) = (old_run?.stage, new_run) else return true
+    :drying(started_on, _) = run.stage else return true
+    lots_in(after, number).all(((lot_number, lot)) => {
+      (lot.joined_on else return true) < started_on or run.confirmed_lots.has(lot_number)
+    })
+  })
+}
+
 // New drying days don't apply to the run that's in the kiln, so that may stay as short as it is.
 pub fn runs_are_long_enough(before: State, after: State) -> Bool {
   after.runs.all_changes(before.runs, (number, old_run, new_run) => {

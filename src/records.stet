@@ -35,12 +35,14 @@ pub fn Stage.recorded_on(self) -> Date? {
 }
 
 // Queued runs go in the order of their `turn`. `load` is how many bundles the run's lots have.
+// `confirmed_lots` joined on or after its start date, and the kiln master said that they went in.
 pub data Run {
   turn: Int,
   not_before: Date?,
   capacity: Bundles,
   load: Size = 0,
   stage: Stage = :queued,
+  confirmed_lots: List<Int> = [],
 } where load <= capacity
 
 pub fn Run.is_planned_like(self, other: Run) -> Bool {

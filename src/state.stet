@@ -154,6 +154,12 @@ pub State is saved_state.Stored {
       date_rules.joins_are_dated(before, after, tx.now),
     )
     proved require kept_joining_days
+
+    kept_doors = tx.keeps_rule(
+      "no run starts with an unconfirmed lot that joined on or after its start date",
+      date_rules.late_joiners_are_confirmed(before, after),
+    )
+    proved require kept_doors
   }
 
   // These are true of all the rows. A new release tests them as it starts, too.

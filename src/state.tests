@@ -325,3 +325,19 @@ test "a lot keeps the day on which it joined its run" {
     }) == rule
   }
 }
+
+test "no run starts with an unconfirmed lot that joined on or after its start date" {
+  rule = "no run starts with an unconfirmed lot that joined on or after its start date"
+  var before = idle_kiln()
+  force_lot(edit before, 9, oak_lot(bo, 2))
+  started = Run { ..before.run(2), stage: :drying(day(-1), day(27)) }
+  force_joining_day(edit before, 9, each(day(-1), day(0)))
+  expect broken_by(master, db => db.runs.put(2, started), before) == rule
+  expect broken_by(master, db => db.runs.put(2, Run { ..started, confirmed_lots: [2] }), before)
+    == rule
+  expect broken_by(master, db => db.runs.put(2, Run { ..started, confirmed_lots: [9] }), before)
+    is none
+
+  force_joining_day(edit before, 9, each(some(day(-2)), none))
+  expect broken_by(master, db => db.runs.put(2, started), before) is none
+}
