@@ -6,7 +6,6 @@
 - **May the kiln master remove a buyer's lot?** They may take one out of a queued run, with a reason that the buyer sees. Otherwise boards that never arrive would hold their place for good.
 - **May a drying run be planned shorter than its slowest lot needs?** The brief says that the slowest lot sets a run's length, so it may not. Boards that dry sooner are recorded as an early finish. The alternative is to allow it after a warning.
 - **Who may be a buyer, and how much may one book?** Anyone who confirms an email address, with no limit. So a stranger can fill every run, or close them all with one bundle in the last run that has no days to spare and then turns late. The kiln master can disable them, but has to take their lots out one by one. Decide this before it goes online. To make it by invitation only, change share/joining.stet.
-- **What about a lot that's added after the doors were shut, but before the start is recorded?** The app doesn't know when a lot joined, so it counts as in the kiln, sets the run's length and is later called dry. The kiln master sees it in the loading list, and has to take it out first. The alternative is to refuse a start that's dated before one of its lots joined, which would also stop anyone from entering a run afterward.
 
 ## Rules that always hold
 1. No run holds more bundles than it has room for.
@@ -21,6 +20,7 @@
 10. A run is never started with fewer days than its slowest lot needs, or cut to fewer.
 11. No run's recorded start or finish is after today, even when the time zone changes.
 12. A lot keeps the day on which it joined its run, by the kiln's "today" at that time. Moving counts as joining, and changing its job or date doesn't.
+13. No run starts with a lot that joined on or after its start date, unless the kiln master has confirmed that lot. A lot with no known day isn't asked about, and revising a start asks nothing.
 
 ### Who sees and does what
 | Who | Sees | Does |
@@ -36,7 +36,8 @@
 - A lot that's ready on the day that it's needed is on time.
 - A run that's still in the kiln after its due date counts as ready today, so the queue slips a day each day. So does a queue that nobody starts.
 - The loading list shows everyone the day on which each lot joined. A lot that joined before those days were kept shows none, until it moves.
-- Only the first run in the queue can start, and only if it has a lot. If its lots have changed since the kiln master looked, they're asked to look again.
+- Only the first run in the queue can start, and only if it has a lot. If its lots have changed since the kiln master looked, they're asked to look again. That includes a lot that left and came back on another day.
+- The question about lots that may have missed the doors names each with its day, and only comes if nothing else stops the start. The kiln master confirms all that it names, or goes back and takes some out.
 - The kiln master may start a run before its earliest start, or finish it before it's due. Either can be recorded afterward, but not ahead, and not so that two runs overlap. They're asked whether the boards are dry if the finish is before the due date. A drying run's dates can be revised, and a finished run's can't.
 - Each run has its own capacity, of 1 to 500 bundles, and its earliest start is within five years. Only an empty, queued run can be removed.
 - Until its run starts, a buyer may change a lot's job and date, though never to a sooner date that has passed. To change its kind or bundles, they withdraw it and add another.

@@ -10,7 +10,7 @@ import ./planning { RunPlan }
 import ./kinds
 import ./lots { LotDetails }
 import ./offers { Boards }
-import ./recording { DryingDates, LoadingList }
+import ./recording { DryingDates, ListedLot, LoadingList }
 import ./reset
 
 // This fails if a user can see or change what's another's, or use what's only for staff. It finds
@@ -93,14 +93,15 @@ fn fill_the_kiln(master: TestClient, buyer: TestClient, job: Str, reason: Str) -
 fn pry(bo: TestClient) {
   boards = Boards { kind: oak, bundles: 1, needed_by: on("12-01") }
   guess = LotDetails { needed_by: on("03-10"), job: "Shelves" }
-  loading = Seen.of(LoadingList { run: 1, lots: [1, 2], days: 7 })
+  listed = [1, 2].map(number => ListedLot { number, joined_on: on("03-01") })
+  loading = Seen.of(LoadingList { run: 1, lots: listed, days: 7 })
   dates = DryingDates { started_on: on("03-01"), due_on: on("03-08") }
   for outsider in [copy bo, anonymous()] {
     _ = outsider.post_call(Server.offers.for_new_lot(boards))
     _ = outsider.post_call(Server.lots.add(1, boards, guess.job))
     _ = outsider.post_call(Server.lots.change(1, Edit.of(guess, guess)))
     _ = outsider.post_call(Server.planning.reorder([1, 2], [2, 1], ""))
-    _ = outsider.post_call(Server.recording.start(loading, on("03-01")))
+    _ = outsider.post_call(Server.recording.start(loading, "", on("03-01")))
     _ = outsider.post_call(Server.recording.revise(2, "", Edit.of(dates, dates)))
 
     // A reset signs its member out, so each outsider resets a second account.

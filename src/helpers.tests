@@ -8,7 +8,8 @@ import ./kinds
 import ./lots
 import ./offers { Boards }
 import ./planning { RunPlan }
-import ./recording { DryingDates, LoadingList }
+import ./recording { DryingDates, ListedLot, LoadingList }
+import ./wording
 
 // These kinds take 7, 14 and 28 days.
 pub const pine = 1
@@ -55,12 +56,28 @@ pub fn adding(run: Int, kind: Int, bundles: Int, needed_by: Str, job: Str = "") 
   Server.lots.add(run, Boards { kind, bundles, needed_by: on(needed_by) }, job)
 }
 
-// The call that starts a run with the lots that this person sees in it now.
+// The call that starts a run with the lots that this person sees in it now, and confirms them all.
 pub fn starting(person: TestClient, number: Int, day: Str = "03-01") -> ExportCall<()> {
-  runs = person.send(Server.board.current()).runs
-  run = runs.first_where(it => it.number == number) else panic("no such run")
-  loading = LoadingList { run: number, lots: run.lots.map(lot => lot.number), days: run.days }
-  Server.recording.start(Seen.of(loading), on(day))
+  loading = loading_list(person, number)
+  late = loading.lots.filter_map(lot => {
+    joined_on = try lot.joined_on
+    if joined_on >= on(day) { some((lot.number, joined_on)) } else { none }
+  })
+
+  Server.recording.start(Seen.of(loading), question_naming(late), on(day))
+}
+
+pub fn loading_list(person: TestClient, number: Int) -> LoadingList {
+  run = person.send(Server.board.one_run(number))
+  lots = run.lots.map(lot => ListedLot { number: lot.number, joined_on: lot.joined_on })
+  LoadingList { run: number, lots, days: run.days }
+}
+
+// What the kiln master is asked about these lots, which joined on these days.
+pub fn question_naming(lots: [(Int, Date)]) -> Text {
+  if lots.is_empty() { return "" }
+  named = lots.map(((lot, day)) => "Lot {lot} joined on {wording.date(day)}. ").join("")
+  named + if lots.size == 1 { "Is it really in the kiln?" } else { "Are they really in the kiln?" }
 }
 
 // Takes a month and a day of 2027, as in "03-15".

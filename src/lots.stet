@@ -30,9 +30,7 @@ export mutation add(
 
   _ = access.queued_run(db, run)
   today = db.today(tx.now)
-  if offers.why_no_run_takes(db, boards, today) is some(reason) {
-    fail calls.invalid(reason)
-  }
+  if offers.why_no_run_takes(db, boards, today) is some(reason) { fail calls.invalid(reason) }
 
   number = db.last_lot + 1
   first_ready_on = offers.check_join(db, today, run, number, boards)

@@ -46,6 +46,7 @@ test "the kiln master finishes one run and starts the next" {
     expect tab.is_visible("Run 1 was in the kiln until Feb 27, 2027.")
     tab.type("Started on", "2027-02-28")
     tab.click("Record the start")
+    tab.click("Yes, start the run")
     expect tab.texts(css(".when"))[..2]
       == ["Started Feb 28, ready Mar 14 · 14 days", "Starts Mar 14, ready Mar 21 · 7 days"]
   })
@@ -89,6 +90,7 @@ test "a lot that joins while the kiln master is checking the load makes them loo
     expect tab.has_text(css("dialog"), "changed") and tab.is_visible("Lot 6 · ann")
     expect people.ann.send(Server.board.one_run(2)).status is :queued
     tab.click("Record the start")
+    tab.click("Yes, start the run")
     expect tab.is_visible("Finish run 2")
   })
 }

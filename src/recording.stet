@@ -3,6 +3,8 @@
 import calls { Edit, Seen }
 import time { Date }
 import server/backend { Staff, Tx }
+import ../share/codes
+import ../share/messages
 import ./access
 import ./delays
 import ./forecast
@@ -14,7 +16,8 @@ import ./timetable
 import ./wording
 
 // What the kiln master saw as they shut the doors.
-pub data LoadingList { run: Int, lots: List<Int>, days: Int }
+pub data LoadingList { run: Int, lots: List<ListedLot>, days: Int }
+pub data ListedLot { number: Int, joined_on: Date? }
 
 pub data DryingDates { started_on: Date, due_on: Date }
 
@@ -25,6 +28,7 @@ export mutation start(
   edit db: State,
   edit tx: Tx,
   seen: Seen<LoadingList>,
+  confirmed_question: Text,
   started_on: Date,
 ) {
   // No run jumps the queue or goes in empty, and none is due before its slowest lot is dry.
@@ -37,18 +41,23 @@ export mutation start(
       and opens_on.day_number() == started_on.day_number() + days
   }
 
+  // A lot only counts as confirmed if the caller has quoted the question about it.
+  claim if succeeds and db.runs.row(seen.value.run)?.confirmed_lots is some(confirmed) {
+    confirmed.is_empty() or confirmed_question == question_about(old db, confirmed)
+  }
+
   number = seen.value.run
   run = access.queued_run(db, number)
   today = db.today(tx.now)
   loading = next_loading_list(db, today, number)
-  seen.check_unchanged(
-    loading,
-    message: "This run's lots have changed since you looked. Check what's in the kiln, and try again.",
-  )
+  seen.check_unchanged(loading, message: messages.lots_have_changed)
   check_start_date(db, started_on, today)
+
+  // This comes last, so that nobody is asked about a start that would be refused anyway.
+  confirmed_lots = confirm_late_joiners(db, number, started_on, confirmed_question)
   due_on = started_on.plus_days(loading.days) else panic("that's within a year of today")
   proof time.date_round_trip_from_day(started_on.day_number() + loading.days)
-  db.runs.put(number, Run { ..run, stage: :drying(started_on, due_on) })
+  db.runs.put(number, Run { ..run, stage: :drying(started_on, due_on), confirmed_lots })
 }
 
 // Refuses unless this is the run that can go into the kiln now.
@@ -71,7 +80,46 @@ fn next_loading_list(db: State, today: Date, number: Int) -> LoadingList {
 
   if next.lots.is_empty() { fail calls.invalid("Run {number} has no lots to dry.") }
   proof mirror.lengths_agree(db, next)
-  LoadingList { run: number, lots: next.lots.map(lot => lot.number), days: next.days() }
+  lots = db.lots
+    .all_with_key(it => it.run, number)
+    .map(row => ListedLot { number: row.key(), joined_on: row.value().joined_on })
+  LoadingList { run: number, lots, days: next.days() }
+}
+
+// A lot that joined on or after the start date may have missed the doors. This refuses with a
+// question about such lots, and returns them once that very question has been confirmed.
+fn confirm_late_joiners(
+  db: State,
+  run: Int,
+  started_on: Date,
+  confirmed_question: Str,
+) -> List<Int> {
+  claim if succeeds {
+    every number: Int {
+      result.has(number)
+        == (db.lots.row(number) is some(lot)
+          and lot.run == run
+          and lot.joined_on is some(day)
+          and day >= started_on)
+    }
+  }
+
+  in_run = db.lots.all_with_key(it => it.run, run).keys()
+  late = in_run.filter(number => db.lots.get(number)?.joined_on is some(day) and day >= started_on)
+  if late.is_empty() { return late }
+
+  question = question_about(db, late)
+  if question != confirmed_question { fail calls.invalid(question).with_code(codes.joined_late) }
+  late
+}
+
+fn question_about(db: State, lots: [Int]) -> Text {
+  joinings = lots.map(number => {
+    day = db.lots.get(number)?.joined_on else panic("only a lot with a known day is asked about")
+    "Lot {number} joined on {wording.date(day)}."
+  })
+
+  "{joinings.join(" ")} {if lots.size == 1 { "Is it" } else { "Are they" }} really in the kiln?"
 }
 
 fn check_start_date(db: State, day: Date, today: Date) {

@@ -1,9 +1,12 @@
 // The kiln master's forms for the run that goes into the kiln.
-import calls
+import calls { CallError }
 import editing { Draft }
 import time { Date }
+import widgets/dialog
+import ../../share/codes
+import ../../share/messages
 import ../../src/board { ShownRun }
-import ../../src/recording { DryingDates, LoadingList }
+import ../../src/recording { DryingDates, ListedLot, LoadingList }
 import ./forms { Field, FormButtons, FormDialog }
 import ./labels { JoinedDay, KindLabel }
 import ./late_warning { SaveButtons, warning_in }
@@ -11,19 +14,28 @@ import ./late_warning { SaveButtons, warning_in }
 pub view StartDialog(run: ShownRun, today: Date, on.close) {
   live loading = LoadingList {
     run: run.number,
-    lots: run.lots.map(lot => lot.number),
+    lots: run.lots.map(lot => ListedLot { number: lot.number, joined_on: lot.joined_on }),
     days: run.days,
   }
 
   live decision = calls.deciding_on(@loading)
 
-  <FormDialog title="Shut the doors on run {run.number}" on.close={on.close()}>
-    <form
-      on.submit={
-        await Server.recording.start(@decision.seen, form)
-        on.close()
+  fn record_start(started_on: Date) {
+    await Server.recording.start(@decision.seen, "", started_on) catch error {
+      if error.code != codes.joined_late { fail error }
+      if not await is_confirmed(error.message) { return }
+      await Server.recording.start(@decision.seen, error.message, started_on) catch refusal {
+        if refusal.code != "changed_elsewhere" { fail refusal }
+        fail CallError { ..refusal, message: messages.lots_have_changed }
       }
-    >
+    }
+
+    on.close()
+  }
+
+  <FormDialog title="Shut the doors on run {run.number}" on.close={on.close()}>
+    // allow(unchecked-edit): It only suggests today's date.
+    <form on.submit={await record_start(form)}>
       <ul class="list">
         for lot in run.lots {
           <li>
@@ -42,6 +54,17 @@ pub view StartDialog(run: ShownRun, today: Date, on.close) {
       <FormButtons accept="Record the start" on.cancel={on.close()}/>
     </form>
   </FormDialog>
+}
+
+// This is a dialog of its own, so that a second press of the form's button can't answer it.
+fn is_confirmed(question: Str) -> Bool {
+  await dialog.confirm(
+    "Did every lot make it in?",
+    "{question} Go back and take out any lot that missed the doors.",
+    accept: "Yes, start the run",
+    decline: "Go back",
+    is_destructive: true,
+  )
 }
 
 pub view FinishDialog(run: ShownRun, today: Date, on.close) {

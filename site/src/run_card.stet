@@ -18,7 +18,12 @@ pub view RunCard(run: ShownRun, today: Date, is_loading_list: Bool = false, chil
     <div class="drawing"><Chamber run={run}/></div>
     <ul>
       for lot in run.lots {
-        <LotRow lot={lot} today={today} is_slowest={sets_length(run, lot)} shows_joining={is_loading_list}/>
+        <LotRow
+          lot={lot}
+          today={today}
+          is_slowest={sets_length(run, lot)}
+          shows_joining={is_loading_list}
+        />
       }
       if run.lots.is_empty() {
         <li class="muted">"No lots yet. The first one to join sets this run's length."</li>
