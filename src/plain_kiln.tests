@@ -2,7 +2,7 @@
 // so it mustn't use any of the server's code.
 import time { Date }
 
-pub data Lot { buyer: Text, run: Int?, kind: Int, bundles: Int, needed_by: Date, job: Text }
+pub data Lot { buyer: Text, run: Int?, kind: Int, bundles: Int, needed_by: Date, job: Text, joined_on: Date }
 pub data Run { number: Int, capacity: Int = 10, not_before: Date? = none }
 pub data Drying { number: Int, started_on: Date, due_on: Date }
 
@@ -29,6 +29,11 @@ pub fn Kiln.place(self, run: Int) -> Int? { @queue.find_where(it => it.number ==
 
 pub fn Kiln.days(self, run: Int) -> Int {
   @lots_in(run).map(number => @kind_days[@lot(number).kind - 1]).max() else 0
+}
+
+// The lots that the kiln master has to confirm, with the days on which they joined.
+pub fn Kiln.asked_about(self, run: Int, started_on: Date) -> List<(Int, Date)> {
+  @lots_in(run).map(number => (number, @lot(number).joined_on)).filter(it => it.1 >= started_on)
 }
 
 // When each unfinished run comes out, from the first to the last.

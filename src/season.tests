@@ -1,13 +1,13 @@
 // Plays random seasons against the real server, with two buyers and a kiln master who has lots too.
 // The server has to accept, refuse, warn and mail just as plain_kiln.tests would. After each step,
 // this also looks for harm in what the screens would show, without asking that model.
-import calls { Edit }
+import calls { Edit, Seen }
 import random
 import time { Date }
 import server/scenarios { Reply, TestClient, checkpoint, wait }
 import ./account { joined, signed_in }
 import ./board { Board, ShownLot }
-import ./helpers { on, set_up_kiln, starting }
+import ./helpers { loading_list, on, question_naming, set_up_kiln }
 import ./kinds { KindDetails }
 import ./lots { LotDetails }
 import ./main { play }
@@ -51,7 +51,7 @@ test "a long season has every kind of step, both accepted and refused" {
     expect Step.all.filter(step => season.outcomes.has((step, true))) == Step.all
     expect Step.all.filter(step => not season.outcomes.has((step, false))) == [:pass_days]
     expect Step.all.filter(step => season.warned_steps.has(step))
-      == [:reorder, :replan, :set_days, :revise, :set_zone]
+      == [:reorder, :replan, :set_days, :revise, :set_zone, :work_the_doors]
   })
 }
 
@@ -86,6 +86,7 @@ fn play_season(seed: u8, steps: Int) -> Season {
     }
 
     if season.step is not :pass_days { check_no_surprises(before, after, season.warning) }
+    check_nothing_slips_in(before, after, season.warning)
     season.check_what_someone_sees()
     before = after
   }
@@ -134,6 +135,7 @@ fn Season.add(edit self) {
     bundles,
     needed_by: @kiln.today,
     job,
+    joined_on: @kiln.today,
   }
 
   needed_by = if @dice.below(20) == 0 {
@@ -164,7 +166,8 @@ fn Season.add(edit self) {
 fn Season.move(edit self) {
   (caller, number, lot) = @some_lot()
   run = @one_of(@kiln.ready_dates().keys())
-  tried = @with_lot(number, Lot { ..lot, run })
+  joined_on = if lot.run == run { lot.joined_on } else { @kiln.today }
+  tried = @with_lot(number, Lot { ..lot, run, joined_on })
   is_allowed = @kiln.may_change(caller, number) and (lot.run == run or tried.is_sound_from(run))
   @settle(@client(caller).post_call(Server.lots.move_to(number, run)), is_allowed, tried)
 }
@@ -271,12 +274,32 @@ fn Season.work_the_doors(edit self) {
     return
   }
 
+  some_days_ago = days_after(today, -@dice.below(4))
+  @start(max(some_days_ago, @kiln.last_recorded_on else some_days_ago))
+}
+
+// The kiln master is asked about just the lots that may have missed the doors, and may go back.
+fn Season.start(edit self, started_on: Date) {
   number = @kiln.queue[0].number
-  drying = Drying { number, started_on: today, due_on: days_after(today, @kiln.days(number)) }
+  drying = Drying { number, started_on, due_on: days_after(started_on, @kiln.days(number)) }
+  tried = Kiln { ..@kiln, drying, queue: @kiln.queue[1..], last_recorded_on: started_on }
+  seen = Seen.of(loading_list(@master(), number))
+  question = question_naming(@kiln.asked_about(number, started_on))
+  if not question.is_empty() {
+    refusal = @master().post_call(Server.recording.start(seen, "", started_on))
+    @settle(refusal, false, tried)
+    @warned_steps.add(@step)
+    expect refusal.contains("\"{question}\"")
+    if @dice.below(4) == 0 { return }
+  }
+
   is_allowed = @kiln.load(number) > 0
-  reply = @master().post_call(starting(@master(), number, "{today}".replace("2027-", "")))
-  tried = Kiln { ..@kiln, drying, queue: @kiln.queue[1..], last_recorded_on: today }
-  @settle(reply, is_allowed, tried)
+  @settle(
+    @master().post_call(Server.recording.start(seen, question, started_on)),
+    is_allowed,
+    tried,
+  )
+  @warning = question
   if is_allowed { @queue_a_run() }
 }
 
@@ -342,6 +365,7 @@ fn Season.check_what_someone_sees(edit self) {
   for shown in lots_in(seen) {
     lot = @kiln.lot(shown.number)
     expect (shown.kind, shown.bundles, shown.needed_by) == (lot.kind, lot.bundles, lot.needed_by)
+    expect shown.joined_on == lot.joined_on
     expect shown.days_late == @kiln.days_late(shown.number)
     expect shown.is_mine == (viewer == lot.buyer)
     may_know = viewer == lot.buyer or viewer == "Admin"
@@ -368,6 +392,16 @@ fn check_no_surprises(before: Board, after: Board, warning: Str) {
   for lot in lots_in(after) {
     expect lot.days_late <= (was_late.get(lot.number) else 0)
       or warning.contains("Lot {lot.number} would be {lot.days_late} day")
+  }
+}
+
+// Whoever acts, a lot only goes into the kiln if it joined before the start, or was confirmed.
+fn check_nothing_slips_in(before: Board, after: Board, question: Str) {
+  run = after.runs[0]
+  if before.runs[0].status is :drying or run.status is not :drying { return }
+  for lot in run.lots {
+    expect (lot.joined_on is some(day) and day < run.span.start)
+      or question.contains("Lot {lot.number} joined")
   }
 }
 
