@@ -4,12 +4,15 @@
 import cores
 import settings
 import system
+import server/account as accounts
 import server/backend
 import server/built_page
 import server/compression
 import server/config
 import server/earlier_pages
 import server/http
+import server/members
+import server/password_reset
 import server/private_rows
 import server/saved_state
 import ./access
@@ -19,6 +22,15 @@ import ./state { database }
 
 // No other code can look inside a lot's notes. The rules only ask whether a job has changed.
 claim never uses private_rows.read_as except [access.owner_details, state.State.rules]
+
+// Nobody gets an account without an invitation, apart from the admin that the settings add. So no
+// code uses the library's other ways to make one. Every sign-up by password goes through the first.
+claim never uses accounts.sign_up_with_rules
+claim never uses members.sign_up_with_identity
+claim never uses members.sign_up_as_guest
+claim never uses members.add_account
+claim never uses password_reset.invite_by_hand
+claim never uses password_reset.invite except [people.Invitation.save]
 
 fn main() {
   system.private_file_modes()  // so that this machine's other users can't read what it saves
