@@ -5,7 +5,6 @@
 - **May the kiln master make a lot late?** The brief only limits joining. Wood and kilns don't keep promises, so they may, after a warning that names the lots.
 - **May the kiln master remove a buyer's lot?** They may take one out of a queued run, with a reason that the buyer sees. Otherwise boards that never arrive would hold their place for good.
 - **May a drying run be planned shorter than its slowest lot needs?** The brief says that the slowest lot sets a run's length, so it may not. Boards that dry sooner are recorded as an early finish. The alternative is to allow it after a warning.
-- **Who may be a buyer, and how much may one book?** Anyone who confirms an email address, with no limit. So a stranger can fill every run, or close them all with one bundle in the last run that has no days to spare and then turns late. The kiln master can disable them, but has to take their lots out one by one. Decide this before it goes online. To make it by invitation only, change share/joining.stet.
 
 ## Rules that always hold
 1. No run holds more bundles than it has room for.
@@ -21,11 +20,12 @@
 11. No run's recorded start or finish is after today, even when the time zone changes.
 12. A lot keeps the day on which it joined its run, by the kiln's "today" at that time. Moving counts as joining, and changing its job or date doesn't.
 13. No run starts with a lot that joined on or after its start date, unless the kiln master has confirmed that lot. A lot with no known day isn't asked about, and revising a start asks nothing.
+14. Nobody gets an account without an invitation, apart from an admin that the server's settings add. Accounts that people once created for themselves stay.
 
 ### Who sees and does what
 | Who | Sees | Does |
 |-|-|-|
-| A visitor | The sign-in form | Creates an account |
+| A visitor | The sign-in form, which says to ask the kiln master for an invitation | Chooses a password, by a mailed link |
 | A buyer | The kinds of board, every run, and each lot's kind, bundles and date. They never see whose another lot is, or what job it's for | Adds, changes, moves and withdraws their own lots |
 | The kiln master | All that, with each lot's buyer and job | What a buyer does. Sets drying days, plans runs, records starts and finishes, takes lots out, and invites and disables buyers |
 | An admin | The same | What the kiln master does, and gives out roles |
@@ -40,6 +40,7 @@
 - The question about lots that may have missed the doors names each with its day, and only comes if nothing else stops the start. The kiln master confirms all that it names, or goes back and takes some out.
 - The kiln master may start a run before its earliest start, or finish it before it's due. Either can be recorded afterward, but not ahead, and not so that two runs overlap. They're asked whether the boards are dry if the finish is before the due date. A drying run's dates can be revised, and a finished run's can't.
 - Each run has its own capacity, of 1 to 500 bundles, and its earliest start is within five years. Only an empty, queued run can be removed.
+- There's no limit on what an invited buyer books.
 - Until its run starts, a buyer may change a lot's job and date, though never to a sooner date that has passed. To change its kind or bundles, they withdraw it and add another.
 - A lot that the kiln master takes out stays in its buyer's list until they pick another run or withdraw it. It leaves the kiln master's list once its date has passed.
 - New drying days for a kind apply at once to its queued lots, but not to the run that's in the kiln. A kind can't be deleted, only closed to new lots, and no two have the same name.

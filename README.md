@@ -4,7 +4,7 @@ A planner for a shared timber drying kiln. The kiln master sets drying days, que
 
     ADMIN_EMAIL=you@example.com ADMIN_PASSWORD=a-long-password stet run --watch
 
-Open http://127.0.0.1:8081 and sign in with those. Set the time zone, add some kinds of board, and queue a run. Buyers create their own accounts, and `stet run` prints the mail that it would send them. An admin can do all that a kiln master can, and gives that role at /people. Admins can demote or disable each other.
+Open http://127.0.0.1:8081 and sign in with those. Set the time zone, add some kinds of board, and queue a run. Invite each buyer at /people, and `stet run` prints the mail that it would send them. An admin can do all that a kiln master can, and gives that role at /people. Admins can demote or disable each other.
 
 To check a change, run `stet prove --thorough` and `stet test --thorough --scripts`. The tests need Node 22.15 or later, and Chromium.
 

@@ -176,6 +176,7 @@ test "the kiln master goes back and takes a lot out, and it's never called dry" 
     record_march_3(tab)
     expect runs_seen_by(master)[0] == "1: 4/10 03-03 03-10"
 
+    tab.close()  // or it would keep asking for changes through all those days
     wait(24h * 5)
     master.send(Server.recording.finish(1, on("03-10")))
     expect mail_to("ann", since) == ["Lot 1 is dry"]

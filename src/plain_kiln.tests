@@ -2,7 +2,16 @@
 // so it mustn't use any of the server's code.
 import time { Date }
 
-pub data Lot { buyer: Text, run: Int?, kind: Int, bundles: Int, needed_by: Date, job: Text, joined_on: Date }
+pub data Lot {
+  buyer: Text,
+  run: Int?,
+  kind: Int,
+  bundles: Int,
+  needed_by: Date,
+  job: Text,
+  joined_on: Date,
+}
+
 pub data Run { number: Int, capacity: Int = 10, not_before: Date? = none }
 pub data Drying { number: Int, started_on: Date, due_on: Date }
 
