@@ -1,10 +1,14 @@
+import calls { ExportCall }
 import tasks
-import server/scenarios { wait }
+import test_tabs
+import server/scenarios { TestClient, kill, wait }
 import ./account { joined }
 import ./board
 import ./helpers { adding, oak, on, pine, runs_seen_by, set_up_kiln, starting }
+import ./kinds { KindDetails }
 import ./lots
 import ./main { play }
+import ./records { DryingDays }
 
 with scenarios
 
@@ -151,6 +155,52 @@ test "correcting a start doesn't leave the run due before its slowest lot is dry
     put_off = DryingDates { ..corrected, due_on: on("03-29") }
     _ = master.send(Server.recording.revise(1, "", Edit.of(dates, put_off)))
     expect runs_seen_by(master) == ["1: 2/10 03-01 03-29"]
+  })
+}
+
+fn give_oak_days(master: TestClient, days: DryingDays) {
+  oak_kind = KindDetails { name: "Oak", days: 28 }
+  _ = master.send(Server.kinds.change(oak, "", Edit.of(oak_kind, KindDetails { ..oak_kind, days })))
+}
+
+// Revises run 1, which started on March 1.
+fn moving_due_date(was: Str, day: Str) -> ExportCall<DryingDates> {
+  dates = DryingDates { started_on: on("03-01"), due_on: on(was) }
+  Server.recording.revise(1, "", Edit.of(dates, DryingDates { ..dates, due_on: on(day) }))
+}
+
+const needs_28_days = "Run 1 needs 28 days, so it can't be due before Mar 29, 2027."
+
+test "more drying days don't keep a lengthened run from coming back down" {
+  play(() => {
+    master = set_up_kiln(runs: 1)
+    _ = master.send(adding(1, oak, 2, "06-01"))
+    master.send(starting(master, 1))
+    give_oak_days(master, 40)
+    for (was, day) in [("03-29", "04-08"), ("04-08", "03-31"), ("03-31", "03-29")] {
+      expect master.send(moving_due_date(was, day)).due_on == on(day)
+    }
+
+    expect master.send(moving_due_date("03-29", "03-28")) fails e and e.message == needs_28_days
+  })
+}
+
+test "fewer drying days don't let a run be cut short, though it can finish early" with test_tabs {
+  play(() => {
+    master = set_up_kiln(runs: 1)
+    _ = master.send(adding(1, oak, 2, "06-01"))
+    master.send(starting(master, 1))
+    give_oak_days(master, 10)
+    kill()
+    scenarios.start([])
+    expect master.send(moving_due_date("03-29", "03-11")) fails e and e.message == needs_28_days
+
+    wait(24h * 10)
+    tab = master.open_tab("/")
+    tab.click("Finish run 1")
+    expect tab.is_visible("It isn't due until Mar 29. Are the boards dry?")
+    tab.click("Record the finish")
+    expect master.send(Server.board.history()).map(run => run.span.ready) == [on("03-11")]
   })
 }
 
