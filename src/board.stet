@@ -105,7 +105,7 @@ fn shown_run(db: State, user: User, spans: Map<Int, Span>, number: Int) -> Shown
     load: run.load,
     span,
     days: time.days_between(span.start, span.ready),
-    due_on: if run.stage is :drying(_, due_on) { due_on } else { none },
+    due_on: if run.stage is :drying(_, due_on, _) { due_on } else { none },
     lots: shown_lots(db, user, spans, rows),
   }
 }

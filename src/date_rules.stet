@@ -3,7 +3,7 @@
 // pass a rule. Their claims say what each rule means, in the words of forecast.stet.
 import time { Date }
 import ./forecast
-import ./records { Lot, Run, the_kiln, the_queue }
+import ./records { Lot, the_kiln, the_queue }
 import ./state { State }
 
 pub fn joins_keep_dates(before: State, after: State, now: Moment) -> Bool {
@@ -38,18 +38,25 @@ pub fn joins_are_dated(before: State, after: State, now: Moment) -> Bool {
 pub fn late_joiners_are_confirmed(before: State, after: State) -> Bool {
   after.runs.all_changes(before.runs, (number, old_run, new_run) => {
     (some(:queued), some(run)) = (old_run?.stage, new_run) else return true
-    :drying(started_on, _) = run.stage else return true
+    :drying(started_on, _, _) = run.stage else return true
     lots_in(after, number).all(((lot_number, lot)) => {
       (lot.joined_on else return true) < started_on or run.confirmed_lots.has(lot_number)
     })
   })
 }
 
-// New drying days don't apply to the run that's in the kiln, so that may stay as short as it is.
+// A run's least days are set as it starts, so new drying days can't reach it in the kiln.
 pub fn runs_are_long_enough(before: State, after: State) -> Bool {
   after.runs.all_changes(before.runs, (number, old_run, new_run) => {
-    days = planned_days(new_run) else return true
-    days >= slowest_days(after, number) or (planned_days(old_run) is some(was) and days >= was)
+    if old_run?.stage == new_run?.stage { return true }
+    some(:drying(started_on, due_on, least_days)) = new_run?.stage else return true
+    needed_at_start = if old_run?.stage is some(:drying(_, _, kept)) {
+      kept
+    } else {
+      slowest_days(after, number)
+    }
+
+    least_days == needed_at_start and due_on.day_number() - started_on.day_number() >= least_days
   })
 }
 
@@ -68,11 +75,6 @@ pub fn nothing_is_recorded_ahead(before: State, after: State, now: Moment) -> Bo
 }
 
 fn has_come(db: State, day: Date?, now: Moment) -> Bool { (day else return true) <= db.today(now) }
-
-fn planned_days(run: Run?) -> Int? {
-  some(:drying(started_on, due_on)) = run?.stage else return none
-  due_on.day_number() - started_on.day_number()
-}
 
 fn meets_dates_from(db: State, run: Int, today: Date) -> Bool {
   claim result == forecast.keeps_dates_from(db, today, run)
@@ -127,7 +129,7 @@ fn free_on(db: State, today: Date) -> Int {
   claim result == forecast.free_on(db, today)
 
   if db.runs.find(it => it.drying, the_kiln) is some((_, drying))
-      and drying.stage is :drying(_, due_on) {
+      and drying.stage is :drying(_, due_on, _) {
     return max(today.day_number(), due_on.day_number())
   }
 

@@ -100,7 +100,7 @@ pub spec fn run_days(db: State, run: Int) -> Int {
 
 // For a run that isn't in the kiln, this is today.
 pub spec fn comes_out_on(db: State, today: Date, run: Int) -> Int {
-  some(:drying(_, due_on)) = db.runs.row(run)?.stage else return today.day_number()
+  some(:drying(_, due_on, _)) = db.runs.row(run)?.stage else return today.day_number()
   max(today.day_number(), due_on.day_number())
 }
 

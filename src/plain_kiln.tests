@@ -13,7 +13,7 @@ pub data Lot {
 }
 
 pub data Run { number: Int, capacity: Int = 10, not_before: Date? = none }
-pub data Drying { number: Int, started_on: Date, due_on: Date }
+pub data Drying { number: Int, started_on: Date, due_on: Date, least_days: Int }
 
 pub data Kiln {
   today: Date,

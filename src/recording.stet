@@ -36,7 +36,7 @@ export mutation start(
   claim if succeeds {
     forecast.order(old db).first() == seen.value.run
       and days > 0
-      and db.runs.row(seen.value.run)?.stage is some(:drying(shut_on, opens_on))
+      and db.runs.row(seen.value.run)?.stage is some(:drying(shut_on, opens_on, _))
       and shut_on == started_on
       and opens_on.day_number() == started_on.day_number() + days
   }
@@ -57,7 +57,11 @@ export mutation start(
   confirmed_lots = confirm_late_joiners(db, number, started_on, confirmed_question)
   due_on = started_on.plus_days(loading.days) else panic("that's within a year of today")
   proof time.date_round_trip_from_day(started_on.day_number() + loading.days)
-  db.runs.put(number, Run { ..run, stage: :drying(started_on, due_on), confirmed_lots })
+  db.runs.put(number, Run {
+    ..run,
+    stage: :drying(started_on, due_on, loading.days),
+    confirmed_lots,
+  })
 }
 
 // Refuses unless this is the run that can go into the kiln now.
@@ -150,7 +154,7 @@ export mutation revise(
   accepted_warning: Text,
   change: Edit<DryingDates>,
 ) -> DryingDates {
-  saved = drying_dates(db, number)
+  (saved, needed_at_start) = drying_plan(db, number)
   dates = change.over(saved)
   today = db.today(tx.now)
   if dates.started_on != saved.started_on { check_start_date(db, dates.started_on, today) }
@@ -173,13 +177,17 @@ export mutation revise(
   }
 
   late_before = delays.lateness(db, today)
-  db.runs.put(number, Run { ..db.run(number), stage: :drying(dates.started_on, dates.due_on) })
+  db.runs.put(number, Run {
+    ..db.run(number),
+    stage: :drying(dates.started_on, dates.due_on, needed_at_start),
+  })
+
   delays.settle(db, edit tx, today, late_before, accepted_warning)
   dates
 }
 
 export mutation finish(_: Staff, edit db: State, edit tx: Tx, number: Int, finished_on: Date) {
-  started_on = drying_dates(db, number).started_on
+  started_on = drying_plan(db, number).0.started_on
   if finished_on > db.today(tx.now) {
     fail calls.invalid("That day hasn't come yet.", field: "finished_on")
   }
@@ -197,11 +205,12 @@ export mutation finish(_: Staff, edit db: State, edit tx: Tx, number: Int, finis
   }
 }
 
-fn drying_dates(db: State, number: Int) -> DryingDates {
+// Returns its dates and its least days.
+fn drying_plan(db: State, number: Int) -> (DryingDates, Int) {
   run = db.runs.get(number) else fail calls.not_found("There's no run {number}.")
   match run.stage {
     :queued => fail calls.invalid("Run {number} hasn't started.")
-    :drying(started_on, due_on) => DryingDates { started_on, due_on }
+    :drying(started_on, due_on, least_days) => (DryingDates { started_on, due_on }, least_days)
     :finished(_, _) => fail calls.invalid("Run {number} has already finished.")
   }
 }

@@ -19,17 +19,18 @@ pub data Kind { name: KindName, days: DryingDays, is_offered: Bool = true }
 
 pub type Bundles = Int where 1 <= it <= 500, "Enter from 1 to 500 bundles."
 
-// `due_on` is fixed when a run starts, so a later change to a kind's days doesn't move it.
+// `least_days` is what the slowest lot needed when the start was recorded. A later change to a
+// kind's days moves neither that nor `due_on`.
 pub type Stage =
   | queued
-  | drying(started_on: Date, due_on: Date)
+  | drying(started_on: Date, due_on: Date, least_days: Int)
   | finished(started_on: Date, finished_on: Date)
 
 // The last day on which the kiln master said that its doors were shut or opened.
 pub fn Stage.recorded_on(self) -> Date? {
   match self {
     :queued => none
-    :drying(started_on, _) => started_on
+    :drying(started_on, _, _) => started_on
     :finished(started_on, finished_on) => max(started_on, finished_on)
   }
 }
@@ -44,6 +45,44 @@ pub data Run {
   stage: Stage = :queued,
   confirmed_lots: List<Int> = [],
 } where load <= capacity
+
+pub Run is store.Row {
+  version = 2
+
+  // A run that was already drying takes the length that it had as its least.
+  fn upgrade(take old: RunV1) -> Run {
+    stage: Stage = match old.stage {
+      :queued => :queued
+      :drying(started_on, due_on) =>
+        :drying(started_on, due_on, time.days_between(started_on, due_on))
+      :finished(started_on, finished_on) => :finished(started_on, finished_on)
+    }
+
+    Run {
+      turn: old.turn,
+      not_before: old.not_before,
+      capacity: old.capacity,
+      load: old.load,
+      stage,
+    }
+  }
+}
+
+// A run as it was saved before it kept its least days.
+data RunV1 {
+  turn: Int,
+  not_before: Date?,
+  capacity: Bundles,
+  load: Size = 0,
+  stage: StageV1 = :queued,
+} where load <= capacity
+
+pub RunV1 is store.Row
+
+type StageV1 =
+  | queued
+  | drying(started_on: Date, due_on: Date)
+  | finished(started_on: Date, finished_on: Date)
 
 pub fn Run.is_planned_like(self, other: Run) -> Bool {
   Run { ..self, load: 0 } == Run { ..other, load: 0 }
@@ -66,7 +105,7 @@ pub RunIndexes is store.Indexes<Int, Run> {
   fn add_keys(edit self, _number: Int, run: Run) {
     match run.stage {
       :queued => @queued.add(the_queue)
-      :drying(_, _) => @drying.add_unique(the_kiln)
+      :drying(_, _, _) => @drying.add_unique(the_kiln)
       :finished(started_on, finished_on) => @finished.add((finished_on, started_on))
     }
   }

@@ -8,8 +8,8 @@ pub fn runs_only_go_forward(before: State, after: State) -> Bool {
     before.runs,
     (_, old_run, new_run) => match (old_run?.stage, new_run?.stage) {
       (none, some(:queued)) | (some(:queued), none | some(:queued)) => true
-      (some(:queued | :drying(_, _)), some(:drying(_, _))) => true
-      (some(:drying(_, _)), some(:finished(_, _))) => true
+      (some(:queued | :drying(_, _, _)), some(:drying(_, _, _))) => true
+      (some(:drying(_, _, _)), some(:finished(_, _))) => true
       (old_stage, new_stage) => old_stage == new_stage
     },
   )
@@ -18,7 +18,7 @@ pub fn runs_only_go_forward(before: State, after: State) -> Bool {
 pub fn runs_dry_alone(before: State, after: State) -> Bool {
   after.runs.all_new_values(
     before.runs,
-    run => run.stage is :drying(_, _),
+    run => run.stage is :drying(_, _, _),
     is_drying => not is_drying or after.runs.count_by(it => it.drying, the_kiln) <= 1,
   )
 }

@@ -234,12 +234,12 @@ fn Season.set_days(edit self) {
 }
 
 fn Season.revise(edit self) {
-  Drying { number, started_on, due_on } = @kiln.drying else return
-  days = @dice.below(50) + 1
+  Drying { number, started_on, due_on, least_days } = @kiln.drying else return
+  days = @one_of([least_days - 1, least_days, @dice.below(50) + 1, @dice.below(50) + 1])
   dates = DryingDates { started_on, due_on: days_after(started_on, days) }
   change = Edit.of(DryingDates { started_on, due_on }, dates)
-  tried = Kiln { ..@kiln, drying: Drying { number, started_on, due_on: dates.due_on } }
-  if dates.due_on < due_on and days < @kiln.days(number) {
+  tried = Kiln { ..@kiln, drying: Drying { number, started_on, due_on: dates.due_on, least_days } }
+  if days < least_days {
     @settle(@master().post_call(Server.recording.revise(number, "", change)), false, tried)
   } else {
     @settle_with_warning(tried, warning => Server.recording.revise(number, warning, change))
@@ -281,7 +281,8 @@ fn Season.work_the_doors(edit self) {
 // The kiln master is asked about just the lots that may have missed the doors, and may go back.
 fn Season.start(edit self, started_on: Date) {
   number = @kiln.queue[0].number
-  drying = Drying { number, started_on, due_on: days_after(started_on, @kiln.days(number)) }
+  least_days = @kiln.days(number)
+  drying = Drying { number, started_on, due_on: days_after(started_on, least_days), least_days }
   tried = Kiln { ..@kiln, drying, queue: @kiln.queue[1..], last_recorded_on: started_on }
   seen = Seen.of(loading_list(@master(), number))
   question = question_naming(@kiln.asked_about(number, started_on))

@@ -138,7 +138,7 @@ pub State is saved_state.Stored {
     proved require kept_sooner_dates
 
     kept_lengths = tx.keeps_rule(
-      "a run is never started or cut shorter than its slowest lot needs",
+      "a drying run is never planned shorter than its slowest lot needed at its start",
       date_rules.runs_are_long_enough(before, after),
     )
     proved require kept_lengths

@@ -68,7 +68,7 @@ fn sample_state() -> State {
   var db = State {}
   db.kinds.insert(1, Kind { name: "Oak", days: 28 })
   for number in [1, 2] { db.runs.insert(number, empty_run(number)) }
-  db.runs.insert(3, Run { ..empty_run(), stage: :drying(day(-18), day(10)) })
+  db.runs.insert(3, Run { ..empty_run(), stage: :drying(day(-18), day(10), 28) })
   force_lot(edit db, 1, oak_lot(ann, 3))
   force_lot(edit db, 2, oak_lot(ann, 2, needed_by: 65))
   for number in [1, 2] { force_joining_day(edit db, number, day(-20)) }
@@ -121,7 +121,7 @@ test "only the kiln master plans and records runs" {
   expect broken_by(ann, db => force_stage(edit db, 3, finished_today)) == rule
 }
 
-const started_today = Stage.drying(day(0), day(28))
+const started_today = Stage.drying(day(0), day(28), 28)
 const finished_today = Stage.finished(day(-18), day(0))
 
 // The sample, once run 3 has finished.
@@ -278,28 +278,36 @@ test "a lot is never given a sooner date that its run would miss" {
   expect broken_by_lot(ann, 2, oak_lot(ann, 2, needed_by: 64), before) == rule
 }
 
-test "a run is never started or cut shorter than its slowest lot needs" {
-  rule = "a run is never started or cut shorter than its slowest lot needs"
-  expect broken_by(master, db => force_stage(edit db, 2, :drying(day(0), day(27))), idle_kiln())
-    == rule
+const long_enough = "a drying run is never planned shorter than its slowest lot needed at its start"
 
-  // Run 3 has 28 days, and keeps them even if oak has since been given more.
+test "a run starts with its slowest lot's days as its least" {
+  expect broken_by(master, db => force_stage(edit db, 2, started_today), idle_kiln()) is none
+  (days, least_days) = each((27, 28), (27, 27), (28, 27), (29, 29))
+  wrong = Stage.drying(day(0), day(days), least_days)
+  expect broken_by(master, db => force_stage(edit db, 2, wrong), idle_kiln()) == long_enough
+}
+
+test "a drying run is never planned shorter than its slowest lot needed at its start" {
+  // Run 3 needed 28 days, whatever oak takes now, and however long the run has been made.
   var before = sample_state()
-  before.kinds.put(1, Kind { name: "Oak", days: each(28, 35) })
-  expect broken_by(master, db => force_stage(edit db, 3, :drying(day(-17), day(11))), before)
+  before.kinds.put(1, Kind { name: "Oak", days: each(10, 28, 35) })
+  force_stage(edit before, 3, :drying(day(-18), day(each(10, 30)), 28))
+  expect broken_by(master, db => force_stage(edit db, 3, :drying(day(-17), day(11), 28)), before)
     is none
-  shorter = each(Stage.drying(day(-17), day(10)), :drying(day(-18), day(9)))
-  expect broken_by(master, db => force_stage(edit db, 3, shorter), before) == rule
 
-  // The kiln master can take back days that they added.
-  force_stage(edit before, 3, :drying(day(-18), day(30)))
-  expect broken_by(master, db => force_stage(edit db, 3, :drying(day(-18), day(17))), before)
-    is none
+  for wrong in [
+    Stage.drying(day(-17), day(10), 28),
+    :drying(day(-18), day(9), 28),
+    :drying(day(-18), day(30), 27),
+    :drying(day(-18), day(30), 29),
+  ] {
+    expect broken_by(master, db => force_stage(edit db, 3, wrong), before) == long_enough
+  }
 }
 
 test "no run's start or finish is after today" {
   rule = "no run's start or finish is after today"
-  ahead = each(Stage.drying(day(1), day(29)), :finished(day(-18), day(1)))
+  ahead = each(Stage.drying(day(1), day(29), 28), :finished(day(-18), day(1)))
   expect broken_by(master, db => force_stage(edit db, 3, ahead)) == rule
 
   // It's still day -1 in Hawaii.
@@ -330,7 +338,7 @@ test "no run starts with an unconfirmed lot that joined on or after its start da
   rule = "no run starts with an unconfirmed lot that joined on or after its start date"
   var before = idle_kiln()
   force_lot(edit before, 9, oak_lot(bo, 2))
-  started = Run { ..before.run(2), stage: :drying(day(-1), day(27)) }
+  started = Run { ..before.run(2), stage: :drying(day(-1), day(27), 28) }
   force_joining_day(edit before, 9, each(day(-1), day(0)))
   expect broken_by(master, db => db.runs.put(2, started), before) == rule
   expect broken_by(master, db => db.runs.put(2, Run { ..started, confirmed_lots: [2] }), before)

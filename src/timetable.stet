@@ -22,7 +22,7 @@ pub fn queued_runs(db: State) -> List<Int> {
 // The run that's in the kiln. One that's overdue can't come out before today.
 pub fn drying_run(db: State, today: Date) -> (Int, Span)? {
   (number, run) = try db.runs.find(it => it.drying, the_kiln)
-  :drying(started_on, due_on) = run.stage else return none
+  :drying(started_on, due_on, _) = run.stage else return none
   (number, Span { start: started_on, ready: max(due_on, today) })
 }
 
