@@ -16,7 +16,7 @@
 7. A run goes from queued to drying to finished, and never back.
 8. A lot is never given a sooner date that its run would miss.
 9. A lot's job, and why it was taken out, are only for its buyer and the kiln master to read. Only its buyer changes the job.
-10. A run is never started with fewer days than its slowest lot needs, or cut to fewer.
+10. A drying run is never planned shorter than its slowest lot needed when its start was recorded. Any revision may come down to that, whatever the drying days are now. A run that was drying before those days were kept has the length that it had then as its least.
 11. No run's recorded start or finish is after today, even when the time zone changes.
 12. A lot keeps the day on which it joined its run, by the kiln's "today" at that time. Moving counts as joining, and changing its job or date doesn't.
 13. No run starts with a lot that joined on or after its start date, unless the kiln master has confirmed that lot. A lot with no known day isn't asked about, and revising a start asks nothing.

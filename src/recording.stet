@@ -154,7 +154,7 @@ export mutation revise(
   accepted_warning: Text,
   change: Edit<DryingDates>,
 ) -> DryingDates {
-  (saved, needed_at_start) = drying_plan(db, number)
+  (saved, least_days) = drying_plan(db, number)
   dates = change.over(saved)
   today = db.today(tx.now)
   if dates.started_on != saved.started_on { check_start_date(db, dates.started_on, today) }
@@ -166,8 +166,6 @@ export mutation revise(
     fail calls.invalid("That's over a year from now.", field: "due_on")
   }
 
-  // Its kinds may have been given more days since it started, and those don't apply to it.
-  least_days = min(timetable.run_days(db, number, today), saved.days())
   if dates.days() < least_days {
     earliest = wording.day_number(dates.started_on.day_number() + least_days)
     fail calls.invalid(
@@ -179,7 +177,7 @@ export mutation revise(
   late_before = delays.lateness(db, today)
   db.runs.put(number, Run {
     ..db.run(number),
-    stage: :drying(dates.started_on, dates.due_on, needed_at_start),
+    stage: :drying(dates.started_on, dates.due_on, least_days),
   })
 
   delays.settle(db, edit tx, today, late_before, accepted_warning)

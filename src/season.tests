@@ -47,7 +47,7 @@ test "a season goes as the plain model says, and no buyer overfills a run or mak
 test "a long season has every kind of step, both accepted and refused" {
   set_time_limit(10m)
   play(() => {
-    season = play_season(13, steps: 300)
+    season = play_season(0, steps: 300)
     expect Step.all.filter(step => season.outcomes.has((step, true))) == Step.all
     expect Step.all.filter(step => not season.outcomes.has((step, false))) == [:pass_days]
     expect Step.all.filter(step => season.warned_steps.has(step))

@@ -39,15 +39,6 @@ pub fn queue(db: State, today: Date) -> Queue {
   }
 }
 
-// How long this run's slowest lot needs.
-pub fn run_days(db: State, number: Int, today: Date) -> Int {
-  claim result == forecast.run_days(db, number)
-
-  run = queued_run(db, number, today)
-  proof mirror.lengths_agree(db, run)
-  run.days()
-}
-
 fn queued_run(db: State, number: Int, today: Date) -> schedule.Run {
   claim result.number == number
   claim result.capacity - result.lots.sum(lot => lot.bundles) == forecast.room(db, number)
