@@ -13,7 +13,8 @@ export query is_master(user: User) -> Bool { access.is_master(user) }
 export query is_admin(user: User) -> Bool { user.role >= Role.admin.rank() }
 
 // Accounts are by invitation (people.stet). This tells anyone who still has the form for joining.
-export mutation join(_name: Text, _email: Text, _password: Password, _code: Text?) by anyone {
+export mutation join(name: Text, email: Text, password: Password, code: Text?) by anyone {
+  _ = (name, email, password, code)  // These keep the names that the form sends.
   fail calls.forbidden("You need an invitation to join.")
 }
 

@@ -58,6 +58,15 @@ test "a stranger can't join, and is mailed no code" with scenarios {
   })
 }
 
+test "a form for joining that's still open is told why it's refused" with scenarios {
+  play(() => {
+    form = `{"name":"Eve","email":"eve@example.com","password":"a-password"}`
+    expect anonymous()
+      .post("/_calls/account/join", form)
+      .contains("You need an invitation to join.")
+  })
+}
+
 test "a visitor is told to ask for an invitation, and can add a lot once they have one"
     with scenarios, test_tabs {
   play(() => {
