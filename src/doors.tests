@@ -167,6 +167,7 @@ test "the kiln master goes back and takes a lot out, and it's never called dry" 
     (tab, since) = (master.open_tab("/"), checkpoint())
     record_march_3(tab)
     tab.click("Go back")
+    expect tab.value("Started on") == "2027-03-03"
     tab.click("Cancel")
     tab.click(css("#run-1 li:last-child a"))
     tab.click("Take out of its run")

@@ -14,7 +14,7 @@ pub fn day(date: Date, today: Date) -> Text {
 // For a loading list. It shows nothing if the day isn't known.
 pub view JoinedDay(lot: ShownLot, today: Date) {
   if lot.joined_on is some(joined_on) {
-    <small class="joined">"Joined {day(joined_on, today)}"</small>
+    <span class="joined">"Joined {day(joined_on, today)}"</span>
   }
 }
 

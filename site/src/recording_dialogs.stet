@@ -41,7 +41,7 @@ pub view StartDialog(run: ShownRun, today: Date, on.close) {
           <li>
             <div>
               <KindLabel id={lot.kind} name="{lot.bundles} × {lot.kind_name}"/>
-              <JoinedDay lot={lot} today={today}/>
+              <small><JoinedDay lot={lot} today={today}/></small>
             </div>
             <span class="muted">"Lot {lot.number} · {lot.buyer}"</span>
           </li>

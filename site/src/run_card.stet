@@ -63,7 +63,7 @@ view LotRow(lot: ShownLot, today: Date, is_slowest: Bool, shows_joining: Bool) {
           <span class="badge" data-tip="It sets the run's length.">"Slowest"</span>
         }
         <small>{@about.filter(it => not it.is_blank()).join(" · ")}</small>
-        if shows_joining { <JoinedDay lot={lot} today={today}/> }
+        if shows_joining { <small><JoinedDay lot={lot} today={today}/></small> }
       </div>
       <div class="needed">
         <span>"Needed {labels.day(lot.needed_by, today)}"</span>
