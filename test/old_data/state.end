@@ -1,0 +1,3 @@
+
+2291863886 10876 7 3 9780
+
