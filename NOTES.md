@@ -1,10 +1,7 @@
 # Notes
 
 ## Open questions
-- **What if a lot is already late,** as when a run overruns? The brief says that every lot in that run and later ones must still meet its date, and that's taken at its word. So a late lot closes its run and the queued runs before it, even to a lot that would delay nobody. They open again once the late lot gets a later date, moves or leaves.
-- **May the kiln master make a lot late?** The brief only limits joining. Wood and kilns don't keep promises, so they may, after a warning that names the lots.
-- **May the kiln master remove a buyer's lot?** They may take one out of a queued run, with a reason that the buyer sees. Otherwise boards that never arrive would hold their place for good.
-- **May a drying run be planned shorter than its slowest lot needs?** The brief says that the slowest lot sets a run's length, so it may not. Boards that dry sooner are recorded as an early finish. The alternative is to allow it after a warning.
+There are none.
 
 ## Rules that always hold
 1. No run holds more bundles than it has room for.
@@ -34,15 +31,18 @@
 - A run lasts as long as its slowest lot needs, and all its lots are ready together. An empty run takes no days.
 - Runs go in the queue's order. Each starts on the latest of today, its own earliest start, and the day that the run before it is ready. There's no gap for loading or cooling, so count those in the drying days.
 - A lot that's ready on the day that it's needed is on time.
+- Rule 2 holds even where a lot is already late, as when a run overruns. So a late lot closes its run and the queued runs before it, even to a lot that would delay nobody. They open again once the late lot gets a later date, moves or leaves.
+- The kiln master may make lots late, after a warning that names them.
 - A run that's still in the kiln after its due date counts as ready today, so the queue slips a day each day. So does a queue that nobody starts.
 - The loading list shows everyone the day on which each lot joined. A lot that joined before those days were kept shows none, until it moves.
 - Only the first run in the queue can start, and only if it has a lot. If its lots have changed since the kiln master looked, they're asked to look again. That includes a lot that left and came back on another day.
 - The question about lots that may have missed the doors names each with its day, and only comes if nothing else stops the start. The kiln master confirms all that it names, or goes back and takes some out.
 - The kiln master may start a run before its earliest start, or finish it before it's due. Either can be recorded afterward, but not ahead, and not so that two runs overlap. They're asked whether the boards are dry if the finish is before the due date. A drying run's dates can be revised, and a finished run's can't.
+- A revision that would cut a drying run too short is refused, and not just warned of. Boards that dry sooner are recorded as an early finish.
 - Each run has its own capacity, of 1 to 500 bundles, and its earliest start is within five years. Only an empty, queued run can be removed.
 - There's no limit on what an invited buyer books.
 - Until its run starts, a buyer may change a lot's job and date, though never to a sooner date that has passed. To change its kind or bundles, they withdraw it and add another.
-- A lot that the kiln master takes out stays in its buyer's list until they pick another run or withdraw it. It leaves the kiln master's list once its date has passed.
+- The kiln master may take any lot out of a queued run, with a reason that its buyer sees. It stays in its buyer's list until they pick another run or withdraw it. It leaves the kiln master's list once its date has passed.
 - New drying days for a kind apply at once to its queued lots, but not to the run that's in the kiln. A kind can't be deleted, only closed to new lots, and no two have the same name.
 - "Today" is in the kiln's time zone, which is UTC until the kiln master sets it. A new zone that makes a lot late needs a warning first, like the kiln master's other changes.
 - A buyer is mailed when their lot is dried, is taken out, or is made late by a change of the kiln master's. A lot that turns late just by days passing is marked on the screens, but no mail is sent.
