@@ -1,6 +1,8 @@
 # Kiln Loads
 
-A planner for a shared timber drying kiln. The kiln master sets drying days, queues runs, and records when they start and finish. A buyer describes a lot, sees which runs it can join and how far it would push the others back, and picks one. [NOTES.md](NOTES.md) has the rules, and the questions that the brief left open.
+A planner for a shared timber drying kiln. The kiln master sets drying days, queues runs, and records when they start and finish. A buyer describes a lot, sees which runs it can join and how far it would push the others back, and picks one. [NOTES.md](NOTES.md) has the rules.
+
+A start can be recorded days afterward. The kiln master is then asked about any lot that joined on or after that date, since it may have missed the doors. That's only asked as the start is recorded. Revising a start to an earlier day asks nothing, as no lot can leave by then, so a lot that joined after the revised day still counts as in the kiln.
 
     ADMIN_EMAIL=you@example.com ADMIN_PASSWORD=a-long-password stet run --watch
 
@@ -12,7 +14,9 @@ To check a change, run `stet prove --thorough` and `stet test --thorough --scrip
 **Proved for every mutation,** including any that's added later, and checked again on every change (src/state.stet):
 - A lot joins a run, or moves to one, only if every lot in that run and later ones will meet its date.
 - A lot is never given a sooner date that its run would miss.
-- A run is never started with fewer days than its slowest lot needs, or cut to fewer. The kiln master can still record that it finished early.
+- A drying run is never planned shorter than its slowest lot needed when its start was recorded, whatever the drying days are since. The kiln master can still record that it finished early.
+- A lot that joins a run, or moves to one, is dated with the kiln's today, and nothing else changes that day.
+- No run starts with a lot that joined on or after its start date, unless it lists that lot as confirmed.
 - No change records a start or a finish after today, or moves to a time zone where that day hasn't come.
 - A run's load is the sum of its lots' bundles.
 - No lot joins or leaves a started run, and nothing in one of its lots changes, not even the job.
@@ -27,17 +31,20 @@ To check a change, run `stet prove --thorough` and `stet test --thorough --scrip
 - A lot that's added or moved never makes another queued lot late that was on time (src/lot_edits.stet).
 - The queue is built from just the saved runs and lots, in the right order, and gives each queued run the right ready date (src/timetable.stet). No two queued runs overlap, and none starts before its earliest day or before the kiln is free (src/schedule.stet).
 - Only the first queued run starts, never empty, and it's due when its slowest lot is dry (src/recording.stet).
+- A start only lists lots as confirmed if its caller quoted the question about just those lots (src/recording.stet).
 - Only one function gives out a lot's notes, and it gives them to just its buyer, kiln masters and admins (src/access.stet). For anyone else, no query about runs, lots or offers replies or refuses differently because of what's in them (src/privacy.stet).
+
+**Checked by the compiler** (src/main.stet): no code signs anyone up or adds an account directly, and only the staff's call invites people. That lists the ways that Stet's library has today to make an account, so look again after upgrading Stet.
 
 **Where the proofs stop:**
 - src/forecast.stet defines the order, the room and the dates from the saved rows. The proofs take it as right, so read it against NOTES.md. They also take `State.today`, the roles' ranks and `Stage.recorded_on` as right.
 - They take it that the server's clock never goes back a day.
 - They rely on Stet's store, and on its word for who is calling. They don't cover a call that panics, which gets a 500 and saves nothing.
-- They're about this build's changes. Rows that another build saved are only checked at a start, for their loads, their notes' owners, and one run drying.
+- They're about this build's changes. Rows that another build saved are only checked at a start, for their loads, their notes' owners, and one run drying. A lot from before days of joining were kept is never asked about, and a run that was drying then has the length that it had as its least.
 
 **Checked on every change, but not proved for every mutation:** that a run's load fits its capacity, and that only a kiln master or an admin sets the time zone or someone else's name.
 
-**Only tested:** that no reply gives away whose a lot is, and that no mutation's reply gives away its notes; the screens, their figures and the runs that they offer; that the other valid changes are accepted; the kiln master's warnings; that recorded runs don't overlap, and the other limits on their days; time zones, mail and accounts. The tests break each rule on purpose, and include old screens, races, lost replies and crashes. They also play random seasons, with several buyers and a kiln master, against a plain model.
+**Only tested:** that no reply gives away whose a lot is, and that no mutation's reply gives away its notes; the screens, their figures and the runs that they offer; that the other valid changes are accepted; the kiln master's warnings; the wording of the question at a start, and that the page waits for an answer; that old data opens; that recorded runs don't overlap, and the other limits on their days; time zones, mail and accounts. The tests break each rule on purpose, and include old screens, races, lost replies and crashes. They also play random seasons, with several buyers and a kiln master, against a plain model.
 
 ## Where things are
 | | |
@@ -60,4 +67,6 @@ For a hosting service, run `stet release --verify --target x86_64-linux-gnu` and
 - STET_BEHIND_PROXY=https says that a proxy in front of it handles TLS. With no proxy, as on a local network, set it to `none`. Passwords and cookies then travel unencrypted.
 - DATA is the folder that it saves in, which has to be on a disk that lasts. After the first start, set DATA_THERE=1, so that it won't start empty if that disk is missing. Back it up with `out/backup --from FOLDER --to NEW_FOLDER`, and never with cp.
 - ADMIN_EMAIL and ADMIN_PASSWORD add an admin. Use an address that's yours, since its mail can reset the password. If no admin can sign in, a new address adds another.
-- SMTP is the mail relay's HOST:PORT, and SMTP_LOGIN is user:password@HOST if it needs a login. MAIL_FROM is the sender's address, and SITE_URL is where a mail's links lead.
+- SMTP is the mail relay's HOST:PORT, and SMTP_LOGIN is user:password@HOST if it needs a login. MAIL_FROM is the sender's address, and SITE_URL is where a mail's links lead. Nobody can be invited without these.
+
+Back the data up before you upgrade from a release that had no days of joining. That release can't open what this one saves.
