@@ -5,7 +5,7 @@ There are none.
 
 ## Rules that always hold
 1. No run holds more bundles than it has room for.
-2. A lot joins a run only if it, every other lot in that run, and every lot in a later run will be ready by its date. Moving to another run counts as joining it.
+2. A lot joins a run only if it, every other lot in that run, and every lot in a later run will be ready by its date, going by the kiln's calendar. Moving to another run counts as joining it.
 3. Once a run has started, no lot joins it, leaves it or changes, even from an old screen.
 4. A buyer adds, changes and withdraws only their own lots.
 5. Only the kiln master sets drying days, and queues, starts and finishes runs.
@@ -18,22 +18,40 @@ There are none.
 12. A lot keeps the day on which it joined its run, by the kiln's "today" at that time. Moving counts as joining, and changing its job or date doesn't.
 13. No run starts with a lot that joined on or after its start date, unless the kiln master has confirmed that lot. A lot with no known day isn't asked about, and revising a start asks nothing.
 14. Nobody gets an account without an invitation, apart from an admin that the server's settings add. Accounts that people once created for themselves stay.
+15. A queued run with lots is always planned to start and be ready on working days, after its changeover, and never to be in the kiln during a shutdown.
+16. Only the kiln master changes the calendar, and never makes a lot late, or later, by it without a warning.
+17. The calendar never refuses or alters a recorded start, revision or finish.
 
 ### Who sees and does what
 | Who | Sees | Does |
 |-|-|-|
 | A visitor | The sign-in form, which says to ask the kiln master for an invitation | Chooses a password, by a mailed link |
-| A buyer | The kinds of board, every run, and each lot's kind, bundles and date. They never see whose another lot is, or what job it's for | Adds, changes, moves and withdraws their own lots |
-| The kiln master | All that, with each lot's buyer and job | What a buyer does. Sets drying days, plans runs, records starts and finishes, takes lots out, and invites and disables buyers |
+| A buyer | The kinds of board, the calendar, every run, and each lot's kind, bundles and date. They never see whose another lot is, or what job it's for | Adds, changes, moves and withdraws their own lots |
+| The kiln master | All that, with each lot's buyer and job | What a buyer does. Sets drying days and the calendar, plans runs, records starts and finishes, takes lots out, and invites and disables buyers |
 | An admin | The same | What the kiln master does, and gives out roles |
 
 ## Other rules
-- A run lasts as long as its slowest lot needs, and all its lots are ready together. An empty run takes no days.
-- Runs go in the queue's order. Each starts on the latest of today, its own earliest start, and the day that the run before it is ready. There's no gap for loading or cooling, so count those in the drying days.
+### The calendar
+- It has at least one working weekday, and at first all seven. Its changeover, for cooling and loading between runs, is 0 to 14 days, and at first 0. Every day counts toward that, working or not.
+- A closure has a name of up to 60 characters that isn't blank, and a first and a last day, both included. Closures may overlap, or share a name. In a holiday nobody is here, but the kiln can keep drying. In a shutdown it must be empty.
+- A new closure's last day is from today to the same date five years on, and not before its first. To change a closure, add another and remove it.
+- A closure that has ended isn't listed, or drawn on the timeline. It's kept, since a start can be recorded afterward.
+- A working day is a working weekday that's in no closure.
+
+### The plan
+- A run lasts as long as its slowest lot needs, and all its lots are ready together. Boards dry every day, but a run is only ready on the first working day on or after its drying days are up.
+- A queued run starts on the first working day that isn't before today, its own earliest start or the end of the changeover, and from which no day up to and including its ready day is in a shutdown. The changeover counts from the ready day of the run before, or else from the last recorded finish.
+- Runs go in the queue's order, so no later run jumps into the gap before a shutdown.
+- An empty run shows the first working day on which it could start, and no later run starts before that. It takes no days, and no changeover follows it.
+- A drying run is due when its drying days are up, whatever the calendar says, and "Are the boards dry?" goes by that. It's ready on the first working day on or after the later of its due date and today, even if it meets a shutdown. So an overdue run makes the queue slip, as does a queue that nobody starts.
+- A run's card, its start form and its bar on the timeline give its drying days, without the days spent waiting for a working day. An overdue run's bar gives its days so far.
+- An offer names the shutdown if the lot would put that run's start back until after one, even if the run refuses the lot.
+- The start form names a shutdown that falls between the typed start and the ready day, even one that has ended. A drying run's card does too, counting from today.
+
+### Runs and lots
 - A lot that's ready on the day that it's needed is on time.
 - Rule 2 holds even where a lot is already late, as when a run overruns. So a late lot closes its run and the queued runs before it, even to a lot that would delay nobody. They open again once the late lot gets a later date, moves or leaves.
 - The kiln master may make lots late, after a warning that names them.
-- A run that's still in the kiln after its due date counts as ready today, so the queue slips a day each day. So does a queue that nobody starts.
 - The loading list shows everyone the day on which each lot joined. A lot that joined before those days were kept shows none, until it moves.
 - Only the first run in the queue can start, and only if it has a lot. If its lots have changed since the kiln master looked, they're asked to look again. That includes a lot that left and came back on another day.
 - The question about lots that may have missed the doors names each with its day, and only comes if nothing else stops the start. The kiln master confirms all that it names, or goes back and takes some out.
