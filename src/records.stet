@@ -15,6 +15,26 @@ pub type DryingDays = Int where 1 <= it <= 365, "Enter from 1 to 365 days."
 // A kind is never deleted, since old lots name it. The kiln master stops offering it instead.
 pub data Kind { name: KindName, days: DryingDays, is_offered: Bool = true }
 
+// ## The calendar
+
+// From 1 for Monday to 7 for Sunday.
+pub type Weekday = Int where 1 <= it <= 7
+
+pub type Weekdays = List<Weekday> where it.size > 0, "Choose at least one working day."
+pub type Changeover = Int where 0 <= it <= 14, "Enter from 0 to 14 days."
+
+// `changeover` is the days for cooling and loading between runs, whether or not they're worked.
+pub data Routine { weekdays: Weekdays = [1, 2, 3, 4, 5, 6, 7], changeover: Changeover = 0 }
+
+pub type ClosureName = Text
+  where not it.is_blank() and it.char_count() <= 60, "Enter a name of up to 60 characters."
+
+// Nobody is here in either, but the kiln can keep drying in a holiday.
+pub type ClosureKind = holiday | shutdown
+
+pub data Closure { name: ClosureName, kind: ClosureKind, first_day: Date, last_day: Date }
+  where first_day <= last_day
+
 // ## Runs
 
 pub type Bundles = Int where 1 <= it <= 500, "Enter from 1 to 500 bundles."
