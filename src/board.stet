@@ -35,7 +35,8 @@ pub data ShownLot {
 
 pub ShownLot is fields.Fields
 
-// Only a run that's drying has a `due_on`. Its span ends today if that day has passed.
+// Only a run that's drying has a `due_on`. Its span ends later if that day has passed, or isn't
+// a working day.
 pub data ShownRun {
   key number: Int,
   status: Status,
@@ -89,7 +90,10 @@ export query one_run(user: User, db: State, now: Now, number: Int) -> ShownRun {
 
 fn progress(db: State, spans: Map<Int, Span>, number: Int) -> (Status, Span) {
   stage = db.run(number).stage
-  if stage is :finished(start, ready) { return (:finished, Span { start, ready }) }
+  if stage is :finished(start, ready) {
+    return (:finished, Span { start, ready, days: time.days_between(start, ready) })
+  }
+
   span = spans.get(number) else panic("every unfinished run has a span")
   (if stage is :queued { :queued } else { :drying }, span)
 }
@@ -104,7 +108,7 @@ fn shown_run(db: State, user: User, spans: Map<Int, Span>, number: Int) -> Shown
     plan: RunPlan(run),
     load: run.load,
     span,
-    days: time.days_between(span.start, span.ready),
+    days: span.days,
     due_on: if run.stage is :drying(_, due_on, _) { due_on } else { none },
     lots: shown_lots(db, user, spans, rows),
   }

@@ -1,6 +1,7 @@
 // The tests behind the rules about dates in `State.rules`. They work the dates out from the saved
 // rows, without timetable.stet or schedule.stet, so that one mistake can't both let a lot in and
-// pass a rule. Their claims say what each rule means, in the words of forecast.stet.
+// pass a rule. Both use the searches in workdays.stet, which are proved by themselves. Their claims
+// say what each rule means, in the words of forecast.stet.
 import time { Date }
 import ./forecast
 import ./records { Lot, the_kiln, the_queue }
@@ -60,7 +61,7 @@ pub fn runs_are_long_enough(before: State, after: State) -> Bool {
   })
 }
 
-// The dates take the kiln to be free today unless a run is drying, which rests on this. A new time
+// The dates take a finished run to be out of the kiln by today, which rests on this. A new time
 // zone moves today for every run.
 pub fn nothing_is_recorded_ahead(before: State, after: State, now: Moment) -> Bool {
   if after.time_zone != before.time_zone {
@@ -111,15 +112,18 @@ fn ready_days(db: State, today: Date) -> List<Int> {
   claim result.size == forecast.order(db).size
   claim every place in 0..result.size { result[place] == forecast.done_on(db, today, place + 1) }
 
+  calendar = db.calendar()
   var day = free_on(db, today)
   var ready = List<Int>()
   for done, run in queue_order(db) {
-    invariant ready.size == done and day == forecast.done_on(db, today, done)
+    invariant ready.size == done and day == forecast.free_after(db, today, done)
     invariant every place in 0..done { ready[place] == forecast.done_on(db, today, place + 1) }
 
+    days = slowest_days(db, run)
     if db.run(run).not_before is some(earliest) { day = max(day, earliest.day_number()) }
-    day += slowest_days(db, run)
+    day = calendar.first_slot(day, days).ready
     ready.push(day)
+    if days > 0 { day += db.routine.changeover }
   }
 
   ready
@@ -128,12 +132,15 @@ fn ready_days(db: State, today: Date) -> List<Int> {
 fn free_on(db: State, today: Date) -> Int {
   claim result == forecast.free_on(db, today)
 
+  var day: Int = today.day_number()
   if db.runs.find(it => it.drying, the_kiln) is some((_, drying))
       and drying.stage is :drying(_, due_on, _) {
-    return max(today.day_number(), due_on.day_number())
+    day = db.calendar().first_working_day(max(day, due_on.day_number())) + db.routine.changeover
   }
 
-  today.day_number()
+  latest = db.runs.all_by(it => it.finished).reversed().limit(1).values()
+  some(:finished(_, finished_on)) = latest.first()?.stage else return day
+  max(day, finished_on.day_number() + db.routine.changeover)
 }
 
 fn slowest_days(db: State, run: Int) -> Int {

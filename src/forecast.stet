@@ -3,6 +3,7 @@
 import time { Date }
 import ./records { Lot }
 import ./state { State }
+import ./workdays { Calendar, Gap }
 
 // ## The queue's order
 
@@ -69,6 +70,12 @@ pub spec fn room(db: State, run: Int) -> Int {
 
 // ## Dates
 
+pub spec fn calendar(db: State) -> Calendar {
+  opaque
+
+  Calendar { routine: db.routine, gaps: db.closures.entries().map(entry => Gap.of(entry.1)) }
+}
+
 spec fn largest(numbers: [Int], at_least: Int) -> Int {
   claim result >= at_least and every number in numbers { number <= result }
   claim result == at_least or numbers.has(result)
@@ -98,34 +105,58 @@ pub spec fn run_days(db: State, run: Int) -> Int {
   )
 }
 
-// For a run that isn't in the kiln, this is today.
-pub spec fn comes_out_on(db: State, today: Date, run: Int) -> Int {
-  some(:drying(_, due_on, _)) = db.runs.row(run)?.stage else return today.day_number()
-  max(today.day_number(), due_on.day_number())
+// When a drying run that's due on this day is ready.
+pub spec fn comes_out_on(db: State, today: Date, due_on: Date) -> Int {
+  calendar(db).working_from(max(today.day_number(), due_on.day_number()))
 }
 
-// The kiln is free today, unless the run that's in it is due later.
+// When the changeover after this run ends. For a run that hasn't started, this is today.
+pub spec fn frees_kiln_on(db: State, today: Date, run: Int) -> Int {
+  match db.runs.row(run)?.stage {
+    some(:drying(_, due_on, _)) => comes_out_on(db, today, due_on) + db.routine.changeover
+    some(:finished(_, finished_on)) => finished_on.day_number() + db.routine.changeover
+    else => today.day_number()
+  }
+}
+
+// The kiln is free today, unless a run is in it or the changeover after one hasn't ended.
 pub spec fn free_on(db: State, today: Date) -> Int {
   opaque
 
   claim result >= today.day_number()
-  claim every run: Int { comes_out_on(db, today, run) <= result }
-  claim result == today.day_number() or any run: Int { comes_out_on(db, today, run) == result }
+  claim every run: Int { frees_kiln_on(db, today, run) <= result }
+  claim result == today.day_number() or any run: Int { frees_kiln_on(db, today, run) == result }
 
-  largest(db.runs.entries().map(entry => comes_out_on(db, today, entry.0)), today.day_number())
+  largest(db.runs.entries().map(entry => frees_kiln_on(db, today, entry.0)), today.day_number())
 }
 
 pub spec fn earliest_start(db: State, today: Date, run: Int) -> Int {
   (db.runs.row(run)?.not_before else today).day_number()
 }
 
-// The day on which the first `count` queued runs are done.
-pub spec fn done_on(db: State, today: Date, count: Int) -> Int {
+// The day on which the kiln is free again after the first `count` queued runs.
+pub spec fn free_after(db: State, today: Date, count: Int) -> Int {
   claim result >= today.day_number()
 
   if count <= 0 or count > order(db).size { return free_on(db, today) }
   run = order(db)[count - 1]
-  max(done_on(db, today, count - 1), earliest_start(db, today, run)) + run_days(db, run)
+  earliest = max(free_after(db, today, count - 1), earliest_start(db, today, run))
+  calendar(db).free_from(earliest, run_days(db, run))
+}
+
+// The day on which the run at this place in the queue starts.
+pub spec fn starts_on(db: State, today: Date, place: Int) -> Int {
+  run = order(db).get(place) else return free_on(db, today)
+  earliest = max(free_after(db, today, place), earliest_start(db, today, run))
+  calendar(db).start_from(earliest, run_days(db, run))
+}
+
+// The day on which the first `count` queued runs are done.
+pub spec fn done_on(db: State, today: Date, count: Int) -> Int {
+  claim result >= today.day_number()
+
+  run = order(db).get(count - 1) else return free_on(db, today)
+  calendar(db).working_from(starts_on(db, today, count - 1) + run_days(db, run))
 }
 
 // Whether every lot in the run at this place in the queue will be ready by its date.

@@ -7,9 +7,11 @@ import ./offers { Boards }
 import ./schedule { Queue }
 import ./state { State }
 
-// Whether these have the same drying days, and the same runs apart from their loads.
+// Whether these have the same calendar and drying days, and the same runs apart from their loads.
 pub spec fn has_same_plans(before: State, after: State) -> Bool {
-  (every kind: Int { after.kinds.row(kind)?.days == before.kinds.row(kind)?.days })
+  identical(after.routine, before.routine)
+    and identical(after.closures, before.closures)
+    and (every kind: Int { after.kinds.row(kind)?.days == before.kinds.row(kind)?.days })
     and every run: Int {
       after.runs.row(run)?.turn == before.runs.row(run)?.turn
         and after.runs.row(run)?.stage == before.runs.row(run)?.stage
@@ -28,7 +30,7 @@ pub proof fn same_plans_keep_the_order(before: State, after: State, today: Date)
 
   prove every run: Int { forecast.turn(after, run) == forecast.turn(before, run) }
   prove every run: Int {
-    forecast.comes_out_on(after, today, run) == forecast.comes_out_on(before, today, run)
+    forecast.frees_kiln_on(after, today, run) == forecast.frees_kiln_on(before, today, run)
   }
 
   forecast.there_is_one_order(after, forecast.order(before))
@@ -72,7 +74,8 @@ pub spec fn has_saved_lots_but(db: State, run: schedule.Run, left_out: Int) -> B
 
 // Like `mirrors`, for a queue that leaves out the lot that's looking for a run.
 pub spec fn mirrors_all_but(queue: Queue, db: State, today: Date, left_out: Int) -> Bool {
-  queue.free_on == forecast.free_on(db, today)
+  identical(queue.calendar, forecast.calendar(db))
+    and queue.free_on == forecast.free_on(db, today)
     and queue.runs.size == forecast.order(db).size
     and every place in 0..queue.runs.size {
       queue.runs[place].number == forecast.order(db)[place]

@@ -23,7 +23,8 @@ pub spec fn has_saved_lots(db: State, run: schedule.Run) -> Bool {
 
 // Whether this queue has just the saved runs and lots, in their order and with their dates.
 pub spec fn mirrors(queue: Queue, db: State, today: Date) -> Bool {
-  queue.free_on == forecast.free_on(db, today)
+  identical(queue.calendar, forecast.calendar(db))
+    and queue.free_on == forecast.free_on(db, today)
     and queue.runs.size == forecast.order(db).size
     and every place in 0..queue.runs.size {
       queue.runs[place].number == forecast.order(db)[place]
@@ -40,6 +41,7 @@ pub proof fn lengths_agree(db: State, run: schedule.Run) {
 
 pub proof fn dates_agree(queue: Queue, db: State, today: Date, count: Size) {
   require mirrors(queue, db, today) and count <= queue.runs.size
+  claim queue.free_after(count) == forecast.free_after(db, today, count)
   claim queue.done_on(count) == forecast.done_on(db, today, count)
 
   if count > 0 {

@@ -10,6 +10,7 @@ import ./schedule { Queue }
 import ./state { State }
 import ./timetable { Span }
 import ./wording
+import ./workdays { Slot }
 
 pub data Boards { kind: Int, bundles: Bundles, needed_by: Date }
 
@@ -142,7 +143,7 @@ fn offers(db: State, today: Date, lot: schedule.Lot) -> List<Offer> {
   List.filled_by(queue.runs.size, place => offer(queue, current_slots, place, lot))
 }
 
-fn offer(queue: Queue, current_slots: [schedule.Slot], place: Size, lot: schedule.Lot) -> Offer {
+fn offer(queue: Queue, current_slots: [Slot], place: Size, lot: schedule.Lot) -> Offer {
   joined = queue.with_lot(place, lot)
   slots = joined.slots()
   var delayed_lots = 0
@@ -160,7 +161,7 @@ fn offer(queue: Queue, current_slots: [schedule.Slot], place: Size, lot: schedul
   }
 }
 
-fn outlook(run: schedule.Run, slot: schedule.Slot) -> Outlook {
+fn outlook(run: schedule.Run, slot: Slot) -> Outlook {
   deadline = run.lots.map(lot => Date.from_day_number(lot.needed_by)).min()
   Outlook { run: run.number, span: Span.of(slot), deadline }
 }

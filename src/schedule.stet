@@ -2,14 +2,13 @@
 // about people or the store. Days are counted from 1970, as `time.Date.day_number` gives them.
 import time { DayNumber }
 import ./records { Bundles, DryingDays }
+import ./workdays { Calendar, Slot }
 
 pub data Lot { number: Int, days: DryingDays, bundles: Bundles, needed_by: DayNumber }
 pub data Run { number: Int, not_before: DayNumber, capacity: Bundles, lots: List<Lot> }
 
-// `free_on` is the first day on which the kiln can take the first of these runs.
-pub data Queue { free_on: DayNumber, runs: List<Run> }
-
-pub data Slot { start: Int, ready: Int }
+// None of these runs can start before `free_on`, which allows for the changeover after the last.
+pub data Queue { calendar: Calendar, free_on: Int, runs: List<Run> }
 
 // The slowest lot sets a run's length.
 pub fn Run.days(self) -> Int {
@@ -26,16 +25,31 @@ pub fn Run.days(self) -> Int {
 
 pub fn Run.room(self) -> Int { @capacity - @lots.sum(lot => lot.bundles) }
 
-// The day on which the first `count` runs are done. The claims use this, and the code doesn't.
-pub spec fn Queue.done_on(self, count: Int) -> Int {
+// The day on which the kiln is free again after the first `count` runs. The claims use this and the
+// next two, and the code doesn't.
+pub spec fn Queue.free_after(self, count: Int) -> Int {
   if count <= 0 or count > @runs.size { return @free_on }
-  max(@done_on(count - 1), @runs[count - 1].not_before) + @runs[count - 1].days()
+  run = @runs[count - 1]
+  @calendar.free_from(max(@free_after(count - 1), run.not_before), run.days())
+}
+
+pub spec fn Queue.starts_on(self, place: Int) -> Int {
+  run = @runs.get(place) else return @free_on
+  @calendar.start_from(max(@free_after(place), run.not_before), run.days())
+}
+
+// The day on which the first `count` runs are done.
+pub spec fn Queue.done_on(self, count: Int) -> Int {
+  run = @runs.get(count - 1) else return @free_on
+  @calendar.ready_from(max(@free_after(count - 1), run.not_before), run.days())
 }
 
 // Gives each run's slot, in the queue's order.
 pub fn Queue.slots(self) -> List<Slot> {
   claim result.size == @runs.size
-  claim every i in 0..result.size { result[i].ready == @done_on(i + 1) }
+  claim every i in 0..result.size {
+    result[i].start == @starts_on(i) and result[i].ready == @done_on(i + 1)
+  }
 
   // Two runs are never in the kiln together, and no board comes out wet.
   claim every i in 1..result.size { result[i - 1].ready <= result[i].start }
@@ -45,11 +59,11 @@ pub fn Queue.slots(self) -> List<Slot> {
   }
 
   var slots = List<Slot>()
-  var free_on: Int = @free_on
+  var free_on = @free_on
   for run in @runs {
-    start = max(free_on, run.not_before)
-    free_on = start + run.days()
-    slots.push(Slot { start, ready: free_on })
+    slot = @calendar.first_slot(max(free_on, run.not_before), run.days())
+    free_on = slot.ready + if run.lots.is_empty() { 0 } else { @calendar.routine.changeover }
+    slots.push(slot)
   }
 
   slots
@@ -86,6 +100,7 @@ pub type Verdict = fits | no_room | too_late(List<LateLot>)
 
 pub fn Queue.with_lot(self, place: Size, lot: Lot) -> Queue {
   require place < @runs.size
+  claim identical(result.calendar, @calendar)
   claim result.free_on == @free_on and result.runs.size == @runs.size
   claim result.runs[place].lots == @runs[place].lots + [lot]
   claim result.runs[place].number == @runs[place].number
@@ -124,6 +139,7 @@ pub proof fn joining_makes_nobody_late(queue: Queue, place: Size, lot: Lot, othe
 
 proof fn earlier_runs_stay(queue: Queue, place: Size, lot: Lot, count: Size) {
   require count <= place < queue.runs.size
+  claim queue.with_lot(place, lot).free_after(count) == queue.free_after(count)
   claim queue.with_lot(place, lot).done_on(count) == queue.done_on(count)
 
   if count > 0 { earlier_runs_stay(queue, place, lot, count - 1) }

@@ -1,3 +1,6 @@
+import ./records { Changeover, Routine }
+import ./workdays { Gap }
+
 fn lot_of(days: DryingDays, bundles: Bundles = 1, needed_by: DayNumber = 999) -> Lot {
   Lot { number: 0, days, bundles, needed_by }
 }
@@ -6,7 +9,9 @@ fn run_of(lots: List<Lot>, not_before: DayNumber = 0) -> Run {
   Run { number: 0, not_before, capacity: 10, lots }
 }
 
-fn queue_of(runs: List<Run>) -> Queue { Queue { free_on: 100, runs } }
+fn queue_of(runs: List<Run>, changeover: Changeover = 0, gaps: List<Gap> = []) -> Queue {
+  Queue { calendar: Calendar { routine: Routine { changeover }, gaps }, free_on: 100, runs }
+}
 
 fn days_of(queue: Queue) -> List<(Int, Int)> { queue.slots().map(slot => (slot.start, slot.ready)) }
 
@@ -22,6 +27,22 @@ test "a run waits for its earliest start, and so do the runs after it" {
     run_of([lot_of(7)], not_before: 110),
   ])
   expect days_of(queue) == [(100, 107), (120, 120), (120, 127)]
+}
+
+test "a changeover follows each run that has lots, and no empty one" {
+  runs = [
+    run_of([lot_of(7)]),
+    run_of([]),
+    run_of([lot_of(7)]),
+    run_of([lot_of(7)], not_before: 130),
+  ]
+  expect days_of(queue_of(runs, changeover: 2)) == [(100, 107), (109, 109), (109, 116), (130, 137)]
+}
+
+test "no later run jumps into the gap before a shutdown" {
+  service = Gap { first: 120, last: 124, is_shutdown: true, name: "Service" }
+  queue = queue_of([run_of([lot_of(28)]), run_of([lot_of(7)])], gaps: [service])
+  expect days_of(queue) == [(125, 153), (153, 160)]
 }
 
 expect queue_of([]).slots().is_empty()

@@ -7,9 +7,13 @@ import server/private_rows { Private }
 import server/saved_state
 import server/store
 import ./date_rules
-import ./records { Kind, Lot, LotIndexes, LotNotes, Run, RunIndexes, Stage, UserName }
+import ./forecast
+import ./records {
+  Closure, Kind, Lot, LotIndexes, LotNotes, Routine, Run, RunIndexes, Stage, UserName,
+}
 import ./roles { Role }
 import ./rules
+import ./workdays { Calendar, Gap }
 
 pub type State {
   // By user id. Show these to others, and not email addresses.
@@ -19,6 +23,9 @@ pub type State {
   pub lots: store.Table<Int, Lot, store.InMemory, LotIndexes> = store.Table(),  // by number
   pub notes: store.Table<Int, Private<LotNotes>> = store.Table(),  // by the lot's number
   pub time_zone: Text = "UTC",
+  pub routine: Routine = Routine {},
+  pub closures: store.Table<Int, Closure> = store.Table(),  // by id
+  pub last_closure: Int = 0,  // No id is used again, so an old screen can't remove the wrong one.
 
   // People chalk these numbers on bundles, so none is ever used again.
   pub last_run: Int = 0,
@@ -29,6 +36,12 @@ pub State is store.Tables
 
 pub fn State.today(self, now: Moment) -> Date {
   tzdata.load(@time_zone)?.to_local(now).date else panic("only a known zone is saved")
+}
+
+pub fn State.calendar(self) -> Calendar {
+  claim identical(result, forecast.calendar(self))
+
+  Calendar { routine: @routine, gaps: @closures.all().to_list().map(row => Gap.of(row.1)) }
 }
 
 // These are for a number that came from another saved row.
@@ -68,7 +81,19 @@ pub State is saved_state.Stored {
   // `proved require`.
   fn rules(before: State, after: State, edit tx: saved_state.Tx) {
     // A new table won't compile until it's listed here. Give it a rule, or write `name: _`.
-    State { names, kinds, runs, lots: _, notes: _, time_zone, last_run: _, last_lot: _ } = after
+    State {
+      names,
+      kinds,
+      runs,
+      lots: _,
+      notes: _,
+      time_zone,
+      routine,
+      closures,
+      last_closure: _,
+      last_run: _,
+      last_lot: _,
+    } = after
 
     is_master = tx.role >= Role.master.rank()
 
@@ -79,6 +104,12 @@ pub State is saved_state.Stored {
       "only the kiln master sets the time zone",
       time_zone == before.time_zone or is_master,
     )
+
+    same_calendar =
+      routine == before.routine and closures.all_changes(before.closures, (_, _, _) => false)
+    kept_calendar =
+      tx.keeps_rule("only the kiln master changes the calendar", same_calendar or is_master)
+    proved require kept_calendar
 
     same_kinds = kinds.all_changes(before.kinds, (_, _, _) => false)
     kept_kinds = tx.keeps_rule("only the kiln master sets drying days", same_kinds or is_master)

@@ -101,6 +101,29 @@ test "only the kiln master sets the time zone" {
     == "only the kiln master sets the time zone"
 }
 
+fn closure(kind: records.ClosureKind, first: Int, last: Int) -> Closure {
+  Closure { name: "Closed", kind, first_day: day(first), last_day: day(last) }
+}
+
+fn force_calendar(edit db: State, change: Str) {
+  match change {
+    "weekdays" => db.routine.weekdays = [1]
+    "changeover" => db.routine.changeover = 1
+    "add" => db.closures.put(2, closure(:holiday, 100, 101))
+    "edit" => db.closures.put(1, closure(:shutdown, 100, 101))
+    else => db.closures.remove(1)
+  }
+}
+
+test "only the kiln master changes the calendar" {
+  var before = sample_state()
+  before.closures.insert(1, closure(:holiday, 100, 101))
+  change = each("weekdays", "changeover", "add", "edit", "remove")
+  expect broken_by(master, db => force_calendar(edit db, change), before) is none
+  expect broken_by(ann, db => force_calendar(edit db, change), before)
+    == "only the kiln master changes the calendar"
+}
+
 test "only the kiln master sets drying days" {
   (id, quick_oak) = (each(1, 2), Kind { name: "Oak", days: 1 })
   expect broken_by(master, db => db.kinds.put(id, quick_oak)) is none
@@ -264,6 +287,27 @@ test "a lot joins a run only if every lot in that run and later ones meets its d
   var before = sample_state()
   force_lot(edit before, 9, oak_lot(bo, each(some(2), none)))
   expect broken_by_lot(bo, 9, oak_lot(bo, 1), before) == rule
+}
+
+// Day 0 is a Thursday. With the calendar untouched, run 2 is ready on day 38, or on day 28 once run
+// 3 has finished.
+test "the dates that a lot has to meet go by the calendar" {
+  (change, ready) =
+    each(("weekends", 39), ("changeover", 40), ("finished", 30), ("holiday", 41), ("shutdown", 49))
+  var before = if change == "finished" { idle_kiln() } else { sample_state() }
+  match change {
+    "weekends" => before.routine.weekdays = [1, 2, 3, 4, 5]
+    "holiday" => before.closures.insert(1, closure(:holiday, 20, 40))
+    "shutdown" => before.closures.insert(1, closure(:shutdown, 20, 20))
+    else => before.routine.changeover = 2
+  }
+
+  expect broken_by_lot(bo, 9, oak_lot(bo, 2, needed_by: ready), before) is none
+  expect broken_by_lot(bo, 9, oak_lot(bo, 2, needed_by: ready - 1), before)
+    == "a lot joins a run only if every lot in that run and later ones meets its date"
+  expect broken_by_lot(ann, 2, oak_lot(ann, 2, needed_by: ready), before) is none
+  expect broken_by_lot(ann, 2, oak_lot(ann, 2, needed_by: ready - 1), before)
+    == "a lot is never given a sooner date that its run would miss"
 }
 
 test "a lot is never given a sooner date that its run would miss" {

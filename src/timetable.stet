@@ -6,8 +6,10 @@ import ./mirror { mirrors }
 import ./records { Lot, the_kiln, the_queue }
 import ./schedule { Queue }
 import ./state { State }
+import ./workdays { Slot }
 
-pub data Span { start: Date, ready: Date }
+// `days` is how long the run dries, without any wait for a working day.
+pub data Span { start: Date, ready: Date, days: Int }
 
 // The queued runs' numbers, in the order that they'll go into the kiln.
 pub fn queued_runs(db: State) -> List<Int> {
@@ -23,7 +25,26 @@ pub fn queued_runs(db: State) -> List<Int> {
 pub fn drying_run(db: State, today: Date) -> (Int, Span)? {
   (number, run) = try db.runs.find(it => it.drying, the_kiln)
   :drying(started_on, due_on, _) = run.stage else return none
-  (number, Span { start: started_on, ready: max(due_on, today) })
+  dry_on = max(due_on, today)
+  ready = Date.from_day_number(db.calendar().first_working_day(dry_on.day_number()))
+  (number, Span { start: started_on, ready, days: time.days_between(started_on, dry_on) })
+}
+
+// The first day from today that's past the changeover after every run that has started.
+fn free_on(db: State, today: Date) -> Int {
+  claim result == forecast.free_on(db, today)
+
+  var day: Int = today.day_number()
+  if drying_run(db, today) is some((_, span)) {
+    day = span.ready.day_number() + db.routine.changeover
+  }
+
+  latest = db.runs.all_by(it => it.finished).reversed().limit(1).values()
+  if latest.first()?.stage is some(:finished(_, finished_on)) {
+    day = max(day, finished_on.day_number() + db.routine.changeover)
+  }
+
+  day
 }
 
 pub fn queue(db: State, today: Date) -> Queue {
@@ -32,9 +53,9 @@ pub fn queue(db: State, today: Date) -> Queue {
     run.capacity - run.lots.sum(lot => lot.bundles) == forecast.room(db, run.number)
   }
 
-  free_on = if drying_run(db, today) is some((_, span)) { span.ready } else { today }
   Queue {
-    free_on: free_on.day_number(),
+    calendar: db.calendar(),
+    free_on: free_on(db, today),
     runs: queued_runs(db).map(number => queued_run(db, number, today)),
   }
 }
@@ -71,8 +92,12 @@ fn queued_lot(db: State, number: Int, lot: Lot) -> schedule.Lot {
   }
 }
 
-pub fn Span.of(slot: schedule.Slot) -> Span {
-  Span { start: Date.from_day_number(slot.start), ready: Date.from_day_number(slot.ready) }
+pub fn Span.of(slot: Slot) -> Span {
+  Span {
+    start: Date.from_day_number(slot.start),
+    ready: Date.from_day_number(slot.ready),
+    days: slot.days,
+  }
 }
 
 // When each unfinished run is in the kiln, by its number, from the first to the last.

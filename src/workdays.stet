@@ -111,12 +111,14 @@ pub fn Calendar.shutdown_between(self, start: Int, ready: Int) -> Gap? {
     .max_by(gap => gap.last)
 }
 
-pub data Slot { start: Int, ready: Int }
+// `days` is how long the run dries, without any wait for a working day.
+pub data Slot { start: Int, ready: Int, days: Int }
 
 // The first slot, from `earliest` on, for a run that dries for this many days.
 pub fn Calendar.first_slot(self, earliest: Int, days: Int) -> Slot {
   require days >= 0
   claim result.start == @start_from(earliest, days) and result.ready == @ready_from(earliest, days)
+  claim result.days == days
 
   var from = earliest
   loop {
@@ -124,7 +126,7 @@ pub fn Calendar.first_slot(self, earliest: Int, days: Int) -> Slot {
 
     start = @first_working_day(from)
     ready = @first_working_day(start + days)
-    shutdown = @shutdown_between(start, ready) else return Slot { start, ready }
+    shutdown = @shutdown_between(start, ready) else return Slot { start, ready, days }
 
     // Starting later never makes a run ready sooner, so it has to wait until that's over.
     from = shutdown.last + 1

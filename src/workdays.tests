@@ -18,7 +18,7 @@ fn slot_in_march(gaps: List<Gap>, earliest: Int, days: Int) -> (Int, Int) {
 
 test "an untouched calendar moves nothing" (earliest: DayNumber, days: u8) {
   expect Calendar { routine: Routine {}, gaps: [] }.first_slot(earliest, days)
-    == Slot { start: earliest, ready: earliest + days }
+    == Slot { start: earliest, ready: earliest + days, days }
 }
 
 test "a run starts and is ready on working days, but dries on the others too" {

@@ -72,13 +72,12 @@ pub view Timeline(bars: List<Bar>, today: Date) {
 
 view Track(bar: Bar, scale: Scale, today: Date) {
   live span = bar.span
-  live days = time.days_between(@span.start, @span.ready)
 
   <div class="line">
     <div class="name">
       "Run {bar.run}"
       <small>
-        if @days == 0 { "Empty" } else { "Ready {labels.day(@span.ready, today)}" }
+        if @span.days == 0 { "Empty" } else { "Ready {labels.day(@span.ready, today)}" }
       </small>
     </div>
     <div class="track">
@@ -96,7 +95,7 @@ view Track(bar: Bar, scale: Scale, today: Date) {
         style.left="{scale.at(@span.start)}%"
         style.width="{scale.between(@span.start, @span.ready)}%"
       >
-        <span>{labels.days(@days)}</span>
+        <span>{labels.days(@span.days)}</span>
       </div>
       if bar.deadline is some(deadline) and scale.at(deadline) <= 100.0 {
         if deadline > @span.ready {
