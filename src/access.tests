@@ -21,6 +21,7 @@ test "each route keeps users apart" with scenarios {
     :shared("/_calls/account/join"),
     :shared("/_calls/reset/*"),
     :shared("/_calls/kinds/list"),
+    :shared("/_calls/calendar/current"),
     :shared("/_calls/board/*"),
     :shared("/_calls/offers/for_new_lot"),
     :shared("/_calls/lots/add"),
@@ -136,6 +137,7 @@ fn set_up_users(name: Str) -> Customer {
       "/_calls/lots/take_out",
       "/_calls/time_zone/*",
       "/_calls/kinds/* except /_calls/kinds/list",
+      "/_calls/calendar/* except /_calls/calendar/current",
     ],
     refused: [(signed_out, "/_calls/account/my_name"), (clerk, only_for_admins)],
     leavers: [(leaver, admin.new_call(Server.people.set_disabled(leaver_id, true)))],

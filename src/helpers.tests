@@ -4,11 +4,13 @@ import time { Date }
 import server/scenarios { TestClient }
 import ./account { joined, signed_in }
 import ./board
+import ./calendar { ClosureDetails, RoutineDetails }
 import ./kinds
 import ./lots
 import ./offers { Boards }
 import ./planning { RunPlan }
 import ./recording { DryingDates, ListedLot, LoadingList }
+import ./records { Changeover, ClosureKind, Weekdays }
 import ./wording
 
 // These kinds take 7, 14 and 28 days.
@@ -28,6 +30,44 @@ pub fn set_up_kiln(runs: Int) -> TestClient {
   }
 
   master
+}
+
+// This takes 12 days, and only `weekday_kiln` has it.
+pub const larch = 4
+
+// Three runs, with a lot of one bundle for each run and kind that's listed. Unless its calendar is
+// untouched, this kiln works Monday to Friday, with a changeover of 2 days.
+pub fn weekday_kiln(lots: [(Int, Int)], is_untouched: Bool = false) -> TestClient {
+  master = set_up_kiln(runs: 3)
+  master.send(Server.kinds.add("Larch", 12))
+  if not is_untouched { _ = master.send(setting_routine(master, [1, 2, 3, 4, 5], 2)) }
+  for (run, kind) in lots { _ = master.send(adding(run, kind, 1, "12-01")) }
+  master
+}
+
+// The call that changes the routine from the one that this person sees now.
+pub fn setting_routine(
+  person: TestClient,
+  weekdays: Weekdays,
+  changeover: Changeover,
+  accepted_warning: Str = "",
+) -> ExportCall<RoutineDetails> {
+  seen = person.send(Server.calendar.current()).routine
+  Server.calendar.change_routine(accepted_warning, Edit.of(seen, RoutineDetails {
+    weekdays,
+    changeover,
+  }))
+}
+
+pub fn closing(
+  kind: ClosureKind,
+  first_day: Str,
+  last_day: Str,
+  name: Str = "Closed",
+  accepted_warning: Str = "",
+) -> ExportCall<Int> {
+  details = ClosureDetails { name, kind, first_day: on(first_day), last_day: on(last_day) }
+  Server.calendar.add_closure(accepted_warning, details)
 }
 
 pub data People { master: TestClient, ann: TestClient, bo: TestClient }
@@ -93,4 +133,10 @@ pub fn runs_seen_by(person: TestClient) -> List<Text> {
       "",
     )
   })
+}
+
+// The same, without the loads.
+pub fn dates_seen_by(person: TestClient) -> List<Text> {
+  runs = person.send(Server.board.current()).runs
+  runs.map(run => "{run.number}: {run.span.start} {run.span.ready}".replace("2027-", ""))
 }

@@ -6,7 +6,8 @@ import test_tabs { css }
 import server/scenarios { kill, start }
 import ./account { signed_in }
 import ./board
-import ./helpers { loading_list, on, runs_seen_by }
+import ./calendar { RoutineDetails }
+import ./helpers { loading_list, on, runs_seen_by, setting_routine }
 import ./main { play_with_files }
 import ./people
 import ./recording { DryingDates }
@@ -30,6 +31,17 @@ test "old accounts, runs and lots are all still there" {
     expect master.send(Server.people.list()).any(it => it.name == "Ann" and not it.is_disabled)
     expect runs_seen_by(master) == ["2: 2/20 01-01 03-01", "3: 2/20 03-01 03-29"]
     expect master.send(Server.board.history()).map(run => (run.number, run.days)) == [(1, 28)]
+  })
+}
+
+test "old data has an untouched calendar, and its runs follow a change to that" {
+  play_on_old_data(() => {
+    master = signed_in("admin")
+    seen = master.send(Server.calendar.current())
+    expect seen.routine == RoutineDetails { weekdays: [1, 2, 3, 4, 5, 6, 7], changeover: 0 }
+    expect seen.closures.is_empty()
+    _ = master.send(setting_routine(master, [1, 2, 3, 4, 5], 2))
+    expect runs_seen_by(master) == ["2: 2/20 01-01 03-01", "3: 2/20 03-03 03-31"]
   })
 }
 

@@ -4,6 +4,7 @@ import server/http
 import ./account
 import ./account_mail
 import ./board
+import ./calendar
 import ./kinds
 import ./lot_mail
 import ./lots
@@ -26,6 +27,7 @@ pub fn config() -> http.Config {
 pub fn add(edit router: backend.Router) {
   account.add_routes(edit router)
   board.add_routes(edit router)
+  calendar.add_routes(edit router)
   kinds.add_routes(edit router)
   lots.add_routes(edit router)
   offers.add_routes(edit router)
