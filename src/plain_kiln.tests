@@ -14,11 +14,16 @@ pub data Lot {
 
 pub data Run { number: Int, capacity: Int = 10, not_before: Date? = none }
 pub data Drying { number: Int, started_on: Date, due_on: Date, least_days: Int }
+pub data Closure { first_day: Date, last_day: Date, is_shutdown: Bool }
 
 pub data Kiln {
   today: Date,
   zone: Text = "UTC",
   last_recorded_on: Date? = none,      // the latest start or finish
+  last_finished_on: Date? = none,
+  weekdays: List<Int> = [1, 2, 3, 4, 5, 6, 7],
+  changeover: Int = 0,
+  closures: Map<Int, Closure> = Map(),  // by id
   kind_days: List<Int> = [7, 14, 28],  // from kind 1
   is_offered: List<Bool> = [true, true, true],
   drying: Drying? = none,
@@ -45,20 +50,49 @@ pub fn Kiln.asked_about(self, run: Int, started_on: Date) -> List<(Int, Date)> {
   @lots_in(run).map(number => (number, @lot(number).joined_on)).filter(it => it.1 >= started_on)
 }
 
-// When each unfinished run comes out, from the first to the last.
-pub fn Kiln.ready_dates(self) -> Map<Int, Date> {
-  var ready = Map<Int, Date>(), day = @today
+fn Kiln.closures_on(self, day: Date) -> List<Closure> {
+  @closures.values().filter(it => it.first_day <= day <= it.last_day)
+}
+
+fn Kiln.is_working(self, day: Date) -> Bool {
+  @weekdays.has(day.weekday()) and @closures_on(day).is_empty()
+}
+
+fn Kiln.working_day_from(self, earliest: Date) -> Date {
+  var day = earliest
+  while not @is_working(day) { day = days_after(day, 1) }
+  day
+}
+
+fn Kiln.may_start(self, run: Int, day: Date) -> Bool {
+  @is_working(day)
+    and day.through(@working_day_from(days_after(day, @days(run))))
+      .all(inside => not @closures_on(inside).any(it => it.is_shutdown))
+}
+
+// When each unfinished run goes in and comes out, from the first to the last.
+pub fn Kiln.plan(self) -> Map<Int, (Date, Date)> {
+  var plan = Map<Int, (Date, Date)>(), day = @today, last_out = @last_finished_on
   if @drying is some(drying) {
-    day = max(day, drying.due_on)
-    ready[drying.number] = day
+    ready = @working_day_from(max(day, drying.due_on))
+    plan[drying.number] = (drying.started_on, ready)
+    last_out = ready
   }
 
   for run in @queue {
-    day = days_after(max(day, run.not_before else day), @days(run.number))
-    ready[run.number] = day
+    day = max(day, run.not_before else day)
+    if last_out is some(out) { day = max(day, days_after(out, @changeover)) }
+    while not @may_start(run.number, day) { day = days_after(day, 1) }
+    ready = @working_day_from(days_after(day, @days(run.number)))
+    plan[run.number] = (day, ready)
+    if @load(run.number) > 0 { last_out = ready }
   }
 
-  ready
+  plan
+}
+
+pub fn Kiln.ready_dates(self) -> Map<Int, Date> {
+  Map.of(@plan().map((run, dates) => (run, dates.1)), it => it)
 }
 
 pub fn Kiln.days_late(self, number: Int) -> Int {

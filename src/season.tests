@@ -7,14 +7,16 @@ import time { Date }
 import server/scenarios { Reply, TestClient, checkpoint, wait }
 import ./account { joined, signed_in }
 import ./board { Board, ShownLot }
+import ./calendar { ClosureDetails, RoutineDetails, ShownCalendar }
 import ./helpers { loading_list, on, question_naming, set_up_kiln }
 import ./kinds { KindDetails }
 import ./lots { LotDetails }
 import ./main { play }
 import ./offers { Boards }
-import ./plain_kiln { Drying, Kiln, Lot, Run, days_after }
+import ./plain_kiln { Closure, Drying, Kiln, Lot, Run, days_after }
 import ./planning { RunPlan }
 import ./recording { DryingDates }
+import ./records { ClosureKind, Weekday }
 import ./time_zone
 
 with scenarios
@@ -31,6 +33,9 @@ table Step       | weight: Int | is_by_buyer: Bool {
   revise         | 2           | false
   remove_run     | 1           | false
   set_zone       | 2           | false
+  set_routine    | 2           | false
+  add_closure    | 2           | false
+  remove_closure | 1           | false
   work_the_doors | 3           | false
   pass_days      | 2           | false
 }
@@ -43,15 +48,16 @@ test "a season goes as the plain model says, and no buyer overfills a run or mak
 }
 
 // Without this, the seasons could pass while hardly anything happened in them. About one
-// seed in ten reaches all of this, so a change to what's drawn may need another.
+// seed in 25 reaches all of this, so a change to what's drawn may need another.
 test "a long season has every kind of step, both accepted and refused" {
   set_time_limit(10m)
   play(() => {
-    season = play_season(0, steps: 300)
+    season = play_season(23, steps: 450)
     expect Step.all.filter(step => season.outcomes.has((step, true))) == Step.all
     expect Step.all.filter(step => not season.outcomes.has((step, false))) == [:pass_days]
-    expect Step.all.filter(step => season.warned_steps.has(step))
-      == [:reorder, :replan, :set_days, :revise, :set_zone, :work_the_doors]
+    expect Step.all.filter(step => season.warned_steps.has(step)) == [
+      :reorder, :replan, :set_days, :revise, :set_zone, :set_routine, :add_closure, :work_the_doors,
+    ]
   })
 }
 
@@ -65,6 +71,7 @@ type Season {
   warning: Text = "",                   // what the kiln master accepted in this step
   outcomes: Set<(Step, Bool)> = Set(),  // each step, and whether it was accepted
   warned_steps: Set<Step> = Set(),
+  closures_added: Int = 0,
   mail: List<(Text, Text)> = [],  // who should have been told what
 }
 
@@ -81,6 +88,7 @@ fn play_season(seed: u8, steps: Int) -> Season {
     season.take_a_step()
     after = season.master().send(Server.board.current())
     check_is_possible(after)
+    check_keeps_calendar(after, season.master().send(Server.calendar.current()))
     if season.step.is_by_buyer and before.runs[0].status is :drying {
       expect after.runs[0] == before.runs[0]
     }
@@ -117,6 +125,9 @@ fn Season.take_a_step(edit self) {
     :revise => @revise()
     :remove_run => @remove_run()
     :set_zone => @set_zone()
+    :set_routine => @set_routine()
+    :add_closure => @add_closure()
+    :remove_closure => @remove_closure()
     :work_the_doors => @work_the_doors()
     :pass_days => @pass_days()
   }
@@ -265,11 +276,56 @@ fn Season.set_zone(edit self) {
   }
 }
 
+fn Season.set_routine(edit self) {
+  weekdays: List<Int> = @one_of<List<Int>>([[1, 2, 3, 4, 5, 6, 7], [1, 2, 3, 4, 5], [2, 4, 6], [7]])
+  changeover = @one_of([0, 1, 2, 3, 14])
+  change = Edit.of(
+    RoutineDetails {
+      weekdays: @kiln.weekdays.map(it => Weekday(it)),
+      changeover: @kiln.changeover,
+    },
+    RoutineDetails { weekdays: weekdays.map(it => Weekday(it)), changeover },
+  )
+
+  tried = Kiln { ..@kiln, weekdays, changeover }
+  @settle_with_warning(tried, warning => Server.calendar.change_routine(warning, change))
+}
+
+fn Season.add_closure(edit self) {
+  first_day = days_after(@some_day(60), -8)
+  (last_day, is_shutdown) = (days_after(first_day, @dice.below(10) - 1), @dice.below(2) == 0)
+  kind: ClosureKind = if is_shutdown { :shutdown } else { :holiday }
+  details = ClosureDetails { name: "Closed", kind, first_day, last_day }
+  id = @closures_added + 1
+  var tried = copy @kiln
+  tried.closures[id] = Closure { first_day, last_day, is_shutdown }
+  if last_day < max(first_day, @kiln.today) {
+    @settle(@master().post_call(Server.calendar.add_closure("", details)), false, tried)
+  } else {
+    @settle_with_warning(tried, warning => Server.calendar.add_closure(warning, details))
+  }
+
+  if @kiln.closures.has(id) { @closures_added = id }
+}
+
+fn Season.remove_closure(edit self) {
+  id = @dice.below(@closures_added + 1) + 1
+  var tried = copy @kiln
+  is_allowed = tried.closures.swap_remove(id) is not none
+  @settle(@master().post_call(Server.calendar.remove_closure(id)), is_allowed, tried)
+}
+
 fn Season.work_the_doors(edit self) {
   today = @kiln.today
   if @kiln.drying?.number is some(number) {
     reply = @master().post_call(Server.recording.finish(number, today))
-    @settle(reply, true, Kiln { ..@kiln, drying: none, last_recorded_on: today })
+    @settle(reply, true, Kiln {
+      ..@kiln,
+      drying: none,
+      last_recorded_on: today,
+      last_finished_on: today,
+    })
+
     for lot in @kiln.lots_in(number) { @expect_mail(lot, "is dry") }
     return
   }
@@ -357,9 +413,10 @@ fn Season.expect_mail(edit self, lot: Int, news: Str) {
 fn Season.check_what_someone_sees(edit self) {
   viewer = @one_of(names)
   seen = @client(viewer).send(Server.board.current())
-  expect seen.runs.map(run => (run.number, run.span.ready))
-    == @kiln.ready_dates().map((run, ready) => (run, ready))
+  expect seen.runs.map(run => (run.number, (run.span.start, run.span.ready)))
+    == @kiln.plan().map((run, dates) => (run, dates))
   for run in seen.runs {
+    if run.status is :queued { expect run.days == @kiln.days(run.number) }
     expect run.lots.map(lot => lot.number) == @kiln.lots_in(run.number)
   }
 
@@ -384,6 +441,29 @@ fn check_is_possible(kiln: Board) {
 
     // Once a run is drying, the kiln master may revise its date, and new drying days don't apply.
     if run.status is :queued { expect run.lots.all(lot => lot.days <= run.days) }
+  }
+}
+
+// Nobody has to load or unload on a day off, or load a hot kiln, or dry through a shutdown.
+fn check_keeps_calendar(kiln: Board, shown: ShownCalendar) {
+  closures = shown.closures.map(it => it.closure)
+  var last_out: Date? = none
+  for run in kiln.runs {
+    if run.lots.is_empty() { continue }
+    (start, ready) = (run.span.start, run.span.ready)
+    for day in if run.status is :queued { [start, ready] } else { [ready, ready] } {
+      expect shown.routine.weekdays.has(day.weekday())
+      expect not closures.any(it => it.first_day <= day <= it.last_day)
+    }
+
+    if run.status is :queued {
+      expect closures.all(it => it.kind is :holiday or ready < it.first_day or it.last_day < start)
+      if last_out is some(out) {
+        expect time.days_between(out, start) >= shown.routine.changeover
+      }
+    }
+
+    last_out = ready
   }
 }
 
