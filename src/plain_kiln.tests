@@ -19,12 +19,12 @@ pub data Closure { first_day: Date, last_day: Date, is_shutdown: Bool }
 pub data Kiln {
   today: Date,
   zone: Text = "UTC",
-  last_recorded_on: Date? = none,      // the latest start or finish
+  last_recorded_on: Date? = none,  // the latest start or finish
   last_finished_on: Date? = none,
   weekdays: List<Int> = [1, 2, 3, 4, 5, 6, 7],
   changeover: Int = 0,
   closures: Map<Int, Closure> = Map(),  // by id
-  kind_days: List<Int> = [7, 14, 28],  // from kind 1
+  kind_days: List<Int> = [7, 14, 28],   // from kind 1
   is_offered: List<Bool> = [true, true, true],
   drying: Drying? = none,
   queue: List<Run>,

@@ -4,6 +4,7 @@ import calls { CallError }
 import site
 import ./layout { Layout }
 import ./account_screen
+import ./calendar_screen
 import ./history_screens
 import ./kinds_screen
 import ./lot_screen

@@ -21,7 +21,7 @@ pub view NewKindDialog(on.close) {
       <Field
         label="Days in the kiln"
         name="days"
-        hint="Include loading and cooling."
+        hint="Just the drying. The calendar's changeover is for cooling and loading."
         type="number"
         required
       />

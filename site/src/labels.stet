@@ -2,6 +2,7 @@
 import locale
 import time { Date }
 import ../../src/board { ShownLot, Status }
+import ../../src/records { ClosureKind }
 
 pub fn days(count: Int) -> Text { count.with_noun("day", "days") }
 pub fn bundles(count: Int) -> Text { count.with_noun("bundle", "bundles") }
@@ -9,6 +10,11 @@ pub fn bundles(count: Int) -> Text { count.with_noun("bundle", "bundles") }
 // Leaves out the year if it's this one.
 pub fn day(date: Date, today: Date) -> Text {
   locale.date(date, if date.year == today.year { :month_and_day } else { :medium })
+}
+
+pub table closure_kind(kind: ClosureKind) -> Str {
+  :holiday  => "Holiday"
+  :shutdown => "Shutdown"
 }
 
 // For a loading list. It shows nothing if the day isn't known.

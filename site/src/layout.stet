@@ -47,6 +47,9 @@ pub view Shell(children: view()) in Layout {
         <a href="/kinds" aria-current={if is_in("kinds") { "page" }}>
           <Icon name={icons.trees}/>"Drying days"
         </a>
+        <a href="/calendar" aria-current={if is_in("calendar") { "page" }}>
+          <Icon name={icons.calendar_off}/>"Calendar"
+        </a>
         <a href="/history" aria-current={if is_in("history") { "page" }}>
           <Icon name={icons.archive}/>"History"
         </a>
