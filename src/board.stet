@@ -6,6 +6,7 @@ import fields
 import time { Date }
 import server/backend { Now, User }
 import ./access
+import ./calendar { ListedClosure }
 import ./planning { RunPlan }
 import ./records { JobName, Lot }
 import ./state { State }
@@ -51,12 +52,16 @@ pub data ShownRun {
 pub ShownRun is fields.Fields
 
 // `runs` has the one that's drying, if any, and then the queue.
-pub data Board { today: Date, runs: List<ShownRun> }
+pub data Board { today: Date, runs: List<ShownRun>, closures: List<ListedClosure> }
 
 export query current(user: User, db: State, now: Now) -> Board {
   today = db.today(now)
   spans = timetable.spans(db, today)
-  Board { today, runs: spans.keys().map(number => shown_run(db, user, spans, number)) }
+  Board {
+    today,
+    runs: spans.keys().map(number => shown_run(db, user, spans, number)),
+    closures: calendar.listed_closures(db, today),
+  }
 }
 
 // The finished runs, latest first.

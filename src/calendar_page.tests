@@ -1,11 +1,16 @@
 // The calendar's screen, and what the other screens say about it.
+import calls { Edit }
 import test_tabs { BrowserTab, css }
-import server/scenarios { anonymous, checkpoint }
+import server/scenarios { anonymous, checkpoint, wait }
 import ./account { joined }
 import ./calendar
-import ./helpers { adding, closing, dates_seen_by, larch, pine, weekday_kiln }
+import ./helpers { adding, closing, dates_seen_by, larch, oak, on, pine, starting, weekday_kiln }
 import ./lot_mail { mail_to }
+import ./lots { LotDetails }
 import ./main { play }
+import ./new_lot_page { describe_lot }
+import ./offers
+import ./planning
 
 with scenarios, test_tabs
 
@@ -113,5 +118,165 @@ test "a closure that makes a lot late is saved once that's accepted, and removin
     expect tab.is_visible("No closures are coming up.")
     expect dates_seen_by(ann)[0] == "1: 03-01 03-08"
     expect mail_to("ann", since) == ["Lot 1 will miss its date"]
+  })
+}
+
+// ## Cards and start forms
+
+test "a card and a start form give a run's drying days, without its wait for a working day" {
+  play(() => {
+    tab = weekday_kiln([(1, larch), (3, pine)]).open_tab("/")
+    expect tab.texts(css(".when")) == [
+      "Starts Mar 1, ready Mar 15 · 12 days",
+      "Can start Mar 17",
+      "Starts Mar 17, ready Mar 24 · 7 days",
+    ]
+    expect tab.texts(css("#run-1 .margin")) == ["261 days to spare"]
+    tab.click("Start run 1")
+    expect tab.has_text(css("dialog"), "It will take 12 days.")
+    tab.click("Record the start")
+    tab.click("Yes, start the run")
+    expect tab.texts(css("#run-1 .when")) == ["Started Mar 1, due Mar 13, ready Mar 15 · 12 days"]
+    expect tab.texts(css(".bar.drying")) == ["12 days"]
+  })
+}
+
+const would_meet = "It would meet the shutdown “Service”."
+
+test "a start form says that the run would meet a shutdown, and the kiln master thinks again" {
+  play(() => {
+    master = weekday_kiln([(1, oak), (2, pine)])
+    _ = master.send(closing(:shutdown, "03-22", "03-26", name: "Service"))
+    tab = master.open_tab("/")
+    expect tab.count(css(".run .shutdown")) == 0
+    tab.click("Start run 1")
+    expect tab.is_visible(would_meet)
+
+    // From February 20 it would be dry on a Saturday, and still be waiting on the 22nd.
+    for (day, meets) in [("02-19", false), ("02-20", true), ("03-01", true)] {
+      tab.type("Started on", "2027-{day}")
+      expect tab.is_visible(would_meet) == meets
+    }
+
+    tab.click("Cancel")
+    master.send(Server.planning.reorder([1, 2, 3], [2, 1, 3], ""))
+    wait(3s)
+    tab.click("Start run 2")
+    expect tab.is_visible("Record the start") and not tab.is_visible(would_meet)
+  })
+}
+
+test "a start form counts a shutdown that has ended since the typed start, and no holiday" {
+  play(() => {
+    master = weekday_kiln([(1, pine)])
+    _ = master.send(closing(:shutdown, "03-02", "03-03", name: "Service"))
+    _ = master.send(closing(:holiday, "03-05", "03-12"))
+    wait(24h * 3)
+    tab = master.open_tab("/")
+    tab.click("Start run 1")
+
+    // From February 15 it would be overdue, and so still in the kiln today.
+    for (day, meets) in [("03-04", false), ("02-15", true), ("03-03", true)] {
+      tab.type("Started on", "2027-{day}")
+      expect tab.is_visible(would_meet) == meets
+    }
+
+    tab.click("Record the start")
+    expect tab.is_visible("Finish run 1") and tab.count(css(".run .shutdown")) == 0
+  })
+}
+
+test "a drying run's card says that it meets a shutdown, until that's over" {
+  play(() => {
+    master = weekday_kiln([(1, pine), (2, pine)])
+    master.send(starting(master, 1, "02-27"))
+    _ = master.send(closing(:shutdown, "03-03", "03-04", name: "Service"))
+    _ = master.send(closing(:holiday, "03-05", "03-05"))
+    _ = master.send(closing(:shutdown, "03-25", "03-25", name: "Sweep"))
+    wait(24h * 3)
+    tab = master.open_tab("/")
+    expect tab.texts(css(".run .shutdown")) == ["It meets the shutdown “Service”."]
+    expect tab.texts(css("#run-1 .when")) == ["Started Feb 27, due Mar 6, ready Mar 8 · 7 days"]
+    wait(24h)
+    tab.reload()
+    expect tab.count(css(".run .shutdown")) == 0
+  })
+}
+
+test "a finish on a due date that isn't worked asks nothing, and an overdue run waits for Monday" {
+  play(() => {
+    master = weekday_kiln([(1, pine), (2, pine)])
+    master.send(starting(master, 1, "02-27"))
+    is_overdue = each(false, true)
+    wait(24h * if is_overdue { 12 } else { 5 })
+    tab = master.open_tab("/")
+    if is_overdue {
+      expect tab.texts(css(".when"))[..2] == [
+        "Started Feb 27, was due out Mar 6, ready Mar 15",
+        "Starts Mar 17, ready Mar 24 · 7 days",
+      ]
+    } else {
+      tab.click("Finish run 1")
+      expect not tab.has_text(css("dialog"), "Are the boards dry?")
+      tab.click("Record the finish")
+      expect tab.texts(css(".when"))[0] == "Starts Mar 8, ready Mar 15 · 7 days"
+    }
+  })
+}
+
+// ## Offers
+
+const would_wait = "The run would wait until after the shutdown “Service”."
+
+test "an offer says so if the lot would put that run back until after a shutdown" {
+  play(() => {
+    (master, ann, bo) = (weekday_kiln([]), joined("ann"), joined("bo"))
+    _ = master.send(closing(:shutdown, "03-15", "03-19", name: "Service"))
+    _ = ann.send(adding(1, pine, 1, "04-04"))
+    tab = describe_lot(bo, larch, 1, "12-01")
+    expect tab.texts(css(".offer:first-child div > *")) == [
+      "Run 1 can't take it",
+      "Lot 1 in run 1 is needed by Apr 4, 2027, and wouldn't be ready until Apr 5, 2027.",
+      would_wait,
+    ]
+
+    details = LotDetails { needed_by: on("04-04"), job: "" }
+    _ = ann.send(Server.lots.change(1, Edit.of(details, LotDetails {
+      ..details,
+      needed_by: on("04-05"),
+    })))
+
+    wait(3s)
+    expect tab.texts(css(".offer:first-child div > *")) == [
+      "Run 1, ready Apr 5",
+      "It adds 5 days to the run and pushes back 1 other lot. Every date is still met.",
+      would_wait,
+    ]
+    expect tab.texts(css(".bar"))[0] == "12 days"
+    tab.click("Add to run 1")
+    expect tab.texts(css("#run-1 .when")) == ["Starts Mar 22, ready Apr 5 · 12 days"]
+  })
+}
+
+test "an offer doesn't blame the lot for a wait that the run has already, or for a holiday" {
+  play(() => {
+    master = weekday_kiln([(1, pine), (2, pine)])
+    _ = master.send(closing(:shutdown, "03-15", "03-19", name: "Service"))
+    _ = master.send(closing(:holiday, "04-05", "04-09"))
+    _ = master.send(closing(:shutdown, "04-13", "04-13", name: "Sweep"))
+
+    // Run 2 is already waiting for the service, and run 3 can start on March 31.
+    for (kind, waits) in [
+      (pine, ["", "", ""]),
+      (larch, ["Service", "", ""]),
+      (oak, ["Sweep", "Sweep", "Sweep"]),
+    ] {
+      boards = offers.Boards { kind, bundles: 1, needed_by: on("12-01") }
+      expect master.send(Server.offers.for_new_lot(boards)).map(it => it.waits_for else "") == waits
+    }
+
+    // Without lot 1, run 2 would go in today, and run 3 would be the one to wait. But that's sooner
+    // than now.
+    expect master.send(Server.offers.for_moving(1))?.map(it => it.waits_for is none) == [true, true]
   })
 }

@@ -11,7 +11,7 @@ import ./schedule_page { drawn }
 
 with scenarios, test_tabs
 
-fn describe_lot(buyer: TestClient, kind: Int, bundles: Int, needed_by: Str) -> BrowserTab {
+pub fn describe_lot(buyer: TestClient, kind: Int, bundles: Int, needed_by: Str) -> BrowserTab {
   tab = buyer.open_tab("/")
   tab.click("Add a lot")
   tab.type("Kind of board", "{kind}")

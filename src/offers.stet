@@ -114,13 +114,15 @@ pub fn check_join(db: State, today: Date, run: Int, lot_number: Int, boards: Boa
 // A queued run as it would be with the lot in the queue. `deadline` is its lots' soonest date.
 pub data Outlook { run: Int, span: Span, deadline: Date? }
 
-// What would happen if the lot joined this run, whether or not it may.
+// What would happen if the lot joined this run, whether or not it may. `waits_for` names
+// the shutdown that it would put the run back until after.
 pub data Offer {
   key run: Int,
   refusal: Text?,
   ready_on: Date,
   added_days: Int,
   delayed_lots: Int,
+  waits_for: Text?,
   queue: List<Outlook>,
 }
 
@@ -157,8 +159,15 @@ fn offer(queue: Queue, current_slots: [Slot], place: Size, lot: schedule.Lot) ->
     ready_on: Span.of(slots[place]).ready,
     added_days: joined.runs[place].days() - queue.runs[place].days(),
     delayed_lots,
+    waits_for: shutdown_waited_for(queue, current_slots[place], slots[place]),
     queue: List.filled_by(slots.size, i => outlook(joined.runs[i], slots[i])),
   }
+}
+
+// A lot doesn't slow the runs before its own, so only a shutdown can make that start later.
+fn shutdown_waited_for(queue: Queue, current: Slot, joined: Slot) -> Text? {
+  if joined.start <= current.start { return none }
+  queue.calendar.shutdown_between(current.start, joined.start)?.name
 }
 
 fn outlook(run: schedule.Run, slot: Slot) -> Outlook {

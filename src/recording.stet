@@ -2,7 +2,7 @@
 // mutation takes the date.
 import calls { Edit, Seen }
 import time { Date }
-import server/backend { Staff, Tx }
+import server/backend { Now, Staff, Tx }
 import ../share/codes
 import ../share/messages
 import ./access
@@ -62,6 +62,14 @@ export mutation start(
     stage: :drying(started_on, due_on, loading.days),
     confirmed_lots,
   })
+}
+
+// Names a shutdown that the run would meet if it started on this day. That wouldn't stop the start.
+export query shutdown_met(_: Staff, db: State, now: Now, run: Int, started_on: Date) -> Text? {
+  (calendar, today, first_day) = (db.calendar(), db.today(now), started_on.day_number())
+  span = try timetable.spans(db, today).get(run)
+  ready = calendar.first_working_day(max(first_day + span.days, today.day_number()))
+  calendar.shutdown_between(first_day, ready)?.name
 }
 
 // Refuses unless this is the run that can go into the kiln now.

@@ -56,5 +56,5 @@ view RunScreen(number: Int) at "/runs/{number}" in Shell {
 
   <title>"Run {number}"</title>
   <header><h1>"Loading list"</h1></header>
-  <RunCard run={@run} today={@kiln.today} is_loading_list={true}></RunCard>
+  <RunCard run={@run} kiln={@kiln} is_loading_list={true}></RunCard>
 }

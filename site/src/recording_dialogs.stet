@@ -19,6 +19,8 @@ pub view StartDialog(run: ShownRun, today: Date, on.close) {
   }
 
   live decision = calls.deciding_on(@loading)
+  var typed_day: Date? = none
+  live shutdown = Server.recording.shutdown_met(run.number, @typed_day else today)
 
   fn record_start(started_on: Date) {
     await Server.recording.start(@decision.seen, "", started_on) catch error {
@@ -50,7 +52,17 @@ pub view StartDialog(run: ShownRun, today: Date, on.close) {
       <p>
         "It will take {labels.days(run.days)}. No lot can join or leave afterward, and this can't be undone."
       </p>
-      <Field label="Started on" name="started_on" type="date" value="{today}" required/>
+      <Field
+        label="Started on"
+        name="started_on"
+        type="date"
+        value="{today}"
+        on.input={@typed_day = Date.parse(value)}
+        required
+      />
+      if @shutdown is some(some(name)) {
+        <p class="alert warning" role="status">"It would meet the shutdown “{name}”."</p>
+      }
       <FormButtons accept="Record the start" on.cancel={on.close()}/>
     </form>
   </FormDialog>

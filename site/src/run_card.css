@@ -25,6 +25,7 @@ h2 {
 }
 
 .when { margin: 0.2rem 0 0; color: var(--muted-foreground) }
+.shutdown { margin: 0.2rem 0 0; overflow-wrap: anywhere }
 
 ul { grid-area: lots; margin: 0; padding: 0; list-style: none }
 li { border-top: 1px solid var(--border) }

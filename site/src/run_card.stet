@@ -1,17 +1,20 @@
 // One run, with its dates and its lots.
 import time { Date }
-import ../../src/board { ShownLot, ShownRun }
+import ../../src/board { Board, ShownLot, ShownRun }
 import ./chamber { Chamber }
 import ./labels { JoinedDay, KindLabel, Margin, StatusBadge }
 
 // The children are the buttons for whoever is looking.
-pub view RunCard(run: ShownRun, today: Date, is_loading_list: Bool = false, children: view()) {
+pub view RunCard(run: ShownRun, kiln: Board, is_loading_list: Bool = false, children: view()) {
   <article class="card run" id="run-{run.number}">
     <header>
       <div>
         <h2>"Run {run.number}"</h2>
         <StatusBadge status={run.status}/>
-        <p class="when">{describe_dates(run, today)}</p>
+        <p class="when">{describe_dates(run, kiln.today)}</p>
+        if shutdown_met(run, kiln) is some(name) {
+          <p class="shutdown warning">"It meets the shutdown “{name}”."</p>
+        }
       </div>
       <div class="row">children()</div>
     </header>
@@ -20,7 +23,7 @@ pub view RunCard(run: ShownRun, today: Date, is_loading_list: Bool = false, chil
       for lot in run.lots {
         <LotRow
           lot={lot}
-          today={today}
+          today={kiln.today}
           is_slowest={sets_length(run, lot)}
           shows_joining={is_loading_list}
         />
@@ -35,7 +38,12 @@ pub view RunCard(run: ShownRun, today: Date, is_loading_list: Bool = false, chil
 fn describe_dates(run: ShownRun, today: Date) -> Text {
   (start, ready) = (labels.day(run.span.start, today), labels.day(run.span.ready, today))
   if run.due_on is some(due_on) and due_on < today {
-    return "Started {start}, was due out {labels.day(due_on, today)}"
+    overdue = "Started {start}, was due out {labels.day(due_on, today)}"
+    return if run.span.ready > today { "{overdue}, ready {ready}" } else { overdue }
+  }
+
+  if run.due_on is some(due_on) and due_on < run.span.ready {
+    return "Started {start}, due {labels.day(due_on, today)}, ready {ready} · {labels.days(run.days)}"
   }
 
   match run.status {
@@ -44,6 +52,13 @@ fn describe_dates(run: ShownRun, today: Date) -> Text {
     _ if run.lots.is_empty() => "Can start {start}"
     else => "Starts {start}, ready {ready} · {labels.days(run.days)}"
   }
+}
+
+// Only a drying run can meet one. No closure that's listed has ended, so this counts from today.
+fn shutdown_met(run: ShownRun, kiln: Board) -> Text? {
+  if run.status is not :drying { return none }
+  closures = kiln.closures.map(it => it.closure)
+  closures.first_where(it => it.kind is :shutdown and it.first_day <= run.span.ready)?.name
 }
 
 // It's only worth pointing out while some other lot in the run would be quicker.

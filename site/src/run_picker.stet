@@ -52,16 +52,25 @@ view OfferRow(offer: Offer, today: Date, children: view(), ...li) {
   <li class="offer" class.refused={@is_refused} tabindex={if @is_refused { 0 }} ...>
     if offer.refusal is some(reason) {
       <Icon name={icons.ban}/>
-      <div><strong>"Run {offer.run} can't take it"</strong><p>{reason}</p></div>
+      <div>
+        <strong>"Run {offer.run} can't take it"</strong><p>{reason}</p><ShutdownWait offer={offer}/>
+      </div>
     } else {
       <Icon name={icons.circle_check} class="success"/>
       <div>
         <strong>"Run {offer.run}, ready {labels.day(offer.ready_on, today)}"</strong>
         <p>{describe_effect(offer)}</p>
+        <ShutdownWait offer={offer}/>
       </div>
       children()
     }
   </li>
+}
+
+view ShutdownWait(offer: Offer) {
+  if offer.waits_for is some(name) {
+    <p>"The run would wait until after the shutdown “{name}”."</p>
+  }
 }
 
 fn describe_effect(offer: Offer) -> Text {

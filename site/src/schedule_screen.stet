@@ -34,7 +34,7 @@ view ScheduleScreen() at "/" in Shell {
   <Timeline bars={@kiln.runs.map(run => Bar.of(run))} today={@kiln.today}/>
   <div class="stack">
     for i, run in @kiln.runs {
-      <RunCard run={run} today={@kiln.today}>
+      <RunCard run={run} kiln={@kiln}>
         if @is_master {
           <RunButtons run={run} today={@kiln.today} is_first={i == 0}/>
         }
