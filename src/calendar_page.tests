@@ -280,3 +280,56 @@ test "an offer doesn't blame the lot for a wait that the run has already, or for
     expect master.send(Server.offers.for_moving(1))?.map(it => it.waits_for is none) == [true, true]
   })
 }
+
+// ## The timeline
+
+fn band(tab: BrowserTab, number: Int) -> Text {
+  (tab.attribute(css(".band:nth-child({number})"), "style") else "").replace(" ", "")
+}
+
+// The run is ready on March 8, so the timeline covers the 21 days from March 1.
+test "the timeline shades and names the closures that it reaches, and so does an offer's" {
+  play(() => {
+    master = weekday_kiln([])
+    for run in [2, 3] { master.send(Server.planning.remove_run(run)) }
+    _ = master.send(adding(1, pine, 1, "12-01"))
+    _ = master.send(closing(:shutdown, "03-15", "04-30", name: "Service"))
+    _ = master.send(closing(:holiday, "03-03", "03-03", name: "Fair"))
+    _ = master.send(closing(:holiday, "03-22", "03-29", name: "Easter"))
+    tab = if each(true, false) {
+      master.open_tab("/")
+    } else {
+      describe_lot(master, pine, 1, "12-01")
+    }
+
+    expect tab.texts(css(".closure"))
+      == ["Fair · Holiday, Mar 3", "Service · Shutdown, Mar 15 to Apr 30"]
+    expect band(tab, 1) == "left:9.52%;width:4.76%;" and band(tab, 2) == "left:66.67%;width:33.33%;"
+    expect tab.count(css(".band.holiday")) == 1 and tab.count(css(".band.shutdown")) == 1
+  })
+}
+
+// The timeline covers the 23 days from March 1.
+test "a closure that began before the timeline is shaded from its edge" {
+  play(() => {
+    master = weekday_kiln([])
+    _ = master.send(closing(:holiday, "01-01", "03-09"))
+    expect band(master.open_tab("/"), 1) == "left:0%;width:39.13%;"
+  })
+}
+
+test "a late lot's diamond doesn't cover the days on its bar" {
+  play(() => {
+    master = weekday_kiln([])
+    _ = master.send(adding(1, pine, 1, "03-09"))
+    _ = master.send(
+      closing(:shutdown, "03-01", "03-07", accepted_warning: "Lot 1 would be 6 days late.")
+    )
+    tab = master.open_tab("/")
+    tab.resize(each(390, 600), 800)
+    expect tab.is_visible("7 days")
+    words = tab.bounding_box(css(".line:nth-child(2) .bar > span"))
+    diamond = tab.bounding_box(css(".missed"))
+    expect words.x < diamond.x < words.x + words.width and not diamond.overlaps(words)
+  })
+}

@@ -48,7 +48,7 @@ pub view Shell(children: view()) in Layout {
           <Icon name={icons.trees}/>"Drying days"
         </a>
         <a href="/calendar" aria-current={if is_in("calendar") { "page" }}>
-          <Icon name={icons.calendar_off}/>"Calendar"
+          <Icon name={icons.calendar_days}/>"Calendar"
         </a>
         <a href="/history" aria-current={if is_in("history") { "page" }}>
           <Icon name={icons.archive}/>"History"

@@ -13,6 +13,6 @@ h3 { margin-block: 1rem -1.5rem }
 }
 
 .offer > div { flex: 1 1 13rem }
-.offer p { margin: 0; color: var(--muted-foreground) }
+.offer p { margin: 0; color: var(--muted-foreground); overflow-wrap: anywhere }
 .offer.refused { border-style: dashed; background: none; color: var(--muted-foreground) }
 .offer.previewed { border-color: var(--ring) }

@@ -35,7 +35,11 @@ pub view RunPicker(offers: List<Offer>, kiln: Board, verb: Str, on.pick: Int) {
     </ul>
     if @previewed is some(offer) {
       <h3>"If it joined run {offer.run}"</h3>
-      <Timeline bars={kiln.runs.map(run => proposed_bar(run, offer))} today={kiln.today}/>
+      <Timeline
+        bars={kiln.runs.map(run => proposed_bar(run, offer))}
+        closures={kiln.closures}
+        today={kiln.today}
+      />
     }
   </div>
 }

@@ -31,7 +31,11 @@ view ScheduleScreen() at "/" in Shell {
   }
 
   <Figures kiln={@kiln}/>
-  <Timeline bars={@kiln.runs.map(run => Bar.of(run))} today={@kiln.today}/>
+  <Timeline
+    bars={@kiln.runs.map(run => Bar.of(run))}
+    closures={@kiln.closures}
+    today={@kiln.today}
+  />
   <div class="stack">
     for i, run in @kiln.runs {
       <RunCard run={run} kiln={@kiln}>

@@ -21,6 +21,25 @@
   font-weight: 600;
 }
 
+.band { position: absolute; top: 1.5rem; bottom: 1.4rem; min-width: 2px }
+.band.holiday { background: light-dark(#5b8c9a2e, #5b8c9a47) }
+
+.band.shutdown {
+  background: repeating-linear-gradient(135deg, #c2413a42 0 4px, #c2413a1a 4px 8px);
+}
+
+.closure {
+  position: relative;
+  margin-left: var(--names);
+  color: var(--muted-foreground);
+  font-size: 0.8em;
+  overflow-wrap: anywhere;
+}
+
+.closure > div { padding: 0.1rem 0.35rem }
+.closure strong { color: var(--foreground); font-weight: 550 }
+.closure.on-right { text-align: right }
+
 .line {
   display: grid;
   grid-template-columns: var(--names) minmax(0, 1fr);
@@ -66,6 +85,9 @@
 
 .deadline.missed { background: var(--destructive) }
 .track > .deadline { translate: -50% -50% }
+
+/* A missed deadline can fall within its bar, so it sits above the words there. */
+.track > .deadline.missed { top: 0.3rem }
 
 figcaption {
   display: flex;

@@ -2,6 +2,7 @@
 import locale
 import time { Date }
 import ../../src/board { ShownRun }
+import ../../src/calendar { ClosureDetails, ListedClosure }
 import ../../src/timetable { Span }
 import ./labels
 
@@ -45,12 +46,31 @@ fn Scale.months(self) -> List<Date> {
   months
 }
 
-pub view Timeline(bars: List<Bar>, today: Date) {
+// A closure's days, as far as the drawing covers them. `left` and `width` are percentages.
+data Band { key id: Int, closure: ClosureDetails, left: F64, width: F64 }
+
+fn Scale.band(self, listed: ListedClosure) -> Band? {
+  ListedClosure { id, closure } = listed
+  start = max(@first, closure.first_day)
+  end = min(try @first.plus_days(@days), try closure.last_day.plus_days(1))
+  if end <= start { return none }
+  Band { id, closure, left: @at(start), width: @between(start, end) }
+}
+
+pub view Timeline(bars: List<Bar>, closures: List<ListedClosure>, today: Date) {
   live scale = Scale.around(bars, today)
+  live bands = closures.filter_map(it => @scale.band(it))
 
   <figure class="timeline" aria-label="Timeline of the runs">
     <div class="chart">
       <div class="calendar" aria-hidden="true">
+        for band in @bands {
+          <span
+            class="band {band.closure.kind.name}"
+            style.left="{band.left}%"
+            style.width="{band.width}%"
+          ></span>
+        }
         for month in @scale.months() key month {
           <span class="month" style.left="{@scale.at(month)}%">
             {locale.month_name(month.month, short: true)}
@@ -60,6 +80,7 @@ pub view Timeline(bars: List<Bar>, today: Date) {
         <span class="today" style.left="{@scale.at(today)}%">"Today"</span>
       </div>
       for bar in bars { <Track bar={bar} scale={@scale} today={today}/> }
+      for band in @bands { <BandName band={band} today={today}/> }
     </div>
     <figcaption>
       <span><i class="deadline"></i>"The first day that one of a run's lots is needed"</span>
@@ -68,6 +89,24 @@ pub view Timeline(bars: List<Bar>, today: Date) {
       }
     </figcaption>
   </figure>
+}
+
+// Each name has a line to itself, since closures may overlap, or be too narrow to write in. It runs
+// from its band toward the side that has more room.
+view BandName(band: Band, today: Date) {
+  live closure = band.closure
+  live is_on_right = band.left + band.width / 2.0 > 50.0
+
+  <div class="closure" class.on-right={@is_on_right}>
+    <div
+      style.margin-left="{if @is_on_right { 0.0 } else { band.left }}%"
+      style.margin-right="{if @is_on_right { 100.0 - band.left - band.width } else { 0.0 }}%"
+    >
+      <strong>{@closure.name}</strong>
+      " · {labels.closure_kind(@closure.kind)}, {labels.day(@closure.first_day, today)}"
+      if @closure.last_day > @closure.first_day { " to {labels.day(@closure.last_day, today)}" }
+    </div>
+  </div>
 }
 
 view Track(bar: Bar, scale: Scale, today: Date) {
