@@ -1,7 +1,7 @@
 // The tests behind the rules about dates in `State.rules`. They work the dates out from the saved
 // rows, without timetable.stet or schedule.stet, so that one mistake can't both let a lot in and
-// pass a rule. Both use the searches in workdays.stet, which are proved by themselves. Their claims
-// say what each rule means, in the words of forecast.stet.
+// pass a rule. Both use `State.last_finish` and workdays.stet, which are proved by themselves.
+// Their claims say what each rule means, in the words of forecast.stet.
 import time { Date }
 import ./forecast
 import ./records { Lot, the_kiln, the_queue }
@@ -138,8 +138,7 @@ fn free_on(db: State, today: Date) -> Int {
     day = db.calendar().first_working_day(max(day, due_on.day_number())) + db.routine.changeover
   }
 
-  latest = db.runs.all_by(it => it.finished).reversed().limit(1).values()
-  some(:finished(_, finished_on)) = latest.first()?.stage else return day
+  finished_on = db.last_finish() else return day
   max(day, finished_on.day_number() + db.routine.changeover)
 }
 

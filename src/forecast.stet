@@ -73,7 +73,9 @@ pub spec fn room(db: State, run: Int) -> Int {
 pub spec fn calendar(db: State) -> Calendar {
   opaque
 
-  Calendar { routine: db.routine, gaps: db.closures.entries().map(entry => Gap.of(entry.1)) }
+  // A proof's lists have no limit, but no server could hold more closures than a Calendar does.
+  gaps = db.closures.entries().map(entry => Gap.of(entry.1))
+  Calendar { routine: db.routine, gaps: if gaps.size <= Size.max_items() { gaps } else { [] } }
 }
 
 spec fn largest(numbers: [Int], at_least: Int) -> Int {

@@ -22,6 +22,7 @@ pub spec fn has_same_plans(before: State, after: State) -> Bool {
 pub proof fn same_plans_keep_the_order(before: State, after: State, today: Date) {
   require has_same_plans(before, after)
   claim identical(forecast.order(after), forecast.order(before))
+  claim identical(forecast.calendar(after), forecast.calendar(before))
   claim forecast.free_on(after, today) == forecast.free_on(before, today)
 
   prove every run: Int {
@@ -160,6 +161,7 @@ proof fn earlier_runs_are_no_later(
   require has_joined(before, after, run, number, boards)
   require 0 <= count <= forecast.order(before).size
     and every place in 0..count { forecast.order(before)[place] != run }
+  claim forecast.free_after(after, today, count) <= forecast.free_after(before, today, count)
   claim forecast.done_on(after, today, count) <= forecast.done_on(before, today, count)
 
   same_plans_keep_the_order(before, after, today)
@@ -167,6 +169,18 @@ proof fn earlier_runs_are_no_later(
     earlier_runs_are_no_later(before, after, today, run, number, boards, count - 1)
     last = forecast.order(before)[count - 1]
     prove forecast.run_days(after, last) <= forecast.run_days(before, last)
+    forecast.calendar(before).later_is_no_sooner(
+      max(
+        forecast.free_after(after, today, count - 1),
+        forecast.earliest_start(after, today, last),
+      ),
+      forecast.run_days(after, last),
+      max(
+        forecast.free_after(before, today, count - 1),
+        forecast.earliest_start(before, today, last),
+      ),
+      forecast.run_days(before, last),
+    )
   }
 }
 
@@ -197,6 +211,7 @@ pub proof fn redating_moves_no_run(before: State, after: State, today: Date) {
 
 proof fn first_runs_stay(before: State, after: State, today: Date, count: Int) {
   require has_same_plans(before, after) and has_same_boards(before, after)
+  claim forecast.free_after(after, today, count) == forecast.free_after(before, today, count)
   claim forecast.done_on(after, today, count) == forecast.done_on(before, today, count)
 
   same_plans_keep_the_order(before, after, today)

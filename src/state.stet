@@ -44,6 +44,23 @@ pub fn State.calendar(self) -> Calendar {
   Calendar { routine: @routine, gaps: @closures.all().to_list().map(row => Gap.of(row.1)) }
 }
 
+// The latest day on which a run was recorded as finished.
+pub fn State.last_finish(self) -> Date? {
+  claim every number: Int {
+    if @runs.row(number)?.stage is some(:finished(_, day)) { result is some(last) and day <= last }
+  }
+
+  claim if result is some(last) {
+    any number: Int {
+      @runs.row(number)?.stage is some(:finished(_, day)) and day == last
+    }
+  }
+
+  latest = @runs.all_by(it => it.finished).reversed().limit(1).to_list()
+  some(:finished(_, finished_on)) = latest.first()?.1.stage else return none
+  finished_on
+}
+
 // These are for a number that came from another saved row.
 pub fn State.run(self, number: Int) -> Run {
   @runs.get(number) else panic("a run that's in use is never removed")

@@ -26,7 +26,9 @@ pub fn drying_run(db: State, today: Date) -> (Int, Span)? {
   (number, run) = try db.runs.find(it => it.drying, the_kiln)
   :drying(started_on, due_on, _) = run.stage else return none
   dry_on = max(due_on, today)
-  ready = Date.from_day_number(db.calendar().first_working_day(dry_on.day_number()))
+  ready_day = db.calendar().first_working_day(dry_on.day_number())
+  ready = Date.from_day_number(ready_day)
+  proof time.date_round_trip_from_day(ready_day)
   (number, Span { start: started_on, ready, days: time.days_between(started_on, dry_on) })
 }
 
@@ -39,8 +41,7 @@ fn free_on(db: State, today: Date) -> Int {
     day = span.ready.day_number() + db.routine.changeover
   }
 
-  latest = db.runs.all_by(it => it.finished).reversed().limit(1).values()
-  if latest.first()?.stage is some(:finished(_, finished_on)) {
+  if db.last_finish() is some(finished_on) {
     day = max(day, finished_on.day_number() + db.routine.changeover)
   }
 
