@@ -180,3 +180,26 @@ pub spec fn is_ready_by(db: State, today: Date, run: Int, day: Date) -> Bool {
   place = order(db).find(run) else return true
   done_on(db, today, place + 1) <= day.day_number()
 }
+
+// ## What the plan mustn't ask for
+
+// Nobody has to load or unload on a day off, dry through a shutdown, or load a hot kiln.
+pub proof fn plan_keeps_the_calendar(db: State, today: Date, place: Size) {
+  require place < order(db).size
+
+  spec start = starts_on(db, today, place)
+  spec ready = done_on(db, today, place + 1)
+  claim calendar(db).is_working(start) and calendar(db).is_working(ready)
+  claim every day in start..=ready {
+    every gap in calendar(db).gaps { not (gap.is_shutdown and gap.first <= day <= gap.last) }
+  }
+
+  claim every run: Int { frees_kiln_on(db, today, run) <= start }
+  claim every earlier in 0..place {
+    if run_days(db, order(db)[earlier]) > 0 {
+      done_on(db, today, earlier + 1) + db.routine.changeover <= start
+    }
+  }
+
+  if place > 0 { plan_keeps_the_calendar(db, today, place - 1) }
+}

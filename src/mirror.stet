@@ -50,6 +50,14 @@ pub proof fn dates_agree(queue: Queue, db: State, today: Date, count: Size) {
   }
 }
 
+pub proof fn starts_agree(queue: Queue, db: State, today: Date, place: Size) {
+  require mirrors(queue, db, today) and place < queue.runs.size
+  claim queue.starts_on(place) == forecast.starts_on(db, today, place)
+
+  dates_agree(queue, db, today, place)
+  lengths_agree(db, queue.runs[place])
+}
+
 pub proof fn lateness_agrees(queue: Queue, db: State, today: Date, place: Size) {
   require mirrors(queue, db, today) and place < queue.runs.size
   claim queue.is_on_time(place) == forecast.is_on_time(db, today, place)

@@ -106,6 +106,7 @@ pub fn spans(db: State, today: Date) -> Map<Int, Span> {
   spec order = forecast.order(db)
   claim every place in 0..order.size {
     result.get(order[place]) is some(span)
+      and span.start.day_number() == forecast.starts_on(db, today, place)
       and span.ready.day_number() == forecast.done_on(db, today, place + 1)
   }
 
@@ -115,10 +116,13 @@ pub fn spans(db: State, today: Date) -> Map<Int, Span> {
   for place, slot in waiting.slots() {
     invariant every done in 0..place {
       found.get(order[done]) is some(span)
+        and span.start.day_number() == forecast.starts_on(db, today, done)
         and span.ready.day_number() == forecast.done_on(db, today, done + 1)
     }
 
     proof mirror.dates_agree(waiting, db, today, place + 1)
+    proof mirror.starts_agree(waiting, db, today, place)
+    proof time.date_round_trip_from_day(slot.start)
     proof time.date_round_trip_from_day(slot.ready)
     found[waiting.runs[place].number] = Span.of(slot)
   }

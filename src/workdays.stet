@@ -1,6 +1,6 @@
 // Which days are worked, and when the calendar lets a run go into the kiln and come out. Nothing
 // here knows about the store. Days are counted from 1970, as `time.Date.day_number` gives them.
-import time { DayNumber }
+import time { Date, DayNumber }
 import ./records { Closure, Routine }
 
 // A closure's days, with both ends included.
@@ -25,6 +25,11 @@ pub data Calendar { routine: Routine, gaps: List<Gap> }
 pub spec fn Calendar.is_working(self, day: Int) -> Bool {
   (any weekday in @routine.weekdays { (day - (weekday - 4)).floor_mod(7) == 0 })
     and every gap in @gaps { day < gap.first or gap.last < day }
+}
+
+// That counts weekdays as Stet's own dates do.
+pub proof fn Calendar.weekdays_agree(self, day: Date) {
+  claim if @is_working(day.day_number()) { @routine.weekdays.has(day.weekday()) }
 }
 
 // Whether no day from `start` to `ready`, both included, is in a shutdown.
