@@ -49,6 +49,10 @@ export mutation change_routine(
   accepted_warning: Text,
   details: Edit<RoutineDetails>,
 ) -> RoutineDetails {
+  claim if succeeds {
+    delays.was_warned(old db, db, (old db).today(tx.now), accepted_warning)
+  }
+
   edited = details.over(RoutineDetails(db.routine))
   today = db.today(tx.now)
   late_before = delays.lateness(db, today)
@@ -70,6 +74,10 @@ export mutation add_closure(
   accepted_warning: Text,
   details: ClosureDetails,
 ) -> Int {
+  claim if succeeds {
+    delays.was_warned(old db, db, (old db).today(tx.now), accepted_warning)
+  }
+
   ClosureDetails { name, kind, first_day, last_day } = details
   today = db.today(tx.now)
   check_last_day(last_day, first_day, today)
@@ -95,10 +103,15 @@ fn check_last_day(last_day: Date, first_day: Date, today: Date) {
 }
 
 // This only ever brings dates forward, so there's no warning to accept.
-export mutation remove_closure(_: Staff, edit db: State, id: Int) {
+export mutation remove_closure(_: Staff, edit db: State, edit tx: Tx, id: Int) {
+  claim if succeeds { delays.was_warned(old db, db, (old db).today(tx.now), "") }
+
   if not db.closures.has(id) {
     fail calls.not_found("That closure has already been removed.")
   }
 
+  today = db.today(tx.now)
+  late_before = delays.lateness(db, today)
   db.closures.remove(id)
+  delays.settle(db, edit tx, today, late_before, "")
 }

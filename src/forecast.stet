@@ -181,6 +181,29 @@ pub spec fn is_ready_by(db: State, today: Date, run: Int, day: Date) -> Bool {
   done_on(db, today, place + 1) <= day.day_number()
 }
 
+pub spec fn is_unfinished(db: State, run: Int) -> Bool {
+  db.runs.row(run)?.stage is some(:queued | :drying(_, _, _))
+}
+
+// When an unfinished run will be ready.
+pub spec fn ready_on(db: State, today: Date, run: Int) -> Int {
+  if db.runs.row(run)?.stage is some(:drying(_, due_on, _)) {
+    return comes_out_on(db, today, due_on)
+  }
+
+  done_on(db, today, (order(db).find(run) else 0) + 1)
+}
+
+// How long after its date a lot that's queued or drying will be ready. For any other, this is 0.
+pub spec fn days_late(db: State, today: Date, number: Int) -> Int {
+  opaque
+
+  lot = db.lots.row(number) else return 0
+  run = lot.run else return 0
+  if not is_unfinished(db, run) { return 0 }
+  max(0, ready_on(db, today, run) - lot.needed_by.day_number())
+}
+
 // ## What the plan mustn't ask for
 
 // Nobody has to load or unload on a day off, dry through a shutdown, or load a hot kiln.

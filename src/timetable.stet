@@ -110,14 +110,28 @@ pub fn spans(db: State, today: Date) -> Map<Int, Span> {
       and span.ready.day_number() == forecast.done_on(db, today, place + 1)
   }
 
+  claim every run: Int {
+    if result.get(run) is some(span) {
+      forecast.is_unfinished(db, run)
+        and span.ready.day_number() == forecast.ready_on(db, today, run)
+    } else {
+      not forecast.is_unfinished(db, run)
+    }
+  }
+
   var found = Map<Int, Span>()
   if drying_run(db, today) is some((number, span)) { found[number] = span }
+  spec in_the_kiln = found
   waiting = queue(db, today)
   for place, slot in waiting.slots() {
     invariant every done in 0..place {
       found.get(order[done]) is some(span)
         and span.start.day_number() == forecast.starts_on(db, today, done)
         and span.ready.day_number() == forecast.done_on(db, today, done + 1)
+    }
+
+    invariant every run: Int {
+      forecast.is_queued(db, run) or identical(found.get(run), in_the_kiln.get(run))
     }
 
     proof mirror.dates_agree(waiting, db, today, place + 1)
