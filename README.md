@@ -1,18 +1,18 @@
 # Kiln Loads
 
-A planner for a shared timber drying kiln. The kiln master sets drying days, queues runs, and records when they start and finish. A buyer describes a lot, sees which runs it can join and how far it would push the others back, and picks one. [NOTES.md](NOTES.md) has the rules.
+A planner for a shared timber drying kiln. The kiln master sets drying days and the kiln's calendar, queues runs, and records when they start and finish. A buyer describes a lot, sees which runs it can join and how far it would push the others back, and picks one. [NOTES.md](NOTES.md) has the rules.
 
 A start can be recorded days afterward. The kiln master is then asked about any lot that joined on or after that date, since it may have missed the doors. That's only asked as the start is recorded. Revising a start to an earlier day asks nothing, as no lot can leave by then, so a lot that joined after the revised day still counts as in the kiln.
 
     ADMIN_EMAIL=you@example.com ADMIN_PASSWORD=a-long-password stet run --watch
 
-Open http://127.0.0.1:8081 and sign in with those. Set the time zone, add some kinds of board, and queue a run. Invite each buyer at /people, and `stet run` prints the mail that it would send them. An admin can do all that a kiln master can, and gives that role at /people. Admins can demote or disable each other.
+Open http://127.0.0.1:8081 and sign in with those. Set the time zone and the calendar, add some kinds of board, and queue a run. Invite each buyer at /people, and `stet run` prints the mail that it would send them. An admin can do all that a kiln master can, and gives that role at /people. Admins can demote or disable each other.
 
 To check a change, run `stet prove --thorough` and `stet test --thorough --scripts`. The tests need Node 22.15 or later, and Chromium.
 
 ## What's proved, and what's tested
 **Proved for every mutation,** including any that's added later, and checked again on every change (src/state.stet):
-- A lot joins a run, or moves to one, only if every lot in that run and later ones will meet its date.
+- A lot joins a run, or moves to one, only if every lot in that run and later ones will meet its date, going by the calendar.
 - A lot is never given a sooner date that its run would miss.
 - A drying run is never planned shorter than its slowest lot needed when its start was recorded, whatever the drying days are since. The kiln master can still record that it finished early.
 - A lot that joins a run, or moves to one, is dated with the kiln's today, and nothing else changes that day.
@@ -22,14 +22,16 @@ To check a change, run `stet prove --thorough` and `stet test --thorough --scrip
 - No lot joins or leaves a started run, and nothing in one of its lots changes, not even the job.
 - Buyers add, change, move and withdraw only their own lots. The kiln master can take someone else's out of a queued run and give a reason, but can't move or delete it, or change its boards, date or job.
 - Each lot has notes, which hold its job and that reason, and their owner is the lot's buyer.
-- Only a kiln master or an admin changes drying days, or plans and records runs. No kind is deleted.
+- Only a kiln master or an admin changes drying days or the calendar, or plans and records runs. No kind is deleted.
 - Only one run is drying at a time, and a run never goes back from drying to queued, or from finished to drying.
 
 **Proved of today's calls:**
 - A new lot is accepted exactly when its kind is offered, its date hasn't passed, its run is queued and has room, and the dates above are kept. It's saved with the kind, bundles and date that were asked for, and no other lot changes (src/lots.stet).
 - A lot can be withdrawn exactly when it's the caller's and in no started run. It moves exactly when that's so, and the other run is queued, has room and keeps the dates.
 - A lot that's added or moved never makes another queued lot late that was on time (src/lot_edits.stet).
-- The queue is built from just the saved runs and lots, in the right order, and gives each queued run the right ready date (src/timetable.stet). No two queued runs overlap, and none starts before its earliest day or before the kiln is free (src/schedule.stet).
+- The queue is built from just the saved runs and lots, in the right order, and gives each queued run the right start, and each unfinished run the right ready date (src/timetable.stet). No two queued runs overlap, and none starts before its earliest day or before the kiln is free (src/schedule.stet).
+- Every queued run is planned to start and be ready on working days, with no day of a shutdown in between. It starts after the changeover of each run with lots that's before it, whether that's queued, drying or finished (src/forecast.stet). It gets the first such day (src/workdays.stet).
+- A change to the calendar only makes a queued or drying lot late, or later, if its caller quoted a warning that has that lot and its days. Each call checks that before it saves (src/calendar.stet).
 - Only the first queued run starts, never empty, and it's due when its slowest lot is dry (src/recording.stet).
 - A start only lists lots as confirmed if its caller quoted the question about just those lots (src/recording.stet).
 - Only one function gives out a lot's notes, and it gives them to just its buyer, kiln masters and admins (src/access.stet). For anyone else, no query about runs, lots or offers replies or refuses differently because of what's in them (src/privacy.stet).
@@ -37,27 +39,28 @@ To check a change, run `stet prove --thorough` and `stet test --thorough --scrip
 **Checked by the compiler** (src/main.stet): no code signs anyone up or adds an account directly, and only the staff's call invites people. That lists the ways that Stet's library has today to make an account, so look again after upgrading Stet.
 
 **Where the proofs stop:**
-- src/forecast.stet defines the order, the room and the dates from the saved rows. The proofs take it as right, so read it against NOTES.md. They also take `State.today`, the roles' ranks and `Stage.recorded_on` as right.
+- src/forecast.stet defines the order, the room and the dates from the saved rows, and the first half of src/workdays.stet defines working days and when a run may start. The proofs take those as right, so read them against NOTES.md. They also take `State.today`, `Gap.of`, the roles' ranks and `Stage.recorded_on` as right.
 - They take it that the server's clock never goes back a day.
 - They rely on Stet's store, and on its word for who is calling. They don't cover a call that panics, which gets a 500 and saves nothing.
 - They're about this build's changes. Rows that another build saved are only checked at a start, for their loads, their notes' owners, and one run drying. A lot from before days of joining were kept is never asked about, and a run that was drying then has the length that it had as its least.
 
 **Checked on every change, but not proved for every mutation:** that a run's load fits its capacity, and that only a kiln master or an admin sets the time zone or someone else's name.
 
-**Only tested:** that no reply gives away whose a lot is, and that no mutation's reply gives away its notes; the screens, their figures and the runs that they offer; that the other valid changes are accepted; the kiln master's warnings; the wording of the question at a start, and that the page waits for an answer; that old data opens; that recorded runs don't overlap, and the other limits on their days; time zones, mail and accounts. The tests break each rule on purpose, and include old screens, races, lost replies and crashes. They also play random seasons, with several buyers and a kiln master, against a plain model.
+**Only tested:** that no reply gives away whose a lot is, and that no mutation's reply gives away its notes; the screens, their figures and the runs that they offer; that the other valid changes are accepted; that the calendar is saved as it was entered, the limits on a new closure's last day, and that no recording is refused because of the calendar; what the screens say about shutdowns; the kiln master's other warnings; the wording of the warnings and of the question at a start, and that the page waits for an answer; that old data opens; that recorded runs don't overlap, and the other limits on their days; time zones, mail and accounts. The tests break each rule on purpose, and include old screens, races, lost replies and crashes. They also play random seasons, with several buyers and a kiln master, against a plain model.
 
 ## Where things are
 | | |
 |-|-|
 | src/schedule.stet | The heart of it: run lengths, dates, and whether a lot fits |
-| src/timetable.stet | Builds its queue from the saved rows |
+| src/workdays.stet | Working days, and when the calendar lets a run go in and come out |
+| src/timetable.stet | Builds the schedule's queue from the saved rows |
 | src/records.stet, state.stet, rules.stet, date_rules.stet, access.stet | What's saved, how it may change, and who may see it |
-| src/kinds.stet, planning.stet, recording.stet, lots.stet | What people do |
+| src/kinds.stet, calendar.stet, planning.stet, recording.stet, lots.stet | What people do |
 | src/board.stet, offers.stet | What the screens read |
 | src/forecast.stet, mirror.stet, lot_edits.stet, privacy.stet | Definitions and proofs, which never run |
 | site/src/ | The page, which starts in app.stet |
 
-The page uses Stet's look, data tables, sortable list, dialogs, menus, tabs, toasts, tooltips and combobox. Two parts were left where they might have fitted. A run's card lists its few lots as links, since a data table's header and sorting on every card would crowd it. The kind of board is a plain select and not a combobox, since a workshop has few kinds. The timeline and the kiln are drawn by hand, as there's no part for charts.
+The page uses Stet's look, data tables, sortable list, dialogs, menus, tabs, toasts, tooltips and combobox. Two parts were left where they might have fitted. A run's card lists its few lots as links, since a data table's header and sorting on every card would crowd it. The kind of board is a plain select and not a combobox, since a workshop has few kinds. The working weekdays are seven checkboxes and not a MultiSelect, so that the whole week shows. The timeline and the kiln are drawn by hand, as there's no part for charts.
 
 ## Putting it online
 Stet's pages are experimental, and `stet doc KNOWN.pages` lists their known bugs.
@@ -69,4 +72,4 @@ For a hosting service, run `stet release --verify --target x86_64-linux-gnu` and
 - ADMIN_EMAIL and ADMIN_PASSWORD add an admin. Use an address that's yours, since its mail can reset the password. If no admin can sign in, a new address adds another.
 - SMTP is the mail relay's HOST:PORT, and SMTP_LOGIN is user:password@HOST if it needs a login. MAIL_FROM is the sender's address, and SITE_URL is where a mail's links lead. Nobody can be invited without these.
 
-Back the data up before you upgrade from a release that had no days of joining. That release can't open what this one saves.
+Back the data up before you upgrade from a release that had no calendar. That release can't open what this one saves. Every date stays as it was until the calendar is changed. Earlier releases asked for loading and cooling to be counted in each kind's drying days, so take those out when you set a changeover.

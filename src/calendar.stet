@@ -102,7 +102,8 @@ fn check_last_day(last_day: Date, first_day: Date, today: Date) {
   }
 }
 
-// This only ever brings dates forward, so there's no warning to accept.
+// This only ever brings dates forward, so there's no warning to accept. `settle` makes sure of
+// that.
 export mutation remove_closure(_: Staff, edit db: State, edit tx: Tx, id: Int) {
   claim if succeeds { delays.was_warned(old db, db, (old db).today(tx.now), "") }
 
