@@ -7,14 +7,20 @@ import ./forecast
 import ./records { Lot, the_kiln, the_queue }
 import ./state { State }
 
+// More bundles or a slower kind count as joining, or a lot could get in small and then grow.
 pub fn joins_keep_dates(before: State, after: State, now: Moment) -> Bool {
-  after.lots.all_new_values(
-    before.lots,
-    lot => (lot.run, lot.kind, lot.bundles),
-    ((run, _, _)) => {
-      meets_dates_from(after, run else return true, after.today(now))
-    },
-  )
+  after.lots.all_changes(before.lots, (_, old_lot, new_lot) => {
+    lot = new_lot else return true
+    run = lot.run else return true
+    (old_lot is some(was) and takes_no_more(after, was, lot))
+      or meets_dates_from(after, run, after.today(now))
+  })
+}
+
+fn takes_no_more(db: State, was: Lot, lot: Lot) -> Bool {
+  lot.run == was.run
+    and lot.bundles <= was.bundles
+    and (lot.kind == was.kind or db.kind(lot.kind).days <= db.kind(was.kind).days)
 }
 
 // A late lot closes runs to everyone, so a buyer mustn't make their own lot late.

@@ -212,6 +212,15 @@ test "the kiln master can take a lot out of a queued run, and do nothing else to
   expect broken_by_lot(master, 2, oak_lot(ann, 1, needed_by: 65)) == only_own_lots
 }
 
+test "only a lot's own buyer changes its kind or bundles" {
+  var before = sample_state()
+  before.kinds.put(2, Kind { name: "Pine", days: 7 })
+  (kind, bundles) = each((2, 1), (1, 2))
+  corrected = Lot { ..oak_lot(ann, each(some(2), none), needed_by: 65), kind, bundles }
+  expect broken_by_lot(ann, 2, corrected, before) is none
+  expect broken_by_lot(each(bo, master), 2, corrected, before) == only_own_lots
+}
+
 const true_loads = "a run's load is the sum of its lots' bundles"
 
 test "a run's load is the sum of its lots' bundles" {
@@ -287,6 +296,29 @@ test "a lot joins a run only if every lot in that run and later ones meets its d
   var before = sample_state()
   force_lot(edit before, 9, oak_lot(bo, each(some(2), none)))
   expect broken_by_lot(bo, 9, oak_lot(bo, 1), before) == rule
+}
+
+test "more bundles or a slower kind count as joining, and fewer or a kind that's no slower don't" {
+  rule = "a lot joins a run only if every lot in that run and later ones meets its date"
+  var before = sample_state()
+  for (id, days) in [(2, 27), (3, 28), (4, 29)] { before.kinds.put(id, Kind { name: "Elm", days }) }
+  lot = Lot { ..oak_lot(bo, each(1, 2)), bundles: 5 }
+  force_lot(edit before, 9, lot)
+  force_lot(edit before, 2, oak_lot(ann, 2))
+  expect broken_by_lot(bo, 9, Lot { ..lot, kind: 4, bundles: 6 }, before) is none
+
+  force_lot(edit before, 2, oak_lot(ann, 2, needed_by: 1))
+  for (kind, bundles) in [(1, 4), (2, 5), (3, 5), (2, 4)] {
+    expect broken_by_lot(bo, 9, Lot { ..lot, kind, bundles }, before) is none
+  }
+
+  for (kind, bundles) in [(1, 6), (4, 5), (2, 6), (4, 4)] {
+    expect broken_by_lot(bo, 9, Lot { ..lot, kind, bundles }, before) == rule
+  }
+
+  // A lot that shrinks as it moves is still joining.
+  other_run = if lot.run == 1 { 2 } else { 1 }
+  expect broken_by_lot(bo, 9, Lot { ..lot, run: other_run, bundles: 4 }, before) == rule
 }
 
 // Day 0 is a Thursday. With the calendar untouched, run 2 is ready on day 38, or on day 28 once run
