@@ -26,6 +26,7 @@ test "each route keeps users apart" with scenarios {
     :shared("/_calls/offers/for_new_lot"),
     :shared("/_calls/lots/add"),
     :shared_input("/_calls/lots/move_to", "run"),
+    :shared_input("/_calls/lots/change", "bundles"),  // a count, which can look like an id
   ])
 }
 
@@ -93,7 +94,7 @@ fn fill_the_kiln(master: TestClient, buyer: TestClient, job: Str, reason: Str) -
 // and run 1, and guess one world's secret where a call lets them.
 fn pry(bo: TestClient) {
   boards = Boards { kind: oak, bundles: 1, needed_by: on("12-01") }
-  guess = LotDetails { needed_by: on("03-10"), job: "Shelves" }
+  guess = LotDetails { kind: pine, bundles: 2, needed_by: on("03-10"), job: "Shelves" }
   listed = [1, 2].map(number => ListedLot { number, joined_on: on("03-01") })
   loading = Seen.of(LoadingList { run: 1, lots: listed, days: 7 })
   dates = DryingDates { started_on: on("03-01"), due_on: on("03-08") }
@@ -149,7 +150,7 @@ fn use_the_kiln(master: TestClient, buyer: TestClient, name: Str) {
   master.send(Server.kinds.add("Kind {master.send(Server.kinds.list()).size}", 7))
   run = master.send(Server.planning.add_run(RunPlan { capacity: 500 }))
 
-  details = LotDetails { needed_by: on("12-01"), job: "Chairs for {name}" }
+  details = LotDetails { kind: pine, bundles: 1, needed_by: on("12-01"), job: "Chairs for {name}" }
   lot = buyer.send(adding(run, pine, 1, "12-01", job: details.job))
   _ = buyer.send(Server.lots.change(lot, Edit.of(details, details)))
   master.send(Server.lots.take_out(lot, run, "No boards from {name}"))

@@ -6,22 +6,17 @@ import ../share/codes
 import ./account { joined }
 import ./board
 import ./helpers {
-  adding, closing, dates_seen_by, larch, oak, on, pine, set_up_kiln, setting_routine, starting,
-  weekday_kiln,
+  adding, changing, closing, dates_seen_by, larch, oak, on, pine, set_up_kiln, setting_routine,
+  starting, weekday_kiln,
 }
 import ./lot_mail { mail_to }
-import ./lots { LotDetails }
+import ./lots
 import ./main { play }
 import ./people { invited }
 import ./planning
 import ./recording { DryingDates }
 
 with scenarios
-
-fn redating(lot: Int, was: Str, day: Str) -> ExportCall<LotDetails> {
-  details = LotDetails { needed_by: on(was), job: "" }
-  Server.lots.change(lot, Edit.of(details, LotDetails { ..details, needed_by: on(day) }))
-}
 
 fn closure_names(person: TestClient) -> List<Text> {
   person.send(Server.calendar.current()).closures.map(it => it.closure.name)
@@ -47,7 +42,7 @@ test "joining, moving and sooner dates go by the ready day, and a run is due whe
     expect ann.send(adding(1, larch, 1, "03-14")) fails e
       and e.message == "Your lot can't join run 1. Your lot wouldn't be ready until Mar 15, 2027."
     lot = ann.send(adding(1, larch, 1, "03-15"))
-    expect ann.send(redating(lot, "03-15", "03-13")) fails e
+    expect ann.send(changing(ann, lot, needed_by: "03-13")) fails e
       and e.message == "Run 1 won't be ready until Mar 15, 2027."
     other = ann.send(adding(1, pine, 1, "03-23"))
     expect ann.send(Server.lots.move_to(other, 2)) fails e
@@ -82,7 +77,7 @@ test "a lot that couldn't come out before a shutdown puts its whole run back" {
       and e.message.ends_with(
         "Lot 1 in run 1 is needed by Apr 4, 2027, and wouldn't be ready until Apr 5, 2027."
       )
-    _ = ann.send(redating(1, "04-04", "04-05"))
+    _ = ann.send(changing(ann, 1, needed_by: "04-05"))
     lot = bo.send(adding(1, larch, 1, "12-01"))
     expect dates_seen_by(bo)[0] == "1: 03-22 04-05"
     bo.send(Server.lots.withdraw(lot))

@@ -1,12 +1,10 @@
 // The calendar's screen, and what the other screens say about it.
-import calls { Edit }
 import test_tabs { BrowserTab, css }
 import server/scenarios { anonymous, checkpoint, wait }
 import ./account { joined }
 import ./calendar
-import ./helpers { adding, closing, dates_seen_by, larch, oak, on, pine, starting, weekday_kiln }
+import ./helpers { adding, changing, closing, dates_seen_by, larch, oak, on, pine, starting, weekday_kiln }
 import ./lot_mail { mail_to }
-import ./lots { LotDetails }
 import ./main { play }
 import ./new_lot_page { describe_lot }
 import ./offers
@@ -240,12 +238,7 @@ test "an offer says so if the lot would put that run back until after a shutdown
       would_wait,
     ]
 
-    details = LotDetails { needed_by: on("04-04"), job: "" }
-    _ = ann.send(Server.lots.change(1, Edit.of(details, LotDetails {
-      ..details,
-      needed_by: on("04-05"),
-    })))
-
+    _ = ann.send(changing(ann, 1, needed_by: "04-05"))
     wait(3s)
     expect tab.texts(css(".offer:first-child div > *")) == [
       "Run 1, ready Apr 5",

@@ -6,9 +6,11 @@ import server/scenarios { TestClient, checkpoint, wait }
 import ../share/codes
 import ./account { joined }
 import ./board
-import ./helpers { People, adding, loading_list, oak, on, pine, runs_seen_by, set_up_kiln }
+import ./helpers {
+  People, adding, changing, loading_list, oak, on, pine, runs_seen_by, set_up_kiln,
+}
 import ./lot_mail { mail_to }
-import ./lots { LotDetails }
+import ./lots
 import ./main { play }
 import ./recording { DryingDates }
 import ./time_zone
@@ -72,19 +74,14 @@ test "nothing is asked about a start that's refused for another reason" {
   })
 }
 
-test "moving counts as joining, and a new job or date doesn't" {
+test "moving counts as joining, and a new kind, count, job or date doesn't" {
   play(() => {
     (master, ann, bo) = (set_up_kiln(runs: 2), joined("ann"), joined("bo"))
     _ = ann.send(adding(1, pine, 4, "06-01"))
     _ = ann.send(adding(2, pine, 1, "06-01"))
     wait(24h * 3)
     _ = bo.send(adding(1, oak, 2, "06-01"))
-    details = LotDetails { needed_by: on("06-01"), job: "" }
-    _ = ann.send(Server.lots.change(1, Edit.of(details, LotDetails {
-      needed_by: on("06-02"),
-      job: "Bed",
-    })))
-
+    _ = ann.send(changing(ann, 1, kind: oak, bundles: 5, needed_by: "06-02", job: "Bed"))
     wait(24h)
     ann.send(Server.lots.move_to(2, 1))
     expect master.send(starting_on(master, "03-03")) fails e

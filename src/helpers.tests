@@ -6,7 +6,7 @@ import ./account { joined, signed_in }
 import ./board
 import ./calendar { ClosureDetails, RoutineDetails }
 import ./kinds
-import ./lots
+import ./lots { LotDetails }
 import ./offers { Boards }
 import ./planning { RunPlan }
 import ./recording { DryingDates, ListedLot, LoadingList }
@@ -94,6 +94,30 @@ pub fn busy_kiln() -> People {
 
 pub fn adding(run: Int, kind: Int, bundles: Int, needed_by: Str, job: Str = "") -> ExportCall<Int> {
   Server.lots.add(run, Boards { kind, bundles, needed_by: on(needed_by) }, job)
+}
+
+// What a lot's form opens with, for this person.
+pub fn details_of(person: TestClient, number: Int) -> LotDetails {
+  lot = person.send(Server.board.one_lot(number))
+  LotDetails { kind: lot.kind, bundles: lot.bundles, needed_by: lot.needed_by, job: lot.job }
+}
+
+// The call that changes just what's given, from the lot that this person sees now.
+pub fn changing(
+  person: TestClient,
+  number: Int,
+  kind: Int? = none,
+  bundles: Int? = none,
+  needed_by: Str? = none,
+  job: Str? = none,
+) -> ExportCall<LotDetails> {
+  was = details_of(person, number)
+  Server.lots.change(number, Edit.of(was, LotDetails {
+    kind: kind else was.kind,
+    bundles: bundles else was.bundles,
+    needed_by: needed_by.map(day => on(day)) else was.needed_by,
+    job: job else was.job,
+  }))
 }
 
 // The call that starts a run with the lots that this person sees in it now, and confirms them all.

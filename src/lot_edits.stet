@@ -183,41 +183,3 @@ proof fn earlier_runs_are_no_later(
     )
   }
 }
-
-// ## Changing a date
-
-pub spec fn has_same_boards(before: State, after: State) -> Bool {
-  every number: Int {
-    after.lots.row(number)?.run == before.lots.row(number)?.run
-      and after.lots.row(number)?.kind == before.lots.row(number)?.kind
-  }
-}
-
-pub proof fn redating_moves_no_run(before: State, after: State, today: Date) {
-  require has_same_plans(before, after) and has_same_boards(before, after)
-  claim every run: Int {
-    every day: Date {
-      forecast.is_ready_by(after, today, run, day) == forecast.is_ready_by(before, today, run, day)
-    }
-  }
-
-  same_plans_keep_the_order(before, after, today)
-  prove every count in 0..=forecast.order(before).size {
-    forecast.done_on(after, today, count) == forecast.done_on(before, today, count)
-  } by {
-    first_runs_stay(before, after, today, count)
-  }
-}
-
-proof fn first_runs_stay(before: State, after: State, today: Date, count: Int) {
-  require has_same_plans(before, after) and has_same_boards(before, after)
-  claim forecast.free_after(after, today, count) == forecast.free_after(before, today, count)
-  claim forecast.done_on(after, today, count) == forecast.done_on(before, today, count)
-
-  same_plans_keep_the_order(before, after, today)
-  prove every run: Int {
-    forecast.run_days(after, run) == forecast.run_days(before, run)
-  }
-
-  if count > 0 { first_runs_stay(before, after, today, count - 1) }
-}

@@ -8,12 +8,12 @@ import ./forecast
 import ./lot_edits
 import ./lot_mail
 import ./offers { Boards }
-import ./records { JobName, Lot, LotNotes, Reason, Run }
+import ./records { Bundles, JobName, Lot, LotNotes, Reason, Run }
 import ./state { State }
 import ./timetable
 import ./wording
 
-pub data LotDetails { needed_by: Date, job: JobName }
+pub data LotDetails { kind: Int, bundles: Bundles, needed_by: Date, job: JobName }
 
 // Returns the new lot's number.
 export mutation add(
@@ -57,6 +57,8 @@ spec fn may_add(db: State, today: Date, run: Int, number: Int, boards: Boards) -
     and lot_edits.may_join(db, today, run, number, boards)
 }
 
+// The lot is checked once it's changed, so a new date is judged by the new kind. A refusal saves
+// nothing.
 export mutation change(
   user: User,
   edit db: State,
@@ -66,14 +68,49 @@ export mutation change(
 ) -> LotDetails {
   lot = access.own_waiting_lot(db, tx.user_id, number)
   notes = notes_of(db, user, number)
-  edited = details.over(LotDetails { needed_by: lot.needed_by, job: notes.job })
-  today = db.today(tx.now)
-  if edited.needed_by < lot.needed_by { check_sooner_date(db, lot, edited.needed_by, today) }
+  edited = details.over(LotDetails(lot, notes.job))
+  LotDetails { kind, bundles, needed_by, job } = edited
+  if kind != lot.kind { check_is_offered(db, kind) }
+  if bundles > lot.bundles { check_has_room(db, lot, bundles) }
 
-  db.lots.put(number, Lot { ..lot, needed_by: edited.needed_by })
-  db.notes.put(number, Private(lot.buyer_id, LotNotes { ..notes, job: edited.job }))
-  proof lot_edits.redating_moves_no_run(old db, db, today)
+  db.lots.put(number, Lot { ..lot, kind, bundles, needed_by })
+  db.notes.put(number, Private(lot.buyer_id, LotNotes { ..notes, job }))
+  if lot.run is some(run) { add_to_load(edit db, run, bundles - lot.bundles) }
+
+  today = db.today(tx.now)
+  if needed_by < lot.needed_by { check_sooner_date(db, lot, needed_by, today) }
+  is_slower = db.kind(kind).days > db.kind(lot.kind).days
+  if lot.run is some(run) and (is_slower or bundles > lot.bundles) {
+    if offers.why_dates_are_missed(db, today, run, number) is some(reason) {
+      wanted = if is_slower { "a slower kind" } else { "more bundles" }
+      fail calls.invalid("Run {run} can't take {wanted}. {reason}")
+    }
+  }
+
   edited
+}
+
+fn LotDetails.new(lot: Lot, job: JobName) -> LotDetails {
+  LotDetails { kind: lot.kind, bundles: lot.bundles, needed_by: lot.needed_by, job }
+}
+
+fn check_is_offered(db: State, id: Int) {
+  kind = db.kinds.get(id) else fail calls.invalid("Choose a kind of board.", field: "kind")
+  if not kind.is_offered {
+    fail calls.invalid("The kiln master no longer takes {kind.name}.", field: "kind")
+  }
+}
+
+fn check_has_room(db: State, lot: Lot, bundles: Bundles) {
+  number = lot.run else return
+  run = db.run(number)
+  most = run.capacity - run.load + lot.bundles
+  if bundles > most {
+    fail calls.invalid(
+      "Run {number} only has room for {wording.bundles(most)} of this lot.",
+      field: "bundles",
+    )
+  }
 }
 
 // A late lot closes runs to everyone, so a buyer mustn't make their own lot late.

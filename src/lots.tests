@@ -2,7 +2,7 @@ import tasks
 import server/scenarios { anonymous, kill, start, wait }
 import ./account { joined }
 import ./board
-import ./helpers { adding, oak, on, pine, runs_seen_by, set_up_kiln, starting }
+import ./helpers { adding, changing, oak, on, pine, runs_seen_by, set_up_kiln, starting }
 import ./main { play }
 
 with scenarios
@@ -93,21 +93,16 @@ test "a lot is saved once, even if the server crashes or its disk fails" {
 
 // ## Changing and moving
 
-fn redating(number: Int, was: Str, now: Str) -> calls.ExportCall<LotDetails> {
-  details = LotDetails { needed_by: on(was), job: "" }
-  Server.lots.change(number, Edit.of(details, LotDetails { ..details, needed_by: on(now) }))
-}
-
 test "a later date lets a slow lot in, and then can't be brought back" {
   play(() => {
     (_, ann, bo) = (set_up_kiln(runs: 1), joined("ann"), joined("bo"))
     lot = ann.send(adding(1, pine, 1, "03-10"))
     expect bo.send(adding(1, oak, 1, "12-01")) fails e and e.message.contains("Lot 1 in run 1")
-    _ = ann.send(redating(lot, "03-10", "04-01"))
+    _ = ann.send(changing(ann, lot, needed_by: "04-01"))
     _ = bo.send(adding(1, oak, 1, "12-01"))
-    expect ann.send(redating(lot, "04-01", "03-28")) fails e
+    expect ann.send(changing(ann, lot, needed_by: "03-28")) fails e
       and e.message == "Run 1 won't be ready until Mar 29, 2027."
-    _ = ann.send(redating(lot, "04-01", "03-29"))
+    _ = ann.send(changing(ann, lot, needed_by: "03-29"))
   })
 }
 
@@ -116,7 +111,7 @@ test "a late lot can be given a later date, even one that it will still miss" {
     (_, ann) = (set_up_kiln(runs: 1), joined("ann"))
     lot = ann.send(adding(1, pine, 1, "03-08"))
     wait(72h)
-    _ = ann.send(redating(lot, "03-08", "03-09"))
+    _ = ann.send(changing(ann, lot, needed_by: "03-09"))
     expect ann.send(Server.board.one_lot(lot)).days_late == 2
   })
 }
@@ -126,9 +121,9 @@ test "a lot without a run can be needed today, but not yesterday" {
     (master, ann) = (set_up_kiln(runs: 1), joined("ann"))
     lot = ann.send(adding(1, pine, 1, "03-08"))
     master.send(Server.lots.take_out(lot, 1, "It never arrived."))
-    expect ann.send(redating(lot, "03-08", "02-28")) fails e
+    expect ann.send(changing(ann, lot, needed_by: "02-28")) fails e
       and e.message == "That day has already passed."
-    _ = ann.send(redating(lot, "03-08", "03-01"))
+    _ = ann.send(changing(ann, lot, needed_by: "03-01"))
   })
 }
 
@@ -141,7 +136,7 @@ test "a lot that moves is counted once, and keeps its place if it's refused" {
       and e.message.ends_with("room for 5 bundles.")
     ann.send(Server.lots.move_to(slow, 3))
     expect ann.send(Server.board.one_lot(slow)).days_pushed_back == 0
-    _ = ann.send(redating(quick, "12-01", "03-08"))
+    _ = ann.send(changing(ann, quick, needed_by: "03-08"))
     expect ann.send(Server.lots.move_to(slow, 1)) fails e and e.message.contains("Lot 2 in run 2")
     expect runs_seen_by(ann)
       == ["1: 0/10 03-01 03-01", "2: 5/10 03-01 03-08", "3: 6/10 03-08 04-05"]
@@ -168,13 +163,13 @@ test "a lot can't be touched by another buyer, or by anyone once its run has sta
   play(() => {
     (master, ann, bo) = (set_up_kiln(runs: 2), joined("ann"), joined("bo"))
     for run in [1, 2] { _ = ann.send(adding(run, pine, 1, "12-01")) }
-    expect bo.send(redating(1, "12-01", "12-02")) fails e and e.kind is :forbidden
+    expect bo.send(changing(bo, 1, needed_by: "12-02")) fails e and e.kind is :forbidden
     expect bo.send(Server.lots.move_to(1, 2)) fails e and e.kind is :forbidden
     expect bo.send(Server.lots.take_out(1, 1, "Mine")) fails e and e.kind is :forbidden
 
     master.send(starting(master, 1))
     shut = "Run 1 has already started"
-    expect ann.send(redating(1, "12-01", "12-02")) fails e and e.message.starts_with(shut)
+    expect ann.send(changing(ann, 1, needed_by: "12-02")) fails e and e.message.starts_with(shut)
     expect ann.send(Server.lots.move_to(1, 2)) fails e and e.message.starts_with(shut)
     expect ann.send(Server.lots.move_to(2, 1)) fails e and e.message.starts_with(shut)
     expect master.send(Server.lots.take_out(1, 1, "Oops")) fails e and e.message.starts_with(shut)

@@ -109,6 +109,15 @@ pub fn check_join(db: State, today: Date, run: Int, lot_number: Int, boards: Boa
   Span.of(joined.slots()[place]).ready
 }
 
+// For a lot that's already saved in this queued run. Gives none if every lot in that run and later
+// ones meets its date.
+pub fn why_dates_are_missed(db: State, today: Date, run: Int, lot_number: Int) -> Text? {
+  queue = timetable.queue(db, today)
+  place = queue.runs.find_where(it => it.number == run) else panic("a queued run is in the queue")
+  late = queue.late_lots(place)
+  if late.is_empty() { none } else { why_too_late(late, lot_number) }
+}
+
 // ## What the page shows
 
 // A queued run as it would be with the lot in the queue. `deadline` is its lots' soonest date.

@@ -188,8 +188,8 @@ fn Season.redate(edit self) {
   (needed_by, job) = (@some_date_for(number, lot), @some_job())
   tried = @with_lot(number, Lot { ..lot, needed_by, job })
   is_fair = needed_by >= lot.needed_by or tried.days_late(number) == 0
-  change =
-    Edit.of(LotDetails { needed_by: lot.needed_by, job: lot.job }, LotDetails { needed_by, job })
+  was = LotDetails { kind: lot.kind, bundles: lot.bundles, needed_by: lot.needed_by, job: lot.job }
+  change = Edit.of(was, LotDetails { ..was, needed_by, job })
   reply = @client(caller).post_call(Server.lots.change(number, change))
   @settle(reply, @kiln.may_change(caller, number) and is_fair, tried)
 }

@@ -5,7 +5,7 @@ import ../../src/lots { LotDetails }
 import ./forms { Field, FormButtons, FormDialog }
 
 pub view EditLotDialog(lot: ShownLot, on.close) {
-  var draft = Draft.of(LotDetails { needed_by: lot.needed_by, job: lot.job })
+  var draft = Draft.of(LotDetails { kind: lot.kind, bundles: lot.bundles, needed_by: lot.needed_by, job: lot.job })
 
   <FormDialog title="Change lot {lot.number}" on.close={on.close()}>
     <form
