@@ -119,6 +119,22 @@ test "a lot that leaves and comes back makes the kiln master look again" {
   })
 }
 
+// Lot 2 is oak, so neither correction changes the run's days.
+test "a lot whose kind or bundles are corrected makes the kiln master look again" {
+  play(() => {
+    People { master, ann, .. } = two_lots_in_run_1()
+    shutting = starting_on(master, "03-05")
+    (kind, bundles) = each((oak, 4), (pine, 3), (pine, 5))
+    _ = ann.send(changing(ann, 1, kind, bundles))
+    expect master.send(shutting) fails e and e.message.starts_with("This run's lots have changed")
+
+    // A date and a job aren't on the loading list.
+    looked_again = starting_on(master, "03-05")
+    _ = ann.send(changing(ann, 1, needed_by: "06-02", job: "Bed"))
+    master.send(looked_again)
+  })
+}
+
 test "revising a start asks nothing" {
   play(() => {
     master = two_lots_in_run_1().master
@@ -194,6 +210,21 @@ test "a lot that joins while the question is on the screen isn't confirmed by it
     expect master.send(Server.board.one_run(1)).status is :queued
     tab.click("Record the start")
     expect is_asking(tab, about_lots_2_and_3)
+  })
+}
+
+test "a start form shows a lot that's corrected while it's open, and stops once" with test_tabs {
+  play(() => {
+    People { master, ann, .. } = two_lots_in_run_1()
+    tab = master.open_tab("/")
+    tab.click("Start run 1")
+    _ = ann.send(changing(ann, 1, bundles: 7))
+    wait(3s)
+    tab.click("Record the start")
+    expect tab.has_text(css("dialog"), "changed") and tab.has_text(css("dialog"), "7 × Pine")
+    expect master.send(Server.board.one_run(1)).status is :queued
+    tab.click("Record the start")
+    expect tab.is_visible("Finish run 1")
   })
 }
 

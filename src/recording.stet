@@ -10,14 +10,14 @@ import ./delays
 import ./forecast
 import ./lot_mail
 import ./mirror
-import ./records { Run, the_kiln }
+import ./records { Lot, Run, the_kiln }
 import ./state { State }
 import ./timetable
 import ./wording
 
 // What the kiln master saw as they shut the doors.
 pub data LoadingList { run: Int, lots: List<ListedLot>, days: Int }
-pub data ListedLot { number: Int, joined_on: Date? }
+pub data ListedLot { number: Int, kind: Int, bundles: Int, joined_on: Date? }
 
 pub data DryingDates { started_on: Date, due_on: Date }
 
@@ -92,9 +92,11 @@ fn next_loading_list(db: State, today: Date, number: Int) -> LoadingList {
 
   if next.lots.is_empty() { fail calls.invalid("Run {number} has no lots to dry.") }
   proof mirror.lengths_agree(db, next)
-  lots = db.lots
-    .all_with_key(it => it.run, number)
-    .map(row => ListedLot { number: row.key(), joined_on: row.value().joined_on })
+  lots = db.lots.all_with_key(it => it.run, number).map(row => {
+    Lot { kind, bundles, joined_on, .. } = row.value()
+    ListedLot { number: row.key(), kind, bundles, joined_on }
+  })
+
   LoadingList { run: number, lots, days: next.days() }
 }
 
