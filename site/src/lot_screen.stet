@@ -6,6 +6,7 @@ import widgets/dialog
 import widgets/toasts
 import ../../src/account
 import ../../src/board { ShownLot }
+import ../../src/kinds { ListedKind }
 import ../../src/lots
 import ../../src/offers
 import ./labels { KindLabel, Margin, StatusBadge }
@@ -17,6 +18,7 @@ view LotScreen(number: Int) at "/lots/{number}" in Shell {
   live lot = await Server.board.one_lot(number)
   live kiln = await Server.board.current()
   live moves = await Server.offers.for_moving(number)
+  live listed = await Server.kinds.list()
   live is_master = await Server.account.is_master()
 
   action move_to(run: Int) {
@@ -29,7 +31,7 @@ view LotScreen(number: Int) at "/lots/{number}" in Shell {
   <title>"Lot {number}"</title>
   <header>
     <hgroup><h1>"Lot {number}"</h1><p>{describe_owner(@lot)}</p></hgroup>
-    <LotButtons lot={@lot} may_change={@moves is not none} is_master={@is_master}/>
+    <LotButtons lot={@lot} listed={@listed} may_change={@moves is not none} is_master={@is_master}/>
   </header>
   <LotNotice lot={@lot}/>
   <LotFigures lot={@lot} today={@kiln.today}/>
@@ -98,7 +100,7 @@ view LotFigures(lot: ShownLot, today: Date) {
   </dl>
 }
 
-view LotButtons(lot: ShownLot, may_change: Bool, is_master: Bool) {
+view LotButtons(lot: ShownLot, listed: List<ListedKind>, may_change: Bool, is_master: Bool) {
   var is_editing = false
 
   // This is the run as it was when the button was pressed, in case the buyer moves the lot
@@ -123,7 +125,7 @@ view LotButtons(lot: ShownLot, may_change: Bool, is_master: Bool) {
 
   <div class="row">
     if may_change {
-      <button on.click={@is_editing = true}>"Change date or job"</button>
+      <button on.click={@is_editing = true}>"Change this lot"</button>
       <button on.click={withdraw()}>"Withdraw"</button>
     }
     if is_master and lot.status is :queued {
@@ -131,7 +133,7 @@ view LotButtons(lot: ShownLot, may_change: Bool, is_master: Bool) {
     }
   </div>
   if @is_editing {
-    <EditLotDialog lot={lot} on.close={@is_editing = false}/>
+    <EditLotDialog lot={lot} listed={listed} on.close={@is_editing = false}/>
   }
   if @taking_out_of is some(run) {
     <TakeOutDialog lot={lot.number} run={run} on.close={@taking_out_of = none}/>
