@@ -95,7 +95,8 @@ fn fill_the_kiln(master: TestClient, buyer: TestClient, job: Str, reason: Str) -
 fn pry(bo: TestClient) {
   boards = Boards { kind: oak, bundles: 1, needed_by: on("12-01") }
   guess = LotDetails { kind: pine, bundles: 2, needed_by: on("03-10"), job: "Shelves" }
-  listed = [1, 2].map(number => ListedLot { number, kind: pine, bundles: 2, joined_on: on("03-01") })
+  listed =
+    [1, 2].map(number => ListedLot { number, kind: pine, bundles: 2, joined_on: on("03-01") })
   loading = Seen.of(LoadingList { run: 1, lots: listed, days: 7 })
   dates = DryingDates { started_on: on("03-01"), due_on: on("03-08") }
   for outsider in [copy bo, anonymous()] {

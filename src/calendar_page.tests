@@ -3,7 +3,9 @@ import test_tabs { BrowserTab, css }
 import server/scenarios { anonymous, checkpoint, wait }
 import ./account { joined }
 import ./calendar
-import ./helpers { adding, changing, closing, dates_seen_by, larch, oak, on, pine, starting, weekday_kiln }
+import ./helpers {
+  adding, changing, closing, dates_seen_by, larch, oak, on, pine, starting, weekday_kiln,
+}
 import ./lot_mail { mail_to }
 import ./main { play }
 import ./new_lot_page { describe_lot }

@@ -133,7 +133,13 @@ pub fn starting(person: TestClient, number: Int, day: Str = "03-01") -> ExportCa
 
 pub fn loading_list(person: TestClient, number: Int) -> LoadingList {
   run = person.send(Server.board.one_run(number))
-  lots = run.lots.map(lot => ListedLot { number: lot.number, kind: lot.kind, bundles: lot.bundles, joined_on: lot.joined_on })
+  lots = run.lots.map(lot => ListedLot {
+    number: lot.number,
+    kind: lot.kind,
+    bundles: lot.bundles,
+    joined_on: lot.joined_on,
+  })
+
   LoadingList { run: number, lots, days: run.days }
 }
 

@@ -7,7 +7,12 @@ import ./forms { Field, FormButtons, FormDialog }
 import ./labels
 
 pub view EditLotDialog(lot: ShownLot, listed: List<ListedKind>, on.close) {
-  var draft = Draft.of(LotDetails { kind: lot.kind, bundles: lot.bundles, needed_by: lot.needed_by, job: lot.job })
+  var draft = Draft.of(LotDetails {
+    kind: lot.kind,
+    bundles: lot.bundles,
+    needed_by: lot.needed_by,
+    job: lot.job,
+  })
 
   // A lot may keep a closed kind. One that's closed once it's chosen stays too, and is refused.
   live choices =

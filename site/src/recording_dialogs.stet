@@ -14,7 +14,12 @@ import ./late_warning { SaveButtons, warning_in }
 pub view StartDialog(run: ShownRun, today: Date, on.close) {
   live loading = LoadingList {
     run: run.number,
-    lots: run.lots.map(lot => ListedLot { number: lot.number, kind: lot.kind, bundles: lot.bundles, joined_on: lot.joined_on }),
+    lots: run.lots.map(lot => ListedLot {
+      number: lot.number,
+      kind: lot.kind,
+      bundles: lot.bundles,
+      joined_on: lot.joined_on,
+    }),
     days: run.days,
   }
 
