@@ -297,10 +297,41 @@ test "the timeline shades and names the closures that it reaches, and so does an
       describe_lot(master, pine, 1, "12-01")
     }
 
-    expect tab.texts(css(".closure"))
-      == ["Fair · Holiday, Mar 3", "Service · Shutdown, Mar 15 to Apr 30"]
+    expect tab.texts(css(".closure .words"))
+      == ["Fair", "Holiday, Mar 3", "Service", "Shutdown, Mar 15 to Apr 30"]
     expect band(tab, 1) == "left:9.52%;width:4.76%;" and band(tab, 2) == "left:66.67%;width:33.33%;"
     expect tab.count(css(".band.holiday")) == 1 and tab.count(css(".band.shutdown")) == 1
+  })
+}
+
+fn is_near(a: F64, b: F64) -> Bool { (a - b).abs() < 1.0 }
+
+test "a line leads from each closure's shading to its name, and no other comes between" {
+  play(() => {
+    master = weekday_kiln([(1, larch), (2, pine), (3, oak)])
+    _ = master.send(closing(:holiday, "03-15", "03-16", name: "Trade fair"))
+    _ = master.send(closing(:holiday, "03-26", "03-29", name: "Easter"))
+    _ = master.send(closing(:shutdown, "04-19", "04-23", name: "Yearly service"))
+    (tab, width) = (master.open_tab("/"), each(1280, 390))
+    tab.resize(width, 900)
+    expect tab.is_visible("Ready May 24")
+    bands = [1, 2, 3].map(n => tab.bounding_box(css(".band:nth-child({n})")))
+    lines = [1, 3, 5].map(n => tab.bounding_box(css(".leader:nth-child({n}) > i")))
+    for i, name in ["Trade fair", "Easter", "Yearly service"] {
+      (shading, line, row) = (bands[i], lines[i], ".closure:nth-child({2 * i + 2})")
+      mark = tab.bounding_box(css("{row} .extent"))
+      title = tab.bounding_box(css("{row} strong", text: name))
+      dates = tab.bounding_box(css("{row} span"))
+      expect shading.x < line.x < shading.x + shading.width
+      expect is_near(line.y, shading.y + shading.height) and is_near(line.y + line.height, mark.y)
+      expect is_near(title.x, shading.x) and mark.y < title.y < mark.y + 10.0
+
+      // The name and the dates take a line each.
+      for words in [title, dates] {
+        expect words.height < 20.0 and words.x + words.width <= F64(width)
+        expect not bands.any(it => it.overlaps(words)) and not lines.any(it => it.overlaps(words))
+      }
+    }
   })
 }
 

@@ -11,12 +11,15 @@
 .month, .today { position: absolute; padding-left: 0.35rem; white-space: nowrap }
 .month { top: 0; bottom: 1.4rem; border-left: 1px solid var(--border) }
 
+/* The word is before its line, out of the way of the lines that lead to the closures' names. */
 .today {
   top: 1.3rem;
   bottom: 0;
   display: flex;
   align-items: end;
-  border-left: 2px solid var(--primary-text);
+  translate: calc(2px - 100%);
+  padding-right: 0.35rem;
+  border-right: 2px solid var(--primary-text);
   color: var(--primary-text);
   font-weight: 600;
 }
@@ -28,17 +31,35 @@
   background: repeating-linear-gradient(135deg, #c2413a42 0 4px, #c2413a1a 4px 8px);
 }
 
-.closure {
-  position: relative;
-  margin-left: var(--names);
+/* The first row reaches up past "Today" to the foot of the bands. */
+.closures {
+  display: grid;
+  grid-template: 1.6rem / minmax(0, 1fr);
+  margin: -1.4rem 0.5rem 0 var(--names);
   color: var(--muted-foreground);
   font-size: 0.8em;
-  overflow-wrap: anywhere;
+  line-height: 1.3;
 }
 
-.closure > div { padding: 0.1rem 0.35rem }
+.closures > * { grid-column: 1 }
+.closures > .holiday { --ink: #5b8c9a }
+.closures > .shutdown { --ink: #c2413a }
+.leader { position: relative; grid-row-start: 1 }
+.leader > i { position: absolute; height: 100%; border-left: 1px solid var(--ink) }
+.closure { padding-bottom: 0.4rem }
 .closure strong { color: var(--foreground); font-weight: 550 }
-.closure.on-right { text-align: right }
+.extent { min-width: 2px; height: 4px; margin-bottom: 0.1rem; background: var(--ink) }
+
+/* Words start under their band. Near the edge, the space before them shrinks so that they fit. */
+.words { display: flex }
+
+.words > :last-child {
+  position: relative;
+  flex: none;
+  max-width: 100%;
+  background: var(--background);
+  overflow-wrap: anywhere;
+}
 
 .line {
   display: grid;

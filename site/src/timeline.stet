@@ -80,8 +80,14 @@ pub view Timeline(bars: List<Bar>, closures: List<ListedClosure>, today: Date) {
         <span class="today" style.left="{@scale.at(today)}%">"Today"</span>
       </div>
       for bar in bars { <Track bar={bar} scale={@scale} today={today}/> }
-      for band in @bands { <BandName band={band} today={today}/> }
     </div>
+    if not @bands.is_empty() {
+      <div class="closures">
+        for i, band in @bands {
+          <BandName band={band} row={@bands.size - i + 1} today={today}/>
+        }
+      </div>
+    }
     <figcaption>
       <span><i class="deadline"></i>"The first day that one of a run's lots is needed"</span>
       if bars.any(bar => bar.span != bar.was) {
@@ -91,20 +97,24 @@ pub view Timeline(bars: List<Bar>, closures: List<ListedClosure>, today: Date) {
   </figure>
 }
 
-// Each name has a line to itself, since closures may overlap, or be too narrow to write in. It runs
-// from its band toward the side that has more room.
-view BandName(band: Band, today: Date) {
+// Each name has a row to itself, since closures may overlap, or be too narrow to write in. A line
+// leads down to it from its band. The latest is on top, so that a name runs clear of the other
+// lines.
+view BandName(band: Band, row: Int, today: Date) {
   live closure = band.closure
-  live is_on_right = band.left + band.width / 2.0 > 50.0
 
-  <div class="closure" class.on-right={@is_on_right}>
-    <div
-      style.margin-left="{if @is_on_right { 0.0 } else { band.left }}%"
-      style.margin-right="{if @is_on_right { 100.0 - band.left - band.width } else { 0.0 }}%"
-    >
-      <strong>{@closure.name}</strong>
-      " · {labels.closure_kind(@closure.kind)}, {labels.day(@closure.first_day, today)}"
-      if @closure.last_day > @closure.first_day { " to {labels.day(@closure.last_day, today)}" }
+  <div class="leader {@closure.kind.name}" style.grid-row-end="{row}">
+    <i style.left="{band.left + band.width / 2.0}%"></i>
+  </div>
+  <div class="closure {@closure.kind.name}" style.grid-row-start="{row}">
+    <div class="extent" style.margin-left="{band.left}%" style.width="{band.width}%"></div>
+    <div class="words"><i style.width="{band.left}%"></i><strong>{@closure.name}</strong></div>
+    <div class="words">
+      <i style.width="{band.left}%"></i>
+      <span>
+        "{labels.closure_kind(@closure.kind)}, {labels.day(@closure.first_day, today)}"
+        if @closure.last_day > @closure.first_day { " to {labels.day(@closure.last_day, today)}" }
+      </span>
     </div>
   </div>
 }
