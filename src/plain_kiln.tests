@@ -113,6 +113,19 @@ pub fn Kiln.may_change(self, buyer: Str, number: Int) -> Bool {
   lot.buyer == buyer and if lot.run is some(run) { @place(run) is not none } else { true }
 }
 
+// Whether a lot that was `was` may be corrected to what it is in this kiln.
+pub fn Kiln.allows_correction(self, number: Int, was: Lot) -> Bool {
+  lot = @lot(number)
+  if lot.kind != was.kind and not @is_offered[lot.kind - 1] { return false }
+  if lot.needed_by < was.needed_by and (lot.needed_by < @today or @days_late(number) > 0) {
+    return false
+  }
+
+  run = lot.run else return true
+  is_slower = @kind_days[lot.kind - 1] > @kind_days[was.kind - 1]
+  if is_slower or lot.bundles > was.bundles { @is_sound_from(run) } else { true }
+}
+
 // The lots that are later than they were, past their dates, in the order that they come out.
 pub fn Kiln.harmed_since(self, before: Kiln) -> List<Int> {
   booked = @ready_dates().keys().flat_map(run => @lots_in(run))

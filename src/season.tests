@@ -25,6 +25,7 @@ table Step       | weight: Int | is_by_buyer: Bool {
   add            | 8           | true
   move           | 4           | true
   redate         | 3           | true
+  correct        | 4           | true
   withdraw       | 1           | true
   take_out       | 1           | false
   reorder        | 1           | false
@@ -48,11 +49,11 @@ test "a season goes as the plain model says, and no buyer overfills a run or mak
 }
 
 // Without this, the seasons could pass while hardly anything happened in them. About one
-// seed in 25 reaches all of this, so a change to what's drawn may need another.
+// seed in 8 reaches all of this, so a change to what's drawn may need another.
 test "a long season has every kind of step, both accepted and refused" {
   set_time_limit(10m)
   play(() => {
-    season = play_season(23, steps: 450)
+    season = play_season(3, steps: 450)
     expect Step.all.filter(step => season.outcomes.has((step, true))) == Step.all
     expect Step.all.filter(step => not season.outcomes.has((step, false))) == [:pass_days]
     expect Step.all.filter(step => season.warned_steps.has(step)) == [
@@ -117,6 +118,7 @@ fn Season.take_a_step(edit self) {
     :add => @add()
     :move => @move()
     :redate => @redate()
+    :correct => @correct()
     :withdraw => @withdraw()
     :take_out => @take_out()
     :reorder => @reorder()
@@ -185,13 +187,27 @@ fn Season.move(edit self) {
 
 fn Season.redate(edit self) {
   (caller, number, lot) = @some_lot()
-  (needed_by, job) = (@some_date_for(number, lot), @some_job())
-  tried = @with_lot(number, Lot { ..lot, needed_by, job })
-  is_fair = needed_by >= lot.needed_by or tried.days_late(number) == 0
-  was = LotDetails { kind: lot.kind, bundles: lot.bundles, needed_by: lot.needed_by, job: lot.job }
-  change = Edit.of(was, LotDetails { ..was, needed_by, job })
-  reply = @client(caller).post_call(Server.lots.change(number, change))
-  @settle(reply, @kiln.may_change(caller, number) and is_fair, tried)
+  @change(caller, number, Lot { ..lot, needed_by: @some_date_for(number, lot), job: @some_job() })
+}
+
+fn Season.correct(edit self) {
+  (caller, number, was) = @some_lot()
+  kind = @one_of([was.kind, @dice.below(3) + 1])
+  bundles = @one_of([was.bundles, max(1, was.bundles - 1), @dice.below(8) + 1])
+  lot = Lot { ..was, kind, bundles }
+  needed_by = @one_of([was.needed_by, @some_date_for(number, lot)])
+  @change(caller, number, Lot { ..lot, needed_by })
+}
+
+fn Season.change(edit self, caller: Str, number: Int, lot: Lot) {
+  (was, tried) = (@kiln.lot(number), @with_lot(number, lot))
+  is_allowed = @kiln.may_change(caller, number) and tried.allows_correction(number, was)
+  change = Edit.of(details_of(was), details_of(lot))
+  @settle(@client(caller).post_call(Server.lots.change(number, change)), is_allowed, tried)
+}
+
+fn details_of(lot: Lot) -> LotDetails {
+  LotDetails { kind: lot.kind, bundles: lot.bundles, needed_by: lot.needed_by, job: lot.job }
 }
 
 fn Season.withdraw(edit self) {
