@@ -4,6 +4,7 @@ import time { Date }
 import ./forecast
 import ./mirror { mirrors }
 import ./offers { Boards }
+import ./records { Lot }
 import ./schedule { Queue }
 import ./state { State }
 
@@ -142,33 +143,28 @@ pub proof fn joining_harms_nobody(
   same_plans_keep_the_order(before, after, today)
   if forecast.order(before).find(run) is some(joined_place) {
     if place < joined_place {
-      earlier_runs_are_no_later(before, after, today, run, number, boards, place + 1)
+      earlier_runs_are_no_later(before, after, today, place + 1)
     } else {
       prove forecast.is_on_time(after, today, place)
     }
   }
 }
 
-proof fn earlier_runs_are_no_later(
-  before: State,
-  after: State,
-  today: Date,
-  run: Int,
-  number: Int,
-  boards: Boards,
-  count: Int,
-) {
-  require has_joined(before, after, run, number, boards)
-  require 0 <= count <= forecast.order(before).size
-    and every place in 0..count { forecast.order(before)[place] != run }
+// Runs that get no longer, with none before them that does, come out no later.
+proof fn earlier_runs_are_no_later(before: State, after: State, today: Date, count: Int) {
+  require has_same_plans(before, after) and 0 <= count <= forecast.order(before).size
+  require every place in 0..count {
+    forecast.run_days(after, forecast.order(before)[place])
+      <= forecast.run_days(before, forecast.order(before)[place])
+  }
+
   claim forecast.free_after(after, today, count) <= forecast.free_after(before, today, count)
   claim forecast.done_on(after, today, count) <= forecast.done_on(before, today, count)
 
   same_plans_keep_the_order(before, after, today)
   if count > 0 {
-    earlier_runs_are_no_later(before, after, today, run, number, boards, count - 1)
+    earlier_runs_are_no_later(before, after, today, count - 1)
     last = forecast.order(before)[count - 1]
-    prove forecast.run_days(after, last) <= forecast.run_days(before, last)
     forecast.calendar(before).later_is_no_sooner(
       max(
         forecast.free_after(after, today, count - 1),
@@ -181,5 +177,47 @@ proof fn earlier_runs_are_no_later(
       ),
       forecast.run_days(before, last),
     )
+  }
+}
+
+// ## Correcting
+
+// If a slower kind keeps the dates, and a sooner date is met, no lot is any later than it was.
+pub proof fn correcting_harms_nobody(
+  before: State,
+  after: State,
+  today: Date,
+  number: Int,
+  was: Lot,
+  lot: Lot,
+  any_lot: Int,
+) {
+  require has_same_plans(before, after)
+  require before.lots.row(number) == was and after.lots.row(number) == lot and lot.run == was.run
+  require every other: Int {
+    other == number or identical(after.lots.row(other), before.lots.row(other))
+  }
+
+  spec is_slower = forecast.drying_days(before, lot.kind) > forecast.drying_days(before, was.kind)
+
+  require if lot.run is some(run) {
+    forecast.is_queued(before, run)
+      and (not is_slower or forecast.keeps_dates_from(after, today, run))
+      and (lot.needed_by >= was.needed_by or forecast.is_ready_by(after, today, run, lot.needed_by))
+  }
+
+  claim forecast.days_late(after, today, any_lot) <= forecast.days_late(before, today, any_lot)
+
+  same_plans_keep_the_order(before, after, today)
+  if before.lots.row(any_lot)?.run is some(its_run)
+      and forecast.order(before).find(its_run) is some(place) {
+    if is_slower
+        and lot.run is some(run)
+        and forecast.order(before).find(run) is some(slower_place)
+        and slower_place <= place {
+      prove forecast.is_on_time(after, today, place)
+    } else {
+      earlier_runs_are_no_later(before, after, today, place + 1)
+    }
   }
 }

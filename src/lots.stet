@@ -66,6 +66,42 @@ export mutation change(
   number: Int,
   details: Edit<LotDetails>,
 ) -> LotDetails {
+  // All four are saved as they were typed. The lot keeps all else, and no other lot changes.
+  claim every seen: LotDetails {
+    every typed: LotDetails {
+      if succeeds and identical(details, Edit.of(seen, typed)) { result == typed }
+    }
+  }
+
+  claim if succeeds and (old db).lots.row(number) is some(was) {
+    db.lots.row(number)
+        == (Lot { ..was, kind: result.kind, bundles: result.bundles, needed_by: result.needed_by })
+      and db.lots.differs_only_at((old db).lots, number)
+  }
+
+  claim if succeeds and access.owner_details(old db, user, number) is some(owner) {
+    db.notes.row(number) is some(stored)
+      and identical(stored, Private(tx.user_id, LotNotes { ..owner.notes, job: result.job }))
+  }
+
+  // No lot ends up late, or later than it was, whoever's it is.
+  claim every any_lot: Int {
+    if succeeds {
+      forecast.days_late(db, db.today(tx.now), any_lot)
+        <= forecast.days_late(old db, db.today(tx.now), any_lot)
+    }
+  }
+
+  claim if succeeds and (old db).lots.row(number)?.kind != result.kind {
+    db.kinds.row(result.kind)?.is_offered == true
+  }
+
+  // Neither a late lot nor a closed kind stops a buyer from cutting a lot down.
+  claim if is_own_and_waiting(old db, tx.user_id, number)
+      and is_a_cut(old db, user, number, details) {
+    succeeds
+  }
+
   lot = access.own_waiting_lot(db, tx.user_id, number)
   notes = notes_of(db, user, number)
   edited = details.over(LotDetails(lot, notes.job))
@@ -79,6 +115,8 @@ export mutation change(
 
   today = db.today(tx.now)
   if needed_by < lot.needed_by { check_sooner_date(db, lot, needed_by, today) }
+
+  // These count as joining, so the dates have to be met even if the run gets no longer.
   is_slower = db.kind(kind).days > db.kind(lot.kind).days
   if lot.run is some(run) and (is_slower or bundles > lot.bundles) {
     if offers.why_dates_are_missed(db, today, run, number) is some(reason) {
@@ -87,7 +125,24 @@ export mutation change(
     }
   }
 
+  spec corrected = Lot { ..lot, kind, bundles, needed_by }
+  prove every any_lot: Int {
+    forecast.days_late(db, today, any_lot) <= forecast.days_late(old db, today, any_lot)
+  } by {
+    lot_edits.correcting_harms_nobody(old db, db, today, number, lot, corrected, any_lot)
+  }
+
   edited
+}
+
+// Whether this edit starts from the lot as it stands, and only takes bundles off it.
+spec fn is_a_cut(db: State, user: User, number: Int, details: Edit<LotDetails>) -> Bool {
+  lot = db.lots.row(number) else return false
+  job = access.owner_details(db, user, number)?.notes.job else return false
+  seen = LotDetails { kind: lot.kind, bundles: lot.bundles, needed_by: lot.needed_by, job }
+  any bundles: Bundles {
+    bundles < lot.bundles and identical(details, Edit.of(seen, LotDetails { ..seen, bundles }))
+  }
 }
 
 fn LotDetails.new(lot: Lot, job: JobName) -> LotDetails {

@@ -5,6 +5,7 @@ import server/backend { Now, User }
 import ./access
 import ./forecast
 import ./lot_edits
+import ./mirror
 import ./records { Bundles, Lot }
 import ./schedule { Queue }
 import ./state { State }
@@ -112,8 +113,16 @@ pub fn check_join(db: State, today: Date, run: Int, lot_number: Int, boards: Boa
 // For a lot that's already saved in this queued run. Gives none if every lot in that run and later
 // ones meets its date.
 pub fn why_dates_are_missed(db: State, today: Date, run: Int, lot_number: Int) -> Text? {
+  claim (result is none) == forecast.keeps_dates_from(db, today, run)
+
   queue = timetable.queue(db, today)
   place = queue.runs.find_where(it => it.number == run) else panic("a queued run is in the queue")
+  prove every i in 0..queue.runs.size {
+    queue.is_on_time(i) == forecast.is_on_time(db, today, i)
+  } by {
+    mirror.lateness_agrees(queue, db, today, i)
+  }
+
   late = queue.late_lots(place)
   if late.is_empty() { none } else { why_too_late(late, lot_number) }
 }
