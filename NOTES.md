@@ -53,7 +53,7 @@
 
 ### Runs and lots
 - A lot that's ready on the day that it's needed is on time.
-- Rule 2 holds even where a lot is already late, as when a run overruns. So a late lot closes its run and the queued runs before it, even to a lot that would delay nobody. They open again once the late lot gets a later date, moves or leaves.
+- Rule 2 holds even where a lot is already late, as when a run overruns. So a late lot closes its run and the queued runs before it, even to a lot that would delay nobody. They open again once the late lot is on time, as with a later date or a quicker kind, or it moves or leaves.
 - The kiln master may make lots late, after a warning that names them.
 - The loading list shows everyone the day on which each lot joined. A lot that joined before those days were kept shows none, until it moves.
 - Only the first run in the queue can start, and only if it has a lot. If its lots have changed since the kiln master looked, they're asked to look again. That includes a lot whose kind or bundles were corrected, and one that left and came back on another day.

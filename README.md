@@ -1,8 +1,8 @@
 # Kiln Loads
 
-A planner for a shared timber drying kiln. The kiln master sets drying days and the kiln's calendar, queues runs, and records when they start and finish. A buyer describes a lot, sees which runs it can join and how far it would push the others back, and picks one. [NOTES.md](NOTES.md) has the rules.
+A planner for a shared timber drying kiln. The kiln master sets drying days and the kiln's calendar, queues runs, and records when they start and finish. A buyer describes a lot, sees which runs it can join and how far it would push the others back, and picks one. Until its run starts, they can correct its kind, bundles, date and job, and it keeps its number and its place. [NOTES.md](NOTES.md) has the rules.
 
-A start can be recorded days afterward. The kiln master is then asked about any lot that joined on or after that date, since it may have missed the doors. That's only asked as the start is recorded. Revising a start to an earlier day asks nothing, as no lot can leave by then, so a lot that joined after the revised day still counts as in the kiln.
+A start can be recorded days afterward. The kiln master is then asked about any lot that joined on or after that date, since it may have missed the doors. That's only asked as the start is recorded. Revising a start to an earlier day asks nothing, as no lot can leave by then, so a lot that joined after the revised day still counts as in the kiln. Correcting a lot doesn't change the day on which it joined, so check its bundles on the start form.
 
     ADMIN_EMAIL=you@example.com ADMIN_PASSWORD=a-long-password stet run --watch
 
@@ -12,7 +12,7 @@ To check a change, run `stet prove --thorough` and `stet test --thorough --scrip
 
 ## What's proved, and what's tested
 **Proved for every mutation,** including any that's added later, and checked again on every change (src/state.stet):
-- A lot joins a run, or moves to one, only if every lot in that run and later ones will meet its date, going by the calendar.
+- A lot joins a run, moves to one, or gets more bundles or a slower kind there, only if every lot in that run and later ones will meet its date, going by the calendar.
 - A lot is never given a sooner date that its run would miss.
 - A drying run is never planned shorter than its slowest lot needed when its start was recorded, whatever the drying days are since. The kiln master can still record that it finished early.
 - A lot that joins a run, or moves to one, is dated with the kiln's today, and nothing else changes that day.
@@ -28,7 +28,9 @@ To check a change, run `stet prove --thorough` and `stet test --thorough --scrip
 **Proved of today's calls:**
 - A new lot is accepted exactly when its kind is offered, its date hasn't passed, its run is queued and has room, and the dates above are kept. It's saved with the kind, bundles and date that were asked for, and no other lot changes (src/lots.stet).
 - A lot can be withdrawn exactly when it's the caller's and in no started run. It moves exactly when that's so, and the other run is queued, has room and keeps the dates.
-- A lot that's added or moved never makes another queued lot late that was on time (src/lot_edits.stet).
+- A change to a lot that's accepted saves its kind, bundles, date and job just as they were sent, and any new kind is one that's offered. The lot keeps its number, its run and any reason why it was taken out, and no other lot changes. That a refused change saves nothing rests on Stet's store, and is tested.
+- Until its run starts, a lot's buyer is never refused a change that only takes bundles off the lot as it stands.
+- A lot that's added or moved never makes another queued lot late that was on time. A change to a lot never makes any lot late, or later, not even that one (src/lot_edits.stet).
 - The queue is built from just the saved runs and lots, in the right order, and gives each queued run the right start, and each unfinished run the right ready date (src/timetable.stet). No two queued runs overlap, and none starts before its earliest day or before the kiln is free (src/schedule.stet).
 - Every queued run is planned to start and be ready on working days, with no day of a shutdown in between. It starts after the changeover of each run with lots that's before it, whether that's queued, drying or finished (src/forecast.stet). It gets the first such day (src/workdays.stet).
 - A change to the calendar only makes a queued or drying lot late, or later, if its caller quoted a warning that has that lot and its days. Each call checks that before it saves (src/calendar.stet).
@@ -46,7 +48,7 @@ To check a change, run `stet prove --thorough` and `stet test --thorough --scrip
 
 **Checked on every change, but not proved for every mutation:** that a run's load fits its capacity, and that only a kiln master or an admin sets the time zone or someone else's name.
 
-**Only tested:** that no reply gives away whose a lot is, and that no mutation's reply gives away its notes; the screens, their figures and the runs that they offer; that the other valid changes are accepted; that the calendar is saved as it was entered, the limits on a new closure's last day, and that no recording is refused because of the calendar; what the screens say about shutdowns; the kiln master's other warnings; the wording of the warnings and of the question at a start, and that the page waits for an answer; that old data opens; that recorded runs don't overlap, and the other limits on their days; time zones, mail and accounts. The tests break each rule on purpose, and include old screens, races, lost replies and crashes. They also play random seasons, with several buyers and a kiln master, against a plain model.
+**Only tested:** that no reply gives away whose a lot is, and that no mutation's reply gives away its notes; the screens, their figures and the runs that they offer; that the other valid changes are accepted, such as more bundles or a new kind; that a start is stopped if its lots have changed since the kiln master looked; that the calendar is saved as it was entered, the limits on a new closure's last day, and that no recording is refused because of the calendar; what the screens say about shutdowns; the kiln master's other warnings; the wording of the warnings and of the question at a start, and that the page waits for an answer; that old data opens; that recorded runs don't overlap, and the other limits on their days; time zones, mail and accounts. The tests break each rule on purpose, and include old screens, races, lost replies and crashes. They also play random seasons, with several buyers and a kiln master, against a plain model.
 
 ## Where things are
 | | |
