@@ -11,44 +11,55 @@ Open http://127.0.0.1:8081 and sign in with those. Set the time zone and the cal
 To check a change, run `stet prove --thorough` and `stet test --thorough --scripts`. The tests need Node 22.15 or later, and Chromium.
 
 ## What's proved, and what's tested
-**Proved for every mutation,** including any that's added later, and checked again on every change (src/state.stet):
-- A lot joins a run, moves to one, or gets more bundles or a slower kind there, only if every lot in that run and later ones will meet its date, going by the calendar.
+Here a run has "started" once the kiln master has recorded that. If its doors were shut earlier, its lots can still be changed or withdrawn until then, and the run's length follows them. A lot is "late" if it will be ready after the day that it's needed. One that's on time can still be pushed back as far as that day.
+
+**Proved for every call that saves,** including any that's added later, and checked again on every change (src/state.stet):
+- A lot joins a run, moves to one, or gets more bundles or a slower kind there, only if no lot in that run or a later one will be late, going by the calendar.
 - A lot is never given a sooner date that its run would miss.
-- A drying run is never planned shorter than its slowest lot needed when its start was recorded, whatever the drying days are since. The kiln master can still record that it finished early.
-- A lot that joins a run, or moves to one, is dated with the kiln's today, and nothing else changes that day.
-- No run starts with a lot that joined on or after its start date, unless it lists that lot as confirmed.
-- No change records a start or a finish after today, or moves to a time zone where that day hasn't come.
 - A run's load is the sum of its lots' bundles.
-- No lot joins or leaves a started run, and nothing in one of its lots changes, not even the job.
+- No lot joins or leaves a started run, and none of its lots gets another kind, count, date or job. A kind can still be renamed.
 - Buyers add, change, move and withdraw only their own lots. The kiln master can take someone else's out of a queued run and give a reason, but can't move or delete it, or change its boards, date or job.
-- Each lot has notes, which hold its job and that reason, and their owner is the lot's buyer.
 - Only a kiln master or an admin changes drying days or the calendar, or plans and records runs. No kind is deleted.
 - Only one run is drying at a time, and a run never goes back from drying to queued, or from finished to drying.
+- A drying run is never planned shorter than its slowest lot needed when its start was recorded, even if the drying days have changed since. The kiln master can still record that it finished early.
+- A lot keeps the day on which it joined its run or moved to it. Nothing else changes that day, not even a new kind or more bundles.
+- No run starts with a lot that joined on or after its start date, unless that lot is marked as confirmed. Revising a start isn't held to this.
+- No start or finish is recorded after today, and the time zone can't change to one where such a day hasn't come.
 
-**Proved of today's calls:**
-- A new lot is accepted exactly when its kind is offered, its date hasn't passed, its run is queued and has room, and the dates above are kept. It's saved with the kind, bundles and date that were asked for, and no other lot changes (src/lots.stet).
-- A lot can be withdrawn exactly when it's the caller's and in no started run. It moves exactly when that's so, and the other run is queued, has room and keeps the dates.
-- A change to a lot that's accepted saves its kind, bundles, date and job just as they were sent, and any new kind is one that's offered. The lot keeps its number, its run and any reason why it was taken out, and no other lot changes. That a refused change saves nothing rests on Stet's store, and is tested.
-- Until its run starts, a lot's buyer is never refused a change that only takes bundles off the lot as it stands.
-- A lot that's added or moved never makes another queued lot late that was on time. A change to a lot never makes any lot late, or later, not even that one (src/lot_edits.stet).
-- The queue is built from just the saved runs and lots, in the right order, and gives each queued run the right start, and each unfinished run the right ready date (src/timetable.stet). No two queued runs overlap, and none starts before its earliest day or before the kiln is free (src/schedule.stet).
-- Every queued run is planned to start and be ready on working days, with no day of a shutdown in between. It starts after the changeover of each run with lots that's before it, whether that's queued, drying or finished (src/forecast.stet). It gets the first such day (src/workdays.stet).
-- A change to the calendar only makes a queued or drying lot late, or later, if its caller quoted a warning that has that lot and its days. Each call checks that before it saves (src/calendar.stet).
-- Only the first queued run starts, never empty, and it's due when its slowest lot is dry (src/recording.stet).
-- A start only lists lots as confirmed if its caller quoted the question about just those lots (src/recording.stet).
-- Only one function gives out a lot's notes, and it gives them to just its buyer, kiln masters and admins (src/access.stet). For anyone else, no query about runs, lots or offers replies or refuses differently because of what's in them (src/privacy.stet).
+**Proved of the calls that the app has now:**
+- A new lot is accepted exactly when its kind is offered, its date hasn't passed, its run is queued and has room, and no lot in that run or a later one would be late. It's saved with the kind, bundles and date that were asked for, and no other lot changes (src/lots.stet).
+- A buyer can withdraw a lot exactly when it's theirs and in no started run. They can move it on the same terms, if the other run is queued and has room, and no lot in that run or a later one would be late.
+- A change to a lot that's accepted saves its kind, bundles, date and job just as they were sent, and any new kind is one that's offered. The lot keeps its number, its run and any reason why it was taken out, and no other lot changes.
+- Until its run starts, a lot's buyer can always cut it down to fewer bundles, if they change nothing else and their form is up to date.
+- Adding or moving a lot never makes another queued lot late that was on time. Changing a lot never makes any lot late, or a late one later still (src/lot_edits.stet).
+- Runs are planned in the queue's order, and each lasts as long as its slowest lot needs. No two queued runs overlap, and none starts before its earliest day or before the kiln is free (src/timetable.stet, schedule.stet).
+- A drying run is ready on the first working day that's neither before its due date nor before today (src/timetable.stet).
+- Every queued run is planned to start and be ready on working days, with no day of a shutdown in between. It waits for the changeover after each earlier run that has lots, and starts on the first day that allows all this (src/forecast.stet, workdays.stet).
+- A change to the calendar only makes a queued or drying lot late, or a late one later still, if it comes with the warning that names that lot and how late it will be. Each call checks that before it saves (src/calendar.stet).
+- Only the first queued run starts, never empty, and it's due when its slowest lot is dry. It only marks lots as confirmed if the start comes with the question about just those lots (src/recording.stet).
+- A lot's job, and why it was taken out, can only be read by its buyer, kiln masters and admins (src/access.stet). They make no difference to what anyone else gets when they look up runs, lots or offers (src/privacy.stet).
 
-**Checked by the compiler** (src/main.stet): no code signs anyone up or adds an account directly, and only the staff's call invites people. That lists the ways that Stet's library has today to make an account, so look again after upgrading Stet.
+**Checked by the compiler** (src/main.stet): no code signs anyone up or adds an account, apart from the admin that the settings add, and only a kiln master's or an admin's call invites people. The check lists the ways that Stet's library has today to make an account, so look again after upgrading Stet.
+
+**Checked on every change, but not proved for every call:** that a run's load fits its capacity, and that only a kiln master or an admin sets the time zone or someone else's name.
+
+**Only tested:**
+- Privacy: that no reply gives away whose a lot is, and that no reply to a save gives away its job or why it was taken out.
+- Lots: that a refused or interrupted change saves nothing, which rests on Stet's store, and that the other valid changes are accepted, such as more bundles or a new kind.
+- Runs: that a start is stopped if its lots have changed since the kiln master looked, that recorded runs don't overlap, and the other limits on their days.
+- The calendar: that it's saved as it was entered, the limits on a new closure's last day, and that no start or finish is refused because of it.
+- Warnings: that the kiln master gets one when a change to anything but the calendar makes a lot late, the wording of the warnings and of the question at a start, and that the page waits for an answer.
+- The screens, with their dates and figures, the runs that they offer and what they say about shutdowns.
+- Time zones, mail, accounts, and that old data opens.
+
+The tests break each rule on purpose, and include old screens, races, lost replies and crashes. They also play random seasons, with several buyers and a kiln master, against a plain model.
 
 **Where the proofs stop:**
 - src/forecast.stet defines the order, the room and the dates from the saved rows, and the first half of src/workdays.stet defines working days and when a run may start. The proofs take those as right, so read them against NOTES.md. They also take `State.today`, `Gap.of`, the roles' ranks and `Stage.recorded_on` as right.
 - They take it that the server's clock never goes back a day.
 - They rely on Stet's store, and on its word for who is calling. They don't cover a call that panics, which gets a 500 and saves nothing.
-- They're about this build's changes. Rows that another build saved are only checked at a start, for their loads, their notes' owners, and one run drying. A lot from before days of joining were kept is never asked about, and a run that was drying then has the length that it had as its least.
-
-**Checked on every change, but not proved for every mutation:** that a run's load fits its capacity, and that only a kiln master or an admin sets the time zone or someone else's name.
-
-**Only tested:** that no reply gives away whose a lot is, and that no mutation's reply gives away its notes; the screens, their figures and the runs that they offer; that the other valid changes are accepted, such as more bundles or a new kind; that a start is stopped if its lots have changed since the kiln master looked; that the calendar is saved as it was entered, the limits on a new closure's last day, and that no recording is refused because of the calendar; what the screens say about shutdowns; the kiln master's other warnings; the wording of the warnings and of the question at a start, and that the page waits for an answer; that old data opens; that recorded runs don't overlap, and the other limits on their days; time zones, mail and accounts. The tests break each rule on purpose, and include old screens, races, lost replies and crashes. They also play random seasons, with several buyers and a kiln master, against a plain model.
+- They're about what this release saves. As the server starts up, it checks older data for just three things: that loads add up, that each lot's job belongs to its buyer, and that at most one run is drying.
+- A lot that was saved before days of joining were kept is never asked about at a start. A run that was drying then can't be planned shorter than it was at the time.
 
 ## Where things are
 | | |
