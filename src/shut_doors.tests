@@ -1,0 +1,112 @@
+// Until a start is recorded, buyers can change and remove lots that are already behind shut doors.
+// doors.tests has the lots that join.
+import calls { Edit, ExportCall, Seen }
+import server/scenarios { TestClient, kill, start, wait }
+import ../share/codes
+import ./account { joined }
+import ./board
+import ./helpers {
+  People, adding, changing, dates_seen_by, loading_list, oak, on, pine, weekday_kiln,
+}
+import ./lots
+import ./main { play }
+import ./recording { DryingDates }
+
+with scenarios
+
+// Ann adds these kinds and bundles to run 1 on March 1.
+fn run_1_holding(lots: [(Int, Int)]) -> People {
+  (master, ann, bo) = (weekday_kiln([]), joined("ann"), joined("bo"))
+  for (kind, bundles) in lots { _ = ann.send(adding(1, kind, bundles, "12-01")) }
+  People { master, ann, bo }
+}
+
+fn starting_on(master: TestClient, day: Str, confirmed_question: Str = "") -> ExportCall<()> {
+  Server.recording.start(Seen.of(loading_list(master, 1)), confirmed_question, on(day))
+}
+
+// This starts run 1 if nothing is asked.
+fn question_at(master: TestClient, day: Str) -> Text {
+  master.send(starting_on(master, day)) catch refusal {
+    expect refusal.code == codes.joined_late
+    return refusal.message
+  }
+
+  ""
+}
+
+const advice = "The run will start as it's listed. If other boards are inside, revise its due day."
+
+test "a start asks about a lot whose boards changed, and not one with a new job or date" {
+  play(() => {
+    People { master, ann, .. } = run_1_holding([(oak, 2), (pine, 1)])
+    wait(24h * 3)
+    _ = ann.send(changing(ann, 1, kind: pine, bundles: 8))
+    _ = ann.send(changing(ann, 2, needed_by: "11-01", job: "Bed"))
+    wait(24h)
+    kill()
+    start([])
+    question = "Lot 1 had its kind or bundles changed on Mar 4, 2027. {advice}"
+    for day in ["03-02", "03-04"] { expect question_at(master, day) == question }
+    if each(false, true) {
+      expect question_at(master, "03-05") == ""
+      return
+    }
+
+    master.send(starting_on(master, "03-02", question))
+    expect dates_seen_by(master)[0] == "1: 03-02 03-09"
+    dates = DryingDates { started_on: on("03-02"), due_on: on("03-09") }
+    revised = DryingDates { ..dates, due_on: on("03-30") }
+    _ = master.send(Server.recording.revise(1, "", Edit.of(dates, revised)))
+    expect dates_seen_by(master)[0] == "1: 03-02 03-30"
+    expect ann.send(Server.board.one_lot(1)).joined_on == on("03-01")
+  })
+}
+
+test "a start asks about lots that were withdrawn or moved, and not one that was taken out" {
+  play(() => {
+    People { master, ann, .. } = run_1_holding([(oak, 2), (pine, 1), (pine, 1), (pine, 1)])
+    wait(24h * 2)
+    ann.send(Server.lots.withdraw(1))
+    wait(24h)
+    ann.send(Server.lots.move_to(2, 2))
+    master.send(Server.lots.take_out(3, 1, "It never arrived."))
+    about_lot_2 = "Lot 2 left on Mar 4, 2027, as 1 bundle of Pine. {advice}"
+    expect question_at(master, "03-02")
+      == "Lot 1 left on Mar 3, 2027, as 2 bundles of Oak. {about_lot_2}"
+    expect question_at(master, "03-04") == about_lot_2
+  })
+}
+
+test "a lot that comes and goes while the question is open isn't confirmed by it" {
+  play(() => {
+    People { master, ann, bo } = run_1_holding([(pine, 2)])
+    wait(24h * 4)
+    _ = ann.send(changing(ann, 1, kind: oak, bundles: 9))
+    change = "Lot 1 had its kind or bundles changed on Mar 5, 2027."
+    expect question_at(master, "03-03") == "{change} {advice}"
+
+    confirming = starting_on(master, "03-03", "{change} {advice}")
+    bo.send(Server.lots.withdraw(bo.send(adding(1, pine, 1, "12-01"))))
+    expect master.send(confirming) fails e and e.code == codes.joined_late
+    question = "{change} Lot 2 left on Mar 5, 2027, as 1 bundle of Pine. {advice}"
+    expect question_at(master, "03-03") == question
+    master.send(starting_on(master, "03-03", question))
+    expect dates_seen_by(master)[0] == "1: 03-03 03-31"
+  })
+}
+
+// Otherwise the kiln master would only hear of pine, with oak inside.
+test "a lot that changed and then left is asked about for both" {
+  play(() => {
+    People { master, ann, .. } = run_1_holding([(oak, 2), (pine, 1)])
+    wait(24h * 2)
+    _ = ann.send(changing(ann, 1, kind: pine))
+    wait(24h)
+    ann.send(if each(false, true) { Server.lots.withdraw(1) } else { Server.lots.move_to(1, 2) })
+    leaving = "Lot 1 left on Mar 4, 2027, as 2 bundles of Pine. {advice}"
+    expect question_at(master, "03-03")
+      == "Lot 1 had its kind or bundles changed on Mar 3, 2027. {leaving}"
+    expect question_at(master, "03-04") == leaving
+  })
+}
