@@ -4,7 +4,7 @@
 // Their claims say what each rule means, in the words of forecast.stet.
 import time { Date }
 import ./forecast
-import ./records { Lot, the_kiln, the_queue }
+import ./records { Departure, Lot, the_kiln, the_queue }
 import ./state { State }
 
 // More bundles or a slower kind count as joining, or a lot could get in small and then grow.
@@ -41,16 +41,56 @@ pub fn joins_are_dated(before: State, after: State, now: Moment) -> Bool {
   })
 }
 
-// No hour is recorded, so a lot that joined on the start date may have missed the doors too.
-pub fn late_joiners_are_confirmed(before: State, after: State) -> Bool {
+// The day never goes back, though a new time zone can put today back.
+pub fn changes_are_dated(before: State, after: State, now: Moment) -> Bool {
+  after.lots.all_changes(before.lots, (_, old_lot, new_lot) => {
+    lot = new_lot else return true
+    was = old_lot else return lot.changed_on is none
+    if lot.kind == was.kind and lot.bundles == was.bundles {
+      return lot.changed_on == was.changed_on
+    }
+
+    today = after.today(now)
+    lot.changed_on == max(today, was.changed_on else today)
+  })
+}
+
+// Only the kiln master can take a lot out and leave no record. A record changes when its lot leaves
+// again, and goes with its run.
+pub fn departures_are_kept(before: State, after: State, now: Moment, is_master: Bool) -> Bool {
+  are_recorded = after.lots.all_changes(before.lots, (number, old_lot, new_lot) => {
+    some(Lot { run: some(run), kind, bundles, changed_on, .. }) = old_lot else return true
+    is_taken_out = is_master and new_lot is some(lot) and lot.run is none
+    if new_lot?.run == run or is_taken_out { return true }
+    today = after.today(now)
+    left_on = max(today, before.departures.get((run, number))?.left_on else today)
+    after.departures.get((run, number)) == (Departure { left_on, kind, bundles, changed_on })
+  })
+
+  are_recorded and after.departures.all_changes(before.departures, (key, _, departure) => {
+    (run, number) = key
+    if departure is none { return not after.runs.has(run) }
+    before.lots.get(number)?.run == run and after.lots.get(number)?.run != run
+  })
+}
+
+// No hour is recorded, so what happened on the start date may have been behind shut doors too.
+pub fn doubtful_lots_are_confirmed(before: State, after: State) -> Bool {
   after.runs.all_changes(before.runs, (number, old_run, new_run) => {
     (some(:queued), some(run)) = (old_run?.stage, new_run) else return true
     :drying(started_on, _, _) = run.stage else return true
-    lots_in(after, number).all(((lot_number, lot)) => {
-      (lot.joined_on else return true) < started_on or run.confirmed_lots.has(lot_number)
+    are_listed_confirmed = lots_in(after, number).all(((lot_number, lot)) => {
+      (is_before(lot.joined_on, started_on) and is_before(lot.changed_on, started_on))
+        or run.confirmed_lots.has(lot_number)
+    })
+
+    are_listed_confirmed and after.departures.keys_in(:under(number)).all(key => {
+      is_before(after.departures.get(key)?.left_on, started_on) or run.confirmed_lots.has(key.1)
     })
   })
 }
+
+fn is_before(day: Date?, other: Date) -> Bool { (day else return true) < other }
 
 // A run's least days are set as it starts, so new drying days can't reach it in the kiln.
 pub fn runs_are_long_enough(before: State, after: State) -> Bool {

@@ -56,7 +56,8 @@ pub fn Stage.recorded_on(self) -> Date? {
 }
 
 // Queued runs go in the order of their `turn`. `load` is how many bundles the run's lots have.
-// `confirmed_lots` joined on or after its start date, and the kiln master said that they went in.
+// `confirmed_lots` joined, changed their boards or left on or after its start date, and the kiln
+// master was asked about them.
 pub data Run {
   turn: Int,
   not_before: Date?,
@@ -136,6 +137,7 @@ pub RunIndexes is store.Indexes<Int, Run> {
 // `run` is none once the kiln master has taken the lot out, until its buyer picks another.
 // `first_ready_on` is when it was expected as it joined, so that its buyer can see how far it's
 // moved. `joined_on` is when it last joined a run, or none if that was before such days were kept.
+// `changed_on` is the latest day on which its kind or bundles are known to have changed.
 pub data Lot {
   buyer_id: Text,
   run: Int?,
@@ -144,7 +146,12 @@ pub data Lot {
   needed_by: Date,
   first_ready_on: Date,
   joined_on: Date? = none,
+  changed_on: Date? = none,
 }
+
+// A lot as it was when its buyer last withdrew it or moved it from a run, whose doors may have been
+// shut by then.
+pub data Departure { left_on: Date, kind: Int, bundles: Bundles, changed_on: Date? }
 
 pub data LotIndexes { run: store.Index<Int>, buyer: store.Index<Text> }
 

@@ -9,7 +9,7 @@ import server/store
 import ./date_rules
 import ./forecast
 import ./records {
-  Closure, Kind, Lot, LotIndexes, LotNotes, Routine, Run, RunIndexes, Stage, UserName,
+  Closure, Departure, Kind, Lot, LotIndexes, LotNotes, Routine, Run, RunIndexes, Stage, UserName,
 }
 import ./roles { Role }
 import ./rules
@@ -22,6 +22,7 @@ pub type State {
   pub runs: store.Table<Int, Run, store.InMemory, RunIndexes> = store.Table(),  // by number
   pub lots: store.Table<Int, Lot, store.InMemory, LotIndexes> = store.Table(),  // by number
   pub notes: store.Table<Int, Private<LotNotes>> = store.Table(),  // by the lot's number
+  pub departures: store.Table<(Int, Int), Departure> = store.Table(),  // by run, and then by lot
   pub time_zone: Text = "UTC",
   pub routine: Routine = Routine {},
   pub closures: store.Table<Int, Closure> = store.Table(),  // by id
@@ -104,6 +105,7 @@ pub State is saved_state.Stored {
       runs,
       lots: _,
       notes: _,
+      departures: _,
       time_zone,
       routine,
       closures,
@@ -203,9 +205,21 @@ pub State is saved_state.Stored {
     )
     proved require kept_joining_days
 
+    kept_changing_days = tx.keeps_rule(
+      "a lot keeps the latest day on which its kind or bundles changed",
+      date_rules.changes_are_dated(before, after, tx.now),
+    )
+    proved require kept_changing_days
+
+    kept_departures = tx.keeps_rule(
+      "a run keeps a record of each lot that's withdrawn or moved from it",
+      date_rules.departures_are_kept(before, after, tx.now, is_master),
+    )
+    proved require kept_departures
+
     kept_doors = tx.keeps_rule(
-      "no run starts with an unconfirmed lot that joined on or after its start date",
-      date_rules.late_joiners_are_confirmed(before, after),
+      "no run starts until each lot that joined, changed or left from its start date is confirmed",
+      date_rules.doubtful_lots_are_confirmed(before, after),
     )
     proved require kept_doors
   }

@@ -31,20 +31,26 @@ fn notes_by(owner: Person, job: JobName = "Table", why_taken_out: Str = "") -> P
   Private(owner.id, LotNotes { job, why_taken_out })
 }
 
-// Saves or removes a lot, with none of the mutations' checks. Its notes, its day of joining and the
-// loads follow it.
+// Saves or removes a lot, with none of the mutations' checks. Its notes, its days of joining and
+// changing, its departure and the loads follow it.
 fn force_lot(edit db: State, number: Int, lot: Lot?) {
   old_lot = db.lots.get(number)
   if old_lot is some(was) and was.run is some(left) {
     _ = db.runs.update(left, run => { run.load -= was.bundles })
+    if lot?.run != left {
+      Lot { kind, bundles, changed_on, .. } = was
+      db.departures.put((left, number), Departure { left_on: day(0), kind, bundles, changed_on })
+    }
   }
 
   db.lots.remove(number)
   db.notes.remove(number)
   saved = lot else return
   is_joining = saved.run is not none and saved.run != old_lot?.run
+  is_changed = old_lot is some(was) and (was.kind, was.bundles) != (saved.kind, saved.bundles)
   db.lots.insert(number, Lot {
     ..saved,
+    changed_on: if is_changed { day(0) } else { old_lot?.changed_on },
     joined_on: if is_joining { day(0) } else { old_lot?.joined_on },
   })
 
@@ -56,6 +62,10 @@ fn force_lot(edit db: State, number: Int, lot: Lot?) {
 
 fn force_joining_day(edit db: State, number: Int, joined_on: Date?) {
   _ = db.lots.update(number, lot => { lot.joined_on = joined_on })
+}
+
+fn force_changing_day(edit db: State, number: Int, changed_on: Date?) {
+  _ = db.lots.update(number, lot => { lot.changed_on = changed_on })
 }
 
 fn force_stage(edit db: State, number: Int, stage: Stage) {
@@ -410,18 +420,95 @@ test "a lot keeps the day on which it joined its run" {
   }
 }
 
-test "no run starts with an unconfirmed lot that joined on or after its start date" {
-  rule = "no run starts with an unconfirmed lot that joined on or after its start date"
-  var before = idle_kiln()
-  force_lot(edit before, 9, oak_lot(bo, 2))
+test "a lot keeps the latest day on which its kind or bundles changed" {
+  rule = "a lot keeps the latest day on which its kind or bundles changed"
+  var before = sample_state()
+  before.kinds.put(2, Kind { name: "Pine", days: 7 })
+
+  // It's day 1 if the time zone has since been put back.
+  (last_day, right_day) =
+    each<(Date?, Date)>((none, day(0)), (some(day(-1)), day(0)), (some(day(1)), day(1)))
+  force_changing_day(edit before, 2, last_day)
+  (kind, bundles) = each((2, 1), (1, 2))
+  for changed_on in [none, some(day(-1)), some(day(0)), some(day(1))] {
+    expect broken_by(ann, db => force_changing_day(edit db, 2, changed_on), before)
+      == if changed_on == last_day { none } else { some(Text(rule)) }
+    expect broken_by(ann, db => {
+      force_lot(edit db, 2, Lot { ..oak_lot(ann, 2), kind, bundles })
+      force_changing_day(edit db, 2, changed_on)
+    }, before) == if changed_on == right_day { none } else { some(Text(rule)) }
+  }
+}
+
+const keeps_departures = "a run keeps a record of each lot that's withdrawn or moved from it"
+const oak_left_today = Departure { left_on: day(0), kind: 1, bundles: 1, changed_on: none }
+
+fn force_leaving(edit db: State, lot: Lot?, departure: Departure?) {
+  force_lot(edit db, 2, lot)
+  if departure is some(it) { db.departures.put((2, 2), it) } else { db.departures.remove((2, 2)) }
+}
+
+test "a run keeps a record of each lot that's withdrawn or moved from it" {
+  (person, lot) = (each(ann, Person { ..ann, role: :master }), each(none, some(oak_lot(ann, 1))))
+  expect broken_by(person, db => force_leaving(edit db, lot, oak_left_today)) is none
+  for wrong in [
+    none,
+    some(Departure { ..oak_left_today, left_on: day(-1) }),
+    some(Departure { ..oak_left_today, kind: 2 }),
+    some(Departure { ..oak_left_today, bundles: 2 }),
+    some(Departure { ..oak_left_today, changed_on: day(0) }),
+  ] {
+    expect broken_by(person, db => force_leaving(edit db, lot, wrong)) == keeps_departures
+  }
+}
+
+test "only the kiln master takes a lot out and leaves no record" {
+  taken_out = oak_lot(ann, none, needed_by: 65)
+  expect broken_by(master, db => force_leaving(edit db, taken_out, none)) is none
+  expect broken_by(ann, db => force_leaving(edit db, taken_out, none)) == keeps_departures
+}
+
+test "a departure isn't made up, altered or lost while its run is there" {
+  var before = sample_state()
+  before.departures.insert((1, 9), oak_left_today)
+  (person, earlier) = (each(ann, master), Departure { ..oak_left_today, left_on: day(-1) })
+  for key in [(1, 9), (2, 2)] {
+    expect broken_by(person, db => db.departures.put(key, earlier), before) == keeps_departures
+  }
+
+  expect broken_by(person, db => db.departures.remove((1, 9)), before) == keeps_departures
+  expect broken_by(master, db => {
+    db.runs.remove(1)
+    db.departures.remove((1, 9))
+  }, before) is none
+}
+
+// The idle kiln, in which this is all that's known of lot 9's dealings with run 2.
+fn kiln_where_lot_9(event: Str, event_day: Date?) -> State {
+  var db = idle_kiln()
+  if event != "left" {
+    force_lot(edit db, 9, oak_lot(bo, 2))
+    force_joining_day(edit db, 9, if event == "joined" { event_day } else { none })
+    force_changing_day(edit db, 9, if event == "changed" { event_day } else { none })
+  } else if event_day is some(left_on) {
+    db.departures.insert((2, 9), Departure { ..oak_left_today, left_on })
+  }
+
+  db
+}
+
+test "no run starts until each lot that joined, changed or left from its start date is confirmed" {
+  rule =
+    "no run starts until each lot that joined, changed or left from its start date is confirmed"
+  event = each("joined", "changed", "left")
+  before = kiln_where_lot_9(event, each(day(-1), day(0)))
   started = Run { ..before.run(2), stage: :drying(day(-1), day(27), 28) }
-  force_joining_day(edit before, 9, each(day(-1), day(0)))
   expect broken_by(master, db => db.runs.put(2, started), before) == rule
   expect broken_by(master, db => db.runs.put(2, Run { ..started, confirmed_lots: [2] }), before)
     == rule
   expect broken_by(master, db => db.runs.put(2, Run { ..started, confirmed_lots: [9] }), before)
     is none
 
-  force_joining_day(edit before, 9, each(some(day(-2)), none))
-  expect broken_by(master, db => db.runs.put(2, started), before) is none
+  quiet = kiln_where_lot_9(event, each(some(day(-2)), none))
+  expect broken_by(master, db => db.runs.put(2, started), quiet) is none
 }
