@@ -1,6 +1,6 @@
 // A refusal with this code is only a warning. The same call goes through if it quotes the message.
 pub const makes_lots_late = "makes_lots_late"
 
-// This one is a question about lots that may have missed the doors, and is answered in the same
-// way.
+// This one is a question about lots that joined, changed or left after the doors may have been
+// shut, and is answered in the same way.
 pub const joined_late = "joined_late"

@@ -211,12 +211,13 @@ test "a lot can't be corrected from a screen that's out of date" {
     expect ann.send(renaming) fails e and e.code == "changed_elsewhere"
 
     old_calls = [changing(ann, 1, bundles: 2), changing(ann, 1, kind: oak)]
-    master.send(starting(master, 1))
+    wait(24h)
+    master.send(starting(master, 1, "03-02"))
     for call in old_calls {
       expect ann.send(call) fails e and e.message.starts_with("Run 1 has already started")
     }
 
-    expect runs_seen_by(ann)[0] == "1: 3/10 03-01 03-08"
+    expect runs_seen_by(ann)[0] == "1: 3/10 03-02 03-09"
   })
 }
 

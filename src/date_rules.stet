@@ -84,8 +84,9 @@ pub fn doubtful_lots_are_confirmed(before: State, after: State) -> Bool {
         or run.confirmed_lots.has(lot_number)
     })
 
-    are_listed_confirmed and after.departures.keys_in(:under(number)).all(key => {
-      is_before(after.departures.get(key)?.left_on, started_on) or run.confirmed_lots.has(key.1)
+    are_listed_confirmed and after.departed_from(number).all(lot_number => {
+      is_before(after.departures.get((number, lot_number))?.left_on, started_on)
+        or run.confirmed_lots.has(lot_number)
     })
   })
 }

@@ -7,7 +7,7 @@ import ../share/codes
 import ./account { joined }
 import ./board
 import ./helpers {
-  People, adding, changing, loading_list, oak, on, pine, runs_seen_by, set_up_kiln,
+  People, adding, advice, changing, loading_list, oak, on, pine, runs_seen_by, set_up_kiln,
 }
 import ./lot_mail { mail_to }
 import ./lots
@@ -38,6 +38,8 @@ const about_lots_1_and_2 =
 
 const about_lots_2_and_3 =
   "Lot 2 joined on Mar 4, 2027. Lot 3 joined on Mar 5, 2027. Are they really in the kiln?"
+
+const about_lot_1_changing: Text = "Lot 1 had its kind or bundles changed on Mar 5, 2027. {advice}"
 
 test "a lot that joined after the start date isn't taken to be in the kiln" {
   play(() => {
@@ -84,9 +86,11 @@ test "moving counts as joining, and a new kind, count, job or date doesn't" {
     _ = ann.send(changing(ann, 1, kind: oak, bundles: 5, needed_by: "06-02", job: "Bed"))
     wait(24h)
     ann.send(Server.lots.move_to(2, 1))
+    joinings =
+      "Lot 2 joined on Mar 5, 2027. Lot 3 joined on Mar 4, 2027. Are they really in the kiln?"
+    change = "Lot 1 had its kind or bundles changed on Mar 4, 2027."
     expect master.send(starting_on(master, "03-03")) fails e
-      and e.message
-        == "Lot 2 joined on Mar 5, 2027. Lot 3 joined on Mar 4, 2027. Are they really in the kiln?"
+      and e.message == "{joinings} {change} {advice}"
   })
 }
 
@@ -129,7 +133,7 @@ test "a lot whose kind or bundles are corrected makes the kiln master look again
     expect master.send(shutting) fails e and e.message.starts_with("This run's lots have changed")
 
     // A date and a job aren't on the loading list.
-    looked_again = starting_on(master, "03-05")
+    looked_again = starting_on(master, "03-05", about_lot_1_changing)
     _ = ann.send(changing(ann, 1, needed_by: "06-02", job: "Bed"))
     master.send(looked_again)
   })
@@ -224,6 +228,8 @@ test "a start form shows a lot that's corrected while it's open, and stops once"
     expect tab.has_text(css("dialog"), "changed") and tab.has_text(css("dialog"), "7 × Pine")
     expect master.send(Server.board.one_run(1)).status is :queued
     tab.click("Record the start")
+    expect is_asking(tab, about_lot_1_changing)
+    tab.click("Yes, start the run")
     expect tab.is_visible("Finish run 1")
   })
 }

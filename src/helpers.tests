@@ -150,6 +150,10 @@ pub fn question_naming(lots: [(Int, Date)]) -> Text {
   named + if lots.size == 1 { "Is it really in the kiln?" } else { "Are they really in the kiln?" }
 }
 
+// How the question ends if a lot has changed or left.
+pub const advice =
+  "The run will start as it's listed. If other boards are inside, revise its due day."
+
 // Takes a month and a day of 2027, as in "03-15".
 pub fn on(month_and_day: Str) -> Date {
   Date.parse("2027-{month_and_day}") else panic("not a date")

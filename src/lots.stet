@@ -8,7 +8,7 @@ import ./forecast
 import ./lot_edits
 import ./lot_mail
 import ./offers { Boards }
-import ./records { Bundles, JobName, Lot, LotNotes, Reason, Run }
+import ./records { Bundles, Departure, JobName, Lot, LotNotes, Reason, Run }
 import ./state { State }
 import ./timetable
 import ./wording
@@ -66,7 +66,8 @@ export mutation change(
   number: Int,
   details: Edit<LotDetails>,
 ) -> LotDetails {
-  // All four are saved as they were typed. The lot keeps all else, and no other lot changes.
+  // All four are saved as they were typed. The lot keeps all else but its day of changing,
+  // which `State.rules` sets out, and no other lot changes.
   claim every seen: LotDetails {
     every typed: LotDetails {
       if succeeds and identical(details, Edit.of(seen, typed)) { result == typed }
@@ -74,9 +75,14 @@ export mutation change(
   }
 
   claim if succeeds and (old db).lots.row(number) is some(was) {
-    db.lots.row(number)
-        == (Lot { ..was, kind: result.kind, bundles: result.bundles, needed_by: result.needed_by })
-      and db.lots.differs_only_at((old db).lots, number)
+    db.lots.differs_only_at((old db).lots, number)
+      and db.lots.row(number) == (Lot {
+        ..was,
+        kind: result.kind,
+        bundles: result.bundles,
+        needed_by: result.needed_by,
+        changed_on: db.lots.row(number)?.changed_on,
+      })
   }
 
   claim if succeeds and access.owner_details(old db, user, number) is some(owner) {
@@ -109,11 +115,13 @@ export mutation change(
   if kind != lot.kind { check_is_offered(db, kind) }
   if bundles > lot.bundles { check_has_room(db, lot, bundles) }
 
-  db.lots.put(number, Lot { ..lot, kind, bundles, needed_by })
+  today = db.today(tx.now)
+  has_same_boards = kind == lot.kind and bundles == lot.bundles
+  changed_on = if has_same_boards { lot.changed_on } else { latest(lot.changed_on, today) }
+  db.lots.put(number, Lot { ..lot, kind, bundles, needed_by, changed_on })
   db.notes.put(number, Private(lot.buyer_id, LotNotes { ..notes, job }))
   if lot.run is some(run) { add_to_load(edit db, run, bundles - lot.bundles) }
 
-  today = db.today(tx.now)
   if needed_by < lot.needed_by { check_sooner_date(db, lot, needed_by, today) }
 
   // These count as joining, so the dates have to be met even if the run gets no longer.
@@ -125,7 +133,7 @@ export mutation change(
     }
   }
 
-  spec corrected = Lot { ..lot, kind, bundles, needed_by }
+  spec corrected = Lot { ..lot, kind, bundles, needed_by, changed_on }
   prove every any_lot: Int {
     forecast.days_late(db, today, any_lot) <= forecast.days_late(old db, today, any_lot)
   } by {
@@ -203,7 +211,7 @@ export mutation move_to(edit db: State, edit tx: Tx, number: Int, run: Int) {
   today = db.today(tx.now)
   first_ready_on = offers.check_join(db, today, run, number, Boards(lot))
   db.lots.put(number, Lot { ..lot, run, first_ready_on, joined_on: today })
-  if lot.run is some(left) { add_to_load(edit db, left, -lot.bundles) }
+  leave_run(edit db, number, lot, today)
   add_to_load(edit db, run, lot.bundles)
 }
 
@@ -244,13 +252,25 @@ export mutation withdraw(edit db: State, edit tx: Tx, number: Int) {
   lot = access.own_waiting_lot(db, tx.user_id, number)
   db.lots.remove(number)
   db.notes.remove(number)
-  if lot.run is some(run) { add_to_load(edit db, run, -lot.bundles) }
+  leave_run(edit db, number, lot, db.today(tx.now))
 }
 
 spec fn is_own_and_waiting(db: State, user_id: Str, number: Int) -> Bool {
   lot = db.lots.row(number) else return false
   lot.buyer_id == user_id and if lot.run is some(run) { forecast.is_queued(db, run) } else { true }
 }
+
+// The run's doors may be shut already, so it keeps a record for the question at its start.
+fn leave_run(edit db: State, number: Int, lot: Lot, today: Date) {
+  run = lot.run else return
+  Lot { kind, bundles, changed_on, .. } = lot
+  left_on = latest(db.departures.get((run, number))?.left_on, today)
+  db.departures.put((run, number), Departure { left_on, kind, bundles, changed_on })
+  add_to_load(edit db, run, -bundles)
+}
+
+// A new time zone can put today back before a day that was saved.
+fn latest(saved: Date?, today: Date) -> Date { max(saved else today, today) }
 
 fn add_to_load(edit db: State, number: Int, bundles: Int) {
   run = db.run(number)

@@ -12,6 +12,11 @@ pub data Lot {
   joined_on: Date,
 }
 
+// Something that a buyer did to a lot, which was as in `was` until then.
+pub data Deed { kind: DeedKind, number: Int, was: Lot, day: Date }
+
+pub type DeedKind = changed_boards | left_its_run
+
 pub data Run { number: Int, capacity: Int = 10, not_before: Date? = none }
 pub data Drying { number: Int, started_on: Date, due_on: Date, least_days: Int }
 pub data Closure { first_day: Date, last_day: Date, is_shutdown: Bool }
@@ -29,6 +34,7 @@ pub data Kiln {
   drying: Drying? = none,
   queue: List<Run>,
   lots: Map<Int, Lot> = Map(),  // by number
+  deeds: List<Deed> = [],       // oldest first
 }
 
 pub fn days_after(day: Date, days: Int) -> Date { day.plus_days(days) else panic("not a date") }
@@ -45,9 +51,27 @@ pub fn Kiln.days(self, run: Int) -> Int {
   @lots_in(run).map(number => @kind_days[@lot(number).kind - 1]).max() else 0
 }
 
-// The lots that the kiln master has to confirm, with the days on which they joined.
-pub fn Kiln.asked_about(self, run: Int, started_on: Date) -> List<(Int, Date)> {
+// The lots that the kiln master has to confirm because of when they joined, with those days.
+pub fn Kiln.joined_since(self, run: Int, started_on: Date) -> List<(Int, Date)> {
   @lots_in(run).map(number => (number, @lot(number).joined_on)).filter(it => it.1 >= started_on)
+}
+
+// This lot's departures from this run, if the latest of their days is on or after the start date.
+pub fn Kiln.left_since(self, run: Int, started_on: Date, number: Int) -> List<Deed> {
+  left = @deeds.filter(it => it.kind is :left_its_run and it.number == number and it.was.run == run)
+  if left.any(it => it.day >= started_on) { left } else { [] }
+}
+
+// The latest day, from the start date on, on which a lot in this run or one that has since left it
+// had its boards changed. What a lot did after it left is nothing to this run.
+pub fn Kiln.changed_since(self, run: Int, started_on: Date, number: Int) -> Date? {
+  var deeds = @deeds.filter(it => it.number == number)
+  if not @lots_in(run).has(number) {
+    if @left_since(run, started_on, number).is_empty() { return none }
+    deeds.truncate(try deeds.find_last_where(it => it.kind is :left_its_run and it.was.run == run))
+  }
+
+  deeds.filter(it => it.kind is :changed_boards and it.day >= started_on).map(it => it.day).max()
 }
 
 fn Kiln.closures_on(self, day: Date) -> List<Closure> {

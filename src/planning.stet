@@ -78,6 +78,7 @@ export mutation remove_run(_: Staff, edit db: State, number: Int) {
   }
 
   db.runs.remove(number)
+  _ = db.departures.remove_range(:under(number))
 }
 
 // A mistyped year would push back every later run, or even off the end of the calendar.

@@ -10,7 +10,7 @@ import ./delays
 import ./forecast
 import ./lot_mail
 import ./mirror
-import ./records { Lot, Run, the_kiln }
+import ./records { Departure, Lot, Run, the_kiln }
 import ./state { State }
 import ./timetable
 import ./wording
@@ -43,7 +43,8 @@ export mutation start(
 
   // A lot only counts as confirmed if the caller has quoted the question about it.
   claim if succeeds and db.runs.row(seen.value.run)?.confirmed_lots is some(confirmed) {
-    confirmed.is_empty() or confirmed_question == question_about(old db, confirmed)
+    confirmed.is_empty()
+      or confirmed_question == question_about(old db, seen.value.run, started_on, confirmed)
   }
 
   number = seen.value.run
@@ -54,7 +55,7 @@ export mutation start(
   check_start_date(db, started_on, today)
 
   // This comes last, so that nobody is asked about a start that would be refused anyway.
-  confirmed_lots = confirm_late_joiners(db, number, started_on, confirmed_question)
+  confirmed_lots = confirm_doubtful_lots(db, number, started_on, confirmed_question)
   due_on = started_on.plus_days(loading.days) else panic("that's within a year of today")
   proof time.date_round_trip_from_day(started_on.day_number() + loading.days)
   db.runs.put(number, Run {
@@ -100,9 +101,10 @@ fn next_loading_list(db: State, today: Date, number: Int) -> LoadingList {
   LoadingList { run: number, lots, days: next.days() }
 }
 
-// A lot that joined on or after the start date may have missed the doors. This refuses with a
-// question about such lots, and returns them once that very question has been confirmed.
-fn confirm_late_joiners(
+// If a lot joined, changed its boards or left on or after the start date, the kiln may not hold
+// what's listed. This refuses with a question about such lots, and returns them once that very
+// question has been confirmed.
+fn confirm_doubtful_lots(
   db: State,
   run: Int,
   started_on: Date,
@@ -110,30 +112,91 @@ fn confirm_late_joiners(
 ) -> List<Int> {
   claim if succeeds {
     every number: Int {
-      result.has(number)
-        == (db.lots.row(number) is some(lot)
-          and lot.run == run
-          and lot.joined_on is some(day)
-          and day >= started_on)
+      result.has(number) == is_doubtful(db, run, started_on, number)
     }
   }
 
-  in_run = db.lots.all_with_key(it => it.run, run).keys()
-  late = in_run.filter(number => db.lots.get(number)?.joined_on is some(day) and day >= started_on)
-  if late.is_empty() { return late }
+  doubtful =
+    lots_ever_in(db, run).filter(number => Doubts(db, run, started_on, number) != Doubts {})
+  if doubtful.is_empty() { return doubtful }
 
-  question = question_about(db, late)
+  question = question_about(db, run, started_on, doubtful)
   if question != confirmed_question { fail calls.invalid(question).with_code(codes.joined_late) }
-  late
+  doubtful
 }
 
-fn question_about(db: State, lots: [Int]) -> Text {
-  joinings = lots.map(number => {
-    day = db.lots.get(number)?.joined_on else panic("only a lot with a known day is asked about")
-    "Lot {number} joined on {wording.date(day)}."
-  })
+// The lots that are in this run, or were withdrawn or moved from it, in order.
+fn lots_ever_in(db: State, run: Int) -> List<Int> {
+  claim every number: Int {
+    result.has(number)
+      == (db.lots.row(number)?.run == run or db.departures.row((run, number)) is not none)
+  }
 
-  "{joinings.join(" ")} {if lots.size == 1 { "Is it" } else { "Are they" }} really in the kiln?"
+  listed = db.lots.all_with_key(it => it.run, run).keys()
+  (listed + db.departed_from(run).filter(number => db.lots.get(number)?.run != run)).sorted()
+}
+
+spec fn is_doubtful(db: State, run: Int, started_on: Date, number: Int) -> Bool {
+  (db.departures.row((run, number))?.left_on is some(day) and day >= started_on)
+    or (db.lots.row(number) is some(lot)
+      and lot.run == run
+      and ((lot.joined_on is some(day) and day >= started_on)
+        or (lot.changed_on is some(day) and day >= started_on)))
+}
+
+// What a lot did in a run, on or after its start date.
+data Doubts { joined_on: Date? = none, changed_on: Date? = none, departure: Departure? = none }
+
+fn Doubts.new(db: State, run: Int, started_on: Date, number: Int) -> Doubts {
+  claim (result != Doubts {}) == is_doubtful(db, run, started_on, number)
+
+  var doubts = Doubts {}
+  if db.departures.get((run, number)) is some(departure) and departure.left_on >= started_on {
+    doubts.departure = departure
+    doubts.changed_on = on_or_after(departure.changed_on, started_on)
+  }
+
+  if db.lots.get(number) is some(lot) and lot.run == run {
+    doubts.joined_on = on_or_after(lot.joined_on, started_on)
+    doubts.changed_on = on_or_after(lot.changed_on, started_on)
+  }
+
+  doubts
+}
+
+fn on_or_after(day: Date?, first: Date) -> Date? {
+  if (try day) >= first { day } else { none }
+}
+
+fn question_about(db: State, run: Int, started_on: Date, lots: [Int]) -> Text {
+  var joinings = List<Text>(), changes = List<Text>()
+  for number in lots {
+    doubts = Doubts(db, run, started_on, number)
+    if doubts.joined_on is some(day) {
+      joinings.push("Lot {number} joined on {wording.date(day)}.")
+    }
+
+    if doubts.changed_on is some(day) {
+      changes.push("Lot {number} had its kind or bundles changed on {wording.date(day)}.")
+    }
+
+    if doubts.departure is some(Departure { left_on, kind, bundles, .. }) {
+      boards = "{wording.bundles(bundles)} of {db.kind(kind).name}"
+      changes.push("Lot {number} left on {wording.date(left_on)}, as {boards}.")
+    }
+  }
+
+  if not joinings.is_empty() {
+    joinings.push("{if joinings.size == 1 { "Is it" } else { "Are they" }} really in the kiln?")
+  }
+
+  if not changes.is_empty() {
+    changes.push(
+      "The run will start as it's listed. If other boards are inside, revise its due day."
+    )
+  }
+
+  (joinings + changes).join(" ")
 }
 
 fn check_start_date(db: State, day: Date, today: Date) {

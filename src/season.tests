@@ -8,16 +8,17 @@ import server/scenarios { Reply, TestClient, checkpoint, wait }
 import ./account { joined, signed_in }
 import ./board { Board, ShownLot }
 import ./calendar { ClosureDetails, RoutineDetails, ShownCalendar }
-import ./helpers { loading_list, on, question_naming, set_up_kiln }
+import ./helpers { advice, loading_list, on, question_naming, set_up_kiln }
 import ./kinds { KindDetails }
 import ./lots { LotDetails }
 import ./main { play }
 import ./offers { Boards }
-import ./plain_kiln { Closure, Drying, Kiln, Lot, Run, days_after }
+import ./plain_kiln { Closure, Deed, Drying, Kiln, Lot, Run, days_after }
 import ./planning { RunPlan }
 import ./recording { DryingDates }
 import ./records { ClosureKind, Weekday }
 import ./time_zone
+import ./wording
 
 with scenarios
 
@@ -180,7 +181,11 @@ fn Season.move(edit self) {
   (caller, number, lot) = @some_lot()
   run = @one_of(@kiln.ready_dates().keys())
   joined_on = if lot.run == run { lot.joined_on } else { @kiln.today }
-  tried = @with_lot(number, Lot { ..lot, run, joined_on })
+  var tried = @with_lot(number, Lot { ..lot, run, joined_on })
+  if lot.run != run {
+    tried.deeds.push(Deed { kind: :left_its_run, number, was: lot, day: @kiln.today })
+  }
+
   is_allowed = @kiln.may_change(caller, number) and (lot.run == run or tried.is_sound_from(run))
   @settle(@client(caller).post_call(Server.lots.move_to(number, run)), is_allowed, tried)
 }
@@ -200,7 +205,12 @@ fn Season.correct(edit self) {
 }
 
 fn Season.change(edit self, caller: Str, number: Int, lot: Lot) {
-  (was, tried) = (@kiln.lot(number), @with_lot(number, lot))
+  was = @kiln.lot(number)
+  var tried = @with_lot(number, lot)
+  if (lot.kind, lot.bundles) != (was.kind, was.bundles) {
+    tried.deeds.push(Deed { kind: :changed_boards, number, was, day: @kiln.today })
+  }
+
   is_allowed = @kiln.may_change(caller, number) and tried.allows_correction(number, was)
   change = Edit.of(details_of(was), details_of(lot))
   @settle(@client(caller).post_call(Server.lots.change(number, change)), is_allowed, tried)
@@ -211,8 +221,9 @@ fn details_of(lot: Lot) -> LotDetails {
 }
 
 fn Season.withdraw(edit self) {
-  (caller, number, _) = @some_lot()
+  (caller, number, was) = @some_lot()
   var tried = copy @kiln
+  tried.deeds.push(Deed { kind: :left_its_run, number, was, day: @kiln.today })
   _ = tried.lots.swap_remove(number)
   reply = @client(caller).post_call(Server.lots.withdraw(number))
   @settle(reply, @kiln.may_change(caller, number), tried)
@@ -350,14 +361,15 @@ fn Season.work_the_doors(edit self) {
   @start(max(some_days_ago, @kiln.last_recorded_on else some_days_ago))
 }
 
-// The kiln master is asked about just the lots that may have missed the doors, and may go back.
+// The kiln master is asked about just the lots that may not be as listed, and may go back.
 fn Season.start(edit self, started_on: Date) {
   number = @kiln.queue[0].number
   least_days = @kiln.days(number)
   drying = Drying { number, started_on, due_on: days_after(started_on, least_days), least_days }
   tried = Kiln { ..@kiln, drying, queue: @kiln.queue[1..], last_recorded_on: started_on }
   seen = Seen.of(loading_list(@master(), number))
-  question = question_naming(@kiln.asked_about(number, started_on))
+  is_allowed = @kiln.load(number) > 0
+  question = if is_allowed { question_at(@kiln, number, started_on) } else { "" }
   if not question.is_empty() {
     refusal = @master().post_call(Server.recording.start(seen, "", started_on))
     @settle(refusal, false, tried)
@@ -366,7 +378,6 @@ fn Season.start(edit self, started_on: Date) {
     if @dice.below(4) == 0 { return }
   }
 
-  is_allowed = @kiln.load(number) > 0
   @settle(
     @master().post_call(Server.recording.start(seen, question, started_on)),
     is_allowed,
@@ -374,6 +385,24 @@ fn Season.start(edit self, started_on: Date) {
   )
   @warning = question
   if is_allowed { @queue_a_run() }
+}
+
+fn question_at(kiln: Kiln, run: Int, started_on: Date) -> Text {
+  var changes = List<Text>()
+  for number in Set.of(kiln.deeds.map(it => it.number)).into_list().sorted() {
+    if kiln.changed_since(run, started_on, number) is some(day) {
+      changes.push("Lot {number} had its kind or bundles changed on {wording.date(day)}.")
+    }
+
+    left = kiln.left_since(run, started_on, number)
+    if left.last()?.was is some(lot) and left.map(it => it.day).max() is some(day) {
+      boards = "{wording.bundles(lot.bundles)} of {["Pine", "Ash", "Oak"][lot.kind - 1]}"
+      changes.push("Lot {number} left on {wording.date(day)}, as {boards}.")
+    }
+  }
+
+  joinings = question_naming(kiln.joined_since(run, started_on))
+  if changes.is_empty() { joinings } else { "{joinings} {changes.join(" ")} {advice}".trim() }
 }
 
 fn Season.queue_a_run(edit self) {

@@ -1,12 +1,13 @@
 // Until a start is recorded, buyers can change and remove lots that are already behind shut doors.
 // doors.tests has the lots that join.
 import calls { Edit, ExportCall, Seen }
+import test_tabs { css }
 import server/scenarios { TestClient, kill, start, wait }
 import ../share/codes
 import ./account { joined }
 import ./board
 import ./helpers {
-  People, adding, changing, dates_seen_by, loading_list, oak, on, pine, weekday_kiln,
+  People, adding, advice, changing, dates_seen_by, loading_list, oak, on, pine, weekday_kiln,
 }
 import ./lots
 import ./main { play }
@@ -34,8 +35,6 @@ fn question_at(master: TestClient, day: Str) -> Text {
 
   ""
 }
-
-const advice = "The run will start as it's listed. If other boards are inside, revise its due day."
 
 test "a start asks about a lot whose boards changed, and not one with a new job or date" {
   play(() => {
@@ -108,5 +107,30 @@ test "a lot that changed and then left is asked about for both" {
     expect question_at(master, "03-03")
       == "Lot 1 had its kind or bundles changed on Mar 3, 2027. {leaving}"
     expect question_at(master, "03-04") == leaving
+  })
+}
+
+test "the page asks again if a lot comes and goes while its question is open" with test_tabs {
+  play(() => {
+    People { master, ann, bo } = run_1_holding([(pine, 2)])
+    wait(24h * 4)
+    _ = ann.send(changing(ann, 1, kind: oak, bundles: 9))
+    tab = master.open_tab("/")
+    tab.click("Start run 1")
+    tab.type("Started on", "2027-03-03")
+    tab.click("Record the start")
+    change = "Lot 1 had its kind or bundles changed on Mar 5, 2027."
+    ending = "{advice} Go back and take out any lot that missed the doors."
+    expect tab.is_visible("{change} {ending}")
+
+    bo.send(Server.lots.withdraw(bo.send(adding(1, pine, 1, "12-01"))))
+    wait(each(0s, 3s))
+    tab.click("Yes, start the run")
+    expect tab.has_text(css("dialog"), "This run's lots have changed since you looked.")
+    expect master.send(Server.board.one_run(1)).status is :queued
+    tab.click("Record the start")
+    expect tab.is_visible("{change} Lot 2 left on Mar 5, 2027, as 1 bundle of Pine. {ending}")
+    tab.click("Yes, start the run")
+    expect dates_seen_by(master)[0] == "1: 03-03 03-31"
   })
 }

@@ -62,6 +62,21 @@ pub fn State.last_finish(self) -> Date? {
   finished_on
 }
 
+// The numbers of the lots that have been withdrawn or moved from this run.
+pub fn State.departed_from(self, run: Int) -> List<Int> {
+  claim every number: Int {
+    result.has(number) == (@departures.row((run, number)) is not none)
+  }
+
+  keys = @departures.keys_in(:under(run))
+  prove every key in keys { key.0 == run }
+  prove every number: Int {
+    if @departures.row((run, number)) is not none { keys.has((run, number)) }
+  }
+
+  keys.map(key => key.1)
+}
+
 // These are for a number that came from another saved row.
 pub fn State.run(self, number: Int) -> Run {
   @runs.get(number) else panic("a run that's in use is never removed")

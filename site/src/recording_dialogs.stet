@@ -32,7 +32,11 @@ pub view StartDialog(run: ShownRun, today: Date, on.close) {
       if error.code != codes.joined_late { fail error }
       if not await is_confirmed(error.message) { return }
       await Server.recording.start(@decision.seen, error.message, started_on) catch refusal {
-        if refusal.code != "changed_elsewhere" { fail refusal }
+        // A lot that came and went meanwhile changes the question, and not the list.
+        if refusal.code != "changed_elsewhere" and refusal.code != codes.joined_late {
+          fail refusal
+        }
+
         fail CallError { ..refusal, message: messages.lots_have_changed }
       }
     }
@@ -76,7 +80,7 @@ pub view StartDialog(run: ShownRun, today: Date, on.close) {
 // This is a dialog of its own, so that a second press of the form's button can't answer it.
 fn is_confirmed(question: Str) -> Bool {
   await dialog.confirm(
-    "Did every lot make it in?",
+    "Is the kiln loaded as listed?",
     "{question} Go back and take out any lot that missed the doors.",
     accept: "Yes, start the run",
     decline: "Go back",
