@@ -36,7 +36,8 @@ fn question_at(master: TestClient, day: Str) -> Text {
   ""
 }
 
-test "a start asks about a lot whose boards changed, and not one with a new job or date" {
+test "a start asks about a lot whose boards changed, and not one with a new job or date"
+    with test_tabs {
   play(() => {
     People { master, ann, .. } = run_1_holding([(oak, 2), (pine, 1)])
     wait(24h * 3)
@@ -58,7 +59,7 @@ test "a start asks about a lot whose boards changed, and not one with a new job 
     revised = DryingDates { ..dates, due_on: on("03-30") }
     _ = master.send(Server.recording.revise(1, "", Edit.of(dates, revised)))
     expect dates_seen_by(master)[0] == "1: 03-02 03-30"
-    expect ann.send(Server.board.one_lot(1)).joined_on == on("03-01")
+    expect ann.open_tab("/lots/1").is_visible("Joined Mar 1")
   })
 }
 

@@ -17,7 +17,7 @@ pub table closure_kind(kind: ClosureKind) -> Str {
   :shutdown => "Shutdown"
 }
 
-// For a loading list. It shows nothing if the day isn't known.
+// It shows nothing if the day isn't known.
 pub view JoinedDay(lot: ShownLot, today: Date) {
   if lot.joined_on is some(joined_on) {
     <span class="joined">"Joined {day(joined_on, today)}"</span>

@@ -9,7 +9,7 @@ import ../../src/board { ShownLot }
 import ../../src/kinds { ListedKind }
 import ../../src/lots
 import ../../src/offers
-import ./labels { KindLabel, Margin, StatusBadge }
+import ./labels { JoinedDay, KindLabel, Margin, StatusBadge }
 import ./layout { Shell }
 import ./lot_dialogs { EditLotDialog, TakeOutDialog }
 import ./run_picker { RunPicker }
@@ -35,6 +35,7 @@ view LotScreen(number: Int) at "/lots/{number}" in Shell {
   </header>
   <LotNotice lot={@lot}/>
   <LotFigures lot={@lot} today={@kiln.today}/>
+  if @lot.run is not none { <p class="muted"><JoinedDay lot={@lot} today={@kiln.today}/></p> }
   if @moves is some(moves) {
     <section>
       <h2>
