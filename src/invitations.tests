@@ -1,4 +1,5 @@
 // An invitation that hasn't been accepted ends when its sender is disabled or demoted.
+import random
 import server/scenarios { TestClient, anonymous, checkpoint, kill, start, wait }
 import ./account { mailed_code, signed_in }
 import ./lot_mail { mail_to }
@@ -73,3 +74,96 @@ test "so does demoting an admin, or disabling or demoting a kiln master" {
     expect is_shut_out("cy", code)
   })
 }
+
+// ## Random comings and goings
+
+data Account { role: Role, is_disabled: Bool = false }
+data Link { sender: Text, invitee: Text, role: Role, code: Text, should_work: Bool = true }
+
+type Office { dice: random.Rng, accounts: Map<Text, Account> = Map(), links: List<Link> = [] }
+
+test "a link works just if it's the newest, and its sender hasn't been disabled or demoted since" (
+  seed: u8,
+) {
+  set_time_limit(5m)
+  play(() => {
+    var office = Office { dice: random.new(u64(seed)) }
+    for (name, role) in [("p0", Role.admin), ("p1", :admin), ("p2", :master)] {
+      _ = invited(name, role)
+      office.accounts[name] = Account { role }
+    }
+
+    for _ in 0..25 {
+      match office.dice.below(6) {
+        0..=2 => office.invite_someone()
+        3 => if not office.links.is_empty() {
+          office.try_link(office.dice.below(office.links.size))
+        }
+        else => office.change_someone()
+      }
+    }
+
+    for i in reverse 0..office.links.size { office.try_link(i) }
+    listed = signed_in("admin").send(Server.people.list()).filter(it => it.name != "Admin")
+    expect listed.size == office.accounts.size
+    for person in listed {
+      expect office.accounts.get(person.name)
+        == Account { role: person.role, is_disabled: person.is_disabled }
+    }
+  })
+}
+
+fn Office.invite_someone(edit self) {
+  staff = @accounts.filter((_, it) => it.role is not :buyer and not it.is_disabled).keys()
+  sender = @one_of(staff + ["admin"])
+  is_admin = sender == "admin" or @accounts.get(sender)?.role == Role.admin
+  (invitee, role) =
+    (Text("p{@dice.below(9)}"), if is_admin { @one_of(Role.all) } else { Role.buyer })
+  (client, since) = (signed_in(sender), checkpoint())
+  client.send(Server.people.invite(invitee, "{invitee}@example.com", role)) catch _ {
+    // Nobody can invite a member, or someone whose open invitation is for a rank like their own.
+    open = @links.first_where(it => it.invitee == invitee and it.should_work)
+    expect @accounts.has(invitee) or open?.role is some(:master | :admin)
+    return
+  }
+
+  @end_links(it => it.invitee == invitee)
+  @links.push(Link { sender, invitee, role, code: mailed_code(invitee, since) })
+}
+
+fn Office.try_link(edit self, i: Int) {
+  Link { invitee, role, code, should_work, .. } = copy @links[i]
+  expect is_accepted(code) == should_work
+  if should_work {
+    @accounts[invitee] = Account { role }
+    @links.remove(i)
+  }
+}
+
+// The first admin gives someone any role, or disables or enables them.
+fn Office.change_someone(edit self) {
+  (admin, name) = (signed_in("admin"), @one_of(@accounts.keys()))
+  was = @accounts.get(name) else panic("it was listed")
+  var account = copy was
+  if @dice.below(2) == 0 {
+    account.role = @one_of(Role.all)
+    admin.send(Server.people.set_role(id_of(admin, name), account.role))
+  } else {
+    account.is_disabled = @dice.below(2) == 0
+    admin.send(Server.people.set_disabled(id_of(admin, name), account.is_disabled))
+  }
+
+  if account.is_disabled or account.role.rank() < was.role.rank() {
+    @end_links(it => it.sender == name)
+  }
+
+  @accounts[name] = account
+}
+
+fn Office.end_links(edit self, ends: fn(Link) -> Bool) {
+  for edit link in @links {
+    if ends(link) { link.should_work = false }
+  }
+}
+
+fn Office.one_of<T: Copy>(edit self, choices: [T]) -> T { choices[@dice.below(choices.size)] }

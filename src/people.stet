@@ -10,7 +10,7 @@ import server/members
 import server/password_reset
 import ./account
 import ./account_mail
-import ./records { UserName }
+import ./records { OpenInvitation, UserName }
 import ./roles
 import ./roles { Role }
 import ./state { database, State }
@@ -68,6 +68,7 @@ Invitation is backend.Change {
     member = password_reset.invite(edit tx, @email, members.as_staff(staff), database)
     members.set_role(edit tx, member.id, @role.rank(), members.as_staff(staff), database)
     db.names.put(member.id, @name)
+    db.invitations.put(member.id, OpenInvitation { sender_id: tx.user_id, sender_rank: tx.role })
   }
 }
 
@@ -75,6 +76,7 @@ Invitation is backend.Change {
 export mutation withdraw(staff: Staff, edit db: State, edit tx: Tx, id: Text) {
   members.withdraw_invitation(edit tx, id, members.as_staff(staff), database)
   db.names.remove(id)
+  db.invitations.remove(id)
 }
 
 export mutation set_role(staff: Staff, edit _db: State, edit tx: Tx, id: Text, role: Role) {

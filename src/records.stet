@@ -5,6 +5,9 @@ import server/store
 pub type UserName = Text
   where not it.is_blank() and it.char_count() <= 100, "Enter a name of up to 100 characters."
 
+// An invitation that hasn't been accepted. `sender_rank` is its sender's as they sent it.
+pub data OpenInvitation { sender_id: Text, sender_rank: Int }
+
 // ## Kinds of board
 
 pub type KindName = Text

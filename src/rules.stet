@@ -1,7 +1,24 @@
 // The tests behind `State.rules`. Each compares the State before a change with the State after it.
+import server/members { Members }
 import server/private_rows { Private }
+import server/saved_state { Tx }
 import ./records { Lot, LotNotes, the_kiln }
 import ./state { State }
+
+pub fn invitations_keep_senders(before: State, after: State, tx: Tx) -> Bool {
+  after.invitations.all_changes(before.invitations, (id, _, new_invitation) => {
+    invitation = new_invitation else return tx.members.get(id)?.invited != true
+    invitation.sender_id == tx.user_id and invitation.sender_rank == tx.role
+  })
+}
+
+// This reads every open invitation, since a change to an account isn't a change to the State.
+pub fn senders_still_stand(db: State, accounts: Members) -> Bool {
+  db.invitations.all().values().all(invitation => {
+    sender = accounts.get(invitation.sender_id) else return false
+    not sender.disabled and sender.role >= invitation.sender_rank
+  })
+}
 
 pub fn runs_only_go_forward(before: State, after: State) -> Bool {
   after.runs.all_changes(

@@ -9,7 +9,8 @@ import server/store
 import ./date_rules
 import ./forecast
 import ./records {
-  Closure, Departure, Kind, Lot, LotIndexes, LotNotes, Routine, Run, RunIndexes, Stage, UserName,
+  Closure, Departure, Kind, Lot, LotIndexes, LotNotes, OpenInvitation, Routine, Run, RunIndexes,
+  Stage, UserName,
 }
 import ./roles { Role }
 import ./rules
@@ -18,6 +19,9 @@ import ./workdays { Calendar, Gap }
 pub type State {
   // By user id. Show these to others, and not email addresses.
   pub names: store.Table<Text, UserName> = store.Table(),
+
+  // By the invited person's id. Those that were sent before senders were kept aren't here.
+  pub invitations: store.Table<Text, OpenInvitation> = store.Table(),
   pub kinds: store.Table<Int, Kind> = store.Table(),  // by id
   pub runs: store.Table<Int, Run, store.InMemory, RunIndexes> = store.Table(),  // by number
   pub lots: store.Table<Int, Lot, store.InMemory, LotIndexes> = store.Table(),  // by number
@@ -116,6 +120,7 @@ pub State is saved_state.Stored {
     // A new table won't compile until it's listed here. Give it a rule, or write `name: _`.
     State {
       names,
+      invitations: _,
       kinds,
       runs,
       lots: _,
@@ -133,6 +138,12 @@ pub State is saved_state.Stored {
 
     only_own_name = names.all_changes(before.names, (member_id, _, _) => member_id == tx.user_id)
     tx.guard_rule("only the kiln master can set someone else's name", only_own_name or is_master)
+
+    has_senders = rules.invitations_keep_senders(before, after, tx)
+    tx.guard_rule("an open invitation keeps its last sender", has_senders)
+
+    senders_stand = rules.senders_still_stand(after, tx.members)
+    tx.guard_rule("no invitation stays open once its sender is disabled or demoted", senders_stand)
 
     tx.guard_rule(
       "only the kiln master sets the time zone",

@@ -105,6 +105,55 @@ test "only the kiln master can set someone else's name" {
     == "only the kiln master can set someone else's name"
 }
 
+// The same as `broken_by`, for an edit that needs accounts. It's made by the first admin, and is
+// given the ids of a second admin and of someone whom the second has invited.
+fn broken_with_accounts(make_edit: fn(edit State, edit saved_state.Tx, Str, Str)) -> Text? {
+  var tx = saved_state.fake_tx(master.id, Moment.epoch(), Role.admin.rank()), before = State {}
+  [sender, invitee] = ["second", "cy"].map(name => {
+    members.add_account(edit tx, "{name}@example.com", members.no_password(), database).id
+  }) else panic("two were added")
+
+  members.set_role(edit tx, sender, Role.admin.rank(), members.allowed_by_app(), database)
+  before.invitations.insert(invitee, OpenInvitation {
+    sender_id: sender,
+    sender_rank: Role.admin.rank(),
+  })
+
+  var after = copy before
+  make_edit(edit after, edit tx, sender, invitee)
+  saved_state.run_rules(before, after, edit tx)
+  tx.broken_rule.map(rule => Text(rule.text()))
+}
+
+test "an open invitation keeps its last sender" {
+  rule = "an open invitation keeps its last sender"
+  expect broken_with_accounts((db, _, _, invitee) => db.invitations.remove(invitee)) == rule
+  (sender_id, sender_rank) = each(("someone", Role.admin.rank()), ("max", 0))
+  expect broken_with_accounts((db, _, _, invitee) => {
+    db.invitations.put(invitee, OpenInvitation { sender_id, sender_rank })
+  }) == rule
+}
+
+test "no invitation stays open once its sender is disabled or demoted" {
+  (is_demoted, is_ended) = (each(false, true), each(false, true))
+  expect broken_with_accounts((_, _, _, _) => {}) is none
+  broken = broken_with_accounts((db, tx, sender, invitee) => {
+    if is_demoted {
+      members.set_role(edit tx, sender, Role.master.rank(), members.allowed_by_app(), database)
+    } else {
+      members.disable(edit tx, sender, members.allowed_by_app(), database)
+    }
+
+    if is_ended {
+      members.withdraw_invitation(edit tx, invitee, members.allowed_by_app(), database)
+      db.invitations.remove(invitee)
+    }
+  })
+
+  rule: Text = "no invitation stays open once its sender is disabled or demoted"
+  expect broken == if is_ended { none } else { some(rule) }
+}
+
 test "only the kiln master sets the time zone" {
   expect broken_by(master, db => { db.time_zone = "Europe/Oslo" }) is none
   expect broken_by(ann, db => { db.time_zone = "Europe/Oslo" })
