@@ -1,5 +1,6 @@
 // An invitation that hasn't been accepted ends when its sender is disabled or demoted.
 import random
+import tasks
 import server/scenarios { TestClient, anonymous, checkpoint, kill, start, wait }
 import ./account { mailed_code, signed_in }
 import ./lot_mail { mail_to }
@@ -72,6 +73,46 @@ test "so does demoting an admin, or disabling or demoting a kiln master" {
     })
 
     expect is_shut_out("cy", code)
+  })
+}
+
+test "an invitation that was disabled, or given another role, ends too" {
+  play(() => {
+    (first, (second, second_id)) = (signed_in("admin"), invited("second", :admin))
+    code = invite(second, "cy", :buyer)
+    cy_id = id_of(first, "cy")
+    first.send(
+      if each(false, true) {
+        Server.people.set_role(cy_id, :admin)
+      } else {
+        Server.people.set_disabled(cy_id, true)
+      }
+    )
+
+    first.send(Server.people.set_disabled(second_id, true))
+    expect first.send(Server.people.list()).map(it => it.name).sorted() == ["Admin", "second"]
+    expect is_shut_out("cy", code)
+  })
+}
+
+test "an invitation that races its sender's removal is either refused or ended" {
+  play(() => {
+    (first, (second, id)) = (signed_in("admin"), invited("second", :admin))
+    removing = if each(false, true) {
+      Server.people.set_role(id, :master)
+    } else {
+      Server.people.set_disabled(id, true)
+    }
+
+    inviting = Server.people.invite("cy", "cy@example.com", :admin)
+    simulate(only: [], () => {
+      replies = tasks.map_index(2, i => {
+        if i == 0 { first.post_call(removing) } else { second.post_call(inviting) }
+      })
+
+      expect replies[0].status() == 200 and replies[1].status() < 500
+      expect not first.send(Server.people.list()).any(it => it.name == "cy")
+    })
   })
 }
 
