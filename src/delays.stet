@@ -62,7 +62,7 @@ pub fn settle(
 
   warning = warning_about(harmed)
   if warning != accepted_warning { fail calls.invalid(warning).with_code(codes.makes_lots_late) }
-  for lot, _ in harmed { lot_mail.tell_buyer(edit tx, lot, :made_late) }
+  for lot, _ in harmed { lot_mail.tell_buyer(db, edit tx, lot, :made_late) }
 }
 
 fn warning_about(harmed: Map<Int, Int>) -> Text {

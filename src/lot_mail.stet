@@ -6,8 +6,9 @@ import smtp
 import server/jobs
 import server/mail
 import server/saved_state { Tx }
+import ./forecast
 import ./mail_settings
-import ./state { database }
+import ./state { database, State }
 
 pub type News = dried | taken_out | made_late
 
@@ -29,8 +30,18 @@ Letters is jobs.Queue {
 }
 
 // The mail is saved with the change, so it's only sent if that goes through.
-pub inline fn tell_buyer(edit tx: Tx, lot: Int, news: News) {
+pub inline fn tell_buyer(db: State, edit tx: Tx, lot: Int, news: News) {
+  // Nobody is told that wet boards are dry.
+  proved require if news is :dried { days_to_spare(db, lot) is some(days) and days >= 0 }
+
   Letters {}.add(edit tx, "buyers", Letter { lot, news })
+}
+
+// How many more days a lot was in the kiln than its kind needs, or none until its run has finished.
+spec fn days_to_spare(db: State, number: Int) -> Int? {
+  lot = try db.lots.row(number)
+  some(:finished(started_on, finished_on)) = db.runs.row(try lot.run)?.stage else return none
+  finished_on.day_number() - started_on.day_number() - forecast.drying_days(db, lot.kind)
 }
 
 // Sends the mail until the server stops.

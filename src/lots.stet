@@ -240,7 +240,7 @@ export mutation take_out(
   db.lots.put(number, Lot { ..lot, run: none })
   db.notes.put(number, Private(lot.buyer_id, notes))
   add_to_load(edit db, run, -lot.bundles)
-  lot_mail.tell_buyer(edit tx, number, :taken_out)
+  lot_mail.tell_buyer(db, edit tx, number, :taken_out)
 }
 
 export mutation withdraw(edit db: State, edit tx: Tx, number: Int) {

@@ -272,7 +272,7 @@ export mutation finish(_: Staff, edit db: State, edit tx: Tx, number: Int, finis
 
   db.runs.put(number, Run { ..db.run(number), stage: :finished(started_on, finished_on) })
   for lot in db.lots.all_with_key(it => it.run, number).keys() {
-    lot_mail.tell_buyer(edit tx, lot, :dried)
+    lot_mail.tell_buyer(db, edit tx, lot, :dried)
   }
 }
 

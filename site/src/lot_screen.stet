@@ -35,7 +35,9 @@ view LotScreen(number: Int) at "/lots/{number}" in Shell {
   </header>
   <LotNotice lot={@lot}/>
   <LotFigures lot={@lot} today={@kiln.today}/>
-  if @lot.run is not none { <p class="muted"><JoinedDay lot={@lot} today={@kiln.today}/></p> }
+  if @lot.run is not none {
+    <p class="muted"><JoinedDay lot={@lot} today={@kiln.today}/></p>
+  }
   if @moves is some(moves) {
     <section>
       <h2>
