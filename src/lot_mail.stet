@@ -10,12 +10,13 @@ import ./forecast
 import ./mail_settings
 import ./state { database, State }
 
-pub type News = dried | taken_out | made_late
+pub type News = dried | taken_out | made_late | came_out_early
 
 table News.headline(self) -> Str {
-  :dried     => "is dry"
-  :taken_out => "was taken out of its run"
-  :made_late => "will miss its date"
+  :dried          => "is dry"
+  :taken_out      => "was taken out of its run"
+  :made_late      => "will miss its date"
+  :came_out_early => "came out early"
 }
 
 data Letter { lot: Int, news: News }
@@ -31,8 +32,9 @@ Letters is jobs.Queue {
 
 // The mail is saved with the change, so it's only sent if that goes through.
 pub inline fn tell_buyer(db: State, edit tx: Tx, lot: Int, news: News) {
-  // Nobody is told that wet boards are dry.
+  // Nobody is told that wet boards are dry, or that dry ones came out early.
   proved require if news is :dried { days_to_spare(db, lot) is some(days) and days >= 0 }
+  proved require if news is :came_out_early { days_to_spare(db, lot) is some(days) and days < 0 }
 
   Letters {}.add(edit tx, "buyers", Letter { lot, news })
 }
@@ -58,12 +60,18 @@ fn send(letter: Letter, key: Str) {
 
   mailer = mail_settings.mailer()
   subject: Text = "Lot {letter.lot} {letter.news.headline()}"
+  advice = if letter.news is :came_out_early {
+    " Ask the kiln master whether it's dry."
+  } else {
+    ""
+  }
+
   link: Href = "{mail_settings.site_url()}/lots/{letter.lot}"
   message = smtp.Mail {
     sender: smtp.Mailbox { name: "Kiln Loads", address: mailer.sender },
     to: [smtp.Mailbox { name: "", address }],
     subject,
-    text: "{subject}. See where it stands now:\n\n{link}\n",
+    text: "{subject}.{advice} See where it stands now:\n\n{link}\n",
   }
 
   with mail.Transport = mailer.relay { jobs.require_sent(mail.try_send(key, message)) }

@@ -8,7 +8,7 @@ import ../share/messages
 import ./access
 import ./delays
 import ./forecast
-import ./lot_mail
+import ./lot_mail { News }
 import ./mirror
 import ./records { Departure, Lot, Run, the_kiln }
 import ./state { State }
@@ -271,8 +271,10 @@ export mutation finish(_: Staff, edit db: State, edit tx: Tx, number: Int, finis
   }
 
   db.runs.put(number, Run { ..db.run(number), stage: :finished(started_on, finished_on) })
-  for lot in db.lots.all_with_key(it => it.run, number).keys() {
-    lot_mail.tell_buyer(db, edit tx, lot, :dried)
+  days = time.days_between(started_on, finished_on)
+  for (lot_number, lot) in db.lots.all_with_key(it => it.run, number).to_list() {
+    news: News = if days < db.kind(lot.kind).days { :came_out_early } else { :dried }
+    lot_mail.tell_buyer(db, edit tx, lot_number, news)
   }
 }
 

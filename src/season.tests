@@ -344,7 +344,7 @@ fn Season.remove_closure(edit self) {
 
 fn Season.work_the_doors(edit self) {
   today = @kiln.today
-  if @kiln.drying?.number is some(number) {
+  if copy @kiln.drying is some(Drying { number, started_on, .. }) {
     reply = @master().post_call(Server.recording.finish(number, today))
     @settle(reply, true, Kiln {
       ..@kiln,
@@ -353,7 +353,11 @@ fn Season.work_the_doors(edit self) {
       last_finished_on: today,
     })
 
-    for lot in @kiln.lots_in(number) { @expect_mail(lot, "is dry") }
+    for lot in @kiln.lots_in(number) {
+      dry_on = days_after(started_on, @kiln.kind_days[@kiln.lot(lot).kind - 1])
+      @expect_mail(lot, if today < dry_on { "came out early" } else { "is dry" })
+    }
+
     return
   }
 
