@@ -1,0 +1,64 @@
+// The last finish can be corrected until the next start is recorded.
+import test_tabs { BrowserTab, css }
+import time
+import server/scenarios { checkpoint, wait }
+import ./account { joined }
+import ./helpers { People, adding, dates_seen_by, on, pine, starting, weekday_kiln }
+import ./lot_mail { mail_to }
+import ./main { play }
+import ./recording
+
+with scenarios
+
+// Run 1 went in on March 1 with Ann's pine. Run 2 has Bo's, which he needs by March 17.
+fn finish_run_1(today: Str, finished_on: Str) -> People {
+  (master, ann, bo) = (weekday_kiln([]), joined("ann"), joined("bo"))
+  _ = ann.send(adding(1, pine, 1, "12-01"))
+  _ = bo.send(adding(2, pine, 1, "03-17"))
+  master.send(starting(master, 1))
+  wait(24h * time.days_between(on("03-01"), on(today)))
+  master.send(Server.recording.finish(1, on(finished_on)))
+  wait(10s)  // for the mail about that
+  People { master, ann, bo }
+}
+
+fn save_finish(tab: BrowserTab, day: Str) {
+  tab.type("Finished on", "2027-{day}")
+  tab.click("Save")
+}
+
+test "a finish is corrected to an earlier day, so that the next run's true start is accepted"
+    with test_tabs {
+  play(() => {
+    master = finish_run_1(today: "03-12", finished_on: "03-12").master
+    expect dates_seen_by(master)[0] == "2: 03-15 03-22"
+    (tab, since) = (master.open_tab("/history"), checkpoint())
+    tab.click("Correct run 1's finish")
+    expect tab.value("Finished on") == "2027-03-12"
+    save_finish(tab, "02-28")
+    expect tab.is_visible("Run 1 only started on Mar 1, 2027.")
+    save_finish(tab, "03-13")
+    expect tab.is_visible("That day hasn't come yet.")
+    save_finish(tab, "03-08")
+    expect tab.texts(css("tbody td"))[..4] == ["Run 1", "Mar 1, 2027", "Mar 8, 2027", "7"]
+    expect dates_seen_by(master)[0] == "2: 03-12 03-19"
+    for name in ["ann", "bo"] { expect mail_to(name, since).is_empty() }
+
+    master.send(starting(master, 2, "03-10"))
+    expect dates_seen_by(master)[0] == "2: 03-10 03-17"
+  })
+}
+
+test "a later finish warns of the lot that it makes late, and mails only its buyer" with test_tabs {
+  play(() => {
+    master = finish_run_1(today: "03-09", finished_on: "03-08").master
+    (tab, since) = (master.open_tab("/history"), checkpoint())
+    tab.click("Correct run 1's finish")
+    save_finish(tab, "03-09")
+    expect tab.is_visible("Lot 2 would be 1 day late.")
+    expect dates_seen_by(master)[0] == "2: 03-10 03-17"
+    tab.click("Save anyway")
+    expect dates_seen_by(master)[0] == "2: 03-11 03-18"
+    expect mail_to("bo", since) == ["Lot 2 will miss its date"] and mail_to("ann", since).is_empty()
+  })
+}
