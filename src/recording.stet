@@ -200,6 +200,12 @@ fn question_about(db: State, run: Int, started_on: Date, lots: [Int]) -> Text {
 }
 
 fn check_start_date(db: State, day: Date, today: Date) {
+  claim if succeeds {
+    day <= today and every number: Int {
+      if db.runs.row(number)?.stage is some(:finished(_, finished_on)) { finished_on <= day }
+    }
+  }
+
   if day > today {
     fail calls.invalid("That day hasn't come yet.", field: "started_on")
   }
@@ -208,13 +214,13 @@ fn check_start_date(db: State, day: Date, today: Date) {
     fail calls.invalid("That's over a year ago.", field: "started_on")
   }
 
-  for last in db.runs.all_by(it => it.finished).reversed().limit(1) {
-    if last.value().stage is :finished(_, finished_on) and day < finished_on {
-      fail calls.invalid(
-        "Run {last.key()} was in the kiln until {wording.date(finished_on)}.",
-        field: "started_on",
-      )
-    }
+  (number, last) =
+    db.runs.all_by(it => it.finished).reversed().limit(1).to_list().first() else return
+  if last.stage is :finished(_, finished_on) and day < finished_on {
+    fail calls.invalid(
+      "Run {number} was in the kiln until {wording.date(finished_on)}.",
+      field: "started_on",
+    )
   }
 }
 

@@ -95,6 +95,25 @@ pub spec fn State.buyers_own_notes(self) -> Bool {
 
 pub proof fn buyers_own_notes_at_first() { claim State {}.buyers_own_notes() }
 
+// Of any two runs that have started, one had finished by the day that the other started.
+pub spec fn State.runs_are_apart(self) -> Bool {
+  every run: Int {
+    every other: Int {
+      if run != other and @runs.row(run) is some(a) and @runs.row(other) is some(b) {
+        may_follow(a.stage, b.stage) or may_follow(b.stage, a.stage)
+      }
+    }
+  }
+}
+
+spec fn may_follow(earlier: Stage, later: Stage) -> Bool {
+  match later {
+    :queued => true
+    :drying(started_on, _, _) | :finished(started_on, _) =>
+      earlier is :finished(_, finished_on) and finished_on <= started_on
+  }
+}
+
 pub const database = saved_state.Database<State>.new()
 
 // Users sign in with an email address that they've shown is theirs. Their session is in a cookie.
@@ -179,6 +198,10 @@ pub State is saved_state.Stored {
       rules.runs_only_go_forward(before, after),
     )
     proved require kept_order
+
+    if not tx.skips_proof {
+      proved require if before.runs_are_apart() { after.runs_are_apart() }
+    }
 
     kept_shut =
       tx.keeps_rule("a started run's lots never change", rules.started_runs_are_shut(before, after))

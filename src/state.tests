@@ -219,9 +219,16 @@ test "a run goes from queued to drying to finished, and never back" {
   expect broken_by(master, db => force_stage(edit db, 3, :queued)) == rule
   expect broken_by(master, db => force_stage(edit db, 2, finished_today)) == rule
 
-  stage = each(Stage.queued, started_today, :finished(day(-18), day(-1)))
+  stage = each(Stage.queued, started_today, :finished(day(-17), day(0)))
   expect broken_by(master, db => force_stage(edit db, 3, stage), idle_kiln()) == rule
   expect broken_by(master, db => db.runs.remove(3), idle_kiln()) == rule
+}
+
+test "the last finish can become any day from its run's start to today" {
+  finished_on = each(-20..=2)
+  corrected = Stage.finished(day(-18), day(finished_on))
+  expect (broken_by(master, db => force_stage(edit db, 3, corrected), idle_kiln()) is none)
+    == (-18 <= finished_on <= 0)
 }
 
 test "only one run is in the kiln at a time" {
