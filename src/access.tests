@@ -10,7 +10,7 @@ import ./planning { RunPlan }
 import ./kinds
 import ./lots { LotDetails }
 import ./offers { Boards }
-import ./recording { DryingDates, ListedLot, LoadingList }
+import ./recording { DryingDates, FinishDate, ListedLot, LoadingList }
 import ./reset
 
 // This fails if a user can see or change what's another's, or use what's only for staff. It finds
@@ -99,6 +99,7 @@ fn pry(bo: TestClient) {
     [1, 2].map(number => ListedLot { number, kind: pine, bundles: 2, joined_on: on("03-01") })
   loading = Seen.of(LoadingList { run: 1, lots: listed, days: 7 })
   dates = DryingDates { started_on: on("03-01"), due_on: on("03-08") }
+  finish = FinishDate { finished_on: on("03-01") }
   for outsider in [copy bo, anonymous()] {
     _ = outsider.post_call(Server.offers.for_new_lot(boards))
     _ = outsider.post_call(Server.lots.add(1, boards, guess.job))
@@ -106,6 +107,7 @@ fn pry(bo: TestClient) {
     _ = outsider.post_call(Server.planning.reorder([1, 2], [2, 1], ""))
     _ = outsider.post_call(Server.recording.start(loading, "", on("03-01")))
     _ = outsider.post_call(Server.recording.revise(2, "", Edit.of(dates, dates)))
+    _ = outsider.post_call(Server.recording.correct_finish(1, "", Edit.of(finish, finish)))
 
     // A reset signs its member out, so each outsider resets a second account.
     second_account: Text = "other-{outsider.name}"

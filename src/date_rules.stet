@@ -108,6 +108,17 @@ pub fn runs_are_long_enough(before: State, after: State) -> Bool {
   })
 }
 
+pub fn only_the_last_finish_changes(before: State, after: State) -> Bool {
+  after.runs.all_changes(before.runs, (number, old_run, new_run) => {
+    some(:finished(_, was)) = old_run?.stage else return true
+    some(:finished(started_on, finished_on)) = new_run?.stage else return true
+    if finished_on == was { return true }
+    started_on <= finished_on and after.runs.all().to_list().all(((other, run)) => {
+      other == number or run.stage.is_clear_by(started_on)
+    })
+  })
+}
+
 // The dates take a finished run to be out of the kiln by today, which rests on this. A new time
 // zone moves today for every run.
 pub fn nothing_is_recorded_ahead(before: State, after: State, now: Moment) -> Bool {

@@ -1,12 +1,15 @@
 // The last finish can be corrected until the next start is recorded.
+import calls { Edit, ExportCall }
+import tasks
 import test_tabs { BrowserTab, css }
 import time
-import server/scenarios { checkpoint, wait }
+import server/scenarios { checkpoint, kill, start, wait }
 import ./account { joined }
 import ./helpers { People, adding, dates_seen_by, on, pine, starting, weekday_kiln }
 import ./lot_mail { mail_to }
 import ./main { play }
-import ./recording
+import ./planning
+import ./recording { FinishDate }
 
 with scenarios
 
@@ -60,5 +63,77 @@ test "a later finish warns of the lot that it makes late, and mails only its buy
     tab.click("Save anyway")
     expect dates_seen_by(master)[0] == "2: 03-11 03-18"
     expect mail_to("bo", since) == ["Lot 2 will miss its date"] and mail_to("ann", since).is_empty()
+  })
+}
+
+fn correcting(run: Int, was: Str, day: Str) -> ExportCall<FinishDate> {
+  change = Edit.of(FinishDate { finished_on: on(was) }, FinishDate { finished_on: on(day) })
+  Server.recording.correct_finish(run, "", change)
+}
+
+const too_late = "Another run has started since, so run 1's finish can't be corrected."
+
+test "a finish can't be corrected after the next start, even from an old screen" with test_tabs {
+  play(() => {
+    master = finish_run_1(today: "03-12", finished_on: "03-08").master
+    tab = master.open_tab("/history")
+    tab.click("Correct run 1's finish")
+    master.send(starting(master, 2, "03-10"))
+    if each(false, true) { master.send(Server.recording.finish(2, on("03-12"))) }
+    wait(3s)
+    save_finish(tab, "03-09")
+    expect tab.is_visible(too_late)
+    tab.click("Cancel")
+    expect not tab.is_visible("Correct run 1's finish")
+  })
+}
+
+test "only the kiln master corrects a finish, and only one that's as they saw it" with test_tabs {
+  play(() => {
+    People { master, ann, .. } = finish_run_1(today: "03-12", finished_on: "03-12")
+    expect ann.open_tab("/history").count(css("main > header button")) == 0
+    expect ann.send(correcting(1, "03-12", "03-08")) fails e and e.kind is :forbidden
+    expect master.send(correcting(2, "03-12", "03-08")) fails e
+      and e.message == "Run 2 hasn't finished."
+    expect master.send(correcting(9, "03-12", "03-08")) fails e and e.kind is :not_found
+    _ = master.send(correcting(1, "03-12", "03-01"))
+    expect master.send(correcting(1, "03-12", "03-08")) fails e and e.code == "changed_elsewhere"
+    _ = master.send(correcting(1, "03-01", "03-08"))
+  })
+}
+
+test "of two runs with the same dates, it's the one that came out last that can be corrected" {
+  play(() => {
+    master = weekday_kiln([(1, pine), (2, pine)])
+    master.send(Server.planning.reorder([1, 2, 3], [2, 1, 3], ""))
+    for run in [2, 1] {
+      master.send(starting(master, run, "02-20"))
+      master.send(Server.recording.finish(run, on("02-20")))
+    }
+
+    kill()
+    start([])
+    expect master.send(correcting(2, "02-20", "02-27")) fails e and e.message.starts_with("Another")
+    _ = master.send(correcting(1, "02-20", "02-27"))
+  })
+}
+
+test "a later finish that races the next start never overlaps it" {
+  play(() => {
+    master = weekday_kiln([(1, pine), (2, pine)])
+    master.send(starting(master, 1, "02-10"))
+    master.send(Server.recording.finish(1, on("02-17")))
+    shutting = starting(master, 2, "02-19")
+    simulate(only: [], () => {
+      replies = tasks.map_index(2, i => {
+        if i == 0 {
+          master.post_call(shutting)
+        } else {
+          master.post_call(correcting(1, "02-17", "02-20"))
+        }
+      })
+
+      expect replies.map(reply => reply.status()).sorted() == [200, 400]
+    })
   })
 }

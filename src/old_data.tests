@@ -10,7 +10,7 @@ import ./calendar { RoutineDetails }
 import ./helpers { loading_list, on, runs_seen_by, setting_routine }
 import ./main { play_with_files }
 import ./people
-import ./recording { DryingDates }
+import ./recording { DryingDates, FinishDate }
 
 with scenarios
 
@@ -69,5 +69,15 @@ test "a run that was already drying keeps the length that it had as its least" {
     expect master.send(moving_due_date("03-20", "02-04")) fails e
       and e.message == "Run 2 needs 35 days, so it can't be due before Feb 5, 2027."
     _ = master.send(moving_due_date("03-20", "02-05"))
+  })
+}
+
+test "an old finish can't be corrected once the next run has started" {
+  play_on_old_data(() => {
+    master = signed_in("admin")
+    finish = FinishDate { finished_on: master.send(Server.board.one_run(1)).span.ready }
+    expect master.send(Server.recording.correctable_run()) is none
+    expect master.send(Server.recording.correct_finish(1, "", Edit.of(finish, finish))) fails e
+      and e.message.starts_with("Another run has started since")
   })
 }

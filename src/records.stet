@@ -58,6 +58,15 @@ pub fn Stage.recorded_on(self) -> Date? {
   }
 }
 
+// Whether this run leaves the kiln free for one that starts on this day.
+pub fn Stage.is_clear_by(self, day: Date) -> Bool {
+  match self {
+    :queued => true
+    :drying(_, _, _) => false
+    :finished(_, finished_on) => finished_on <= day
+  }
+}
+
 // Queued runs go in the order of their `turn`. `load` is how many bundles the run's lots have.
 // `confirmed_lots` joined, changed their boards or left on or after its start date, and the kiln
 // master was asked about them.

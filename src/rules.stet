@@ -27,6 +27,7 @@ pub fn runs_only_go_forward(before: State, after: State) -> Bool {
       (none, some(:queued)) | (some(:queued), none | some(:queued)) => true
       (some(:queued | :drying(_, _, _)), some(:drying(_, _, _))) => true
       (some(:drying(_, _, _)), some(:finished(_, _))) => true
+      (some(:finished(was, _)), some(:finished(started_on, _))) => started_on == was
       (old_stage, new_stage) => old_stage == new_stage
     },
   )

@@ -32,6 +32,10 @@ pub type State {
   pub closures: store.Table<Int, Closure> = store.Table(),  // by id
   pub last_closure: Int = 0,  // No id is used again, so an old screen can't remove the wrong one.
 
+  // Dates can't tell which of two runs came out last, if both went in and came out on one day.
+  // This is none until a finish is recorded by a release that keeps it.
+  pub last_finished_run: Int? = none,
+
   // People chalk these numbers on bundles, so none is ever used again.
   pub last_run: Int = 0,
   pub last_lot: Int = 0,
@@ -149,6 +153,7 @@ pub State is saved_state.Stored {
       routine,
       closures,
       last_closure: _,
+      last_finished_run: _,
       last_run: _,
       last_lot: _,
     } = after
@@ -198,6 +203,12 @@ pub State is saved_state.Stored {
       rules.runs_only_go_forward(before, after),
     )
     proved require kept_order
+
+    kept_finishes = tx.keeps_rule(
+      "a finish is only corrected until the next start, and never to before its own",
+      date_rules.only_the_last_finish_changes(before, after),
+    )
+    proved require kept_finishes
 
     if not tx.skips_proof {
       proved require if before.runs_are_apart() { after.runs_are_apart() }

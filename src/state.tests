@@ -231,6 +231,18 @@ test "the last finish can become any day from its run's start to today" {
     == (-18 <= finished_on <= 0)
 }
 
+test "a finish is only corrected until the next start, and never to before its own" {
+  rule = "a finish is only corrected until the next start, and never to before its own"
+  var before = sample_state()
+  force_stage(edit before, 3, :finished(day(-18), day(-5)))
+  too_soon = Stage.finished(day(-18), day(-19))
+  expect broken_by(master, db => force_stage(edit db, 3, too_soon), before) == rule
+
+  force_stage(edit before, 2, each(started_today, :finished(day(-5), day(-5))))
+  corrected = Stage.finished(day(-18), day(each(-6, -4)))
+  expect broken_by(master, db => force_stage(edit db, 3, corrected), before) == rule
+}
+
 test "only one run is in the kiln at a time" {
   expect broken_by(master, db => force_stage(edit db, 2, started_today), idle_kiln()) is none
   expect broken_by(master, db => force_stage(edit db, 2, started_today))

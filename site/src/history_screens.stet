@@ -1,13 +1,17 @@
 // The finished runs, and any one run by itself, which prints as a loading list.
 import locale
 import extra/data_table
+import ../../src/account
 import ../../src/board { ShownRun }
+import ../../src/recording
 import ./labels { KindLabel }
 import ./layout { Shell }
+import ./recording_dialogs { CorrectFinishDialog }
 import ./run_card { RunCard }
 
 view HistoryScreen() at "/history" in Shell {
   live runs = await Server.board.history()
+  live is_master = await Server.account.is_master()
   live columns = [
     data_table.column("run", "Run", has_data: false),
     data_table.column("span.start", "Started"),
@@ -24,11 +28,26 @@ view HistoryScreen() at "/history" in Shell {
     <hgroup>
       <h1>"Finished runs"</h1><p>"What went through the kiln, and how long it really took."</p>
     </hgroup>
+    if @is_master { <CorrectFinishButton runs={@runs}/> }
   </header>
   <data_table.Table table={@table} label="Finished runs" empty="No run has finished yet.">
     view cell(run, field) { <RunCell run={run} field={field}/> }
   </data_table.Table>
   if @runs.size > 10 { <data_table.Footer table={@table}/> }
+}
+
+view CorrectFinishButton(runs: List<ShownRun>) {
+  live correctable = Server.recording.correctable_run()
+
+  // The form stays open if another run starts meanwhile, so that it can say why it's refused.
+  var correcting: Int? = none
+
+  if @correctable is some(some(number)) {
+    <button on.click={@correcting = number}>"Correct run {number}'s finish"</button>
+  }
+  if runs.first_where(it => it.number == @correcting) is some(run) {
+    <CorrectFinishDialog run={run} on.close={@correcting = none}/>
+  }
 }
 
 view RunCell(run: ShownRun, field: Str) {

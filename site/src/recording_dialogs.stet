@@ -6,7 +6,7 @@ import widgets/dialog
 import ../../share/codes
 import ../../share/messages
 import ../../src/board { ShownRun }
-import ../../src/recording { DryingDates, ListedLot, LoadingList }
+import ../../src/recording { DryingDates, FinishDate, ListedLot, LoadingList }
 import ./forms { Field, FormButtons, FormDialog }
 import ./labels { JoinedDay, KindLabel }
 import ./late_warning { SaveButtons, warning_in }
@@ -145,6 +145,36 @@ pub view ReviseDialog(run: ShownRun, on.close) {
         required
       />
       <Field label="Started on" type="date" value={edit @draft.started_on} required/>
+      <SaveButtons warning={@warning} on.cancel={on.close()}/>
+    </form>
+  </FormDialog>
+}
+
+pub view CorrectFinishDialog(run: ShownRun, on.close) {
+  var draft = Draft.of(FinishDate { finished_on: run.span.ready })
+  var warning = ""
+
+  <FormDialog title="Correct the finish of run {run.number}" on.close={on.close()}>
+    <form
+      edits={edit @draft}
+      key={run.number}
+      on.input={@warning = ""}
+      on.submit={
+        await Server.recording.correct_finish(run.number, @warning, form) catch error {
+          @warning = warning_in(error)
+          return
+        }
+
+        on.close()
+      }
+    >
+      <Field
+        label="Finished on"
+        hint="The queued runs move with this. This run's buyers aren't mailed again."
+        type="date"
+        value={edit @draft.finished_on}
+        required
+      />
       <SaveButtons warning={@warning} on.cancel={on.close()}/>
     </form>
   </FormDialog>
