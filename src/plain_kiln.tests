@@ -26,6 +26,7 @@ pub data Kiln {
   zone: Text = "UTC",
   last_recorded_on: Date? = none,  // the latest start or finish
   last_finished_on: Date? = none,
+  finished: List<(Int, Date)> = [],  // each such run and its start, from the first to the last
   weekdays: List<Int> = [1, 2, 3, 4, 5, 6, 7],
   changeover: Int = 0,
   closures: Map<Int, Closure> = Map(),  // by id
@@ -135,6 +136,11 @@ pub fn Kiln.is_sound_from(self, run: Int) -> Bool {
 pub fn Kiln.may_change(self, buyer: Str, number: Int) -> Bool {
   lot = @lot(number)
   lot.buyer == buyer and if lot.run is some(run) { @place(run) is not none } else { true }
+}
+
+pub fn Kiln.may_correct_finish(self, run: Int, day: Date) -> Bool {
+  (last, started_on) = @finished.last() else return false
+  run == last and @drying is none and started_on <= day <= @today
 }
 
 // Whether a lot that was `was` may be corrected to what it is in this kiln.

@@ -15,7 +15,7 @@ import ./main { play }
 import ./offers { Boards }
 import ./plain_kiln { Closure, Deed, Drying, Kiln, Lot, Run, days_after }
 import ./planning { RunPlan }
-import ./recording { DryingDates }
+import ./recording { DryingDates, FinishDate }
 import ./records { ClosureKind, Weekday }
 import ./time_zone
 import ./wording
@@ -39,6 +39,7 @@ table Step       | weight: Int | is_by_buyer: Bool {
   add_closure    | 2           | false
   remove_closure | 1           | false
   work_the_doors | 3           | false
+  correct_finish | 3           | false
   pass_days      | 2           | false
 }
 
@@ -49,16 +50,17 @@ test "a season goes as the plain model says, and no buyer overfills a run or mak
   play(() => { _ = play_season(seed, steps: 60) })
 }
 
-// Without this, the seasons could pass while hardly anything happened in them. About one
-// seed in 8 reaches all of this, so a change to what's drawn may need another.
+// Without this, the seasons could pass while hardly anything happened in them. Few seeds reach all
+// of this, so a change to what's drawn may need another.
 test "a long season has every kind of step, both accepted and refused" {
   set_time_limit(10m)
   play(() => {
-    season = play_season(3, steps: 450)
+    season = play_season(65, steps: 550)
     expect Step.all.filter(step => season.outcomes.has((step, true))) == Step.all
     expect Step.all.filter(step => not season.outcomes.has((step, false))) == [:pass_days]
     expect Step.all.filter(step => season.warned_steps.has(step)) == [
       :reorder, :replan, :set_days, :revise, :set_zone, :set_routine, :add_closure, :work_the_doors,
+      :correct_finish,
     ]
   })
 }
@@ -132,6 +134,7 @@ fn Season.take_a_step(edit self) {
     :add_closure => @add_closure()
     :remove_closure => @remove_closure()
     :work_the_doors => @work_the_doors()
+    :correct_finish => @correct_finish()
     :pass_days => @pass_days()
   }
 }
@@ -343,26 +346,42 @@ fn Season.remove_closure(edit self) {
 }
 
 fn Season.work_the_doors(edit self) {
-  today = @kiln.today
+  some_days_ago = days_after(@kiln.today, -@dice.below(4))
   if copy @kiln.drying is some(Drying { number, started_on, .. }) {
-    reply = @master().post_call(Server.recording.finish(number, today))
+    finished_on = max(started_on, some_days_ago)
+    reply = @master().post_call(Server.recording.finish(number, finished_on))
     @settle(reply, true, Kiln {
       ..@kiln,
       drying: none,
-      last_recorded_on: today,
-      last_finished_on: today,
+      last_recorded_on: finished_on,
+      last_finished_on: finished_on,
+      finished: @kiln.finished + [(number, started_on)],
     })
 
     for lot in @kiln.lots_in(number) {
       dry_on = days_after(started_on, @kiln.kind_days[@kiln.lot(lot).kind - 1])
-      @expect_mail(lot, if today < dry_on { "came out early" } else { "is dry" })
+      @expect_mail(lot, if finished_on < dry_on { "came out early" } else { "is dry" })
     }
 
     return
   }
 
-  some_days_ago = days_after(today, -@dice.below(4))
   @start(max(some_days_ago, @kiln.last_recorded_on else some_days_ago))
+}
+
+// This is usually for the last run to have finished.
+fn Season.correct_finish(edit self) {
+  (last, _) = @kiln.finished.last() else return
+  number = if @dice.below(5) == 0 { @one_of(@kiln.finished).0 } else { last }
+  day = days_after(@kiln.today, @one_of([1, 0, 0, -1, -2, -5]))
+  seen = FinishDate { finished_on: @master().send(Server.board.one_run(number)).span.ready }
+  change = Edit.of(seen, FinishDate { finished_on: day })
+  tried = Kiln { ..@kiln, last_recorded_on: day, last_finished_on: day }
+  if @kiln.may_correct_finish(number, day) {
+    @settle_with_warning(tried, warning => Server.recording.correct_finish(number, warning, change))
+  } else {
+    @settle(@master().post_call(Server.recording.correct_finish(number, "", change)), false, tried)
+  }
 }
 
 // The kiln master is asked about just the lots that may not be as listed, and may go back.
