@@ -1,8 +1,9 @@
 // Searching the list of lots.
 import calls { Edit }
+import random
 import test_tabs { BrowserTab, css }
 import server/scenarios
-import ./helpers { adding, pine, weekday_kiln }
+import ./helpers { adding, busy_kiln, pine, weekday_kiln }
 import ./lots
 import ./main { play }
 import ./planning { RunPlan }
@@ -36,4 +37,60 @@ test "a search finds lots as their rows name them" {
     expect search(tab, "Lot 99").is_empty() and tab.has_text(css("main"), "No results")
     expect search(tab, "Pine").size == 30
   })
+}
+
+const jobs: List<Text> = ["", "Order 12", "Parking lot 2", "Needs sanding", "A3 frames", "Café"]
+
+data Row { number: Int, job: Text, cells: List<Text> }
+
+// The answers come from the cells on the screen, so this also covers a column that's added later.
+test "whatever a row shows finds it, and nothing finds a row that doesn't show it" (seed: u8) {
+  set_time_limit(5m)
+  play(() => {
+    people = busy_kiln()
+    var dice = random.new(u64(seed))
+    for _ in 0..8 {
+      buyer = if dice.below(3) == 0 { people.bo } else { people.ann }
+      (kind, needed_by) = (dice.below(3) + 1, "1{dice.below(3)}-1{dice.below(9)}")
+      lot = buyer.send(adding(4, kind, 1, needed_by, job: jobs[dice.below(jobs.size)]))
+      if dice.below(4) == 0 { people.master.send(Server.lots.take_out(lot, 4, "Too wet.")) }
+    }
+
+    tab = (if seed % 2 == 0 { people.master } else { people.ann }).open_tab("/lots")
+    rows = rows_in(tab)
+    for n in 0..=14 {
+      expect search(tab, "LOT {n}") == numbers(rows, row => row.number == n)
+      expect search(tab, "{n}") == numbers(rows, row => row.number == n or row.job.contains("{n}"))
+      if n <= 5 {
+        expect search(tab, " run  {n} ")
+          == numbers(rows, row => row.cells.any(it => it.starts_with("Run {n} ")))
+      }
+    }
+
+    expect search(tab, "needs a run") == numbers(rows, row => row.cells.has("Needs a run"))
+    for typed in Set.of(rows.flat_map(row => row.cells + [row.job]) + ["ann", "without", "2027-"]) {
+      if typed.to_int() is not none { continue }
+      found = search(tab, typed.upper_ascii())
+      for row in rows {
+        text = row.cells.join("\n").lower_ascii()
+        if row.cells.has(typed) or row.job == typed { expect found.has(row.number) }
+        if found.has(row.number) {
+          expect typed.lower_ascii().words().list().all(word => text.contains(word))
+        }
+      }
+    }
+  })
+}
+
+fn rows_in(tab: BrowserTab) -> List<Row> {
+  List.filled_by(tab.count(css("tbody tr")), i => {
+    cells = tab.texts(css("tbody tr:nth-child({i + 1}) td"))
+    (name, job) = cells[0].cut_text(" · ")
+    number = name.strip_prefix("Lot ")?.to_int() else panic("a row begins with its lot")
+    Row { number, job: job else "", cells }
+  })
+}
+
+fn numbers(rows: [Row], is_wanted: fn(Row) -> Bool) -> List<Int> {
+  rows.filter(is_wanted).map(row => row.number).sorted()
 }
