@@ -113,9 +113,9 @@ pub fn only_the_last_finish_changes(before: State, after: State) -> Bool {
     some(:finished(_, was)) = old_run?.stage else return true
     some(:finished(started_on, finished_on)) = new_run?.stage else return true
     if finished_on == was { return true }
-    started_on <= finished_on and after.runs.all().to_list().all(((other, run)) => {
-      other == number or run.stage.is_clear_by(started_on)
-    })
+    started_on <= finished_on and after.runs.all()
+      .to_list()
+      .all(((other, run)) => { other == number or run.stage.is_clear_by(started_on) })
   })
 }
 

@@ -39,13 +39,26 @@ test "a search finds lots as their rows name them" {
   })
 }
 
+test "words can be combined, and Reset clears them" {
+  play(() => {
+    tab = busy_kiln().master.open_tab("/lots")
+    expect search(tab, "pine run 2") == [3]
+    expect search(tab, "bo PINE") == [2, 5]
+    expect search(tab, "Mar 24") == [3, 4]
+    expect search(tab, "chai") == [4]
+    tab.click("Reset")
+    expect tab.value("Search") == "" and tab.count(css(".row-link")) == 5
+  })
+}
+
 const jobs: List<Text> = ["", "Order 12", "Parking lot 2", "Needs sanding", "A3 frames", "Café"]
 
 data Row { number: Int, job: Text, cells: List<Text> }
 
 // The answers come from the cells on the screen, so this also covers a column that's added later.
-test "whatever a row shows finds it, and nothing finds a row that doesn't show it" (seed: u8) {
+test "whatever a row shows finds it, and nothing finds a row that doesn't show it" {
   set_time_limit(5m)
+  seed = each(0..4)
   play(() => {
     people = busy_kiln()
     var dice = random.new(u64(seed))

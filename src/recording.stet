@@ -307,7 +307,9 @@ export mutation correct_finish(
   run = db.runs.get(number) else fail calls.not_found("There's no run {number}.")
   :finished(started_on, was) = run.stage else fail calls.invalid("Run {number} hasn't finished.")
   if last_out(db) != number {
-    fail calls.invalid("Another run has started since, so run {number}'s finish can't be corrected.")
+    fail calls.invalid(
+      "Another run has started since, so run {number}'s finish can't be corrected."
+    )
   }
 
   corrected = change.over(FinishDate { finished_on: was })
@@ -330,8 +332,9 @@ fn last_out(db: State) -> Int? {
   latest_by_date = db.runs.all_by(it => it.finished).reversed().limit(1).keys()
   number = db.last_finished_run else try latest_by_date.first()
   :finished(started_on, _) = db.run(number).stage else return none
-  is_last =
-    db.runs.all().to_list().all(((other, run)) => other == number or run.stage.is_clear_by(started_on))
+  is_last = db.runs.all()
+    .to_list()
+    .all(((other, run)) => other == number or run.stage.is_clear_by(started_on))
   if is_last { number } else { none }
 }
 

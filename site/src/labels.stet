@@ -26,25 +26,40 @@ pub view JoinedDay(lot: ShownLot, today: Date) {
 
 pub view KindLabel(id: Int, name: Str) { <span class="kind wood-{id % 8}">{name}</span> }
 
-pub view StatusBadge(status: Status) {
-  match status {
-    :without_run => <span class="badge warning">"Needs a run"</span>
-    :queued => <span class="badge">"Queued"</span>
-    :drying => <span class="badge primary">"Drying"</span>
-    :finished => <span class="badge success">"Finished"</span>
-  }
+pub table status_name(status: Status) -> Str {
+  :without_run => "Needs a run"
+  :queued      => "Queued"
+  :drying      => "Drying"
+  :finished    => "Finished"
 }
 
-// How a lot's ready date compares with the day that it's needed.
+pub view StatusBadge(status: Status) {
+  <span
+    class="badge"
+    class.warning={status is :without_run}
+    class.primary={status is :drying}
+    class.success={status is :finished}
+  >
+    {status_name(status)}
+  </span>
+}
+
+// How a lot's ready date compares with the day that it's needed. It's blank for a lot with no run.
+pub fn margin(lot: ShownLot) -> Text {
+  spare = time.days_between(lot.ready_on else return "", lot.needed_by)
+  if lot.days_late > 0 { return "{days(lot.days_late)} late" }
+  if spare == 0 { "Just in time" } else { "{days(spare)} to spare" }
+}
+
 pub view Margin(lot: ShownLot) {
   ready_on = lot.ready_on else return
-  spare = time.days_between(ready_on, lot.needed_by)
 
-  if lot.days_late > 0 {
-    <span class="margin danger">"{days(lot.days_late)} late"</span>
-  } else if spare == 0 {
-    <span class="margin warning">"Just in time"</span>
-  } else {
-    <span class="margin muted">"{days(spare)} to spare"</span>
-  }
+  <span
+    class="margin"
+    class.danger={ready_on > lot.needed_by}
+    class.warning={ready_on == lot.needed_by}
+    class.muted={ready_on < lot.needed_by}
+  >
+    {margin(lot)}
+  </span>
 }

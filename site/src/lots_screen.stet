@@ -1,12 +1,14 @@
 // A buyer's own lots, or everyone's for the kiln master.
+import fields
 import icons { Icon }
 import locale
-import extra/data_table { DataTable }
+import extra/data_table { DataTable, Query }
 import widgets/tabs
 import ../../src/account
 import ../../src/board { ShownLot }
 import ./labels { KindLabel, Margin, StatusBadge }
 import ./layout { Shell }
+import ./lot_search { Search }
 
 view LotsScreen(edit finished: Bool = false) at "/lots" in Shell {
   live lots = await Server.board.lot_list(@finished)
@@ -33,41 +35,64 @@ view LotsScreen(edit finished: Bool = false) at "/lots" in Shell {
     <LotTable
       key={@finished}
       lots={@lots}
-      order={if @finished { "-ready_on" } else { "needed_by" }}
+      order={if @finished { "-lot.ready_on" } else { "lot.needed_by" }}
       shows_buyers={@is_master}
     />
   </tabs.Panel>
 }
 
+// A data table always does its own search. So all that it's given to search is `found_by`, which
+// is what was typed if that finds this lot, and is otherwise blank.
+data LotRow { lot: ShownLot, found_by: Text }
+
+LotRow is fields.Fields
+
 view LotTable(lots: List<ShownLot>, order: Str, shows_buyers: Bool) {
+  var query = Query {}
+  live search = Search.of(@query.search)
+  live rows = lots.map(lot => LotRow {
+    lot,
+    found_by: if @search.finds(lot, shows_buyers) { @query.search } else { "" },
+  })
+
   live columns = [
-    data_table.column("job", "Lot", cell_class: "wrap", also_shows: ["number"]),
-    data_table.column("buyer", "Buyer", filter: true),
-    data_table.column("kind_name", "Kind", filter: true),
-    data_table.column("bundles", "Bundles"),
-    data_table.column("status", "Run"),
-    data_table.column("ready_on", "Ready"),
-    data_table.column("needed_by", "Needed"),
+    data_table.column("lot.job", "Lot", cell_class: "wrap", searchable: false, also_shows: [
+      "found_by",
+    ]),
+    data_table.column("lot.buyer", "Buyer", filter: true, searchable: false),
+    data_table.column("lot.kind_name", "Kind", filter: true, searchable: false),
+    data_table.column("lot.bundles", "Bundles", searchable: false),
+    data_table.column("lot.status", "Run", searchable: false),
+    data_table.column("lot.ready_on", "Ready", searchable: false),
+    data_table.column("lot.needed_by", "Needed", searchable: false),
     data_table.column("margin", "Margin", has_data: false),
-  ].filter(column => shows_buyers or column.field != "buyer")
-  live table = data_table.table(lots, lot => "{lot.number}", @columns, default_sort: order)
+  ].filter(column => shows_buyers or column.field != "lot.buyer")
+  live table = data_table.table(
+    @rows,
+    row => "{row.lot.number}",
+    @columns,
+    @query,
+    default_sort: order,
+    on.query: @query = value,
+  )
 
   <DataTable table={@table} label="Lots" empty="There are no lots here.">
-    view cell(lot, field) {
+    view cell(row, field) {
+      lot = row.lot
       match field {
-        "job" => {
+        "lot.job" => {
           <a class="row-link" href="/lots/{lot.number}">"Lot {lot.number}"</a>
           if not lot.job.is_blank() { <span class="muted">" · {lot.job}"</span> }
         }
-        "kind_name" => <KindLabel id={lot.kind} name={lot.kind_name}/>
-        "status" => {
+        "lot.kind_name" => <KindLabel id={lot.kind} name={lot.kind_name}/>
+        "lot.status" => {
           if lot.run is some(run) { <span class="in-run">"Run {run} "</span> }
           <StatusBadge status={lot.status}/>
         }
-        "ready_on" => if lot.ready_on is some(day) { {locale.date(day)} }
-        "needed_by" => "{locale.date(lot.needed_by)}"
+        "lot.ready_on" => if lot.ready_on is some(day) { {locale.date(day)} }
+        "lot.needed_by" => "{locale.date(lot.needed_by)}"
         "margin" => <Margin lot={lot}/>
-        else => "{@table.cell_text(lot, field)}"
+        else => "{@table.cell_text(row, field)}"
       }
     }
   </DataTable>
