@@ -46,6 +46,7 @@ test "a buyer sees how far their lot has been pushed back, and changes its date"
       "Pine",
       "Run 2",
       "Queued",
+      "Joined Mar 1",
       "Apr 7",
       "21 days later than when it joined",
       "Apr 10",
@@ -83,7 +84,7 @@ test "the kiln master takes a lot out, and its buyer picks another run" {
     expect becomes_true(5s, () => tab.has_text(css("main"), "It never arrived."))
     wait(1s)
     tab.click("Move to run 4")
-    expect tab.texts(css(".stats dd"))[2..5] == ["Run 4", "Queued", "Apr 19"]
+    expect tab.texts(css(".stats dd"))[2..6] == ["Run 4", "Queued", "Joined Mar 1", "Apr 19"]
   })
 }
 
@@ -136,8 +137,15 @@ test "all four change in one save" {
     save(tab, ["{larch}", "3", "2027-11-01", "Gates"])
     expect tab.is_visible("Yours · Gates")
     expect tab.texts(css(".stats dd")) == [
-      "3 bundles", "Larch", "Run 1", "Queued", "Mar 15", "7 days later than when it joined",
-      "Nov 1", "231 days to spare",
+      "3 bundles",
+      "Larch",
+      "Run 1",
+      "Queued",
+      "Joined Mar 1",
+      "Mar 15",
+      "7 days later than when it joined",
+      "Nov 1",
+      "231 days to spare",
     ]
     tab.click("Schedule")
     expect tab.texts(css("#run-1 figcaption")) == ["3 of 10 bundles"]

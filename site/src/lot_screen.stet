@@ -35,9 +35,6 @@ view LotScreen(number: Int) at "/lots/{number}" in Shell {
   </header>
   <LotNotice lot={@lot}/>
   <LotFigures lot={@lot} today={@kiln.today}/>
-  if @lot.run is not none {
-    <p class="muted"><JoinedDay lot={@lot} today={@kiln.today}/></p>
-  }
   if @moves is some(moves) {
     <section>
       <h2>
@@ -86,6 +83,7 @@ view LotFigures(lot: ShownLot, today: Date) {
         <dt>"In"</dt>
         <dd><a href="/runs/{run}">"Run {run}"</a></dd>
         <dd><StatusBadge status={lot.status}/></dd>
+        if lot.joined_on is not none { <dd><JoinedDay lot={lot} today={today}/></dd> }
       </div>
       <div>
         <dt>"Ready"</dt>

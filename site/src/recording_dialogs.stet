@@ -80,7 +80,7 @@ pub view StartDialog(run: ShownRun, today: Date, on.close) {
 // This is a dialog of its own, so that a second press of the form's button can't answer it.
 fn is_confirmed(question: Str) -> Bool {
   await dialog.confirm(
-    "Is the kiln loaded as listed?",
+    "Start the run as it's listed?",
     "{question} Go back and take out any lot that missed the doors.",
     accept: "Yes, start the run",
     decline: "Go back",
