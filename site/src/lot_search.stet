@@ -21,14 +21,12 @@ pub fn Search.of(typed: Str) -> Search {
   }
 }
 
-pub fn Search.finds(self, lot: ShownLot, shows_buyers: Bool) -> Bool {
+pub fn Search.finds(self, row: RowText) -> Bool {
   match self {
-    :for_lot(number) => lot.number == number
-    :for_run(number) => lot.run == number
-    :for_number(number, digits) => lot.number == number or lot.job.contains(digits)
-    :for_terms(terms) => terms.all(term => {
-      text_search.contains(lot.job, term) or shows(row_text(lot, shows_buyers), term)
-    })
+    :for_lot(number) => row.number == number
+    :for_run(number) => row.run == number
+    :for_number(number, digits) => row.number == number or row.job.contains(digits)
+    :for_terms(terms) => terms.all(term => row.job.contains(term) or shows(row.cells, term))
   }
 }
 
@@ -48,8 +46,11 @@ fn terms_in(words: [Text]) -> List<Text> {
   terms
 }
 
+// What a lot's row shows, in lower case and without accents. It's too slow to make at every key.
+pub type RowText { number: Int, run: Int?, job: Text, cells: Text }
+
 // This has to follow the cells in lots_screen.stet, and src/lot_search.tests checks that it does.
-fn row_text(lot: ShownLot, shows_buyers: Bool) -> Text {
+pub fn RowText.of(lot: ShownLot, shows_buyers: Bool) -> RowText {
   cells: List<Text> = [
     if lot.job.is_blank() { "Lot {lot.number}" } else { "Lot {lot.number} · {lot.job}" },
     if shows_buyers { lot.buyer } else { "" },
@@ -62,14 +63,27 @@ fn row_text(lot: ShownLot, shows_buyers: Bool) -> Text {
     labels.margin(lot),
   ]
 
-  cells.join("\n")
+  RowText {
+    number: lot.number,
+    run: lot.run,
+    job: text_search.fold(lot.job),
+    cells: text_search.fold(cells.join("\n")),
+  }
 }
 
 // Part of a number doesn't count.
 fn shows(text: Str, term: Str) -> Bool {
-  text_search.find_all(text, term).any(span => {
-    not is_inside_number(text, span.start) and not is_inside_number(text, span.end)
-  })
+  var from = 0
+  while text.bytes[from..].find_bytes(term) is some(offset) {
+    start = from + offset
+    if not is_inside_number(text, start) and not is_inside_number(text, start + term.size) {
+      return true
+    }
+
+    from = start + 1
+  }
+
+  false
 }
 
 fn is_inside_number(text: Str, at: Size) -> Bool {

@@ -8,7 +8,7 @@ import ../../src/account
 import ../../src/board { ShownLot }
 import ./labels { KindLabel, Margin, StatusBadge }
 import ./layout { Shell }
-import ./lot_search { Search }
+import ./lot_search { RowText, Search }
 
 view LotsScreen(edit finished: Bool = false) at "/lots" in Shell {
   live lots = await Server.board.lot_list(@finished)
@@ -50,9 +50,14 @@ LotRow is fields.Fields
 view LotTable(lots: List<ShownLot>, order: Str, shows_buyers: Bool) {
   var query = Query {}
   live search = Search.of(@query.search)
-  live rows = lots.map(lot => LotRow {
-    lot,
-    found_by: if @search.finds(lot, shows_buyers) { @query.search } else { "" },
+  live texts = lots.map(lot => RowText.of(lot, shows_buyers))
+  live rows = List.filled_by(lots.size, i => LotRow {
+    lot: lots[i],
+    found_by: if not @query.search.is_empty() and @search.finds(@texts[i]) {
+      @query.search
+    } else {
+      ""
+    },
   })
 
   live columns = [
