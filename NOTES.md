@@ -1,36 +1,37 @@
 # Notes
 
 ## Open questions
-- **May a lot get more bundles or a slower kind while a lot is already late?** The ticket doesn't say when a correction is refused. Those two put boards into a run as a new lot would, so they're held to rule 2, and a late lot in that run or a later one stops them, even if they'd delay nobody. The alternative is to refuse only a correction that makes a lot late, or later.
-- **Should the kiln master be asked about a lot that was corrected on or after its run's start date?** It keeps its day of joining (rule 12), so they aren't, though bundles that were added then may have missed the doors. The start form does list each lot's kind and bundles as they stand. Asking would mean saving the day of each correction.
+None.
 
 ## Rules that always hold
 1. No run holds more bundles than it has room for.
 2. A lot joins a run only if it, every other lot in that run, and every lot in a later run will be ready by its date, going by the kiln's calendar. Moving to another run counts as joining it, and a lot only gets more bundles or a slower kind on the same terms.
 3. Once a run has started, no lot joins it, leaves it or changes, even from an old screen.
 4. A buyer adds, changes and withdraws only their own lots. Not even the kiln master changes the kind or bundles of someone else's.
-5. Only the kiln master sets drying days, and queues, starts and finishes runs.
-6. Only one run is in the kiln at a time.
-7. A run goes from queued to drying to finished, and never back.
+5. Only the kiln master sets drying days, queues, starts and finishes runs, and corrects a finish.
+6. Only one run is in the kiln at a time, and recorded runs never overlap. One may start on the day that another finished.
+7. A run goes from queued to drying to finished, and never back. Its finish date can only be corrected until the next start is recorded.
 8. A lot is never given a sooner date that its run would miss.
 9. A lot's job, and why it was taken out, are only for its buyer and the kiln master to read. Only its buyer changes the job.
 10. A drying run is never planned shorter than its slowest lot needed when its start was recorded. Any revision may come down to that, whatever the drying days are now. A run that was drying before those days were kept has the length that it had then as its least.
 11. No run's recorded start or finish is after today, even when the time zone changes.
 12. A lot keeps the day on which it joined its run, by the kiln's "today" at that time. Moving counts as joining, and changing its kind, bundles, job or date doesn't.
-13. No run starts with a lot that joined on or after its start date, unless the kiln master has confirmed that lot. A lot with no known day isn't asked about, and revising a start asks nothing.
+13. No run starts unless the kiln master has confirmed each lot that's known to have joined it, had its kind or bundles changed, or been withdrawn or moved from it, on or after its start date. A lot with no known day isn't asked about, and revising a start asks nothing.
 14. Nobody gets an account without an invitation, apart from an admin that the server's settings add. Accounts that people once created for themselves stay.
 15. A queued run with lots is always planned to start and be ready on working days, after its changeover, and never to be in the kiln during a shutdown.
 16. Only the kiln master changes the calendar, and never makes a lot late, or later, by it without a warning.
 17. The calendar never refuses or alters a recorded start, revision or finish.
 18. A change to a lot is saved whole or not at all, and never costs the lot its number or its run.
 19. Until its run starts, a buyer can always cut a lot down to fewer bundles, even if it's late or its kind is closed.
+20. Nobody gets in by an invitation whose last sender has since been disabled or demoted, unless it was sent before senders were kept.
+21. No lot is mailed as dry if its recorded days in the kiln are fewer than its kind needs when the finish is recorded.
 
 ### Who sees and does what
 | Who | Sees | Does |
 |-|-|-|
 | A visitor | The sign-in form, which says to ask the kiln master for an invitation | Chooses a password, by a mailed link |
 | A buyer | The kinds of board, the calendar, every run, and each lot's kind, bundles and date. They never see whose another lot is, or what job it's for | Adds, changes, moves and withdraws their own lots |
-| The kiln master | All that, with each lot's buyer and job | What a buyer does. Sets drying days and the calendar, plans runs, records starts and finishes, takes lots out, and invites and disables buyers |
+| The kiln master | All that, with each lot's buyer and job | What a buyer does. Sets drying days and the calendar, plans runs, records starts and finishes, corrects the last finish, takes lots out, and invites and disables buyers |
 | An admin | The same | What the kiln master does, and gives out roles |
 
 ## Other rules
@@ -53,12 +54,14 @@
 
 ### Runs and lots
 - A lot that's ready on the day that it's needed is on time.
-- Rule 2 holds even where a lot is already late, as when a run overruns. So a late lot closes its run and the queued runs before it, even to a lot that would delay nobody. They open again once the late lot is on time, as with a later date or a quicker kind, or it moves or leaves.
+- Rule 2 holds even where a lot is already late, as when a run overruns. So a late lot closes its run and the queued runs before it, even to a lot, more bundles or a slower kind that would delay nobody. They open again once the late lot is on time, as with a later date or a quicker kind, or it moves or leaves.
 - The kiln master may make lots late, after a warning that names them.
-- The loading list shows everyone the day on which each lot joined. A lot that joined before those days were kept shows none, until it moves.
+- The loading list and a lot's page show everyone the day on which it joined. A lot that joined before those days were kept shows none, until it moves.
 - Only the first run in the queue can start, and only if it has a lot. If its lots have changed since the kiln master looked, they're asked to look again. That includes a lot whose kind or bundles were corrected, and one that left and came back on another day.
-- The question about lots that may have missed the doors names each with its day, and only comes if nothing else stops the start. The kiln master confirms all that it names, or goes back and takes some out.
-- The kiln master may start a run before its earliest start, or finish it before it's due. Either can be recorded afterward, but not ahead, and not so that two runs overlap. They're asked whether the boards are dry if the finish is before the due date. A drying run's dates can be revised, and a finished run's can't.
+- The question at a start only comes if nothing else stops it. It gives the day on which each lot joined, the latest on which it changed, and the latest on which it left, with its kind and bundles as it left. The kiln master confirms all that it names, or goes back and takes some out. If the question has changed meanwhile, they're asked to look again.
+- A lot that changed and then left is named for both, and so is one that left and came back. One that the kiln master has taken out isn't named for joining or changing.
+- The kiln master may start a run before its earliest start, or finish it before it's due. Either can be recorded afterward, but not ahead, and not so that two runs overlap. They're asked whether the boards are dry if the finish is before the due date. A drying run's dates can be revised.
+- The last finish is corrected on History, to any day from that run's start to today. Only the buyers of queued lots that it makes late, or later, are mailed.
 - A revision that would cut a drying run too short is refused, and not just warned of. Boards that dry sooner are recorded as an early finish.
 - Each run has its own capacity, of 1 to 500 bundles, and its earliest start is within five years. Only an empty, queued run can be removed.
 - There's no limit on what an invited buyer books.
@@ -69,4 +72,13 @@
 - The kiln master may take any lot out of a queued run, with a reason that its buyer sees. It stays in its buyer's list until they pick another run or withdraw it. It leaves the kiln master's list once its date has passed.
 - New drying days for a kind apply at once to its queued lots, but not to the run that's in the kiln. A kind can't be deleted, only closed to new lots, and no two have the same name.
 - "Today" is in the kiln's time zone, which is UTC until the kiln master sets it. A new zone that makes a lot late needs a warning first, like the kiln master's other changes.
-- A buyer is mailed when their lot is dried, is taken out, or is made late by a change of the kiln master's. A lot that turns late just by days passing is marked on the screens, but no mail is sent.
+- A buyer is mailed when their lot is dried or comes out early, is taken out, or is made late by a change of the kiln master's. A lot that turns late just by days passing is marked on the screens, but no mail is sent.
+
+### Invitations
+- Demoting is any move to a lower role, even from admin to kiln master. It ends all of that person's open invitations, even those that they could still send.
+- Someone whose invitation has ended leaves the list of people, and can be invited afresh.
+
+### Searching the list of lots
+- A search looks in the open tab, and ignores capitals and accents.
+- "Lot 2" finds just that lot, and "Run 2" just that run's lots. A bare number finds that lot, and any whose job contains it.
+- Otherwise a row has to show every word, in any order. "Lot 2", "Run 2" and "Needs a run" then each count as one word, and part of a number only matches in a job.
