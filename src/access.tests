@@ -2,14 +2,15 @@ import calls { Edit, Seen }
 import server/access_test { Customer }
 import server/scenarios { Reply, TestClient, anonymous, checkpoint }
 import server/two_worlds
-import ./account { joined, mailed_code, signed_in }
-import ./helpers { adding, oak, on, pine, set_up_kiln, starting }
-import ./main { play }
-import ./people { invited }
-import ./planning { RunPlan }
+import ./helpers {
+  adding, invited, joined, mailed_code, oak, on, pine, set_up_kiln, signed_in, starting,
+}
 import ./kinds
 import ./lots { LotDetails }
+import ./main { play }
 import ./offers { Boards }
+import ./people
+import ./planning { RunPlan }
 import ./recording { DryingDates, FinishDate, ListedLot, LoadingList }
 import ./reset
 

@@ -1,6 +1,5 @@
 import server/scenarios { wait }
-import ./account { joined }
-import ./helpers { adding, oak, on, pine, set_up_kiln }
+import ./helpers { adding, joined, oak, on, pine, set_up_kiln }
 import ./lots
 import ./main { play }
 

@@ -1,18 +1,14 @@
 // Planning by the calendar, through the server's calls. The dates are worked out by hand.
-import calls { ExportCall }
 import tasks
 import server/scenarios { TestClient, anonymous, checkpoint, kill, start, wait }
 import ../share/codes
-import ./account { joined }
 import ./board
 import ./helpers {
-  adding, changing, closing, dates_seen_by, larch, oak, on, pine, set_up_kiln, setting_routine,
-  starting, weekday_kiln,
+  adding, changing, closing, dates_seen_by, invited, joined, larch, mail_to, oak, on, pine,
+  set_up_kiln, setting_routine, starting, weekday_kiln,
 }
-import ./lot_mail { mail_to }
 import ./lots
 import ./main { play }
-import ./people { invited }
 import ./planning
 import ./recording { DryingDates }
 

@@ -1,14 +1,12 @@
 // The calendar's screen, and what the other screens say about it.
 import test_tabs { BrowserTab, css }
 import server/scenarios { anonymous, checkpoint, wait }
-import ./account { joined }
 import ./calendar
 import ./helpers {
-  adding, changing, closing, dates_seen_by, larch, oak, on, pine, starting, weekday_kiln,
+  adding, changing, closing, dates_seen_by, describe_lot, joined, larch, mail_to, oak, on, pine,
+  starting, weekday_kiln,
 }
-import ./lot_mail { mail_to }
 import ./main { play }
-import ./new_lot_page { describe_lot }
 import ./offers
 import ./planning
 

@@ -3,13 +3,12 @@
 import calls { Edit }
 import tasks
 import server/scenarios { TestClient, checkpoint, kill, start, wait }
-import ./account { joined }
 import ./board
 import ./helpers {
-  adding, changing, details_of, larch, oak, on, pine, runs_seen_by, starting, weekday_kiln,
+  adding, changing, details_of, joined, larch, mail_to, oak, on, pine, runs_seen_by, starting,
+  weekday_kiln,
 }
 import ./kinds { KindDetails }
-import ./lot_mail { mail_to }
 import ./lots { LotDetails }
 import ./main { play }
 

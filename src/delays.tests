@@ -1,7 +1,6 @@
 import calls { Edit, ExportCall }
 import server/scenarios
-import ./account { joined }
-import ./helpers { adding, oak, on, pine, runs_seen_by, set_up_kiln, starting }
+import ./helpers { adding, joined, oak, on, pine, runs_seen_by, set_up_kiln, starting }
 import ./kinds { KindDetails }
 import ./main { play }
 import ./planning { RunPlan }

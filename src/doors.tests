@@ -4,12 +4,11 @@ import test_tabs { BrowserTab, css }
 import time { Date }
 import server/scenarios { TestClient, checkpoint, wait }
 import ../share/codes
-import ./account { joined }
 import ./board
 import ./helpers {
-  People, adding, advice, changing, loading_list, oak, on, pine, runs_seen_by, set_up_kiln,
+  People, adding, advice, changing, joined, loading_list, mail_to, oak, on, pine, runs_seen_by,
+  set_up_kiln,
 }
-import ./lot_mail { mail_to }
 import ./lots
 import ./main { play }
 import ./recording { DryingDates }

@@ -1,22 +1,79 @@
-// What the scenes share. Each scene starts on Monday, March 1, 2027.
+// What the scenes share, apart from `play`, which is in main.tests. Each scene starts on Monday,
+// March 1, 2027.
+//
+// `Server.FILE.NAME(…)` makes the call that the page would. A client's `send` sends it and returns
+// the result, or fails as it would on the page. `post_call` returns the whole reply.
 import calls { Edit, ExportCall, Seen }
+import test_tabs { BrowserTab, css }
 import time { Date }
-import server/scenarios { TestClient }
-import ./account { joined, signed_in }
+import server/scenarios {
+  Checkpoint, TestClient, anonymous, as_user, becomes_true, checkpoint, last_as_reply, wait,
+}
+import ./account
 import ./board
 import ./calendar { ClosureDetails, RoutineDetails }
 import ./kinds
 import ./lots { LotDetails }
 import ./offers { Boards }
+import ./people
 import ./planning { RunPlan }
 import ./recording { DryingDates, ListedLot, LoadingList }
 import ./records { Changeover, ClosureKind, Weekdays }
+import ./reset
+import ./roles { Role }
 import ./wording
+
+// Takes a month and a day of 2027, as in "03-15".
+pub fn on(month_and_day: Str) -> Date {
+  Date.parse("2027-{month_and_day}") else panic("not a date")
+}
+
+// ## People and their mail
+
+// The settings in `play` add an admin, who is `signed_in("admin")`.
+pub fn signed_in(name: Str) -> TestClient {
+  signing_in = Server.account.sign_in("{name}@example.com", "a-password")
+  as_user(name).with_login(anonymous().post_call(signing_in))
+}
+
+// Returns someone whom the admin has invited, and their account's id.
+pub fn invited(name: Str, role: Role = :buyer) -> (TestClient, Text) {
+  (admin, since) = (signed_in("admin"), checkpoint())
+  admin.send(Server.people.invite(name, "{name}@example.com", role))
+  anonymous().send(Server.reset.set_password(mailed_code(name, since), "a-password"))
+  (signed_in(name), id_of(admin, name))
+}
+
+pub fn joined(name: Str) -> TestClient { invited(name).0 }
+
+pub fn id_of(staff: TestClient, name: Str) -> Text {
+  everyone = staff.send(Server.people.list())
+  copy (everyone.first_where(it => it.email == "{name}@example.com") else panic("not listed")).id
+}
+
+// Returns the code in the newest mail to them, which starts with a link that ends in it.
+pub fn mailed_code(name: Str, since: Checkpoint) -> Text {
+  to_them: Text = "MAIL {name.lower_ascii()}@example.com"
+  expect becomes_true(20s, () => not since.outgoing_calls(to_them).is_empty())
+  line = copy last_as_reply(since.outgoing_calls(to_them)).body.lines()[0]
+  Text(line.cut('#').1 else panic("no link"))
+}
+
+// The first sentence of each mail to them, sorted.
+pub fn mail_to(name: Str, since: Checkpoint) -> List<Text> {
+  wait(10s)
+  since.outgoing_calls("MAIL {name}@example.com").map(call => Text(call.body.cut('.').0)).sorted()
+}
+
+// ## Kilns
 
 // These kinds take 7, 14 and 28 days.
 pub const pine = 1
 pub const ash = 2
 pub const oak = 3
+
+// This takes 12 days, and only `weekday_kiln` has it.
+pub const larch = 4
 
 // Adds the kinds and queues runs of ten bundles. Returns the admin, who acts as kiln master.
 pub fn set_up_kiln(runs: Int) -> TestClient {
@@ -32,9 +89,6 @@ pub fn set_up_kiln(runs: Int) -> TestClient {
   master
 }
 
-// This takes 12 days, and only `weekday_kiln` has it.
-pub const larch = 4
-
 // Three runs, with a lot of one bundle for each run and kind that's listed. Unless its calendar is
 // untouched, this kiln works Monday to Friday, with a changeover of 2 days.
 pub fn weekday_kiln(lots: [(Int, Int)], is_untouched: Bool = false) -> TestClient {
@@ -43,31 +97,6 @@ pub fn weekday_kiln(lots: [(Int, Int)], is_untouched: Bool = false) -> TestClien
   if not is_untouched { _ = master.send(setting_routine(master, [1, 2, 3, 4, 5], 2)) }
   for (run, kind) in lots { _ = master.send(adding(run, kind, 1, "12-01")) }
   master
-}
-
-// The call that changes the routine from the one that this person sees now.
-pub fn setting_routine(
-  person: TestClient,
-  weekdays: Weekdays,
-  changeover: Changeover,
-  accepted_warning: Str = "",
-) -> ExportCall<RoutineDetails> {
-  seen = person.send(Server.calendar.current()).routine
-  Server.calendar.change_routine(accepted_warning, Edit.of(seen, RoutineDetails {
-    weekdays,
-    changeover,
-  }))
-}
-
-pub fn closing(
-  kind: ClosureKind,
-  first_day: Str,
-  last_day: Str,
-  name: Str = "Closed",
-  accepted_warning: Str = "",
-) -> ExportCall<Int> {
-  details = ClosureDetails { name, kind, first_day: on(first_day), last_day: on(last_day) }
-  Server.calendar.add_closure(accepted_warning, details)
 }
 
 pub data People { master: TestClient, ann: TestClient, bo: TestClient }
@@ -91,6 +120,8 @@ pub fn busy_kiln() -> People {
   _ = bo.send(adding(3, pine, 10, "04-14", job: "Beds"))
   People { master, ann, bo }
 }
+
+// ## Lots
 
 pub fn adding(run: Int, kind: Int, bundles: Int, needed_by: Str, job: Str = "") -> ExportCall<Int> {
   Server.lots.add(run, Boards { kind, bundles, needed_by: on(needed_by) }, job)
@@ -118,6 +149,33 @@ pub fn changing(
     needed_by: needed_by.map(day => on(day)) else was.needed_by,
     job: job else was.job,
   }))
+}
+
+// ## The kiln master's calls
+
+// The call that changes the routine from the one that this person sees now.
+pub fn setting_routine(
+  person: TestClient,
+  weekdays: Weekdays,
+  changeover: Changeover,
+  accepted_warning: Str = "",
+) -> ExportCall<RoutineDetails> {
+  seen = person.send(Server.calendar.current()).routine
+  Server.calendar.change_routine(accepted_warning, Edit.of(seen, RoutineDetails {
+    weekdays,
+    changeover,
+  }))
+}
+
+pub fn closing(
+  kind: ClosureKind,
+  first_day: Str,
+  last_day: Str,
+  name: Str = "Closed",
+  accepted_warning: Str = "",
+) -> ExportCall<Int> {
+  details = ClosureDetails { name, kind, first_day: on(first_day), last_day: on(last_day) }
+  Server.calendar.add_closure(accepted_warning, details)
 }
 
 // The call that starts a run with the lots that this person sees in it now, and confirms them all.
@@ -154,10 +212,7 @@ pub fn question_naming(lots: [(Int, Date)]) -> Text {
 pub const advice =
   "The run will start as it's listed. If other boards are inside, revise its due day."
 
-// Takes a month and a day of 2027, as in "03-15".
-pub fn on(month_and_day: Str) -> Date {
-  Date.parse("2027-{month_and_day}") else panic("not a date")
-}
+// ## Reading the schedule
 
 // A line for each unfinished run, with its load and its days in the kiln.
 pub fn runs_seen_by(person: TestClient) -> List<Text> {
@@ -173,4 +228,27 @@ pub fn runs_seen_by(person: TestClient) -> List<Text> {
 pub fn dates_seen_by(person: TestClient) -> List<Text> {
   runs = person.send(Server.board.current()).runs
   runs.map(run => "{run.number}: {run.span.start} {run.span.ready}".replace("2027-", ""))
+}
+
+// ## On the page
+
+pub fn sign_in_by_form(tab: BrowserTab, name: Str, password: Str) {
+  tab.type("Email", "{name}@example.com")
+  tab.type("Password", password)
+  tab.click("Sign in")
+}
+
+pub fn describe_lot(buyer: TestClient, kind: Int, bundles: Int, needed_by: Str) -> BrowserTab {
+  tab = buyer.open_tab("/")
+  tab.click("Add a lot")
+  tab.type("Kind of board", "{kind}")
+  tab.type("Bundles", "{bundles}")
+  tab.type("Needed by", "2027-{needed_by}")
+  tab
+}
+
+// The calendar is the chart's first child, so the first run's line is its second.
+pub fn drawn(tab: BrowserTab, line: Int, part: Str) -> Text {
+  style = tab.attribute(css(".line:nth-child({line + 1}) .{part}"), "style") else ""
+  style.replace(" ", "").replace(";", " ").trim()
 }

@@ -2,10 +2,10 @@
 import random
 import tasks
 import server/scenarios { TestClient, anonymous, checkpoint, kill, start, wait }
-import ./account { mailed_code, signed_in }
-import ./lot_mail { mail_to }
+import ./account
+import ./helpers { id_of, invited, mail_to, mailed_code, signed_in }
 import ./main { play }
-import ./people { id_of, invited }
+import ./people
 import ./reset
 import ./roles { Role }
 

@@ -1,7 +1,6 @@
 import test_tabs { css }
 import server/scenarios
-import ./account { joined, signed_in }
-import ./helpers { adding, pine, set_up_kiln }
+import ./helpers { adding, joined, pine, set_up_kiln, signed_in }
 import ./lots
 import ./main { play }
 

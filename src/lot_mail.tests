@@ -1,19 +1,13 @@
 import calls { Edit }
 import time
-import server/scenarios { Checkpoint, TestClient, checkpoint, wait }
-import ./account { joined }
-import ./helpers { People, adding, busy_kiln, oak, on, pine, starting, weekday_kiln }
+import server/scenarios { TestClient, checkpoint, wait }
+import ./board
+import ./helpers { adding, busy_kiln, joined, mail_to, oak, on, pine, starting, weekday_kiln }
 import ./kinds { KindDetails }
 import ./lots
 import ./main { play }
 import ./planning
 import ./recording
-import ./board
-
-pub fn mail_to(name: Str, since: Checkpoint) -> List<Text> {
-  wait(10s)
-  since.outgoing_calls("MAIL {name}@example.com").map(call => Text(call.body.cut('.').0)).sorted()
-}
 
 test "a buyer is mailed when their lot is made late, taken out or dried" with scenarios {
   play(() => {

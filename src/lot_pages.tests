@@ -2,15 +2,14 @@
 // in helpers.tests.
 import test_tabs { BrowserTab, css }
 import server/scenarios { TestClient, becomes_true, wait }
-import ./account { joined }
 import ./corrections { close_larch }
 import ./helpers {
-  adding, busy_kiln, changing, details_of, larch, oak, on, pine, runs_seen_by, starting,
+  adding, busy_kiln, changing, details_of, joined, larch, oak, on, pine, runs_seen_by, starting,
   weekday_kiln,
 }
+import ./lots
 import ./main { play }
 import ./recording
-import ./lots
 
 with scenarios, test_tabs
 

@@ -1,8 +1,7 @@
 import tasks
 import server/scenarios { anonymous, kill, start, wait }
-import ./account { joined }
 import ./board
-import ./helpers { adding, changing, oak, on, pine, runs_seen_by, set_up_kiln, starting }
+import ./helpers { adding, changing, joined, oak, pine, runs_seen_by, set_up_kiln, starting }
 import ./main { play }
 
 with scenarios

@@ -1,24 +1,14 @@
 // Adding a lot through the page. The answers are worked out by hand from `busy_kiln`.
 import calls { Edit }
-import test_tabs { BrowserTab, css }
-import server/scenarios { TestClient, becomes_true, wait }
+import test_tabs { css }
+import server/scenarios { becomes_true, wait }
 import ./board
-import ./helpers { busy_kiln, oak, on, pine, starting }
+import ./helpers { busy_kiln, describe_lot, drawn, oak, on, pine, starting }
 import ./kinds { KindDetails }
 import ./main { play }
 import ./recording
-import ./schedule_page { drawn }
 
 with scenarios, test_tabs
-
-pub fn describe_lot(buyer: TestClient, kind: Int, bundles: Int, needed_by: Str) -> BrowserTab {
-  tab = buyer.open_tab("/")
-  tab.click("Add a lot")
-  tab.type("Kind of board", "{kind}")
-  tab.type("Bundles", "{bundles}")
-  tab.type("Needed by", "2027-{needed_by}")
-  tab
-}
 
 test "a buyer sees what their lot would do to each run, and adds it" {
   play(() => {

@@ -4,10 +4,9 @@
 import calls { Edit, ExportCall, Seen }
 import test_tabs { css }
 import server/scenarios { kill, start }
-import ./account { signed_in }
 import ./board
 import ./calendar { RoutineDetails }
-import ./helpers { loading_list, on, runs_seen_by, setting_routine }
+import ./helpers { loading_list, on, runs_seen_by, setting_routine, signed_in }
 import ./main { play_with_files }
 import ./people
 import ./recording { DryingDates, FinishDate }

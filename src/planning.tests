@@ -1,6 +1,5 @@
 import server/scenarios
-import ./account { joined, signed_in }
-import ./helpers { adding, on, pine, runs_seen_by, set_up_kiln }
+import ./helpers { adding, joined, on, pine, runs_seen_by, set_up_kiln, signed_in }
 import ./main { play }
 
 with scenarios

@@ -2,9 +2,8 @@ import calls { ExportCall }
 import tasks
 import test_tabs
 import server/scenarios { TestClient, kill, wait }
-import ./account { joined }
 import ./board
-import ./helpers { adding, oak, on, pine, runs_seen_by, set_up_kiln, starting }
+import ./helpers { adding, joined, oak, on, pine, runs_seen_by, set_up_kiln, starting }
 import ./kinds { KindDetails }
 import ./lots
 import ./main { play }

@@ -1,10 +1,10 @@
 // What the schedule screen shows. The answers are worked out by hand from `busy_kiln`.
-import test_tabs { BrowserTab, css }
+import test_tabs { css }
 import server/scenarios { becomes_true, wait }
-import ./helpers { People, adding, busy_kiln, oak, on, set_up_kiln, starting }
+import ./helpers { People, adding, busy_kiln, drawn, oak, on, set_up_kiln, starting }
 import ./lots
-import ./planning
 import ./main { play }
+import ./planning
 import ./recording
 
 with scenarios
@@ -63,12 +63,6 @@ test "an empty queue says so" with test_tabs {
   play(() => {
     expect set_up_kiln(runs: 0).open_tab("/").is_visible("No runs are queued yet.")
   })
-}
-
-// The calendar is the chart's first child, so the first run's line is its second.
-pub fn drawn(tab: BrowserTab, line: Int, part: Str) -> Text {
-  style = tab.attribute(css(".line:nth-child({line + 1}) .{part}"), "style") else ""
-  style.replace(" ", "").replace(";", " ").trim()
 }
 
 // The timeline covers the 68 days from February 10 to April 19.

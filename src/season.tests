@@ -5,10 +5,9 @@ import calls { Edit, Seen }
 import random
 import time { Date }
 import server/scenarios { Reply, TestClient, checkpoint, wait }
-import ./account { joined, signed_in }
 import ./board { Board, ShownLot }
 import ./calendar { ClosureDetails, RoutineDetails, ShownCalendar }
-import ./helpers { advice, loading_list, on, question_naming, set_up_kiln }
+import ./helpers { advice, joined, loading_list, on, question_naming, set_up_kiln, signed_in }
 import ./kinds { KindDetails }
 import ./lots { LotDetails }
 import ./main { play }

@@ -4,10 +4,10 @@ import calls { Edit, ExportCall, Seen }
 import test_tabs { css }
 import server/scenarios { TestClient, kill, start, wait }
 import ../share/codes
-import ./account { joined }
 import ./board
 import ./helpers {
-  People, adding, advice, changing, dates_seen_by, loading_list, oak, on, pine, weekday_kiln,
+  People, adding, advice, changing, dates_seen_by, joined, loading_list, oak, on, pine,
+  weekday_kiln,
 }
 import ./lots
 import ./main { play }

@@ -1,9 +1,7 @@
 import test_tabs
 import server/scenarios { checkpoint, wait }
-import ./account { joined, signed_in }
 import ./board
-import ./helpers { adding, on, pine, set_up_kiln, starting }
-import ./lot_mail { mail_to }
+import ./helpers { adding, joined, mail_to, on, pine, set_up_kiln, signed_in, starting }
 import ./main { play }
 import ./recording
 
