@@ -5,7 +5,7 @@ import ../share/codes
 import ./board
 import ./helpers {
   adding, changing, closing, dates_seen_by, invited, joined, larch, mail_to, oak, on, pine,
-  set_up_kiln, setting_routine, starting, weekday_kiln,
+  revising, set_up_kiln, setting_routine, starting, weekday_kiln,
 }
 import ./lots
 import ./main { play }
@@ -176,9 +176,8 @@ test "a run can be started, revised and finished in a shutdown, and within a cha
     master.send(starting(master, 2))
     expect dates_seen_by(master) == ["2: 03-01 03-10", "3: 03-12 03-19"]
 
-    dates = DryingDates { started_on: on("03-01"), due_on: on("03-08") }
-    revised = DryingDates { started_on: on("02-28"), due_on: on("03-07") }
-    expect master.send(Server.recording.revise(2, "", Edit.of(dates, revised))) == revised
+    expect master.send(revising(2, ("03-01", "03-08"), started_on: "02-28", due_on: "03-07"))
+      == DryingDates { started_on: on("02-28"), due_on: on("03-07") }
   })
 }
 

@@ -2,25 +2,16 @@
 // 2 days, and has three runs of 10 bundles.
 import calls { Edit }
 import tasks
-import server/scenarios { TestClient, checkpoint, kill, start, wait }
+import server/scenarios { checkpoint, kill, start, wait }
 import ./board
 import ./helpers {
-  adding, changing, details_of, joined, larch, mail_to, oak, on, pine, runs_seen_by, starting,
-  weekday_kiln,
+  adding, changing, changing_kind, details_of, joined, larch, mail_to, oak, on, pine, runs_seen_by,
+  starting, weekday_kiln,
 }
-import ./kinds { KindDetails }
 import ./lots { LotDetails }
 import ./main { play }
 
 with scenarios
-
-pub fn close_larch(master: TestClient) {
-  was = KindDetails { name: "Larch", days: 12 }
-  _ = master.send(Server.kinds.change(larch, "", Edit.of(was, KindDetails {
-    ..was,
-    is_offered: false,
-  })))
-}
 
 test "a lot with fewer or more bundles keeps its number, its run and its job" {
   play(() => {
@@ -88,7 +79,7 @@ test "a lot may keep a kind that's been closed, but can't become one" {
     (master, ann) = (weekday_kiln([]), joined("ann"))
     _ = ann.send(adding(1, larch, 3, "12-01"))
     _ = ann.send(adding(1, pine, 1, "12-01"))
-    close_larch(master)
+    _ = master.send(changing_kind(larch, is_offered: false))
     for bundles in [2, 4] {
       expect ann.send(changing(ann, 1, bundles: bundles)).kind == larch
     }
@@ -186,7 +177,7 @@ test "while a lot is late, a lot can be cut down or made quicker, but not larger
     (master, ann) = (weekday_kiln([]), joined("ann"))
     _ = ann.send(adding(1, larch, 5, "03-15"))
     _ = ann.send(adding(2, larch, 5, "12-01"))
-    close_larch(master)
+    _ = master.send(changing_kind(larch, is_offered: false))
     wait(24h * 21)  // Lot 1's date has passed, and nobody has started its run.
     _ = ann.send(changing(ann, 1, bundles: 4))
     expect ann.send(changing(ann, 1, bundles: 5)) fails e

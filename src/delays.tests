@@ -1,25 +1,20 @@
-import calls { Edit, ExportCall }
+import calls { Edit }
 import server/scenarios
-import ./helpers { adding, joined, oak, on, pine, runs_seen_by, set_up_kiln, starting }
-import ./kinds { KindDetails }
+import ./helpers {
+  adding, changing_kind, joined, oak, on, pine, revising, runs_seen_by, set_up_kiln, starting,
+}
 import ./main { play }
 import ./planning { RunPlan }
-import ./recording { DryingDates }
 
 with scenarios
-
-fn slowing_pine(accepted_warning: Str) -> ExportCall<KindDetails> {
-  change = Edit.of(KindDetails { name: "Pine", days: 7 }, KindDetails { name: "Pine", days: 10 })
-  Server.kinds.change(pine, accepted_warning, change)
-}
 
 test "more drying days lengthen queued runs, but not the one that's in the kiln" {
   play(() => {
     master = set_up_kiln(runs: 2)
     for run in [1, 2] { _ = master.send(adding(run, pine, 1, "03-18")) }
     master.send(starting(master, 1))
-    expect joined("ann").send(slowing_pine("")) fails e and e.kind is :forbidden
-    _ = master.send(slowing_pine(""))
+    expect joined("ann").send(changing_kind(pine, days: 10)) fails e and e.kind is :forbidden
+    _ = master.send(changing_kind(pine, days: 10))
     expect runs_seen_by(master) == ["1: 1/10 03-01 03-08", "2: 1/10 03-08 03-18"]
   })
 }
@@ -29,13 +24,14 @@ test "accepting a warning doesn't cover a lot that has joined since" {
     (master, ann) = (set_up_kiln(runs: 1), joined("ann"))
     _ = ann.send(adding(1, pine, 1, "03-10"))
     first = "Lot 1 would be 1 day late."
-    expect master.send(slowing_pine("")) fails e and e.message == first
+    expect master.send(changing_kind(pine, days: 10)) fails e and e.message == first
     expect runs_seen_by(ann) == ["1: 1/10 03-01 03-08"]
 
     _ = ann.send(adding(1, pine, 1, "03-08"))
     second = "{first} Lot 2 would be 3 days late."
-    expect master.send(slowing_pine(first)) fails e and e.message == second
-    _ = master.send(slowing_pine(second))
+    expect master.send(changing_kind(pine, days: 10, accepted_warning: first)) fails e
+      and e.message == second
+    _ = master.send(changing_kind(pine, days: 10, accepted_warning: second))
     expect runs_seen_by(ann) == ["1: 2/10 03-01 03-11"]
   })
 }
@@ -52,9 +48,7 @@ test "putting a run off, or keeping one in the kiln, warns of the lots that it m
     expect master.send(Server.planning.change_run(2, "", putting_off)) fails e
       and e.message == "Lot 2 would be 4 days late."
 
-    dates = DryingDates { started_on: on("03-01"), due_on: on("03-08") }
-    keeping_in = Edit.of(dates, DryingDates { ..dates, due_on: on("03-10") })
-    expect master.send(Server.recording.revise(1, "", keeping_in)) fails e
+    expect master.send(revising(1, ("03-01", "03-08"), due_on: "03-10")) fails e
       and e.message == "Lot 1 would be 1 day late. Lot 2 would be 2 days late."
   })
 }

@@ -1,17 +1,17 @@
 // A start may be recorded days after the doors were shut, and lots can join in between.
-import calls { Edit, ExportCall, Seen }
+import calls { ExportCall, Seen }
 import test_tabs { BrowserTab, css }
 import time { Date }
 import server/scenarios { TestClient, checkpoint, wait }
 import ../share/codes
 import ./board
 import ./helpers {
-  People, adding, advice, changing, joined, loading_list, mail_to, oak, on, pine, runs_seen_by,
-  set_up_kiln,
+  People, adding, advice, changing, joined, loading_list, mail_to, oak, on, pine, revising,
+  runs_seen_by, set_up_kiln,
 }
 import ./lots
 import ./main { play }
-import ./recording { DryingDates }
+import ./recording
 import ./time_zone
 
 with scenarios
@@ -142,12 +142,7 @@ test "revising a start asks nothing" {
   play(() => {
     master = two_lots_in_run_1().master
     master.send(starting_on(master, "03-05"))
-    dates = DryingDates { started_on: on("03-05"), due_on: on("04-02") }
-    _ = master.send(Server.recording.revise(1, "", Edit.of(dates, DryingDates {
-      ..dates,
-      started_on: on("03-01"),
-    })))
-
+    _ = master.send(revising(1, ("03-05", "04-02"), started_on: "03-01"))
     expect runs_seen_by(master)[0] == "1: 6/10 03-01 04-02"
   })
 }

@@ -12,13 +12,13 @@ import server/scenarios {
 import ./account
 import ./board
 import ./calendar { ClosureDetails, RoutineDetails }
-import ./kinds
+import ./kinds { KindDetails }
 import ./lots { LotDetails }
 import ./offers { Boards }
 import ./people
 import ./planning { RunPlan }
 import ./recording { DryingDates, ListedLot, LoadingList }
-import ./records { Changeover, ClosureKind, Weekdays }
+import ./records { Changeover, ClosureKind, DryingDays, Weekdays }
 import ./reset
 import ./roles { Role }
 import ./wording
@@ -67,21 +67,27 @@ pub fn mail_to(name: Str, since: Checkpoint) -> List<Text> {
 
 // ## Kilns
 
-// These kinds take 7, 14 and 28 days.
 pub const pine = 1
 pub const ash = 2
 pub const oak = 3
+pub const larch = 4  // Only `weekday_kiln` has this one.
 
-// This takes 12 days, and only `weekday_kiln` has it.
-pub const larch = 4
+// In the order of their ids.
+const usual_kinds: List<KindDetails> = [
+  KindDetails { name: "Pine", days: 7 },
+  KindDetails { name: "Ash", days: 14 },
+  KindDetails { name: "Oak", days: 28 },
+  KindDetails { name: "Larch", days: 12 },
+]
+
+fn adding_kind(id: Int) -> ExportCall<()> {
+  Server.kinds.add(usual_kinds[id - 1].name, usual_kinds[id - 1].days)
+}
 
 // Adds the kinds and queues runs of ten bundles. Returns the admin, who acts as kiln master.
 pub fn set_up_kiln(runs: Int) -> TestClient {
   master = signed_in("admin")
-  for (name, days) in [("Pine", 7), ("Ash", 14), ("Oak", 28)] {
-    master.send(Server.kinds.add(name, days))
-  }
-
+  for kind in [pine, ash, oak] { master.send(adding_kind(kind)) }
   for _ in 0..runs {
     _ = master.send(Server.planning.add_run(RunPlan { capacity: 10 }))
   }
@@ -93,7 +99,7 @@ pub fn set_up_kiln(runs: Int) -> TestClient {
 // untouched, this kiln works Monday to Friday, with a changeover of 2 days.
 pub fn weekday_kiln(lots: [(Int, Int)], is_untouched: Bool = false) -> TestClient {
   master = set_up_kiln(runs: 3)
-  master.send(Server.kinds.add("Larch", 12))
+  master.send(adding_kind(larch))
   if not is_untouched { _ = master.send(setting_routine(master, [1, 2, 3, 4, 5], 2)) }
   for (run, kind) in lots { _ = master.send(adding(run, kind, 1, "12-01")) }
   master
@@ -109,12 +115,7 @@ pub fn busy_kiln() -> People {
   _ = ann.send(adding(1, pine, 5, "03-12", job: "Table"))
   _ = bo.send(adding(1, pine, 3, "03-13", job: "Stools"))
   master.send(starting(master, 1, "02-10"))
-  planned = DryingDates { started_on: on("02-10"), due_on: on("02-17") }
-  _ = master.send(Server.recording.revise(1, "", Edit.of(planned, DryingDates {
-    ..planned,
-    due_on: on("03-10"),
-  })))
-
+  _ = master.send(revising(1, ("02-10", "02-17"), due_on: "03-10"))
   _ = ann.send(adding(2, pine, 4, "04-10", job: "Shelves"))
   _ = bo.send(adding(2, ash, 2, "05-01", job: "Chairs"))
   _ = bo.send(adding(3, pine, 10, "04-14", job: "Beds"))
@@ -153,6 +154,19 @@ pub fn changing(
 
 // ## The kiln master's calls
 
+// The call that changes just what's given, from the kind as the kiln was set up.
+pub fn changing_kind(
+  id: Int,
+  name: Str? = none,
+  days: DryingDays? = none,
+  is_offered: Bool = true,
+  accepted_warning: Str = "",
+) -> ExportCall<KindDetails> {
+  was = usual_kinds[id - 1]
+  edited = KindDetails { name: name else was.name, days: days else was.days, is_offered }
+  Server.kinds.change(id, accepted_warning, Edit.of(was, edited))
+}
+
 // The call that changes the routine from the one that this person sees now.
 pub fn setting_routine(
   person: TestClient,
@@ -178,7 +192,8 @@ pub fn closing(
   Server.calendar.add_closure(accepted_warning, details)
 }
 
-// The call that starts a run with the lots that this person sees in it now, and confirms them all.
+// The call that starts a run with the lots that this person sees in it now. It answers the question
+// about lots that joined on or after that day, so it's refused if any has changed or left since.
 pub fn starting(person: TestClient, number: Int, day: Str = "03-01") -> ExportCall<()> {
   loading = loading_list(person, number)
   late = loading.lots.filter_map(lot => {
@@ -211,6 +226,18 @@ pub fn question_naming(lots: [(Int, Date)]) -> Text {
 // How the question ends if a lot has changed or left.
 pub const advice =
   "The run will start as it's listed. If other boards are inside, revise its due day."
+
+// The call that changes just what's given, from a drying run's start and due day as they were.
+pub fn revising(
+  number: Int,
+  was: (Str, Str),
+  started_on: Str? = none,
+  due_on: Str? = none,
+) -> ExportCall<DryingDates> {
+  seen = DryingDates { started_on: on(was.0), due_on: on(was.1) }
+  revised = DryingDates { started_on: on(started_on else was.0), due_on: on(due_on else was.1) }
+  Server.recording.revise(number, "", Edit.of(seen, revised))
+}
 
 // ## Reading the schedule
 

@@ -1,6 +1,6 @@
 import test_tabs { css }
 import server/scenarios
-import ./helpers { adding, joined, pine, set_up_kiln, signed_in }
+import ./helpers { adding, changing_kind, joined, pine, set_up_kiln, signed_in }
 import ./lots
 import ./main { play }
 
@@ -33,8 +33,7 @@ test "a buyer can't add a kind, and nobody can add the same one twice" with scen
 
 test "a kind can't be given another's name" with scenarios {
   play(() => {
-    renaming = Edit.of(KindDetails { name: "Pine", days: 7 }, KindDetails { name: "oak", days: 7 })
-    expect set_up_kiln(runs: 0).send(Server.kinds.change(pine, "", renaming)) fails e
+    expect set_up_kiln(runs: 0).send(changing_kind(pine, name: "oak")) fails e
       and e.message == "There's already a kind of board with that name."
   })
 }
@@ -43,12 +42,7 @@ test "a kind that's no longer offered takes no new lots, but an old one can move
   play(() => {
     (master, ann) = (set_up_kiln(runs: 2), joined("ann"))
     lot = ann.send(adding(1, pine, 1, "12-01"))
-    offered = KindDetails { name: "Pine", days: 7 }
-    _ = master.send(Server.kinds.change(pine, "", Edit.of(offered, KindDetails {
-      ..offered,
-      is_offered: false,
-    })))
-
+    _ = master.send(changing_kind(pine, is_offered: false))
     expect ann.send(adding(1, pine, 1, "12-01")) fails e
       and e.message == "The kiln master no longer takes Pine."
     ann.send(Server.lots.move_to(lot, 2))

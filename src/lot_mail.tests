@@ -1,9 +1,9 @@
-import calls { Edit }
 import time
 import server/scenarios { TestClient, checkpoint, wait }
 import ./board
-import ./helpers { adding, busy_kiln, joined, mail_to, oak, on, pine, starting, weekday_kiln }
-import ./kinds { KindDetails }
+import ./helpers {
+  adding, busy_kiln, changing_kind, joined, mail_to, oak, on, pine, starting, weekday_kiln,
+}
 import ./lots
 import ./main { play }
 import ./planning
@@ -57,11 +57,7 @@ test "a lot is only called dry if its recorded days are as many as its kind need
 test "the mail goes by the drying days as they are when the finish is recorded" with scenarios {
   play(() => {
     (master, since) = (start_oak_and_pine(), checkpoint())
-    for (id, name, was, days) in [(oak, "Oak", 28, 7), (pine, "Pine", 7, 8)] {
-      change = Edit.of(KindDetails { name, days: was }, KindDetails { name, days })
-      _ = master.send(Server.kinds.change(id, "", change))
-    }
-
+    for (kind, days) in [(oak, 7), (pine, 8)] { _ = master.send(changing_kind(kind, days: days)) }
     wait(24h * 7)
     master.send(Server.recording.finish(1, on("03-08")))
     expect mail_to("ann", since) == ["Lot 1 is dry", "Lot 2 came out early"]

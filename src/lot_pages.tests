@@ -2,10 +2,9 @@
 // in helpers.tests.
 import test_tabs { BrowserTab, css }
 import server/scenarios { TestClient, becomes_true, wait }
-import ./corrections { close_larch }
 import ./helpers {
-  adding, busy_kiln, changing, details_of, joined, larch, oak, on, pine, runs_seen_by, starting,
-  weekday_kiln,
+  adding, busy_kiln, changing, changing_kind, details_of, joined, larch, oak, on, pine,
+  runs_seen_by, starting, weekday_kiln,
 }
 import ./lots
 import ./main { play }
@@ -158,7 +157,7 @@ test "a closed kind is only on the form of a lot that has it" {
     (master, ann) = (weekday_kiln([]), joined("ann"))
     _ = ann.send(adding(1, larch, 3, "12-01"))
     _ = ann.send(adding(1, pine, 1, "12-01"))
-    close_larch(master)
+    _ = master.send(changing_kind(larch, is_offered: false))
     tab = open_form(ann, 1)
     expect tab.value("Kind of board") == "{larch}"
     tab.type("Kind of board", "{oak}")
@@ -207,7 +206,7 @@ test "a change that can't be made says why, and the form keeps what was typed" {
 
     // These two happen while the form is open.
     tab.type("Kind of board", "{larch}")
-    close_larch(master)
+    _ = master.send(changing_kind(larch, is_offered: false))
     wait(3s)
     tab.click("Save")
     expect tab.is_visible("The kiln master no longer takes Larch.")

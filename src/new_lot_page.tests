@@ -1,10 +1,8 @@
 // Adding a lot through the page. The answers are worked out by hand from `busy_kiln`.
-import calls { Edit }
 import test_tabs { css }
 import server/scenarios { becomes_true, wait }
 import ./board
-import ./helpers { busy_kiln, describe_lot, drawn, oak, on, pine, starting }
-import ./kinds { KindDetails }
+import ./helpers { busy_kiln, changing_kind, describe_lot, drawn, oak, on, pine, starting }
 import ./main { play }
 import ./recording
 
@@ -134,9 +132,7 @@ test "a buyer isn't offered a run for a kind that the kiln master has just close
   play(() => {
     people = busy_kiln()
     tab = describe_lot(people.ann, pine, 1, "06-01")
-    offered = KindDetails { name: "Pine", days: 7 }
-    closing = Edit.of(offered, KindDetails { ..offered, is_offered: false })
-    _ = people.master.send(Server.kinds.change(pine, "", closing))
+    _ = people.master.send(changing_kind(pine, is_offered: false))
     wait(3s)
     expect tab.count(css(".offer button")) == 0
     expect tab.texts(css(".offer p"))[0] == "The kiln master no longer takes Pine."

@@ -1,15 +1,15 @@
 // A server wrote test/old_data before lots kept their days of joining, and runs their least days.
 // Ann had created her own account, and has a lot of 28-day oak in each of three runs. Run 1 has
 // finished, and run 3 is queued. Run 2 started on January 1, and was lengthened to 35 days.
-import calls { Edit, ExportCall, Seen }
+import calls { Edit, Seen }
 import test_tabs { css }
 import server/scenarios { kill, start }
 import ./board
 import ./calendar { RoutineDetails }
-import ./helpers { loading_list, on, runs_seen_by, setting_routine, signed_in }
+import ./helpers { loading_list, on, revising, runs_seen_by, setting_routine, signed_in }
 import ./main { play_with_files }
 import ./people
-import ./recording { DryingDates, FinishDate }
+import ./recording { FinishDate }
 
 with scenarios
 
@@ -54,20 +54,15 @@ test "a lot with no known day of joining shows none, and isn't asked about" with
   })
 }
 
-fn moving_due_date(was: Str, day: Str) -> ExportCall<DryingDates> {
-  dates = DryingDates { started_on: on("01-01"), due_on: on(was) }
-  Server.recording.revise(2, "", Edit.of(dates, DryingDates { ..dates, due_on: on(day) }))
-}
-
 test "a run that was already drying keeps the length that it had as its least" {
   play_on_old_data(() => {
     master = signed_in("admin")
-    _ = master.send(moving_due_date("02-05", "03-20"))
+    _ = master.send(revising(2, ("01-01", "02-05"), due_on: "03-20"))
     kill()
     start([])
-    expect master.send(moving_due_date("03-20", "02-04")) fails e
+    expect master.send(revising(2, ("01-01", "03-20"), due_on: "02-04")) fails e
       and e.message == "Run 2 needs 35 days, so it can't be due before Feb 5, 2027."
-    _ = master.send(moving_due_date("03-20", "02-05"))
+    _ = master.send(revising(2, ("01-01", "03-20"), due_on: "02-05"))
   })
 }
 

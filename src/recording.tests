@@ -1,13 +1,12 @@
-import calls { ExportCall }
 import tasks
 import test_tabs
-import server/scenarios { TestClient, kill, wait }
+import server/scenarios { kill, wait }
 import ./board
-import ./helpers { adding, joined, oak, on, pine, runs_seen_by, set_up_kiln, starting }
-import ./kinds { KindDetails }
+import ./helpers {
+  adding, changing_kind, joined, oak, on, pine, revising, runs_seen_by, set_up_kiln, starting,
+}
 import ./lots
 import ./main { play }
-import ./records { DryingDays }
 
 with scenarios
 
@@ -65,12 +64,7 @@ test "an overdue run pushes the queue back each day, and a late lot closes its r
     wait(24h)
     expect runs_seen_by(master)[..2] == ["1: 1/10 02-20 03-02", "2: 1/10 03-02 03-09"]
 
-    dates = DryingDates { started_on: on("02-20"), due_on: on("02-27") }
-    _ = master.send(Server.recording.revise(1, "", Edit.of(dates, DryingDates {
-      ..dates,
-      due_on: on("03-08"),
-    })))
-
+    _ = master.send(revising(1, ("02-20", "02-27"), due_on: "03-08"))
     expect runs_seen_by(master)[1] == "2: 1/10 03-08 03-15"
     wait(168h)
     expect master.send(Server.board.lot_list(false)).map(lot => lot.days_late) == [0, 1]
@@ -145,27 +139,13 @@ test "correcting a start doesn't leave the run due before its slowest lot is dry
     master = set_up_kiln(runs: 1)
     for kind in [pine, oak] { _ = master.send(adding(1, kind, 1, "12-01")) }
     master.send(starting(master, 1, "02-10"))
-    dates = DryingDates { started_on: on("02-10"), due_on: on("03-10") }
-    corrected = DryingDates { ..dates, started_on: on("03-01") }
-    expect master.send(Server.recording.revise(1, "", Edit.of(dates, corrected))) fails e
+    expect master.send(revising(1, ("02-10", "03-10"), started_on: "03-01")) fails e
       and e.message == "Run 1 needs 28 days, so it can't be due before Mar 29, 2027."
       and e.field == "due_on"
 
-    put_off = DryingDates { ..corrected, due_on: on("03-29") }
-    _ = master.send(Server.recording.revise(1, "", Edit.of(dates, put_off)))
+    _ = master.send(revising(1, ("02-10", "03-10"), started_on: "03-01", due_on: "03-29"))
     expect runs_seen_by(master) == ["1: 2/10 03-01 03-29"]
   })
-}
-
-fn give_oak_days(master: TestClient, days: DryingDays) {
-  oak_kind = KindDetails { name: "Oak", days: 28 }
-  _ = master.send(Server.kinds.change(oak, "", Edit.of(oak_kind, KindDetails { ..oak_kind, days })))
-}
-
-// Revises run 1, which started on March 1.
-fn moving_due_date(was: Str, day: Str) -> ExportCall<DryingDates> {
-  dates = DryingDates { started_on: on("03-01"), due_on: on(was) }
-  Server.recording.revise(1, "", Edit.of(dates, DryingDates { ..dates, due_on: on(day) }))
 }
 
 const needs_28_days = "Run 1 needs 28 days, so it can't be due before Mar 29, 2027."
@@ -175,12 +155,13 @@ test "more drying days don't keep a lengthened run from coming back down" {
     master = set_up_kiln(runs: 1)
     _ = master.send(adding(1, oak, 2, "06-01"))
     master.send(starting(master, 1))
-    give_oak_days(master, 40)
+    _ = master.send(changing_kind(oak, days: 40))
     for (was, day) in [("03-29", "04-08"), ("04-08", "03-31"), ("03-31", "03-29")] {
-      expect master.send(moving_due_date(was, day)).due_on == on(day)
+      expect master.send(revising(1, ("03-01", was), due_on: day)).due_on == on(day)
     }
 
-    expect master.send(moving_due_date("03-29", "03-28")) fails e and e.message == needs_28_days
+    expect master.send(revising(1, ("03-01", "03-29"), due_on: "03-28")) fails e
+      and e.message == needs_28_days
   })
 }
 
@@ -189,10 +170,11 @@ test "fewer drying days don't let a run be cut short, though it can finish early
     master = set_up_kiln(runs: 1)
     _ = master.send(adding(1, oak, 2, "06-01"))
     master.send(starting(master, 1))
-    give_oak_days(master, 10)
+    _ = master.send(changing_kind(oak, days: 10))
     kill()
     scenarios.start([])
-    expect master.send(moving_due_date("03-29", "03-11")) fails e and e.message == needs_28_days
+    expect master.send(revising(1, ("03-01", "03-29"), due_on: "03-11")) fails e
+      and e.message == needs_28_days
 
     wait(24h * 10)
     tab = master.open_tab("/")
@@ -209,9 +191,7 @@ test "a buyer can't record anything" {
     _ = ann.send(adding(1, pine, 1, "12-01"))
     expect ann.send(starting(ann, 1)) fails e and e.kind is :forbidden
     master.send(starting(master, 1))
-    dates = DryingDates { started_on: on("03-01"), due_on: on("03-08") }
-    expect ann.send(Server.recording.revise(1, "", Edit.of(dates, dates))) fails e
-      and e.kind is :forbidden
+    expect ann.send(revising(1, ("03-01", "03-08"))) fails e and e.kind is :forbidden
     expect ann.send(Server.recording.finish(1, on("03-01"))) fails e and e.kind is :forbidden
   })
 }

@@ -1,17 +1,17 @@
 // Until a start is recorded, buyers can change and remove lots that are already behind shut doors.
 // doors.tests has the lots that join.
-import calls { Edit, ExportCall, Seen }
+import calls { ExportCall, Seen }
 import test_tabs { css }
 import server/scenarios { TestClient, kill, start, wait }
 import ../share/codes
 import ./board
 import ./helpers {
-  People, adding, advice, changing, dates_seen_by, joined, loading_list, oak, on, pine,
+  People, adding, advice, changing, dates_seen_by, joined, loading_list, oak, on, pine, revising,
   weekday_kiln,
 }
 import ./lots
 import ./main { play }
-import ./recording { DryingDates }
+import ./recording
 
 with scenarios
 
@@ -55,9 +55,7 @@ test "a start asks about a lot whose boards changed, and not one with a new job 
 
     master.send(starting_on(master, "03-02", question))
     expect dates_seen_by(master)[0] == "1: 03-02 03-09"
-    dates = DryingDates { started_on: on("03-02"), due_on: on("03-09") }
-    revised = DryingDates { ..dates, due_on: on("03-30") }
-    _ = master.send(Server.recording.revise(1, "", Edit.of(dates, revised)))
+    _ = master.send(revising(1, ("03-02", "03-09"), due_on: "03-30"))
     expect dates_seen_by(master)[0] == "1: 03-02 03-30"
     expect ann.open_tab("/lots/1").is_visible("Joined Mar 1")
   })
