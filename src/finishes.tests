@@ -4,9 +4,7 @@ import tasks
 import test_tabs { BrowserTab, css }
 import time
 import server/scenarios { checkpoint, kill, start, wait }
-import ./helpers {
-  People, adding, dates_seen_by, joined, mail_to, on, pine, starting, weekday_kiln,
-}
+import ./helpers { People, adding, dates_seen_by, joined, mail_to, on, pine, starting, weekday_kiln }
 import ./main { play }
 import ./planning
 import ./recording { FinishDate }

@@ -1,3 +1,4 @@
+// Adding, moving and withdrawing lots. lot_changes.tests has the changes to a lot's own details.
 import tasks
 import server/scenarios { anonymous, kill, start, wait }
 import ./board
@@ -90,41 +91,7 @@ test "a lot is saved once, even if the server crashes or its disk fails" {
   })
 }
 
-// ## Changing and moving
-
-test "a later date lets a slow lot in, and then can't be brought back" {
-  play(() => {
-    (_, ann, bo) = (set_up_kiln(runs: 1), joined("ann"), joined("bo"))
-    lot = ann.send(adding(1, pine, 1, "03-10"))
-    expect bo.send(adding(1, oak, 1, "12-01")) fails e and e.message.contains("Lot 1 in run 1")
-    _ = ann.send(changing(ann, lot, needed_by: "04-01"))
-    _ = bo.send(adding(1, oak, 1, "12-01"))
-    expect ann.send(changing(ann, lot, needed_by: "03-28")) fails e
-      and e.message == "Run 1 won't be ready until Mar 29, 2027."
-    _ = ann.send(changing(ann, lot, needed_by: "03-29"))
-  })
-}
-
-test "a late lot can be given a later date, even one that it will still miss" {
-  play(() => {
-    (_, ann) = (set_up_kiln(runs: 1), joined("ann"))
-    lot = ann.send(adding(1, pine, 1, "03-08"))
-    wait(72h)
-    _ = ann.send(changing(ann, lot, needed_by: "03-09"))
-    expect ann.send(Server.board.one_lot(lot)).days_late == 2
-  })
-}
-
-test "a lot without a run can be needed today, but not yesterday" {
-  play(() => {
-    (master, ann) = (set_up_kiln(runs: 1), joined("ann"))
-    lot = ann.send(adding(1, pine, 1, "03-08"))
-    master.send(Server.lots.take_out(lot, 1, "It never arrived."))
-    expect ann.send(changing(ann, lot, needed_by: "02-28")) fails e
-      and e.message == "That day has already passed."
-    _ = ann.send(changing(ann, lot, needed_by: "03-01"))
-  })
-}
+// ## Moving and taking out
 
 test "a lot that moves is counted once, and keeps its place if it's refused" {
   play(() => {

@@ -1,12 +1,11 @@
-// A buyer corrects a lot's kind and bundles. Each kiln works Monday to Friday, with a changeover of
-// 2 days, and has three runs of 10 bundles.
+// A buyer changes a lot's kind, bundles, date or job.
 import calls { Edit }
 import tasks
 import server/scenarios { checkpoint, kill, start, wait }
 import ./board
 import ./helpers {
   adding, changing, changing_kind, details_of, joined, larch, mail_to, oak, on, pine, runs_seen_by,
-  starting, weekday_kiln,
+  set_up_kiln, starting, weekday_kiln,
 }
 import ./lots { LotDetails }
 import ./main { play }
@@ -87,6 +86,42 @@ test "a lot may keep a kind that's been closed, but can't become one" {
     expect ann.send(changing(ann, 2, kind: larch)) fails e
       and e.message == "The kiln master no longer takes Larch."
     expect details_of(ann, 2).kind == pine
+  })
+}
+
+// ## Dates
+
+test "a later date lets a slow lot in, and then can't be brought back" {
+  play(() => {
+    (_, ann, bo) = (set_up_kiln(runs: 1), joined("ann"), joined("bo"))
+    lot = ann.send(adding(1, pine, 1, "03-10"))
+    expect bo.send(adding(1, oak, 1, "12-01")) fails e and e.message.contains("Lot 1 in run 1")
+    _ = ann.send(changing(ann, lot, needed_by: "04-01"))
+    _ = bo.send(adding(1, oak, 1, "12-01"))
+    expect ann.send(changing(ann, lot, needed_by: "03-28")) fails e
+      and e.message == "Run 1 won't be ready until Mar 29, 2027."
+    _ = ann.send(changing(ann, lot, needed_by: "03-29"))
+  })
+}
+
+test "a late lot can be given a later date, even one that it will still miss" {
+  play(() => {
+    (_, ann) = (set_up_kiln(runs: 1), joined("ann"))
+    lot = ann.send(adding(1, pine, 1, "03-08"))
+    wait(72h)
+    _ = ann.send(changing(ann, lot, needed_by: "03-09"))
+    expect ann.send(Server.board.one_lot(lot)).days_late == 2
+  })
+}
+
+test "a lot without a run can be needed today, but not yesterday" {
+  play(() => {
+    (master, ann) = (set_up_kiln(runs: 1), joined("ann"))
+    lot = ann.send(adding(1, pine, 1, "03-08"))
+    master.send(Server.lots.take_out(lot, 1, "It never arrived."))
+    expect ann.send(changing(ann, lot, needed_by: "02-28")) fails e
+      and e.message == "That day has already passed."
+    _ = ann.send(changing(ann, lot, needed_by: "03-01"))
   })
 }
 
