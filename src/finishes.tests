@@ -4,7 +4,10 @@ import tasks
 import test_tabs { BrowserTab, css }
 import time
 import server/scenarios { checkpoint, kill, start, wait }
-import ./helpers { People, adding, dates_seen_by, joined, mail_to, on, pine, starting, weekday_kiln }
+import ./board
+import ./helpers {
+  People, adding, dates_seen_by, joined, mail_to, on, pine, revising, starting, weekday_kiln,
+}
 import ./main { play }
 import ./planning
 import ./recording { FinishDate }
@@ -67,6 +70,26 @@ test "a later finish warns of the lot that it makes late, and mails only its buy
 fn correcting(run: Int, was: Str, day: Str) -> ExportCall<FinishDate> {
   change = Edit.of(FinishDate { finished_on: on(was) }, FinishDate { finished_on: on(day) })
   Server.recording.correct_finish(run, "", change)
+}
+
+test "the next run can't start before a corrected finish, or be revised to" {
+  play(() => {
+    (master, ann, since) = (weekday_kiln([]), joined("ann"), checkpoint())
+    for run in [1, 2] { _ = ann.send(adding(run, pine, 1, "12-01")) }
+    master.send(starting(master, 1))
+    wait(24h * 8)
+    master.send(Server.recording.finish(1, on("03-03")))
+    _ = master.send(correcting(1, "03-03", "03-08"))
+    expect master.send(Server.board.history()).map(run => run.days) == [7]
+    expect mail_to("ann", since) == ["Lot 1 came out early"] and mail_to("admin", since).is_empty()
+
+    overlap = "Run 1 was in the kiln until Mar 8, 2027."
+    expect master.send(starting(master, 2, "03-05")) fails e and e.message == overlap
+    master.send(starting(master, 2, "03-08"))
+    expect dates_seen_by(master)[0] == "2: 03-08 03-15"
+    expect master.send(revising(2, ("03-08", "03-15"), started_on: "03-07")) fails e
+      and e.message == overlap
+  })
 }
 
 const too_late = "Another run has started since, so run 1's finish can't be corrected."

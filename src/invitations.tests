@@ -76,6 +76,18 @@ test "so does demoting an admin, or disabling or demoting a kiln master" {
   })
 }
 
+test "a promotion leaves an invitation open, and going back to the old role ends it" {
+  play(() => {
+    (first, (sender, id)) = (signed_in("admin"), invited("sender", :master))
+    code = invite(sender, "cy", :buyer)
+    first.send(Server.people.set_role(id, :admin))
+    expect first.send(Server.people.list()).any(it => it.name == "cy")
+    first.send(Server.people.set_role(id, :master))
+    expect not first.send(Server.people.list()).any(it => it.name == "cy")
+    expect not is_accepted(code)
+  })
+}
+
 test "an invitation that was disabled, or given another role, ends too" {
   play(() => {
     (first, (second, second_id)) = (signed_in("admin"), invited("second", :admin))

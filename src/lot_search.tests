@@ -3,10 +3,11 @@ import calls { Edit }
 import random
 import test_tabs { BrowserTab, css }
 import server/scenarios
-import ./helpers { adding, busy_kiln, pine, weekday_kiln }
+import ./helpers { adding, busy_kiln, changing_kind, joined, on, pine, starting, weekday_kiln }
 import ./lots
 import ./main { play }
 import ./planning { RunPlan }
+import ./recording
 
 with scenarios, test_tabs
 
@@ -48,6 +49,25 @@ test "words can be combined, and Reset clears them" {
     expect search(tab, "chai") == [4]
     tab.click("Reset")
     expect tab.value("Search") == "" and tab.count(css(".row-link")) == 5
+  })
+}
+
+test "a search looks in the open tab, and goes by a kind's new name" {
+  play(() => {
+    (master, ann) = (weekday_kiln([]), joined("ann"))
+    _ = ann.send(adding(1, pine, 1, "12-01", job: "Café tables"))
+    _ = ann.send(adding(2, pine, 1, "12-01"))
+    master.send(starting(master, 1))
+    scenarios.wait(24h * 7)
+    master.send(Server.recording.finish(1, on("03-08")))
+    _ = master.send(changing_kind(pine, name: "Spruce"))
+
+    tab = ann.open_tab("/lots")
+    expect search(tab, "spruce") == [2]
+    expect search(tab, "cafe").is_empty() and search(tab, "Lot 1").is_empty()
+    tab.click("Dried")
+    expect search(tab, "spruce") == [1] and search(tab, "cafe") == [1]
+    expect search(tab, "pine").is_empty() and search(tab, "Lot 2").is_empty()
   })
 }
 

@@ -7,19 +7,25 @@ import server/scenarios { TestClient, checkpoint, kill, start, wait }
 import ../share/codes
 import ./board
 import ./helpers {
-  People, adding, advice, changing, dates_seen_by, joined, loading_list, mail_to, oak, on, pine,
-  revising, runs_seen_by, set_up_kiln, weekday_kiln,
+  People, adding, advice, ash, changing, dates_seen_by, joined, loading_list, mail_to, oak, on,
+  pine, revising, runs_seen_by, set_up_kiln, weekday_kiln,
 }
 import ./lots
 import ./main { play }
+import ./planning
 import ./recording
 import ./time_zone
 
 with scenarios
 
 // Unlike `starting`, this only gives the answer that it's passed.
-fn starting_on(master: TestClient, day: Str, confirmed_question: Str = "") -> ExportCall<()> {
-  Server.recording.start(Seen.of(loading_list(master, 1)), confirmed_question, on(day))
+fn starting_on(
+  master: TestClient,
+  day: Str,
+  confirmed_question: Str = "",
+  run: Int = 1,
+) -> ExportCall<()> {
+  Server.recording.start(Seen.of(loading_list(master, run)), confirmed_question, on(day))
 }
 
 // This starts run 1 if nothing is asked.
@@ -240,6 +246,52 @@ test "a lot that changed and then left is asked about for both" {
     expect question_at(master, "03-03")
       == "Lot 1 had its kind or bundles changed on Mar 3, 2027. {leaving}"
     expect question_at(master, "03-04") == leaving
+  })
+}
+
+test "a lot that left, changed and came back is asked about for all three" {
+  play(() => {
+    People { master, ann, .. } = run_1_holding([(oak, 2), (pine, 1)])
+    wait(24h * 2)
+    ann.send(Server.lots.move_to(1, 2))
+    wait(24h)
+    _ = ann.send(changing(ann, 1, kind: ash, bundles: 3))
+    ann.send(Server.lots.move_to(1, 1))
+    question = "Lot 1 joined on Mar 4, 2027. Is it really in the kiln? "
+      + "Lot 1 had its kind or bundles changed on Mar 4, 2027. "
+      + "Lot 1 left on Mar 3, 2027, as 2 bundles of Oak. {advice}"
+    expect question_at(master, "03-02") == question
+    master.send(starting_on(master, "03-02", question))
+    expect dates_seen_by(master)[0] == "1: 03-02 03-16"
+  })
+}
+
+test "a lot that was taken out isn't asked about, though it changed first and is then withdrawn" {
+  play(() => {
+    People { master, ann, .. } = run_1_holding([(oak, 1), (pine, 1)])
+    wait(24h * 2)
+    _ = ann.send(changing(ann, 1, bundles: 4))
+    master.send(Server.lots.take_out(1, 1, "Too many."))
+    ann.send(Server.lots.withdraw(1))
+    wait(24h)
+    expect question_at(master, "03-02") == ""
+    expect dates_seen_by(master)[0] == "1: 03-02 03-09"
+  })
+}
+
+test "a run that every lot has left is refused with no question, and leaves none for the next" {
+  play(() => {
+    People { master, ann, .. } = run_1_holding([(oak, 1)])
+    wait(24h * 2)
+    ann.send(Server.lots.withdraw(1))
+    expect master.send(starting_on(master, "03-02")) fails e
+      and e.message == "Run 1 has no lots to dry."
+      and e.code != codes.joined_late
+    master.send(Server.planning.remove_run(1))
+    _ = ann.send(adding(2, pine, 1, "12-01"))
+    wait(24h)
+    master.send(starting_on(master, "03-04", run: 2))
+    expect dates_seen_by(master)[0] == "2: 03-04 03-11"
   })
 }
 
