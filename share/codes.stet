@@ -2,5 +2,6 @@
 pub const makes_lots_late = "makes_lots_late"
 
 // This one is a question about lots that joined, changed or left after the doors may have been
-// shut, and is answered in the same way.
-pub const joined_late = "joined_late"
+// shut, and is answered in the same way. Its value is from when it only asked about joining, and
+// stays, since callers know the question by it.
+pub const doubtful_lots = "joined_late"

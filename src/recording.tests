@@ -2,7 +2,9 @@ import tasks
 import test_tabs
 import server/scenarios { kill, wait }
 import ./board
-import ./helpers { adding, changing_kind, joined, oak, on, pine, revising, runs_seen_by, set_up_kiln, starting }
+import ./helpers {
+  adding, changing_kind, joined, oak, on, pine, revising, runs_seen_by, set_up_kiln, starting,
+}
 import ./lots
 import ./main { play }
 

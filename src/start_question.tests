@@ -31,7 +31,7 @@ fn starting_on(
 // This starts run 1 if nothing is asked.
 fn question_at(master: TestClient, day: Str) -> Text {
   master.send(starting_on(master, day)) catch refusal {
-    expect refusal.code == codes.joined_late
+    expect refusal.code == codes.doubtful_lots
     return refusal.message
   }
 
@@ -65,7 +65,7 @@ test "a lot that joined after the start date isn't taken to be in the kiln" {
     master = two_lots_in_run_1().master
     expect master.send(starting_on(master, "03-03")) fails e
       and e.message == about_lot_2
-      and e.code == codes.joined_late
+      and e.code == "joined_late"
     expect master.send(Server.board.one_run(1)).status is :queued
   })
 }
@@ -226,7 +226,7 @@ test "a lot that comes and goes while the question is open isn't confirmed by it
 
     confirming = starting_on(master, "03-03", "{change} {advice}")
     bo.send(Server.lots.withdraw(bo.send(adding(1, pine, 1, "12-01"))))
-    expect master.send(confirming) fails e and e.code == codes.joined_late
+    expect master.send(confirming) fails e and e.code == codes.doubtful_lots
     question = "{change} Lot 2 left on Mar 5, 2027, as 1 bundle of Pine. {advice}"
     expect question_at(master, "03-03") == question
     master.send(starting_on(master, "03-03", question))
@@ -286,7 +286,7 @@ test "a run that every lot has left is refused with no question, and leaves none
     ann.send(Server.lots.withdraw(1))
     expect master.send(starting_on(master, "03-02")) fails e
       and e.message == "Run 1 has no lots to dry."
-      and e.code != codes.joined_late
+      and e.code != codes.doubtful_lots
     master.send(Server.planning.remove_run(1))
     _ = ann.send(adding(2, pine, 1, "12-01"))
     wait(24h)

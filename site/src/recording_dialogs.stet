@@ -29,11 +29,11 @@ pub view StartDialog(run: ShownRun, today: Date, on.close) {
 
   fn record_start(started_on: Date) {
     await Server.recording.start(@decision.seen, "", started_on) catch error {
-      if error.code != codes.joined_late { fail error }
+      if error.code != codes.doubtful_lots { fail error }
       if not await is_confirmed(error.message) { return }
       await Server.recording.start(@decision.seen, error.message, started_on) catch refusal {
         // A lot that came and went meanwhile changes the question, and not the list.
-        if refusal.code != "changed_elsewhere" and refusal.code != codes.joined_late {
+        if refusal.code != "changed_elsewhere" and refusal.code != codes.doubtful_lots {
           fail refusal
         }
 
