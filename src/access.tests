@@ -2,7 +2,9 @@ import calls { Edit, Seen }
 import server/access_test { Customer }
 import server/scenarios { Reply, TestClient, anonymous, checkpoint }
 import server/two_worlds
-import ./helpers { adding, invited, joined, mailed_code, oak, on, pine, set_up_kiln, signed_in, starting }
+import ./helpers {
+  adding, invited, joined, mailed_code, oak, on, pine, set_up_kiln, signed_in, starting,
+}
 import ./kinds
 import ./lots { LotDetails }
 import ./main { play }

@@ -1,6 +1,8 @@
 import test_tabs { css, open_tab }
 import server/scenarios { anonymous, checkpoint }
-import ./helpers { adding, invited, joined, mail_to, mailed_code, pine, set_up_kiln, sign_in_by_form, signed_in }
+import ./helpers {
+  adding, invited, joined, mail_to, mailed_code, pine, set_up_kiln, sign_in_by_form, signed_in,
+}
 import ./main { play }
 import ./people
 

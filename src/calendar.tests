@@ -3,7 +3,10 @@ import tasks
 import server/scenarios { TestClient, anonymous, checkpoint, kill, start, wait }
 import ../share/codes
 import ./board
-import ./helpers { adding, changing, closing, dates_seen_by, invited, joined, larch, mail_to, oak, on, pine, revising, set_up_kiln, setting_routine, starting, weekday_kiln }
+import ./helpers {
+  adding, changing, closing, dates_seen_by, invited, joined, larch, mail_to, oak, on, pine,
+  revising, set_up_kiln, setting_routine, starting, weekday_kiln,
+}
 import ./lots
 import ./main { play }
 import ./planning

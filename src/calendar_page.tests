@@ -2,7 +2,10 @@
 import test_tabs { BrowserTab, css }
 import server/scenarios { anonymous, checkpoint, wait }
 import ./calendar
-import ./helpers { adding, changing, closing, dates_seen_by, describe_lot, joined, larch, mail_to, oak, on, pine, starting, weekday_kiln }
+import ./helpers {
+  adding, changing, closing, dates_seen_by, describe_lot, joined, larch, mail_to, oak, on, pine,
+  starting, weekday_kiln,
+}
 import ./main { play }
 import ./offers
 import ./planning

@@ -1,6 +1,8 @@
 import calls { Edit }
 import server/scenarios
-import ./helpers { adding, changing_kind, joined, oak, on, pine, revising, runs_seen_by, set_up_kiln, starting }
+import ./helpers {
+  adding, changing_kind, joined, oak, on, pine, revising, runs_seen_by, set_up_kiln, starting,
+}
 import ./main { play }
 import ./planning { RunPlan }
 

@@ -1,4 +1,4 @@
-// The last finish can be corrected until the next start is recorded.
+// Finishing a run, and correcting the last finish until the next start is recorded.
 import calls { Edit, ExportCall }
 import tasks
 import test_tabs { BrowserTab, css }
@@ -6,13 +6,33 @@ import time
 import server/scenarios { checkpoint, kill, start, wait }
 import ./board
 import ./helpers {
-  People, adding, dates_seen_by, joined, mail_to, on, pine, revising, starting, weekday_kiln,
+  People, adding, dates_seen_by, joined, mail_to, oak, on, pine, revising, runs_seen_by,
+  set_up_kiln, starting, weekday_kiln,
 }
 import ./main { play }
 import ./planning
 import ./recording { FinishDate }
 
 with scenarios
+
+test "a run that finishes early brings the queue forward, and goes into the history" {
+  play(() => {
+    master = set_up_kiln(runs: 2)
+    for run in [1, 2] { _ = master.send(adding(run, oak, 1, "12-01")) }
+    master.send(starting(master, 1, "02-10"))
+    master.send(Server.recording.finish(1, on("02-28")))
+    expect runs_seen_by(master) == ["2: 1/10 03-01 03-29"]
+    expect master.send(Server.board.history()).map(run => (run.number, run.days)) == [(1, 18)]
+    expect master.send(Server.board.lot_list(true))[0].ready_on == on("02-28")
+    expect master.send(Server.recording.finish(1, on("03-01"))) fails e
+      and e.message == "Run 1 has already finished."
+    expect master.send(starting(master, 2, "02-27")) fails e
+      and e.message == "Run 1 was in the kiln until Feb 28, 2027."
+    master.send(starting(master, 2, "02-28"))
+  })
+}
+
+// ## Corrections
 
 // Run 1 went in on March 1 with Ann's pine. Run 2 has Bo's, which he needs by March 17.
 fn finish_run_1(today: Str, finished_on: Str) -> People {

@@ -3,7 +3,10 @@ import calls { Edit }
 import tasks
 import server/scenarios { checkpoint, kill, start, wait }
 import ./board
-import ./helpers { adding, changing, changing_kind, details_of, joined, larch, mail_to, oak, on, pine, runs_seen_by, set_up_kiln, starting, weekday_kiln }
+import ./helpers {
+  adding, changing, changing_kind, details_of, joined, larch, mail_to, oak, on, pine, runs_seen_by,
+  set_up_kiln, starting, weekday_kiln,
+}
 import ./lots { LotDetails }
 import ./main { play }
 

@@ -1,7 +1,9 @@
 import time
 import server/scenarios { TestClient, checkpoint, wait }
 import ./board
-import ./helpers { adding, busy_kiln, changing_kind, joined, mail_to, oak, on, pine, starting, weekday_kiln }
+import ./helpers {
+  adding, busy_kiln, changing_kind, joined, mail_to, oak, on, pine, starting, weekday_kiln,
+}
 import ./lots
 import ./main { play }
 import ./planning

@@ -2,7 +2,10 @@
 // in helpers.tests.
 import test_tabs { BrowserTab, css }
 import server/scenarios { TestClient, becomes_true, wait }
-import ./helpers { adding, busy_kiln, changing, changing_kind, details_of, joined, larch, oak, on, pine, runs_seen_by, starting, weekday_kiln }
+import ./helpers {
+  adding, busy_kiln, changing, changing_kind, details_of, joined, larch, oak, on, pine,
+  runs_seen_by, starting, weekday_kiln,
+}
 import ./lots
 import ./main { play }
 import ./recording

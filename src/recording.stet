@@ -1,5 +1,7 @@
 // The kiln master records when runs start and finish. They may do that days afterward, so each
-// mutation takes the date.
+// mutation takes the date. This file has the starts and the revisions.
+part finishes
+
 import calls { Edit, Seen }
 import time { Date }
 import server/backend { Now, Staff, Tx }
@@ -7,7 +9,6 @@ import ../share/messages
 import ./access
 import ./delays
 import ./forecast
-import ./lot_mail { News }
 import ./mirror
 import ./records { Lot, Run, the_kiln }
 import ./start_question { confirm_doubtful_lots, question_about }
@@ -20,7 +21,6 @@ pub data LoadingList { run: Int, lots: List<ListedLot>, days: Int }
 pub data ListedLot { number: Int, kind: Int, bundles: Int, joined_on: Date? }
 
 pub data DryingDates { started_on: Date, due_on: Date }
-pub data FinishDate { finished_on: Date }
 
 fn DryingDates.days(self) -> Int { time.days_between(@started_on, @due_on) }
 
@@ -64,14 +64,6 @@ export mutation start(
     stage: :drying(started_on, due_on, loading.days),
     confirmed_lots,
   })
-}
-
-// Names a shutdown that the run would meet if it started on this day. That wouldn't stop the start.
-export query shutdown_met(_: Staff, db: State, now: Now, run: Int, started_on: Date) -> Text? {
-  (calendar, today, first_day) = (db.calendar(), db.today(now), started_on.day_number())
-  span = try timetable.spans(db, today).get(run)
-  ready = calendar.first_working_day(max(first_day + span.days, today.day_number()))
-  calendar.shutdown_between(first_day, ready)?.name
 }
 
 // Refuses unless this is the run that can go into the kiln now.
@@ -127,6 +119,14 @@ fn check_start_date(db: State, day: Date, today: Date) {
   }
 }
 
+// Names a shutdown that the run would meet if it started on this day. That wouldn't stop the start.
+export query shutdown_met(_: Staff, db: State, now: Now, run: Int, started_on: Date) -> Text? {
+  (calendar, today, first_day) = (db.calendar(), db.today(now), started_on.day_number())
+  span = try timetable.spans(db, today).get(run)
+  ready = calendar.first_working_day(max(first_day + span.days, today.day_number()))
+  calendar.shutdown_between(first_day, ready)?.name
+}
+
 // For boards that need longer than planned, or a start that was recorded on the wrong day.
 export mutation revise(
   _: Staff,
@@ -164,93 +164,6 @@ export mutation revise(
 
   delays.settle(db, edit tx, today, late_before, accepted_warning)
   dates
-}
-
-export mutation finish(_: Staff, edit db: State, edit tx: Tx, number: Int, finished_on: Date) {
-  started_on = drying_plan(db, number).0.started_on
-  check_finish_date(number, started_on, finished_on, db.today(tx.now))
-  db.last_finished_run = number
-  db.runs.put(number, Run { ..db.run(number), stage: :finished(started_on, finished_on) })
-  days = time.days_between(started_on, finished_on)
-  for (lot_number, lot) in db.lots.all_with_key(it => it.run, number).to_list() {
-    news: News = if days < db.kind(lot.kind).days { :came_out_early } else { :dried }
-    lot_mail.tell_buyer(db, edit tx, lot_number, news)
-  }
-}
-
-// The run whose finish can be corrected, if any.
-export query correctable_run(_: Staff, db: State) -> Int? { last_out(db) }
-
-// For a finish that was recorded on the wrong day. Its own buyers aren't mailed again.
-export mutation correct_finish(
-  _: Staff,
-  edit db: State,
-  edit tx: Tx,
-  number: Int,
-  accepted_warning: Text,
-  change: Edit<FinishDate>,
-) -> FinishDate {
-  claim every seen: FinishDate {
-    every typed: FinishDate {
-      if succeeds and identical(change, Edit.of(seen, typed)) { result == typed }
-    }
-  }
-
-  claim if succeeds {
-    db.runs.differs_only_at((old db).runs, number)
-      and db.runs.row(number)?.stage is some(:finished(_, saved_on))
-      and saved_on == result.finished_on
-  }
-
-  claim if succeeds {
-    delays.was_warned(old db, db, (old db).today(tx.now), accepted_warning)
-  }
-
-  run = db.runs.get(number) else fail calls.not_found("There's no run {number}.")
-  :finished(started_on, was) = run.stage else fail calls.invalid("Run {number} hasn't finished.")
-  if last_out(db) != number {
-    fail calls.invalid(
-      "Another run has started since, so run {number}'s finish can't be corrected."
-    )
-  }
-
-  corrected = change.over(FinishDate { finished_on: was })
-  today = db.today(tx.now)
-  check_finish_date(number, started_on, corrected.finished_on, today)
-  late_before = delays.lateness(db, today)
-  db.runs.put(number, Run { ..run, stage: :finished(started_on, corrected.finished_on) })
-  delays.settle(db, edit tx, today, late_before, accepted_warning)
-  corrected
-}
-
-// The run that finished last, unless another has been in the kiln since it started.
-fn last_out(db: State) -> Int? {
-  claim if result is some(last) and db.runs.row(last)?.stage is some(:finished(started_on, _)) {
-    every other: Int {
-      if other != last and db.runs.row(other) is some(run) { run.stage.is_clear_by(started_on) }
-    }
-  }
-
-  latest_by_date = db.runs.all_by(it => it.finished).reversed().limit(1).keys()
-  number = db.last_finished_run else try latest_by_date.first()
-  :finished(started_on, _) = db.run(number).stage else return none
-  is_last = db.runs.all()
-    .to_list()
-    .all(((other, run)) => other == number or run.stage.is_clear_by(started_on))
-  if is_last { number } else { none }
-}
-
-fn check_finish_date(number: Int, started_on: Date, finished_on: Date, today: Date) {
-  if finished_on > today {
-    fail calls.invalid("That day hasn't come yet.", field: "finished_on")
-  }
-
-  if finished_on < started_on {
-    fail calls.invalid(
-      "Run {number} only started on {wording.date(started_on)}.",
-      field: "finished_on",
-    )
-  }
 }
 
 // Returns its dates and its least days.

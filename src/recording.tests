@@ -73,23 +73,6 @@ test "an overdue run pushes the queue back each day, and a late lot closes its r
   })
 }
 
-test "a run that finishes early brings the queue forward, and goes into the history" {
-  play(() => {
-    master = set_up_kiln(runs: 2)
-    for run in [1, 2] { _ = master.send(adding(run, oak, 1, "12-01")) }
-    master.send(starting(master, 1, "02-10"))
-    master.send(Server.recording.finish(1, on("02-28")))
-    expect runs_seen_by(master) == ["2: 1/10 03-01 03-29"]
-    expect master.send(Server.board.history()).map(run => (run.number, run.days)) == [(1, 18)]
-    expect master.send(Server.board.lot_list(true))[0].ready_on == on("02-28")
-    expect master.send(Server.recording.finish(1, on("03-01"))) fails e
-      and e.message == "Run 1 has already finished."
-    expect master.send(starting(master, 2, "02-27")) fails e
-      and e.message == "Run 1 was in the kiln until Feb 28, 2027."
-    master.send(starting(master, 2, "02-28"))
-  })
-}
-
 test "a start can't overlap the latest of several finished runs" {
   play(() => {
     master = set_up_kiln(runs: 3)
