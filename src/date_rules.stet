@@ -196,7 +196,7 @@ fn free_on(db: State, today: Date) -> Int {
     day = db.calendar().first_working_day(max(day, due_on.day_number())) + db.routine.changeover
   }
 
-  finished_on = db.last_finish() else return day
+  finished_on = db.last_finish()?.day else return day
   max(day, finished_on.day_number() + db.routine.changeover)
 }
 

@@ -71,9 +71,12 @@ fn last_out(db: State) -> Int? {
     }
   }
 
-  latest_by_date = db.runs.all_by(it => it.finished).reversed().limit(1).keys()
-  number = db.last_finished_run else try latest_by_date.first()
+  // The dates can tie, so they only decide for data that doesn't say which run came out last.
+  number = db.last_finished_run else try db.last_finish()?.run
   :finished(started_on, _) = db.run(number).stage else return none
+
+  // It's usually a drying run that stands in the way. But nothing checks that an older release's
+  // runs are apart, so this looks at every run, as the rule on finished runs does.
   is_last = db.runs.all()
     .to_list()
     .all(((other, run)) => other == number or run.stage.is_clear_by(started_on))

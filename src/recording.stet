@@ -109,11 +109,9 @@ fn check_start_date(db: State, day: Date, today: Date) {
     fail calls.invalid("That's over a year ago.", field: "started_on")
   }
 
-  (number, last) =
-    db.runs.all_by(it => it.finished).reversed().limit(1).to_list().first() else return
-  if last.stage is :finished(_, finished_on) and day < finished_on {
+  if db.last_finish() is some(last) and day < last.day {
     fail calls.invalid(
-      "Run {number} was in the kiln until {wording.date(finished_on)}.",
+      "Run {last.run} was in the kiln until {wording.date(last.day)}.",
       field: "started_on",
     )
   }

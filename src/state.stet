@@ -53,21 +53,23 @@ pub fn State.calendar(self) -> Calendar {
   Calendar { routine: @routine, gaps: @closures.all().to_list().map(row => Gap.of(row.1)) }
 }
 
-// The latest day on which a run was recorded as finished.
-pub fn State.last_finish(self) -> Date? {
-  claim every number: Int {
-    if @runs.row(number)?.stage is some(:finished(_, day)) { result is some(last) and day <= last }
-  }
+pub data Finish { run: Int, day: Date }
 
-  claim if result is some(last) {
-    any number: Int {
-      @runs.row(number)?.stage is some(:finished(_, day)) and day == last
+// The latest finish that's recorded, going by the dates.
+pub fn State.last_finish(self) -> Finish? {
+  claim every number: Int {
+    if @runs.row(number)?.stage is some(:finished(_, day)) {
+      result is some(last) and day <= last.day
     }
   }
 
-  latest = @runs.all_by(it => it.finished).reversed().limit(1).to_list()
-  some(:finished(_, finished_on)) = latest.first()?.1.stage else return none
-  finished_on
+  claim if result is some(last) {
+    @runs.row(last.run)?.stage is some(:finished(_, day)) and day == last.day
+  }
+
+  (number, run) = try @runs.all_by(it => it.finished).reversed().limit(1).to_list().first()
+  :finished(_, day) = run.stage else return none
+  Finish { run: number, day }
 }
 
 // The numbers of the lots that have been withdrawn or moved from this run.

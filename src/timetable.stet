@@ -41,8 +41,8 @@ fn free_on(db: State, today: Date) -> Int {
     day = span.ready.day_number() + db.routine.changeover
   }
 
-  if db.last_finish() is some(finished_on) {
-    day = max(day, finished_on.day_number() + db.routine.changeover)
+  if db.last_finish() is some(last) {
+    day = max(day, last.day.day_number() + db.routine.changeover)
   }
 
   day
