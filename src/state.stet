@@ -6,14 +6,18 @@ import server/members
 import server/private_rows { Private }
 import server/saved_state
 import server/store
-import ./date_rules
 import ./forecast
 import ./records {
   Closure, Departure, Kind, Lot, LotIndexes, LotNotes, OpenInvitation, Routine, Run, RunIndexes,
   Stage, UserName,
 }
 import ./roles { Role }
-import ./rules
+import ./rules/account_rules
+import ./rules/lot_rules
+import ./rules/note_rules
+import ./rules/question_rules
+import ./rules/run_rules
+import ./rules/setting_rules
 import ./workdays { Calendar, Gap }
 
 pub type State {
@@ -139,21 +143,26 @@ pub State is saved_state.Stored {
   staff_role = Role.master.rank()  // The lowest rank for an export that takes `Staff`.
 
   // This runs after every change, whichever mutation, job or sign-up made it. If a rule is broken,
-  // nothing is saved. `stet prove` also shows that no mutation breaks one that has a
-  // `proved require`.
+  // nothing is saved. Each subject's rules are in a file of rules/, in these forms:
+  // - `guard_rule` tests a rule as the server runs.
+  // - `keeps_rule` does too, and its `proved require` has `stet prove` show that no mutation breaks
+  //   it.
+  // - Any other `proved require` is inside `if not tx.skips_proof`. That lets off the tests that
+  //   break rules on purpose, as `keeps_rule` does by itself. package.stet stops any mutation from
+  //   being let off.
   fn rules(before: State, after: State, edit tx: saved_state.Tx) {
-    // A new table won't compile until it's listed here. Give it a rule, or write `name: _`.
+    // A new table won't compile until it's listed here. Give it a rule first.
     State {
-      names,
+      names: _,
       invitations: _,
-      kinds,
-      runs,
+      kinds: _,
+      runs: _,
       lots: _,
       notes: _,
       departures: _,
-      time_zone,
-      routine,
-      closures,
+      time_zone: _,
+      routine: _,
+      closures: _,
       last_closure: _,
       last_finished_run: _,
       last_run: _,
@@ -161,152 +170,25 @@ pub State is saved_state.Stored {
     } = after
 
     is_master = tx.role >= Role.master.rank()
+    account_rules.check(before, after, edit tx, is_master)
+    setting_rules.check(before, after, edit tx, is_master)
+    run_rules.check(before, after, edit tx, is_master)
+    lot_rules.check(before, after, edit tx, is_master)
+    note_rules.check(before, after, edit tx, is_master)
+    question_rules.check(before, after, edit tx, is_master)
 
-    only_own_name = names.all_changes(before.names, (member_id, _, _) => member_id == tx.user_id)
-    tx.guard_rule("only the kiln master can set someone else's name", only_own_name or is_master)
-
-    has_senders = rules.invitations_keep_senders(before, after, tx)
-    tx.guard_rule("an open invitation keeps its last sender", has_senders)
-
-    senders_stand = rules.senders_still_stand(after, tx.members)
-    tx.guard_rule("no invitation stays open once its sender is disabled or demoted", senders_stand)
-
-    tx.guard_rule(
-      "only the kiln master sets the time zone",
-      time_zone == before.time_zone or is_master,
-    )
-
-    same_calendar =
-      routine == before.routine and closures.all_changes(before.closures, (_, _, _) => false)
-    kept_calendar =
-      tx.keeps_rule("only the kiln master changes the calendar", same_calendar or is_master)
-    proved require kept_calendar
-
-    same_kinds = kinds.all_changes(before.kinds, (_, _, _) => false)
-    kept_kinds = tx.keeps_rule("only the kiln master sets drying days", same_kinds or is_master)
-    proved require kept_kinds
-
-    // Every screen that shows a lot looks up its kind.
-    kinds_stay = kinds.all_changes(before.kinds, (_, _, new_kind) => new_kind is not none)
-    kept_every_kind = tx.keeps_rule("a kind is never deleted", kinds_stay)
-    proved require kept_every_kind
-
-    // Buyers change a run's load by adding lots, and nothing else about it.
-    only_loads_change = runs.all_changes(before.runs, (_, old_run, new_run) => {
-      old_run is some(was) and new_run is some(run) and run.is_planned_like(was)
-    })
-
-    kept_runs =
-      tx.keeps_rule("only the kiln master plans and records runs", only_loads_change or is_master)
-    proved require kept_runs
-
-    kept_order = tx.keeps_rule(
-      "a run goes from queued to drying to finished, and never back",
-      rules.runs_only_go_forward(before, after),
-    )
-    proved require kept_order
-
-    kept_finishes = tx.keeps_rule(
-      "a finish is only corrected until the next start, and never to before its own",
-      date_rules.only_the_last_finish_changes(before, after),
-    )
-    proved require kept_finishes
-
+    // This has no guard, since it compares every pair of runs. It stays here because those files'
+    // proofs only pass on to the mutations through a function that has a `proved require` too.
     if not tx.skips_proof {
       proved require if before.runs_are_apart() { after.runs_are_apart() }
     }
-
-    kept_shut =
-      tx.keeps_rule("a started run's lots never change", rules.started_runs_are_shut(before, after))
-    proved require kept_shut
-
-    only_own_lots = rules.only_own_lots_change(before, after, tx.user_id, is_master)
-    kept_own_lots =
-      tx.keeps_rule("buyers add, change and withdraw only their own lots", only_own_lots)
-    proved require kept_own_lots
-
-    kept_shut_notes = tx.keeps_rule(
-      "a started run's notes never change",
-      rules.started_runs_keep_notes(before, after),
-    )
-    proved require kept_shut_notes
-
-    only_own_notes = rules.only_own_notes_change(before, after, tx.user_id, is_master)
-    tx.guard_rule("buyers change only their own notes", only_own_notes)
-    if not tx.skips_proof {
-      proved require if before.buyers_own_notes() { only_own_notes }
-    }
-
-    kept_dates = tx.keeps_rule(
-      "a lot joins a run only if every lot in that run and later ones meets its date",
-      date_rules.joins_keep_dates(before, after, tx.now),
-    )
-    proved require kept_dates
-
-    kept_sooner_dates = tx.keeps_rule(
-      "a lot is never given a sooner date that its run would miss",
-      date_rules.sooner_dates_are_met(before, after, tx.now),
-    )
-    proved require kept_sooner_dates
-
-    kept_lengths = tx.keeps_rule(
-      "a drying run is never planned shorter than its slowest lot needed at its start",
-      date_rules.runs_are_long_enough(before, after),
-    )
-    proved require kept_lengths
-
-    kept_in_the_past = tx.keeps_rule(
-      "no run's start or finish is after today",
-      date_rules.nothing_is_recorded_ahead(before, after, tx.now),
-    )
-    proved require kept_in_the_past
-
-    kept_joining_days = tx.keeps_rule(
-      "a lot keeps the day on which it joined its run",
-      date_rules.joins_are_dated(before, after, tx.now),
-    )
-    proved require kept_joining_days
-
-    kept_changing_days = tx.keeps_rule(
-      "a lot keeps the latest day on which its kind or bundles changed",
-      date_rules.changes_are_dated(before, after, tx.now),
-    )
-    proved require kept_changing_days
-
-    kept_departures = tx.keeps_rule(
-      "a run keeps a record of each lot that's withdrawn or moved from it",
-      date_rules.departures_are_kept(before, after, tx.now, is_master),
-    )
-    proved require kept_departures
-
-    kept_doors = tx.keeps_rule(
-      "no run starts until each lot that joined, changed or left from its start date is confirmed",
-      date_rules.doubtful_lots_are_confirmed(before, after),
-    )
-    proved require kept_doors
   }
 
   // These are true of all the rows. A new release tests them as it starts, too.
   fn invariants(before: State, after: State, edit checks: saved_state.Checks) {
-    // A Run's `where` keeps its load within its capacity, and this keeps that load true.
-    loads_add_up = after.lots.totals_match(
-      before.lots,
-      key: lot => lot.run else 0,
-      amount: lot => if lot.run is none { 0 } else { lot.bundles },
-      totals: after.runs,
-      totals_before: before.runs,
-      total: run => run.load,
-    )
-    kept_loads = checks.keeps_rule("a run's load is the sum of its lots' bundles", loads_add_up)
-    proved require kept_loads
-
-    kept_one_drying = checks.keeps_rule(
-      "only one run is in the kiln at a time",
-      rules.runs_dry_alone(before, after),
-    )
-    proved require kept_one_drying
-
-    checks.guard_rule("a lot's notes are its buyer's", rules.notes_follow_lots(before, after))
+    lot_rules.check_invariants(before, after, edit checks)
+    run_rules.check_invariants(before, after, edit checks)
+    note_rules.check_invariants(before, after, edit checks)
     proved require if before.buyers_own_notes() and checks.have_passed() {
       after.buyers_own_notes()
     }
