@@ -5,7 +5,9 @@ import ../state { State }
 
 pub fn check(before: State, after: State, edit tx: Tx, is_master: Bool) {
   only_own_name = after.names.all_changes(before.names, (id, _, _) => id == tx.user_id)
-  tx.guard_rule("only the kiln master can set someone else's name", only_own_name or is_master)
+  kept_names =
+    tx.keeps_rule("only the kiln master can set someone else's name", only_own_name or is_master)
+  proved require kept_names
 
   // These two are only guarded. They're about accounts as well as rows, and the proof doesn't get
   // through the library's changes to an account.

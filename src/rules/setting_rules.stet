@@ -4,7 +4,8 @@ import ../state { State }
 
 pub fn check(before: State, after: State, edit tx: Tx, is_master: Bool) {
   same_zone = after.time_zone == before.time_zone
-  tx.guard_rule("only the kiln master sets the time zone", same_zone or is_master)
+  kept_zone = tx.keeps_rule("only the kiln master sets the time zone", same_zone or is_master)
+  proved require kept_zone
 
   same_calendar = after.routine == before.routine
     and after.closures.all_changes(before.closures, (_, _, _) => false)
