@@ -219,7 +219,7 @@ test "a run goes from queued to drying to finished, and never back" {
   expect broken_by(master, db => force_stage(edit db, 3, :queued)) == rule
   expect broken_by(master, db => force_stage(edit db, 2, finished_today)) == rule
 
-  stage = each(Stage.queued, started_today, :finished(day(-17), day(0)))
+  stage = each(Stage.queued, started_today)
   expect broken_by(master, db => force_stage(edit db, 3, stage), idle_kiln()) == rule
   expect broken_by(master, db => db.runs.remove(3), idle_kiln()) == rule
 }
@@ -231,8 +231,11 @@ test "the last finish can become any day from its run's start to today" {
     == (-18 <= finished_on <= 0)
 }
 
-test "a finish is only corrected until the next start, and never to before its own" {
-  rule = "a finish is only corrected until the next start, and never to before its own"
+test "a finished run keeps its start, and its finish is only corrected until the next start" {
+  rule = "a finished run keeps its start, and its finish is only corrected until the next start"
+  restarted = Stage.finished(day(-17), day(0))
+  expect broken_by(master, db => force_stage(edit db, 3, restarted), idle_kiln()) == rule
+
   var before = sample_state()
   force_stage(edit before, 3, :finished(day(-18), day(-5)))
   too_soon = Stage.finished(day(-18), day(-19))

@@ -22,7 +22,7 @@ pub fn check(before: State, after: State, edit tx: Tx, is_master: Bool) {
   proved require kept_order
 
   kept_finishes = tx.keeps_rule(
-    "a finish is only corrected until the next start, and never to before its own",
+    "a finished run keeps its start, and its finish is only corrected until the next start",
     only_the_last_finish_changes(before, after),
   )
   proved require kept_finishes
@@ -52,21 +52,23 @@ fn runs_only_go_forward(before: State, after: State) -> Bool {
     (_, old_run, new_run) => match (old_run?.stage, new_run?.stage) {
       (none, some(:queued)) | (some(:queued), none | some(:queued)) => true
       (some(:queued | :drying(_, _, _)), some(:drying(_, _, _))) => true
-      (some(:drying(_, _, _)), some(:finished(_, _))) => true
-      (some(:finished(was, _)), some(:finished(started_on, _))) => started_on == was
+      (some(:drying(_, _, _) | :finished(_, _)), some(:finished(_, _))) => true
       (old_stage, new_stage) => old_stage == new_stage
     },
   )
 }
 
+// How a finished run's days may change. Its start never does. Its finish may become any day from
+// that start on, while no other run has been in the kiln since.
 fn only_the_last_finish_changes(before: State, after: State) -> Bool {
   after.runs.all_changes(before.runs, (number, old_run, new_run) => {
-    some(:finished(_, was)) = old_run?.stage else return true
+    some(:finished(old_start, old_finish)) = old_run?.stage else return true
     some(:finished(started_on, finished_on)) = new_run?.stage else return true
-    if finished_on == was { return true }
+    if started_on != old_start { return false }
+    if finished_on == old_finish { return true }
     started_on <= finished_on and after.runs.all()
       .to_list()
-      .all(((other, run)) => { other == number or run.stage.is_clear_by(started_on) })
+      .all(((other, run)) => other == number or run.stage.is_clear_by(started_on))
   })
 }
 
