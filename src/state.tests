@@ -1,6 +1,7 @@
 // These tests break each rule in `State.rules` and `State.invariants` on purpose. The mutations
 // never do, so nothing else would notice if a rule were weakened or removed. Each test names the
-// rule that it expects, so that another can't stand in for it.
+// rule that it expects, so that another can't stand in for it. Each section is for a file in
+// rules/.
 import sim
 import tasks
 import ./records { JobName }
@@ -97,7 +98,7 @@ fn broken_by_lot(person: Person, number: Int, lot: Lot?, before: State = sample_
   broken_by(person, db => force_lot(edit db, number, lot), before)
 }
 
-// ## The kiln master's work
+// ## Accounts
 
 test "only the kiln master can set someone else's name" {
   expect broken_by(each(ann, master), db => db.names.put("ann", "Ann")) is none
@@ -154,6 +155,8 @@ test "no invitation stays open once its sender is disabled or demoted" {
   expect broken == if is_ended { none } else { some(rule) }
 }
 
+// ## Settings
+
 test "only the kiln master sets the time zone" {
   expect broken_by(master, db => { db.time_zone = "Europe/Oslo" }) is none
   expect broken_by(ann, db => { db.time_zone = "Europe/Oslo" })
@@ -193,6 +196,8 @@ test "only the kiln master sets drying days" {
 test "a kind is never deleted" {
   expect broken_by(master, db => db.kinds.remove(1)) == "a kind is never deleted"
 }
+
+// ## Runs
 
 test "only the kiln master plans and records runs" {
   rule = "only the kiln master plans and records runs"
@@ -250,6 +255,45 @@ test "only one run is in the kiln at a time" {
   expect broken_by(master, db => force_stage(edit db, 2, started_today), idle_kiln()) is none
   expect broken_by(master, db => force_stage(edit db, 2, started_today))
     == "only one run is in the kiln at a time"
+}
+
+const long_enough = "a drying run is never planned shorter than its slowest lot needed at its start"
+
+test "a run starts with its slowest lot's days as its least" {
+  expect broken_by(master, db => force_stage(edit db, 2, started_today), idle_kiln()) is none
+  (days, least_days) = each((27, 28), (27, 27), (28, 27), (29, 29))
+  wrong = Stage.drying(day(0), day(days), least_days)
+  expect broken_by(master, db => force_stage(edit db, 2, wrong), idle_kiln()) == long_enough
+}
+
+test "a drying run is never planned shorter than its slowest lot needed at its start" {
+  // Run 3 needed 28 days, whatever oak takes now, and however long the run has been made.
+  var before = sample_state()
+  before.kinds.put(1, Kind { name: "Oak", days: each(10, 28, 35) })
+  force_stage(edit before, 3, :drying(day(-18), day(each(10, 30)), 28))
+  expect broken_by(master, db => force_stage(edit db, 3, :drying(day(-17), day(11), 28)), before)
+    is none
+
+  for wrong in [
+    Stage.drying(day(-17), day(10), 28),
+    :drying(day(-18), day(9), 28),
+    :drying(day(-18), day(30), 27),
+    :drying(day(-18), day(30), 29),
+  ] {
+    expect broken_by(master, db => force_stage(edit db, 3, wrong), before) == long_enough
+  }
+}
+
+test "no run's start or finish is after today" {
+  rule = "no run's start or finish is after today"
+  ahead = each(Stage.drying(day(1), day(29), 28), :finished(day(-18), day(1)))
+  expect broken_by(master, db => force_stage(edit db, 3, ahead)) == rule
+
+  // It's still day -1 in Hawaii.
+  expect broken_by(master, db => { db.time_zone = "Pacific/Honolulu" }) is none
+  var before = sample_state()
+  force_stage(edit before, 3, each(started_today, finished_today))
+  expect broken_by(master, db => { db.time_zone = "Pacific/Honolulu" }, before) == rule
 }
 
 // ## Lots
@@ -325,48 +369,6 @@ test "a run can be filled, but not overfilled, whether or not its load admits it
     and stop.reason is :panic
 }
 
-// ## Notes
-
-const only_own_notes = "buyers change only their own notes"
-
-test "buyers change only their own notes" {
-  expect broken_by(ann, db => db.notes.put(2, notes_by(ann, "Chairs"))) is none
-  expect broken_by(bo, db => db.notes.put(2, notes_by(ann, "Chairs"))) == only_own_notes
-  expect broken_by(bo, db => db.notes.put(2, notes_by(ann, why_taken_out: "Wet"))) == only_own_notes
-  expect broken_by(each(ann, bo), db => db.notes.put(2, notes_by(bo))) == only_own_notes
-  expect broken_by(bo, db => db.notes.put(9, notes_by(ann))) == only_own_notes
-  expect broken_by(bo, db => db.notes.remove(2)) == only_own_notes
-}
-
-test "the kiln master can give a reason in a buyer's notes, and do nothing else to them" {
-  expect broken_by(master, db => db.notes.put(2, notes_by(ann, why_taken_out: "Wet"))) is none
-  expect broken_by(master, db => db.notes.put(2, notes_by(ann, "Chairs"))) == only_own_notes
-  expect broken_by(master, db => db.notes.put(2, notes_by(master))) == only_own_notes
-  expect broken_by(master, db => db.notes.remove(2)) == only_own_notes
-}
-
-test "a started run's notes never change" {
-  rule = "a started run's notes never change"
-  before = if each(false, true) { idle_kiln() } else { sample_state() }
-  expect broken_by(ann, db => db.notes.put(1, notes_by(ann, "Chairs")), before) == rule
-  expect broken_by(master, db => db.notes.put(1, notes_by(ann, why_taken_out: "Wet")), before)
-    == rule
-}
-
-test "a lot's notes are its buyer's" {
-  rule = "a lot's notes are its buyer's"
-  expect broken_by(ann, db => db.notes.remove(2)) == rule
-  expect broken_by(ann, db => db.notes.insert(9, notes_by(ann))) == rule
-  expect broken_by(ann, db => db.lots.insert(9, oak_lot(ann, none))) == rule
-
-  // Notes that were left behind would let Bo read about Ann's lot.
-  var before = sample_state()
-  before.notes.insert(9, notes_by(bo))
-  expect broken_by(ann, db => db.lots.insert(9, oak_lot(ann, none)), before) == rule
-}
-
-// ## Dates
-
 test "a lot joins a run only if every lot in that run and later ones meets its date" {
   rule = "a lot joins a run only if every lot in that run and later ones meets its date"
   expect broken_by_lot(bo, 9, oak_lot(bo, 2, needed_by: 38)) is none
@@ -435,44 +437,47 @@ test "a lot is never given a sooner date that its run would miss" {
   expect broken_by_lot(ann, 2, oak_lot(ann, 2, needed_by: 64), before) == rule
 }
 
-const long_enough = "a drying run is never planned shorter than its slowest lot needed at its start"
+// ## Notes
 
-test "a run starts with its slowest lot's days as its least" {
-  expect broken_by(master, db => force_stage(edit db, 2, started_today), idle_kiln()) is none
-  (days, least_days) = each((27, 28), (27, 27), (28, 27), (29, 29))
-  wrong = Stage.drying(day(0), day(days), least_days)
-  expect broken_by(master, db => force_stage(edit db, 2, wrong), idle_kiln()) == long_enough
+const only_own_notes = "buyers change only their own notes"
+
+test "buyers change only their own notes" {
+  expect broken_by(ann, db => db.notes.put(2, notes_by(ann, "Chairs"))) is none
+  expect broken_by(bo, db => db.notes.put(2, notes_by(ann, "Chairs"))) == only_own_notes
+  expect broken_by(bo, db => db.notes.put(2, notes_by(ann, why_taken_out: "Wet"))) == only_own_notes
+  expect broken_by(each(ann, bo), db => db.notes.put(2, notes_by(bo))) == only_own_notes
+  expect broken_by(bo, db => db.notes.put(9, notes_by(ann))) == only_own_notes
+  expect broken_by(bo, db => db.notes.remove(2)) == only_own_notes
 }
 
-test "a drying run is never planned shorter than its slowest lot needed at its start" {
-  // Run 3 needed 28 days, whatever oak takes now, and however long the run has been made.
+test "the kiln master can give a reason in a buyer's notes, and do nothing else to them" {
+  expect broken_by(master, db => db.notes.put(2, notes_by(ann, why_taken_out: "Wet"))) is none
+  expect broken_by(master, db => db.notes.put(2, notes_by(ann, "Chairs"))) == only_own_notes
+  expect broken_by(master, db => db.notes.put(2, notes_by(master))) == only_own_notes
+  expect broken_by(master, db => db.notes.remove(2)) == only_own_notes
+}
+
+test "a started run's notes never change" {
+  rule = "a started run's notes never change"
+  before = if each(false, true) { idle_kiln() } else { sample_state() }
+  expect broken_by(ann, db => db.notes.put(1, notes_by(ann, "Chairs")), before) == rule
+  expect broken_by(master, db => db.notes.put(1, notes_by(ann, why_taken_out: "Wet")), before)
+    == rule
+}
+
+test "a lot's notes are its buyer's" {
+  rule = "a lot's notes are its buyer's"
+  expect broken_by(ann, db => db.notes.remove(2)) == rule
+  expect broken_by(ann, db => db.notes.insert(9, notes_by(ann))) == rule
+  expect broken_by(ann, db => db.lots.insert(9, oak_lot(ann, none))) == rule
+
+  // Notes that were left behind would let Bo read about Ann's lot.
   var before = sample_state()
-  before.kinds.put(1, Kind { name: "Oak", days: each(10, 28, 35) })
-  force_stage(edit before, 3, :drying(day(-18), day(each(10, 30)), 28))
-  expect broken_by(master, db => force_stage(edit db, 3, :drying(day(-17), day(11), 28)), before)
-    is none
-
-  for wrong in [
-    Stage.drying(day(-17), day(10), 28),
-    :drying(day(-18), day(9), 28),
-    :drying(day(-18), day(30), 27),
-    :drying(day(-18), day(30), 29),
-  ] {
-    expect broken_by(master, db => force_stage(edit db, 3, wrong), before) == long_enough
-  }
+  before.notes.insert(9, notes_by(bo))
+  expect broken_by(ann, db => db.lots.insert(9, oak_lot(ann, none)), before) == rule
 }
 
-test "no run's start or finish is after today" {
-  rule = "no run's start or finish is after today"
-  ahead = each(Stage.drying(day(1), day(29), 28), :finished(day(-18), day(1)))
-  expect broken_by(master, db => force_stage(edit db, 3, ahead)) == rule
-
-  // It's still day -1 in Hawaii.
-  expect broken_by(master, db => { db.time_zone = "Pacific/Honolulu" }) is none
-  var before = sample_state()
-  force_stage(edit before, 3, each(started_today, finished_today))
-  expect broken_by(master, db => { db.time_zone = "Pacific/Honolulu" }, before) == rule
-}
+// ## The question at a start
 
 test "a lot keeps the day on which it joined its run" {
   rule = "a lot keeps the day on which it joined its run"
