@@ -63,30 +63,6 @@ pub spec fn may_join(db: State, today: Date, run: Int, number: Int, boards: Boar
     }
 }
 
-pub spec fn has_saved_lots_but(db: State, run: schedule.Run, left_out: Int) -> Bool {
-  (every lot in run.lots {
-    lot.number != left_out and mirror.is_saved_in(db, run.number, lot)
-  })
-    and every number: Int {
-      if number != left_out and db.lots.row(number)?.run == run.number {
-        any lot in run.lots { lot.number == number }
-      }
-    }
-}
-
-// Like `mirrors`, for a queue that leaves out the lot that's looking for a run.
-pub spec fn mirrors_all_but(queue: Queue, db: State, today: Date, left_out: Int) -> Bool {
-  identical(queue.calendar, forecast.calendar(db))
-    and queue.free_on == forecast.free_on(db, today)
-    and queue.runs.size == forecast.order(db).size
-    and every place in 0..queue.runs.size {
-      queue.runs[place].number == forecast.order(db)[place]
-        and queue.runs[place].not_before
-          == forecast.earliest_start(db, today, queue.runs[place].number)
-        and has_saved_lots_but(db, queue.runs[place], left_out)
-    }
-}
-
 // The rows keep their dates just when the queue did, with the lot tried in it.
 pub proof fn trial_comes_true(
   queue: Queue,
@@ -97,7 +73,7 @@ pub proof fn trial_comes_true(
   after: State,
   today: Date,
 ) {
-  require mirrors_all_but(queue, before, today, lot.number) and place < queue.runs.size
+  require mirror.mirrors_all_but(queue, before, today, lot.number) and place < queue.runs.size
   require identical(joined, queue.with_lot(place, lot))
   require has_same_plans(before, after)
   require every other: Int {

@@ -14,15 +14,25 @@ pub spec fn is_saved_in(db: State, run: Int, lot: schedule.Lot) -> Bool {
 }
 
 pub spec fn has_saved_lots(db: State, run: schedule.Run) -> Bool {
-  (every lot in run.lots { is_saved_in(db, run.number, lot) }) and every number: Int {
-    if db.lots.row(number)?.run == run.number {
-      any lot in run.lots { lot.number == number }
+  has_saved_lots_but(db, run, none)
+}
+
+pub spec fn has_saved_lots_but(db: State, run: schedule.Run, left_out: Int?) -> Bool {
+  (every lot in run.lots { lot.number != left_out and is_saved_in(db, run.number, lot) })
+    and every number: Int {
+      if number != left_out and db.lots.row(number)?.run == run.number {
+        any lot in run.lots { lot.number == number }
+      }
     }
-  }
 }
 
 // Whether this queue has just the saved runs and lots, in their order and with their dates.
 pub spec fn mirrors(queue: Queue, db: State, today: Date) -> Bool {
+  mirrors_all_but(queue, db, today, none)
+}
+
+// The same, for a queue that may leave out a lot that's looking for a run.
+pub spec fn mirrors_all_but(queue: Queue, db: State, today: Date, left_out: Int?) -> Bool {
   identical(queue.calendar, forecast.calendar(db))
     and queue.free_on == forecast.free_on(db, today)
     and queue.runs.size == forecast.order(db).size
@@ -30,7 +40,7 @@ pub spec fn mirrors(queue: Queue, db: State, today: Date) -> Bool {
       queue.runs[place].number == forecast.order(db)[place]
         and queue.runs[place].not_before
           == forecast.earliest_start(db, today, queue.runs[place].number)
-        and has_saved_lots(db, queue.runs[place])
+        and has_saved_lots_but(db, queue.runs[place], left_out)
     }
 }
 

@@ -42,14 +42,18 @@ pub fn why_no_run_takes(db: State, boards: Boards, today: Date) -> Text? {
 // A lot that moves no longer slows the run that it leaves, which may be what lets it fit in
 // another.
 fn queue_without(db: State, today: Date, lot_number: Int) -> Queue {
-  claim lot_edits.mirrors_all_but(result, db, today, lot_number)
+  claim mirror.mirrors_all_but(result, db, today, lot_number)
   claim every run in result.runs {
     db.lots.row(lot_number)?.run == run.number
       or run.capacity - run.lots.sum(lot => lot.bundles) == forecast.room(db, run.number)
   }
 
   var queue = timetable.queue(db, today)
-  for edit run in queue.runs { run.lots.retain(lot => lot.number != lot_number) }
+  for edit run in queue.runs {
+    run.lots.retain(lot => lot.number != lot_number)
+    prove mirror.has_saved_lots_but(db, run, lot_number)
+  }
+
   queue
 }
 

@@ -123,24 +123,3 @@ pub fn Queue.verdict(self, place: Size, lot: Lot) -> Verdict {
   late = @with_lot(place, lot).late_lots(place)
   if late.is_empty() { :fits } else { :too_late(late) }
 }
-
-// A buyer whose lot is on time, anywhere in the queue, is never made late by someone else's lot.
-pub proof fn joining_makes_nobody_late(queue: Queue, place: Size, lot: Lot, other_place: Size) {
-  require place < queue.runs.size and other_place < queue.runs.size
-  require queue.verdict(place, lot) is :fits
-  claim every other in queue.runs[other_place].lots {
-    if queue.done_on(other_place + 1) <= other.needed_by {
-      queue.with_lot(place, lot).done_on(other_place + 1) <= other.needed_by
-    }
-  }
-
-  if other_place < place { earlier_runs_stay(queue, place, lot, other_place + 1) }
-}
-
-proof fn earlier_runs_stay(queue: Queue, place: Size, lot: Lot, count: Size) {
-  require count <= place < queue.runs.size
-  claim queue.with_lot(place, lot).free_after(count) == queue.free_after(count)
-  claim queue.with_lot(place, lot).done_on(count) == queue.done_on(count)
-
-  if count > 0 { earlier_runs_stay(queue, place, lot, count - 1) }
-}

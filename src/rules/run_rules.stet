@@ -66,9 +66,10 @@ fn only_the_last_finish_changes(before: State, after: State) -> Bool {
     some(:finished(started_on, finished_on)) = new_run?.stage else return true
     if started_on != old_start { return false }
     if finished_on == old_finish { return true }
-    started_on <= finished_on and after.runs.all()
-      .to_list()
-      .all(((other, run)) => other == number or run.stage.is_clear_by(started_on))
+    started_on <= finished_on
+      and after.runs.all()
+        .to_list()
+        .all(((other, run)) => other == number or run.stage.is_clear_by(started_on))
   })
 }
 
