@@ -1,5 +1,6 @@
-// A mutation checks a lot against the queue first, and saves it afterward. These proofs carry what
-// it checked over to the rows that it saves. None of this runs.
+// The proofs about a lot that joins a run or is corrected. A joining lot is tried in a copy of the
+// queue before it's saved, so those proofs carry that trial over to the saved rows. A corrected lot
+// is saved before its dates are checked, so that proof starts from the rows. None of this runs.
 import time { Date }
 import ./forecast
 import ./mirror { mirrors }

@@ -57,8 +57,8 @@ spec fn may_add(db: State, today: Date, run: Int, number: Int, boards: Boards) -
     and lot_edits.may_join(db, today, run, number, boards)
 }
 
-// The lot is checked once it's changed, so a new date is judged by the new kind. A refusal saves
-// nothing.
+// The dates are checked after the lot is saved, so that a new date is judged by the new kind. A
+// refusal undoes that save.
 export mutation change(
   user: User,
   edit db: State,
@@ -111,33 +111,16 @@ export mutation change(
   lot = access.own_waiting_lot(db, tx.user_id, number)
   notes = notes_of(db, user, number)
   edited = details.over(LotDetails(lot, notes.job))
-  LotDetails { kind, bundles, needed_by, job } = edited
-  if kind != lot.kind { check_is_offered(db, kind) }
-  if bundles > lot.bundles { check_has_room(db, lot, bundles) }
-
   today = db.today(tx.now)
-  has_same_boards = kind == lot.kind and bundles == lot.bundles
-  changed_on = if has_same_boards { lot.changed_on } else { latest(lot.changed_on, today) }
-  db.lots.put(number, Lot { ..lot, kind, bundles, needed_by, changed_on })
-  db.notes.put(number, Private(lot.buyer_id, LotNotes { ..notes, job }))
-  if lot.run is some(run) { add_to_load(edit db, run, bundles - lot.bundles) }
+  changed = with_details(lot, edited, today)
+  check_new_boards(db, lot, changed)
+  save_change(edit db, number, lot, changed, LotNotes { ..notes, job: edited.job })
+  check_new_dates(db, today, number, lot, changed)
 
-  if needed_by < lot.needed_by { check_sooner_date(db, lot, needed_by, today) }
-
-  // These count as joining, so the dates have to be met even if the run gets no longer.
-  is_slower = db.kind(kind).days > db.kind(lot.kind).days
-  if lot.run is some(run) and (is_slower or bundles > lot.bundles) {
-    if offers.why_dates_are_missed(db, today, run, number) is some(reason) {
-      wanted = if is_slower { "a slower kind" } else { "more bundles" }
-      fail calls.invalid("Run {run} can't take {wanted}. {reason}")
-    }
-  }
-
-  spec corrected = Lot { ..lot, kind, bundles, needed_by, changed_on }
   prove every any_lot: Int {
     forecast.days_late(db, today, any_lot) <= forecast.days_late(old db, today, any_lot)
   } by {
-    lot_edits.correcting_harms_nobody(old db, db, today, number, lot, corrected, any_lot)
+    lot_edits.correcting_harms_nobody(old db, db, today, number, lot, changed, any_lot)
   }
 
   edited
@@ -155,6 +138,18 @@ spec fn is_a_cut(db: State, user: User, number: Int, details: Edit<LotDetails>) 
 
 fn LotDetails.new(lot: Lot, job: JobName) -> LotDetails {
   LotDetails { kind: lot.kind, bundles: lot.bundles, needed_by: lot.needed_by, job }
+}
+
+fn with_details(lot: Lot, details: LotDetails, today: Date) -> Lot {
+  LotDetails { kind, bundles, needed_by, .. } = details
+  has_same_boards = kind == lot.kind and bundles == lot.bundles
+  changed_on = if has_same_boards { lot.changed_on } else { latest(lot.changed_on, today) }
+  Lot { ..lot, kind, bundles, needed_by, changed_on }
+}
+
+fn check_new_boards(db: State, was: Lot, lot: Lot) {
+  if lot.kind != was.kind { check_is_offered(db, lot.kind) }
+  if lot.bundles > was.bundles { check_has_room(db, was, lot.bundles) }
 }
 
 fn check_is_offered(db: State, id: Int) {
@@ -176,18 +171,38 @@ fn check_has_room(db: State, lot: Lot, bundles: Bundles) {
   }
 }
 
+fn save_change(edit db: State, number: Int, was: Lot, lot: Lot, notes: LotNotes) {
+  db.lots.put(number, lot)
+  db.notes.put(number, Private(lot.buyer_id, notes))
+  if lot.run is some(run) { add_to_load(edit db, run, lot.bundles - was.bundles) }
+}
+
+// For a lot whose change is already in `db`.
+fn check_new_dates(db: State, today: Date, number: Int, was: Lot, lot: Lot) {
+  if lot.needed_by < was.needed_by { check_sooner_date(db, lot, today) }
+
+  // These count as joining, so the dates have to be met even if the run gets no longer.
+  is_slower = db.kind(lot.kind).days > db.kind(was.kind).days
+  if lot.run is some(run) and (is_slower or lot.bundles > was.bundles) {
+    if offers.why_dates_are_missed(db, today, run, number) is some(reason) {
+      wanted = if is_slower { "a slower kind" } else { "more bundles" }
+      fail calls.invalid("Run {run} can't take {wanted}. {reason}")
+    }
+  }
+}
+
 // A late lot closes runs to everyone, so a buyer mustn't make their own lot late.
-fn check_sooner_date(db: State, lot: Lot, needed_by: Date, today: Date) {
+fn check_sooner_date(db: State, lot: Lot, today: Date) {
   claim if succeeds and lot.run is some(number) {
-    forecast.is_ready_by(db, today, number, needed_by)
+    forecast.is_ready_by(db, today, number, lot.needed_by)
   }
 
-  if needed_by < today {
+  if lot.needed_by < today {
     fail calls.invalid("That day has already passed.", field: "needed_by")
   }
 
   run = lot.run else return
-  if timetable.spans(db, today).get(run) is some(span) and needed_by < span.ready {
+  if timetable.spans(db, today).get(run) is some(span) and lot.needed_by < span.ready {
     fail calls.invalid(
       "Run {run} won't be ready until {wording.date(span.ready)}.",
       field: "needed_by",
