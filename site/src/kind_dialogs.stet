@@ -1,8 +1,9 @@
 // The kiln master's forms for a kind of board.
+import calls { Edit }
 import editing { Draft }
-import ../../src/kinds { ListedKind }
+import ../../src/kinds { KindDetails, ListedKind }
 import ./forms { Field, FormButtons, FormDialog }
-import ./late_warning { SaveButtons, warning_in }
+import ./late_warning { WarningDialog, late_warning }
 
 pub view NewKindDialog(on.close) {
   <FormDialog title="New kind of board" on.close={on.close()}>
@@ -32,35 +33,31 @@ pub view NewKindDialog(on.close) {
 
 pub view EditKindDialog(listed: ListedKind, on.close) {
   var draft = Draft.of(listed.kind)
-  var warning = ""
+  live warning = late_warning(on.saved: on.close())
 
-  <FormDialog title="Change {listed.kind.name}" on.close={on.close()}>
-    <form
-      edits={edit @draft}
-      key={listed.id}
-      on.input={@warning = ""}
-      on.submit={
-        await Server.kinds.change(listed.id, @warning, form) catch error {
-          @warning = warning_in(error)
-          return
-        }
+  fn save(change: Edit<KindDetails>) {
+    await @warning.send(accepted => await Server.kinds.change(listed.id, accepted, change))
+  }
 
-        on.close()
-      }
-    >
-      <Field label="Name" value={edit @draft.name} required/>
-      <Field
-        label="Days in the kiln"
-        hint="This changes the queued runs, but not one that has started."
-        type="number"
-        value={edit @draft.days}
-        required
-      />
-      <label>
-        <input type="checkbox" role="switch" checked={edit @draft.is_offered}/>
-        "Take new lots of this kind"
-      </label>
-      <SaveButtons warning={@warning} on.cancel={on.close()}/>
-    </form>
-  </FormDialog>
+  <WarningDialog
+    title="Change {listed.kind.name}"
+    warning={@warning}
+    edits={edit @draft}
+    key={listed.id}
+    on.submit={await save(form)}
+    on.close={on.close()}
+  >
+    <Field label="Name" value={edit @draft.name} required/>
+    <Field
+      label="Days in the kiln"
+      hint="This changes the queued runs, but not one that has started."
+      type="number"
+      value={edit @draft.days}
+      required
+    />
+    <label>
+      <input type="checkbox" role="switch" checked={edit @draft.is_offered}/>
+      "Take new lots of this kind"
+    </label>
+  </WarningDialog>
 }

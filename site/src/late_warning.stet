@@ -1,24 +1,49 @@
 // The server answers with a warning if the kiln master's change would make a lot late. The form
-// shows it, and sends it back with the next press to say that it has been read.
+// shows it, and sends it back with the next press to say that it has been read. A form that can get
+// one has a `late_warning`, makes its call through that, and is drawn by one of these views.
 import calls { CallError }
 import ../../share/codes
-import ./forms { FormButtons }
+import ./forms { FormButtons, FormDialog }
 
-// Returns the warning, or fails again with an error that isn't one.
-pub fn warning_in(error: CallError) -> Text {
-  if error.code != codes.makes_lots_late { fail error }
-  error.message
+pub helper late_warning(on.saved) {
+  pub var text = ""
+
+  // `call` is given the warning that's been accepted, which is blank at first.
+  pub fn send<T>(call: fn(Str) -> T fails CallError) {
+    _ = await call(@text) catch error {
+      if error.code != codes.makes_lots_late { fail error }
+      @text = error.message
+      return
+    }
+
+    @text = ""
+    on.saved()
+  }
+
+  pub fn clear() { @text = "" }
 }
 
-pub view LateWarning(warning: Str) {
-  if not warning.is_empty() { <p class="alert warning" role="alert">{warning}</p> }
+// An edit clears the warning, since that was about what the form held before. `buttons` is given
+// the label for the one that saves.
+pub view WarningForm(warning: late_warning, children: view(), buttons: view(Str), ...form) {
+  <form on.input={warning.clear()} ...>
+    children()
+    if not warning.text.is_empty() { <p class="alert warning" role="alert">{warning.text}</p> }
+    buttons(if warning.text.is_empty() { "Save" } else { "Save anyway" })
+  </form>
 }
 
-pub fn save_label(warning: Str) -> Text {
-  if warning.is_empty() { "Save" } else { "Save anyway" }
-}
-
-pub view SaveButtons(warning: Str, on.cancel) {
-  <LateWarning warning={warning}/>
-  <FormButtons accept={save_label(warning)} on.cancel={on.cancel()}/>
+pub view WarningDialog(
+  title: Str,
+  warning: late_warning,
+  children: view(),
+  on.close,
+  ...WarningForm,
+) {
+  <FormDialog title={title} on.close={on.close()}>
+    <WarningForm warning={warning} ...>
+      children()
+      view buttons(accept) { <FormButtons accept={accept} on.cancel={on.close()}/> }
+    </WarningForm>
+  </FormDialog>
 }

@@ -1,9 +1,10 @@
 // The kiln master's forms for runs that haven't started.
+import calls { Edit }
 import editing { Draft }
 import ../../src/board { ShownRun }
 import ../../src/planning { RunPlan }
 import ./forms { Field, FormButtons, FormDialog }
-import ./late_warning { SaveButtons, warning_in }
+import ./late_warning { WarningDialog, late_warning }
 
 const start_hint = "Leave it blank to start as soon as the kiln is free."
 
@@ -31,25 +32,21 @@ pub view NewRunDialog(usual_capacity: Int?, on.close) {
 
 pub view EditRunDialog(run: ShownRun, on.close) {
   var draft = Draft.of(run.plan)
-  var warning = ""
+  live warning = late_warning(on.saved: on.close())
 
-  <FormDialog title="Change run {run.number}" on.close={on.close()}>
-    <form
-      edits={edit @draft}
-      key={run.number}
-      on.input={@warning = ""}
-      on.submit={
-        await Server.planning.change_run(run.number, @warning, form) catch error {
-          @warning = warning_in(error)
-          return
-        }
+  fn save(change: Edit<RunPlan>) {
+    await @warning.send(accepted => await Server.planning.change_run(run.number, accepted, change))
+  }
 
-        on.close()
-      }
-    >
-      <Field label="Room for (bundles)" type="number" value={edit @draft.capacity} required/>
-      <Field label="Earliest start" hint={start_hint} type="date" value={edit @draft.not_before}/>
-      <SaveButtons warning={@warning} on.cancel={on.close()}/>
-    </form>
-  </FormDialog>
+  <WarningDialog
+    title="Change run {run.number}"
+    warning={@warning}
+    edits={edit @draft}
+    key={run.number}
+    on.submit={await save(form)}
+    on.close={on.close()}
+  >
+    <Field label="Room for (bundles)" type="number" value={edit @draft.capacity} required/>
+    <Field label="Earliest start" hint={start_hint} type="date" value={edit @draft.not_before}/>
+  </WarningDialog>
 }

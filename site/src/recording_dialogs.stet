@@ -1,5 +1,5 @@
 // The kiln master's forms for the run that goes into the kiln.
-import calls { CallError }
+import calls { CallError, Edit }
 import editing { Draft }
 import time { Date }
 import widgets/dialog
@@ -9,7 +9,7 @@ import ../../src/board { ShownRun }
 import ../../src/recording { DryingDates, FinishDate, ListedLot, LoadingList }
 import ./forms { Field, FormButtons, FormDialog }
 import ./labels { JoinedDay, KindLabel }
-import ./late_warning { SaveButtons, warning_in }
+import ./late_warning { WarningDialog, late_warning }
 
 pub view StartDialog(run: ShownRun, today: Date, on.close) {
   live loading = LoadingList {
@@ -121,61 +121,55 @@ pub view FinishDialog(run: ShownRun, today: Date, on.close) {
 pub view ReviseDialog(run: ShownRun, on.close) {
   var draft =
     Draft.of(DryingDates { started_on: run.span.start, due_on: run.due_on else run.span.ready })
-  var warning = ""
+  live warning = late_warning(on.saved: on.close())
 
-  <FormDialog title="Revise run {run.number}" on.close={on.close()}>
-    <form
-      edits={edit @draft}
-      key={run.number}
-      on.input={@warning = ""}
-      on.submit={
-        await Server.recording.revise(run.number, @warning, form) catch error {
-          @warning = warning_in(error)
-          return
-        }
+  fn save(change: Edit<DryingDates>) {
+    await @warning.send(accepted => await Server.recording.revise(run.number, accepted, change))
+  }
 
-        on.close()
-      }
-    >
-      <Field
-        label="Due out on"
-        hint="The queued runs move with this."
-        type="date"
-        value={edit @draft.due_on}
-        required
-      />
-      <Field label="Started on" type="date" value={edit @draft.started_on} required/>
-      <SaveButtons warning={@warning} on.cancel={on.close()}/>
-    </form>
-  </FormDialog>
+  <WarningDialog
+    title="Revise run {run.number}"
+    warning={@warning}
+    edits={edit @draft}
+    key={run.number}
+    on.submit={await save(form)}
+    on.close={on.close()}
+  >
+    <Field
+      label="Due out on"
+      hint="The queued runs move with this."
+      type="date"
+      value={edit @draft.due_on}
+      required
+    />
+    <Field label="Started on" type="date" value={edit @draft.started_on} required/>
+  </WarningDialog>
 }
 
 pub view CorrectFinishDialog(run: ShownRun, on.close) {
   var draft = Draft.of(FinishDate { finished_on: run.span.ready })
-  var warning = ""
+  live warning = late_warning(on.saved: on.close())
 
-  <FormDialog title="Correct the finish of run {run.number}" on.close={on.close()}>
-    <form
-      edits={edit @draft}
-      key={run.number}
-      on.input={@warning = ""}
-      on.submit={
-        await Server.recording.correct_finish(run.number, @warning, form) catch error {
-          @warning = warning_in(error)
-          return
-        }
+  fn save(change: Edit<FinishDate>) {
+    await @warning.send(
+      accepted => await Server.recording.correct_finish(run.number, accepted, change)
+    )
+  }
 
-        on.close()
-      }
-    >
-      <Field
-        label="Finished on"
-        hint="The queued runs move with this. This run's buyers aren't mailed again."
-        type="date"
-        value={edit @draft.finished_on}
-        required
-      />
-      <SaveButtons warning={@warning} on.cancel={on.close()}/>
-    </form>
-  </FormDialog>
+  <WarningDialog
+    title="Correct the finish of run {run.number}"
+    warning={@warning}
+    edits={edit @draft}
+    key={run.number}
+    on.submit={await save(form)}
+    on.close={on.close()}
+  >
+    <Field
+      label="Finished on"
+      hint="The queued runs move with this. This run's buyers aren't mailed again."
+      type="date"
+      value={edit @draft.finished_on}
+      required
+    />
+  </WarningDialog>
 }

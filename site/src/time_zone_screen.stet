@@ -2,7 +2,7 @@
 import text_search
 import widgets/combobox { Option, SearchableSelect }
 import ../../src/time_zone
-import ./late_warning { LateWarning, save_label, warning_in }
+import ./late_warning { WarningForm, late_warning }
 import ./layout { Shell }
 
 fn option_for(zone: Str) -> Option { Option { value: zone, label: zone.replace("_", " ") } }
@@ -10,9 +10,13 @@ fn option_for(zone: Str) -> Option { Option { value: zone, label: zone.replace("
 view TimeZoneScreen() at "/time-zone" in Shell {
   live zones = await Server.time_zone.choices()
   var search = ""
-  var warning = ""
+  live warning = late_warning()
   live matches =
     @zones.all.map(zone => option_for(zone)).filter(it => text_search.contains(it.label, @search))
+
+  fn save(zone: Text) {
+    await @warning.send(accepted => await Server.time_zone.set(accepted, zone))
+  }
 
   <title>"Time zone"</title>
   <header>
@@ -25,17 +29,12 @@ view TimeZoneScreen() at "/time-zone" in Shell {
   </header>
 
   // allow(unchecked-edit): The field starts blank, so it never sends an old zone back.
-  <form
+  <WarningForm
     class="card short-form"
-    on.input={@warning = ""}
+    warning={@warning}
     on.submit={
-      await Server.time_zone.set(@warning, form) catch error {
-        @warning = warning_in(error)
-        return
-      }
-
-      @warning = ""
-      form.reset()
+      await save(form)
+      if @warning.text.is_empty() { form.reset() }
     }
   >
     <label for="zone">"New time zone"</label>
@@ -47,7 +46,6 @@ view TimeZoneScreen() at "/time-zone" in Shell {
       placeholder="Type a large city nearby"
       required
     />
-    <LateWarning warning={@warning}/>
-    <button class="primary">{save_label(@warning)}</button>
-  </form>
+    view buttons(accept) { <button class="primary">{accept}</button> }
+  </WarningForm>
 }
