@@ -1,17 +1,37 @@
 // Which lots a search finds. A data table's own search reads the fields behind its cells, and would
 // find a "2" in every date.
-import locale
+import fields
 import text_search
+import extra/data_table { Column }
 import ../../src/board { ShownLot }
-import ./labels
+import ./lot_cells
 
-pub type Search =
-  | for_lot(Int)
-  | for_run(Int)
-  | for_number(Int, digits: Text)
-  | for_terms(List<Text>)
+// `found_by` is what was typed if that finds this lot, and is otherwise blank.
+pub data LotRow { lot: ShownLot, found_by: Text }
 
-pub fn Search.of(typed: Str) -> Search {
+pub LotRow is fields.Fields
+
+// The rows and columns for a data table. That always does its own search, so these leave it nothing
+// to read but `found_by`.
+pub helper searched_lots(lots: List<ShownLot>, shown: List<Column>, typed: Str) {
+  live search = Search.of(typed)
+  live texts = lots.map(lot => RowText.of(lot, shown))
+
+  pub live rows = List.filled_by(lots.size, i => LotRow {
+    lot: lots[i],
+    found_by: if not typed.is_empty() and @search.finds(@texts[i]) { typed } else { "" },
+  })
+
+  pub live columns = List.filled_by(shown.size, i => Column {
+    ..shown[i],
+    searchable: false,
+    also_shows: if i == 0 { ["found_by"] } else { [] },
+  })
+}
+
+type Search = for_lot(Int) | for_run(Int) | for_number(Int, digits: Text) | for_terms(List<Text>)
+
+fn Search.of(typed: Str) -> Search {
   words = text_search.fold(typed).words().list().map(word => Text(word))
   match words[..] {
     ["lot", word] if number_in(word) is some(number) => :for_lot(number)
@@ -21,7 +41,7 @@ pub fn Search.of(typed: Str) -> Search {
   }
 }
 
-pub fn Search.finds(self, row: RowText) -> Bool {
+fn Search.finds(self, row: RowText) -> Bool {
   match self {
     :for_lot(number) => row.number == number
     :for_run(number) => row.run == number
@@ -47,27 +67,14 @@ fn terms_in(words: [Text]) -> List<Text> {
 }
 
 // What a lot's row shows, in lower case and without accents. It's too slow to make at every key.
-pub type RowText { number: Int, run: Int?, job: Text, cells: Text }
+type RowText { number: Int, run: Int?, job: Text, cells: Text }
 
-// This has to follow the cells in lots_screen.stet, and src/lot_search.tests checks that it does.
-pub fn RowText.of(lot: ShownLot, shows_buyers: Bool) -> RowText {
-  cells: List<Text> = [
-    if lot.job.is_blank() { "Lot {lot.number}" } else { "Lot {lot.number} · {lot.job}" },
-    if shows_buyers { lot.buyer } else { "" },
-    lot.kind_name,
-    "{lot.bundles}",
-    lot.run.map(run => Text("Run {run}")) else "",
-    labels.status_name(lot.status),
-    lot.ready_on.map(day => locale.date(day)) else "",
-    locale.date(lot.needed_by),
-    labels.margin(lot),
-  ]
-
+fn RowText.of(lot: ShownLot, shown: [Column]) -> RowText {
   RowText {
     number: lot.number,
     run: lot.run,
     job: text_search.fold(lot.job),
-    cells: text_search.fold(cells.join("\n")),
+    cells: text_search.fold(lot_cells.row_text(lot, shown)),
   }
 }
 
