@@ -19,7 +19,7 @@ An admin counts as a kiln master here.
 ### People
 10. A buyer adds, changes, moves and withdraws only their own lots. All that the kiln master can do to someone else's is take it out of a queued run, with a reason.
 11. Whose a lot is, its job, and why it was taken out are only for its buyer and the kiln master to read.
-12. Only the kiln master sets drying days, the calendar and the time zone, and plans and records runs. They never make a lot late, or later, without a warning that names it.
+12. Only the kiln master sets drying days, the calendar and the time zone, and plans and records runs. They never make a queued or drying lot late, or later, without a warning that names it.
 13. Nobody gets an account without an invitation, apart from an admin that the server's settings add. Nobody gets in by one whose last sender has since been disabled or demoted, unless it was sent before senders were kept.
 
 ## Other rules

@@ -145,8 +145,7 @@ pub State is saved_state.Stored {
   // This runs after every change, whichever mutation, job or sign-up made it. If a rule is broken,
   // nothing is saved. Each subject's rules are in a file of rules/, in these forms:
   // - `guard_rule` tests a rule as the server runs.
-  // - `keeps_rule` does too, and its `proved require` has `stet prove` show that no mutation breaks
-  //   it.
+  // - `keeps_rule` does too, and its `proved require` has it proved for every mutation.
   // - Any other `proved require` is inside `if not tx.skips_proof`. That lets off the tests that
   //   break rules on purpose, as `keeps_rule` does by itself. package.stet stops any mutation from
   //   being let off.

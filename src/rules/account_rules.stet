@@ -9,8 +9,8 @@ pub fn check(before: State, after: State, edit tx: Tx, is_master: Bool) {
     tx.keeps_rule("only the kiln master can set someone else's name", only_own_name or is_master)
   proved require kept_names
 
-  // These two are only guarded. They're about accounts as well as rows, and the proof doesn't get
-  // through the library's changes to an account.
+  // These two are only guarded, since they compare rows with accounts. A proof would have to be
+  // given that those already agree, and `State.invariants` can't see the accounts to show that.
   has_senders = invitations_keep_senders(before, after, tx)
   tx.guard_rule("an open invitation keeps its last sender", has_senders)
 
