@@ -1,104 +1,97 @@
 # Kiln Loads
 
-A planner for a shared timber drying kiln. The kiln master sets drying days and the kiln's calendar, queues runs, and records when they start and finish. A buyer describes a lot, sees which runs it can join and how far it would push the others back, and picks one. Until its run starts, they can correct its kind, bundles, date and job, and it keeps its number and its place. [NOTES.md](NOTES.md) has the rules.
+Kiln Loads is a web app for planning a timber drying kiln that several buyers share. The *kiln master* says how many days each kind of board needs, keeps the calendar, queues *runs* of the kiln, and records when they start and finish. A *buyer* adds a *lot*, which is some bundles of one kind that they need by a certain day.
 
-A start can be recorded days afterward. The kiln master is then asked about any lot that joined, had its kind or bundles changed, or was withdrawn or moved away, on or after that date. Until the next start is recorded, they can correct the last finish on History.
+A run lasts as long as its slowest lot needs, so a slower lot pushes back the runs after it. The app shows which runs a lot can join without making anyone late, and when everything will be ready. [NOTES.md](NOTES.md) has the rules.
+
+## Try it
+Start the server in a fresh copy of this project:
 
     ADMIN_EMAIL=you@example.com ADMIN_PASSWORD=a-long-password stet run --watch
 
-Open http://127.0.0.1:8081 and sign in with those. Set the time zone and the calendar, add some kinds of board, and queue a run. Invite each buyer at /people, and `stet run` prints the mail that it would send them. An admin can do all that a kiln master can, and gives that role at /people. Admins can demote or disable each other.
+1. Open http://127.0.0.1:8081, and sign in with that address and password. You're an admin, who can do all that a kiln master or a buyer can.
+2. Under **Drying days**, use **Add a kind** to add Pine with 7 days, and Oak with 28.
+3. Under **Schedule**, use **Queue a run** twice, with room for 10 bundles each time.
+4. Press **Add a lot**. Choose 2 bundles of Pine, needed three months from today, and press **Add to run 1**. Add another like it to run 2. Run 1 is now ready in 7 days, and run 2 in 14.
+5. Describe a third lot in the same way, but of Oak. Run 1's offer says, "It adds 21 days to the run and pushes back 2 other lots. Every date is still met."
+6. Press **Add to run 1**. Run 1 is now ready in 28 days, and run 2 has been pushed back to 35.
+
+For real use, set the time zone and the calendar too, and invite each buyer under **People**, in the account menu. `stet run` prints the mail that it would send them. An admin gives out roles there, and admins can demote or disable each other.
 
 To check a change, run `stet prove --thorough` and `stet test --thorough --scripts`. The tests need Node 22.15 or later, and Chromium.
 
-## What it can't catch
-**The question at a start**
-- Confirming starts the run as it's listed. If other boards are inside, the kiln master has to revise its due day, and nothing checks that they do. The question doesn't say what a changed lot was before.
-- It doesn't name a lot that the kiln master took out, or what happened before a release that kept those days. No hour is kept, so all of the start date counts.
-- It's only asked as the start is recorded. Revising a start to an earlier day asks nothing.
-- A run that every lot has left can't be started, even if their boards are inside.
-
-**Invitations from someone who is disabled or demoted**
-- Only the open ones that they were the last to send are ended. An account that has accepted stays, and so does any role that they gave, even to someone else's invitee.
-- An invitation from before senders were kept isn't ended. So look through /people when an admin leaves.
-
-**Boards that come out early**
-- The mail compares the recorded days with the kind's drying days, as those are when the finish is recorded. It can't know whether the boards are dry, or whether the kiln was working all that time.
-- Correcting the finish sends that run's buyers nothing, even if their mail would now have been different.
-- Only the mail says that a lot came out early. It's still listed under "Dried", and wet boards have to be booked as a new lot.
-
 ## What's proved, and what's tested
-Here a run has "started" once the kiln master has recorded that. If its doors were shut earlier, its lots can still be changed or withdrawn until then, and the run's length follows them. A lot is "late" if it will be ready after the day that it's needed. One that's on time can still be pushed back as far as that day.
+A run has "started" once the kiln master has recorded that, which may be days after its doors were shut. A lot is "late" if it will be ready after the day that it's needed.
 
-**Proved for every call that saves,** including any that's added later, and checked again on every change (src/state.stet):
-- A lot joins a run, moves to one, or gets more bundles or a slower kind there, only if no lot in that run or a later one will be late, going by the calendar.
-- A lot is never given a sooner date that its run would miss.
-- A run's load is the sum of its lots' bundles.
-- No lot joins or leaves a started run, and none of its lots gets another kind, count, date or job. A kind can still be renamed.
-- Buyers add, change, move and withdraw only their own lots. The kiln master can take someone else's out of a queued run and give a reason, but can't move or delete it, or change its boards, date or job.
-- Only a kiln master or an admin changes drying days or the calendar, or plans and records runs. No kind is deleted.
-- Only one run is drying at a time, and a run never goes back from drying to queued, or from finished to drying.
-- A drying run is never planned shorter than its slowest lot needed when its start was recorded, even if the drying days have changed since. The kiln master can still record that it finished early.
-- A lot keeps the day on which it joined its run or moved to it. Nothing else changes that day, not even a new kind or more bundles.
-- A lot keeps the latest day on which its kind or bundles changed. A run keeps the latest day on which each lot was withdrawn or moved from it, with its kind and bundles then.
-- No run starts until these are marked as confirmed: each of its lots that joined or changed on or after its start date, and each that was withdrawn or moved from it on or after that date. Revising a start isn't held to this.
-- A finished run's start never changes. Its finish only does while no other run has been in the kiln since that start, and never to a day before it.
-- No start or finish is recorded after today, and the time zone can't change to one where such a day hasn't come.
+The rules marked † are proved for every call that saves, including any that's added later. The others are proved of the calls that the app has now.
 
-**Proved for every call too,** but not checked again as it runs:
-- If no two recorded runs overlap, no call makes any overlap (src/state.stet).
-- A buyer is only sent the news that a lot is dry if its recorded days in the kiln are at least what its kind then needs, and that it came out early if they're fewer (src/lot_mail.stet).
+### Lots
+- † A lot only joins a run, moves to one, or gets more bundles or a slower kind, if no lot in that run or a later one will be late. It's never given a sooner date that its run would miss.
+- † A run's load is the sum of its lots' bundles. No lot joins or leaves a started run, or changes while it's in one, though its kind can be renamed.
+- A new lot is accepted exactly when it keeps those rules, its kind is offered, its date hasn't passed and its run has room. A move is accepted on the same terms, whatever the kind. Until its run starts, a buyer can always withdraw a lot, or cut it down if they change nothing else and their form is up to date.
+- An added or changed lot has the kind, bundles and date that were sent, and no other lot changes. A change saves the job too, and keeps the lot's number, its run and any reason why it was taken out. Any new kind is one that's offered.
+- Adding or moving a lot never makes another queued lot late that was on time. Changing one never makes any lot late, or later.
 
-**Proved of the calls that the app has now:**
-- A new lot is accepted exactly when its kind is offered, its date hasn't passed, its run is queued and has room, and no lot in that run or a later one would be late. It's saved with the kind, bundles and date that were asked for, and no other lot changes (src/lots.stet).
-- A buyer can withdraw a lot exactly when it's theirs and in no started run. They can move it on the same terms, if the other run is queued and has room, and no lot in that run or a later one would be late.
-- A change to a lot that's accepted saves its kind, bundles, date and job just as they were sent, and any new kind is one that's offered. The lot keeps its number, its run and any reason why it was taken out, and no other lot changes.
-- Until its run starts, a lot's buyer can always cut it down to fewer bundles, if they change nothing else and their form is up to date.
-- Adding or moving a lot never makes another queued lot late that was on time. Changing a lot never makes any lot late, or a late one later still (src/lot_edits.stet).
-- Runs are planned in the queue's order, and each lasts as long as its slowest lot needs. No two queued runs overlap, and none starts before its earliest day or before the kiln is free (src/timetable.stet, schedule.stet).
-- A drying run is ready on the first working day that's neither before its due date nor before today (src/timetable.stet).
-- Every queued run is planned to start and be ready on working days, with no day of a shutdown in between. It waits for the changeover after each earlier run that has lots, and starts on the first day that allows all this (src/forecast.stet, workdays.stet).
-- A change to the calendar only makes a queued or drying lot late, or a late one later still, if it comes with the warning that names that lot and how late it will be. Each call checks that before it saves (src/calendar.stet).
-- A corrected finish is saved as it was typed, and changes no other run's record. It only makes a lot late, or later, on the same terms as a change to the calendar (src/recording.stet).
-- Only the first queued run starts, never empty, and it's due when its slowest lot is dry. It only marks lots as confirmed if the start comes with the question about just those lots (src/recording.stet).
-- A lot's job, and why it was taken out, can only be read by its buyer, kiln masters and admins (src/access.stet). They make no difference to what anyone else gets when they look up runs, lots or offers (src/privacy.stet).
+It's only tested that the other valid changes are accepted, and that a refused or interrupted one saves nothing. That a run's load fits its capacity is checked on every change.
 
-**Checked by the compiler** (src/main.stet): no code signs anyone up or adds an account, apart from the admin that the settings add, and only a kiln master's or an admin's call invites people. The check lists the ways that Stet's library has today to make an account, so look again after upgrading Stet.
+### The plan
+- Runs are planned in the queue's order, and each lasts as long as its slowest lot needs.
+- A queued run starts and is ready on working days, with no shutdown in between. It starts on the first day that allows this, once the kiln is free, the changeover is over and its earliest day has come.
+- A drying run is ready on the first working day that's neither before its due date nor before today.
+- A change to the calendar, or a corrected finish, only makes a queued or drying lot late, or later, if it comes with the warning that says so. Each such call checks that before it saves.
 
-**Checked on every change, but not proved for every call:** that a run's load fits its capacity, that only a kiln master or an admin sets the time zone or someone else's name, and that no open invitation's recorded sender is disabled, or ranks lower than when they sent it.
+The warnings about other changes are only tested. So are the calendar's limits, that it's saved as it was entered, and that it refuses no start or finish.
 
-**Only tested:**
-- Privacy: that no reply gives away whose a lot is, and that no reply to a save gives away its job or why it was taken out.
-- Lots: that a refused or interrupted change saves nothing, which rests on Stet's store, and that the other valid changes are accepted, such as more bundles or a new kind.
-- Runs: that a start is stopped if its lots have changed since the kiln master looked, that a valid correction of the last finish is accepted, and the other limits on their days.
-- The calendar: that it's saved as it was entered, the limits on a new closure's last day, and that no start or finish is refused because of it.
-- Warnings: that the kiln master gets one when a change to anything but the calendar or a finish makes a lot late, the wording of the warnings and of the question at a start, and that the page waits for an answer.
-- The screens, with their dates and figures, the search, the runs that they offer and what they say about shutdowns.
-- Invitations: that each is saved with its sender, and that an ended one's link stops working.
-- Mail: its wording, and that each lot gets one when its run finishes.
-- Time zones, accounts, and that old data opens.
+### Starts and finishes
+- † Only one run dries at a time, and none goes back a stage. If no recorded runs overlap, no call makes any overlap. No recorded day is after today, even in a new time zone.
+- † A drying run is never planned shorter than its slowest lot needed at its start, though it can be recorded as finishing early.
+- † A finished run's start never changes. Its finish only does while no other run has been in the kiln since, and never to before that start.
+- † The latest days on which a lot joined its run, changed its boards, or was withdrawn or moved from a run are kept. If such a day is on or after a start date, and the lot is in that run or left it in those ways, the run only starts once the lot is marked as confirmed.
+- Only the first queued run starts, never empty, and it's due when its slowest lot is dry. It only marks lots as confirmed if the start comes with the question about just those lots.
+- A corrected finish is saved as it was typed, and changes no other run's record.
+- † A lot is only mailed as dry if its recorded days are at least what its kind then needs, and as out early if they're fewer.
 
-The tests break each rule on purpose, and include old screens, races, lost replies and crashes. They also play random seasons, with several buyers and a kiln master, against a plain model.
+It's only tested that a start is stopped if its lots have changed since the kiln master looked, that a valid correction is accepted, and that each lot gets its mail. The other limits on these days are only tested too.
 
-**Where the proofs stop:**
-- src/forecast.stet defines the order, the room and the dates from the saved rows, and the first half of src/workdays.stet defines working days and when a run may start. The proofs take those as right, so read them against NOTES.md. They also take `State.today`, `Gap.of`, the roles' ranks and `Stage.recorded_on` as right.
-- They take it that the server's clock never goes back a day.
-- They rely on Stet's store, and on its word for who is calling. They don't cover a call that panics, which gets a 500 and saves nothing.
-- They're about what this release saves. As the server starts up, it checks older data for just three things: that loads add up, that each lot's job belongs to its buyer, and that at most one run is drying.
-- A lot that joined before days of joining were kept is only asked about at a start if it has since changed or left. A run that was drying then can't be planned shorter than it was at the time.
+### People
+- † Buyers add, change, move and withdraw only their own lots. The kiln master can only take someone else's out of its run, and give a reason.
+- † Only a kiln master or an admin plans and records runs, or sets drying days, the calendar, the time zone or someone else's name. No kind is deleted.
+- A lot's job, and why it was taken out, can only be read by its buyer, kiln masters and admins. They make no difference to what anyone else gets when they look up runs, lots or offers.
+
+The compiler checks that no code makes an account, apart from the admin that the settings add and those whom a kiln master or an admin invites. It goes by the ways that Stet's library has today, so look at src/main.stet after upgrading Stet. Every change is checked to leave no invitation open whose sender has been disabled or demoted. It's only tested that an invitation is saved with its sender, that an ended one's link stops working, that no reply gives away whose a lot is, and that no reply to a save gives away its job or reason.
+
+### Everything else
+The screens, the search, the wording of messages and mail, time zones, signing in and opening old data are only tested. The tests break each of the store's rules on purpose, and include old screens, races, lost replies and crashes. They also play random seasons against a plain model.
+
+The proofs take as right the definitions in src/forecast.stet and the first half of src/workdays.stet, so read those against NOTES.md. They also trust `State.today`, `Gap.of`, `Stage.recorded_on`, the roles' ranks, Stet's store, its word for who is calling, and that the clock never goes back a day. They don't cover a call that panics, which saves nothing. Older data is only checked for three things: that loads add up, that each lot's job is its buyer's, and that at most one run is drying.
+
+## Limits
+- Until a start is recorded, buyers can change or withdraw lots that are already in the kiln. The kiln master is asked about those, and about any that joined, but confirming starts the run as it's listed. Nothing checks that they then revise its due day. A run that every lot has left can't be started at all.
+- That question doesn't say what a changed lot was before. It leaves out a lot that the kiln master took out, and anything from before those days were kept. No hour is kept, so all of the start date counts. Revising a start asks nothing.
+- The mail about a finish goes by the recorded days, and can't know whether the boards are dry. Correcting the finish doesn't mail that run's buyers again. A lot that came out early is still listed under "Dried", and wet boards have to be booked as a new lot.
+- Disabling or demoting someone only ends the open invitations that they were the last to send. Accounts that have accepted stay, and so do roles that they gave, and invitations from before senders were kept. So look through People when an admin leaves.
+- Renaming a kind renames its dried lots too, so don't reuse an old kind for another wood.
+- A closure's first day can be any time in the past, so a mistyped year is saved with no question unless it makes a lot late.
+- One buyer can book all of the room.
+- On a phone's timeline, a long closure name covers the lines of earlier closures.
+- If a queued lot's date is before the timeline's first day, its diamond is drawn outside the chart, among the runs' names.
+- On the list of lots, "Run" sorts by status alone, and not by the run's number.
 
 ## Where things are
-| | |
+| Files | What they have |
 |-|-|
-| src/schedule.stet | The heart of it: run lengths, dates, and whether a lot fits |
-| src/workdays.stet | Working days, and when the calendar lets a run go in and come out |
-| src/timetable.stet | Builds the schedule's queue from the saved rows |
-| src/records.stet, state.stet, rules.stet, date_rules.stet, access.stet | What's saved, how it may change, and who may see it |
-| src/kinds.stet, calendar.stet, planning.stet, recording.stet, lots.stet | What people do |
+| src/schedule.stet, workdays.stet, timetable.stet | Run lengths, dates and whether a lot fits; working days; and the queue that's built from the saved rows |
+| src/records.stet, state.stet, rules/, access.stet | What's saved, how it may change, and who may see it |
+| src/lots.stet, kinds.stet, calendar.stet, planning.stet, time_zone.stet | What people do to lots, the settings and the queue |
+| src/recording.stet, start_question.stet, finishes.stet | Starts, the question at a start, and finishes |
+| src/delays.stet, lot_mail.stet | The warning that lots would be late, and the mail to buyers |
+| src/people.stet, account.stet, reset.stet, roles.stet | Invitations, signing in, passwords and roles |
 | src/board.stet, offers.stet | What the screens read |
 | src/forecast.stet, mirror.stet, lot_edits.stet, privacy.stet | Definitions and proofs, which never run |
+| src/*.tests | The tests, by subject, with what they share in helpers.tests |
 | site/src/ | The page, which starts in app.stet |
 
-The page uses Stet's look, data tables, sortable list, dialogs, menus, tabs, toasts, tooltips and combobox. Two parts were left where they might have fitted. A run's card lists its few lots as links, since a data table's header and sorting on every card would crowd it. The kind of board is a plain select and not a combobox, since a workshop has few kinds. The working weekdays are seven checkboxes and not a MultiSelect, so that the whole week shows. The list of lots keeps the data table's search box, but site/src/lot_search.stet decides what it finds. The timeline and the kiln are drawn by hand, as there's no part for charts.
+The page uses Stet's own parts, with these exceptions. A run's card lists its few lots as links, since a data table would crowd it. The kind of board is a plain select and not a combobox, since a workshop has few kinds. The weekdays are checkboxes and not a MultiSelect, so that the whole week shows. site/src/lot_search.stet replaces the data table's search, which would find a "2" in every date. The timeline and the kiln are drawn by hand, as there's no part for charts.
 
 ## Putting it online
 Stet's pages are experimental, and `stet doc KNOWN.pages` lists their known bugs.
